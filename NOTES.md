@@ -1,0 +1,56 @@
+# Notes
+
+## Open questions
+The brief leaves these open. Each says what the app does today.
+
+- **How much does a cloudy night count?** It breaks ties. Someone with two unmet wishes on a night's
+  plan comes before someone with one, whatever the weather was.
+- **What is a cloudy night?** One on which nothing was seen, or on which something that the person
+  is still waiting for was planned and not seen. A night that was called off, or that has no sky
+  report yet, isn't one.
+- **Does a night count if the wish was written down afterward?** Yes. Newcomers are often recorded
+  after their first night, so the order makes no difference.
+- **May someone join before they've seen a wish?** Yes, if it's their own idea. It's the asking that
+  waits.
+- **May a second greeter invite someone whose invitation was taken back?** Yes. Taking one back is
+  for an invitation that was never sent, so it's refused while a reply is logged.
+
+## Rules that always hold
+Who may see and do what:
+- A visitor, or someone with an account who hasn't been let in, sees nothing of the club and changes
+  nothing in it. Newcomers have no accounts.
+- A greeter sees every newcomer and every night. They record and edit newcomers, add to the sky
+  list, and log invitations, replies, attendance and decisions about joining.
+- An organizer does all that a greeter does. Only an organizer posts, changes or calls off a night,
+  removes a newcomer, corrects the sky list, or lets a greeter in.
+- Only an organizer can record what was seen.
+
+Wishes and joining:
+- A wish is met only when the person attended a night on which that target was actually seen.
+- Nobody is suggested for membership, or logged as asked, until one of their wishes has been met.
+- Nobody is checked in, and nothing is recorded as seen, on a night that's still to come or was
+  called off.
+
+Invitations:
+- Two greeters can't both invite the same person to one night.
+- An invitation stays in the name of the greeter who made it. Only they or an organizer can take it
+  back.
+- Nobody is invited to a night that's over or called off.
+- Nobody who has asked not to be contacted is invited, or asked to join.
+- Invitations are ranked by unmet wishes, favoring people who came on a cloudy night.
+
+## Other rules that a user would notice
+- A newcomer has from one to five wishes, all from the sky list. No two targets share a name.
+- A night's ranking has the people who have an unmet wish on its plan. It leaves out members, and
+  whoever is already invited or checked in. After wishes and cloudy nights, someone who has had no
+  wish met comes first, and then whoever was recorded first.
+- Check-in opens two hours before a night starts, and never closes, so that it can be caught up on.
+- A night can be reported once it has started. It's over when it's reported, or six hours after its
+  start.
+- A report may include targets that weren't planned, and can be corrected. Wishes follow the
+  correction, but someone who has already been asked to join stays asked.
+- A night may be posted up to two years back or ahead. Its time is shown in the device's time zone.
+- A night that someone is checked in at, or that has a report, can't be called off or moved into the
+  future.
+- Someone who says "not now" to joining is still invited back for their wishes.
+- Removing a newcomer also removes their invitations and attendance.
