@@ -1,11 +1,36 @@
 // Who may see and do what. Queries and mutations get their rows from these functions, and don't
 // test the user themselves.
+import calls
 import server/backend { User }
 import ../share/sky { Target }
+import ./roles { Role }
 import ./state { State }
 
+// A user who has been let in, as a greeter or an organizer. Only this module can make one, so
+// whatever takes one can't skip the check.
+pub check Greeter { pub readonly id: Text, pub readonly is_organizer: Bool }
+
+pub fn as_greeter(user: User) -> Greeter {
+  claim succeeds == (user.role >= Role.greeter.rank())
+
+  if user.role < Role.greeter.rank() {
+    fail calls.forbidden("An organizer has to let you in first.").with_code("waiting")
+  }
+
+  Greeter { id: user.id, is_organizer: user.role >= Role.organizer.rank() }
+}
+
+// `task` finishes the sentence "Only an organizer can".
+pub fn as_organizer(user: User, task: Str) -> Greeter {
+  claim succeeds == (user.role >= Role.organizer.rank())
+
+  asker = as_greeter(user)
+  if not asker.is_organizer { fail calls.forbidden("Only an organizer can {task}.") }
+  asker
+}
+
 // The classics, and then what the club has added.
-pub fn targets(db: State, _user: User) -> List<Target> {
+pub fn targets(db: State, _: Greeter) -> List<Target> {
   added = db.targets.all().map(row => {
     Target { id: row.key(), name: row.value().name, kind: row.value().kind }
   })

@@ -1,56 +1,53 @@
 import server/access_test { Customer }
 import server/scenarios { anonymous }
 import server/two_worlds
-import ./account { joined, signed_in }
+import ./account { joined }
 import ./main { play }
-import ./people { invited }
+import ./team { greeter, invited, organizer }
 
-// This fails if a user can see or change what's another's, or use what's only for staff. It finds
-// each export by itself, so keep it when you replace the example. If the app is meant to share
-// something, list that here.
-test "each route keeps users apart" with scenarios {
+// This finds each export by itself. The club's greeters all work on the same data, so they're the
+// test's staff, and its customers are people who have an account and haven't been let in.
+test "each route refuses those who may not use it" with scenarios {
   set_time_limit(5m)
   access_test.run(play, set_up_users, [
     :shared("/_calls/account/join"),
     :shared("/_calls/reset/*"),
-    :shared("/_calls/targets/*"),
   ])
 }
 
-// The test above lets a `:shared` route send anything. This one plays a scene twice, changing only
-// a secret, and fails if any route then sends an outsider something different. Copy it for each
-// thing that your app hides, such as a private title or a bid.
-test "only staff can tell what a member's email address is" with scenarios {
+test "only an organizer can tell what a greeter's email address is" with scenarios {
   set_time_limit(5m)
   two_worlds.run(play, worlds => {
-    (admin, (bo, _)) = (signed_in("admin"), invited("bo"))
+    (boss, bo) = (organizer(), greeter("bo"))
     _ = worlds.secretly_either(
-      owner: admin,
+      owner: boss,
       outsiders: [bo, anonymous()],
-      () => admin.post_call(Server.people.invite("Ann", "ann@example.com", :member)),
-      () => admin.post_call(Server.people.invite("Ann", "amy@example.com", :member)),
+      () => boss.post_call(Server.team.invite("Ann", "ann@example.com", :greeter)),
+      () => boss.post_call(Server.team.invite("Ann", "amy@example.com", :greeter)),
     )
   })
 }
 
-// List what a lower role may use after `except`, so that a route that's added later is refused too.
-const only_for_admins = """
-  /_calls/people/* except /_calls/people/list /_calls/people/invite /_calls/people/withdraw
-  /_calls/people/set_disabled
+// These list what's allowed after `except`, so that a route that's added later is refused too.
+const only_for_the_club = """
+  /_calls/* except /_calls/account/* /_calls/reset/* /_calls/session /_calls/sign_out
   """
 
-// This is called for each of two users, on one server. If the test can't make an export work, it
-// prints a line to add here, and a release waits for that.
+const only_for_organizers = """
+  {only_for_the_club}
+  /_calls/targets/list /_calls/targets/add
+  """
+
+// This is called for each of two names, on one server.
 fn set_up_users(name: Str) -> Customer {
-  (user, signed_out, admin) = (joined(name), joined("old-{name}"), signed_in("admin"))
+  (waiting, signed_out, boss) = (joined(name), joined("old-{name}"), organizer())
   expect signed_out.post("/_calls/sign_out", "").status() == 204
-  ((clerk, _), (leaver, leaver_id)) =
-    (invited("clerk-{name}", :staff), invited("left-{name}", :staff))
+  (helper, (leaver, leaver_id)) = (greeter("greeter-{name}"), invited("left-{name}"))
   Customer {
-    people: [user],
-    staff: [copy admin, copy clerk],  // They may see every user's data.
-    staff_only: ["/_calls/people/*"],
-    refused: [(signed_out, "/_calls/account/my_name"), (clerk, only_for_admins)],
-    leavers: [(leaver, admin.new_call(Server.people.set_disabled(leaver_id, true)))],
+    people: [waiting],
+    staff: [copy boss, copy helper],
+    staff_only: [only_for_the_club],
+    refused: [(signed_out, "/_calls/account/me"), (helper, only_for_organizers)],
+    leavers: [(leaver, boss.new_call(Server.team.set_disabled(leaver_id, true)))],
   }
 }

@@ -1,17 +1,34 @@
-// These tests break each rule in `State.rules` on purpose. The mutations never do, so nothing else
-// would notice if a rule were weakened or removed. The same works for a rule that you add.
+// These tests break each rule on purpose. The mutations never do, so nothing else would notice if a
+// rule were weakened or removed.
 
-// Returns whether the rules let `user_id` make this edit.
-fn is_allowed(user_id: Str, role: Int = 0, make_edit: fn(edit State)) -> Bool {
-  before = State {}
-  var after = copy before, tx = saved_state.fake_tx(user_id, Moment.epoch(), role)
-  make_edit(edit after)
-  saved_state.run_rules(before, after, edit tx)
-  tx.broken_rule is none  // It's an Error, whose text() is the rule's message, or else its name.
+const crab = AddedTarget { name: "Crab Nebula", kind: :nebula }
+
+fn sample_state() -> State {
+  var sample = State {}
+  sample.targets.insert("crab", crab)
+  sample
 }
 
-test "only staff can set someone else's name" {
-  expect is_allowed("ann", current => current.names.put("ann", "Ann"))
-  expect not is_allowed("bo", current => current.names.put("ann", "Ann"))
-  expect is_allowed("bo", Role.staff.rank(), current => current.names.put("ann", "Ann"))
+// Returns whether the rules let Bo make this edit to the sample, if he has that role.
+fn is_allowed(role: Role, make_edit: fn(edit State)) -> Bool {
+  before = sample_state()
+  var after = copy before, tx = saved_state.fake_tx("bo", Moment.epoch(), role.rank())
+  make_edit(edit after)
+  saved_state.run_rules(before, after, edit tx)
+  tx.broken_rule is none
+}
+
+test "only an organizer can set someone else's name" {
+  expect is_allowed(:waiting, db => db.names.put("bo", "Bo"))
+  expect not is_allowed(:greeter, db => db.names.put("ann", "Ann"))
+  expect is_allowed(:organizer, db => db.names.put("ann", "Ann"))
+}
+
+test "greeters add targets, only an organizer corrects one, and none is removed" {
+  veil = AddedTarget { name: "Veil Nebula", kind: :nebula }
+  expect is_allowed(:greeter, db => db.targets.put("veil", veil))
+  expect not is_allowed(:waiting, db => db.targets.put("veil", veil))
+  expect is_allowed(:organizer, db => db.targets.put("crab", veil))
+  expect not is_allowed(:greeter, db => db.targets.put("crab", veil))
+  expect not is_allowed(:organizer, db => db.targets.remove("crab"))
 }

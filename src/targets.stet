@@ -7,11 +7,13 @@ import ../share/sky { Kind, Target }
 import ./access
 import ./state { AddedTarget, State, TargetName }
 
-export query list(user: User, db: State) -> List<Target> { access.targets(db, user) }
+export query list(user: User, db: State) -> List<Target> {
+  access.targets(db, access.as_greeter(user))
+}
 
 // Returns the new target's id.
 export mutation add(user: User, edit db: State, edit tx: Tx, name: TargetName, kind: Kind) -> Text {
-  check_name_is_free(access.targets(db, user), name)
+  check_name_is_free(access.targets(db, access.as_greeter(user)), name)
   id = tx.new_id()
   db.targets.insert(id, AddedTarget { name, kind })
   id

@@ -1,12 +1,11 @@
 import test_tabs { css, open_tab }
 import server/scenarios
-import ./account { join_by_form, joined }
 import ./main { play }
+import ./team { greeter }
 
 test "a new club has the classics, and can add to them" with scenarios, test_tabs {
   play(() => {
-    tab = open_tab("/")
-    join_by_form(tab, "ann")
+    tab = greeter("ann").open_tab("/")
     expect tab.count(css("li")) == 16
     tab.type("Target's name", "Crab Nebula")
     tab.click("Add to the sky list")
@@ -16,7 +15,7 @@ test "a new club has the classics, and can add to them" with scenarios, test_tab
 
 test "no two targets share a name, however it's typed" with scenarios {
   play(() => {
-    ann = joined("ann")
+    ann = greeter("ann")
     _ = ann.send(Server.targets.add("Crab Nebula", :nebula))
     expect ann.send(Server.targets.add(" crab nebula", :nebula)) fails e
       and e.message == "Crab Nebula is already on the sky list."

@@ -2,12 +2,12 @@
 // import that file here.
 import calls { CallError }
 import site
-import ./layout { Layout }
+import ./layout { Doorway, Layout }
 import ./account_screen
-import ./people_screen
 import ./reset_screens
 import ./sign_in { SignInForm }
 import ./sky_screen
+import ./team_screen
 
 // The page's settings, which an ordinary app leaves as they are.
 const config = site.Config {}
@@ -17,9 +17,19 @@ const config = site.Config {}
 view ErrorPage(error: CallError) at else in Layout {
   // If a session has just ended, the layout is already offering a sign-in.
   if error.kind is :signed_out and not Server.session_ended {
-    <SignInForm/>
+    <Doorway><SignInForm/></Doorway>
+  } else if error.code == "waiting" {
+    <Doorway>
+      <div class="card stack">
+        <h2>"Nearly there"</h2>
+        <p>"Ask your club's organizer to let you in. This page will open as soon as they do."</p>
+        <button on.click={Server.sign_out("/")}>"Sign out"</button>
+      </div>
+    </Doorway>
   } else {
-    <h1>{error.message}</h1>
-    <a href="/">"Go to the list"</a>
+    <div class="doorway">
+      <h1>{error.message}</h1>
+      <a href="/">"Go to the first page"</a>
+    </div>
   }
 }

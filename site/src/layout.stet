@@ -1,18 +1,68 @@
-// What the screens share.
+// The frames that go around the screens.
+import avatar { Avatar }
+import icons { Icon }
+import router
+import widgets/dialog
+import widgets/toasts
+import ../../src/account
 import ./sign_in { SignInAgain }
 
 // Goes around every screen.
 pub view Layout(children: view()) {
+  // Shows what the other greeters have done meanwhile.
+  task live { await Server.follow_changes() }
+
   <title>"You Wanted to See Saturn"</title>
   if Server.session_ended { <SignInAgain/> }
 
-  // Put any header in here too. An invisible screen keeps its typing and its scroll position.
-  <div class.signed-out={Server.session_ended}>
-    <main class="flow narrow">children()</main>
+  // An invisible screen keeps its typing and its scroll position.
+  <div class="dark" class.signed-out={Server.session_ended}>
+    children()
+    <dialog.ConfirmDialog/>
+    <toasts.ToastList/>
   </div>
 
   // The last title wins, and the screen's may be private.
   if Server.session_ended { <title>"Sign in again"</title> }
+}
+
+// Goes around the screens that need an account.
+pub view Shell(children: view()) in Layout {
+  live me = await Server.account.me()
+
+  <div class="shell side">
+    <header>
+      <a class="brand" href="/">"You Wanted to See Saturn"</a>
+      <nav>
+        <a href="/" aria-current={current("")}><Icon name={icons.sparkles}/>"Sky list"</a>
+        if @me.is_organizer {
+          <a href="/team" aria-current={current("team")}><Icon name={icons.id_card}/>"Team"</a>
+        }
+      </nav>
+      <div class="row">
+        <a class="me" href="/account" aria-label="Your account">
+          <Avatar name={@me.name}/>
+          <span class="wide-only">{@me.name}</span>
+        </a>
+      </div>
+    </header>
+    <main class="flow">children()</main>
+  </div>
+}
+
+fn current(section: Str) -> Text? {
+  if (router.segments().first() else "") == section { "page" } else { none }
+}
+
+// Goes around what's shown to someone who isn't in yet.
+pub view Doorway(children: view()) {
+  <main class="doorway">
+    <hgroup>
+      <h1>"You Wanted to See Saturn"</h1>
+      <p>"Remember what each newcomer hopes to see, and invite them back until they've seen it."</p>
+    </hgroup>
+    children()
+  </main>
 }
 
 // An input and its label. If what's typed is refused, Stet puts the reason after the label, inside

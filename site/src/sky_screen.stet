@@ -1,9 +1,9 @@
 // Everything that can be wished for.
 import ../../share/sky { Kind }
 import ../../src/targets
-import ./layout { Field, Layout }
+import ./layout { Field, Shell }
 
-view SkyScreen() at "/" in Layout {
+view SkyScreen() at "/" in Shell {
   live targets = await Server.targets.list()
 
   <h1>"Sky list"</h1>
@@ -25,5 +25,4 @@ view SkyScreen() at "/" in Layout {
     </label>
     <button class="primary">"Add to the sky list"</button>
   </form>
-  <button on.click={Server.sign_out("/")}>"Sign out"</button>
 }

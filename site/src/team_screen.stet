@@ -1,0 +1,101 @@
+// The organizer's list of accounts. Anyone else's query is refused, so they get the error page.
+import avatar { Avatar }
+import ../../src/roles { Role }
+import ../../src/team { Teammate }
+import ./layout { Field, Shell }
+
+view TeamScreen() at "/team" in Shell {
+  live everyone = await Server.team.list()
+
+  <title>"Team"</title>
+  <header>
+    <hgroup>
+      <h1>"Team"</h1>
+      <p>"Greeters see every newcomer's contact details, so only let in people whom you know."</p>
+    </hgroup>
+  </header>
+  <div class="columns">
+    <section class="wide">
+      <h2>"Accounts"</h2>
+      <ul class="list">
+        for teammate in @everyone { <TeammateRow teammate={teammate}/> }
+      </ul>
+    </section>
+    <section>
+      <h2>"Add someone by email"</h2>
+      <AddTeammateForm/>
+    </section>
+  </div>
+}
+
+view AddTeammateForm() {
+  <form
+    class="card"
+    on.submit={
+      await Server.team.invite(form)
+      form.reset()
+    }
+  >
+    <Field label="Their name" name="name" required autocomplete="off"/>
+    <Field label="Their email" name="email" type="email" required autocomplete="off"/>
+    <label>
+      "Their role"
+      <select name="role">
+        <option value="greeter">"Greeter"</option>
+        <option value="organizer">"Organizer"</option>
+      </select>
+    </label>
+    <p class="muted">"An organizer can demote or disable any other organizer, including you."</p>
+    <button class="primary">"Send them a link"</button>
+  </form>
+}
+
+view TeammateRow(teammate: Teammate) {
+  <li tabindex="-1">
+    <Avatar name={teammate.name}/>
+    <div>{teammate.name} <small>{teammate.email}</small></div>
+    if teammate.is_disabled {
+      <span class="badge danger">"disabled"</span>
+    } else if teammate.is_invited {
+      <span class="badge">"link sent"</span>
+    }
+    <span class="badge" class.warning={teammate.role is :waiting}>{teammate.role.name}</span>
+    if teammate.may_change { <TeammateButtons teammate={teammate}/> }
+  </li>
+}
+
+table next_role(role: Role) -> (Role, Str) {
+  :waiting   => (:greeter, "Let in")
+  :greeter   => (:organizer, "Make organizer")
+  :organizer => (:greeter, "Make greeter")
+}
+
+view TeammateButtons(teammate: Teammate) {
+  (role, label) = next_role(teammate.role)
+
+  <button
+    class="small"
+    aria-label="{label}: {teammate.email}"
+    on.click={await Server.team.set_role(teammate.id, role)}
+  >
+    {label}
+  </button>
+  if teammate.is_invited {
+    <button
+      class="small ghost"
+      aria-label="Withdraw: {teammate.email}"
+      on.click={await Server.team.withdraw(teammate.id)}
+    >
+      "Withdraw"
+    </button>
+  } else {
+    verb = if teammate.is_disabled { "Enable" } else { "Disable" }
+    <button
+      class="small ghost"
+      aria-label="{verb}: {teammate.email}"
+      on.click={await Server.team.set_disabled(teammate.id, not teammate.is_disabled)}
+    >
+      {verb}
+    </button>
+  }
+}

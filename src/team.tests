@@ -1,0 +1,77 @@
+import test_tabs { becomes_true, css, open_tab }
+import server/scenarios { TestClient, anonymous, checkpoint }
+import ./account { join_by_form, mailed_code, signed_in }
+import ./main { play }
+import ./reset
+import ./targets
+
+// The settings in `play` add this organizer.
+pub fn organizer() -> TestClient { signed_in("admin") }
+
+pub fn greeter(name: Str) -> TestClient { invited(name, :greeter).0 }
+
+// Returns someone whom the organizer has added, and their account's id.
+pub fn invited(name: Str, role: Role = :greeter) -> (TestClient, Text) {
+  (boss, since) = (organizer(), checkpoint())
+  boss.send(Server.team.invite(name, "{name.lower_ascii()}@example.com", role))
+  anonymous().send(Server.reset.set_password(mailed_code(name, since), "a-password"))
+  (signed_in(name), id_of(boss, name))
+}
+
+fn id_of(boss: TestClient, name: Str) -> Text {
+  address = "{name.lower_ascii()}@example.com"
+  copy (boss.send(Server.team.list()).first_where(it => it.email == address)
+    else panic("unlisted")).id
+}
+
+test "someone who creates an account waits until an organizer lets them in"
+    with scenarios, test_tabs {
+  play(() => {
+    tab = open_tab("/")
+    join_by_form(tab, "ann")
+    expect tab.is_visible("Nearly there") and tab.count(css("nav")) == 0
+    organizer().open_tab("/team").click("Let in: ann@example.com")
+    expect becomes_true(15s, () => tab.count(css("nav")) == 1)
+    expect not tab.is_visible("Nearly there") and not tab.is_visible("Team")
+  })
+}
+
+test "an organizer adds another, demotes them, and disables them" with scenarios, test_tabs {
+  play(() => {
+    (office, since) = (organizer().open_tab("/"), checkpoint())
+    office.click("Team")
+    office.type("Their name", "ann")
+    office.type("Their email", "ann@example.com")
+    office.type("Their role", "organizer")
+    office.click("Send them a link")
+    anonymous().send(Server.reset.set_password(mailed_code("ann", since), "a-password"))
+
+    ann = signed_in("ann")
+    expect ann.send(Server.team.list()).size == 2
+    office.click("Make greeter: ann@example.com")
+    expect ann.send(Server.team.list()) fails e and e.kind is :forbidden
+    office.click("Disable: ann@example.com")
+    expect ann.send(Server.targets.list()) fails e and e.kind is :signed_out
+  })
+}
+
+test "a greeter can't add anyone, give a role or disable an account" with scenarios {
+  play(() => {
+    ((ann, ann_id), (_, bo_id)) = (invited("ann"), invited("bo"))
+    expect ann.send(Server.team.invite("cy", "cy@example.com", :greeter)) fails e
+      and e.kind is :forbidden
+    for id in [ann_id, bo_id, id_of(organizer(), "admin")] {
+      expect ann.send(Server.team.set_role(id, :organizer)) fails e and e.kind is :forbidden
+      expect ann.send(Server.team.set_disabled(id, true)) fails e and e.kind is :forbidden
+    }
+  })
+}
+
+test "an organizer can disable another, even the first, but not themselves" with scenarios {
+  play(() => {
+    ((ann, ann_id), first) = (invited("ann", :organizer), organizer())
+    ann.send(Server.team.set_disabled(id_of(ann, "admin"), true))
+    expect first.send(Server.team.list()) fails e and e.kind is :signed_out
+    expect ann.send(Server.team.set_disabled(ann_id, true)) fails e and e.kind is :forbidden
+  })
+}
