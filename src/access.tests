@@ -30,12 +30,13 @@ test "only an organizer can tell what a greeter's email address is" with scenari
 
 // These list what's allowed after `except`, so that a route that's added later is refused too.
 const only_for_the_club = """
-  /_calls/* except /_calls/account/* /_calls/reset/* /_calls/session /_calls/sign_out
+  /_calls/* except /_calls/session /_calls/sign_out /_calls/reset/* /_calls/account/join
+  /_calls/account/sign_in /_calls/account/change_password /_calls/account/rename
   """
 
 const only_for_organizers = """
   {only_for_the_club}
-  /_calls/targets/list /_calls/targets/add
+  /_calls/account/me /_calls/targets/list /_calls/targets/add
   """
 
 // This is called for each of two names, on one server.

@@ -1,22 +1,38 @@
 // The sky list, from which wishes and a night's plan are both chosen. Sharing one list is what lets
 // "Saturn" on a plan meet a wish for Saturn.
-import calls
+import calls { Edit }
 import unicode
 import server/backend { Tx, User }
 import ../share/sky { Kind, Target }
 import ./access
 import ./state { AddedTarget, State, TargetName }
 
+pub data TargetDetails { name: TargetName, kind: Kind }
+
 export query list(user: User, db: State) -> List<Target> {
   access.targets(db, access.as_greeter(user))
 }
 
 // Returns the new target's id.
-export mutation add(user: User, edit db: State, edit tx: Tx, name: TargetName, kind: Kind) -> Text {
-  check_name_is_free(access.targets(db, access.as_greeter(user)), name)
+export mutation add(user: User, edit db: State, edit tx: Tx, target: TargetDetails) -> Text {
+  check_name_is_free(access.targets(db, access.as_greeter(user)), target.name)
   id = tx.new_id()
-  db.targets.insert(id, AddedTarget { name, kind })
+  db.targets.insert(id, AddedTarget { name: target.name, kind: target.kind })
   id
+}
+
+export mutation correct(
+  user: User,
+  edit db: State,
+  id: Text,
+  change: Edit<TargetDetails>,
+) -> TargetDetails {
+  organizer = access.as_organizer(user, "correct the sky list")
+  saved = db.targets.get(id) else fail calls.not_found("The club didn't add that target.")
+  corrected = change.over(TargetDetails { name: saved.name, kind: saved.kind })
+  check_name_is_free(access.targets(db, organizer).filter(other => other.id != id), corrected.name)
+  db.targets.put(id, AddedTarget { name: corrected.name, kind: corrected.kind })
+  corrected
 }
 
 fn check_name_is_free(others: [Target], name: Str) {

@@ -1,25 +1,50 @@
-import test_tabs { css, open_tab }
+import calls { Edit }
+import test_tabs { css }
 import server/scenarios
 import ./main { play }
-import ./team { greeter }
+import ./team { greeter, organizer }
 
-test "a new club has the classics, and can add to them" with scenarios, test_tabs {
+const crab = TargetDetails { name: "Crab Nebula", kind: :nebula }
+
+test "a greeter adds to the classics, and an organizer corrects it" with scenarios, test_tabs {
   play(() => {
-    tab = greeter("ann").open_tab("/")
-    expect tab.count(css("li")) == 16
-    tab.type("Target's name", "Crab Nebula")
-    tab.click("Add to the sky list")
-    expect tab.texts(css("li")).last() == "Crab Nebula"
+    tab = greeter("ann").open_tab("/sky")
+    expect tab.count(css(".target-card")) == 16
+    tab.click("Add a target")
+    tab.type("Target's name", "Crabb Nebula")
+    tab.type("Kind", "nebula")
+    tab.click("Save target")
+    expect tab.texts(css(".target-card h3")).last() == "Crabb Nebula"
+    expect not tab.is_visible("Correct Crabb Nebula")
+
+    office = organizer().open_tab("/sky")
+    office.click("Correct Crabb Nebula")
+    office.type("Target's name", "Crab Nebula")
+    office.click("Save target")
+    expect office.texts(css(".target-card h3")).last() == "Crab Nebula"
   })
 }
 
 test "no two targets share a name, however it's typed" with scenarios {
   play(() => {
-    ann = greeter("ann")
-    _ = ann.send(Server.targets.add("Crab Nebula", :nebula))
-    expect ann.send(Server.targets.add(" crab nebula", :nebula)) fails e
+    boss = organizer()
+    id = boss.send(Server.targets.add(crab))
+    expect boss.send(Server.targets.add(TargetDetails { ..crab, name: " crab nebula" })) fails e
       and e.message == "Crab Nebula is already on the sky list."
-    expect ann.send(Server.targets.add("MARS", :planet)) fails e
+    renaming = Edit.of(crab, TargetDetails { ..crab, name: "MARS" })
+    expect boss.send(Server.targets.correct(id, renaming)) fails e
       and e.message == "Mars is already on the sky list."
+    _ = boss.send(Server.targets.correct(id, Edit.of(crab, TargetDetails { ..crab, kind: :star })))
+  })
+}
+
+test "a greeter can't correct a target, and nobody can correct a classic" with scenarios {
+  play(() => {
+    (ann, change) = (greeter("ann"), Edit.of(crab, TargetDetails { ..crab, name: "M1" }))
+    id = ann.send(Server.targets.add(crab))
+    expect ann.send(Server.targets.correct(id, change)) fails e
+      and e.message == "Only an organizer can correct the sky list."
+    expect organizer().send(Server.targets.correct("saturn", change)) fails e
+      and e.kind is :not_found
   })
 }

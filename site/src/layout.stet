@@ -4,8 +4,10 @@ import icons { Icon }
 import router
 import widgets/dialog
 import widgets/toasts
+import ../../share/sky
 import ../../src/account
 import ./sign_in { SignInAgain }
+import ./target_art { TargetArt }
 
 // Goes around every screen.
 pub view Layout(children: view()) {
@@ -32,9 +34,10 @@ pub view Shell(children: view()) in Layout {
 
   <div class="shell side">
     <header>
-      <a class="brand" href="/">"You Wanted to See Saturn"</a>
+      <a class="brand" href="/"><Logo/>"You Wanted to See Saturn"</a>
       <nav>
-        <a href="/" aria-current={current("")}><Icon name={icons.sparkles}/>"Sky list"</a>
+        <a href="/" aria-current={current("")}><Icon name={icons.telescope}/>"Home"</a>
+        <a href="/sky" aria-current={current("sky")}><Icon name={icons.sparkles}/>"Sky list"</a>
         if @me.is_organizer {
           <a href="/team" aria-current={current("team")}><Icon name={icons.id_card}/>"Team"</a>
         }
@@ -50,6 +53,10 @@ pub view Shell(children: view()) in Layout {
   </div>
 }
 
+view Logo() {
+  if sky.classic("saturn") is some(saturn) { <TargetArt target={saturn}/> }
+}
+
 fn current(section: Str) -> Text? {
   if (router.segments().first() else "") == section { "page" } else { none }
 }
@@ -58,6 +65,7 @@ fn current(section: Str) -> Text? {
 pub view Doorway(children: view()) {
   <main class="doorway">
     <hgroup>
+      <Logo/>
       <h1>"You Wanted to See Saturn"</h1>
       <p>"Remember what each newcomer hopes to see, and invite them back until they've seen it."</p>
     </hgroup>

@@ -1,28 +1,48 @@
 // Everything that can be wished for.
-import ../../share/sky { Kind }
+import icons { Icon }
+import ../../share/sky { Target }
+import ../../src/account
 import ../../src/targets
-import ./layout { Field, Shell }
+import ./layout { Shell }
+import ./target_art { TargetArt }
+import ./target_forms { NewTargetDialog, TargetEditor }
 
-view SkyScreen() at "/" in Shell {
+view SkyScreen() at "/sky" in Shell {
+  live me = await Server.account.me()
   live targets = await Server.targets.list()
+  var is_adding = false
 
-  <h1>"Sky list"</h1>
-  <ul class="list">
-    for target in @targets { <li>{target.name}</li> }
-  </ul>
-  <form
-    on.submit={
-      _ = await Server.targets.add(form)
-      form.reset()
+  <title>"Sky list"</title>
+  <header>
+    <hgroup><h1>"Sky list"</h1><p>"What a newcomer can wish for."</p></hgroup>
+    <button class="primary" on.click={@is_adding = true}>
+      <Icon name={icons.plus}/>
+      "Add a target"
+    </button>
+  </header>
+  <ul class="cards">
+    for target in @targets {
+      <TargetCard target={target} may_correct={@me.is_organizer}/>
     }
-  >
-    <Field label="Target's name" name="name" required/>
-    <label>
-      "Kind"
-      <select name="kind">
-        for kind in Kind.all { <option value={kind.name}>{kind.label}</option> }
-      </select>
-    </label>
-    <button class="primary">"Add to the sky list"</button>
-  </form>
+  </ul>
+  if @is_adding {
+    <NewTargetDialog on.add={@is_adding = false} on.close={@is_adding = false}/>
+  }
+}
+
+view TargetCard(target: Target, may_correct: Bool) {
+  var is_editing = false
+
+  <li class="card target-card">
+    <TargetArt target={target}/>
+    <div><h3>{target.name}</h3><small class="muted">{target.kind.label}</small></div>
+    if may_correct and sky.classic(target.id) is none {
+      <button class="ghost icon" aria-label="Correct {target.name}" on.click={@is_editing = true}>
+        <Icon name={icons.pencil}/>
+      </button>
+    }
+    if @is_editing {
+      <TargetEditor target={target} on.close={@is_editing = false}/>
+    }
+  </li>
 }
