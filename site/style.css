@@ -42,3 +42,38 @@ fieldset[name=code] { display: contents }
 .cards { display: grid; grid-template-columns: repeat(auto-fill, minmax(min(100%, 16rem), 1fr)); gap: .75rem; padding: 0; list-style: none }
 .target-card { display: flex; align-items: center; gap: .9rem; padding: .9rem }
 .target-card > div { flex: 1; min-width: 0 }
+.target-card h3 { margin: 0 }
+.pills { display: flex; flex-wrap: wrap; gap: .35rem; margin: 0; padding: 0; list-style: none }
+.pill { --art: 1.5rem; display: inline-flex; align-items: center; gap: .4rem; margin: 0; padding: 2px .7rem 2px 2px; border: 1px solid transparent; border-radius: 2rem; background: var(--secondary); font-size: .85rem; white-space: nowrap }
+
+/* Forms */
+.fields { display: grid; grid-template-columns: repeat(auto-fit, minmax(min(100%, 14rem), 1fr)); gap: 1rem }
+.tiles { display: grid; grid-template-columns: repeat(auto-fill, minmax(6.5rem, 1fr)); gap: .5rem; width: 100% }
+.tile { position: relative; display: flex; flex-direction: column; align-items: center; justify-content: center; gap: .4rem; min-height: 6.75rem; padding: .6rem .3rem; border: 1px solid var(--border); border-radius: var(--radius); background: var(--card); font-size: .85rem; line-height: 1.2; text-align: center; cursor: pointer }
+.tile:hover { background: var(--muted) }
+.tile:has(:checked) { border-color: var(--primary); background: var(--secondary) }
+.tile > input { position: absolute; inset: .45rem .45rem auto auto; margin: 0 }
+button.tile { border-style: dashed; background: none; color: var(--muted-foreground) }
+
+/* Nights */
+.night-list { display: grid; gap: .75rem; padding: 0; list-style: none }
+.night-link { position: relative; display: flex; align-items: center; gap: 1rem; margin: 0; padding: 1rem }
+.night-link > .stack { --gap: .35rem; min-width: 0 }
+.night-link h3 { margin: 0 }
+.card:has(.cover):hover { border-color: var(--primary) }
+.cover { color: inherit; text-decoration: none }
+.cover::after { content: ""; position: absolute; inset: 0 }
+.leaf { display: grid; flex: none; width: 4.25rem; color: var(--muted-foreground); font-size: .8rem; text-align: center }
+.leaf > b { color: var(--primary-text); font: 600 1.2rem var(--font-heading) }
+.note { white-space: pre-line; overflow-wrap: anywhere }
+
+.hero {
+  display: grid; gap: 1rem; padding: 1.5rem; border: 1px solid var(--border); border-radius: calc(var(--radius) * 1.6);
+  background:
+    radial-gradient(1px 1px at 40px 12px, #fff9, transparent) 0 0 / 173px 97px,
+    radial-gradient(1.5px 1.5px at 90px 70px, #fff6, transparent) 0 0 / 251px 131px,
+    linear-gradient(160deg, var(--card), var(--accent));
+}
+.hero > header { display: flex; flex-wrap: wrap; align-items: center; gap: .75rem 1rem }
+.hero > *, .hero h2 { margin: 0 }
+.hero .pill { --art: 2.25rem; background: var(--background); font-size: .95rem }

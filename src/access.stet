@@ -4,6 +4,7 @@ import calls
 import server/backend { User }
 import ../share/sky { Target }
 import ./roles { Role }
+import ./rows { Night }
 import ./state { State }
 
 // A user who has been let in, as a greeter or an organizer. Only this module can make one, so
@@ -36,4 +37,16 @@ pub fn targets(db: State, _: Greeter) -> List<Target> {
   })
 
   sky.classics + added
+}
+
+// `id` has to come from a saved wish or night.
+pub fn target(db: State, _: Greeter, id: Str) -> Target {
+  if db.targets.get(id) is some(added) { return Target { id, name: added.name, kind: added.kind } }
+  sky.classic(id) else panic("a target is never removed")
+}
+
+pub fn night_ids(db: State, _: Greeter) -> List<Text> { db.nights.all().keys() }
+
+pub fn night(db: State, _: Greeter, id: Str) -> Night {
+  db.nights.get(id) else fail calls.not_found("There's no such night.")
 }

@@ -3,6 +3,7 @@ import server/scenarios { anonymous }
 import server/two_worlds
 import ./account { joined }
 import ./main { play }
+import ./nights { evening, post_night }
 import ./team { greeter, invited, organizer }
 
 // This finds each export by itself. The club's greeters all work on the same data, so they're the
@@ -37,6 +38,7 @@ const only_for_the_club = """
 const only_for_organizers = """
   {only_for_the_club}
   /_calls/account/me /_calls/targets/list /_calls/targets/add
+  /_calls/nights/list /_calls/nights/one
   """
 
 // This is called for each of two names, on one server.
@@ -44,6 +46,7 @@ fn set_up_users(name: Str) -> Customer {
   (waiting, signed_out, boss) = (joined(name), joined("old-{name}"), organizer())
   expect signed_out.post("/_calls/sign_out", "").status() == 204
   (helper, (leaver, leaver_id)) = (greeter("greeter-{name}"), invited("left-{name}"))
+  _ = post_night(boss, evening(5), ["saturn"])
   Customer {
     people: [waiting],
     staff: [copy boss, copy helper],

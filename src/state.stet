@@ -1,25 +1,18 @@
 // What the server saves, and the rules that it follows. Rows are held in memory, and each change is
 // synced to a log on disk before the reply is sent.
+import calls
 import server/members
 import server/saved_state
 import server/store
-import ../share/sky { Kind }
+import ../share/sky
 import ./roles { Role }
-
-// A form shows the message that follows each `where`.
-pub type UserName = Text
-  where not it.is_blank() and it.char_count() <= 100, "Enter a name of up to 100 characters."
-
-pub type TargetName = Text
-  where not it.is_blank() and it.char_count() <= 40, "Enter a name of up to 40 characters."
-
-// A target that the club has added to the classics in share/sky.stet.
-pub data AddedTarget { name: TargetName, kind: Kind }
+import ./rows { AddedTarget, Name, Night }
 
 pub type State {
   // By user id. Show these to others, and not email addresses.
-  pub names: store.Table<Text, UserName> = store.Table(),
+  pub names: store.Table<Text, Name> = store.Table(),
   pub targets: store.Table<Text, AddedTarget> = store.Table(),  // by id
+  pub nights: store.Table<Text, Night> = store.Table(),         // by id
 }
 
 pub State is store.Tables
@@ -45,7 +38,7 @@ pub State is saved_state.Stored {
   // nothing is saved.
   fn rules(before: State, after: State, edit tx: saved_state.Tx) {
     // A new table won't compile until it's listed here.
-    State { names, targets } = after
+    State { names, targets, nights } = after
     is_greeter = tx.role >= Role.greeter.rank()
     is_organizer = tx.role >= Role.organizer.rank()
 
@@ -61,5 +54,21 @@ pub State is saved_state.Stored {
       may_list,
     )
     proved require kept_sky_list
+
+    // A night's row has what was seen, as well as its plan.
+    may_change_nights = nights.all_changes(before.nights, (_, _, _) => is_organizer)
+    kept_nights = tx.keeps_rule(
+      "only an organizer can post or change a night, or record what was seen",
+      may_change_nights,
+    )
+    proved require kept_nights
   }
+}
+
+pub fn State.check_on_sky_list(self, target_ids: [Text]) {
+  if not target_ids.all(id => sky.classic(id) is not none or @targets.has(id)) {
+    fail calls.invalid("Choose targets from the sky list.")
+  }
+
+  if Set.of(target_ids).size < target_ids.size { fail calls.invalid("Choose each target once.") }
 }

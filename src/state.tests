@@ -3,16 +3,24 @@
 
 const crab = AddedTarget { name: "Crab Nebula", kind: :nebula }
 
+const now = Moment.from_ms(1_800_000_000_000)
+
+fn night_in(time: Duration) -> Night {
+  Night { starts: now + time, place: "Hilltop", note: "", planned: ["saturn"] }
+}
+
 fn sample_state() -> State {
   var sample = State {}
   sample.targets.insert("crab", crab)
+  sample.nights.insert("past", night_in(-24h))
+  sample.nights.insert("next", night_in(24h))
   sample
 }
 
 // Returns whether the rules let Bo make this edit to the sample, if he has that role.
 fn is_allowed(role: Role, make_edit: fn(edit State)) -> Bool {
   before = sample_state()
-  var after = copy before, tx = saved_state.fake_tx("bo", Moment.epoch(), role.rank())
+  var after = copy before, tx = saved_state.fake_tx("bo", now, role.rank())
   make_edit(edit after)
   saved_state.run_rules(before, after, edit tx)
   tx.broken_rule is none
@@ -31,4 +39,12 @@ test "greeters add targets, only an organizer corrects one, and none is removed"
   expect is_allowed(:organizer, db => db.targets.put("crab", veil))
   expect not is_allowed(:greeter, db => db.targets.put("crab", veil))
   expect not is_allowed(:organizer, db => db.targets.remove("crab"))
+}
+
+test "only an organizer can post or change a night, or record what was seen" {
+  role = each(Role.all)
+  clear = Night { ..night_in(-24h), outcome: :reported(["saturn"]) }
+  expect is_allowed(role, db => db.nights.put("past", clear)) == (role is :organizer)
+  expect is_allowed(role, db => db.nights.put("new", night_in(48h))) == (role is :organizer)
+  expect is_allowed(role, db => db.nights.put("next", night_in(48h))) == (role is :organizer)
 }

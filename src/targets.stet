@@ -5,7 +5,8 @@ import unicode
 import server/backend { Tx, User }
 import ../share/sky { Kind, Target }
 import ./access
-import ./state { AddedTarget, State, TargetName }
+import ./rows { AddedTarget, TargetName }
+import ./state { State }
 
 pub data TargetDetails { name: TargetName, kind: Kind }
 

@@ -5,6 +5,9 @@ import site
 import ./layout { Doorway, Layout }
 import ./account_screen
 import ./home_screen
+import ./night_form
+import ./night_screen
+import ./nights_screen
 import ./reset_screens
 import ./sign_in { SignInForm }
 import ./sky_screen

@@ -37,6 +37,9 @@ pub view Shell(children: view()) in Layout {
       <a class="brand" href="/"><Logo/>"You Wanted to See Saturn"</a>
       <nav>
         <a href="/" aria-current={current("")}><Icon name={icons.telescope}/>"Home"</a>
+        <a href="/nights" aria-current={current("nights")}>
+          <Icon name={icons.moon_star}/>"Nights"
+        </a>
         <a href="/sky" aria-current={current("sky")}><Icon name={icons.sparkles}/>"Sky list"</a>
         if @me.is_organizer {
           <a href="/team" aria-current={current("team")}><Icon name={icons.id_card}/>"Team"</a>

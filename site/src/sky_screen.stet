@@ -25,9 +25,7 @@ view SkyScreen() at "/sky" in Shell {
       <TargetCard target={target} may_correct={@me.is_organizer}/>
     }
   </ul>
-  if @is_adding {
-    <NewTargetDialog on.add={@is_adding = false} on.close={@is_adding = false}/>
-  }
+  <NewTargetDialog is_open={edit @is_adding}/>
 }
 
 view TargetCard(target: Target, may_correct: Bool) {

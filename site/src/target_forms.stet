@@ -6,7 +6,19 @@ import ../../src/targets { TargetDetails }
 import ./layout { Field }
 
 // `on.add` is given the new target's id.
-pub view NewTargetDialog(on.add: Text, on.close) {
+pub view NewTargetDialog(edit is_open: Bool, on.add: Text) {
+  if @is_open {
+    <NewTargetForm
+      on.add={
+        @is_open = false
+        on.add(value)
+      }
+      on.close={@is_open = false}
+    />
+  }
+}
+
+view NewTargetForm(on.add: Text, on.close) {
   var draft = Draft<TargetDetails>.blank().preset((edit new) => new.kind.set(:planet))
 
   <dialog.Dialog aria-label="Add to the sky list" on.close={on.close()}>

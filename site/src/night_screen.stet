@@ -1,0 +1,32 @@
+// One night.
+import icons { Icon }
+import locale
+import ../../src/account
+import ../../src/nights { NightCard }
+import ./layout { Shell }
+import ./night_parts { NightTargets, PhaseBadge, day_name }
+
+view NightScreen(id: Text) at "/nights/{id}" in Shell {
+  live me = await Server.account.me()
+  live night = await Server.nights.one(id)
+
+  <title>{day_name(@night.plan.starts)}</title>
+  <div class="hero">
+    <header>
+      <hgroup>
+        <h1>{day_name(@night.plan.starts)}</h1>
+        <p>"{locale.moment_time(@night.plan.starts)} · {@night.plan.place}"</p>
+      </hgroup>
+      <PhaseBadge night={@night}/>
+      if @me.is_organizer { <OrganizerButtons night={@night}/> }
+    </header>
+    <NightTargets night={@night}/>
+    if not @night.plan.note.is_blank() { <p class="note">{@night.plan.note}</p> }
+  </div>
+}
+
+view OrganizerButtons(night: NightCard) {
+  <div class="row end">
+    <a class="button" href="/nights/{night.id}/edit"><Icon name={icons.pencil}/>"Change"</a>
+  </div>
+}

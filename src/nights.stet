@@ -1,0 +1,84 @@
+// Observing nights, which an organizer posts and every greeter can see.
+import calls { Edit }
+import server/backend { Now, Tx, User }
+import ../share/sky { Target }
+import ./access { Greeter }
+import ./rows { Night, Note, Place, PlannedTargets }
+import ./state { State }
+
+pub data Plan { starts: Moment, place: Place, note: Note, planned: List<Text> }
+
+pub type Phase = upcoming | under_way | awaiting_report | reported | called_off
+
+// `is_ahead` is true of a night that was called off, too, until its time has passed.
+pub data NightCard { key id: Text, plan: Plan, phase: Phase, is_ahead: Bool, planned: List<Target> }
+
+fn Plan.new(night: Night) -> Plan {
+  Plan { starts: night.starts, place: night.place, note: night.note, planned: night.planned }
+}
+
+fn phase_of(night: Night, now: Moment) -> Phase {
+  match night.outcome {
+    :called_off => :called_off
+    :reported(_) => :reported
+    :pending if now < night.starts => :upcoming
+    :pending => if night.is_over(now) { :awaiting_report } else { :under_way }
+  }
+}
+
+pub fn card(db: State, greeter: Greeter, id: Str, now: Moment) -> NightCard {
+  night = access.night(db, greeter, id)
+  NightCard {
+    id,
+    plan: Plan(night),
+    phase: phase_of(night, now),
+    is_ahead: night.outcome is not :reported(_) and now < night.starts + rows.night_length,
+    planned: night.planned.map(target_id => access.target(db, greeter, target_id)),
+  }
+}
+
+// Gives the earliest night first.
+export query list(user: User, db: State, now: Now) -> List<NightCard> {
+  greeter = access.as_greeter(user)
+  cards = access.night_ids(db, greeter).map(id => card(db, greeter, id, now))
+  cards.sorted_by(it => it.plan.starts)
+}
+
+export query one(user: User, db: State, now: Now, id: Text) -> NightCard {
+  card(db, access.as_greeter(user), id, now)
+}
+
+// Returns the new night's id.
+export mutation post(user: User, edit db: State, edit tx: Tx, plan: Plan) -> Text {
+  _ = access.as_organizer(user, "post a night")
+  Plan { starts, place, note, .. } = plan
+  check_start(starts, tx.now)
+  planned = checked_targets(db, plan.planned)
+  id = tx.new_id()
+  db.nights.insert(id, Night { starts, place, note, planned })
+  id
+}
+
+export mutation change(user: User, edit db: State, now: Now, id: Text, plan: Edit<Plan>) -> Plan {
+  saved = access.night(db, access.as_organizer(user, "change a night"), id)
+  typed = plan.over(Plan(saved))
+  Plan { starts, place, note, .. } = typed
+  if starts != saved.starts { check_start(starts, now) }
+  changed = Night { ..saved, starts, place, note, planned: checked_targets(db, typed.planned) }
+  db.nights.put(id, changed)
+  Plan(changed)
+}
+
+fn checked_targets(db: State, ids: List<Text>) -> PlannedTargets {
+  db.check_on_sky_list(ids)
+  PlannedTargets.of(copy ids) else fail calls.invalid("Choose at least one target.")
+}
+
+const two_years = 24h * 731
+
+// A past night may be posted to catch up on it, but a date that's years away is a slip in typing.
+fn check_start(starts: Moment, now: Moment) {
+  if not (now - two_years <= starts <= now + two_years) {
+    fail calls.invalid("That's more than two years away. Check the year.", field: "starts")
+  }
+}

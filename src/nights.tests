@@ -1,0 +1,94 @@
+import test_tabs { css }
+import time
+import server/scenarios { TestClient, wait }
+import ./main { play }
+import ./team { greeter, organizer }
+
+// A scene starts on the morning of March 1, 2027. This is 8 PM on a day of that month.
+pub fn evening(day: Int) -> Moment {
+  time.parse("2027-03-{day.zero_pad(2)}T20:00:00Z") else panic("March has no such day")
+}
+
+pub fn plan_for(starts: Moment, planned: List<Text>, place: Place = "Hilltop") -> Plan {
+  Plan { starts, place, note: "", planned }
+}
+
+pub fn post_night(boss: TestClient, starts: Moment, planned: List<Text>) -> Text {
+  boss.send(Server.nights.post(plan_for(starts, planned)))
+}
+
+test "an organizer posts a night, and then changes it" with scenarios, test_tabs {
+  play(() => {
+    tab = organizer().open_tab("/nights")
+    expect tab.is_visible("The organizer hasn't posted the next night yet.")
+    tab.click("Post a night")
+    tab.type("Starts", "2027-03-05T20:30")
+    tab.type("Place", "Miller's Field")
+    tab.click("Post night")
+    expect tab.has_text(css("form"), "Choose at least one target.")
+
+    tab.click("Mars")
+    tab.click("Something else")
+    tab.type("Target's name", "Uranus")
+    tab.click("Save target")
+    tab.click("Post night")
+    expect tab.texts(css(".hero hgroup")) == ["Friday, Mar 5 8:30 PM · Miller's Field"]
+    expect tab.texts(css(".hero .pill")) == ["Mars", "Uranus"]
+
+    tab.click("Change")
+    tab.click("Mars")
+    tab.click("Pleiades")
+    tab.click("Save night")
+    expect tab.texts(css(".hero .pill")) == ["Uranus", "Pleiades"]
+  })
+}
+
+test "nights are listed by date, and move into the past by themselves" with scenarios, test_tabs {
+  play(() => {
+    boss = organizer()
+    for (day, place) in [(9, "Pier"), (1, "Dome"), (12, "Farm"), (2, "Park")] {
+      _ = boss.send(Server.nights.post(plan_for(evening(day), ["mars"], place)))
+    }
+
+    tab = greeter("ann").open_tab("/nights")
+    expect tab.texts(css("#coming h3")) == ["Dome", "Park", "Pier", "Farm"]
+    expect not tab.is_visible("Post a night")
+    wait(36h)
+    tab.reload()
+    expect tab.texts(css(".night-link .badge")) == ["Under way", "Needs a sky report"]
+    wait(6h)
+    tab.reload()
+    expect tab.texts(css("#coming h3")) == ["Pier", "Farm"]
+    expect tab.texts(css("#past h3")) == ["Park", "Dome"]
+  })
+}
+
+test "a greeter can't post or change a night" with scenarios {
+  play(() => {
+    (ann, plan) = (greeter("ann"), plan_for(evening(5), ["mars"]))
+    id = organizer().send(Server.nights.post(plan))
+    expect ann.send(Server.nights.post(plan)) fails e
+      and e.message == "Only an organizer can post a night."
+    expect ann.send(Server.nights.change(id, Edit.of(plan, plan_for(evening(6), ["mars"])))) fails e
+      and e.message == "Only an organizer can change a night."
+  })
+}
+
+test "a plan needs a likely date and real targets, and can't undo a newer one" with scenarios {
+  play(() => {
+    boss = organizer()
+    for starts in [Moment.epoch(), evening(5) + 24h * 800] {
+      expect post_night(boss, starts, ["mars"]) fails e and e.message.contains("Check the year")
+    }
+
+    expect post_night(boss, evening(5), ["vulcan"]) fails e and e.message.contains("sky list")
+    expect post_night(boss, evening(5), ["mars", "mars"]) fails e and e.message.contains("once")
+
+    first = plan_for(evening(5), ["mars"])
+    id = boss.send(Server.nights.post(first))
+    _ = boss.send(Server.nights.change(id, Edit.of(first, plan_for(evening(6), ["mars"]))))
+    expect boss.send(Server.nights.change(id, Edit.of(first, plan_for(evening(5), [
+      "moon",
+    ])))) fails e and e.code == "changed_elsewhere"
+  })
+}

@@ -1,0 +1,38 @@
+// The rows that the server saves. A form shows the message that follows each `where`.
+import ../share/sky { Kind }
+
+pub type Name = Text
+  where not it.is_blank() and it.char_count() <= 100, "Enter a name of up to 100 characters."
+
+pub type Note = Text where it.char_count() <= 1_000, "Keep the note to 1,000 characters."
+
+// ## Targets
+
+pub type TargetName = Text
+  where not it.is_blank() and it.char_count() <= 40, "Enter a name of up to 40 characters."
+
+// A target that the club has added to the classics in share/sky.stet.
+pub data AddedTarget { name: TargetName, kind: Kind }
+
+// ## Nights
+
+pub type Place = Text
+  where not it.is_blank() and it.char_count() <= 100, "Enter a place of up to 100 characters."
+
+pub type PlannedTargets = List<Text> where it.size >= 1
+
+pub type Outcome = pending | called_off | reported(seen: List<Text>)
+
+pub data Night {
+  starts: Moment,
+  place: Place,
+  note: Note,
+  planned: PlannedTargets,
+  outcome: Outcome = :pending,
+}
+
+pub const night_length = 6h
+
+pub fn Night.is_over(self, now: Moment) -> Bool {
+  @outcome is not :pending or now >= @starts + night_length
+}
