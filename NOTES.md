@@ -41,6 +41,7 @@ Invitations:
 
 ## Other rules that a user would notice
 - A newcomer has from one to five wishes, all from the sky list. No two targets share a name.
+- No two newcomers share a name, so that nobody is recorded, and then invited, twice.
 - A night's ranking has the people who have an unmet wish on its plan. It leaves out members, and
   whoever is already invited or checked in. After wishes and cloudy nights, someone who has had no
   wish met comes first, and then whoever was recorded first.

@@ -77,3 +77,8 @@ button.tile { border-style: dashed; background: none; color: var(--muted-foregro
 .hero > header { display: flex; flex-wrap: wrap; align-items: center; gap: .75rem 1rem }
 .hero > *, .hero h2 { margin: 0 }
 .hero .pill { --art: 2.25rem; background: var(--background); font-size: .95rem }
+
+/* Newcomers */
+.contact { --gap: .25rem 1rem; margin-top: .35rem }
+.contact > a { display: inline-flex; align-items: center; gap: .35rem; overflow-wrap: anywhere }
+td .pills { padding-block: .35rem }

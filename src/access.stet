@@ -2,9 +2,10 @@
 // test the user themselves.
 import calls
 import server/backend { User }
+import server/private_rows { Private }
 import ../share/sky { Target }
 import ./roles { Role }
-import ./rows { Night }
+import ./rows { Newcomer, Night, Profile }
 import ./state { State }
 
 // A user who has been let in, as a greeter or an organizer. Only this module can make one, so
@@ -49,4 +50,24 @@ pub fn night_ids(db: State, _: Greeter) -> List<Text> { db.nights.all().keys() }
 
 pub fn night(db: State, _: Greeter, id: Str) -> Night {
   db.nights.get(id) else fail calls.not_found("There's no such night.")
+}
+
+// Gives them in the order that they were recorded.
+pub fn newcomer_ids(db: State, _: Greeter) -> List<Text> { db.newcomers.all().keys() }
+
+pub fn newcomer(db: State, _: Greeter, id: Str) -> Newcomer {
+  db.newcomers.get(id) else fail calls.not_found(unlisted)
+}
+
+const unlisted = "That person isn't on the list. An organizer may have removed them."
+
+// Every profile has this owner, since all of the greeters share them.
+const club = "club"
+
+pub fn for_the_club(take row: Profile) -> Private<Profile> { Private(club, row) }
+
+// No other code can look inside a profile, as main.stet claims.
+pub fn profile(db: State, _: Greeter, id: Str) -> Profile {
+  stored = db.profiles.get(id) else fail calls.not_found(unlisted)
+  stored.read(private_rows.read_as(club)) else panic("the club owns every profile")
 }

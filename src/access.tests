@@ -3,6 +3,7 @@ import server/scenarios { anonymous }
 import server/two_worlds
 import ./account { joined }
 import ./main { play }
+import ./newcomers { Details, record_newcomer }
 import ./nights { evening, post_night }
 import ./team { greeter, invited, organizer }
 
@@ -13,6 +14,7 @@ test "each route refuses those who may not use it" with scenarios {
   access_test.run(play, set_up_users, [
     :shared("/_calls/account/join"),
     :shared("/_calls/reset/*"),
+    :shared_input("/_calls/account/change_password", "new_password"),  // It may be any text.
   ])
 }
 
@@ -29,6 +31,23 @@ test "only an organizer can tell what a greeter's email address is" with scenari
   })
 }
 
+test "someone who hasn't been let in can't tell that a newcomer was recorded" with scenarios {
+  set_time_limit(5m)
+  two_worlds.run(play, worlds => {
+    (ann, stranger) = (greeter("ann"), joined("mal"))
+    recording = Server.newcomers.record(Details { name: "Ida", wishes: ["saturn"] })
+    _ = worlds.secretly(
+      owner: ann,
+      outsiders: [stranger, anonymous()],
+      () => ann.post_call(recording),
+    )
+
+    // A greeter would be told that the name is taken.
+    expect stranger.send(recording) fails e and e.code == "waiting"
+    expect anonymous().send(recording) fails e and e.kind is :signed_out
+  })
+}
+
 // These list what's allowed after `except`, so that a route that's added later is refused too.
 const only_for_the_club = """
   /_calls/* except /_calls/session /_calls/sign_out /_calls/reset/* /_calls/account/join
@@ -39,6 +58,8 @@ const only_for_organizers = """
   {only_for_the_club}
   /_calls/account/me /_calls/targets/list /_calls/targets/add
   /_calls/nights/list /_calls/nights/one
+  /_calls/newcomers/list /_calls/newcomers/one /_calls/newcomers/details
+  /_calls/newcomers/record /_calls/newcomers/change
   """
 
 // This is called for each of two names, on one server.
@@ -47,6 +68,7 @@ fn set_up_users(name: Str) -> Customer {
   expect signed_out.post("/_calls/sign_out", "").status() == 204
   (helper, (leaver, leaver_id)) = (greeter("greeter-{name}"), invited("left-{name}"))
   _ = post_night(boss, evening(5), ["saturn"])
+  _ = record_newcomer(leaver, "Newcomer {name}", ["saturn"])
   Customer {
     people: [waiting],
     staff: [copy boss, copy helper],

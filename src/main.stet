@@ -10,10 +10,15 @@ import server/compression
 import server/config
 import server/earlier_pages
 import server/http
+import server/private_rows
 import server/saved_state
+import ./access
 import ./routes
 import ./state { database }
 import ./team
+
+// A newcomer's name and contact details can only be read by access.profile, which takes a Greeter.
+claim never uses private_rows.read_as except [access.profile]
 
 fn main() {
   system.private_file_modes()  // so that this machine's other users can't read what it saves

@@ -1,4 +1,5 @@
 // The rows that the server saves. A form shows the message that follows each `where`.
+import email { Email }
 import ../share/sky { Kind }
 
 pub type Name = Text
@@ -36,3 +37,17 @@ pub const night_length = 6h
 pub fn Night.is_over(self, now: Moment) -> Bool {
   @outcome is not :pending or now >= @starts + night_length
 }
+
+// ## Newcomers
+
+pub type Phone = Text where it.char_count() <= 40, "Enter a phone number of up to 40 characters."
+
+// Who a newcomer is, and how to reach them. It's saved apart from the rest, as a private row.
+pub data Profile { name: Name, email: Email?, phone: Phone?, note: Note }
+
+pub type Wishes = List<Text> where 1 <= it.size <= 5
+
+// Who logged something, and when.
+pub data Stamp { by: Text, at: Moment }
+
+pub data Newcomer { wishes: Wishes, may_contact: Bool, recorded: Stamp }

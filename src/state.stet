@@ -2,17 +2,20 @@
 // synced to a log on disk before the reply is sent.
 import calls
 import server/members
+import server/private_rows { Private }
 import server/saved_state
 import server/store
 import ../share/sky
 import ./roles { Role }
-import ./rows { AddedTarget, Name, Night }
+import ./rows { AddedTarget, Name, Newcomer, Night, Profile }
 
 pub type State {
   // By user id. Show these to others, and not email addresses.
   pub names: store.Table<Text, Name> = store.Table(),
-  pub targets: store.Table<Text, AddedTarget> = store.Table(),  // by id
-  pub nights: store.Table<Text, Night> = store.Table(),         // by id
+  pub targets: store.Table<Text, AddedTarget> = store.Table(),        // by id
+  pub nights: store.Table<Text, Night> = store.Table(),               // by id
+  pub newcomers: store.Table<Text, Newcomer> = store.Table(),         // by id
+  pub profiles: store.Table<Text, Private<Profile>> = store.Table(),  // by newcomer
 }
 
 pub State is store.Tables
@@ -38,7 +41,7 @@ pub State is saved_state.Stored {
   // nothing is saved.
   fn rules(before: State, after: State, edit tx: saved_state.Tx) {
     // A new table won't compile until it's listed here.
-    State { names, targets, nights } = after
+    State { names, targets, nights, newcomers, profiles } = after
     is_greeter = tx.role >= Role.greeter.rank()
     is_organizer = tx.role >= Role.organizer.rank()
 
@@ -62,6 +65,12 @@ pub State is saved_state.Stored {
       may_change_nights,
     )
     proved require kept_nights
+
+    may_record = newcomers.all_changes(before.newcomers, (_, _, _) => is_greeter)
+      and profiles.all_changes(before.profiles, (_, _, _) => is_greeter)
+    kept_greeters_only =
+      tx.keeps_rule("only a greeter can change anything about a newcomer", may_record)
+    proved require kept_greeters_only
   }
 }
 

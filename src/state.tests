@@ -1,5 +1,7 @@
 // These tests break each rule on purpose. The mutations never do, so nothing else would notice if a
 // rule were weakened or removed.
+import ./access
+import ./rows { Stamp }
 
 const crab = AddedTarget { name: "Crab Nebula", kind: :nebula }
 
@@ -9,11 +11,20 @@ fn night_in(time: Duration) -> Night {
   Night { starts: now + time, place: "Hilltop", note: "", planned: ["saturn"] }
 }
 
+const by_ann = Stamp { by: "ann", at: now }
+const ida = Newcomer { wishes: ["saturn"], may_contact: true, recorded: by_ann }
+
+fn profile_of(name: Name) -> Private<Profile> {
+  access.for_the_club(Profile { name, email: none, phone: none, note: "" })
+}
+
 fn sample_state() -> State {
   var sample = State {}
   sample.targets.insert("crab", crab)
   sample.nights.insert("past", night_in(-24h))
   sample.nights.insert("next", night_in(24h))
+  sample.newcomers.insert("ida", ida)
+  sample.profiles.insert("ida", profile_of("Ida"))
   sample
 }
 
@@ -47,4 +58,12 @@ test "only an organizer can post or change a night, or record what was seen" {
   expect is_allowed(role, db => db.nights.put("past", clear)) == (role is :organizer)
   expect is_allowed(role, db => db.nights.put("new", night_in(48h))) == (role is :organizer)
   expect is_allowed(role, db => db.nights.put("next", night_in(48h))) == (role is :organizer)
+}
+
+test "only a greeter can change anything about a newcomer" {
+  role = each(Role.all)
+  is_in = role is not :waiting
+  expect is_allowed(role, db => db.newcomers.put("ida", Newcomer { ..ida, wishes: ["mars"] }))
+    == is_in
+  expect is_allowed(role, db => db.profiles.put("ida", profile_of("Ada"))) == is_in
 }

@@ -5,6 +5,9 @@ import site
 import ./layout { Doorway, Layout }
 import ./account_screen
 import ./home_screen
+import ./newcomer_form
+import ./newcomer_screen
+import ./newcomers_screen
 import ./night_form
 import ./night_screen
 import ./nights_screen

@@ -40,6 +40,9 @@ pub view Shell(children: view()) in Layout {
         <a href="/nights" aria-current={current("nights")}>
           <Icon name={icons.moon_star}/>"Nights"
         </a>
+        <a href="/newcomers" aria-current={current("newcomers")}>
+          <Icon name={icons.users}/>"Newcomers"
+        </a>
         <a href="/sky" aria-current={current("sky")}><Icon name={icons.sparkles}/>"Sky list"</a>
         if @me.is_organizer {
           <a href="/team" aria-current={current("team")}><Icon name={icons.id_card}/>"Team"</a>

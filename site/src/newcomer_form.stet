@@ -1,0 +1,79 @@
+// The screens that record a newcomer, and edit one. Their typing isn't kept on the device, since
+// it's about someone else and the device may be passed around.
+import editing { Draft }
+import router
+import ../../src/newcomers { Details }
+import ../../src/targets
+import ./layout { Field, Shell }
+import ./target_forms { NewTargetDialog }
+import ./target_picker { TargetPicker }
+
+view RecordScreen() at "/record" in Shell {
+  var draft = Draft<Details>.blank()
+  var is_adding_target = false
+
+  <title>"Record a newcomer"</title>
+  <h1>"Record a newcomer"</h1>
+  <form
+    data-never-store=""
+    edits={edit @draft}
+    key={1}
+    on.submit={
+      id = await Server.newcomers.record(form)
+      router.replace("/newcomers/{id}")
+    }
+  >
+    <DetailFields details={edit @draft} on.other={@is_adding_target = true}/>
+    <footer>
+      <button type="button" on.click={router.push("/newcomers")}>"Cancel"</button>
+      <button class="primary">"Save newcomer"</button>
+    </footer>
+  </form>
+  <NewTargetDialog is_open={edit @is_adding_target} on.add={@draft.wishes.push(Draft.of(value))}/>
+}
+
+view EditNewcomerScreen(id: Text) at "/newcomers/{id}/edit" in Shell {
+  live details = await Server.newcomers.details(id)
+  var draft = Draft.of(@details)
+  var is_adding_target = false
+
+  <title>"Edit {@details.name}"</title>
+  <h1>"Edit {@details.name}"</h1>
+  <form
+    data-never-store=""
+    edits={edit @draft}
+    key={id}
+    on.submit={
+      await Server.newcomers.change(id, form)
+      router.replace("/newcomers/{id}")
+    }
+  >
+    <DetailFields details={edit @draft} on.other={@is_adding_target = true}/>
+    <footer>
+      <button type="button" on.click={router.push("/newcomers/{id}")}>"Cancel"</button>
+      <button class="primary">"Save changes"</button>
+    </footer>
+  </form>
+  <NewTargetDialog is_open={edit @is_adding_target} on.add={@draft.wishes.push(Draft.of(value))}/>
+}
+
+view DetailFields(edit details: Draft<Details>, on.other) {
+  live targets = Server.targets.list()
+
+  <div class="fields">
+    <Field label="Name" value={edit @details.name} required autocomplete="off"/>
+    <Field label="Email" type="email" value={edit @details.email} autocomplete="off"/>
+    <Field label="Phone" type="tel" value={edit @details.phone} autocomplete="off"/>
+  </div>
+  <TargetPicker
+    legend="What do they long to see? Choose up to five."
+    targets={@targets else []}
+    chosen={edit @details.wishes}
+    on.other={on.other()}
+  />
+  <label>"Note" <textarea value={edit @details.note}></textarea></label>
+  <label>
+    <input type="checkbox" checked={edit @details.may_contact}/>
+    "They're happy to hear from us"
+  </label>
+}

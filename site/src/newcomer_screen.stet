@@ -1,0 +1,31 @@
+// One newcomer.
+import icons { Icon }
+import ../../src/newcomers
+import ../../src/people { Wish }
+import ./layout { Shell }
+import ./person_parts { ContactLinks }
+import ./target_art { TargetArt }
+
+view NewcomerScreen(id: Text) at "/newcomers/{id}" in Shell {
+  live person = await Server.newcomers.one(id)
+
+  <title>{@person.name}</title>
+  <header>
+    <hgroup><h1>{@person.name}</h1><ContactLinks person={@person}/></hgroup>
+    <a class="button" href="/newcomers/{id}/edit"><Icon name={icons.pencil}/>"Edit"</a>
+  </header>
+  if not @person.note.is_blank() { <p class="note">{@person.note}</p> }
+  <section>
+    <h2>"Wishes"</h2>
+    <ul class="cards">
+      for wish in @person.wishes key wish.target.id { <WishCard wish={wish}/> }
+    </ul>
+  </section>
+}
+
+view WishCard(wish: Wish) {
+  <li class="card target-card">
+    <TargetArt target={wish.target}/>
+    <div><h3>{wish.target.name}</h3></div>
+  </li>
+}

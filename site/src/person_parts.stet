@@ -1,0 +1,28 @@
+// The pieces that show a newcomer, on any screen.
+import icons { Icon }
+import ../../src/people { Person, Wish }
+import ./night_parts { TargetPill }
+
+pub view WishPills(wishes: [Wish]) {
+  <ul class="pills">
+    for wish in wishes key wish.target.id { <TargetPill target={wish.target}/> }
+  </ul>
+}
+
+pub view ContactLinks(person: Person) {
+  <div class="row contact">
+    if not person.may_contact {
+      <span class="badge danger">"Asked not to be contacted"</span>
+    } else if person.email is none and person.phone is none {
+      <span class="muted">"No contact details"</span>
+    } else {
+      if person.email is some(address) {
+        written: Text = "{address}"
+        <a href="mailto:{written}"><Icon name={icons.mail}/>{written}</a>
+      }
+      if person.phone is some(number) {
+        <a href={Href.tel(number)}><Icon name={icons.phone}/>{number}</a>
+      }
+    }
+  </div>
+}

@@ -1,0 +1,82 @@
+// Recording newcomers, and keeping their details up to date.
+import calls { Edit }
+import email { Email }
+import unicode
+import server/backend { Tx, User }
+import ./access { Greeter }
+import ./people { Person }
+import ./rows { Name, Newcomer, Note, Phone, Profile, Stamp, Wishes }
+import ./state { State }
+
+pub data Details {
+  name: Name,
+  email: Email? = none,
+  phone: Phone? = none,
+  note: Note = "",
+  wishes: List<Text>,
+  may_contact: Bool = true,
+}
+
+fn Details.profile(self) -> Profile {
+  Profile { name: @name, email: @email, phone: @phone, note: @note }
+}
+
+export query list(user: User, db: State) -> List<Person> {
+  people.everyone(db, access.as_greeter(user))
+}
+
+export query one(user: User, db: State, id: Text) -> Person {
+  people.find(db, access.as_greeter(user), id)
+}
+
+export query details(user: User, db: State, id: Text) -> Details {
+  saved_details(db, access.as_greeter(user), id)
+}
+
+// Returns the newcomer's id.
+export mutation record(user: User, edit db: State, edit tx: Tx, details: Details) -> Text {
+  greeter = access.as_greeter(user)
+  id = tx.new_id()
+  check_name_is_free(db, greeter, id, details.name)
+  wishes = checked_wishes(db, details.wishes)
+  recorded = Stamp { by: user.id, at: tx.now }
+  db.newcomers.insert(id, Newcomer { wishes, may_contact: details.may_contact, recorded })
+  db.profiles.insert(id, access.for_the_club(details.profile()))
+  id
+}
+
+export mutation change(user: User, edit db: State, id: Text, change: Edit<Details>) -> Details {
+  greeter = access.as_greeter(user)
+  var newcomer = access.newcomer(db, greeter, id)
+  typed = change.over(saved_details(db, greeter, id))
+  check_name_is_free(db, greeter, id, typed.name)
+  newcomer.wishes = checked_wishes(db, typed.wishes)
+  newcomer.may_contact = typed.may_contact
+  db.newcomers.put(id, newcomer)
+  db.profiles.put(id, access.for_the_club(typed.profile()))
+  typed
+}
+
+fn saved_details(db: State, greeter: Greeter, id: Str) -> Details {
+  Newcomer { wishes, may_contact, .. } = access.newcomer(db, greeter, id)
+  Profile { name, email: address, phone, note } = access.profile(db, greeter, id)
+  Details { name, email: address, phone, note, wishes, may_contact }
+}
+
+fn checked_wishes(db: State, ids: List<Text>) -> Wishes {
+  db.check_on_sky_list(ids)
+  Wishes.of(copy ids) else fail calls.invalid("Choose from one to five wishes.")
+}
+
+// Someone who was recorded twice could be invited twice. This goes by name, since a family often
+// shares its email address and its phone.
+fn check_name_is_free(db: State, greeter: Greeter, own_id: Str, name: Str) {
+  wanted = unicode.name_key(name)
+  for id in access.newcomer_ids(db, greeter) {
+    taken = access.profile(db, greeter, id).name
+    if id != own_id and unicode.name_key(taken) == wanted {
+      advice = "If this is someone else, add something to tell them apart."
+      fail calls.invalid("{taken} is already on the list. {advice}", field: "name")
+    }
+  }
+}

@@ -1,0 +1,88 @@
+import test_tabs { css }
+import server/scenarios { TestClient }
+import ./main { play }
+import ./team { greeter }
+
+pub fn record_newcomer(client: TestClient, name: Name, wishes: List<Text>) -> Text {
+  client.send(Server.newcomers.record(Details { name, wishes }))
+}
+
+pub fn change_details(client: TestClient, id: Str, change_them: fn(edit Details)) {
+  saved = client.send(Server.newcomers.details(id))
+  var typed = copy saved
+  change_them(edit typed)
+  _ = client.send(Server.newcomers.change(id, Edit.of(saved, typed)))
+}
+
+test "a greeter records a newcomer, and another edits them" with scenarios, test_tabs {
+  play(() => {
+    tab = greeter("ann").open_tab("/newcomers")
+    expect tab.is_visible("Nobody has been recorded yet.")
+    tab.click("Record a newcomer")
+    tab.type("Name", "Ida Okafor")
+    tab.type("Email", "ida@example.com")
+    tab.type("Phone", "555 0101")
+    tab.click("Save newcomer")
+    expect tab.is_visible("Choose from one to five wishes.") and tab.value("Name") == "Ida Okafor"
+    tab.click("Saturn's rings")
+    tab.click("A comet")
+    tab.click("Save newcomer")
+    expect tab.texts(css(".target-card h3")) == ["Saturn's rings", "A comet"]
+    expect tab.attribute("ida@example.com", "href") == "mailto:ida@example.com"
+    expect tab.attribute("555 0101", "href") == "tel:5550101"
+
+    other = greeter("bo").open_tab(tab.address())
+    other.click("Edit")
+    other.click("A comet")
+    other.click("They're happy to hear from us")
+    other.click("Save changes")
+    expect other.texts(css(".target-card h3")) == ["Saturn's rings"]
+    expect other.texts(css(".contact")) == ["Asked not to be contacted"]
+  })
+}
+
+test "the table has the newest first, and searches names and wishes" with scenarios, test_tabs {
+  play(() => {
+    ann = greeter("ann")
+    _ = record_newcomer(ann, "Ida", ["saturn", "moon"])
+    scenarios.wait(1m)
+    _ = record_newcomer(ann, "Kai", ["mars"])
+    scenarios.wait(1m)
+    _ = record_newcomer(ann, "Jo", ["saturn"])
+    tab = ann.open_tab("/newcomers")
+    expect tab.texts(css(".row-link")) == ["Jo", "Kai", "Ida"]
+    tab.type("Search", "rings")
+    scenarios.wait(1s)
+    expect tab.texts(css(".row-link")) == ["Jo", "Ida"]
+    expect tab.texts(css("td .pill")) == ["Saturn's rings", "Saturn's rings", "Lunar craters"]
+  })
+}
+
+test "nobody is on the list twice, or has wishes that can't be met" with scenarios {
+  play(() => {
+    ann = greeter("ann")
+    _ = record_newcomer(ann, "Ida Okafor", ["saturn", "moon", "mars", "venus", "ring"])
+    expect record_newcomer(ann, "ida okafor ", ["mars"]) fails e
+      and e.message.starts_with("Ida Okafor is already on the list.")
+    kai = record_newcomer(ann, "Kai", ["mars"])
+    expect change_details(ann, kai, it => it.name = "IDA OKAFOR") fails e and e.field == "name"
+
+    six: List<Text> = ["saturn", "moon", "mars", "venus", "ring", "comet"]
+    expect record_newcomer(ann, "Jo", six) fails e and e.message.contains("one to five")
+    expect record_newcomer(ann, "Jo", ["vulcan"]) fails e and e.message.contains("sky list")
+    expect change_details(ann, kai, it => it.wishes = ["vulcan"]) fails e
+      and e.message.contains("sky list")
+  })
+}
+
+test "an old form can't undo someone's request not to be contacted" with scenarios {
+  play(() => {
+    (ann, bo) = (greeter("ann"), greeter("bo"))
+    ida = record_newcomer(ann, "Ida", ["saturn"])
+    shown = ann.send(Server.newcomers.details(ida))
+    change_details(bo, ida, it => it.may_contact = false)
+    late = Server.newcomers.change(ida, Edit.of(shown, Details { ..shown, note: "Has a scope" }))
+    expect ann.send(late) fails e and e.code == "changed_elsewhere"
+    expect not ann.send(Server.newcomers.one(ida)).may_contact
+  })
+}
