@@ -82,3 +82,13 @@ button.tile { border-style: dashed; background: none; color: var(--muted-foregro
 .contact { --gap: .25rem 1rem; margin-top: .35rem }
 .contact > a { display: inline-flex; align-items: center; gap: .35rem; overflow-wrap: anywhere }
 td .pills { padding-block: .35rem }
+.people { display: grid; margin: 0; padding: 0; list-style: none }
+.people > li { display: flex; flex-wrap: wrap; align-items: center; gap: .5rem .9rem; margin: 0; padding-block: .85rem }
+.people > li + li { border-top: 1px solid var(--border) }
+.summary { display: grid; flex: 1 1 12rem; gap: .35rem; min-width: 0; overflow-wrap: anywhere }
+.summary > * { margin: 0 }
+.summary h3 > a { color: inherit; text-decoration: none }
+.summary h3 > a:hover { text-decoration: underline }
+.finder > :first-child { flex: 1 1 12rem }
+.came { display: flex; align-items: center; gap: .5rem; padding: .6rem .9rem; border: 1px solid var(--border); border-radius: var(--radius); cursor: pointer }
+.came:has(:checked) { border-color: var(--primary) }

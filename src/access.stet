@@ -71,3 +71,8 @@ pub fn profile(db: State, _: Greeter, id: Str) -> Profile {
   stored = db.profiles.get(id) else fail calls.not_found(unlisted)
   stored.read(private_rows.read_as(club)) else panic("the club owns every profile")
 }
+
+// The newcomers who were checked in at a night.
+pub fn visitor_ids(db: State, _: Greeter, night_id: Str) -> List<Text> {
+  db.visits.all_with_key(it => it.night, night_id).keys().map(key => key.0)
+}

@@ -59,7 +59,7 @@ const only_for_organizers = """
   /_calls/account/me /_calls/targets/list /_calls/targets/add
   /_calls/nights/list /_calls/nights/one
   /_calls/newcomers/list /_calls/newcomers/one /_calls/newcomers/details
-  /_calls/newcomers/record /_calls/newcomers/change
+  /_calls/newcomers/record /_calls/newcomers/change /_calls/attendance/set /_calls/guests/list
   """
 
 // This is called for each of two names, on one server.

@@ -4,6 +4,7 @@ import email { Email }
 import unicode
 import server/backend { Tx, User }
 import ./access { Greeter }
+import ./attendance
 import ./people { Person }
 import ./rows { Name, Newcomer, Note, Phone, Profile, Stamp, Wishes }
 import ./state { State }
@@ -33,8 +34,14 @@ export query details(user: User, db: State, id: Text) -> Details {
   saved_details(db, access.as_greeter(user), id)
 }
 
-// Returns the newcomer's id.
-export mutation record(user: User, edit db: State, edit tx: Tx, details: Details) -> Text {
+// Returns the newcomer's id. If they were met at a night, this checks them in there too.
+export mutation record(
+  user: User,
+  edit db: State,
+  edit tx: Tx,
+  details: Details,
+  night_id: Text? = none,
+) -> Text {
   greeter = access.as_greeter(user)
   id = tx.new_id()
   check_name_is_free(db, greeter, id, details.name)
@@ -42,6 +49,10 @@ export mutation record(user: User, edit db: State, edit tx: Tx, details: Details
   recorded = Stamp { by: user.id, at: tx.now }
   db.newcomers.insert(id, Newcomer { wishes, may_contact: details.may_contact, recorded })
   db.profiles.insert(id, access.for_the_club(details.profile()))
+  if night_id is some(first_night) {
+    attendance.check_in(edit db, greeter, tx.now, first_night, id)
+  }
+
   id
 }
 

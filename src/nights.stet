@@ -11,7 +11,14 @@ pub data Plan { starts: Moment, place: Place, note: Note, planned: List<Text> }
 pub type Phase = upcoming | under_way | awaiting_report | reported | called_off
 
 // `is_ahead` is true of a night that was called off, too, until its time has passed.
-pub data NightCard { key id: Text, plan: Plan, phase: Phase, is_ahead: Bool, planned: List<Target> }
+pub data NightCard {
+  key id: Text,
+  plan: Plan,
+  phase: Phase,
+  is_ahead: Bool,
+  is_open_for_check_in: Bool,
+  planned: List<Target>,
+}
 
 fn Plan.new(night: Night) -> Plan {
   Plan { starts: night.starts, place: night.place, note: night.note, planned: night.planned }
@@ -33,6 +40,7 @@ pub fn card(db: State, greeter: Greeter, id: Str, now: Moment) -> NightCard {
     plan: Plan(night),
     phase: phase_of(night, now),
     is_ahead: night.outcome is not :reported(_) and now < night.starts + rows.night_length,
+    is_open_for_check_in: night.is_open_for_check_in(now),
     planned: night.planned.map(target_id => access.target(db, greeter, target_id)),
   }
 }
@@ -65,6 +73,10 @@ export mutation change(user: User, edit db: State, now: Now, id: Text, plan: Edi
   Plan { starts, place, note, .. } = typed
   if starts != saved.starts { check_start(starts, now) }
   changed = Night { ..saved, starts, place, note, planned: checked_targets(db, typed.planned) }
+  if db.visits.count_by(it => it.night, id) > 0 and not changed.is_open_for_check_in(now) {
+    fail calls.invalid("People came to this night. Post a new night instead.", field: "starts")
+  }
+
   db.nights.put(id, changed)
   Plan(changed)
 }

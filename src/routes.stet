@@ -3,6 +3,8 @@ import server/backend
 import server/http
 import ./account
 import ./account_mail
+import ./attendance
+import ./guests
 import ./newcomers
 import ./nights
 import ./reset
@@ -20,6 +22,8 @@ pub fn config() -> http.Config {
 // A file's add_routes serves its queries and mutations.
 pub fn add(edit router: backend.Router) {
   account.add_routes(edit router)
+  attendance.add_routes(edit router)
+  guests.add_routes(edit router)
   newcomers.add_routes(edit router)
   nights.add_routes(edit router)
   reset.add_routes(edit router)

@@ -32,7 +32,12 @@ pub data Night {
   outcome: Outcome = :pending,
 }
 
+const check_in_lead = 2h
 pub const night_length = 6h
+
+pub fn Night.is_open_for_check_in(self, now: Moment) -> Bool {
+  @outcome is not :called_off and now >= @starts - check_in_lead
+}
 
 pub fn Night.is_over(self, now: Moment) -> Bool {
   @outcome is not :pending or now >= @starts + night_length
@@ -51,3 +56,6 @@ pub type Wishes = List<Text> where 1 <= it.size <= 5
 pub data Stamp { by: Text, at: Moment }
 
 pub data Newcomer { wishes: Wishes, may_contact: Bool, recorded: Stamp }
+
+// A newcomer's attendance at a night.
+pub data Visit { logged: Stamp }

@@ -7,7 +7,13 @@ import server/saved_state
 import server/store
 import ../share/sky
 import ./roles { Role }
-import ./rows { AddedTarget, Name, Newcomer, Night, Profile }
+import ./rows { AddedTarget, Name, Newcomer, Night, Profile, Visit }
+
+pub data VisitIndexes { night: store.Index<Text> }
+
+pub VisitIndexes is store.Indexes<(Text, Text), Visit> {
+  fn add_keys(edit self, key: (Text, Text), _visit: Visit) { @night.add(key.1) }
+}
 
 pub type State {
   // By user id. Show these to others, and not email addresses.
@@ -16,6 +22,9 @@ pub type State {
   pub nights: store.Table<Text, Night> = store.Table(),               // by id
   pub newcomers: store.Table<Text, Newcomer> = store.Table(),         // by id
   pub profiles: store.Table<Text, Private<Profile>> = store.Table(),  // by newcomer
+
+  // By newcomer and night.
+  pub visits: store.Table<(Text, Text), Visit, store.InMemory, VisitIndexes> = store.Table(),
 }
 
 pub State is store.Tables
@@ -41,7 +50,7 @@ pub State is saved_state.Stored {
   // nothing is saved.
   fn rules(before: State, after: State, edit tx: saved_state.Tx) {
     // A new table won't compile until it's listed here.
-    State { names, targets, nights, newcomers, profiles } = after
+    State { names, targets, nights, newcomers, profiles, visits } = after
     is_greeter = tx.role >= Role.greeter.rank()
     is_organizer = tx.role >= Role.organizer.rank()
 
@@ -68,9 +77,24 @@ pub State is saved_state.Stored {
 
     may_record = newcomers.all_changes(before.newcomers, (_, _, _) => is_greeter)
       and profiles.all_changes(before.profiles, (_, _, _) => is_greeter)
+      and visits.all_changes(before.visits, (_, _, _) => is_greeter)
     kept_greeters_only =
       tx.keeps_rule("only a greeter can change anything about a newcomer", may_record)
     proved require kept_greeters_only
+
+    in_time = visits.all_changes(before.visits, (key, _, visit) => {
+      visit is none or (nights.get(key.1) is some(night) and night.is_open_for_check_in(tx.now))
+    })
+
+    stays_open = nights.all_changes(before.nights, (id, _, night) => {
+      visits.count_by(it => it.night, id) == 0 or night?.is_open_for_check_in(tx.now) == true
+    })
+
+    kept_check_in = tx.keeps_rule(
+      "nobody is checked in on a night that's still to come or was called off",
+      in_time and stays_open,
+    )
+    proved require kept_check_in
   }
 }
 

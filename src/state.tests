@@ -13,6 +13,7 @@ fn night_in(time: Duration) -> Night {
 
 const by_ann = Stamp { by: "ann", at: now }
 const ida = Newcomer { wishes: ["saturn"], may_contact: true, recorded: by_ann }
+const visit = Visit { logged: by_ann }
 
 fn profile_of(name: Name) -> Private<Profile> {
   access.for_the_club(Profile { name, email: none, phone: none, note: "" })
@@ -25,6 +26,7 @@ fn sample_state() -> State {
   sample.nights.insert("next", night_in(24h))
   sample.newcomers.insert("ida", ida)
   sample.profiles.insert("ida", profile_of("Ida"))
+  sample.visits.insert(("ida", "past"), visit)
   sample
 }
 
@@ -66,4 +68,13 @@ test "only a greeter can change anything about a newcomer" {
   expect is_allowed(role, db => db.newcomers.put("ida", Newcomer { ..ida, wishes: ["mars"] }))
     == is_in
   expect is_allowed(role, db => db.profiles.put("ida", profile_of("Ada"))) == is_in
+  expect is_allowed(role, db => db.visits.remove(("ida", "past"))) == is_in
+}
+
+test "nobody is checked in on a night that's still to come or was called off" {
+  expect not is_allowed(:greeter, db => db.visits.put(("ida", "next"), visit))
+  expect not is_allowed(:organizer, db => db.nights.put("past", night_in(3h)))
+  expect is_allowed(:organizer, db => db.nights.put("past", night_in(2h)))
+  called_off = Night { ..night_in(-24h), outcome: :called_off }
+  expect not is_allowed(:organizer, db => db.nights.put("past", called_off))
 }

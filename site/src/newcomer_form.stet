@@ -1,14 +1,18 @@
 // The screens that record a newcomer, and edit one. Their typing isn't kept on the device, since
 // it's about someone else and the device may be passed around.
 import editing { Draft }
+import locale
 import router
 import ../../src/newcomers { Details }
+import ../../src/nights { NightCard }
 import ../../src/targets
 import ./layout { Field, Shell }
 import ./target_forms { NewTargetDialog }
 import ./target_picker { TargetPicker }
 
-view RecordScreen() at "/record" in Shell {
+// `night` is the one whose check-in the greeter came from.
+view RecordScreen(night: Text? = none) at "/record" in Shell {
+  live nights = await Server.nights.list()
   var draft = Draft<Details>.blank()
   var is_adding_target = false
 
@@ -20,10 +24,15 @@ view RecordScreen() at "/record" in Shell {
     key={1}
     on.submit={
       id = await Server.newcomers.record(form)
-      router.replace("/newcomers/{id}")
+      if night is some(from) {
+        router.replace("/nights/{from}")
+      } else {
+        router.replace("/newcomers/{id}")
+      }
     }
   >
     <DetailFields details={edit @draft} on.other={@is_adding_target = true}/>
+    <FirstNightField nights={@nights} chosen={night}/>
     <footer>
       <button type="button" on.click={router.push("/newcomers")}>"Cancel"</button>
       <button class="primary">"Save newcomer"</button>
@@ -76,4 +85,24 @@ view DetailFields(edit details: Draft<Details>, on.other) {
     <input type="checkbox" checked={edit @details.may_contact}/>
     "They're happy to hear from us"
   </label>
+}
+
+// Starts on tonight, if there's a night on.
+view FirstNightField(nights: [NightCard], chosen: Text?) {
+  live open = nights.filter(night => night.is_open_for_check_in).reversed()
+  live tonight = @open.first_where(night => night.is_ahead)?.id
+
+  <div class="fields">
+    <label>
+      "Check them in at"
+      <select name="night_id" value={chosen else @tonight else ""}>
+        <option value="">"No night"</option>
+        for night in @open {
+          <option value={night.id}>
+            "{locale.moment_date(night.plan.starts)}, {night.plan.place}"
+          </option>
+        }
+      </select>
+    </label>
+  </div>
 }

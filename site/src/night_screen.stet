@@ -2,13 +2,16 @@
 import icons { Icon }
 import locale
 import ../../src/account
+import ../../src/guests
 import ../../src/nights { NightCard }
+import ./check_in { CheckIn }
 import ./layout { Shell }
 import ./night_parts { NightTargets, PhaseBadge, day_name }
 
 view NightScreen(id: Text) at "/nights/{id}" in Shell {
   live me = await Server.account.me()
   live night = await Server.nights.one(id)
+  live guests = await Server.guests.list(id)
 
   <title>{day_name(@night.plan.starts)}</title>
   <div class="hero">
@@ -23,6 +26,7 @@ view NightScreen(id: Text) at "/nights/{id}" in Shell {
     <NightTargets night={@night}/>
     if not @night.plan.note.is_blank() { <p class="note">{@night.plan.note}</p> }
   </div>
+  <CheckIn night={@night} guests={@guests}/>
 }
 
 view OrganizerButtons(night: NightCard) {

@@ -1,4 +1,5 @@
 // The pieces that show a newcomer, on any screen.
+import avatar { Avatar }
 import icons { Icon }
 import ../../src/people { Person, Wish }
 import ./night_parts { TargetPill }
@@ -24,5 +25,15 @@ pub view ContactLinks(person: Person) {
         <a href={Href.tel(number)}><Icon name={icons.phone}/>{number}</a>
       }
     }
+  </div>
+}
+
+// The start of a row in a list of people. `children` goes under their wishes.
+pub view PersonSummary(person: Person, children: view()) {
+  <Avatar name={person.name}/>
+  <div class="summary">
+    <h3><a href="/newcomers/{person.id}">{person.name}</a></h3>
+    <WishPills wishes={person.wishes}/>
+    children()
   </div>
 }

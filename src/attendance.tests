@@ -1,0 +1,61 @@
+import calls { Edit }
+import test_tabs { css }
+import server/scenarios { TestClient, wait }
+import ./guests
+import ./main { play }
+import ./newcomers { record_newcomer }
+import ./nights { evening, plan_for, post_night }
+import ./team { greeter, organizer }
+
+pub fn came(client: TestClient, night_id: Str, newcomer_id: Str) {
+  client.send(Server.attendance.set(night_id, newcomer_id, true))
+}
+
+test "a greeter checks in someone who is back, and someone new" with scenarios, test_tabs {
+  play(() => {
+    (ann, night) = (greeter("ann"), post_night(organizer(), evening(1), ["saturn"]))
+    _ = (record_newcomer(ann, "Kai", ["mars"]), record_newcomer(ann, "Zoë", ["saturn"]))
+    wait(10h)
+    tab = ann.open_tab("/nights/{night}")
+    expect tab.is_visible("Nobody has been checked in.")
+    tab.type("Check someone in", "zoe")
+    tab.press("enter")
+    expect tab.is_checked("Zoë came")
+
+    tab.click("Someone new")
+    tab.type("Name", "Ida")
+    tab.click("Mars")
+    tab.click("Save newcomer")
+    expect tab.texts(css("#check-in h3")) == ["Ida", "Zoë"]
+    tab.click("Zoë came")
+    expect tab.texts(css("#check-in h3")) == ["Ida"]
+  })
+}
+
+test "check-in opens two hours before a night, and stays open after it" with scenarios {
+  play(() => {
+    (ann, night) = (greeter("ann"), post_night(organizer(), evening(1), ["saturn"]))
+    (ida, kai) = (record_newcomer(ann, "Ida", ["saturn"]), record_newcomer(ann, "Kai", ["mars"]))
+    wait(8h + 55m)
+    expect came(ann, night, ida) fails e and e.message.contains("two hours before")
+    wait(6m)
+    came(ann, night, ida)
+    came(ann, night, ida)
+    wait(72h)
+    came(ann, night, kai)
+    expect ann.send(Server.guests.list(night)).map(it => it.person.name) == ["Ida", "Kai"]
+    expect came(ann, night, "nobody") fails e and e.kind is :not_found
+    expect came(ann, "never", ida) fails e and e.kind is :not_found
+  })
+}
+
+test "a night that people came to can't be moved into the future" with scenarios {
+  play(() => {
+    (boss, plan) = (organizer(), plan_for(evening(1) - 24h, ["saturn"]))
+    night = boss.send(Server.nights.post(plan))
+    came(boss, night, record_newcomer(boss, "Ida", ["saturn"]))
+    postponing = Server.nights.change(night, Edit.of(plan, plan_for(evening(9), ["saturn"])))
+    expect boss.send(postponing) fails e and e.message.contains("Post a new night")
+    _ = boss.send(Server.nights.change(night, Edit.of(plan, plan_for(evening(1) - 25h, ["mars"]))))
+  })
+}
