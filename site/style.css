@@ -92,3 +92,7 @@ td .pills { padding-block: .35rem }
 .finder > :first-child { flex: 1 1 12rem }
 .came { display: flex; align-items: center; gap: .5rem; padding: .6rem .9rem; border: 1px solid var(--border); border-radius: var(--radius); cursor: pointer }
 .came:has(:checked) { border-color: var(--primary) }
+.pill.seen { border-color: var(--success-mark) }
+.pill.seen > svg:not(.art) { color: var(--success) }
+.pill.faded { color: var(--muted-foreground) }
+.pill.faded > .art { filter: grayscale(1); opacity: .55 }

@@ -3,6 +3,7 @@ import calls { Edit }
 import server/backend { Now, Tx, User }
 import ../share/sky { Target }
 import ./access { Greeter }
+import ./outcomes { Report }
 import ./rows { Night, Note, Place, PlannedTargets }
 import ./state { State }
 
@@ -18,9 +19,11 @@ pub data NightCard {
   is_ahead: Bool,
   is_open_for_check_in: Bool,
   planned: List<Target>,
+  report: Report,
+  seen: List<Target>,
 }
 
-fn Plan.new(night: Night) -> Plan {
+pub fn Plan.new(night: Night) -> Plan {
   Plan { starts: night.starts, place: night.place, note: night.note, planned: night.planned }
 }
 
@@ -42,6 +45,8 @@ pub fn card(db: State, greeter: Greeter, id: Str, now: Moment) -> NightCard {
     is_ahead: night.outcome is not :reported(_) and now < night.starts + rows.night_length,
     is_open_for_check_in: night.is_open_for_check_in(now),
     planned: night.planned.map(target_id => access.target(db, greeter, target_id)),
+    report: Report(night),
+    seen: night.seen().map(target_id => access.target(db, greeter, target_id)),
   }
 }
 
@@ -75,6 +80,10 @@ export mutation change(user: User, edit db: State, now: Now, id: Text, plan: Edi
   changed = Night { ..saved, starts, place, note, planned: checked_targets(db, typed.planned) }
   if db.visits.count_by(it => it.night, id) > 0 and not changed.is_open_for_check_in(now) {
     fail calls.invalid("People came to this night. Post a new night instead.", field: "starts")
+  }
+
+  if changed.outcome is :reported(_) and now < starts {
+    fail calls.invalid("This night has a sky report. Post a new night instead.", field: "starts")
   }
 
   db.nights.put(id, changed)

@@ -35,7 +35,8 @@ test "an organizer posts a night, and then changes it" with scenarios, test_tabs
     expect tab.texts(css(".hero hgroup")) == ["Friday, Mar 5 8:30 PM · Miller's Field"]
     expect tab.texts(css(".hero .pill")) == ["Mars", "Uranus"]
 
-    tab.click("Change")
+    tab.click("More")
+    tab.click("Change the plan")
     tab.click("Mars")
     tab.click("Pleiades")
     tab.click("Save night")

@@ -7,6 +7,7 @@ import ./attendance
 import ./guests
 import ./newcomers
 import ./nights
+import ./outcomes
 import ./reset
 import ./state { database }
 import ./targets
@@ -26,6 +27,7 @@ pub fn add(edit router: backend.Router) {
   guests.add_routes(edit router)
   newcomers.add_routes(edit router)
   nights.add_routes(edit router)
+  outcomes.add_routes(edit router)
   reset.add_routes(edit router)
   targets.add_routes(edit router)
   team.add_routes(edit router)

@@ -32,6 +32,10 @@ pub data Night {
   outcome: Outcome = :pending,
 }
 
+pub fn Night.seen(self) -> List<Text> {
+  if @outcome is :reported(seen) { seen } else { [] }
+}
+
 const check_in_lead = 2h
 pub const night_length = 6h
 

@@ -75,6 +75,13 @@ pub State is saved_state.Stored {
     )
     proved require kept_nights
 
+    has_started = nights.all_changes(before.nights, (_, _, row) => {
+      row is some(night) and (night.outcome is not :reported(_) or night.starts <= tx.now)
+    })
+
+    kept_reports = tx.keeps_rule("no night is removed, or reported before it starts", has_started)
+    proved require kept_reports
+
     may_record = newcomers.all_changes(before.newcomers, (_, _, _) => is_greeter)
       and profiles.all_changes(before.profiles, (_, _, _) => is_greeter)
       and visits.all_changes(before.visits, (_, _, _) => is_greeter)

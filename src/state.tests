@@ -78,3 +78,17 @@ test "nobody is checked in on a night that's still to come or was called off" {
   called_off = Night { ..night_in(-24h), outcome: :called_off }
   expect not is_allowed(:organizer, db => db.nights.put("past", called_off))
 }
+
+test "no night is removed, or reported before it starts" {
+  expect is_allowed(:organizer, db => db.nights.put("next", Night {
+    ..night_in(0s),
+    outcome: :reported([]),
+  }))
+
+  expect not is_allowed(:organizer, db => db.nights.put("next", Night {
+    ..night_in(1s),
+    outcome: :reported([]),
+  }))
+
+  expect not is_allowed(:organizer, db => db.nights.remove("next"))
+}

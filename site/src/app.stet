@@ -11,6 +11,7 @@ import ./newcomers_screen
 import ./night_form
 import ./night_screen
 import ./nights_screen
+import ./report_screen
 import ./reset_screens
 import ./sign_in { SignInForm }
 import ./sky_screen

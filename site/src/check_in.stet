@@ -11,6 +11,11 @@ import ./person_parts { PersonSummary }
 pub view CheckIn(night: NightCard, guests: [Guest]) {
   live rows = guests.sorted_by(guest => text_search.fold(guest.person.name))
 
+  if night.phase is :called_off {
+    <p class="empty">"This night was called off."</p>
+    return
+  }
+
   if not night.is_open_for_check_in {
     <p class="empty">"Check-in opens two hours before the night starts."</p>
     return

@@ -1,8 +1,8 @@
 // The pieces that show a night, on any screen.
+import icons { Icon }
 import locale
-import ../../share/sky { Target }
 import ../../src/nights { NightCard }
-import ./target_art { TargetArt }
+import ./target_pill { Mark, TargetPill }
 
 // Such as "Friday, March 5".
 pub fn day_name(at: Moment) -> Text {
@@ -35,17 +35,33 @@ pub view PhaseBadge(night: NightCard) {
     :upcoming => {}
     :under_way => <span class="badge primary">"Under way"</span>
     :awaiting_report => <span class="badge warning">"Needs a sky report"</span>
-    :reported => <span class="badge success">"Reported"</span>
+    :reported => <WeatherBadge night={night}/>
     :called_off => <span class="badge danger">"Called off"</span>
   }
 }
 
-pub view NightTargets(night: NightCard) {
-  <ul class="pills">
-    for target in night.planned { <TargetPill target={target}/> }
-  </ul>
+view WeatherBadge(night: NightCard) {
+  if night.seen.is_empty() {
+    <span class="badge"><Icon name={icons.cloud}/>"Clouded out"</span>
+  } else if night.planned.all(target => night.seen.has(target)) {
+    <span class="badge success"><Icon name={icons.sparkles}/>"Clear"</span>
+  } else {
+    <span class="badge"><Icon name={icons.cloud_moon}/>"Partly cloudy"</span>
+  }
 }
 
-pub view TargetPill(target: Target) {
-  <li class="pill"><TargetArt target={target}/>{target.name}</li>
+// What was planned, and then whatever else was seen.
+pub view NightTargets(night: NightCard) {
+  <ul class="pills">
+    for target in night.planned + night.seen.filter(it => not night.planned.has(it)) {
+      mark: Mark = if night.seen.has(target) {
+        :seen
+      } else if night.report.is_in {
+        :hidden
+      } else {
+        :plain
+      }
+      <TargetPill target={target} mark={mark}/>
+    }
+  </ul>
 }

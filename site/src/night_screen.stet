@@ -1,11 +1,11 @@
 // One night.
-import icons { Icon }
 import locale
 import ../../src/account
 import ../../src/guests
-import ../../src/nights { NightCard }
+import ../../src/nights
 import ./check_in { CheckIn }
 import ./layout { Shell }
+import ./night_buttons { OrganizerButtons }
 import ./night_parts { NightTargets, PhaseBadge, day_name }
 
 view NightScreen(id: Text) at "/nights/{id}" in Shell {
@@ -27,10 +27,4 @@ view NightScreen(id: Text) at "/nights/{id}" in Shell {
     if not @night.plan.note.is_blank() { <p class="note">{@night.plan.note}</p> }
   </div>
   <CheckIn night={@night} guests={@guests}/>
-}
-
-view OrganizerButtons(night: NightCard) {
-  <div class="row end">
-    <a class="button" href="/nights/{night.id}/edit"><Icon name={icons.pencil}/>"Change"</a>
-  </div>
 }

@@ -2,7 +2,7 @@
 import avatar { Avatar }
 import icons { Icon }
 import ../../src/people { Person, Wish }
-import ./night_parts { TargetPill }
+import ./target_pill { TargetPill }
 
 pub view WishPills(wishes: [Wish]) {
   <ul class="pills">

@@ -6,7 +6,13 @@ import ./target_art { TargetArt }
 
 // `on.other` asks for a target that isn't on the sky list. Its dialog has a form, so the screen has
 // to draw that outside its own.
-pub view TargetPicker(legend: Str, targets: [Target], edit chosen: Draft<List<Text>>, on.other) {
+pub view TargetPicker(
+  legend: Str,
+  targets: [Target],
+  edit chosen: Draft<List<Text>>,
+  may_add: Bool = true,
+  on.other,
+) {
   <fieldset>
     <legend>{legend}</legend>
     <div class="tiles">
@@ -17,10 +23,12 @@ pub view TargetPicker(legend: Str, targets: [Target], edit chosen: Draft<List<Te
           <input type="checkbox" aria-label={target.name} value={target.id} checked={edit @chosen}/>
         </label>
       }
-      <button type="button" class="plain tile" on.click={on.other()}>
-        <Icon name={icons.plus}/>
-        "Something else"
-      </button>
+      if may_add {
+        <button type="button" class="plain tile" on.click={on.other()}>
+          <Icon name={icons.plus}/>
+          "Something else"
+        </button>
+      }
     </div>
   </fieldset>
 }

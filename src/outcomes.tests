@@ -1,0 +1,116 @@
+import test_tabs { css }
+import server/scenarios { TestClient }
+import ./attendance { came }
+import ./main { play }
+import ./newcomers { record_newcomer }
+import ./nights { evening, plan_for, post_night }
+import ./team { greeter, organizer }
+
+// 8 PM, this many days before a scene's first evening.
+pub fn days_ago(days: Int) -> Moment { evening(1) - 24h * days }
+
+pub fn report_seen(client: TestClient, night_id: Str, seen: List<Text>) {
+  shown = client.send(Server.nights.one(night_id)).report
+  _ = client.send(Server.outcomes.report(night_id, Edit.of(shown, Report { ..shown, seen })))
+}
+
+pub fn call_night_off(client: TestClient, night_id: Str) {
+  shown = client.send(Server.nights.one(night_id)).plan
+  client.send(Server.outcomes.call_off(night_id, Seen.of(shown)))
+}
+
+test "an organizer reports a night, corrects that and withdraws it" with scenarios, test_tabs {
+  play(() => {
+    boss = organizer()
+    tab = boss.open_tab("/nights/{post_night(boss, days_ago(1), ["saturn", "mars"])}")
+    tab.click("Record what was seen")
+    tab.click("Save as clouded out")
+    expect tab.texts(css(".hero .badge")) == ["Clouded out"]
+
+    tab.click("Correct the report")
+    tab.click("Mars")
+    tab.click("We saw something that wasn't planned")
+    tab.click("A shooting star")
+    tab.click("Save sky report")
+    expect tab.texts(css(".hero .badge")) == ["Partly cloudy"]
+    expect tab.texts(css(".hero .pill"))
+      == ["Saturn's rings (not seen)", "Mars (seen)", "A shooting star (seen)"]
+
+    tab.click("Correct the report")
+    tab.click("Saturn's rings")
+    tab.click("Save sky report")
+    expect tab.texts(css(".hero .badge")) == ["Clear"]
+
+    tab.click("More")
+    tab.click("Withdraw the report")
+    tab.click("Withdraw")
+    expect tab.texts(css(".hero .badge")) == ["Needs a sky report"]
+  })
+}
+
+test "an organizer calls off a night, and puts it back on" with scenarios, test_tabs {
+  play(() => {
+    boss = organizer()
+    tab = boss.open_tab("/nights/{post_night(boss, evening(5), ["saturn"])}")
+    tab.click("More")
+    tab.click("Call off")
+    tab.click("Call it off")
+    expect tab.texts(css(".hero .badge")) == ["Called off"]
+    tab.click("Put it back on")
+    expect tab.count(css(".hero .badge")) == 0
+  })
+}
+
+test "only an organizer can record what was seen, or call off a night" with scenarios, test_tabs {
+  play(() => {
+    (boss, ann) = (organizer(), greeter("ann"))
+    night = post_night(boss, days_ago(1), ["saturn"])
+    expect ann.open_tab("/nights/{night}").count(css(".hero a, .hero button")) == 0
+    expect report_seen(ann, night, ["saturn"]) fails e
+      and e.message == "Only an organizer can record what was seen."
+    expect call_night_off(ann, night) fails e and e.kind is :forbidden
+    expect ann.send(Server.outcomes.put_back_on(night)) fails e and e.kind is :forbidden
+
+    report_seen(boss, night, ["saturn"])
+    shown = Seen.of(Report { is_in: true, seen: ["saturn"] })
+    expect ann.send(Server.outcomes.withdraw_report(night, shown)) fails e and e.kind is :forbidden
+  })
+}
+
+test "nothing is seen on a night that's still to come or was called off" with scenarios {
+  play(() => {
+    boss = organizer()
+    expect report_seen(boss, post_night(boss, evening(1), ["mars"]), ["mars"]) fails e
+      and e.message == "That night hasn't started yet."
+
+    off = post_night(boss, days_ago(1), ["mars"])
+    call_night_off(boss, off)
+    expect report_seen(boss, off, ["mars"]) fails e and e.message == "That night was called off."
+    expect came(boss, off, record_newcomer(boss, "Ida", ["mars"])) fails e
+      and e.message == "That night was called off."
+  })
+}
+
+test "a night that took place can't be called off or postponed" with scenarios {
+  play(() => {
+    (boss, plan) = (organizer(), plan_for(days_ago(1), ["mars"]))
+    (visited, reported) = (boss.send(Server.nights.post(plan)), boss.send(Server.nights.post(plan)))
+    came(boss, visited, record_newcomer(boss, "Ida", ["mars"]))
+    report_seen(boss, reported, [])
+    expect call_night_off(boss, visited) fails e and e.message.starts_with("People came")
+    expect call_night_off(boss, reported) fails e and e.message.contains("has a sky report")
+    postponing = Server.nights.change(reported, Edit.of(plan, plan_for(evening(9), ["mars"])))
+    expect boss.send(postponing) fails e and e.message.contains("Post a new night")
+  })
+}
+
+test "a report can't replace one that its organizer hasn't seen" with scenarios {
+  play(() => {
+    boss = organizer()
+    (night, blank) = (post_night(boss, days_ago(1), ["mars"]), Report { is_in: false, seen: [] })
+    report_seen(boss, night, [])
+    late = Server.outcomes.report(night, Edit.of(blank, Report { ..blank, seen: ["mars"] }))
+    expect boss.send(late) fails e and e.code == "changed_elsewhere"
+    expect report_seen(boss, night, ["vulcan"]) fails e and e.message.contains("sky list")
+  })
+}
