@@ -96,3 +96,4 @@ td .pills { padding-block: .35rem }
 .pill.seen > svg:not(.art) { color: var(--success) }
 .pill.faded { color: var(--muted-foreground) }
 .pill.faded > .art { filter: grayscale(1); opacity: .55 }
+.target-card.is-met { border-color: var(--success-mark) }

@@ -3,8 +3,10 @@ import email { Email }
 import ../share/sky { Target }
 import ./access { Greeter }
 import ./state { State }
+import ./wishes
 
-pub data Wish { target: Target }
+// `met_at` is when the night began on which they first saw it.
+pub data Wish { target: Target, met_at: Moment? }
 
 pub data Person {
   key id: Text,
@@ -15,6 +17,7 @@ pub data Person {
   may_contact: Bool,
   recorded_at: Moment,
   wishes: List<Wish>,
+  cloudy_nights: Size,
 }
 
 pub fn everyone(db: State, greeter: Greeter) -> List<Person> {
@@ -23,6 +26,8 @@ pub fn everyone(db: State, greeter: Greeter) -> List<Person> {
 
 pub fn find(db: State, greeter: Greeter, id: Str) -> Person {
   (newcomer, profile) = (access.newcomer(db, greeter, id), access.profile(db, greeter, id))
+  their_wishes = newcomer.wishes.map(target_id => wish(db, greeter, id, target_id))
+  unmet = their_wishes.filter(it => it.met_at is none).map(it => it.target.id)
   Person {
     id,
     name: profile.name,
@@ -31,6 +36,14 @@ pub fn find(db: State, greeter: Greeter, id: Str) -> Person {
     note: profile.note,
     may_contact: newcomer.may_contact,
     recorded_at: newcomer.recorded.at,
-    wishes: newcomer.wishes.map(wish => Wish { target: access.target(db, greeter, wish) }),
+    wishes: their_wishes,
+    cloudy_nights: wishes.nights_attended(db, id).count(it => wishes.was_cloudy(it.night, unmet)),
+  }
+}
+
+fn wish(db: State, greeter: Greeter, newcomer_id: Str, target_id: Str) -> Wish {
+  Wish {
+    target: access.target(db, greeter, target_id),
+    met_at: wishes.first_sighting(db, newcomer_id, target_id)?.night.starts,
   }
 }

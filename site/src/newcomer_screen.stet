@@ -1,9 +1,10 @@
 // One newcomer.
 import icons { Icon }
+import locale
 import ../../src/newcomers
 import ../../src/people { Wish }
 import ./layout { Shell }
-import ./person_parts { ContactLinks }
+import ./person_parts { CloudyBadge, ContactLinks }
 import ./target_art { TargetArt }
 
 view NewcomerScreen(id: Text) at "/newcomers/{id}" in Shell {
@@ -16,7 +17,7 @@ view NewcomerScreen(id: Text) at "/newcomers/{id}" in Shell {
   </header>
   if not @person.note.is_blank() { <p class="note">{@person.note}</p> }
   <section>
-    <h2>"Wishes"</h2>
+    <div class="row"><h2>"Wishes"</h2><CloudyBadge person={@person}/></div>
     <ul class="cards">
       for wish in @person.wishes key wish.target.id { <WishCard wish={wish}/> }
     </ul>
@@ -24,8 +25,15 @@ view NewcomerScreen(id: Text) at "/newcomers/{id}" in Shell {
 }
 
 view WishCard(wish: Wish) {
-  <li class="card target-card">
+  <li class="card target-card" class.is-met={wish.met_at is not none}>
     <TargetArt target={wish.target}/>
-    <div><h3>{wish.target.name}</h3></div>
+    <div>
+      <h3>{wish.target.name}</h3>
+      if wish.met_at is some(night) {
+        <small class="success">"Seen {locale.moment_date(night)}"</small>
+      } else {
+        <small class="muted">"Still waiting"</small>
+      }
+    </div>
   </li>
 }

@@ -9,7 +9,7 @@ import ./layout { Shell }
 import ./person_parts { WishPills }
 
 // What the table searches and sorts by.
-data Line { id: Text, name: Text, contact: Text, wishes: Text, recorded: Moment }
+data Line { id: Text, name: Text, contact: Text, wishes: Text, met: Int, recorded: Moment }
 
 Line is fields.Fields
 
@@ -19,6 +19,7 @@ fn Line.new(person: Person) -> Line {
     name: person.name,
     contact: "{person.email.map(it => "{it}") else ""} {person.phone else ""}",
     wishes: person.wishes.map(wish => wish.target.name).join(", "),
+    met: person.wishes.count(wish => wish.met_at is not none),
     recorded: person.recorded_at,
   }
 }
@@ -35,6 +36,7 @@ view NewcomersScreen(
   live columns = [
     data_table.column("name", "Name", also_shows: ["contact"]),
     data_table.column("wishes", "Wishes", sortable: false, cell_class: "wrap"),
+    data_table.column("met", "Met", cell_class: "wide-only", searchable: false),
     data_table.column("recorded", "Recorded", cell_class: "wide-only", searchable: false),
   ]
   live query = data_table.Query {
@@ -65,6 +67,7 @@ view NewcomersScreen(
       match field {
         "name" => <a class="row-link" href="/newcomers/{line.id}">{line.name}</a>
         "wishes" => <WishPills wishes={person.wishes}/>
+        "met" => <span class="met">"{line.met} of {person.wishes.size}"</span>
         "recorded" => "{locale.moment_date(line.recorded)}"
         else => "{@table.cell_text(line, field)}"
       }

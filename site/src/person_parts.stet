@@ -6,7 +6,9 @@ import ./target_pill { TargetPill }
 
 pub view WishPills(wishes: [Wish]) {
   <ul class="pills">
-    for wish in wishes key wish.target.id { <TargetPill target={wish.target}/> }
+    for wish in wishes key wish.target.id {
+      <TargetPill target={wish.target} mark={if wish.met_at is none { :plain } else { :seen }}/>
+    }
   </ul>
 }
 
@@ -36,4 +38,13 @@ pub view PersonSummary(person: Person, children: view()) {
     <WishPills wishes={person.wishes}/>
     children()
   </div>
+}
+
+pub view CloudyBadge(person: Person) {
+  if person.cloudy_nights > 0 {
+    <span class="badge hue-1">
+      <Icon name={icons.cloud}/>
+      "Came on {person.cloudy_nights.with_noun("cloudy night", "cloudy nights")}"
+    </span>
+  }
 }

@@ -1,0 +1,91 @@
+import test_tabs { css }
+import server/scenarios { TestClient }
+import ./attendance { came }
+import ./main { play }
+import ./newcomers { change_details, record_newcomer }
+import ./nights { evening, post_night }
+import ./outcomes { days_ago, report_seen }
+import ./rows { Outcome }
+import ./team { organizer }
+
+// Posts a night that's over, checks the guests in and reports it. Returns its id.
+pub fn hold_night(
+  boss: TestClient,
+  starts: Moment,
+  planned: List<Text>,
+  seen: List<Text>,
+  guests: [Text],
+) -> Text {
+  night = post_night(boss, starts, planned)
+  for guest in guests { came(boss, night, guest) }
+  report_seen(boss, night, seen)
+  night
+}
+
+fn met_dates(client: TestClient, id: Str) -> List<Moment?> {
+  client.send(Server.newcomers.one(id)).wishes.map(wish => wish.met_at)
+}
+
+test "a wish is met only by attending a night on which it was seen" with scenarios, test_tabs {
+  play(() => {
+    boss = organizer()
+    ida = record_newcomer(boss, "Ida", ["saturn", "mars", "moon", "comet", "meteor"])
+    kai = record_newcomer(boss, "Kai", ["mars"])
+
+    // Saturn was only planned, she missed Mars, and the comet's night has no report.
+    _ = hold_night(boss, days_ago(9), ["saturn", "moon"], seen: ["moon", "meteor"], guests: [ida])
+    _ = hold_night(boss, days_ago(5), ["mars"], seen: ["mars"], guests: [kai])
+    came(boss, post_night(boss, days_ago(2), ["comet"]), ida)
+
+    tab = boss.open_tab("/newcomers/{ida}")
+    expect tab.texts(css(".target-card")) == [
+      "Saturn's rings Still waiting",
+      "Mars Still waiting",
+      "Lunar craters Seen Feb 20, 2027",
+      "A comet Still waiting",
+      "A shooting star Seen Feb 20, 2027",
+    ]
+    expect tab.is_visible("Came on 1 cloudy night")
+
+    tab.click("Newcomers")
+    expect tab.texts(css("td .pill.seen")).sorted()
+      == ["A shooting star (seen)", "Lunar craters (seen)", "Mars (seen)"]
+    expect tab.texts(css(".met")).sorted() == ["1 of 1", "2 of 5"]
+  })
+}
+
+test "a wish follows corrections to the report, the attendance and the wishes" with scenarios {
+  play(() => {
+    boss = organizer()
+    ida = record_newcomer(boss, "Ida", ["saturn"])
+    later = hold_night(boss, days_ago(2), ["saturn"], seen: ["saturn", "mars"], guests: [ida])
+    earlier = hold_night(boss, days_ago(9), ["saturn"], seen: ["saturn"], guests: [ida])
+    expect met_dates(boss, ida) == [some(days_ago(9))]
+    report_seen(boss, earlier, [])
+    expect met_dates(boss, ida) == [some(days_ago(2))]
+    change_details(boss, ida, it => it.wishes.push("mars"))
+    expect met_dates(boss, ida) == [some(days_ago(2)), some(days_ago(2))]
+    boss.send(Server.attendance.set(later, ida, false))
+    expect met_dates(boss, ida) == [none, none]
+  })
+}
+
+fn is_cloudy(outcome: Outcome, unmet: [Text]) -> Bool {
+  night = Night {
+    starts: evening(1),
+    place: "Pier",
+    note: "",
+    planned: ["saturn", "moon"],
+    outcome,
+  }
+
+  was_cloudy(night, unmet)
+}
+
+test "a night was cloudy if it showed nothing, or hid something that they're waiting for" {
+  expect is_cloudy(:reported([]), unmet: ["comet"])
+  expect is_cloudy(:reported(["moon"]), unmet: ["comet", "saturn"])
+  expect not is_cloudy(:reported(["moon"]), unmet: ["comet"])
+  expect not is_cloudy(:pending, unmet: ["saturn"])
+  expect not is_cloudy(:called_off, unmet: ["saturn"])
+}
