@@ -8,6 +8,7 @@ import server/store
 import ../share/sky
 import ./roles { Role }
 import ./rows { AddedTarget, Name, Newcomer, Night, Profile, Visit }
+import ./rules
 
 pub data VisitIndexes { night: store.Index<Text> }
 
@@ -49,57 +50,42 @@ pub State is saved_state.Stored {
   // This runs after every change, whichever mutation, job or sign-up made it. If a rule is broken,
   // nothing is saved.
   fn rules(before: State, after: State, edit tx: saved_state.Tx) {
-    // A new table won't compile until it's listed here.
-    State { names, targets, nights, newcomers, profiles, visits } = after
-    is_greeter = tx.role >= Role.greeter.rank()
-    is_organizer = tx.role >= Role.organizer.rank()
+    // A new table won't compile until it's listed here, as a reminder to give it a rule.
+    State { names: _, targets: _, nights: _, newcomers: _, profiles: _, visits: _ } = after
 
-    only_own_name = names.all_changes(before.names, (id, _, _) => is_organizer or id == tx.user_id)
-    tx.guard_rule("only an organizer can set someone else's name", only_own_name)
-
-    may_list = targets.all_changes(before.targets, (_, old_target, new_target) => {
-      new_target is not none and if old_target is none { is_greeter } else { is_organizer }
-    })
+    tx.guard_rule(
+      "only an organizer can set someone else's name",
+      rules.sets_only_own_name(before, after, tx),
+    )
 
     kept_sky_list = tx.keeps_rule(
       "greeters add targets, only an organizer corrects one, and none is removed",
-      may_list,
+      rules.keeps_sky_list(before, after, tx),
     )
     proved require kept_sky_list
 
-    // A night's row has what was seen, as well as its plan.
-    may_change_nights = nights.all_changes(before.nights, (_, _, _) => is_organizer)
     kept_nights = tx.keeps_rule(
       "only an organizer can post or change a night, or record what was seen",
-      may_change_nights,
+      rules.only_organizers_change_nights(before, after, tx),
     )
     proved require kept_nights
 
-    has_started = nights.all_changes(before.nights, (_, _, row) => {
-      row is some(night) and (night.outcome is not :reported(_) or night.starts <= tx.now)
-    })
-
-    kept_reports = tx.keeps_rule("no night is removed, or reported before it starts", has_started)
+    kept_reports = tx.keeps_rule(
+      "no night is removed, or reported before it starts",
+      rules.reports_follow_nights(before, after, tx),
+    )
     proved require kept_reports
 
-    may_record = newcomers.all_changes(before.newcomers, (_, _, _) => is_greeter)
-      and profiles.all_changes(before.profiles, (_, _, _) => is_greeter)
-      and visits.all_changes(before.visits, (_, _, _) => is_greeter)
-    kept_greeters_only =
-      tx.keeps_rule("only a greeter can change anything about a newcomer", may_record)
-    proved require kept_greeters_only
-
-    in_time = visits.all_changes(before.visits, (key, _, visit) => {
-      visit is none or (nights.get(key.1) is some(night) and night.is_open_for_check_in(tx.now))
-    })
-
-    stays_open = nights.all_changes(before.nights, (id, _, night) => {
-      visits.count_by(it => it.night, id) == 0 or night?.is_open_for_check_in(tx.now) == true
-    })
+    kept_newcomers = tx.keeps_rule(
+      "only a greeter can change anything about a newcomer",
+      rules.only_greeters_change_newcomers(before, after, tx),
+    )
+    proved require kept_newcomers
 
     kept_check_in = tx.keeps_rule(
       "nobody is checked in on a night that's still to come or was called off",
-      in_time and stays_open,
+      rules.checks_in_only_while_open(before, after, tx)
+        and rules.visited_nights_stay_open(before, after, tx),
     )
     proved require kept_check_in
   }

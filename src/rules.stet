@@ -1,0 +1,49 @@
+// What a change may do to the saved rows. Each of these is a rule in State.rules, which gives it
+// its name, and is tested in state.tests.
+import server/saved_state { Tx }
+import ./roles { Role }
+import ./state { State }
+
+fn is_greeter(tx: Tx) -> Bool { tx.role >= Role.greeter.rank() }
+fn is_organizer(tx: Tx) -> Bool { tx.role >= Role.organizer.rank() }
+
+pub fn sets_only_own_name(before: State, after: State, tx: Tx) -> Bool {
+  after.names.all_changes(before.names, (id, _, _) => is_organizer(tx) or id == tx.user_id)
+}
+
+pub fn keeps_sky_list(before: State, after: State, tx: Tx) -> Bool {
+  after.targets.all_changes(before.targets, (_, old_target, new_target) => {
+    new_target is not none and if old_target is none { is_greeter(tx) } else { is_organizer(tx) }
+  })
+}
+
+// A night's row has what was seen, as well as its plan.
+pub fn only_organizers_change_nights(before: State, after: State, tx: Tx) -> Bool {
+  after.nights.all_changes(before.nights, (_, _, _) => is_organizer(tx))
+}
+
+pub fn reports_follow_nights(before: State, after: State, tx: Tx) -> Bool {
+  after.nights.all_changes(before.nights, (_, _, row) => {
+    row is some(night) and (night.outcome is not :reported(_) or night.starts <= tx.now)
+  })
+}
+
+pub fn only_greeters_change_newcomers(before: State, after: State, tx: Tx) -> Bool {
+  after.newcomers.all_changes(before.newcomers, (_, _, _) => is_greeter(tx))
+    and after.profiles.all_changes(before.profiles, (_, _, _) => is_greeter(tx))
+    and after.visits.all_changes(before.visits, (_, _, _) => is_greeter(tx))
+}
+
+pub fn checks_in_only_while_open(before: State, after: State, tx: Tx) -> Bool {
+  after.visits.all_changes(before.visits, (key, _, visit) => {
+    visit is none or after.nights.get(key.1)?.is_open_for_check_in(tx.now) == true
+  })
+}
+
+pub fn visited_nights_stay_open(before: State, after: State, tx: Tx) -> Bool {
+  after.nights.all_changes(before.nights, (id, old_night, new_night) => {
+    closes = old_night?.is_open_for_check_in(tx.now) == true
+      and new_night?.is_open_for_check_in(tx.now) != true
+    not closes or after.visits.count_by(it => it.night, id) == 0
+  })
+}
