@@ -44,7 +44,8 @@ Invitations:
 - No two newcomers share a name, so that nobody is recorded, and then invited, twice.
 - A night's ranking has the people who have an unmet wish on its plan. It leaves out members, and
   whoever is already invited or checked in. After wishes and cloudy nights, someone who has had no
-  wish met comes first, and then whoever was recorded first.
+  wish met comes first, then whoever has had more cloudy nights, and then whoever was recorded
+  first.
 - Check-in opens two hours before a night starts, and never closes, so that it can be caught up on.
 - A night can be reported once it has started. It's over when it's reported, or six hours after its
   start.

@@ -97,3 +97,5 @@ td .pills { padding-block: .35rem }
 .pill.faded { color: var(--muted-foreground) }
 .pill.faded > .art { filter: grayscale(1); opacity: .55 }
 .target-card.is-met { border-color: var(--success-mark) }
+.pill.hoped { border-color: var(--primary); color: var(--primary-text) }
+.rank { width: 1.5rem; color: var(--muted-foreground); font: 600 1.1rem var(--font-heading); text-align: center }

@@ -17,6 +17,7 @@ pub data NightCard {
   plan: Plan,
   phase: Phase,
   is_ahead: Bool,
+  takes_invitations: Bool,
   is_open_for_check_in: Bool,
   planned: List<Target>,
   report: Report,
@@ -43,6 +44,7 @@ pub fn card(db: State, greeter: Greeter, id: Str, now: Moment) -> NightCard {
     plan: Plan(night),
     phase: phase_of(night, now),
     is_ahead: night.outcome is not :reported(_) and now < night.starts + rows.night_length,
+    takes_invitations: not night.is_over(now),
     is_open_for_check_in: night.is_open_for_check_in(now),
     planned: night.planned.map(target_id => access.target(db, greeter, target_id)),
     report: Report(night),

@@ -20,6 +20,8 @@ pub data Person {
   cloudy_nights: Size,
 }
 
+pub fn Person.has_met_a_wish(self) -> Bool { @wishes.any(it => it.met_at is not none) }
+
 pub fn everyone(db: State, greeter: Greeter) -> List<Person> {
   access.newcomer_ids(db, greeter).map(id => find(db, greeter, id))
 }

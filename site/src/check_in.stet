@@ -27,23 +27,23 @@ pub view CheckIn(night: NightCard, guests: [Guest]) {
   </div>
   if guests.is_empty() { <p class="empty">"Nobody has been checked in."</p> }
   <ul class="people" id="check-in">
-    for guest in @rows key guest.person.id { <CheckInRow night_id={night.id} guest={guest}/> }
+    for guest in @rows key guest.person.id { <CheckInRow night={night} guest={guest}/> }
   </ul>
 }
 
-view CheckInRow(night_id: Str, guest: Guest) {
+view CheckInRow(night: NightCard, guest: Guest) {
   live saving = Server.attendance.set.pending.last_where(call => {
-    call.args.night_id == night_id and call.args.newcomer_id == guest.person.id
+    call.args.night_id == night.id and call.args.newcomer_id == guest.person.id
   })
 
   <li>
-    <PersonSummary person={guest.person}/>
+    <PersonSummary person={guest.person} planned={night.plan.planned}/>
     <label class="came">
       <input
         type="checkbox"
         aria-label="{guest.person.name} came"
         checked={@saving?.args.did_come else guest.did_come}
-        on.change={Server.attendance.set(night_id, guest.person.id, checked)}
+        on.change={Server.attendance.set(night.id, guest.person.id, checked)}
       />
       "Came"
     </label>

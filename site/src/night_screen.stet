@@ -1,30 +1,68 @@
-// One night.
+// One night: its plan, who to invite, and who came.
 import locale
+import widgets/tabs
 import ../../src/account
 import ../../src/guests
-import ../../src/nights
+import ../../src/nights { NightCard }
 import ./check_in { CheckIn }
 import ./layout { Shell }
 import ./night_buttons { OrganizerButtons }
 import ./night_parts { NightTargets, PhaseBadge, day_name }
+import ./suggestions { Suggestions }
 
-view NightScreen(id: Text) at "/nights/{id}" in Shell {
+type Tab = invite | check_in
+
+view NightScreen(id: Text, edit tab: Tab? = none) at "/nights/{id}" in Shell {
   live me = await Server.account.me()
   live night = await Server.nights.one(id)
   live guests = await Server.guests.list(id)
+  live ranked = await Server.guests.to_invite(id)
+  live offered = Tab.all.filter(it => it is not :invite or @night.takes_invitations)
+  live shown = if @tab is some(chosen) and @offered.has(chosen) {
+    chosen
+  } else {
+    first_tab(@night)
+  }
 
   <title>{day_name(@night.plan.starts)}</title>
+  <NightHeader night={@night} is_organizer={@me.is_organizer}/>
+  <tabs.Tabs
+    id="night"
+    aria-label="Guests"
+    items={@offered}
+    selected={@shown}
+    on.select={@tab = value}
+  >
+    view label(item) {
+      match item {
+        :invite => "To invite ({@ranked.size})"
+        :check_in => "Check-in ({@guests.count(guest => guest.did_come)})"
+      }
+    }
+  </tabs.Tabs>
+  <tabs.Panel id="night" class="stack">
+    match @shown {
+      :invite => <Suggestions night={@night} ranked={@ranked}/>
+      :check_in => <CheckIn night={@night} guests={@guests}/>
+    }
+  </tabs.Panel>
+}
+
+fn first_tab(night: NightCard) -> Tab {
+  if night.takes_invitations and not night.is_open_for_check_in { :invite } else { :check_in }
+}
+
+view NightHeader(night: NightCard, is_organizer: Bool) {
   <div class="hero">
     <header>
       <hgroup>
-        <h1>{day_name(@night.plan.starts)}</h1>
-        <p>"{locale.moment_time(@night.plan.starts)} · {@night.plan.place}"</p>
+        <h1>{day_name(night.plan.starts)}</h1>
+        <p>"{locale.moment_time(night.plan.starts)} · {night.plan.place}"</p>
       </hgroup>
-      <PhaseBadge night={@night}/>
-      if @me.is_organizer { <OrganizerButtons night={@night}/> }
+      <PhaseBadge night={night}/>
+      if is_organizer { <OrganizerButtons night={night}/> }
     </header>
-    <NightTargets night={@night}/>
-    if not @night.plan.note.is_blank() { <p class="note">{@night.plan.note}</p> }
+    <NightTargets night={night}/>
+    if not night.plan.note.is_blank() { <p class="note">{night.plan.note}</p> }
   </div>
-  <CheckIn night={@night} guests={@guests}/>
 }

@@ -2,14 +2,20 @@
 import avatar { Avatar }
 import icons { Icon }
 import ../../src/people { Person, Wish }
-import ./target_pill { TargetPill }
+import ./target_pill { Mark, TargetPill }
 
-pub view WishPills(wishes: [Wish]) {
+// An unmet wish stands out if it's among the `planned` targets.
+pub view WishPills(wishes: [Wish], planned: [Text] = []) {
   <ul class="pills">
     for wish in wishes key wish.target.id {
-      <TargetPill target={wish.target} mark={if wish.met_at is none { :plain } else { :seen }}/>
+      <TargetPill target={wish.target} mark={mark_of(wish, planned)}/>
     }
   </ul>
+}
+
+fn mark_of(wish: Wish, planned: [Text]) -> Mark {
+  if wish.met_at is not none { return :seen }
+  if planned.has(wish.target.id) { :hoped } else { :plain }
 }
 
 pub view ContactLinks(person: Person) {
@@ -31,11 +37,11 @@ pub view ContactLinks(person: Person) {
 }
 
 // The start of a row in a list of people. `children` goes under their wishes.
-pub view PersonSummary(person: Person, children: view()) {
+pub view PersonSummary(person: Person, planned: [Text] = [], children: view()) {
   <Avatar name={person.name}/>
   <div class="summary">
     <h3><a href="/newcomers/{person.id}">{person.name}</a></h3>
-    <WishPills wishes={person.wishes}/>
+    <WishPills wishes={person.wishes} planned={planned}/>
     children()
   </div>
 }

@@ -1,0 +1,38 @@
+// Who to invite to a night, best first.
+import ./people { Person }
+
+// `planned` has the ids of the night's targets.
+pub fn rank(candidates: [Person], planned: [Text]) -> List<Person> {
+  claim is_permutation(result, candidates.filter(it => it.may_contact and hopes(it, planned) > 0))
+  claim every i in 1..result.size { may_precede(result[i - 1], result[i], planned) }
+
+  var ranked = candidates.filter(person => person.may_contact and unmet_on(person, planned) > 0)
+  ranked.sort_by(
+    person => (
+      -unmet_on(person, planned),
+      person.cloudy_nights == 0,
+      person.has_met_a_wish(),
+      -person.cloudy_nights,
+      person.recorded_at,
+    )
+  )
+  ranked
+}
+
+fn unmet_on(person: Person, planned: [Text]) -> Int {
+  person.wishes.count(wish => wish.met_at is none and planned.has(wish.target.id))
+}
+
+// How many of their unmet wishes the night could meet.
+spec fn hopes(person: Person, planned: [Text]) -> Int {
+  person.wishes.count(wish => wish.met_at is none and planned.has(wish.target.id))
+}
+
+// The brief's order: by unmet wishes, favoring people who came on a cloudy night.
+spec fn may_precede(first: Person, second: Person, planned: [Text]) -> Bool {
+  if hopes(first, planned) == hopes(second, planned) {
+    first.cloudy_nights > 0 or second.cloudy_nights == 0
+  } else {
+    hopes(first, planned) > hopes(second, planned)
+  }
+}
