@@ -5,7 +5,7 @@ import server/backend { User }
 import server/private_rows { Private }
 import ../share/sky { Target }
 import ./roles { Role }
-import ./rows { Newcomer, Night, Profile }
+import ./rows { Invitation, Newcomer, Night, Profile }
 import ./state { State }
 
 // A user who has been let in, as a greeter or an organizer. Only this module can make one, so
@@ -75,4 +75,27 @@ pub fn profile(db: State, _: Greeter, id: Str) -> Profile {
 // The newcomers who were checked in at a night.
 pub fn visitor_ids(db: State, _: Greeter, night_id: Str) -> List<Text> {
   db.visits.all_with_key(it => it.night, night_id).keys().map(key => key.0)
+}
+
+pub fn invitee_ids(db: State, _: Greeter, night_id: Str) -> List<Text> {
+  db.invitations.all().under(night_id).keys().map(key => key.1)
+}
+
+pub fn find_invitation(db: State, _: Greeter, night_id: Str, newcomer_id: Str) -> Invitation? {
+  db.invitations.get((night_id, newcomer_id))
+}
+
+pub fn invitation(db: State, greeter: Greeter, night_id: Str, newcomer_id: Str) -> Invitation {
+  find_invitation(db, greeter, night_id, newcomer_id)
+    else fail calls.not_found("That invitation has been taken back.")
+}
+
+// Returns why this greeter may not take it back, or none if they may. The guest list asks this too,
+// so the page offers only what the server would allow.
+pub fn take_back_refusal(greeter: Greeter, saved: Invitation) -> Str? {
+  if saved.made.by != greeter.id and not greeter.is_organizer {
+    return "Only the greeter who made an invitation, or an organizer, can take it back."
+  }
+
+  if saved.reply is :awaited { none } else { "They've replied, so the invitation has to stay." }
 }

@@ -5,6 +5,7 @@ import ./account
 import ./account_mail
 import ./attendance
 import ./guests
+import ./invitations
 import ./newcomers
 import ./nights
 import ./outcomes
@@ -25,6 +26,7 @@ pub fn add(edit router: backend.Router) {
   account.add_routes(edit router)
   attendance.add_routes(edit router)
   guests.add_routes(edit router)
+  invitations.add_routes(edit router)
   newcomers.add_routes(edit router)
   nights.add_routes(edit router)
   outcomes.add_routes(edit router)

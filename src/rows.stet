@@ -63,3 +63,7 @@ pub data Newcomer { wishes: Wishes, may_contact: Bool, recorded: Stamp }
 
 // A newcomer's attendance at a night.
 pub data Visit { logged: Stamp }
+
+pub type Reply = awaited | coming | cannot_come
+
+pub data Invitation { made: Stamp, reply: Reply = :awaited }

@@ -32,6 +32,7 @@ pub fn only_greeters_change_newcomers(before: State, after: State, tx: Tx) -> Bo
   after.newcomers.all_changes(before.newcomers, (_, _, _) => is_greeter(tx))
     and after.profiles.all_changes(before.profiles, (_, _, _) => is_greeter(tx))
     and after.visits.all_changes(before.visits, (_, _, _) => is_greeter(tx))
+    and after.invitations.all_changes(before.invitations, (_, _, _) => is_greeter(tx))
 }
 
 pub fn checks_in_only_while_open(before: State, after: State, tx: Tx) -> Bool {
@@ -45,5 +46,31 @@ pub fn visited_nights_stay_open(before: State, after: State, tx: Tx) -> Bool {
     closes = old_night?.is_open_for_check_in(tx.now) == true
       and new_night?.is_open_for_check_in(tx.now) != true
     not closes or after.visits.count_by(it => it.night, id) == 0
+  })
+}
+
+// A night and a person have one row between them. So a second greeter's invitation would have to
+// replace the first one's, or be made in another's name.
+pub fn invites_once(before: State, after: State, tx: Tx) -> Bool {
+  after.invitations.all_changes(before.invitations, (_, old_row, new_row) => {
+    match (old_row, new_row) {
+      (none, some(added)) => added.made.by == tx.user_id
+      (some(first), some(edited)) => edited.made == first.made
+      else => true
+    }
+  })
+}
+
+pub fn takes_back_only_own_invitations(before: State, after: State, tx: Tx) -> Bool {
+  after.invitations.all_changes(before.invitations, (_, old_row, new_row) => {
+    new_row is not none or is_organizer(tx) or old_row?.made.by == tx.user_id
+  })
+}
+
+pub fn invites_only_in_time_and_with_consent(before: State, after: State, tx: Tx) -> Bool {
+  after.invitations.all_changes(before.invitations, (key, old_row, _) => {
+    old_row is not none
+      or (after.nights.get(key.0)?.is_over(tx.now) == false
+        and after.newcomers.get(key.1)?.may_contact == true)
   })
 }

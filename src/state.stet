@@ -7,13 +7,19 @@ import server/saved_state
 import server/store
 import ../share/sky
 import ./roles { Role }
-import ./rows { AddedTarget, Name, Newcomer, Night, Profile, Visit }
+import ./rows { AddedTarget, Invitation, Name, Newcomer, Night, Profile, Visit }
 import ./rules
 
 pub data VisitIndexes { night: store.Index<Text> }
 
 pub VisitIndexes is store.Indexes<(Text, Text), Visit> {
   fn add_keys(edit self, key: (Text, Text), _visit: Visit) { @night.add(key.1) }
+}
+
+pub data InvitationIndexes { newcomer: store.Index<Text> }
+
+pub InvitationIndexes is store.Indexes<(Text, Text), Invitation> {
+  fn add_keys(edit self, key: (Text, Text), _invitation: Invitation) { @newcomer.add(key.1) }
 }
 
 pub type State {
@@ -26,6 +32,10 @@ pub type State {
 
   // By newcomer and night.
   pub visits: store.Table<(Text, Text), Visit, store.InMemory, VisitIndexes> = store.Table(),
+
+  // By night and newcomer.
+  pub invitations: store.Table<(Text, Text), Invitation, store.InMemory, InvitationIndexes> =
+    store.Table(),
 }
 
 pub State is store.Tables
@@ -51,7 +61,15 @@ pub State is saved_state.Stored {
   // nothing is saved.
   fn rules(before: State, after: State, edit tx: saved_state.Tx) {
     // A new table won't compile until it's listed here, as a reminder to give it a rule.
-    State { names: _, targets: _, nights: _, newcomers: _, profiles: _, visits: _ } = after
+    State {
+      names: _,
+      targets: _,
+      nights: _,
+      newcomers: _,
+      profiles: _,
+      visits: _,
+      invitations: _,
+    } = after
 
     tx.guard_rule(
       "only an organizer can set someone else's name",
@@ -88,6 +106,24 @@ pub State is saved_state.Stored {
         and rules.visited_nights_stay_open(before, after, tx),
     )
     proved require kept_check_in
+
+    kept_one_inviter = tx.keeps_rule(
+      "two greeters can't both invite the same person to one night",
+      rules.invites_once(before, after, tx),
+    )
+    proved require kept_one_inviter
+
+    kept_take_backs = tx.keeps_rule(
+      "only its greeter or an organizer can take back an invitation",
+      rules.takes_back_only_own_invitations(before, after, tx),
+    )
+    proved require kept_take_backs
+
+    kept_invitations = tx.keeps_rule(
+      "nobody is invited to a night that's over, or after asking not to be contacted",
+      rules.invites_only_in_time_and_with_consent(before, after, tx),
+    )
+    proved require kept_invitations
   }
 }
 

@@ -12,6 +12,7 @@ fn night_in(time: Duration) -> Night {
 }
 
 const by_ann = Stamp { by: "ann", at: now }
+const by_bo = Stamp { by: "bo", at: now }
 const ida = Newcomer { wishes: ["saturn"], may_contact: true, recorded: by_ann }
 const visit = Visit { logged: by_ann }
 
@@ -25,8 +26,11 @@ fn sample_state() -> State {
   sample.nights.insert("past", night_in(-24h))
   sample.nights.insert("next", night_in(24h))
   sample.newcomers.insert("ida", ida)
+  sample.newcomers.insert("kai", ida)
+  sample.newcomers.insert("quiet", Newcomer { ..ida, may_contact: false })
   sample.profiles.insert("ida", profile_of("Ida"))
   sample.visits.insert(("ida", "past"), visit)
+  sample.invitations.insert(("next", "ida"), Invitation { made: by_ann })
   sample
 }
 
@@ -69,6 +73,8 @@ test "only a greeter can change anything about a newcomer" {
     == is_in
   expect is_allowed(role, db => db.profiles.put("ida", profile_of("Ada"))) == is_in
   expect is_allowed(role, db => db.visits.remove(("ida", "past"))) == is_in
+  expect is_allowed(role, db => db.invitations.put(("next", "kai"), Invitation { made: by_bo }))
+    == is_in
 }
 
 test "nobody is checked in on a night that's still to come or was called off" {
@@ -91,4 +97,31 @@ test "no night is removed, or reported before it starts" {
   }))
 
   expect not is_allowed(:organizer, db => db.nights.remove("next"))
+}
+
+test "two greeters can't both invite the same person to one night" {
+  role = each(Role.greeter, Role.organizer)
+  expect not is_allowed(role, db => db.invitations.put(("next", "ida"), Invitation { made: by_bo }))
+  expect not is_allowed(role, db => db.invitations.put(("next", "kai"), Invitation {
+    made: by_ann,
+  }))
+
+  expect is_allowed(role, db => db.invitations.put(("next", "kai"), Invitation { made: by_bo }))
+  replied = Invitation { made: by_ann, reply: :coming }
+  expect is_allowed(role, db => db.invitations.put(("next", "ida"), replied))
+}
+
+test "only its greeter or an organizer can take back an invitation" {
+  expect not is_allowed(:greeter, db => db.invitations.remove(("next", "ida")))
+  expect is_allowed(:organizer, db => db.invitations.remove(("next", "ida")))
+}
+
+test "nobody is invited to a night that's over, or after asking not to be contacted" {
+  expect not is_allowed(:greeter, db => db.invitations.put(("past", "kai"), Invitation {
+    made: by_bo,
+  }))
+
+  expect not is_allowed(:greeter, db => db.invitations.put(("next", "quiet"), Invitation {
+    made: by_bo,
+  }))
 }

@@ -1,0 +1,67 @@
+// Invitations. A greeter logs one before they send it, so that nobody else sends a second.
+import calls { Seen }
+import server/backend { Tx, User }
+import ./access { Greeter }
+import ./account
+import ./rows { Invitation, Reply, Stamp }
+import ./state { State }
+
+// An invitation as the page shows it.
+pub data Invited { night_id: Text, newcomer_id: Text, by_name: Text, at: Moment, reply: Reply }
+
+pub fn Invited.new(db: State, night_id: Str, newcomer_id: Str, saved: Invitation) -> Invited {
+  by_name = account.name_of(db, saved.made.by)
+  Invited { night_id, newcomer_id, by_name, at: saved.made.at, reply: saved.reply }
+}
+
+export mutation invite(user: User, edit db: State, edit tx: Tx, night_id: Text, newcomer_id: Text) {
+  check_can_invite(db, access.as_greeter(user), tx.now, night_id, newcomer_id)
+  made = Stamp { by: user.id, at: tx.now }
+  db.invitations.insert((night_id, newcomer_id), Invitation { made })
+}
+
+// The rules would all hold if every invitation were refused, so this claims exactly when one isn't.
+fn check_can_invite(db: State, greeter: Greeter, now: Moment, night_id: Str, newcomer_id: Str) {
+  claim succeeds
+    == (db.invitations.row((night_id, newcomer_id)) is none
+      and db.nights.row(night_id) is some(posted)
+      and posted.outcome is :pending
+      and now < posted.starts + 6h
+      and db.newcomers.row(newcomer_id)?.may_contact == true)
+
+  night = access.night(db, greeter, night_id)
+  if night.outcome is :called_off { fail calls.invalid("That night was called off.") }
+  if night.is_over(now) { fail calls.invalid("That night is over.") }
+  if not access.newcomer(db, greeter, newcomer_id).may_contact {
+    fail calls.invalid("They've asked not to be contacted.")
+  }
+
+  if db.invitations.get((night_id, newcomer_id)) is some(earlier) {
+    inviter = account.name_of(db, earlier.made.by)
+    who: Text = if earlier.made.by == greeter.id { "You have" } else { "{inviter} has" }
+    fail calls.invalid("{who} already invited them to this night.")
+  }
+}
+
+// Any greeter may log a reply, since it doesn't always come to the one who asked.
+export mutation set_reply(
+  user: User,
+  edit db: State,
+  night_id: Text,
+  newcomer_id: Text,
+  reply: Reply,
+) {
+  var invitation = access.invitation(db, access.as_greeter(user), night_id, newcomer_id)
+  invitation.reply = reply
+  db.invitations.put((night_id, newcomer_id), invitation)
+}
+
+// For one that was never sent. Anyone may then invite that person.
+export mutation take_back(user: User, edit db: State, shown: Seen<Invited>) {
+  greeter = access.as_greeter(user)
+  Invited { night_id, newcomer_id, .. } = shown.value
+  saved = access.invitation(db, greeter, night_id, newcomer_id)
+  if access.take_back_refusal(greeter, saved) is some(reason) { fail calls.forbidden(reason) }
+  shown.check_unchanged(Invited(db, night_id, newcomer_id, saved))
+  db.invitations.remove((night_id, newcomer_id))
+}

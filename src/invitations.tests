@@ -1,0 +1,107 @@
+import tasks
+import server/scenarios { TestClient, kill, start, wait }
+import ./guests
+import ./main { play }
+import ./newcomers { change_details, record_newcomer }
+import ./nights { evening, post_night }
+import ./outcomes { call_night_off, report_seen }
+import ./team { greeter, organizer }
+
+pub fn log_invitation(client: TestClient, night_id: Str, newcomer_id: Str) {
+  client.send(Server.invitations.invite(night_id, newcomer_id))
+}
+
+fn invitations_to(client: TestClient, night_id: Str) -> List<Invited> {
+  client.send(Server.guests.list(night_id)).filter_map(guest => guest.invited)
+}
+
+test "a second greeter is told who has invited them, even after a restart" with scenarios {
+  play(() => {
+    (boss, ann, bo) = (organizer(), greeter("Ann"), greeter("Bo"))
+    (friday, sunday) =
+      (post_night(boss, evening(5), ["saturn"]), post_night(boss, evening(7), ["saturn"]))
+    ida = record_newcomer(ann, "Ida", ["saturn"])
+    log_invitation(ann, friday, ida)
+    kill()
+    start([])
+    expect log_invitation(bo, friday, ida) fails e
+      and e.message == "Ann has already invited them to this night."
+    expect log_invitation(ann, friday, ida) fails e and e.message.starts_with("You have already")
+    expect bo.send(Server.guests.to_invite(friday)).is_empty()
+    expect bo.send(Server.guests.to_invite(sunday)).size == 1
+    log_invitation(bo, sunday, ida)
+  })
+}
+
+test "four greeters race to invite one person, and exactly one succeeds" with scenarios {
+  play(() => {
+    names: List<Text> = ["Ann", "Bo", "Cy", "Di"]
+    greeters = names.map(name => greeter(name))
+    night = post_night(organizer(), evening(5), ["saturn"])
+    inviting = Server.invitations.invite(night, record_newcomer(greeters[0], "Ida", ["saturn"]))
+    statuses =
+      simulate(only: [], () => tasks.map_index(4, i => greeters[i].post_call(inviting).status()))
+    expect statuses.count(status => status == 200) == 1
+    winner = statuses.find(200) else panic("one succeeded")
+    expect invitations_to(greeters[0], night).map(it => it.by_name) == [names[winner]]
+  })
+}
+
+test "an invitation is saved once, even if the server crashes or its disk fails" with scenarios {
+  play(() => {
+    (ann, night) = (greeter("Ann"), post_night(organizer(), evening(5), ["saturn"]))
+    inviting = Server.invitations.invite(night, record_newcomer(ann, "Ida", ["saturn"]))
+    same_call = ann.with_header("idempotency-key", "first-invitation")
+    _ = simulate(() => same_call.post_call(inviting))
+    same_call.send(inviting)
+    expect invitations_to(ann, night).map(it => it.by_name) == ["Ann"]
+  })
+}
+
+test "nobody is invited to a night that's over or called off, or against their wishes"
+    with scenarios {
+  play(() => {
+    boss = organizer()
+    (ida, kai) = (record_newcomer(boss, "Ida", ["mars"]), record_newcomer(boss, "Kai", ["mars"]))
+    nights = [5, 1, 1].map(day => post_night(boss, evening(day), ["mars"]))
+    [off, reported, tonight] = nights else panic("there are three")
+    call_night_off(boss, off)
+    expect log_invitation(boss, off, ida) fails e and e.message == "That night was called off."
+
+    change_details(boss, kai, it => it.may_contact = false)
+    expect log_invitation(boss, tonight, kai) fails e and e.message.contains("not to be contacted")
+    change_details(boss, kai, it => it.may_contact = true)
+
+    wait(16h + 55m)
+    log_invitation(boss, tonight, ida)
+    report_seen(boss, reported, [])
+    expect log_invitation(boss, reported, ida) fails e and e.message == "That night is over."
+    wait(6m)
+    expect log_invitation(boss, tonight, kai) fails e and e.message == "That night is over."
+  })
+}
+
+test "its greeter or an organizer can take back an invitation that has no reply" with scenarios {
+  play(() => {
+    (boss, ann, bo) = (organizer(), greeter("Ann"), greeter("Bo"))
+    (night, ida) = (post_night(boss, evening(5), ["mars"]), record_newcomer(ann, "Ida", ["mars"]))
+    log_invitation(ann, night, ida)
+    taking_back_anns = Server.invitations.take_back(Seen.of(invitations_to(ann, night)[0]))
+    expect not bo.send(Server.guests.list(night))[0].may_take_back
+    expect bo.send(taking_back_anns) fails e and e.message.starts_with("Only the greeter who made")
+
+    bo.send(Server.invitations.set_reply(night, ida, :coming))
+    expect not ann.send(Server.guests.list(night))[0].may_take_back
+    expect ann.send(taking_back_anns) fails e and e.message.starts_with("They've replied")
+    bo.send(Server.invitations.set_reply(night, ida, :awaited))
+    ann.send(taking_back_anns)
+    expect bo.send(Server.invitations.set_reply(night, ida, :coming)) fails e
+      and e.kind is :not_found
+
+    // The organizer's screen still shows Ann's, so it can't take back Bo's.
+    log_invitation(bo, night, ida)
+    expect boss.send(taking_back_anns) fails e and e.code == "changed_elsewhere"
+    boss.send(Server.invitations.take_back(Seen.of(invitations_to(boss, night)[0])))
+    expect invitations_to(boss, night).is_empty()
+  })
+}
