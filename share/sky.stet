@@ -34,6 +34,17 @@ pub const classics: List<Target> = [
   Target { id: "station", name: "The space station", kind: :passing },
 ]
 
+// Its name as it reads after "You wanted to see".
+pub fn Target.in_a_sentence(self) -> Text {
+  match @id {
+    "venus" => "the crescent Venus"
+    "moon" => "the Moon's craters"
+    "comet" | "meteor" | "station" => @name.lower_ascii()
+    "andromeda" | "whirlpool" | "orion" | "ring" | "pleiades" | "hercules" => "the {@name}"
+    else => @name
+  }
+}
+
 pub fn classic(id: Str) -> Target? { classics.first_where(target => target.id == id) }
 
 expect Set.of(classics.map(target => target.id)).size == classics.size

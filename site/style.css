@@ -99,3 +99,6 @@ td .pills { padding-block: .35rem }
 .target-card.is-met { border-color: var(--success-mark) }
 .pill.hoped { border-color: var(--primary); color: var(--primary-text) }
 .rank { width: 1.5rem; color: var(--muted-foreground); font: 600 1.1rem var(--font-heading); text-align: center }
+.byline { --gap: .15rem .9rem; font-size: .85rem }
+dialog.message { width: min(36rem, 100% - 2rem) }
+dialog.message textarea { min-height: 13rem; line-height: 1.45 }

@@ -7,7 +7,13 @@ import ./ranking
 import ./state { State }
 
 // Someone who was invited, or came, or both.
-pub data Guest { person: Person, invited: Invited?, may_take_back: Bool, did_come: Bool }
+pub data Guest {
+  person: Person,
+  invited: Invited?,
+  is_my_guest: Bool,
+  may_take_back: Bool,
+  did_come: Bool,
+}
 
 export query list(user: User, db: State, night_id: Text) -> List<Guest> {
   greeter = access.as_greeter(user)
@@ -17,6 +23,7 @@ export query list(user: User, db: State, night_id: Text) -> List<Guest> {
     Guest {
       person: people.find(db, greeter, id),
       invited: saved.map(it => Invited(db, night_id, id, it)),
+      is_my_guest: saved?.made.by == greeter.id,
       may_take_back: saved is some(it) and access.take_back_refusal(greeter, it) is none,
       did_come: visitors.has(id),
     }

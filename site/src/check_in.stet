@@ -1,11 +1,11 @@
 // Checking people in at a night.
 import icons { Icon }
 import text_search
-import widgets/combobox
 import ../../src/attendance
 import ../../src/guests { Guest }
-import ../../src/newcomers
 import ../../src/nights { NightCard }
+import ./invited_list { reply_label }
+import ./person_finder { PersonFinder }
 import ./person_parts { PersonSummary }
 
 pub view CheckIn(night: NightCard, guests: [Guest]) {
@@ -22,7 +22,11 @@ pub view CheckIn(night: NightCard, guests: [Guest]) {
   }
 
   <div class="row finder">
-    <Finder night_id={night.id} guests={guests}/>
+    <PersonFinder
+      label="Check someone in"
+      left_out={guests.filter(guest => guest.did_come).map(guest => guest.person.id)}
+      on.pick={Server.attendance.set(night.id, value, true)}
+    />
     <a class="button" href="/record?night={night.id}"><Icon name={icons.plus}/>"Someone new"</a>
   </div>
   if guests.is_empty() { <p class="empty">"Nobody has been checked in."</p> }
@@ -38,6 +42,9 @@ view CheckInRow(night: NightCard, guest: Guest) {
 
   <li>
     <PersonSummary person={guest.person} planned={night.plan.planned}/>
+    if guest.invited is some(invited) and not guest.did_come {
+      <span class="badge">{reply_label(invited.reply)}</span>
+    }
     <label class="came">
       <input
         type="checkbox"
@@ -48,32 +55,4 @@ view CheckInRow(night: NightCard, guest: Guest) {
       "Came"
     </label>
   </li>
-}
-
-const most_matches = 20
-
-// Checks in anyone on the list, whether or not they were invited.
-view Finder(night_id: Str, guests: [Guest]) {
-  var typed = ""
-  live everyone = Server.newcomers.list()
-  live matches = (@everyone else [])
-    .filter(person => not guests.any(guest => guest.did_come and guest.person.id == person.id))
-    .filter(person => text_search.contains(person.name, @typed.trim()))
-    .map(person => combobox.Option { value: person.id, label: person.name })
-
-  <combobox.Combobox
-    aria-label="Check someone in"
-    placeholder="Type a name to check them in"
-    data-never-store=""
-    mode={:auto_highlight}
-    text={@typed}
-    options={@matches[..min(@matches.size, most_matches)]}
-    on.input={@typed = value}
-    on.pick={
-      @typed = ""
-      Server.attendance.set(night_id, value.value, true)
-    }
-  >
-    view row(option) { {option.label} }
-  </combobox.Combobox>
 }

@@ -3,14 +3,17 @@ import locale
 import widgets/tabs
 import ../../src/account
 import ../../src/guests
+import ../../src/invitations
 import ../../src/nights { NightCard }
 import ./check_in { CheckIn }
+import ./invitation_message { MessageDialog }
+import ./invited_list { InvitedList }
 import ./layout { Shell }
 import ./night_buttons { OrganizerButtons }
 import ./night_parts { NightTargets, PhaseBadge, day_name }
 import ./suggestions { Suggestions }
 
-type Tab = invite | check_in
+type Tab = invite | invited | check_in
 
 view NightScreen(id: Text, edit tab: Tab? = none) at "/nights/{id}" in Shell {
   live me = await Server.account.me()
@@ -24,6 +27,8 @@ view NightScreen(id: Text, edit tab: Tab? = none) at "/nights/{id}" in Shell {
     first_tab(@night)
   }
 
+  var writing_to: Text? = none
+
   <title>{day_name(@night.plan.starts)}</title>
   <NightHeader night={@night} is_organizer={@me.is_organizer}/>
   <tabs.Tabs
@@ -36,16 +41,35 @@ view NightScreen(id: Text, edit tab: Tab? = none) at "/nights/{id}" in Shell {
     view label(item) {
       match item {
         :invite => "To invite ({@ranked.size})"
+        :invited => "Invited ({@guests.count(guest => guest.invited is not none)})"
         :check_in => "Check-in ({@guests.count(guest => guest.did_come)})"
       }
     }
   </tabs.Tabs>
   <tabs.Panel id="night" class="stack">
     match @shown {
-      :invite => <Suggestions night={@night} ranked={@ranked}/>
+      :invite => <Suggestions
+        night={@night}
+        ranked={@ranked}
+        guests={@guests}
+        on.invite={
+          await Server.invitations.invite(id, value)
+          @writing_to = value
+        }
+      />
+      :invited => <InvitedList night={@night} guests={@guests} on.write={@writing_to = value}/>
       :check_in => <CheckIn night={@night} guests={@guests}/>
     }
   </tabs.Panel>
+  if @guests.first_where(it => it.is_my_guest and it.person.id == @writing_to) is some(guest) {
+    <MessageDialog
+      key={guest.person.id}
+      person={guest.person}
+      night={@night}
+      sender={@me.name}
+      on.close={@writing_to = none}
+    />
+  }
 }
 
 fn first_tab(night: NightCard) -> Tab {

@@ -1,9 +1,13 @@
 // The ranked list of who to invite to a night.
+import icons { Icon }
+import ../../src/guests { Guest }
 import ../../src/nights { NightCard }
 import ../../src/people { Person }
+import ./person_finder { PersonFinder }
 import ./person_parts { CloudyBadge, PersonSummary }
 
-pub view Suggestions(night: NightCard, ranked: [Person]) {
+// `on.invite` is given the person's id.
+pub view Suggestions(night: NightCard, ranked: [Person], guests: [Guest], on.invite: Text) {
   <p class="muted">
     "Whoever has the most unmet wishes on the plan comes first, and then whoever came on a cloudy night."
   </p>
@@ -17,7 +21,17 @@ pub view Suggestions(night: NightCard, ranked: [Person]) {
         <PersonSummary person={person} planned={night.plan.planned}>
           if person.cloudy_nights > 0 { <div><CloudyBadge person={person}/></div> }
         </PersonSummary>
+        <button aria-label="Invite {person.name}" on.click={await on.invite(person.id)}>
+          <Icon name={icons.send}/>"Invite"
+        </button>
       </li>
     }
   </ol>
+  <div class="row finder">
+    <PersonFinder
+      label="Invite someone else"
+      left_out={guests.map(guest => guest.person.id)}
+      on.pick={await on.invite(value)}
+    />
+  </div>
 }

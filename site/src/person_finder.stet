@@ -1,0 +1,33 @@
+// A field that finds a newcomer by name.
+import text_search
+import widgets/combobox
+import ../../src/newcomers
+
+const most_matches = 20
+
+// `on.pick` is given their id.
+pub view PersonFinder(label: Str, left_out: [Text], on.pick: Text) {
+  var typed = ""
+  live everyone = Server.newcomers.list()
+  live matches = (@everyone else [])
+    .filter(
+      person => not left_out.has(person.id) and text_search.contains(person.name, @typed.trim())
+    )
+    .map(person => combobox.Option { value: person.id, label: person.name })
+
+  <combobox.Combobox
+    aria-label={label}
+    placeholder="{label}…"
+    data-never-store=""
+    mode={:auto_highlight}
+    text={@typed}
+    options={@matches[..min(@matches.size, most_matches)]}
+    on.input={@typed = value}
+    on.pick={
+      @typed = ""
+      await on.pick(value.value)
+    }
+  >
+    view row(option) { {option.label} }
+  </combobox.Combobox>
+}

@@ -1,0 +1,106 @@
+// Inviting people through the page.
+import email { Email }
+import test_tabs { becomes_true, css }
+import server/scenarios { wait }
+import ./invitations { log_invitation }
+import ./main { play }
+import ./newcomers { change_details, record_newcomer }
+import ./nights { evening, post_night }
+import ./outcomes { days_ago }
+import ./team { greeter, organizer }
+import ./wishes { hold_night }
+
+test "a greeter invites someone, and gets a message about their wishes" with scenarios, test_tabs {
+  play(() => {
+    (boss, ann) = (organizer(), greeter("Ann"))
+    ida = record_newcomer(ann, "Ida", ["saturn", "moon", "comet", "orion"])
+    change_details(
+      ann,
+      ida,
+      it => (it.email, it.phone) = (Email.read("ida@example.com"), "555 0101"),
+    )
+    _ = hold_night(boss, days_ago(9), ["saturn", "moon"], seen: ["moon"], guests: [ida])
+    tab = ann.open_tab("/nights/{post_night(boss, evening(5), ["moon", "orion", "saturn"])}")
+    tab.click("Invite Ida")
+    expect tab.value("Message") == """
+      Hi Ida,
+
+      You wanted to see Saturn's rings and the Orion Nebula. We're going to try for that on Friday, Mar 5 at 8:00 PM. We owe you a clear sky!
+
+      We'll be at Hilltop.
+
+      Can you come?
+      Ann
+      """
+
+    tab.type("Message", "Q&A?")
+    expect tab.attribute("Email", "href") is some(link)
+      and link.starts_with("mailto:ida@example.com?subject=Come")
+      and link.ends_with("&body=Q%26A%3F")
+    expect tab.attribute("Text", "href")?.starts_with("sms:5550101") == true
+    tab.click("Copy")
+    expect tab.copied() == "Q&A?"
+    tab.click("Done")
+    expect tab.texts(css("[role=tab]")) == ["To invite (0)", "Invited (1)", "Check-in (0)"]
+  })
+}
+
+test "greeters log replies, take back an invitation and check guests in" with scenarios, test_tabs {
+  play(() => {
+    (ann, bo) = (greeter("Ann"), greeter("Bo"))
+    night = post_night(organizer(), evening(1), ["saturn"])
+    for name in ["Ida", "Jo", "Kai"] {
+      log_invitation(bo, night, record_newcomer(bo, name, ["saturn"]))
+    }
+
+    _ = record_newcomer(ann, "Lev", ["mars"])
+
+    tab = ann.open_tab("/nights/{night}")
+    tab.type("Invite someone else", "lev")
+    tab.press("enter")
+    expect tab.value("Message").contains("you'd be very welcome")
+    tab.click("Done")
+    tab.click("Invited (4)")
+    tab.click("Ida: Coming")
+    tab.click("Jo: Coming")
+    expect tab.texts(css("#replies")) == ["No reply: 2 · Coming: 2 · Can't come: 0"]
+    expect tab.texts(css(".byline"))[2..]
+      == ["Invited by Bo on Mar 1", "Invited by Ann on Mar 1 Write Take back"]
+
+    tab.click("Take back: Lev")
+    tab.click("Take it back")
+    expect tab.texts(css("#invited h3")) == ["Ida", "Jo", "Kai"]
+
+    wait(10h)
+    tab.visit("/nights/{night}")
+    tab.click("Jo came")
+    expect tab.is_visible("Check-in (1)") and not tab.is_checked("Ida came")
+  })
+}
+
+test "of two greeters who both see someone as free, the second is told and gets no message"
+    with scenarios, test_tabs {
+  play(() => {
+    (ann, bo) = (greeter("Ann"), greeter("Bo"))
+    address = "/nights/{post_night(organizer(), evening(5), ["saturn"])}"
+    _ = record_newcomer(ann, "Ida", ["saturn"])
+    (fast, slow) = (ann.open_tab(address), bo.open_tab(address))
+    slow.set_network(:late_request(2s))
+    slow.click("Invite Ida")
+    fast.click("Invite Ida")
+    expect becomes_true(10s, () => slow.is_visible("Ann has already invited them to this night."))
+    expect fast.is_visible("Message") and not slow.is_visible("Message")
+  })
+}
+
+test "a greeter gets their message, whatever the network does" with scenarios, test_tabs {
+  play(() => {
+    (ann, night) = (greeter("Ann"), post_night(organizer(), evening(5), ["saturn"]))
+    _ = record_newcomer(ann, "Ida", ["saturn"])
+    tab = ann.open_tab("/nights/{night}")
+    tab.set_network(each(:lost_request(1), :lost_reply(1), :repeat(5s)))
+    tab.click("Invite Ida")
+    wait(45s)
+    expect tab.is_visible("Message") and not tab.screen().contains("already invited")
+  })
+}
