@@ -102,3 +102,4 @@ td .pills { padding-block: .35rem }
 .byline { --gap: .15rem .9rem; font-size: .85rem }
 dialog.message { width: min(36rem, 100% - 2rem) }
 dialog.message textarea { min-height: 13rem; line-height: 1.45 }
+.steps { --gap: .4rem }

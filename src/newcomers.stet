@@ -6,7 +6,7 @@ import server/backend { Tx, User }
 import ./access { Greeter }
 import ./attendance
 import ./people { Person }
-import ./rows { Name, Newcomer, Note, Phone, Profile, Stamp, Wishes }
+import ./rows { Membership, Name, Newcomer, Note, Phone, Profile, Stamp, Wishes }
 import ./state { State }
 
 pub data Details {
@@ -47,7 +47,14 @@ export mutation record(
   check_name_is_free(db, greeter, id, details.name)
   wishes = checked_wishes(db, details.wishes)
   recorded = Stamp { by: user.id, at: tx.now }
-  db.newcomers.insert(id, Newcomer { wishes, may_contact: details.may_contact, recorded })
+  membership = Membership { standing: :unasked, logged: recorded }
+  db.newcomers.insert(id, Newcomer {
+    wishes,
+    may_contact: details.may_contact,
+    recorded,
+    membership,
+  })
+
   db.profiles.insert(id, access.for_the_club(details.profile()))
   if night_id is some(first_night) {
     attendance.check_in(edit db, greeter, tx.now, first_night, id)

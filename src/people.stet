@@ -2,11 +2,23 @@
 import email { Email }
 import ../share/sky { Target }
 import ./access { Greeter }
+import ./account
+import ./rows { Membership, Newcomer, Standing }
 import ./state { State }
 import ./wishes
 
 // `met_at` is when the night began on which they first saw it.
 pub data Wish { target: Target, met_at: Moment? }
+
+// The last thing that was logged about their joining.
+pub data Status { standing: Standing, by_name: Text, at: Moment }
+
+pub fn Status.new(db: State, saved: Membership) -> Status {
+  by_name = account.name_of(db, saved.logged.by)
+  Status { standing: saved.standing, by_name, at: saved.logged.at }
+}
+
+pub type Stage = hoping | ready | asked | not_now | joined | no_contact
 
 pub data Person {
   key id: Text,
@@ -18,6 +30,8 @@ pub data Person {
   recorded_at: Moment,
   wishes: List<Wish>,
   cloudy_nights: Size,
+  status: Status,
+  stage: Stage,
 }
 
 pub fn Person.has_met_a_wish(self) -> Bool { @wishes.any(it => it.met_at is not none) }
@@ -27,6 +41,23 @@ pub fn everyone(db: State, greeter: Greeter) -> List<Person> {
 }
 
 pub fn find(db: State, greeter: Greeter, id: Str) -> Person {
+  claim if succeeds {
+    every it in result.wishes {
+      (it.met_at is not none) == wishes.has_seen(db, id, it.target.id)
+    }
+  }
+
+  // Nobody is suggested too soon, or against their wishes, and nobody who is due is left out.
+  claim if succeeds and db.newcomers.row(id) is some(saved) {
+    spec is_due = saved.may_contact
+      and any target in saved.wishes { wishes.has_seen(db, id, target) }
+    if saved.membership.standing is :unasked {
+      (result.stage is :ready) == is_due
+    } else {
+      result.stage is not :ready or is_due
+    }
+  }
+
   (newcomer, profile) = (access.newcomer(db, greeter, id), access.profile(db, greeter, id))
   their_wishes = newcomer.wishes.map(target_id => wish(db, greeter, id, target_id))
   unmet = their_wishes.filter(it => it.met_at is none).map(it => it.target.id)
@@ -40,6 +71,8 @@ pub fn find(db: State, greeter: Greeter, id: Str) -> Person {
     recorded_at: newcomer.recorded.at,
     wishes: their_wishes,
     cloudy_nights: wishes.nights_attended(db, id).count(it => wishes.was_cloudy(it.night, unmet)),
+    status: Status(db, newcomer.membership),
+    stage: stage(newcomer, their_wishes),
   }
 }
 
@@ -47,5 +80,19 @@ fn wish(db: State, greeter: Greeter, newcomer_id: Str, target_id: Str) -> Wish {
   Wish {
     target: access.target(db, greeter, target_id),
     met_at: wishes.first_sighting(db, newcomer_id, target_id)?.night.starts,
+  }
+}
+
+fn stage(newcomer: Newcomer, their_wishes: [Wish]) -> Stage {
+  Membership { standing, logged } = newcomer.membership
+  match standing {
+    :joined => :joined
+    _ if not newcomer.may_contact => :no_contact
+    :asked => :asked
+    :unasked => if their_wishes.any(it => it.met_at is not none) { :ready } else { :hoping }
+    :not_now => {
+      has_seen_more = their_wishes.any(it => it.met_at is some(night) and night > logged.at)
+      if has_seen_more { :ready } else { :not_now }
+    }
   }
 }

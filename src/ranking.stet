@@ -3,10 +3,10 @@ import ./people { Person }
 
 // `planned` has the ids of the night's targets.
 pub fn rank(candidates: [Person], planned: [Text]) -> List<Person> {
-  claim is_permutation(result, candidates.filter(it => it.may_contact and hopes(it, planned) > 0))
+  claim is_permutation(result, candidates.filter(it => belongs(it, planned)))
   claim every i in 1..result.size { may_precede(result[i - 1], result[i], planned) }
 
-  var ranked = candidates.filter(person => person.may_contact and unmet_on(person, planned) > 0)
+  var ranked = candidates.filter(person => is_worth_inviting(person, planned))
   ranked.sort_by(
     person => (
       -unmet_on(person, planned),
@@ -19,6 +19,11 @@ pub fn rank(candidates: [Person], planned: [Text]) -> List<Person> {
   ranked
 }
 
+// Members hear about every night from the club itself.
+fn is_worth_inviting(person: Person, planned: [Text]) -> Bool {
+  person.may_contact and person.stage is not :joined and unmet_on(person, planned) > 0
+}
+
 fn unmet_on(person: Person, planned: [Text]) -> Int {
   person.wishes.count(wish => wish.met_at is none and planned.has(wish.target.id))
 }
@@ -26,6 +31,10 @@ fn unmet_on(person: Person, planned: [Text]) -> Int {
 // How many of their unmet wishes the night could meet.
 spec fn hopes(person: Person, planned: [Text]) -> Int {
   person.wishes.count(wish => wish.met_at is none and planned.has(wish.target.id))
+}
+
+spec fn belongs(person: Person, planned: [Text]) -> Bool {
+  person.may_contact and person.stage is not :joined and hopes(person, planned) > 0
 }
 
 // The brief's order: by unmet wishes, favoring people who came on a cloudy night.

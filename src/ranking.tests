@@ -7,7 +7,7 @@ import ./main { play }
 import ./newcomers { change_details, record_newcomer }
 import ./nights { evening, post_night }
 import ./outcomes { days_ago }
-import ./people { Wish }
+import ./people { Status, Wish }
 import ./team { organizer }
 import ./wishes { hold_night }
 
@@ -64,6 +64,8 @@ fn saturn_fan(name: Str, day: Int, cloudy_nights: Size = 0, saw_mars: Bool = fal
       wish_for("mars", if saw_mars { evening(day) } else { none }),
     ],
     cloudy_nights,
+    status: Status { standing: :unasked, by_name: "Ann", at: evening(day) },
+    stage: if saw_mars { :ready } else { :hoping },
   }
 }
 

@@ -6,6 +6,7 @@ import ./account_mail
 import ./attendance
 import ./guests
 import ./invitations
+import ./membership
 import ./newcomers
 import ./nights
 import ./outcomes
@@ -27,6 +28,7 @@ pub fn add(edit router: backend.Router) {
   attendance.add_routes(edit router)
   guests.add_routes(edit router)
   invitations.add_routes(edit router)
+  membership.add_routes(edit router)
   newcomers.add_routes(edit router)
   nights.add_routes(edit router)
   outcomes.add_routes(edit router)

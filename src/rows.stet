@@ -59,7 +59,11 @@ pub type Wishes = List<Text> where 1 <= it.size <= 5
 // Who logged something, and when.
 pub data Stamp { by: Text, at: Moment }
 
-pub data Newcomer { wishes: Wishes, may_contact: Bool, recorded: Stamp }
+pub type Standing = unasked | asked | not_now | joined
+
+pub data Membership { standing: Standing, logged: Stamp }
+
+pub data Newcomer { wishes: Wishes, may_contact: Bool, recorded: Stamp, membership: Membership }
 
 // A newcomer's attendance at a night.
 pub data Visit { logged: Stamp }

@@ -3,6 +3,7 @@
 import server/saved_state { Tx }
 import ./roles { Role }
 import ./state { State }
+import ./wishes
 
 fn is_greeter(tx: Tx) -> Bool { tx.role >= Role.greeter.rank() }
 fn is_organizer(tx: Tx) -> Bool { tx.role >= Role.organizer.rank() }
@@ -72,5 +73,15 @@ pub fn invites_only_in_time_and_with_consent(before: State, after: State, tx: Tx
     old_row is not none
       or (after.nights.get(key.0)?.is_over(tx.now) == false
         and after.newcomers.get(key.1)?.may_contact == true)
+  })
+}
+
+// This is about the moment of asking. Someone stays asked if a report is corrected afterward.
+pub fn asks_only_after_a_wish(before: State, after: State) -> Bool {
+  after.newcomers.all_changes(before.newcomers, (id, old_row, new_row) => {
+    newcomer = new_row else return true
+    newcomer.membership.standing is not :asked
+      or old_row?.membership == newcomer.membership
+      or (newcomer.may_contact and wishes.has_seen_any(before, id, newcomer.wishes))
   })
 }

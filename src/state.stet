@@ -124,6 +124,12 @@ pub State is saved_state.Stored {
       rules.invites_only_in_time_and_with_consent(before, after, tx),
     )
     proved require kept_invitations
+
+    kept_asking = tx.keeps_rule(
+      "nobody is asked to join before a wish is met, or after asking not to be contacted",
+      rules.asks_only_after_a_wish(before, after),
+    )
+    proved require kept_asking
   }
 }
 

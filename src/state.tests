@@ -1,7 +1,7 @@
 // These tests break each rule on purpose. The mutations never do, so nothing else would notice if a
 // rule were weakened or removed.
 import ./access
-import ./rows { Stamp }
+import ./rows { Membership, Stamp }
 
 const crab = AddedTarget { name: "Crab Nebula", kind: :nebula }
 
@@ -13,7 +13,14 @@ fn night_in(time: Duration) -> Night {
 
 const by_ann = Stamp { by: "ann", at: now }
 const by_bo = Stamp { by: "bo", at: now }
-const ida = Newcomer { wishes: ["saturn"], may_contact: true, recorded: by_ann }
+
+const ida = Newcomer {
+  wishes: ["saturn"],
+  may_contact: true,
+  recorded: by_ann,
+  membership: Membership { standing: :unasked, logged: by_ann },
+}
+
 const visit = Visit { logged: by_ann }
 
 fn profile_of(name: Name) -> Private<Profile> {
@@ -24,12 +31,14 @@ fn sample_state() -> State {
   var sample = State {}
   sample.targets.insert("crab", crab)
   sample.nights.insert("past", night_in(-24h))
+  sample.nights.insert("clear", Night { ..night_in(-48h), outcome: :reported(["moon"]) })
   sample.nights.insert("next", night_in(24h))
   sample.newcomers.insert("ida", ida)
   sample.newcomers.insert("kai", ida)
   sample.newcomers.insert("quiet", Newcomer { ..ida, may_contact: false })
   sample.profiles.insert("ida", profile_of("Ida"))
   sample.visits.insert(("ida", "past"), visit)
+  sample.visits.insert(("ida", "clear"), visit)
   sample.invitations.insert(("next", "ida"), Invitation { made: by_ann })
   sample
 }
@@ -123,5 +132,17 @@ test "nobody is invited to a night that's over, or after asking not to be contac
 
   expect not is_allowed(:greeter, db => db.invitations.put(("next", "quiet"), Invitation {
     made: by_bo,
+  }))
+}
+
+test "nobody is asked to join before a wish is met, or after asking not to be contacted" {
+  asked = Newcomer { ..ida, membership: Membership { standing: :asked, logged: by_bo } }
+  moon_fan = Newcomer { ..asked, wishes: ["moon"] }
+  expect not is_allowed(:organizer, db => db.newcomers.put("ida", asked))
+  expect is_allowed(:greeter, db => db.newcomers.put("ida", moon_fan))
+  expect not is_allowed(:greeter, db => db.newcomers.put("kai", moon_fan))
+  expect not is_allowed(:greeter, db => db.newcomers.put("ida", Newcomer {
+    ..moon_fan,
+    may_contact: false,
   }))
 }

@@ -32,6 +32,12 @@ pub fn first_sighting(db: State, newcomer_id: Str, target_id: Str) -> Attended? 
   sightings.min_by(it => it.night.starts)
 }
 
+pub fn has_seen_any(db: State, newcomer_id: Str, target_ids: [Text]) -> Bool {
+  claim result == any target_id in target_ids { has_seen(db, newcomer_id, target_id) }
+
+  target_ids.any(target_id => first_sighting(db, newcomer_id, target_id) is not none)
+}
+
 // Whether the clouds let down a guest who is still waiting for the targets in `unmet`.
 pub fn was_cloudy(night: Night, unmet: [Text]) -> Bool {
   :reported(seen) = night.outcome else return false

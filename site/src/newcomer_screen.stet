@@ -4,6 +4,7 @@ import locale
 import ../../src/newcomers
 import ../../src/people { Wish }
 import ./layout { Shell }
+import ./membership_parts { MembershipButtons, StageBadge, stage_story }
 import ./person_parts { CloudyBadge, ContactLinks }
 import ./target_art { TargetArt }
 
@@ -21,6 +22,11 @@ view NewcomerScreen(id: Text) at "/newcomers/{id}" in Shell {
     <ul class="cards">
       for wish in @person.wishes key wish.target.id { <WishCard wish={wish}/> }
     </ul>
+  </section>
+  <section id="joining" class="stack">
+    <div class="row"><h2>"Joining"</h2><StageBadge stage={@person.stage}/></div>
+    <p>{stage_story(@person)}</p>
+    <MembershipButtons person={@person}/>
   </section>
 }
 

@@ -4,12 +4,21 @@ import icons { Icon }
 import locale
 import extra/data_table
 import ../../src/newcomers
-import ../../src/people { Person }
+import ../../src/people { Person, Stage }
 import ./layout { Shell }
+import ./membership_parts { StageBadge, stage_label }
 import ./person_parts { WishPills }
 
 // What the table searches and sorts by.
-data Line { id: Text, name: Text, contact: Text, wishes: Text, met: Int, recorded: Moment }
+data Line {
+  id: Text,
+  name: Text,
+  contact: Text,
+  wishes: Text,
+  met: Int,
+  stage: Stage,
+  recorded: Moment,
+}
 
 Line is fields.Fields
 
@@ -20,6 +29,7 @@ fn Line.new(person: Person) -> Line {
     contact: "{person.email.map(it => "{it}") else ""} {person.phone else ""}",
     wishes: person.wishes.map(wish => wish.target.name).join(", "),
     met: person.wishes.count(wish => wish.met_at is not none),
+    stage: person.stage,
     recorded: person.recorded_at,
   }
 }
@@ -33,10 +43,13 @@ view NewcomersScreen(
 ) at "/newcomers" in Shell {
   live everyone = await Server.newcomers.list()
   live by_id = Map.of(@everyone, person => (person.id, person))
+  live stages =
+    Stage.all.map(it => data_table.FilterOption { value: it.name, label: stage_label(it) })
   live columns = [
     data_table.column("name", "Name", also_shows: ["contact"]),
     data_table.column("wishes", "Wishes", sortable: false, cell_class: "wrap"),
     data_table.column("met", "Met", cell_class: "wide-only", searchable: false),
+    data_table.column("stage", "Stage", options: @stages, cell_class: "card-top"),
     data_table.column("recorded", "Recorded", cell_class: "wide-only", searchable: false),
   ]
   live query = data_table.Query {
@@ -68,6 +81,7 @@ view NewcomersScreen(
         "name" => <a class="row-link" href="/newcomers/{line.id}">{line.name}</a>
         "wishes" => <WishPills wishes={person.wishes}/>
         "met" => <span class="met">"{line.met} of {person.wishes.size}"</span>
+        "stage" => <StageBadge stage={line.stage}/>
         "recorded" => "{locale.moment_date(line.recorded)}"
         else => "{@table.cell_text(line, field)}"
       }

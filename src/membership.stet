@@ -1,0 +1,33 @@
+// Asking a newcomer to join, and what they decide.
+import calls { Seen }
+import server/backend { Tx, User }
+import ./access
+import ./people { Status }
+import ./rows { Membership, Newcomer, Stamp, Standing }
+import ./state { State }
+import ./wishes
+
+// `shown` keeps a greeter from asking again, or undoing a decision, from a screen that's behind.
+export mutation log(
+  user: User,
+  edit db: State,
+  edit tx: Tx,
+  id: Text,
+  shown: Seen<Status>,
+  standing: Standing,
+) {
+  var newcomer = access.newcomer(db, access.as_greeter(user), id)
+  shown.check_unchanged(Status(db, newcomer.membership))
+  if standing is :asked { check_can_ask(db, id, newcomer) }
+
+  newcomer.membership = Membership { standing, logged: Stamp { by: user.id, at: tx.now } }
+  db.newcomers.put(id, newcomer)
+}
+
+// Only the asking waits. Someone may make up their own mind at any time.
+fn check_can_ask(db: State, id: Str, newcomer: Newcomer) {
+  if not newcomer.may_contact { fail calls.invalid("They've asked not to be contacted.") }
+  if not wishes.has_seen_any(db, id, newcomer.wishes) {
+    fail calls.invalid("Wait to ask until they've seen something that they wished for.")
+  }
+}
