@@ -77,6 +77,14 @@ pub fn visitor_ids(db: State, _: Greeter, night_id: Str) -> List<Text> {
   db.visits.all_with_key(it => it.night, night_id).keys().map(key => key.0)
 }
 
+pub fn visited_night_ids(db: State, _: Greeter, newcomer_id: Str) -> List<Text> {
+  db.visits.all().under(newcomer_id).keys().map(key => key.1)
+}
+
+pub fn invited_night_ids(db: State, _: Greeter, newcomer_id: Str) -> List<Text> {
+  db.invitations.all_with_key(it => it.newcomer, newcomer_id).keys().map(key => key.0)
+}
+
 pub fn invitee_ids(db: State, _: Greeter, night_id: Str) -> List<Text> {
   db.invitations.all().under(night_id).keys().map(key => key.1)
 }

@@ -1,5 +1,5 @@
 // Recording newcomers, and keeping their details up to date.
-import calls { Edit }
+import calls { Edit, Seen }
 import email { Email }
 import unicode
 import server/backend { Tx, User }
@@ -73,6 +73,19 @@ export mutation change(user: User, edit db: State, id: Text, change: Edit<Detail
   db.newcomers.put(id, newcomer)
   db.profiles.put(id, access.for_the_club(typed.profile()))
   typed
+}
+
+// For someone who asks to be forgotten, or who was recorded by mistake.
+export mutation remove(user: User, edit db: State, id: Text, name: Seen<Text>) {
+  organizer = access.as_organizer(user, "remove a newcomer")
+  name.check_unchanged(access.profile(db, organizer, id).name)
+  for key in db.visits.all().under(id).keys() { db.visits.remove(key) }
+  for key in db.invitations.all_with_key(it => it.newcomer, id).keys() {
+    db.invitations.remove(key)
+  }
+
+  db.profiles.remove(id)
+  db.newcomers.remove(id)
 }
 
 fn saved_details(db: State, greeter: Greeter, id: Str) -> Details {

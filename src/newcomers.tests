@@ -1,7 +1,12 @@
 import test_tabs { css }
 import server/scenarios { TestClient }
+import ./guests
+import ./invitations { log_invitation }
 import ./main { play }
-import ./team { greeter }
+import ./nights { evening, post_night }
+import ./outcomes { days_ago }
+import ./team { greeter, organizer }
+import ./wishes { hold_night }
 
 pub fn record_newcomer(client: TestClient, name: Name, wishes: List<Text>) -> Text {
   client.send(Server.newcomers.record(Details { name, wishes }))
@@ -84,5 +89,28 @@ test "an old form can't undo someone's request not to be contacted" with scenari
     late = Server.newcomers.change(ida, Edit.of(shown, Details { ..shown, note: "Has a scope" }))
     expect ann.send(late) fails e and e.code == "changed_elsewhere"
     expect not ann.send(Server.newcomers.one(ida)).may_contact
+  })
+}
+
+test "an organizer removes a newcomer, along with their nights" with scenarios, test_tabs {
+  play(() => {
+    (boss, ann) = (organizer(), greeter("ann"))
+    (ida, kai) = (record_newcomer(ann, "Ida", ["saturn"]), record_newcomer(ann, "Kai", ["mars"]))
+    (past, next) = (
+      hold_night(boss, days_ago(1), ["mars"], seen: [], guests: [ida, kai]),
+      post_night(boss, evening(5), ["saturn"]),
+    )
+    log_invitation(ann, next, ida)
+    expect not ann.open_tab("/newcomers/{ida}").is_visible("Remove")
+    removing = Server.newcomers.remove(ida, Seen.of(Text("Ida")))
+    expect ann.send(removing) fails e and e.message == "Only an organizer can remove a newcomer."
+
+    tab = boss.open_tab("/newcomers/{ida}")
+    tab.click("Remove")
+    tab.click("Remove for good")
+    expect tab.address() == "/newcomers" and tab.texts(css(".row-link")) == ["Kai"]
+    expect ann.send(Server.guests.list(past)).size == 1
+      and ann.send(Server.guests.list(next)).is_empty()
+    expect log_invitation(ann, next, ida) fails e and e.message.contains("may have removed them")
   })
 }

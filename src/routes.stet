@@ -5,6 +5,7 @@ import ./account
 import ./account_mail
 import ./attendance
 import ./guests
+import ./history
 import ./invitations
 import ./membership
 import ./newcomers
@@ -27,6 +28,7 @@ pub fn add(edit router: backend.Router) {
   account.add_routes(edit router)
   attendance.add_routes(edit router)
   guests.add_routes(edit router)
+  history.add_routes(edit router)
   invitations.add_routes(edit router)
   membership.add_routes(edit router)
   newcomers.add_routes(edit router)

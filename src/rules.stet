@@ -36,6 +36,10 @@ pub fn only_greeters_change_newcomers(before: State, after: State, tx: Tx) -> Bo
     and after.invitations.all_changes(before.invitations, (_, _, _) => is_greeter(tx))
 }
 
+pub fn only_organizers_remove_newcomers(before: State, after: State, tx: Tx) -> Bool {
+  after.newcomers.all_changes(before.newcomers, (_, _, row) => row is not none or is_organizer(tx))
+}
+
 pub fn checks_in_only_while_open(before: State, after: State, tx: Tx) -> Bool {
   after.visits.all_changes(before.visits, (key, _, visit) => {
     visit is none or after.nights.get(key.1)?.is_open_for_check_in(tx.now) == true

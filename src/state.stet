@@ -6,6 +6,7 @@ import server/private_rows { Private }
 import server/saved_state
 import server/store
 import ../share/sky
+import ./invariants
 import ./roles { Role }
 import ./rows { AddedTarget, Invitation, Name, Newcomer, Night, Profile, Visit }
 import ./rules
@@ -100,6 +101,12 @@ pub State is saved_state.Stored {
     )
     proved require kept_newcomers
 
+    kept_removals = tx.keeps_rule(
+      "only an organizer can remove a newcomer",
+      rules.only_organizers_remove_newcomers(before, after, tx),
+    )
+    proved require kept_removals
+
     kept_check_in = tx.keeps_rule(
       "nobody is checked in on a night that's still to come or was called off",
       rules.checks_in_only_while_open(before, after, tx)
@@ -131,12 +138,26 @@ pub State is saved_state.Stored {
     )
     proved require kept_asking
   }
+
+  fn invariants(before: State, after: State, edit checks: saved_state.Checks) {
+    checks.guard_rule("every target is on the sky list", invariants.targets_exist(before, after))
+    checks.guard_rule("a guest and their night exist", invariants.guests_exist(before, after))
+    checks.guard_rule(
+      "each newcomer has a profile",
+      invariants.profiles_match_newcomers(before, after),
+    )
+    checks.guard_rule(
+      "a removed newcomer leaves no rows",
+      invariants.removals_leave_nothing(before, after),
+    )
+  }
+}
+
+pub fn State.has_targets(self, target_ids: [Text]) -> Bool {
+  target_ids.all(id => sky.classic(id) is not none or @targets.has(id))
 }
 
 pub fn State.check_on_sky_list(self, target_ids: [Text]) {
-  if not target_ids.all(id => sky.classic(id) is not none or @targets.has(id)) {
-    fail calls.invalid("Choose targets from the sky list.")
-  }
-
+  if not @has_targets(target_ids) { fail calls.invalid("Choose targets from the sky list.") }
   if Set.of(target_ids).size < target_ids.size { fail calls.invalid("Choose each target once.") }
 }

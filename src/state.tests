@@ -36,7 +36,7 @@ fn sample_state() -> State {
   sample.newcomers.insert("ida", ida)
   sample.newcomers.insert("kai", ida)
   sample.newcomers.insert("quiet", Newcomer { ..ida, may_contact: false })
-  sample.profiles.insert("ida", profile_of("Ida"))
+  for id in ["ida", "kai", "quiet"] { sample.profiles.insert(id, profile_of("Someone")) }
   sample.visits.insert(("ida", "past"), visit)
   sample.visits.insert(("ida", "clear"), visit)
   sample.invitations.insert(("next", "ida"), Invitation { made: by_ann })
@@ -144,5 +144,31 @@ test "nobody is asked to join before a wish is met, or after asking not to be co
   expect not is_allowed(:greeter, db => db.newcomers.put("ida", Newcomer {
     ..moon_fan,
     may_contact: false,
+  }))
+}
+
+fn erase(edit db: State, id: Str) {
+  db.newcomers.remove(id)
+  db.profiles.remove(id)
+}
+
+test "only an organizer can remove a newcomer" {
+  expect is_allowed(:organizer, db => erase(edit db, "kai"))
+  expect not is_allowed(:greeter, db => erase(edit db, "kai"))
+}
+
+test "no row refers to something that isn't there" {
+  expect not is_allowed(:organizer, db => erase(edit db, "ida"))
+  expect not is_allowed(:organizer, db => db.newcomers.remove("kai"))
+  expect not is_allowed(:organizer, db => db.profiles.remove("kai"))
+  expect not is_allowed(:organizer, db => db.visits.put(("nobody", "past"), visit))
+  expect not is_allowed(:organizer, db => db.newcomers.put("kai", Newcomer {
+    ..ida,
+    wishes: ["vulcan"],
+  }))
+
+  expect not is_allowed(:organizer, db => db.nights.put("past", Night {
+    ..night_in(-24h),
+    outcome: :reported(["vulcan"]),
   }))
 }

@@ -1,20 +1,30 @@
 // One newcomer.
+import calls
 import icons { Icon }
 import locale
+import router
+import widgets/dialog
+import ../../src/account
+import ../../src/history { Entry }
 import ../../src/newcomers
 import ../../src/people { Wish }
+import ./invited_list { reply_label }
 import ./layout { Shell }
 import ./membership_parts { MembershipButtons, StageBadge, stage_story }
+import ./night_parts { NightLink }
 import ./person_parts { CloudyBadge, ContactLinks }
 import ./target_art { TargetArt }
 
 view NewcomerScreen(id: Text) at "/newcomers/{id}" in Shell {
+  live me = await Server.account.me()
   live person = await Server.newcomers.one(id)
+  live entries = await Server.history.of_newcomer(id)
 
   <title>{@person.name}</title>
   <header>
     <hgroup><h1>{@person.name}</h1><ContactLinks person={@person}/></hgroup>
     <a class="button" href="/newcomers/{id}/edit"><Icon name={icons.pencil}/>"Edit"</a>
+    if @me.is_organizer { <RemoveButton id={id} name={@person.name}/> }
   </header>
   if not @person.note.is_blank() { <p class="note">{@person.note}</p> }
   <section>
@@ -27,6 +37,17 @@ view NewcomerScreen(id: Text) at "/newcomers/{id}" in Shell {
     <div class="row"><h2>"Joining"</h2><StageBadge stage={@person.stage}/></div>
     <p>{stage_story(@person)}</p>
     <MembershipButtons person={@person}/>
+  </section>
+  <section id="history">
+    <h2>"Nights"</h2>
+    if @entries.is_empty() {
+      <p class="empty">"They haven't come to a night, or been invited to one."</p>
+    }
+    <ul class="night-list">
+      for entry in @entries key entry.night.id {
+        <NightLink night={entry.night}><b class="part">{their_part(entry)}</b></NightLink>
+      }
+    </ul>
   </section>
 }
 
@@ -42,4 +63,38 @@ view WishCard(wish: Wish) {
       }
     </div>
   </li>
+}
+
+fn their_part(entry: Entry) -> Text {
+  invited = entry.invited else return "Came"
+  outcome = if entry.did_come {
+    "Came"
+  } else if entry.night.phase is :reported {
+    "Didn't come"
+  } else {
+    reply_label(invited.reply)
+  }
+
+  "Invited by {invited.by_name} · {outcome}"
+}
+
+view RemoveButton(id: Text, name: Text) {
+  live decision = calls.deciding_on(name)
+
+  action remove() {
+    skip if running
+
+    detail = "Their details, wishes, invitations and attendance will all go. This can't be undone."
+    if await dialog.confirm(
+      "Remove {name}?",
+      detail,
+      accept: "Remove for good",
+      is_destructive: true,
+    ) {
+      await Server.newcomers.remove(id, @decision.seen)
+      router.replace("/newcomers")
+    }
+  }
+
+  <button class="ghost" on.click={remove()}>"Remove"</button>
 }

@@ -9,7 +9,8 @@ pub fn day_name(at: Moment) -> Text {
   "{locale.moment_date(at, :weekday)}, {locale.moment_date(at, :month_and_day)}"
 }
 
-pub view NightLink(night: NightCard) {
+// `children` goes under its targets.
+pub view NightLink(night: NightCard, children: view()) {
   starts = night.plan.starts
 
   <li class="card night-link">
@@ -26,6 +27,7 @@ pub view NightLink(night: NightCard) {
         "{locale.moment_date(starts, :weekday)} at {locale.moment_time(starts)}"
       </small>
       <NightTargets night={night}/>
+      children()
     </div>
   </li>
 }

@@ -1,0 +1,32 @@
+import test_tabs { css }
+import server/scenarios
+import ./invitations { log_invitation }
+import ./main { play }
+import ./newcomers { record_newcomer }
+import ./nights { evening, post_night }
+import ./outcomes { days_ago, report_seen }
+import ./team { greeter, organizer }
+import ./wishes { hold_night }
+
+test "a newcomer's page lists their own nights, latest first" with scenarios, test_tabs {
+  play(() => {
+    (boss, ann) = (organizer(), greeter("Ann"))
+    (ida, kai) = (record_newcomer(ann, "Ida", ["saturn"]), record_newcomer(ann, "Kai", ["mars"]))
+    tab = ann.open_tab("/newcomers/{ida}")
+    expect tab.is_visible("They haven't come to a night, or been invited to one.")
+
+    friday = post_night(boss, evening(5), ["saturn"])
+    log_invitation(ann, friday, ida)
+    ann.send(Server.invitations.set_reply(friday, ida, :coming))
+    _ = hold_night(boss, days_ago(9), ["saturn"], seen: [], guests: [ida])
+    _ = hold_night(boss, days_ago(5), ["mars"], seen: ["mars"], guests: [kai])
+    just_begun = post_night(boss, evening(1) - 12h, ["moon"])
+    log_invitation(boss, just_begun, ida)
+    report_seen(boss, just_begun, ["moon"])
+
+    tab.reload()
+    expect tab.texts(css("#history .leaf b")) == ["Mar 5", "Mar 1", "Feb 20"]
+    expect tab.texts(css("#history .part"))
+      == ["Invited by Ann · Coming", "Invited by Organizer · Didn't come", "Came"]
+  })
+}
