@@ -103,3 +103,5 @@ td .pills { padding-block: .35rem }
 dialog.message { width: min(36rem, 100% - 2rem) }
 dialog.message textarea { min-height: 13rem; line-height: 1.45 }
 .steps { --gap: .4rem }
+.hero h2 { font: 600 1.5rem var(--font-heading) }
+.reminder { display: flex; flex-wrap: wrap; justify-content: space-between; gap: .25rem 1rem }

@@ -62,6 +62,7 @@ const only_for_organizers = """
   /_calls/newcomers/record /_calls/newcomers/change /_calls/attendance/set /_calls/guests/list
   /_calls/guests/to_invite /_calls/invitations/invite /_calls/invitations/set_reply
   /_calls/invitations/take_back /_calls/membership/log /_calls/history/of_newcomer
+  /_calls/overview/progress /_calls/overview/agenda
   """
 
 // This is called for each of two names, on one server.

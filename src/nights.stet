@@ -52,11 +52,13 @@ pub fn card(db: State, greeter: Greeter, id: Str, now: Moment) -> NightCard {
   }
 }
 
-// Gives the earliest night first.
-export query list(user: User, db: State, now: Now) -> List<NightCard> {
-  greeter = access.as_greeter(user)
+pub fn by_date(db: State, greeter: Greeter, now: Moment) -> List<NightCard> {
   cards = access.night_ids(db, greeter).map(id => card(db, greeter, id, now))
   cards.sorted_by(it => it.plan.starts)
+}
+
+export query list(user: User, db: State, now: Now) -> List<NightCard> {
+  by_date(db, access.as_greeter(user), now)
 }
 
 export query one(user: User, db: State, now: Now, id: Text) -> NightCard {

@@ -11,6 +11,7 @@ import ./membership
 import ./newcomers
 import ./nights
 import ./outcomes
+import ./overview
 import ./reset
 import ./state { database }
 import ./targets
@@ -34,6 +35,7 @@ pub fn add(edit router: backend.Router) {
   newcomers.add_routes(edit router)
   nights.add_routes(edit router)
   outcomes.add_routes(edit router)
+  overview.add_routes(edit router)
   reset.add_routes(edit router)
   targets.add_routes(edit router)
   team.add_routes(edit router)
