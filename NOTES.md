@@ -47,6 +47,7 @@ Invitations:
   wish met comes first, then whoever has had more cloudy nights, and then whoever was recorded
   first.
 - Check-in opens two hours before a night starts, and never closes, so that it can be caught up on.
+- The form for a newcomer offers to check them in, and starts on the night that's on, if any.
 - A night can be reported once it has started. It's over when it's reported, or six hours after its
   start.
 - A report may include targets that weren't planned, and can be corrected. Wishes follow the

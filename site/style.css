@@ -22,7 +22,8 @@
 }
 
 h1 { font-size: 1.9rem; font-weight: 600 }
-h2 { font-size: 1.2rem; font-weight: 600 }
+h2 { font: 600 1.35rem var(--font-heading) }
+main section { border-top: 0; padding-top: 0 }
 .brand { --art: 2.4rem; font-family: var(--font-heading); line-height: 1.15; white-space: normal }
 .me { display: flex; align-items: center; gap: .5rem; color: inherit; text-decoration: none }
 
@@ -47,6 +48,8 @@ fieldset[name=code] { display: contents }
 .pill { --art: 1.5rem; display: inline-flex; align-items: center; gap: .4rem; margin: 0; padding: 2px .7rem 2px 2px; border: 1px solid transparent; border-radius: 2rem; background: var(--secondary); font-size: .85rem; white-space: nowrap }
 
 /* Forms */
+main > form { max-width: 58rem }
+main > form > details { border: 0 }
 .fields { display: grid; grid-template-columns: repeat(auto-fit, minmax(min(100%, 14rem), 1fr)); gap: 1rem }
 .tiles { display: grid; grid-template-columns: repeat(auto-fill, minmax(6.5rem, 1fr)); gap: .5rem; width: 100% }
 .tile { position: relative; display: flex; flex-direction: column; align-items: center; justify-content: center; gap: .4rem; min-height: 6.75rem; padding: .6rem .3rem; border: 1px solid var(--border); border-radius: var(--radius); background: var(--card); font-size: .85rem; line-height: 1.2; text-align: center; cursor: pointer }
@@ -87,6 +90,7 @@ td .pills { padding-block: .35rem }
 .people > li + li { border-top: 1px solid var(--border) }
 .summary { display: grid; flex: 1 1 12rem; gap: .35rem; min-width: 0; overflow-wrap: anywhere }
 .summary > * { margin: 0 }
+.stack > p.muted { max-width: none }
 .summary h3 > a { color: inherit; text-decoration: none }
 .summary h3 > a:hover { text-decoration: underline }
 .finder > :first-child { flex: 1 1 12rem }
@@ -103,5 +107,6 @@ td .pills { padding-block: .35rem }
 dialog.message { width: min(36rem, 100% - 2rem) }
 dialog.message textarea { min-height: 13rem; line-height: 1.45 }
 .steps { --gap: .4rem }
-.hero h2 { font: 600 1.5rem var(--font-heading) }
-.reminder { display: flex; flex-wrap: wrap; justify-content: space-between; gap: .25rem 1rem }
+.hero h2 { font-size: 1.5rem }
+.hero :is(button, .button):not(.primary) { box-shadow: inset 0 0 0 1px var(--input) }
+.reminder { max-width: none; display: flex; flex-wrap: wrap; justify-content: space-between; gap: .25rem 1rem }

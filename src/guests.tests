@@ -25,7 +25,7 @@ test "a greeter invites someone, and gets a message about their wishes" with sce
     expect tab.value("Message") == """
       Hi Ida,
 
-      You wanted to see Saturn's rings and the Orion Nebula. We're going to try for that on Friday, Mar 5 at 8:00 PM. We owe you a clear sky!
+      You wanted to see Saturn's rings and the Orion Nebula. Your next chance is on Friday, Mar 5 at 8:00 PM. We owe you a clear sky!
 
       We'll be at Hilltop.
 

@@ -18,7 +18,7 @@ fn first_draft(person: Person, night: NightCard, sender: Str) -> Text {
   if hoped.is_empty() {
     body.add("We're taking the telescopes out {when}, and you'd be very welcome.")
   } else {
-    body.add("You wanted to see {locale.list(hoped)}. We're going to try for that {when}.")
+    body.add("You wanted to see {locale.list(hoped)}. Your next chance is {when}.")
   }
 
   if person.cloudy_nights > 0 { body.add(" We owe you a clear sky!") }

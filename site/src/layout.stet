@@ -36,16 +36,16 @@ pub view Shell(children: view()) in Layout {
     <header>
       <a class="brand" href="/"><Logo/>"You Wanted to See Saturn"</a>
       <nav>
-        <a href="/" aria-current={current("")}><Icon name={icons.telescope}/>"Home"</a>
-        <a href="/nights" aria-current={current("nights")}>
+        <a href="/" aria-current={current([""])}><Icon name={icons.telescope}/>"Home"</a>
+        <a href="/nights" aria-current={current(["nights", "new-night"])}>
           <Icon name={icons.moon_star}/>"Nights"
         </a>
-        <a href="/newcomers" aria-current={current("newcomers")}>
+        <a href="/newcomers" aria-current={current(["newcomers", "record"])}>
           <Icon name={icons.users}/>"Newcomers"
         </a>
-        <a href="/sky" aria-current={current("sky")}><Icon name={icons.sparkles}/>"Sky list"</a>
+        <a href="/sky" aria-current={current(["sky"])}><Icon name={icons.sparkles}/>"Sky list"</a>
         if @me.is_organizer {
-          <a href="/team" aria-current={current("team")}><Icon name={icons.id_card}/>"Team"</a>
+          <a href="/team" aria-current={current(["team"])}><Icon name={icons.id_card}/>"Team"</a>
         }
       </nav>
       <div class="row">
@@ -63,8 +63,8 @@ view Logo() {
   if sky.classic("saturn") is some(saturn) { <TargetArt target={saturn}/> }
 }
 
-fn current(section: Str) -> Text? {
-  if (router.segments().first() else "") == section { "page" } else { none }
+fn current(sections: [Str]) -> Text? {
+  if sections.has(router.segments().first() else "") { "page" } else { none }
 }
 
 // Goes around what's shown to someone who isn't in yet.

@@ -17,7 +17,7 @@ view TeamScreen() at "/team" in Shell {
   <div class="columns">
     <section class="wide">
       <h2>"Accounts"</h2>
-      <ul class="list">
+      <ul class="people">
         for teammate in @everyone { <TeammateRow teammate={teammate}/> }
       </ul>
     </section>
@@ -53,7 +53,7 @@ view AddTeammateForm() {
 view TeammateRow(teammate: Teammate) {
   <li tabindex="-1">
     <Avatar name={teammate.name}/>
-    <div>{teammate.name} <small>{teammate.email}</small></div>
+    <div class="summary"><h3>{teammate.name}</h3><small class="muted">{teammate.email}</small></div>
     if teammate.is_disabled {
       <span class="badge danger">"disabled"</span>
     } else if teammate.is_invited {
