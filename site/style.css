@@ -44,6 +44,7 @@ fieldset[name=code] { display: contents }
 .target-card { display: flex; align-items: center; gap: .9rem; padding: .9rem }
 .target-card > div { flex: 1; min-width: 0 }
 .target-card h3 { margin: 0 }
+.bar { height: .3rem; margin-top: .35rem; border-radius: 1rem; background: var(--primary) }
 .pills { display: flex; flex-wrap: wrap; gap: .35rem; margin: 0; padding: 0; list-style: none }
 .pill { --art: 1.5rem; display: inline-flex; align-items: center; gap: .4rem; margin: 0; padding: 2px .7rem 2px 2px; border: 1px solid transparent; border-radius: 2rem; background: var(--secondary); font-size: .85rem; white-space: nowrap }
 

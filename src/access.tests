@@ -56,7 +56,7 @@ const only_for_the_club = """
 
 const only_for_organizers = """
   {only_for_the_club}
-  /_calls/account/me /_calls/targets/list /_calls/targets/add
+  /_calls/account/me /_calls/targets/list /_calls/targets/add /_calls/targets/demand
   /_calls/nights/list /_calls/nights/one
   /_calls/newcomers/list /_calls/newcomers/one /_calls/newcomers/details
   /_calls/newcomers/record /_calls/newcomers/change /_calls/attendance/set /_calls/guests/list

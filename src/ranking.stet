@@ -20,7 +20,7 @@ pub fn rank(candidates: [Person], planned: [Text]) -> List<Person> {
 }
 
 // Members hear about every night from the club itself.
-fn is_worth_inviting(person: Person, planned: [Text]) -> Bool {
+pub fn is_worth_inviting(person: Person, planned: [Text]) -> Bool {
   person.may_contact and person.stage is not :joined and unmet_on(person, planned) > 0
 }
 

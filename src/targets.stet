@@ -5,6 +5,8 @@ import unicode
 import server/backend { Tx, User }
 import ../share/sky { Kind, Target }
 import ./access
+import ./people
+import ./ranking
 import ./rows { AddedTarget, TargetName }
 import ./state { State }
 
@@ -12,6 +14,24 @@ pub data TargetDetails { name: TargetName, kind: Kind }
 
 export query list(user: User, db: State) -> List<Target> {
   access.targets(db, access.as_greeter(user))
+}
+
+// `waiting` counts only those who could be invited for it.
+pub data Demand { target: Target, waiting: Int, met: Int }
+
+// Gives first the target that the most people are waiting for.
+export query demand(user: User, db: State) -> List<Demand> {
+  greeter = access.as_greeter(user)
+  everyone = people.everyone(db, greeter)
+  demands = access.targets(db, greeter).map(target => Demand {
+    target,
+    waiting: everyone.count(person => ranking.is_worth_inviting(person, [target.id])),
+    met: everyone.count(
+      person => person.wishes.any(it => it.target == target and it.met_at is not none)
+    ),
+  })
+
+  demands.sorted_by(it => -it.waiting)
 }
 
 // Returns the new target's id.

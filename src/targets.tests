@@ -2,6 +2,7 @@ import calls { Edit }
 import test_tabs { css }
 import server/scenarios
 import ./main { play }
+import ./sample_club { busy_club }
 import ./team { greeter, organizer }
 
 const crab = TargetDetails { name: "Crab Nebula", kind: :nebula }
@@ -46,5 +47,27 @@ test "a greeter can't correct a target, and nobody can correct a classic" with s
       and e.message == "Only an organizer can correct the sky list."
     expect organizer().send(Server.targets.correct("saturn", change)) fails e
       and e.kind is :not_found
+  })
+}
+
+test "the sky list and a new plan show how many are waiting for each target"
+    with scenarios, test_tabs {
+  play(() => {
+    tab = busy_club().boss.open_tab("/sky")
+
+    // Six wished for Saturn, but one has joined and another doesn't want to be contacted.
+    expect tab.texts(css(".target-card"))[..4] == [
+      "Saturn's rings 4 waiting · 0 met",
+      "Jupiter's moons 4 waiting · 0 met",
+      "Orion Nebula 4 waiting · 0 met",
+      "Andromeda Galaxy 1 waiting · 0 met",
+    ]
+    expect tab.texts(css(".target-card")).has("Pleiades 0 waiting · 2 met")
+      and tab.count(css(".bar")) == 7
+    expect tab.attribute(css(".target-card:nth-child(4) .bar"), "style")?.contains("25%") == true
+
+    tab.visit("/new-night")
+    expect tab.texts(css(".tile"))[..3]
+      == ["Saturn's rings 4 waiting", "Jupiter's moons 4 waiting", "Mars"]
   })
 }

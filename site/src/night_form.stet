@@ -59,6 +59,7 @@ view ChangeNightScreen(id: Text) at "/nights/{id}/edit" in Shell {
 
 view PlanFields(edit plan: Draft<Plan>, on.other) {
   live targets = Server.targets.list()
+  live demands = Server.targets.demand()
 
   <div class="fields">
     <Field label="Starts" type="datetime-local" value={edit @plan.starts} required/>
@@ -70,5 +71,12 @@ view PlanFields(edit plan: Draft<Plan>, on.other) {
     targets={@targets else []}
     chosen={edit @plan.planned}
     on.other={on.other()}
-  />
+  >
+    view caption(target) {
+      demand = (@demands else []).first_where(it => it.target.id == target.id) else return
+      if demand.waiting > 0 {
+        <span class="badge primary">"{demand.waiting} waiting"</span>
+      }
+    }
+  </TargetPicker>
 }

@@ -11,6 +11,7 @@ pub view TargetPicker(
   targets: [Target],
   edit chosen: Draft<List<Text>>,
   may_add: Bool = true,
+  caption: view(Target),
   on.other,
 ) {
   <fieldset>
@@ -20,6 +21,7 @@ pub view TargetPicker(
         <label class="tile">
           <TargetArt target={target}/>
           <span>{target.name}</span>
+          caption(target)
           <input type="checkbox" aria-label={target.name} value={target.id} checked={edit @chosen}/>
         </label>
       }
