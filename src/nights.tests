@@ -23,6 +23,9 @@ test "an organizer posts a night, and then changes it" with scenarios, test_tabs
     expect tab.is_visible("The organizer hasn't posted the next night yet.")
     tab.click("Post a night")
     tab.type("Starts", "2027-03-05T20:30")
+
+    // That's two and a half days before the new Moon of March 8.
+    expect tab.is_visible("Moon 6% lit")
     tab.type("Place", "Miller's Field")
     tab.click("Post night")
     expect tab.has_text(css("form"), "Choose at least one target.")
@@ -32,7 +35,8 @@ test "an organizer posts a night, and then changes it" with scenarios, test_tabs
     tab.type("Target's name", "Uranus")
     tab.click("Save target")
     tab.click("Post night")
-    expect tab.texts(css(".hero hgroup")) == ["Friday, Mar 5 8:30 PM · Miller's Field"]
+    expect tab.texts(css(".hero hgroup"))
+      == ["Friday, Mar 5 8:30 PM · Miller's Field · Moon 6% lit"]
     expect tab.texts(css(".hero .pill")) == ["Mars", "Uranus"]
 
     tab.click("More")

@@ -1,6 +1,5 @@
 // The first screen: the next night, and who needs to hear from a greeter.
 import icons { Icon }
-import locale
 import ../../src/account
 import ../../src/guests
 import ../../src/nights { NightCard }
@@ -9,7 +8,7 @@ import ../../src/people { Person }
 import ./invited_list { ReplyButtons }
 import ./layout { Shell }
 import ./membership_parts { MembershipButtons, stage_story }
-import ./night_parts { NightTargets, PhaseBadge, day_name }
+import ./night_parts { NightTargets, PhaseBadge, day_name, particulars }
 import ./person_parts { PersonSummary }
 
 view HomeScreen() at "/" in Shell {
@@ -69,7 +68,7 @@ view NextNight(night: NightCard) {
     <header>
       <hgroup>
         <h2>"Next night: {day_name(night.plan.starts)}"</h2>
-        <p>"{locale.moment_time(night.plan.starts)} · {night.plan.place}"</p>
+        <p>{particulars(night.plan)}</p>
       </hgroup>
       <PhaseBadge night={night}/>
     </header>

@@ -4,6 +4,7 @@ import router
 import ../../src/nights { Plan }
 import ../../src/targets
 import ./layout { Field, Shell }
+import ./night_parts { moonlight }
 import ./target_forms { NewTargetDialog }
 import ./target_picker { TargetPicker }
 
@@ -62,7 +63,10 @@ view PlanFields(edit plan: Draft<Plan>, on.other) {
   live demands = Server.targets.demand()
 
   <div class="fields">
-    <Field label="Starts" type="datetime-local" value={edit @plan.starts} required/>
+    <div>
+      <Field label="Starts" type="datetime-local" value={edit @plan.starts} required/>
+      if @plan.starts.value() is some(starts) { <small class="muted">{moonlight(starts)}</small> }
+    </div>
     <Field label="Place" value={edit @plan.place} required/>
     <Field label="Note for guests" value={edit @plan.note} placeholder="Dress warmly"/>
   </div>

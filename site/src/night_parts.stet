@@ -1,12 +1,20 @@
 // The pieces that show a night, on any screen.
 import icons { Icon }
 import locale
-import ../../src/nights { NightCard }
+import ../../share/moon
+import ../../src/nights { NightCard, Plan }
 import ./target_pill { Mark, TargetPill }
 
 // Such as "Friday, March 5".
 pub fn day_name(at: Moment) -> Text {
   "{locale.moment_date(at, :weekday)}, {locale.moment_date(at, :month_and_day)}"
+}
+
+pub fn moonlight(at: Moment) -> Text { "Moon {moon.percent_lit(at)}% lit" }
+
+// Such as "8:00 PM · Hilltop · Moon 12% lit".
+pub fn particulars(plan: Plan) -> Text {
+  "{locale.moment_time(plan.starts)} · {plan.place} · {moonlight(plan.starts)}"
 }
 
 // `children` goes under its targets.
@@ -24,7 +32,7 @@ pub view NightLink(night: NightCard, children: view()) {
         <PhaseBadge night={night}/>
       </div>
       <small class="muted">
-        "{locale.moment_date(starts, :weekday)} at {locale.moment_time(starts)}"
+        "{locale.moment_date(starts, :weekday)} at {locale.moment_time(starts)} · {moonlight(starts)}"
       </small>
       <NightTargets night={night}/>
       children()

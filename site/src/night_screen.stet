@@ -1,5 +1,4 @@
 // One night: its plan, who to invite, and who came.
-import locale
 import widgets/tabs
 import ../../src/account
 import ../../src/guests
@@ -10,7 +9,7 @@ import ./invitation_message { MessageDialog }
 import ./invited_list { InvitedList }
 import ./layout { Shell }
 import ./night_buttons { OrganizerButtons }
-import ./night_parts { NightTargets, PhaseBadge, day_name }
+import ./night_parts { NightTargets, PhaseBadge, day_name, particulars }
 import ./suggestions { Suggestions }
 
 type Tab = invite | invited | check_in
@@ -81,7 +80,7 @@ view NightHeader(night: NightCard, is_organizer: Bool) {
     <header>
       <hgroup>
         <h1>{day_name(night.plan.starts)}</h1>
-        <p>"{locale.moment_time(night.plan.starts)} · {night.plan.place}"</p>
+        <p>{particulars(night.plan)}</p>
       </hgroup>
       <PhaseBadge night={night}/>
       if is_organizer { <OrganizerButtons night={night}/> }
