@@ -25,7 +25,12 @@ h1 { font-size: 1.9rem; font-weight: 600 }
 h2 { font: 600 1.35rem var(--font-heading) }
 main section { border-top: 0; padding-top: 0 }
 .brand { --art: 2.4rem; font-family: var(--font-heading); line-height: 1.15; white-space: normal }
-.me { display: flex; align-items: center; gap: .5rem; color: inherit; text-decoration: none }
+.me { display: flex; min-width: 0; align-items: center; gap: .5rem; color: inherit; text-decoration: none }
+
+/* Dialogs and popovers are drawn above the page, where its filter doesn't reach. */
+:root:has(.red-light), .red-light :is(dialog, [popover]) {
+  filter: grayscale(1) brightness(.45) sepia(1) hue-rotate(-50deg) saturate(9);
+}
 
 /* Signing in */
 .doorway { display: grid; gap: 1.5rem; width: min(100% - 2rem, 25rem); margin: 8vh auto 2rem }

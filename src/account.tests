@@ -89,3 +89,14 @@ test "the first organizer can put their own name on their account" with scenario
     expect tab.has_text(css(".me"), "Maria Mitchell")
   })
 }
+
+test "red light stays on through a reload, until it's switched off" with scenarios, test_tabs {
+  play(() => {
+    tab = signed_in("admin").open_tab("/")
+    tab.click("Red light")
+    tab.reload()
+    expect tab.count(css(".red-light")) == 1
+    tab.click("Red light")
+    expect tab.count(css(".red-light")) == 0
+  })
+}

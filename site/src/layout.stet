@@ -2,12 +2,16 @@
 import avatar { Avatar }
 import icons { Icon }
 import router
+import storage
 import widgets/dialog
 import widgets/toasts
 import ../../share/sky
 import ../../src/account
 import ./sign_in { SignInAgain }
 import ./target_art { TargetArt }
+
+// Red light spares the night vision of whoever is standing by.
+live red_light = storage.slot("red-light", false, area: :device)
 
 // Goes around every screen.
 pub view Layout(children: view()) {
@@ -18,7 +22,7 @@ pub view Layout(children: view()) {
   if Server.session_ended { <SignInAgain/> }
 
   // An invisible screen keeps its typing and its scroll position.
-  <div class="dark" class.signed-out={Server.session_ended}>
+  <div class="dark" class.red-light={@red_light.value} class.signed-out={Server.session_ended}>
     children()
     <dialog.ConfirmDialog/>
     <toasts.ToastList/>
@@ -53,6 +57,15 @@ pub view Shell(children: view()) in Layout {
           <Avatar name={@me.name}/>
           <span class="wide-only">{@me.name}</span>
         </a>
+        <button
+          class="ghost icon end"
+          aria-label="Red light"
+          title="Red light"
+          aria-pressed={@red_light.value}
+          on.click={@red_light.set(not @red_light.value)}
+        >
+          <Icon name={icons.flashlight}/>
+        </button>
       </div>
     </header>
     <main class="flow">children()</main>
