@@ -49,20 +49,26 @@ fieldset[name=code] { display: contents }
 .target-card { display: flex; align-items: center; gap: .9rem; padding: .9rem }
 .target-card > div { flex: 1; min-width: 0 }
 .target-card h3 { margin: 0 }
+.target-card.is-met { border-color: var(--success-mark) }
 .bar { height: .3rem; margin-top: .35rem; border-radius: 1rem; background: var(--primary) }
 .pills { display: flex; flex-wrap: wrap; gap: .35rem; margin: 0; padding: 0; list-style: none }
 .pill { --art: 1.5rem; display: inline-flex; align-items: center; gap: .4rem; margin: 0; padding: 2px .7rem 2px 2px; border: 1px solid transparent; border-radius: 2rem; background: var(--secondary); font-size: .85rem; white-space: nowrap }
+.pill.seen { border-color: var(--success-mark) }
+.pill.seen > svg:not(.art) { color: var(--success) }
+.pill.faded { color: var(--muted-foreground) }
+.pill.faded > .art { filter: grayscale(1); opacity: .55 }
+.pill.hoped { border-color: var(--primary); color: var(--primary-text) }
 
 /* Forms */
 main > form { max-width: 58rem }
 main > form > details { border: 0 }
 .fields { display: grid; grid-template-columns: repeat(auto-fit, minmax(min(100%, 14rem), 1fr)); gap: 1rem }
 .tiles { display: grid; grid-template-columns: repeat(auto-fill, minmax(6.5rem, 1fr)); gap: .5rem; width: 100% }
-.tile { position: relative; display: flex; flex-direction: column; align-items: center; justify-content: center; gap: .4rem; min-height: 6.75rem; padding: .6rem .3rem; border: 1px solid var(--border); border-radius: var(--radius); background: var(--card); font-size: .85rem; line-height: 1.2; text-align: center; cursor: pointer }
+.tile { position: relative; display: flex; flex-direction: column; align-items: center; justify-content: start; gap: .4rem; min-height: 6.75rem; padding: .9rem .3rem .6rem; border: 1px solid var(--border); border-radius: var(--radius); background: var(--card); font-size: .85rem; line-height: 1.2; text-align: center; cursor: pointer }
 .tile:hover { background: var(--muted) }
 .tile:has(:checked) { border-color: var(--primary); background: var(--secondary) }
 .tile > input { position: absolute; inset: .45rem .45rem auto auto; margin: 0 }
-button.tile { border-style: dashed; background: none; color: var(--muted-foreground) }
+button.tile { justify-content: center; border-style: dashed; background: none; color: var(--muted-foreground) }
 
 /* Nights */
 .night-list { display: grid; gap: .75rem; padding: 0; list-style: none }
@@ -86,6 +92,9 @@ button.tile { border-style: dashed; background: none; color: var(--muted-foregro
 .hero > header { display: flex; flex-wrap: wrap; align-items: center; gap: .75rem 1rem }
 .hero > *, .hero h2 { margin: 0 }
 .hero .pill { --art: 2.25rem; background: var(--background); font-size: .95rem }
+.hero h2 { font-size: 1.5rem }
+.hero :is(button, .button):not(.primary) { box-shadow: inset 0 0 0 1px var(--input) }
+.reminder { max-width: none; display: flex; flex-wrap: wrap; justify-content: space-between; gap: .25rem 1rem }
 
 /* Newcomers */
 .contact { --gap: .25rem 1rem; margin-top: .35rem }
@@ -102,17 +111,16 @@ td .pills { padding-block: .35rem }
 .finder > :first-child { flex: 1 1 12rem }
 .came { display: flex; align-items: center; gap: .5rem; padding: .6rem .9rem; border: 1px solid var(--border); border-radius: var(--radius); cursor: pointer }
 .came:has(:checked) { border-color: var(--primary) }
-.pill.seen { border-color: var(--success-mark) }
-.pill.seen > svg:not(.art) { color: var(--success) }
-.pill.faded { color: var(--muted-foreground) }
-.pill.faded > .art { filter: grayscale(1); opacity: .55 }
-.target-card.is-met { border-color: var(--success-mark) }
-.pill.hoped { border-color: var(--primary); color: var(--primary-text) }
 .rank { width: 1.5rem; color: var(--muted-foreground); font: 600 1.1rem var(--font-heading); text-align: center }
 .byline { --gap: .15rem .9rem; font-size: .85rem }
 dialog.message { width: min(36rem, 100% - 2rem) }
 dialog.message textarea { min-height: 13rem; line-height: 1.45 }
 .steps { --gap: .4rem }
-.hero h2 { font-size: 1.5rem }
-.hero :is(button, .button):not(.primary) { box-shadow: inset 0 0 0 1px var(--input) }
-.reminder { max-width: none; display: flex; flex-wrap: wrap; justify-content: space-between; gap: .25rem 1rem }
+
+@media (width < 40rem) {
+  .hero { padding: 1rem }
+  .hero .pill { --art: 1.6rem; font-size: .85rem }
+  .people .avatar { display: none }
+  .summary { flex-basis: 10rem }
+  .night-link { gap: .5rem; padding-inline: .5rem }
+}

@@ -34,7 +34,14 @@ view RecordScreen(night: Text? = none) at "/record" in Shell {
     <DetailFields details={edit @draft} on.other={@is_adding_target = true}/>
     <FirstNightField nights={@nights} chosen={night}/>
     <footer>
-      <button type="button" on.click={router.push("/newcomers")}>"Cancel"</button>
+      <button
+        type="button"
+        on.click={router.return_to(
+          if night is some(from) { "/nights/{from}" } else { "/newcomers" }
+        )}
+      >
+        "Cancel"
+      </button>
       <button class="primary">"Save newcomer"</button>
     </footer>
   </form>
