@@ -3,9 +3,13 @@ import server/scenarios { anonymous }
 import server/two_worlds
 import ./account { joined }
 import ./main { play }
-import ./newcomers { Details, record_newcomer }
+import ./membership { log_standing }
+import ./newcomers { Details }
 import ./nights { evening, post_night }
+import ./outcomes { days_ago }
+import ./rows { Name }
 import ./team { greeter, invited, organizer }
+import ./wishes { hold_night }
 
 // This finds each export by itself. The club's greeters all work on the same data, so they're the
 // test's staff, and its customers are people who have an account and haven't been let in.
@@ -56,13 +60,12 @@ const only_for_the_club = """
 
 const only_for_organizers = """
   {only_for_the_club}
-  /_calls/account/me /_calls/targets/list /_calls/targets/add /_calls/targets/demand
-  /_calls/nights/list /_calls/nights/one
-  /_calls/newcomers/list /_calls/newcomers/one /_calls/newcomers/details
-  /_calls/newcomers/record /_calls/newcomers/change /_calls/attendance/set /_calls/guests/list
-  /_calls/guests/to_invite /_calls/invitations/invite /_calls/invitations/set_reply
-  /_calls/invitations/take_back /_calls/membership/log /_calls/history/of_newcomer
-  /_calls/overview/progress /_calls/overview/agenda
+  /_calls/account/me /_calls/attendance/set /_calls/guests/list /_calls/guests/to_invite
+  /_calls/history/of_newcomer /_calls/invitations/invite /_calls/invitations/set_reply
+  /_calls/invitations/take_back /_calls/membership/log /_calls/newcomers/change
+  /_calls/newcomers/details /_calls/newcomers/list /_calls/newcomers/one /_calls/newcomers/record
+  /_calls/nights/list /_calls/nights/one /_calls/overview/agenda /_calls/overview/progress
+  /_calls/targets/add /_calls/targets/demand /_calls/targets/list
   """
 
 // This is called for each of two names, on one server.
@@ -71,7 +74,13 @@ fn set_up_users(name: Str) -> Customer {
   expect signed_out.post("/_calls/sign_out", "").status() == 204
   (helper, (leaver, leaver_id)) = (greeter("greeter-{name}"), invited("left-{name}"))
   _ = post_night(boss, evening(5), ["saturn"])
-  _ = record_newcomer(leaver, "Newcomer {name}", ["saturn"])
+  past = hold_night(boss, days_ago(1), ["saturn"], seen: ["saturn"], guests: [])
+  details = Details {
+    name: Name.of("Newcomer {name}") else panic("that's a name"),
+    wishes: ["saturn"],
+  }
+
+  log_standing(boss, leaver.send(Server.newcomers.record(details, past)), :asked)
   Customer {
     people: [waiting],
     staff: [copy boss, copy helper],

@@ -79,13 +79,32 @@ export mutation change(user: User, edit db: State, id: Text, change: Edit<Detail
 export mutation remove(user: User, edit db: State, id: Text, name: Seen<Text>) {
   organizer = access.as_organizer(user, "remove a newcomer")
   name.check_unchanged(access.profile(db, organizer, id).name)
-  for key in db.visits.all().under(id).keys() { db.visits.remove(key) }
-  for key in db.invitations.all_with_key(it => it.newcomer, id).keys() {
-    db.invitations.remove(key)
-  }
-
+  remove_visits(edit db, id)
+  remove_invitations(edit db, id)
   db.profiles.remove(id)
   db.newcomers.remove(id)
+}
+
+// The invariants here tell the rules' proofs that no row is added or edited.
+fn remove_visits(edit db: State, newcomer_id: Str) {
+  for key in db.visits.all().under(newcomer_id).keys() {
+    invariant every other: (Text, Text) {
+      db.visits.row(other) is none or db.visits.row(other) == (old db).visits.row(other)
+    }
+
+    db.visits.remove(key)
+  }
+}
+
+fn remove_invitations(edit db: State, newcomer_id: Str) {
+  for key in db.invitations.all_with_key(it => it.newcomer, newcomer_id).keys() {
+    invariant every other: (Text, Text) {
+      db.invitations.row(other) is none
+        or db.invitations.row(other) == (old db).invitations.row(other)
+    }
+
+    db.invitations.remove(key)
+  }
 }
 
 fn saved_details(db: State, greeter: Greeter, id: Str) -> Details {

@@ -42,6 +42,14 @@ pub fn everyone(db: State, greeter: Greeter) -> List<Person> {
 
 pub fn find(db: State, greeter: Greeter, id: Str) -> Person {
   claim if succeeds {
+    db.newcomers.row(id) is some(saved)
+      and result.may_contact == saved.may_contact
+      and (result.stage is :joined) == (saved.membership.standing is :joined)
+      and result.wishes.map(it => it.target.id) == saved.wishes
+  }
+
+  // A wish shows as met exactly when they attended a night on which it was seen.
+  claim if succeeds {
     every it in result.wishes {
       (it.met_at is not none) == wishes.has_seen(db, id, it.target.id)
     }

@@ -6,6 +6,12 @@ pub fn rank(candidates: [Person], planned: [Text]) -> List<Person> {
   claim is_permutation(result, candidates.filter(it => belongs(it, planned)))
   claim every i in 1..result.size { may_precede(result[i - 1], result[i], planned) }
 
+  // Nobody is chased after asking to be left alone, or for something that they've already seen.
+  claim every person in result {
+    person.may_contact
+      and any wish in person.wishes { wish.met_at is none and planned.has(wish.target.id) }
+  }
+
   var ranked = candidates.filter(person => is_worth_inviting(person, planned))
   ranked.sort_by(
     person => (

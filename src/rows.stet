@@ -40,6 +40,9 @@ const check_in_lead = 2h
 pub const night_length = 6h
 
 pub fn Night.is_open_for_check_in(self, now: Moment) -> Bool {
+  // The rules and the mutations both call this, so only a claim would notice a mistake in it.
+  claim if @outcome is :called_off { not result } else { result == (@starts - 2h <= now) }
+
   @outcome is not :called_off and now >= @starts - check_in_lead
 }
 
