@@ -74,7 +74,7 @@ fn set_up_users(name: Str) -> Customer {
   expect signed_out.post("/_calls/sign_out", "").status() == 204
   (helper, (leaver, leaver_id)) = (greeter("greeter-{name}"), invited("left-{name}"))
   _ = post_night(boss, evening(5), ["saturn"])
-  past = hold_night(boss, days_ago(1), ["saturn"], seen: ["saturn"], guests: [])
+  past = hold_night(boss, days_ago(1), ["saturn", "mars"], seen: ["saturn", "mars"], guests: [])
   details = Details {
     name: Name.of("Newcomer {name}") else panic("that's a name"),
     wishes: ["saturn"],

@@ -59,3 +59,23 @@ test "a night that people came to can't be moved into the future" with scenarios
     _ = boss.send(Server.nights.change(night, Edit.of(plan, plan_for(evening(1) - 25h, ["mars"]))))
   })
 }
+
+test "someone who is recorded during a night is checked in at it, and not before"
+    with scenarios, test_tabs {
+  play(() => {
+    (boss, ann) = (organizer(), greeter("ann"))
+    (last_night, tonight) =
+      (post_night(boss, evening(1) - 24h, ["mars"]), post_night(boss, evening(1), ["mars"]))
+    for name in ["Ida", "Kai"] {
+      tab = ann.open_tab("/record")
+      tab.type("Name", name)
+      tab.click("Mars")
+      tab.click("Save newcomer")
+      tab.close()
+      wait(11h)
+    }
+
+    expect ann.send(Server.guests.list(last_night)).is_empty()
+    expect ann.send(Server.guests.list(tonight)).map(it => it.person.name) == ["Kai"]
+  })
+}

@@ -1,6 +1,7 @@
-import test_tabs { css }
+import test_tabs { css, open_blank_tab }
 import time
 import server/scenarios { TestClient, wait }
+import ./account { sign_in_by_form }
 import ./main { play }
 import ./team { greeter, organizer }
 
@@ -95,5 +96,20 @@ test "a plan needs a likely date and real targets, and can't undo a newer one" w
     expect boss.send(Server.nights.change(id, Edit.of(first, plan_for(evening(5), [
       "moon",
     ])))) fails e and e.code == "changed_elsewhere"
+  })
+}
+
+test "a night is typed and shown in the device's time zone" with scenarios, test_tabs {
+  play(() => {
+    (boss, tab) = (organizer(), open_blank_tab())
+    tab.set_time_zone("America/Denver")
+    tab.visit("/new-night")
+    sign_in_by_form(tab, "admin", "a-password")
+    tab.type("Starts", "2027-03-05T20:30")
+    tab.type("Place", "Mesa")
+    tab.click("Mars")
+    tab.click("Post night")
+    expect tab.texts(css("h1")) == ["Friday, Mar 5"] and tab.has_text(css(".hero"), "8:30 PM")
+    expect boss.send(Server.nights.list())[0].plan.starts == time.parse("2027-03-06T03:30:00Z")
   })
 }

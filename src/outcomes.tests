@@ -1,6 +1,8 @@
+import tasks
 import test_tabs { css }
 import server/scenarios { TestClient }
 import ./attendance { came }
+import ./guests
 import ./main { play }
 import ./newcomers { record_newcomer }
 import ./nights { evening, plan_for, post_night }
@@ -112,5 +114,24 @@ test "a report can't replace one that its organizer hasn't seen" with scenarios 
     late = Server.outcomes.report(night, Edit.of(blank, Report { ..blank, seen: ["mars"] }))
     expect boss.send(late) fails e and e.code == "changed_elsewhere"
     expect report_seen(boss, night, ["vulcan"]) fails e and e.message.contains("sky list")
+  })
+}
+
+test "if a night is called off just as someone is checked in, only one of those is saved"
+    with scenarios {
+  play(() => {
+    (boss, ann, plan) = (organizer(), greeter("ann"), plan_for(evening(1) - 10h, ["mars"]))
+    (night, ida) = (boss.send(Server.nights.post(plan)), record_newcomer(ann, "Ida", ["mars"]))
+    attempts = [
+      (copy boss, Server.outcomes.call_off(night, Seen.of(plan))),
+      (copy ann, Server.attendance.set(night, ida, true)),
+    ]
+    statuses = simulate(
+      only: [],
+      () => tasks.map_index(2, i => attempts[i].0.post_call(attempts[i].1).status()),
+    )
+    is_off = boss.send(Server.nights.one(night)).phase is :called_off
+    expect statuses.map(status => status == 200) == [is_off, not is_off]
+    expect ann.send(Server.guests.list(night)).is_empty() == is_off
   })
 }
