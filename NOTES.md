@@ -55,6 +55,7 @@ Invitations:
 - A night may be posted up to two years back or ahead. Its time is shown in the device's time zone.
 - A night that someone is checked in at, or that has a report, can't be called off or moved into the
   future.
+- Of those who are ready to be asked, whoever last had a wish met is listed first.
 - Someone who says "not now" to joining is still invited back for their wishes, and is ready to be
   asked again once another is met on a later night.
 - Removing a newcomer also removes their invitations and attendance.

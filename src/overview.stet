@@ -22,9 +22,16 @@ export query progress(user: User, db: State) -> Progress {
     wishes: everyone.sum(person => person.wishes.size),
     wishes_met: everyone.sum(person => person.wishes.count(wish => wish.met_at is not none)),
     members: everyone.count(person => person.stage is :joined),
-    ready: everyone.filter(person => person.stage is :ready),
+    ready: everyone
+      .filter(person => person.stage is :ready)
+      .sorted_by(it => -last_wish_met(it).ms()),
     asked: everyone.filter(person => person.stage is :asked),
   }
+}
+
+// The best time to ask is while it's fresh.
+fn last_wish_met(person: Person) -> Moment {
+  person.wishes.filter_map(wish => wish.met_at).max() else panic("whoever is ready has met a wish")
 }
 
 // One of the user's own invitations, which has had no reply.

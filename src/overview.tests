@@ -1,8 +1,13 @@
 import test_tabs { css }
 import server/scenarios
 import ./main { play }
+import ./newcomers { record_newcomer }
+import ./nights { evening, post_night }
+import ./outcomes { days_ago }
+import ./rows { Name }
 import ./sample_club { busy_club }
 import ./team { organizer }
+import ./wishes { hold_night }
 
 test "the first screen of a new club says how to begin" with scenarios, test_tabs {
   play(() => {
@@ -41,7 +46,32 @@ test "the first screen has the next night, the figures and who to talk to"
     office.click("Jupiter's moons")
     office.click("Save sky report")
     office.click("Home")
-    expect office.texts(css("#ready h3")) == ["Mia Tran", "Pia Kowalski"]
+    expect office.texts(css("#ready h3")) == ["Pia Kowalski", "Mia Tran"]
     expect office.count(css(".reminder")) == 0
+  })
+}
+
+test "a long list shows its best few, and leads to the rest" with scenarios, test_tabs {
+  play(() => {
+    boss = organizer()
+    var crowd = List<Text>()
+    for number in 1..=27 {
+      crowd.push(record_newcomer(boss, Name.of("Guest {number}") else panic("that's a name"), [
+        "moon", "saturn",
+      ]))
+    }
+
+    _ = hold_night(boss, days_ago(1), ["moon"], seen: ["moon"], guests: crowd[..12])
+    _ = post_night(boss, evening(5), ["saturn"])
+    tab = boss.open_tab("/")
+    expect tab.count(css("#ready h3")) == 10
+    tab.click("See all 12")
+    expect tab.count(css(".row-link")) == 12
+
+    tab.click("Home")
+    tab.click("See who to invite")
+    expect tab.count(css("#suggestions h3")) == 25
+    tab.click("Show more")
+    expect tab.texts(css("#suggestions h3"))[25..] == ["Guest 11", "Guest 12"]
   })
 }

@@ -4,7 +4,7 @@ import ../../src/account
 import ../../src/guests
 import ../../src/nights { NightCard }
 import ../../src/overview { Progress, Unanswered }
-import ../../src/people { Person }
+import ../../src/people { Person, Stage }
 import ./invited_list { ReplyButtons }
 import ./layout { Shell }
 import ./membership_parts { MembershipButtons, stage_story }
@@ -40,13 +40,13 @@ view HomeScreen() at "/" in Shell {
     if @progress.ready.is_empty() {
       <p class="empty">"People appear here once they've seen something that they wished for."</p>
     }
-    <JoiningList people={@progress.ready}/>
+    <JoiningList people={@progress.ready} stage={:ready}/>
   </section>
   if not @agenda.unanswered.is_empty() { <UnansweredList unanswered={@agenda.unanswered}/> }
   if not @progress.asked.is_empty() {
     <section id="asked">
       <h2>"Thinking about joining"</h2>
-      <JoiningList people={@progress.asked}/>
+      <JoiningList people={@progress.asked} stage={:asked}/>
     </section>
   }
 }
@@ -96,9 +96,11 @@ view Figures(progress: Progress) {
   </dl>
 }
 
-view JoiningList(people: [Person]) {
+const most_listed = 10
+
+view JoiningList(people: [Person], stage: Stage) {
   <ul class="people">
-    for person in people {
+    for person in people[..min(people.size, most_listed)] {
       <li>
         <PersonSummary person={person}>
           <small class="muted">{stage_story(person)}</small>
@@ -107,6 +109,9 @@ view JoiningList(people: [Person]) {
       </li>
     }
   </ul>
+  if people.size > most_listed {
+    <a href="/newcomers?filter=stage:{stage.name}">"See all {people.size}"</a>
+  }
 }
 
 view UnansweredList(unanswered: [Unanswered]) {

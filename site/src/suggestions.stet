@@ -6,8 +6,12 @@ import ../../src/people { Person }
 import ./person_finder { PersonFinder }
 import ./person_parts { CloudyBadge, PersonSummary }
 
+const page_size = 25
+
 // `on.invite` is given the person's id.
 pub view Suggestions(night: NightCard, ranked: [Person], guests: [Guest], on.invite: Text) {
+  var limit = page_size
+
   <p class="muted">
     "Whoever has the most unmet wishes on the plan comes first, and then whoever came on a cloudy night."
   </p>
@@ -15,7 +19,7 @@ pub view Suggestions(night: NightCard, ranked: [Person], guests: [Guest], on.inv
     <p class="empty">"Nobody else is waiting for what's planned."</p>
   }
   <ol class="people" id="suggestions">
-    for i, person in ranked {
+    for i, person in ranked[..min(ranked.size, @limit)] {
       <li>
         <span class="rank">{i + 1}</span>
         <PersonSummary person={person} planned={night.plan.planned}>
@@ -27,6 +31,9 @@ pub view Suggestions(night: NightCard, ranked: [Person], guests: [Guest], on.inv
       </li>
     }
   </ol>
+  if ranked.size > @limit {
+    <button on.click={@limit += page_size}>"Show more"</button>
+  }
   <div class="row finder">
     <PersonFinder
       label="Invite someone else"
