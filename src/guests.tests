@@ -64,6 +64,8 @@ test "greeters log replies, take back an invitation and check guests in" with sc
     tab.click("Ida: Coming")
     tab.click("Jo: Coming")
     expect tab.texts(css("#replies")) == ["No reply: 2 · Coming: 2 · Can't come: 0"]
+    expect tab.texts(css("#invited [aria-pressed=true]"))
+      == ["Coming", "Coming", "No reply", "No reply"]
     expect tab.texts(css(".byline"))[2..]
       == ["Invited by Bo on Mar 1", "Invited by Ann on Mar 1 Write Take back"]
 

@@ -1,7 +1,9 @@
 import test_tabs { css }
 import server/scenarios
+import ./attendance { came }
+import ./invitations { log_invitation }
 import ./main { play }
-import ./newcomers { record_newcomer }
+import ./newcomers { change_details, record_newcomer }
 import ./nights { evening, post_night }
 import ./outcomes { days_ago }
 import ./rows { Name }
@@ -73,5 +75,27 @@ test "a long list shows its best few, and leads to the rest" with scenarios, tes
     expect tab.count(css("#suggestions h3")) == 25
     tab.click("Show more")
     expect tab.texts(css("#suggestions h3"))[25..] == ["Guest 11", "Guest 12"]
+  })
+}
+
+test "a walk-in isn't counted as invited, and nobody is chased who shouldn't be"
+    with scenarios, test_tabs {
+  play(() => {
+    boss = organizer()
+    night = post_night(boss, evening(1) - 10h, ["saturn"])
+    names: List<Name> = ["Arrived", "Opted out", "Silent", "Walk-in"]
+    ids = names.map(name => record_newcomer(boss, name, ["saturn"]))
+    for id in ids[..3] { log_invitation(boss, night, id) }
+    came(boss, night, ids[0])
+    came(boss, night, ids[3])
+    change_details(boss, ids[1], it => it.may_contact = false)
+
+    tab = boss.open_tab("/")
+    expect tab.texts(css("#unanswered h3")) == ["Silent"]
+    expect tab.texts(css("#turnout")) == ["0 to invite · 3 invited · 0 coming"]
+    tab.click("Check people in")
+    expect tab.texts(css("[role=tab]")) == ["To invite (0)", "Invited (3)", "Check-in (2)"]
+    tab.click("Invited (3)")
+    expect tab.is_visible("Write to Silent") and not tab.is_visible("Write to Opted out")
   })
 }
