@@ -58,4 +58,5 @@ Invitations:
 - Of those who are ready to be asked, whoever last had a wish met is listed first.
 - Someone who says "not now" to joining is still invited back for their wishes, and is ready to be
   asked again once another is met on a later night.
+- A night or a target can't be deleted. A night that was posted by mistake is changed or called off.
 - Removing a newcomer also removes their invitations and attendance.
