@@ -85,7 +85,7 @@ export mutation remove(user: User, edit db: State, id: Text, name: Seen<Text>) {
   db.newcomers.remove(id)
 }
 
-// The invariants here tell the rules' proofs that no row is added or edited.
+// The loop invariants here tell the rules' proofs that no row is added or edited.
 fn remove_visits(edit db: State, newcomer_id: Str) {
   for key in db.visits.all().under(newcomer_id).keys() {
     invariant every other: (Text, Text) {
