@@ -95,3 +95,21 @@ test "someone may join unasked, and a screen that's behind can't undo that" with
     expect ann.send(Server.guests.to_invite(night)).is_empty()
   })
 }
+
+test "a wish that was met between being recorded and saying not now isn't a new one"
+    with scenarios {
+  play(() => {
+    boss = organizer()
+    ida = record_newcomer(boss, "Ida", ["saturn", "mars"])
+    wait(12h)
+    _ = hold_night(boss, evening(1), ["saturn"], seen: ["saturn"], guests: [ida])
+    expect stage_of(boss, ida) is :ready
+    log_standing(boss, ida, :not_now)
+    expect stage_of(boss, ida) is :not_now
+
+    // Nor is seeing it a second time.
+    wait(24h)
+    _ = hold_night(boss, evening(2), ["saturn"], seen: ["saturn"], guests: [ida])
+    expect stage_of(boss, ida) is :not_now
+  })
+}

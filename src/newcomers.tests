@@ -114,3 +114,20 @@ test "an organizer removes a newcomer, along with their nights" with scenarios, 
     expect log_invitation(ann, next, ida) fails e and e.message.contains("may have removed them")
   })
 }
+
+test "someone who declines contact as they're recorded is neither ranked nor invited"
+    with scenarios, test_tabs {
+  play(() => {
+    (ann, night) = (greeter("ann"), post_night(organizer(), evening(5), ["saturn"]))
+    tab = ann.open_tab("/record")
+    tab.type("Name", "Ida")
+    tab.click("Saturn's rings")
+    tab.click("They're happy to hear from us")
+    tab.click("Save newcomer")
+    expect tab.texts(css(".contact")) == ["Asked not to be contacted"]
+
+    ida = ann.send(Server.newcomers.list())[0].id
+    expect ann.send(Server.guests.to_invite(night)).is_empty()
+    expect log_invitation(ann, night, ida) fails e and e.message.contains("not to be contacted")
+  })
+}

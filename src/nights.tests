@@ -113,3 +113,18 @@ test "a night is typed and shown in the device's time zone" with scenarios, test
     expect boss.send(Server.nights.list())[0].plan.starts == time.parse("2027-03-06T03:30:00Z")
   })
 }
+
+test "a night can't be moved over two years away, but an older one can be edited" with scenarios {
+  play(() => {
+    (boss, plan) = (organizer(), plan_for(evening(1) - 24h * 731, ["mars"]))
+    id = boss.send(Server.nights.post(plan))
+    for starts in [evening(1) - 24h * 732, evening(1) + 24h * 731] {
+      expect boss.send(Server.nights.change(id, Edit.of(plan, Plan { ..plan, starts }))) fails e
+        and e.message.contains("Check the year")
+    }
+
+    wait(48h)
+    corrected = Plan { ..plan, place: "Pier" }
+    expect boss.send(Server.nights.change(id, Edit.of(plan, corrected))) == corrected
+  })
+}

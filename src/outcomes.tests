@@ -135,3 +135,33 @@ test "if a night is called off just as someone is checked in, only one of those 
     expect ann.send(Server.guests.list(night)).is_empty() == is_off
   })
 }
+
+test "putting a night back on from a screen that's behind doesn't erase its report" with scenarios {
+  play(() => {
+    boss = organizer()
+    (night, ida) = (post_night(boss, days_ago(1), ["mars"]), record_newcomer(boss, "Ida", ["mars"]))
+    call_night_off(boss, night)
+    boss.send(Server.outcomes.put_back_on(night))
+    came(boss, night, ida)
+    report_seen(boss, night, ["mars"])
+
+    boss.send(Server.outcomes.put_back_on(night))
+    expect boss.send(Server.nights.one(night)).report == Report { is_in: true, seen: ["mars"] }
+    expect boss.send(Server.newcomers.one(ida)).stage is :ready
+  })
+}
+
+test "changing a night's plan leaves it called off, or keeps its report" with scenarios {
+  play(() => {
+    (boss, plan) = (organizer(), plan_for(days_ago(1), ["mars"]))
+    (off, reported) = (boss.send(Server.nights.post(plan)), boss.send(Server.nights.post(plan)))
+    call_night_off(boss, off)
+    report_seen(boss, reported, ["mars"])
+    for night in [off, reported] {
+      _ = boss.send(Server.nights.change(night, Edit.of(plan, plan_for(days_ago(2), ["moon"]))))
+    }
+
+    expect boss.send(Server.nights.one(off)).phase is :called_off
+    expect boss.send(Server.nights.one(reported)).report == Report { is_in: true, seen: ["mars"] }
+  })
+}

@@ -99,3 +99,15 @@ test "a walk-in isn't counted as invited, and nobody is chased who shouldn't be"
     expect tab.is_visible("Write to Silent") and not tab.is_visible("Write to Opted out")
   })
 }
+
+test "of those who are ready, whoever last had a wish met is first" with scenarios {
+  play(() => {
+    boss = organizer()
+    kai = record_newcomer(boss, "Kai", ["moon"])
+    ida = record_newcomer(boss, "Ida", ["saturn", "mars"])
+    _ = hold_night(boss, days_ago(9), ["saturn"], seen: ["saturn"], guests: [ida])
+    _ = hold_night(boss, days_ago(5), ["moon"], seen: ["moon"], guests: [kai])
+    _ = hold_night(boss, days_ago(2), ["mars"], seen: ["mars"], guests: [ida])
+    expect boss.send(Server.overview.progress()).ready.map(it => it.name) == ["Ida", "Kai"]
+  })
+}

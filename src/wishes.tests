@@ -89,3 +89,17 @@ test "a night was cloudy if it showed nothing, or hid something that they're wai
   expect not is_cloudy(:pending, unmet: ["saturn"])
   expect not is_cloudy(:called_off, unmet: ["saturn"])
 }
+
+test "a night that hid a wish stops counting as cloudy once that wish is met" with scenarios {
+  play(() => {
+    boss = organizer()
+    ida = record_newcomer(boss, "Ida", ["saturn", "comet"])
+    _ = hold_night(boss, days_ago(9), ["saturn", "moon"], seen: ["moon"], guests: [ida])
+    _ = hold_night(boss, days_ago(7), ["saturn"], seen: [], guests: [ida])
+    expect boss.send(Server.newcomers.one(ida)).cloudy_nights == 2
+
+    // The night that showed nothing at all still counts.
+    _ = hold_night(boss, days_ago(2), ["saturn"], seen: ["saturn"], guests: [ida])
+    expect boss.send(Server.newcomers.one(ida)).cloudy_nights == 1
+  })
+}
