@@ -85,7 +85,8 @@ export mutation remove(user: User, edit db: State, id: Text, name: Seen<Text>) {
   db.newcomers.remove(id)
 }
 
-// The loop invariants here tell the rules' proofs that no row is added or edited.
+// The loop invariants here tell the rules' proofs that no row is added or edited, and that nobody
+// else's invitation is removed.
 fn remove_visits(edit db: State, newcomer_id: Str) {
   for key in db.visits.all().under(newcomer_id).keys() {
     invariant every other: (Text, Text) {
@@ -99,7 +100,7 @@ fn remove_visits(edit db: State, newcomer_id: Str) {
 fn remove_invitations(edit db: State, newcomer_id: Str) {
   for key in db.invitations.all_with_key(it => it.newcomer, newcomer_id).keys() {
     invariant every other: (Text, Text) {
-      db.invitations.row(other) is none
+      (other.1 == newcomer_id and db.invitations.row(other) is none)
         or db.invitations.row(other) == (old db).invitations.row(other)
     }
 

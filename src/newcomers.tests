@@ -101,6 +101,7 @@ test "an organizer removes a newcomer, along with their nights" with scenarios, 
       post_night(boss, evening(5), ["saturn"]),
     )
     log_invitation(ann, next, ida)
+    ann.send(Server.invitations.set_reply(next, ida, :coming))
     expect not ann.open_tab("/newcomers/{ida}").is_visible("Remove")
     removing = Server.newcomers.remove(ida, Seen.of(Text("Ida")))
     expect ann.send(removing) fails e and e.message == "Only an organizer can remove a newcomer."

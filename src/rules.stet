@@ -72,6 +72,13 @@ pub fn takes_back_only_own_invitations(before: State, after: State, tx: Tx) -> B
   })
 }
 
+// A reply shows that the invitation was sent, so taking it back would let a second one be sent.
+pub fn keeps_answered_invitations(before: State, after: State) -> Bool {
+  after.invitations.all_changes(before.invitations, (key, old_row, new_row) => {
+    new_row is not none or old_row?.reply is some(:awaited) or not after.newcomers.has(key.1)
+  })
+}
+
 pub fn invites_only_in_time_and_with_consent(before: State, after: State, tx: Tx) -> Bool {
   after.invitations.all_changes(before.invitations, (key, old_row, _) => {
     old_row is not none

@@ -126,6 +126,12 @@ pub State is saved_state.Stored {
     )
     proved require kept_take_backs
 
+    kept_replies = tx.keeps_rule(
+      "an invitation that has a reply stays for as long as its newcomer does",
+      rules.keeps_answered_invitations(before, after),
+    )
+    proved require kept_replies
+
     kept_invitations = tx.keeps_rule(
       "nobody is invited to a night that's over, or after asking not to be contacted",
       rules.invites_only_in_time_and_with_consent(before, after, tx),

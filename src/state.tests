@@ -40,6 +40,7 @@ fn sample_state() -> State {
   sample.visits.insert(("ida", "past"), visit)
   sample.visits.insert(("ida", "clear"), visit)
   sample.invitations.insert(("next", "ida"), Invitation { made: by_ann })
+  sample.invitations.insert(("past", "quiet"), Invitation { made: by_bo, reply: :cannot_come })
   sample
 }
 
@@ -123,6 +124,16 @@ test "two greeters can't both invite the same person to one night" {
 test "only its greeter or an organizer can take back an invitation" {
   expect not is_allowed(:greeter, db => db.invitations.remove(("next", "ida")))
   expect is_allowed(:organizer, db => db.invitations.remove(("next", "ida")))
+}
+
+test "an invitation that has a reply stays for as long as its newcomer does" {
+  role = each(Role.greeter, Role.organizer)
+  expect not is_allowed(role, db => db.invitations.remove(("past", "quiet")))
+  expect is_allowed(role, db => db.invitations.put(("past", "quiet"), Invitation { made: by_bo }))
+  expect is_allowed(:organizer, db => {
+    db.invitations.remove(("past", "quiet"))
+    erase(edit db, "quiet")
+  })
 }
 
 test "nobody is invited to a night that's over, or after asking not to be contacted" {
