@@ -17,8 +17,9 @@ import ./routes
 import ./state { database }
 import ./team
 
-// A newcomer's name and contact details can only be read by access.profile, which takes a Greeter.
-claim never uses private_rows.read_as except [access.profile]
+// A newcomer's name and contact details can only be read by access.profile, which takes a Greeter,
+// and by the rules, which only say whether a change may be saved.
+claim never uses private_rows.read_as except [access.profile, state.State.rules]
 
 fn main() {
   system.private_file_modes()  // so that this machine's other users can't read what it saves

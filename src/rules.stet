@@ -1,7 +1,10 @@
 // What a change may do to the saved rows. Each of these is a rule in State.rules, which gives it
 // its name, and is tested in state.tests.
+import unicode
+import server/private_rows { Private }
 import server/saved_state { Tx }
 import ./roles { Role }
+import ./rows { Profile }
 import ./state { State }
 import ./wishes
 
@@ -38,6 +41,23 @@ pub fn only_greeters_change_newcomers(before: State, after: State, tx: Tx) -> Bo
 
 pub fn only_organizers_remove_newcomers(before: State, after: State, tx: Tx) -> Bool {
   after.newcomers.all_changes(before.newcomers, (_, _, row) => row is not none or is_organizer(tx))
+}
+
+// Someone who was recorded twice could be invited twice. An index would do this with no walk, but
+// any code could then search it for a name.
+pub fn gives_no_name_twice(before: State, after: State) -> Bool {
+  after.profiles.all_changes(before.profiles, (id, old_row, new_row) => {
+    name = name_in(new_row)
+    name is none or name == name_in(old_row) or after.newcomers.all()
+      .keys()
+      .all(other => { other == id or name_in(after.profiles.get(other)) != name })
+  })
+}
+
+// The name, in the form in which it's compared.
+fn name_in(row: Private<Profile>?) -> Text? {
+  stored = try row
+  unicode.name_key((try stored.read(private_rows.read_as(stored.owner))).name)
 }
 
 pub fn checks_in_only_while_open(before: State, after: State, tx: Tx) -> Bool {

@@ -107,6 +107,10 @@ pub State is saved_state.Stored {
     )
     proved require kept_removals
 
+    kept_names =
+      tx.keeps_rule("no two newcomers share a name", rules.gives_no_name_twice(before, after))
+    proved require kept_names
+
     kept_check_in = tx.keeps_rule(
       "nobody is checked in on a night that's still to come or was called off",
       rules.checks_in_only_while_open(before, after, tx)

@@ -36,7 +36,9 @@ fn sample_state() -> State {
   sample.newcomers.insert("ida", ida)
   sample.newcomers.insert("kai", ida)
   sample.newcomers.insert("quiet", Newcomer { ..ida, may_contact: false })
-  for id in ["ida", "kai", "quiet"] { sample.profiles.insert(id, profile_of("Someone")) }
+  sample.profiles.insert("ida", profile_of("Ida"))
+  sample.profiles.insert("kai", profile_of("Kai"))
+  sample.profiles.insert("quiet", profile_of("Quinn"))
   sample.visits.insert(("ida", "past"), visit)
   sample.visits.insert(("ida", "clear"), visit)
   sample.invitations.insert(("next", "ida"), Invitation { made: by_ann })
@@ -85,6 +87,22 @@ test "only a greeter can change anything about a newcomer" {
   expect is_allowed(role, db => db.visits.remove(("ida", "past"))) == is_in
   expect is_allowed(role, db => db.invitations.put(("next", "kai"), Invitation { made: by_bo }))
     == is_in
+}
+
+fn add_newcomer(edit db: State, id: Str, name: Name) {
+  db.newcomers.insert(id, ida)
+  db.profiles.insert(id, profile_of(name))
+}
+
+test "no two newcomers share a name" {
+  expect is_allowed(:greeter, db => add_newcomer(edit db, "new", "Ida B"))
+  expect not is_allowed(:organizer, db => add_newcomer(edit db, "new", " IDA"))
+  expect not is_allowed(:organizer, db => db.profiles.put("kai", profile_of("ida")))
+  expect is_allowed(:greeter, db => db.profiles.put("ida", profile_of("IDA")))
+  expect not is_allowed(:organizer, db => {
+    add_newcomer(edit db, "first", "Jo")
+    add_newcomer(edit db, "second", "Jo")
+  })
 }
 
 test "nobody is checked in on a night that's still to come or was called off" {
