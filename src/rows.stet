@@ -47,6 +47,9 @@ pub fn Night.is_open_for_check_in(self, now: Moment) -> Bool {
 }
 
 pub fn Night.is_over(self, now: Moment) -> Bool {
+  // The rule about invitations shares this with the mutation, too.
+  claim result == (@outcome is :called_off | :reported(_) or @starts + 6h <= now)
+
   @outcome is not :pending or now >= @starts + night_length
 }
 

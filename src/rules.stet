@@ -32,6 +32,25 @@ pub fn reports_follow_nights(before: State, after: State, tx: Tx) -> Bool {
   })
 }
 
+// An organizer has to withdraw the report, or put the night back on, as a step of its own.
+pub fn keeps_reports_and_calling_off_apart(before: State, after: State) -> Bool {
+  after.nights.all_changes(before.nights, (_, old_night, new_night) => {
+    match (old_night?.outcome, new_night?.outcome) {
+      (some(:reported(_)), some(:called_off)) | (some(:called_off), some(:reported(_))) => false
+      else => true
+    }
+  })
+}
+
+// Only a new start is tested, so a night that has since grown old can still be edited.
+pub fn starts_nights_within_two_years(before: State, after: State, tx: Tx) -> Bool {
+  after.nights.all_new_values(
+    before.nights,
+    night => night.starts,
+    starts => tx.now - 24h * 731 <= starts <= tx.now + 24h * 731,
+  )
+}
+
 pub fn only_greeters_change_newcomers(before: State, after: State, tx: Tx) -> Bool {
   after.newcomers.all_changes(before.newcomers, (_, _, _) => is_greeter(tx))
     and after.profiles.all_changes(before.profiles, (_, _, _) => is_greeter(tx))

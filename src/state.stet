@@ -95,6 +95,18 @@ pub State is saved_state.Stored {
     )
     proved require kept_reports
 
+    kept_outcomes = tx.keeps_rule(
+      "a night with a report isn't called off, and one that's called off isn't reported",
+      rules.keeps_reports_and_calling_off_apart(before, after),
+    )
+    proved require kept_outcomes
+
+    kept_starts = tx.keeps_rule(
+      "no night is posted, or moved, more than two years away",
+      rules.starts_nights_within_two_years(before, after, tx),
+    )
+    proved require kept_starts
+
     kept_newcomers = tx.keeps_rule(
       "only a greeter can change anything about a newcomer",
       rules.only_greeters_change_newcomers(before, after, tx),

@@ -1,7 +1,7 @@
 // These tests break each rule on purpose. The mutations never do, so nothing else would notice if a
 // rule were weakened or removed.
 import ./access
-import ./rows { Membership, Stamp }
+import ./rows { Membership, Outcome, Stamp }
 
 const crab = AddedTarget { name: "Crab Nebula", kind: :nebula }
 
@@ -33,6 +33,8 @@ fn sample_state() -> State {
   sample.nights.insert("past", night_in(-24h))
   sample.nights.insert("clear", Night { ..night_in(-48h), outcome: :reported(["moon"]) })
   sample.nights.insert("next", night_in(24h))
+  sample.nights.insert("unvisited", Night { ..night_in(-72h), outcome: :reported([]) })
+  sample.nights.insert("off", Night { ..night_in(-96h), outcome: :called_off })
   sample.newcomers.insert("ida", ida)
   sample.newcomers.insert("kai", ida)
   sample.newcomers.insert("quiet", Newcomer { ..ida, may_contact: false })
@@ -125,6 +127,24 @@ test "no night is removed, or reported before it starts" {
   }))
 
   expect not is_allowed(:organizer, db => db.nights.remove("next"))
+}
+
+fn set_outcome(edit db: State, id: Str, outcome: Outcome) {
+  _ = db.nights.update(id, night => { night.outcome = outcome })
+}
+
+test "a night with a report isn't called off, and one that's called off isn't reported" {
+  expect not is_allowed(:organizer, db => set_outcome(edit db, "unvisited", :called_off))
+  expect not is_allowed(:organizer, db => set_outcome(edit db, "off", :reported([])))
+  expect is_allowed(:organizer, db => set_outcome(edit db, "unvisited", :pending))
+  expect is_allowed(:organizer, db => set_outcome(edit db, "off", :pending))
+  expect is_allowed(:organizer, db => set_outcome(edit db, "next", :called_off))
+}
+
+test "no night is posted, or moved, more than two years away" {
+  (id, direction) = (each("new", "next"), each(-1, 1))
+  expect is_allowed(:organizer, db => db.nights.put(id, night_in(24h * 731 * direction)))
+  expect not is_allowed(:organizer, db => db.nights.put(id, night_in((24h * 731 + 1s) * direction)))
 }
 
 test "two greeters can't both invite the same person to one night" {
