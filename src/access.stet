@@ -33,9 +33,13 @@ pub fn as_organizer(user: User, task: Str) -> Greeter {
 
 // The classics, and then what the club has added.
 pub fn targets(db: State, _: Greeter) -> List<Target> {
-  added = db.targets.all().map(row => {
-    Target { id: row.key(), name: row.value().name, kind: row.value().kind }
-  })
+  claim every classic in sky.classics { result.has(classic) }
+  claim every id: Text {
+    if db.targets.row(id) is some(row) { result.has(Target { id, name: row.name, kind: row.kind }) }
+  }
+
+  added =
+    db.targets.all().to_list().map(((id, row)) => Target { id, name: row.name, kind: row.kind })
 
   sky.classics + added
 }

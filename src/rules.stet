@@ -3,6 +3,7 @@
 import unicode
 import server/private_rows { Private }
 import server/saved_state { Tx }
+import ../share/sky
 import ./roles { Role }
 import ./rows { Profile }
 import ./state { State }
@@ -18,6 +19,16 @@ pub fn sets_only_own_name(before: State, after: State, tx: Tx) -> Bool {
 pub fn keeps_sky_list(before: State, after: State, tx: Tx) -> Bool {
   after.targets.all_changes(before.targets, (_, old_target, new_target) => {
     new_target is not none and if old_target is none { is_greeter(tx) } else { is_organizer(tx) }
+  })
+}
+
+pub fn gives_no_target_name_twice(before: State, after: State) -> Bool {
+  after.targets.all_changes(before.targets, (id, _, row) => {
+    name = unicode.name_key((row else return true).name)
+    sky.classics.all(classic => classic.id == id or unicode.name_key(classic.name) != name)
+      and after.targets.all().keys().all(other => {
+        other == id or after.targets.get(other).map(it => unicode.name_key(it.name)) != name
+      })
   })
 }
 

@@ -83,6 +83,10 @@ pub State is saved_state.Stored {
     )
     proved require kept_sky_list
 
+    kept_target_names =
+      tx.keeps_rule("no two targets share a name", rules.gives_no_target_name_twice(before, after))
+    proved require kept_target_names
+
     kept_nights = tx.keeps_rule(
       "only an organizer can post or change a night, or record what was seen",
       rules.only_organizers_change_nights(before, after, tx),

@@ -72,6 +72,20 @@ test "greeters add targets, only an organizer corrects one, and none is removed"
   expect not is_allowed(:organizer, db => db.targets.remove("crab"))
 }
 
+test "no two targets share a name" {
+  expect not is_allowed(:organizer, db => db.targets.put("m1", AddedTarget {
+    ..crab,
+    name: "crab nebula ",
+  }))
+
+  expect not is_allowed(:organizer, db => db.targets.put("crab", AddedTarget {
+    ..crab,
+    name: "MARS",
+  }))
+
+  expect is_allowed(:organizer, db => db.targets.put("crab", AddedTarget { ..crab, kind: :star }))
+}
+
 test "only an organizer can post or change a night, or record what was seen" {
   role = each(Role.all)
   clear = Night { ..night_in(-24h), outcome: :reported(["saturn"]) }
