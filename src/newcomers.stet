@@ -85,10 +85,14 @@ export mutation remove(user: User, edit db: State, id: Text, name: Seen<Text>) {
   db.newcomers.remove(id)
 }
 
-// The loop invariants here tell the rules' proofs that no row is added or edited, and that nobody
-// else's invitation is removed.
+// The loop invariants here tell the rules' proofs that all of the newcomer's rows go, that no row
+// is added or edited, and that nobody else's invitation is removed.
 fn remove_visits(edit db: State, newcomer_id: Str) {
-  for key in db.visits.all().under(newcomer_id).keys() {
+  claim db.visits.count_under(newcomer_id) == 0
+
+  keys = db.visits.all().under(newcomer_id).keys()
+  for done, key in keys {
+    invariant every i in 0..done { db.visits.row(keys[i]) is none }
     invariant every other: (Text, Text) {
       db.visits.row(other) is none or db.visits.row(other) == (old db).visits.row(other)
     }
@@ -98,7 +102,11 @@ fn remove_visits(edit db: State, newcomer_id: Str) {
 }
 
 fn remove_invitations(edit db: State, newcomer_id: Str) {
-  for key in db.invitations.all_with_key(it => it.newcomer, newcomer_id).keys() {
+  claim db.invitations.count_by(it => it.newcomer, newcomer_id) == 0
+
+  keys = db.invitations.all_with_key(it => it.newcomer, newcomer_id).keys()
+  for done, key in keys {
+    invariant every i in 0..done { db.invitations.row(keys[i]) is none }
     invariant every other: (Text, Text) {
       (other.1 == newcomer_id and db.invitations.row(other) is none)
         or db.invitations.row(other) == (old db).invitations.row(other)

@@ -166,16 +166,25 @@ pub State is saved_state.Stored {
   }
 
   fn invariants(before: State, after: State, edit checks: saved_state.Checks) {
-    checks.guard_rule("every target is on the sky list", invariants.targets_exist(before, after))
-    checks.guard_rule("a guest and their night exist", invariants.guests_exist(before, after))
-    checks.guard_rule(
+    kept_targets =
+      checks.keeps_rule("every target is on the sky list", invariants.targets_exist(before, after))
+    proved require kept_targets
+
+    kept_guests =
+      checks.keeps_rule("a guest and their night exist", invariants.guests_exist(before, after))
+    proved require kept_guests
+
+    kept_profiles = checks.keeps_rule(
       "each newcomer has a profile",
       invariants.profiles_match_newcomers(before, after),
     )
-    checks.guard_rule(
+    proved require kept_profiles
+
+    kept_removals = checks.keeps_rule(
       "a removed newcomer leaves no rows",
       invariants.removals_leave_nothing(before, after),
     )
+    proved require kept_removals
   }
 }
 

@@ -235,3 +235,18 @@ test "no row refers to something that isn't there" {
     outcome: :reported(["vulcan"]),
   }))
 }
+
+test "a newcomer's rows come and go together, and a plan has only real targets" {
+  expect not is_allowed(:organizer, db => db.profiles.put("nobody", profile_of("Jo")))
+  expect not is_allowed(:organizer, db => db.newcomers.put("nobody", ida))
+  expect not is_allowed(:organizer, db => erase(edit db, "quiet"))
+  expect not is_allowed(:organizer, db => {
+    db.invitations.remove(("next", "ida"))
+    erase(edit db, "ida")
+  })
+
+  expect not is_allowed(:organizer, db => db.nights.put("next", Night {
+    ..night_in(24h),
+    planned: ["vulcan"],
+  }))
+}
