@@ -12,6 +12,8 @@ import ./state { State }
 // whatever takes one can't skip the check.
 pub check Greeter { pub readonly id: Text, pub readonly is_organizer: Bool }
 
+pub spec fn is_let_in(user: User) -> Bool { user.role >= Role.greeter.rank() }
+
 pub fn as_greeter(user: User) -> Greeter {
   claim succeeds == (user.role >= Role.greeter.rank())
 

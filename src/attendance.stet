@@ -14,6 +14,20 @@ export mutation set(
   newcomer_id: Text,
   did_come: Bool,
 ) {
+  claim db.visits.differs_only_at((old db).visits, (newcomer_id, night_id))
+  claim if succeeds {
+    (db.visits.row((newcomer_id, night_id)) is not none) == did_come
+  }
+
+  // The rules would all hold if every check-in were refused.
+  claim if access.is_let_in(user)
+      and (old db).newcomers.row(newcomer_id) is not none
+      and (old db).nights.row(night_id) is some(night)
+      and night.outcome is not :called_off
+      and night.starts - 2h <= tx.now {
+    succeeds
+  }
+
   greeter = access.as_greeter(user)
   _ = access.newcomer(db, greeter, newcomer_id)
   if did_come {

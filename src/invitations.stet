@@ -15,19 +15,28 @@ pub fn Invited.new(db: State, night_id: Str, newcomer_id: Str, saved: Invitation
 }
 
 export mutation invite(user: User, edit db: State, edit tx: Tx, night_id: Text, newcomer_id: Text) {
+  // The rules would all hold if every invitation were refused, or never saved.
+  claim succeeds == (access.is_let_in(user) and can_invite(old db, tx.now, night_id, newcomer_id))
+  claim if succeeds {
+    db.invitations.row((night_id, newcomer_id))
+      == Invitation { made: Stamp { by: user.id, at: tx.now }, reply: :awaited }
+  }
+
   check_can_invite(db, access.as_greeter(user), tx.now, night_id, newcomer_id)
   made = Stamp { by: user.id, at: tx.now }
   db.invitations.insert((night_id, newcomer_id), Invitation { made })
 }
 
-// The rules would all hold if every invitation were refused, so this claims exactly when one isn't.
+spec fn can_invite(db: State, now: Moment, night_id: Str, newcomer_id: Str) -> Bool {
+  db.invitations.row((night_id, newcomer_id)) is none
+    and db.nights.row(night_id) is some(posted)
+    and posted.outcome is :pending
+    and now < posted.starts + 6h
+    and db.newcomers.row(newcomer_id)?.may_contact == true
+}
+
 fn check_can_invite(db: State, greeter: Greeter, now: Moment, night_id: Str, newcomer_id: Str) {
-  claim succeeds
-    == (db.invitations.row((night_id, newcomer_id)) is none
-      and db.nights.row(night_id) is some(posted)
-      and posted.outcome is :pending
-      and now < posted.starts + 6h
-      and db.newcomers.row(newcomer_id)?.may_contact == true)
+  claim succeeds == can_invite(db, now, night_id, newcomer_id)
 
   night = access.night(db, greeter, night_id)
   if night.outcome is :called_off { fail calls.invalid("That night was called off.") }

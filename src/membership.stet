@@ -16,6 +16,15 @@ export mutation log(
   shown: Seen<Status>,
   standing: Standing,
 ) {
+  // Whether "not now" has run out is judged from the time that's saved here.
+  claim if succeeds {
+    (old db).newcomers.row(id) is some(was)
+      and db.newcomers.row(id) == Newcomer {
+        ..was,
+        membership: Membership { standing, logged: Stamp { by: user.id, at: tx.now } },
+      }
+  }
+
   var newcomer = access.newcomer(db, access.as_greeter(user), id)
   shown.check_unchanged(Status(db, newcomer.membership))
   if standing is :asked { check_can_ask(db, id, newcomer) }

@@ -42,6 +42,13 @@ export mutation record(
   details: Details,
   night_id: Text? = none,
 ) -> Text {
+  claim if succeeds {
+    db.newcomers.row(result) is some(saved)
+      and saved.may_contact == details.may_contact
+      and saved.wishes == details.wishes
+      and saved.membership.standing is :unasked
+  }
+
   greeter = access.as_greeter(user)
   id = tx.new_id()
   check_name_is_free(db, greeter, id, details.name)
@@ -64,6 +71,14 @@ export mutation record(
 }
 
 export mutation change(user: User, edit db: State, id: Text, change: Edit<Details>) -> Details {
+  // It saves the consent and the wishes that were typed, and leaves joining alone.
+  claim if succeeds {
+    (old db).newcomers.row(id) is some(was)
+      and db.newcomers.row(id)
+        == Newcomer { ..was, may_contact: result.may_contact, wishes: result.wishes }
+      and result == change.over(saved_details(old db, access.as_greeter(user), id))
+  }
+
   greeter = access.as_greeter(user)
   var newcomer = access.newcomer(db, greeter, id)
   typed = change.over(saved_details(db, greeter, id))

@@ -67,6 +67,10 @@ export query one(user: User, db: State, now: Now, id: Text) -> NightCard {
 
 // Returns the new night's id.
 export mutation post(user: User, edit db: State, edit tx: Tx, plan: Plan) -> Text {
+  claim if succeeds {
+    db.nights.row(result) is some(posted) and has_plan(posted, plan) and posted.outcome is :pending
+  }
+
   _ = access.as_organizer(user, "post a night")
   Plan { starts, place, note, .. } = plan
   check_start(starts, tx.now)
@@ -77,6 +81,17 @@ export mutation post(user: User, edit db: State, edit tx: Tx, plan: Plan) -> Tex
 }
 
 export mutation change(user: User, edit db: State, now: Now, id: Text, plan: Edit<Plan>) -> Plan {
+  // A change of plan never puts a night back on, or touches its report.
+  claim every other: Text {
+    db.nights.row(other)?.outcome == (old db).nights.row(other)?.outcome
+  }
+
+  claim if succeeds {
+    (old db).nights.row(id) is some(was)
+      and db.nights.row(id) is some(edited)
+      and has_plan(edited, plan.over(Plan(was)))
+  }
+
   saved = access.night(db, access.as_organizer(user, "change a night"), id)
   typed = plan.over(Plan(saved))
   Plan { starts, place, note, .. } = typed
@@ -92,6 +107,11 @@ export mutation change(user: User, edit db: State, now: Now, id: Text, plan: Edi
 
   db.nights.put(id, changed)
   Plan(changed)
+}
+
+spec fn has_plan(night: Night, plan: Plan) -> Bool {
+  (night.starts, night.place, night.note) == (plan.starts, plan.place, plan.note)
+    and night.planned == plan.planned
 }
 
 fn checked_targets(db: State, ids: List<Text>) -> PlannedTargets {

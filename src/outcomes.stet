@@ -21,6 +21,13 @@ export mutation report(
   id: Text,
   change: Edit<Report>,
 ) -> Report {
+  // What's saved as seen is what was ticked, on that night alone.
+  claim db.nights.differs_only_at((old db).nights, id)
+  claim if succeeds {
+    (old db).nights.row(id) is some(was)
+      and db.nights.row(id) == Night { ..was, outcome: :reported(change.over(Report(was)).seen) }
+  }
+
   var night = access.night(db, access.as_organizer(user, "record what was seen"), id)
   if night.outcome is :called_off { fail calls.invalid("That night was called off.") }
   if now < night.starts { fail calls.invalid("That night hasn't started yet.") }
@@ -57,6 +64,13 @@ export mutation call_off(user: User, edit db: State, id: Text, shown: Seen<Plan>
 }
 
 export mutation put_back_on(user: User, edit db: State, id: Text) {
+  // This can come from a screen that's behind, so it has to leave a report alone.
+  claim db.nights.differs_only_at((old db).nights, id)
+  claim if succeeds and (old db).nights.row(id) is some(was) {
+    db.nights.row(id)
+      == if was.outcome is :called_off { Night { ..was, outcome: :pending } } else { was }
+  }
+
   var night = access.night(db, access.as_organizer(user, "put a night back on"), id)
   if night.outcome is not :called_off { return }
   night.outcome = :pending
