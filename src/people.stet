@@ -36,6 +36,35 @@ pub data Person {
 
 pub fn Person.has_met_a_wish(self) -> Bool { @wishes.any(it => it.met_at is not none) }
 
+// Who is ready to be asked about joining.
+pub spec fn is_ready(db: State, id: Str) -> Bool {
+  db.newcomers.row(id) is some(saved) and saved.may_contact and match saved.membership.standing {
+    :unasked => any target in saved.wishes { wishes.has_seen(db, id, target) }
+    :not_now => any target in saved.wishes {
+      wishes.first_saw_after(db, id, target, saved.membership.logged.at)
+    }
+    :asked | :joined => false
+  }
+}
+
+// All that the lists go by agrees with the saved rows.
+pub spec fn is_true_to(db: State, person: Person) -> Bool {
+  db.newcomers.row(person.id) is some(saved)
+    and person.may_contact == saved.may_contact
+    and person.recorded_at == saved.recorded.at
+    and person.wishes.map(it => it.target.id) == saved.wishes
+    and every it in person.wishes {
+      match it.met_at {
+        some(time) => wishes.first_saw_at(db, person.id, it.target.id, time)
+        none => not wishes.has_seen(db, person.id, it.target.id)
+      }
+    }
+    and (person.cloudy_nights > 0) == wishes.came_on_a_cloudy_night(db, person.id)
+    and (person.stage is :ready) == is_ready(db, person.id)
+    and (person.stage is :asked) == (saved.may_contact and saved.membership.standing is :asked)
+    and (person.stage is :joined) == (saved.membership.standing is :joined)
+}
+
 pub fn everyone(db: State, greeter: Greeter) -> List<Person> {
   access.newcomer_ids(db, greeter).map(id => find(db, greeter, id))
 }
@@ -66,6 +95,8 @@ pub fn find(db: State, greeter: Greeter, id: Str) -> Person {
     }
   }
 
+  claim if succeeds { result.id == id and is_true_to(db, result) }
+
   (newcomer, profile) = (access.newcomer(db, greeter, id), access.profile(db, greeter, id))
   their_wishes = newcomer.wishes.map(target_id => wish(db, greeter, id, target_id))
   unmet = their_wishes.filter(it => it.met_at is none).map(it => it.target.id)
@@ -78,7 +109,7 @@ pub fn find(db: State, greeter: Greeter, id: Str) -> Person {
     may_contact: newcomer.may_contact,
     recorded_at: newcomer.recorded.at,
     wishes: their_wishes,
-    cloudy_nights: wishes.nights_attended(db, id).count(it => wishes.was_cloudy(it.night, unmet)),
+    cloudy_nights: wishes.count_cloudy_nights(db, id, unmet),
     status: Status(db, newcomer.membership),
     stage: stage(newcomer, their_wishes),
   }
