@@ -80,6 +80,10 @@ pub fn profile(db: State, _: Greeter, id: Str) -> Profile {
 
 // The newcomers who were checked in at a night.
 pub fn visitor_ids(db: State, _: Greeter, night_id: Str) -> List<Text> {
+  claim every id: Text {
+    result.has(id) == (db.visits.row((id, night_id)) is not none)
+  }
+
   db.visits.all_with_key(it => it.night, night_id).keys().map(key => key.0)
 }
 
@@ -92,6 +96,10 @@ pub fn invited_night_ids(db: State, _: Greeter, newcomer_id: Str) -> List<Text> 
 }
 
 pub fn invitee_ids(db: State, _: Greeter, night_id: Str) -> List<Text> {
+  claim every id: Text {
+    result.has(id) == (db.invitations.row((night_id, id)) is not none)
+  }
+
   db.invitations.all().under(night_id).keys().map(key => key.1)
 }
 

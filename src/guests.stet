@@ -4,7 +4,9 @@ import ./access { Greeter }
 import ./invitations { Invited }
 import ./people { Person }
 import ./ranking
+import ./rows { Night }
 import ./state { State }
+import ./wishes
 
 // Someone who was invited, or came, or both.
 pub data Guest {
@@ -32,13 +34,94 @@ export query list(user: User, db: State, night_id: Text) -> List<Guest> {
 
 // Those who aren't guests yet and are waiting for something on the night's plan, best first.
 export query to_invite(user: User, db: State, night_id: Text) -> List<Person> {
+  // The list has everyone who is worth inviting, once each, and nobody else.
+  claim if succeeds {
+    every id: Text {
+      is_worth_inviting(db, night_id, id) == any person in result { person.id == id }
+    }
+  }
+
+  claim if succeeds { result.all_distinct(person => person.id) }
+  claim if succeeds {
+    every i in 1..result.size { may_precede(db, night_id, result[i - 1].id, result[i].id) }
+  }
+
+  // No greeter is led to chase someone who has asked to be left alone, or to invite them again.
+  claim if succeeds {
+    every person in result {
+      db.newcomers.row(person.id)?.may_contact == true
+        and db.invitations.row((night_id, person.id)) is none
+    }
+  }
+
   greeter = access.as_greeter(user)
   night = access.night(db, greeter, night_id)
   guests = Set.of(guest_ids(db, greeter, night_id))
-  ranking.rank(people.everyone(db, greeter).filter(it => not guests.has(it.id)), night.planned)
+  others = people.everyone(db, greeter).filter(it => not guests.has(it.id))
+  prove every person in others {
+    ranking.hopes(person, night.planned) == hopes(db, night_id, person.id)
+  } by {
+    hopes_agree(db, night_id, night, person)
+  }
+
+  prove every person in others {
+    ranking.belongs(person, night.planned) == is_worth_inviting(db, night_id, person.id)
+  }
+
+  ranked = ranking.rank(others, night.planned)
+  prove every person in ranked { others.has(person) and people.is_true_to(db, person) }
+  prove every person in ranked {
+    ranking.hopes(person, night.planned) == hopes(db, night_id, person.id)
+  }
+
+  prove every person in ranked {
+    (person.cloudy_nights > 0) == wishes.came_on_a_cloudy_night(db, person.id)
+  }
+
+  prove others.all_distinct(person => person.id)
+  ranked
+}
+
+spec fn is_guest(db: State, night_id: Str, id: Str) -> Bool {
+  db.invitations.row((night_id, id)) is not none or db.visits.row((id, night_id)) is not none
+}
+
+// How many of their unmet wishes are on the night's plan.
+spec fn hopes(db: State, night_id: Str, id: Str) -> Int {
+  night = db.nights.row(night_id) else return 0
+  saved = db.newcomers.row(id) else return 0
+  saved.wishes.count(target => night.planned.has(target) and not wishes.has_seen(db, id, target))
+}
+
+spec fn is_worth_inviting(db: State, night_id: Str, id: Str) -> Bool {
+  db.newcomers.row(id) is some(saved)
+    and saved.may_contact
+    and saved.membership.standing is not :joined
+    and not is_guest(db, night_id, id)
+    and hopes(db, night_id, id) > 0
+}
+
+// The brief's order: by unmet wishes, favoring people who came on a cloudy night.
+spec fn may_precede(db: State, night_id: Str, first: Str, second: Str) -> Bool {
+  if hopes(db, night_id, first) == hopes(db, night_id, second) {
+    wishes.came_on_a_cloudy_night(db, first) or not wishes.came_on_a_cloudy_night(db, second)
+  } else {
+    hopes(db, night_id, first) > hopes(db, night_id, second)
+  }
+}
+
+proof fn hopes_agree(db: State, night_id: Str, night: Night, person: Person) {
+  require db.nights.row(night_id) == night, people.is_true_to(db, person)
+  claim ranking.hopes(person, night.planned) == hopes(db, night_id, person.id)
+
+  prove every wish in person.wishes {
+    (wish.met_at is none) == not wishes.has_seen(db, person.id, wish.target.id)
+  }
 }
 
 fn guest_ids(db: State, greeter: Greeter, night_id: Str) -> List<Text> {
+  claim every id: Text { result.has(id) == is_guest(db, night_id, id) }
+
   var ids = access.invitee_ids(db, greeter, night_id) + access.visitor_ids(db, greeter, night_id)
   ids.sort()
   ids.dedup()

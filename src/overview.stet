@@ -5,6 +5,7 @@ import ./invitations { Invited }
 import ./nights { NightCard }
 import ./people { Person }
 import ./state { State }
+import ./wishes
 
 pub data Progress {
   newcomers: Int,
@@ -16,21 +17,62 @@ pub data Progress {
 }
 
 export query progress(user: User, db: State) -> Progress {
+  // The list has everyone who is ready to be asked, once each, and nobody else.
+  claim if succeeds {
+    every id: Text {
+      people.is_ready(db, id) == any person in result.ready { person.id == id }
+    }
+  }
+
+  claim if succeeds { result.ready.all_distinct(person => person.id) }
+
+  // Nobody is suggested before a wish of theirs is met, or after asking to be left alone.
+  claim if succeeds {
+    every person in result.ready {
+      db.newcomers.row(person.id) is some(saved)
+        and saved.may_contact
+        and any target in saved.wishes { wishes.has_seen(db, person.id, target) }
+    }
+  }
+
+  claim if succeeds {
+    every person in result.ready { people.is_true_to(db, person) }
+  }
+
+  claim if succeeds {
+    every i in 1..result.ready.size {
+      last_wish_met(result.ready[i - 1]).ms() >= last_wish_met(result.ready[i]).ms()
+    }
+  }
+
   everyone = people.everyone(db, access.as_greeter(user))
   Progress {
     newcomers: everyone.size,
     wishes: everyone.sum(person => person.wishes.size),
     wishes_met: everyone.sum(person => person.wishes.count(wish => wish.met_at is not none)),
     members: everyone.count(person => person.stage is :joined),
-    ready: everyone
-      .filter(person => person.stage is :ready)
-      .sorted_by(it => -last_wish_met(it).ms()),
+    ready: freshest_first(everyone.filter(person => person.stage is :ready)),
     asked: everyone.filter(person => person.stage is :asked),
   }
 }
 
 // The best time to ask is while it's fresh.
+fn freshest_first(ready: [Person]) -> List<Person> {
+  proved require every person in ready { person.has_met_a_wish() }
+  claim is_permutation(result, ready)
+  claim every i in 1..result.size {
+    last_wish_met(result[i - 1]).ms() >= last_wish_met(result[i]).ms()
+  }
+
+  ready.sorted_by(it => -last_wish_met(it).ms())
+}
+
 fn last_wish_met(person: Person) -> Moment {
+  claim any wish in person.wishes { wish.met_at == result }
+  claim every wish in person.wishes {
+    if wish.met_at is some(time) { time <= result }
+  }
+
   person.wishes.filter_map(wish => wish.met_at).max() else panic("whoever is ready has met a wish")
 }
 

@@ -66,6 +66,19 @@ pub spec fn is_true_to(db: State, person: Person) -> Bool {
 }
 
 pub fn everyone(db: State, greeter: Greeter) -> List<Person> {
+  claim if succeeds {
+    every person in result { is_true_to(db, person) }
+  }
+
+  claim if succeeds { result.all_distinct(person => person.id) }
+  claim if succeeds {
+    every id: Text {
+      if db.newcomers.row(id) is not none {
+        any person in result { person.id == id }
+      }
+    }
+  }
+
   access.newcomer_ids(db, greeter).map(id => find(db, greeter, id))
 }
 

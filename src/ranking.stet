@@ -35,11 +35,11 @@ fn unmet_on(person: Person, planned: [Text]) -> Int {
 }
 
 // How many of their unmet wishes the night could meet.
-spec fn hopes(person: Person, planned: [Text]) -> Int {
+pub spec fn hopes(person: Person, planned: [Text]) -> Int {
   person.wishes.count(wish => wish.met_at is none and planned.has(wish.target.id))
 }
 
-spec fn belongs(person: Person, planned: [Text]) -> Bool {
+pub spec fn belongs(person: Person, planned: [Text]) -> Bool {
   person.may_contact and person.stage is not :joined and hopes(person, planned) > 0
 }
 
