@@ -34,7 +34,12 @@ pub data Person {
   stage: Stage,
 }
 
-pub fn Person.has_met_a_wish(self) -> Bool { @wishes.any(it => it.met_at is not none) }
+pub fn Person.has_met_a_wish(self) -> Bool {
+  // The ranking shares this with its claims.
+  claim result == any wish in @wishes { wish.met_at is not none }
+
+  @wishes.any(it => it.met_at is not none)
+}
 
 // Who is ready to be asked about joining.
 pub spec fn is_ready(db: State, id: Str) -> Bool {

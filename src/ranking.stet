@@ -5,6 +5,9 @@ import ./people { Person }
 pub fn rank(candidates: [Person], planned: [Text]) -> List<Person> {
   claim is_permutation(result, candidates.filter(it => belongs(it, planned)))
   claim every i in 1..result.size { may_precede(result[i - 1], result[i], planned) }
+  claim every i in 1..result.size {
+    if is_tie(result[i - 1], result[i], planned) { wins_tie(result[i - 1], result[i]) }
+  }
 
   // Nobody is chased after asking to be left alone, or for something that they've already seen.
   claim every person in result {
@@ -22,6 +25,13 @@ pub fn rank(candidates: [Person], planned: [Text]) -> List<Person> {
       person.recorded_at,
     )
   )
+  prove every i in 1..ranked.size {
+    if is_tie(ranked[i - 1], ranked[i], planned) {
+      unmet_on(ranked[i - 1], planned) == unmet_on(ranked[i], planned)
+        and (ranked[i - 1].cloudy_nights == 0) == (ranked[i].cloudy_nights == 0)
+    }
+  }
+
   ranked
 }
 
@@ -49,5 +59,20 @@ spec fn may_precede(first: Person, second: Person, planned: [Text]) -> Bool {
     first.cloudy_nights > 0 or second.cloudy_nights == 0
   } else {
     hopes(first, planned) > hopes(second, planned)
+  }
+}
+
+spec fn is_tie(first: Person, second: Person, planned: [Text]) -> Bool {
+  may_precede(first, second, planned) and may_precede(second, first, planned)
+}
+
+// Whoever has had no wish met, then whoever has had more cloudy nights, then whoever came first.
+spec fn wins_tie(first: Person, second: Person) -> Bool {
+  if first.has_met_a_wish() != second.has_met_a_wish() {
+    second.has_met_a_wish()
+  } else if first.cloudy_nights != second.cloudy_nights {
+    first.cloudy_nights > second.cloudy_nights
+  } else {
+    first.recorded_at <= second.recorded_at
   }
 }
