@@ -1,15 +1,17 @@
+import email { Email }
 import server/access_test { Customer }
 import server/scenarios { anonymous }
 import server/two_worlds
 import ./account { joined }
 import ./main { play }
 import ./membership { log_standing }
-import ./newcomers { Details }
+import ./newcomers { Details, record_newcomer }
 import ./nights { evening, post_night }
 import ./outcomes { days_ago }
 import ./rows { Name }
 import ./team { greeter, invited, organizer }
 import ./wishes { hold_night }
+import ./invitations
 
 // This finds each export by itself. The club's greeters all work on the same data, so they're the
 // test's staff, and its customers are people who have an account and haven't been let in.
@@ -32,6 +34,14 @@ test "only an organizer can tell what a greeter's email address is" with scenari
       () => boss.post_call(Server.team.invite("Ann", "ann@example.com", :greeter)),
       () => boss.post_call(Server.team.invite("Ann", "amy@example.com", :greeter)),
     )
+
+    // Recording a newcomer under a guess at the address doesn't tell Bo whether it's in use.
+    night = post_night(boss, evening(5), ["saturn"])
+    guess = Details { name: "Ann", email: Email.read("ann@example.com"), wishes: ["saturn"] }
+    inviting = Server.invitations.invite(night, bo.send(Server.newcomers.record(guess)))
+    bo.send(inviting)
+    expect anonymous().send(Server.newcomers.record(guess)) fails e and e.kind is :signed_out
+    expect anonymous().send(inviting) fails e and e.kind is :signed_out
   })
 }
 
@@ -49,6 +59,24 @@ test "someone who hasn't been let in can't tell that a newcomer was recorded" wi
     // A greeter would be told that the name is taken.
     expect stranger.send(recording) fails e and e.code == "waiting"
     expect anonymous().send(recording) fails e and e.kind is :signed_out
+  })
+}
+
+test "someone who hasn't been let in can't tell that a newcomer was invited" with scenarios {
+  set_time_limit(5m)
+  two_worlds.run(play, worlds => {
+    (ann, stranger) = (greeter("ann"), joined("mal"))
+    night = post_night(organizer(), evening(5), ["saturn"])
+    inviting = Server.invitations.invite(night, record_newcomer(ann, "Ida", ["saturn"]))
+    _ = worlds.secretly(
+      owner: ann,
+      outsiders: [stranger, anonymous()],
+      () => ann.post_call(inviting),
+    )
+
+    // A greeter would be told who has invited her.
+    expect stranger.send(inviting) fails e and e.code == "waiting"
+    expect anonymous().send(inviting) fails e and e.kind is :signed_out
   })
 }
 
