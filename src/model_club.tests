@@ -1,0 +1,204 @@
+// A plain model of the club, written from NOTES.md. It calls none of the server's code, so that a
+// mistake there isn't made here too. model_scenes.tests compares the two.
+import ./people { Stage }
+import ./rows { Outcome, Reply, Standing }
+
+pub type Actor = boss | ann | bo
+pub type Who = ida | kai | lev
+pub type Slot = first | second | third
+
+pub table Sky | ids: List<Text> {
+  saturn      | ["saturn"]
+  mars        | ["mars"]
+  planets     | ["saturn", "mars"]
+  with_moon   | ["moon", "saturn"]
+  everything  | ["mars", "moon", "saturn"]
+}
+
+// Times are in minutes since the scene began. Nights start on the half hour, and nothing else
+// happens then, so the moments that a call takes make no difference.
+pub table Start | minutes: Int {
+  years_ago     | -60 * 24 * 800 + 30
+  last_week     | -60 * 24 * 7 + 30
+  just_now      | -30
+  soon          | 90
+  tonight       | 570
+}
+
+pub type Step =
+  | record(Who, wishes: Sky, may_contact: Bool)
+  | change(Who, wishes: Sky, may_contact: Bool)
+  | remove(Who)
+  | replan(Slot, Start, planned: Sky)
+  | report(Slot, seen: Sky?)
+  | withdraw_report(Slot)
+  | call_off(Slot)
+  | put_back_on(Slot)
+  | check_in(Slot, Who)
+  | check_out(Slot, Who)
+  | invite(Slot, Who)
+  | set_reply(Slot, Who, Reply)
+  | take_back(Slot, Who)
+  | log(Who, Standing)
+
+pub data ModelPerson {
+  who: Who,
+  wishes: List<Text>,
+  may_contact: Bool,
+  standing: Standing = :unasked,
+  logged_at: Int = 0,
+}
+
+pub data ModelNight {
+  starts: Int,
+  planned: List<Text>,
+  outcome: Outcome = :pending,
+  came: Set<Who> = Set(),
+  invited: Map<Who, (Actor, Reply)> = Map(),
+}
+
+// `people` is in the order that they were recorded, and `nights` has one for each Slot.
+pub data Model { now: Int = 0, people: List<ModelPerson> = [], nights: List<ModelNight> }
+
+// Returns whether the step is accepted.
+pub fn Model.take_step(edit self, actor: Actor, step: Step) -> Bool {
+  match step {
+    :record(who, wishes, may_contact) => {
+      if @place_of(who) is not none { return false }
+      @people.push(ModelPerson { who, wishes: wishes.ids, may_contact })
+    }
+    :change(who, wishes, may_contact) => {
+      edit person = @people[@place_of(who) else return false]
+      (person.wishes, person.may_contact) = (wishes.ids, may_contact)
+    }
+    :remove(who) => {
+      if actor is not :boss { return false }
+      @people.remove(@place_of(who) else return false)
+      for edit night in @nights {
+        night.came.swap_remove(who)
+        night.invited.swap_remove(who)
+      }
+    }
+    :log(who, standing) => {
+      at = @place_of(who) else return false
+      may_ask = @people[at].may_contact and not @met_times(@people[at]).is_empty()
+      if standing is :asked and not may_ask { return false }
+      (@people[at].standing, @people[at].logged_at) = (standing, @now)
+    }
+    :replan(slot, _, _)
+        | :report(slot, _)
+        | :withdraw_report(slot)
+        | :call_off(slot)
+        | :put_back_on(slot) => {
+      return actor is :boss and organize(edit @nights[Int(slot)], @now, step)
+    }
+    :check_in(slot, who)
+        | :check_out(slot, who)
+        | :invite(slot, who)
+        | :set_reply(slot, who, _)
+        | :take_back(slot, who) => {
+      person = @people[@place_of(who) else return false]
+      return greet(edit @nights[Int(slot)], @now, actor, person, step)
+    }
+  }
+
+  true
+}
+
+fn organize(edit night: ModelNight, now: Int, step: Step) -> Bool {
+  (is_reported, is_off) = (night.outcome is :reported(_), night.outcome is :called_off)
+  match step {
+    :replan(_, start, planned) => {
+      if start is :years_ago { return false }
+      if is_reported and start.minutes > now { return false }
+      if night.came.size > 0 and start.minutes - 120 > now { return false }
+      (night.starts, night.planned) = (start.minutes, planned.ids)
+    }
+    :report(_, seen) if not is_off and night.starts <= now =>
+      night.outcome = :reported(seen?.ids else [])
+    :withdraw_report(_) if is_reported => night.outcome = :pending
+    :call_off(_) if not is_reported and night.came.size == 0 => night.outcome = :called_off
+    :put_back_on(_) => if is_off { night.outcome = :pending }
+    else => return false
+  }
+
+  true
+}
+
+fn greet(edit night: ModelNight, now: Int, actor: Actor, person: ModelPerson, step: Step) -> Bool {
+  who = person.who
+  match (step, night.invited.get(who)) {
+    (:check_in(_, _), _) if night.outcome is not :called_off and night.starts - 120 <= now => {
+      night.came.add(who)
+    }
+    (:check_out(_, _), _) => { night.came.swap_remove(who) }
+    (:invite(_, _), none)
+        if person.may_contact and night.outcome is :pending and now < night.starts + 360 => {
+      night.invited[who] = (actor, :awaited)
+    }
+    (:set_reply(_, _, reply), some((inviter, _))) => night.invited[who] = (inviter, reply)
+    (:take_back(_, _), some((inviter, :awaited))) if actor == inviter or actor is :boss => {
+      night.invited.swap_remove(who)
+    }
+    else => return false
+  }
+
+  true
+}
+
+fn Model.place_of(self, who: Who) -> Int? { @people.find_where(it => it.who == who) }
+
+pub fn Model.met_at(self, who: Who, target: Str) -> Int? {
+  @nights
+    .filter(night => night.came.has(who) and night.outcome is :reported(seen) and seen.has(target))
+    .map(night => night.starts)
+    .min()
+}
+
+pub fn Model.met_times(self, person: ModelPerson) -> List<Int> {
+  person.wishes.filter_map(target => @met_at(person.who, target))
+}
+
+fn Model.hopes(self, person: ModelPerson, planned: [Text]) -> Int {
+  planned.count(target => person.wishes.has(target) and @met_at(person.who, target) is none)
+}
+
+// If they came and still hope for something that was planned, it can't have been seen.
+pub fn Model.cloudy_nights(self, person: ModelPerson) -> Int {
+  @nights.count(night => {
+    night.came.has(person.who)
+      and night.outcome is :reported(seen)
+      and (seen.is_empty() or @hopes(person, night.planned) > 0)
+  })
+}
+
+pub fn Model.stage(self, person: ModelPerson) -> Stage {
+  last_met = @met_times(person).max()
+  if person.standing is :joined { return :joined }
+  if not person.may_contact { return :no_contact }
+  match (person.standing, last_met) {
+    (:asked, _) => :asked
+    (:not_now, some(time)) if time > person.logged_at => :ready
+    (:not_now, _) => :not_now
+    (_, some(_)) => :ready
+    (_, none) => :hoping
+  }
+}
+
+pub fn Model.ready(self) -> List<ModelPerson> {
+  @people.filter(it => @stage(it) is :ready).sorted_by(it => -(@met_times(it).max() else 0))
+}
+
+pub fn Model.waiting_for(self, planned: [Text]) -> List<ModelPerson> {
+  @people.filter(it => it.may_contact and it.standing is not :joined and @hopes(it, planned) > 0)
+}
+
+// Each sort is stable, so the last one counts for the most.
+pub fn Model.to_invite(self, night: ModelNight) -> List<ModelPerson> {
+  @waiting_for(night.planned)
+    .filter(it => not night.came.has(it.who) and not night.invited.has(it.who))
+    .sorted_by(it => -@cloudy_nights(it))
+    .sorted_by(it => not @met_times(it).is_empty())
+    .sorted_by(it => @cloudy_nights(it) == 0)
+    .sorted_by(it => -@hopes(it, night.planned))
+}

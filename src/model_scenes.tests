@@ -1,0 +1,184 @@
+// Takes random steps on the real server and on the model, and compares them after each one.
+import calls { Edit, Seen }
+import sim
+import server/scenarios { TestClient, kill, start, wait }
+import ./attendance
+import ./guests
+import ./invitations { Invited }
+import ./main { play }
+import ./membership { log_standing }
+import ./model_club { Actor, Model, ModelNight, Sky, Slot, Start, Step, Who }
+import ./newcomers { Details, change_details }
+import ./nights { evening, plan_for, post_night }
+import ./outcomes { call_night_off, report_seen }
+import ./overview
+import ./rows { Name, Reply, Standing }
+import ./targets
+import ./team { greeter, organizer }
+
+// `ids` keeps the id of someone who has been removed, as a screen that's behind would.
+data RealClub { clients: List<TestClient>, night_ids: List<Text>, ids: Map<Who, Text> = Map() }
+
+fn moment(minutes: Int) -> Moment { evening(1) - 11h + 1m * minutes }
+
+fn RealClub.id(self, who: Who) -> Text { @ids.get(who) else "nobody" }
+fn RealClub.night(self, slot: Slot) -> Text { @night_ids[Int(slot)] }
+
+fn RealClub.take_step(edit self, actor: Actor, step: Step) {
+  client = copy @clients[Int(actor)]
+  match step {
+    :record(who, wishes, may_contact) => {
+      name = Name.of(Text(who.name)) else panic("that's a name")
+      @ids[who] =
+        client.send(Server.newcomers.record(Details { name, wishes: wishes.ids, may_contact }))
+    }
+    :change(who, wishes, may_contact) => {
+      change_details(
+        client,
+        @id(who),
+        it => (it.wishes, it.may_contact) = (wishes.ids, may_contact),
+      )
+    }
+    :remove(who) => client.send(Server.newcomers.remove(@id(who), Seen.of(Text(who.name))))
+    :replan(slot, start, planned) => {
+      shown = client.send(Server.nights.one(@night(slot))).plan
+      typed = plan_for(moment(start.minutes), planned.ids)
+      _ = client.send(Server.nights.change(@night(slot), Edit.of(shown, typed)))
+    }
+    :report(slot, seen) => report_seen(client, @night(slot), seen?.ids else [])
+    :withdraw_report(slot) => {
+      shown = client.send(Server.nights.one(@night(slot))).report
+      client.send(Server.outcomes.withdraw_report(@night(slot), Seen.of(shown)))
+    }
+    :call_off(slot) => call_night_off(client, @night(slot))
+    :put_back_on(slot) => client.send(Server.outcomes.put_back_on(@night(slot)))
+    :check_in(slot, who) => client.send(Server.attendance.set(@night(slot), @id(who), true))
+    :check_out(slot, who) => client.send(Server.attendance.set(@night(slot), @id(who), false))
+    :invite(slot, who) => client.send(Server.invitations.invite(@night(slot), @id(who)))
+    :set_reply(slot, who, reply) =>
+      client.send(Server.invitations.set_reply(@night(slot), @id(who), reply))
+    :take_back(slot, who) => {
+      (night_id, newcomer_id) = (@night(slot), @id(who))
+      shown = client.send(Server.guests.list(night_id))
+          .first_where(it => it.person.id == newcomer_id)?.invited
+        else Invited { night_id, newcomer_id, by_name: "", at: moment(0), reply: :awaited }
+      client.send(Server.invitations.take_back(Seen.of(shown)))
+    }
+    :log(who, standing) => log_standing(client, @id(who), standing)
+  }
+}
+
+fn RealClub.expect_people(self, model: Model) {
+  listed = @clients[1].send(Server.newcomers.list())
+  expect listed.map(it => it.name) == model.people.map(it => Text(it.who.name))
+  for i, person in model.people {
+    expect listed[i].wishes.map(it => (it.target.id, it.met_at))
+      == person.wishes.map(id => (id, model.met_at(person.who, id).map(moment)))
+    expect (listed[i].may_contact, listed[i].stage) == (person.may_contact, model.stage(person))
+    expect listed[i].cloudy_nights == model.cloudy_nights(person)
+  }
+
+  progress = @clients[1].send(Server.overview.progress())
+  expect progress.ready.map(it => it.id) == model.ready().map(it => @id(it.who))
+  expect progress.asked.map(it => it.id)
+    == model.people.filter(it => model.stage(it) is :asked).map(it => @id(it.who))
+  expect progress.wishes_met == model.people.sum(it => model.met_times(it).size)
+  expect progress.members == model.people.count(it => it.standing is :joined)
+  for demand in @clients[1].send(Server.targets.demand()) {
+    expect demand.waiting == model.waiting_for([demand.target.id]).size
+  }
+}
+
+fn RealClub.expect_night(self, model: Model, slot: Slot) {
+  (client, id, night) = (copy @clients[1], @night(slot), model.nights[Int(slot)])
+  card = client.send(Server.nights.one(id))
+  expect card.plan == plan_for(moment(night.starts), night.planned)
+  expect night.outcome == match card.phase {
+    :reported => :reported(card.report.seen)
+    :called_off => :called_off
+    else => :pending
+  }
+
+  expect client.send(Server.guests.to_invite(id)).map(it => it.id)
+    == model.to_invite(night).map(it => @id(it.who))
+  expect client.send(Server.guests.list(id))
+      .map(it => (it.person.id, it.did_come, it.invited.map(row => (row.by_name, row.reply))))
+    == model.people
+      .filter(it => night.came.has(it.who) or night.invited.has(it.who))
+      .map(
+        it => (
+          @id(it.who),
+          night.came.has(it.who),
+          night.invited.get(it.who).map(((by, reply)) => (name_of(by), reply)),
+        )
+      )
+}
+
+fn name_of(actor: Actor) -> Text {
+  if actor is :boss { "Organizer" } else { actor.name }
+}
+
+// Generated steps would mostly be refused, or undo each other before any wish was met. So this
+// favors the ones that a club takes most.
+fn likely_step() -> Step {
+  (who, slot, sky) = (sim.one_of(Who.all), sim.one_of(Slot.all), sim.one_of(Sky.all))
+  match Sim.below(24) {
+    0 | 1 => :record(who, sky, Sim.below(4) > 0)
+    2 | 3 => :change(who, sky, Sim.below(4) > 0)
+    4 => :remove(who)
+    5 | 6 => :replan(slot, sim.one_of(Start.all), sky)
+    7 | 8 | 9 => :report(slot, if Sim.below(4) > 0 { sky } else { none })
+    10 => :withdraw_report(slot)
+    11 => :call_off(slot)
+    12 => :put_back_on(slot)
+    13 | 14 | 15 => :check_in(slot, who)
+    16 => :check_out(slot, who)
+    17 | 18 => :invite(slot, who)
+    19 => :set_reply(slot, who, sim.one_of(Reply.all))
+    20 => :take_back(slot, who)
+    else => :log(who, sim.one_of(Standing.all))
+  }
+}
+
+test "the server accepts, refuses and shows what a plain model does" (wishes: [Sky; 3])
+    with scenarios {
+  set_time_limit(5m)
+  play(() => {
+    clients = [organizer(), greeter("ann"), greeter("bo")]
+    nights = [Start.last_week, :just_now, :tonight].map(it => ModelNight {
+      starts: it.minutes,
+      planned: Sky.everything.ids,
+    })
+
+    var real = RealClub {
+      clients,
+      night_ids: nights.map(it => post_night(clients[0], moment(it.starts), it.planned)),
+    }
+
+    var model = Model { nights }
+    for turn in 0..80 {
+      step: Step = if turn < 3 { :record(Who.all[turn], wishes[turn], true) } else { likely_step() }
+      actor = sim.one_of([Actor.boss, :boss, :boss, :ann, :bo])
+      var is_accepted = true
+      real.take_step(actor, step) catch refusal {
+        // A 500 would mean that a mutation left it to State.rules to refuse.
+        expect refusal.kind is :invalid | :forbidden | :not_found
+        is_accepted = false
+      }
+
+      expect (actor, step, is_accepted) == (actor, step, model.take_step(actor, step))
+      real.expect_people(model)
+      for slot in Slot.all { real.expect_night(model, slot) }
+
+      if turn % 5 == 4 {
+        wait(1h)
+        model.now += 60
+      }
+
+      if turn == 60 {
+        kill()
+        start([])
+      }
+    }
+  })
+}
