@@ -47,6 +47,26 @@ test "four greeters race to invite one person, and exactly one succeeds" with sc
   })
 }
 
+test "if a reply is logged just as its invitation is taken back, only one of those is saved"
+    with scenarios {
+  play(() => {
+    (ann, bo) = (greeter("Ann"), greeter("Bo"))
+    night = post_night(organizer(), evening(5), ["saturn"])
+    ida = record_newcomer(ann, "Ida", ["saturn"])
+    log_invitation(ann, night, ida)
+    attempts = [
+      (copy ann, Server.invitations.take_back(Seen.of(invitations_to(ann, night)[0]))),
+      (copy bo, Server.invitations.set_reply(night, ida, :coming)),
+    ]
+    statuses = simulate(
+      only: [],
+      () => tasks.map_index(2, i => attempts[i].0.post_call(attempts[i].1).status()),
+    )
+    replies = invitations_to(ann, night).map(it => it.reply)
+    expect (statuses, replies) == ([200, 404], []) or (statuses, replies) == ([403, 200], [:coming])
+  })
+}
+
 test "an invitation is saved once, even if the server crashes or its disk fails" with scenarios {
   play(() => {
     (ann, night) = (greeter("Ann"), post_night(organizer(), evening(5), ["saturn"]))

@@ -1,3 +1,4 @@
+import tasks
 import test_tabs { css }
 import server/scenarios { TestClient }
 import ./guests
@@ -77,6 +78,18 @@ test "nobody is on the list twice, or has wishes that can't be met" with scenari
     expect record_newcomer(ann, "Jo", ["vulcan"]) fails e and e.message.contains("sky list")
     expect change_details(ann, kai, it => it.wishes = ["vulcan"]) fails e
       and e.message.contains("sky list")
+  })
+}
+
+test "two greeters race to record one person, and she's listed once" with scenarios {
+  play(() => {
+    greeters = [greeter("Ann"), greeter("Bo")]
+    names: List<Name> = ["Ida Okafor", "ida okafor"]
+    attempts = names.map(name => Server.newcomers.record(Details { name, wishes: ["saturn"] }))
+    replies = simulate(only: [], () => tasks.map_index(2, i => greeters[i].post_call(attempts[i])))
+    winner = replies.find_where(reply => reply.status() == 200) else panic("one succeeded")
+    expect replies[1 - winner].contains("is already on the list")
+    expect greeters[0].send(Server.newcomers.list()).map(it => it.name) == [names[winner]]
   })
 }
 
