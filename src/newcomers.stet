@@ -7,6 +7,7 @@ import ./access { Greeter }
 import ./attendance
 import ./people { Person }
 import ./rows { Membership, Name, Newcomer, Note, Phone, Profile, Stamp, Wishes }
+import ./rules
 import ./state { State }
 
 pub data Details {
@@ -145,6 +146,14 @@ fn checked_wishes(db: State, ids: List<Text>) -> Wishes {
 // Someone who was recorded twice could be invited twice. This goes by name, since a family often
 // shares its email address and its phone.
 fn check_name_is_free(db: State, greeter: Greeter, own_id: Str, name: Str) {
+  claim if succeeds {
+    every id: Text {
+      if id != own_id and db.newcomers.row(id) is not none {
+        rules.name_in(db.profiles.row(id)) != unicode.name_key(name)
+      }
+    }
+  }
+
   wanted = unicode.name_key(name)
   for id in access.newcomer_ids(db, greeter) {
     taken = access.profile(db, greeter, id).name

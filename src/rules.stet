@@ -84,8 +84,9 @@ pub fn gives_no_name_twice(before: State, after: State) -> Bool {
   })
 }
 
-// The name, in the form in which it's compared.
-fn name_in(row: Private<Profile>?) -> Text? {
+// The name, in the form in which it's compared. Only the rules and claims may call this, which
+// main.stet's claim sees to.
+pub fn name_in(row: Private<Profile>?) -> Text? {
   stored = try row
   unicode.name_key((try stored.read(private_rows.read_as(stored.owner))).name)
 }
