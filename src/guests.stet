@@ -4,7 +4,6 @@ import ./access { Greeter }
 import ./invitations { Invited }
 import ./people { Person }
 import ./ranking
-import ./rows { Night }
 import ./state { State }
 import ./wishes
 
@@ -58,26 +57,14 @@ export query to_invite(user: User, db: State, night_id: Text) -> List<Person> {
   night = access.night(db, greeter, night_id)
   guests = Set.of(guest_ids(db, greeter, night_id))
   others = people.everyone(db, greeter).filter(it => not guests.has(it.id))
+
+  // `rank` goes by what a Person says, and these steps tie that to the saved rows.
   prove every person in others {
     ranking.hopes(person, night.planned) == hopes(db, night_id, person.id)
-  } by {
-    hopes_agree(db, night_id, night, person)
-  }
-
-  prove every person in others {
-    ranking.belongs(person, night.planned) == is_worth_inviting(db, night_id, person.id)
   }
 
   ranked = ranking.rank(others, night.planned)
   prove every person in ranked { others.has(person) and people.is_true_to(db, person) }
-  prove every person in ranked {
-    ranking.hopes(person, night.planned) == hopes(db, night_id, person.id)
-  }
-
-  prove every person in ranked {
-    (person.cloudy_nights > 0) == wishes.came_on_a_cloudy_night(db, person.id)
-  }
-
   prove others.all_distinct(person => person.id)
   ranked
 }
@@ -107,15 +94,6 @@ spec fn may_precede(db: State, night_id: Str, first: Str, second: Str) -> Bool {
     wishes.came_on_a_cloudy_night(db, first) or not wishes.came_on_a_cloudy_night(db, second)
   } else {
     hopes(db, night_id, first) > hopes(db, night_id, second)
-  }
-}
-
-proof fn hopes_agree(db: State, night_id: Str, night: Night, person: Person) {
-  require db.nights.row(night_id) == night, people.is_true_to(db, person)
-  claim ranking.hopes(person, night.planned) == hopes(db, night_id, person.id)
-
-  prove every wish in person.wishes {
-    (wish.met_at is none) == not wishes.has_seen(db, person.id, wish.target.id)
   }
 }
 

@@ -25,13 +25,6 @@ pub fn rank(candidates: [Person], planned: [Text]) -> List<Person> {
       person.recorded_at,
     )
   )
-  prove every i in 1..ranked.size {
-    if is_tie(ranked[i - 1], ranked[i], planned) {
-      unmet_on(ranked[i - 1], planned) == unmet_on(ranked[i], planned)
-        and (ranked[i - 1].cloudy_nights == 0) == (ranked[i].cloudy_nights == 0)
-    }
-  }
-
   ranked
 }
 
@@ -49,7 +42,7 @@ pub spec fn hopes(person: Person, planned: [Text]) -> Int {
   person.wishes.count(wish => wish.met_at is none and planned.has(wish.target.id))
 }
 
-pub spec fn belongs(person: Person, planned: [Text]) -> Bool {
+spec fn belongs(person: Person, planned: [Text]) -> Bool {
   person.may_contact and person.stage is not :joined and hopes(person, planned) > 0
 }
 

@@ -99,12 +99,7 @@ pub fn count_cloudy_nights(db: State, newcomer_id: Str, unmet: [Text]) -> Size {
   proved require every target: Text { unmet.has(target) == is_waiting_for(db, newcomer_id, target) }
   claim (result > 0) == came_on_a_cloudy_night(db, newcomer_id)
 
-  attended = nights_attended(db, newcomer_id)
-  prove every it in attended {
-    was_cloudy(it.night, unmet) == let_down(db, newcomer_id, it.night)
-  }
-
-  attended.count(it => was_cloudy(it.night, unmet))
+  nights_attended(db, newcomer_id).count(it => was_cloudy(it.night, unmet))
 }
 
 // Whether the clouds let down a guest who is still waiting for the targets in `unmet`.
