@@ -35,13 +35,14 @@ Invitations:
 - Two greeters can't both invite the same person to one night.
 - An invitation stays in the name of the greeter who made it. Only they or an organizer can take it
   back.
+- An invitation can't be taken back while it has a reply.
+- No two newcomers share a name, so that nobody is recorded, and then invited, twice.
 - Nobody is invited to a night that's over or called off.
 - Nobody who has asked not to be contacted is invited, or asked to join.
 - Invitations are ranked by unmet wishes, favoring people who came on a cloudy night.
 
 ## Other rules that a user would notice
 - A newcomer has from one to five wishes, all from the sky list. No two targets share a name.
-- No two newcomers share a name, so that nobody is recorded, and then invited, twice.
 - A night's ranking has the people who have an unmet wish on its plan. It leaves out members, and
   whoever is already invited or checked in. After wishes and cloudy nights, someone who has had no
   wish met comes first, then whoever has had more cloudy nights, and then whoever was recorded
@@ -52,7 +53,10 @@ Invitations:
   start.
 - A report may include targets that weren't planned, and can be corrected. Wishes follow the
   correction, but someone who has already been asked to join stays asked.
-- A night may be posted up to two years back or ahead. Its time is shown in the device's time zone.
+- A night may be posted, or moved, up to two years back or ahead. Its time is shown in the device's
+  time zone.
+- Changing a night's plan leaves it called off, or keeps its report. Putting a night back on does
+  nothing unless it's called off.
 - A night that someone is checked in at, or that has a report, can't be called off or moved into the
   future.
 - Of those who are ready to be asked, whoever last had a wish met is listed first.

@@ -14,25 +14,47 @@ Open http://127.0.0.1:8081 and sign in with those, as the first organizer. Add g
 
 ## What's proved
 
-No mutation can break these, and they're checked on every save as well (src/rules.stet):
+The proofs are about the server. They take Stet's store and sign-in on trust, and say nothing of a call that panics.
+
+**No mutation can break these,** even one that's added later, and they're checked on every save as well (src/rules.stet). They're about changes, so they don't vouch for rows that an earlier release saved.
 - Only an organizer can record what was seen, post or change a night, correct the sky list, or remove a newcomer.
 - Only a greeter or an organizer can change anything about a newcomer.
-- A person has at most one invitation to a night, and it stays in the name of the greeter who made it. Only they or an organizer can take it back.
+- A person has at most one invitation to a night, and it stays in the name of the greeter who made it. Only they or an organizer can take it back, and nobody can while it has a reply. It still goes if its newcomer is removed.
+- No two newcomers are given the same name, and nor are two targets. Case, and spaces at either end, don't count as a difference.
 - Nobody is invited to a night that's over or called off, or while they've asked not to be contacted.
 - Nobody is logged as asked to join before one of their wishes is met, or while they've asked not to be contacted.
-- No night is reported before it starts. Nobody is checked in more than two hours early, or at a night that was called off.
+- No night is reported before it starts or while it's called off, and none is called off while it has a report. Nobody is checked in more than two hours early, or at a night that was called off.
+- No night is posted, or moved, more than two years away.
+- No row refers to a newcomer, a night or a target that's missing (src/invariants.stet). This one is also checked on all of the rows, at the first start of a release that changes it.
 
-These are proved of the functions that decide them:
-- A wish counts as met exactly when the person attended a night on which that target was seen (src/people.stet).
-- Nobody counts as ready to be asked without a met wish. Anyone who has one, may be contacted and has nothing logged about joining does count as ready.
-- Of the people that it's given, the ranking has exactly those who may be contacted, haven't joined and have an unmet wish on the plan. It's in order of those wishes, and a cloudy night wins a tie (src/ranking.stet). Counting cloudy nights, the later tie-breaks and leaving out a night's guests are only tested.
-- The check on an invitation accepts every one that the rules above allow. That it's then saved is only tested.
+**What the page is sent** agrees with the saved rows, whenever these queries answer. That they do answer a greeter is only tested.
+- A wish shows as met exactly when the person attended a night on which that target was seen, and has the date of the first such night (src/people.stet).
+- The first screen's list of who to ask has everyone who is ready, once each, and nobody else (src/overview.stet). They may be contacted, and either have a met wish and nothing logged about joining, or first saw a wish on a night that began after they said "not now". Whoever last had a wish met is first. The screen's other lists and its figures are only tested.
+- A night's list of who to invite has exactly those who may be contacted, haven't joined, aren't yet invited or checked in, and have an unmet wish on its plan, once each (src/guests.stet). It's in order of those wishes, and having come on a cloudy night wins a tie.
+- The later tie-breaks are proved of the function that sorts that list (src/ranking.stet). One of them is how many cloudy nights someone has had. Whether they've had any is proved, but the number is only tested.
 
-The compiler also checks that only one function can read a newcomer's saved name, contact details and note, and that takes a user who has been let in.
+**These mutations save what was asked,** whenever they're accepted. The claims are on today's mutations, so a new one needs its own.
+- Recording or editing a newcomer saves their wishes, and whether they may be contacted. Saving their name, contact details and note is only tested.
+- Logging a decision about joining saves it, with who logged it and when.
+- Posting or changing a night saves its plan, and a change never puts a night back on or touches its report.
+- A report saves just the targets that were ticked, on that night alone. Putting a night back on changes nothing unless it was called off.
+- Every invitation that the rules above allow is accepted, and saved in its greeter's name. Every check-in that they allow is accepted and saved too. For the other mutations, that a valid request is accepted is only tested.
+
+**Someone who hasn't been let in learns nothing about the club.** Each query and mutation about newcomers, nights or targets refuses them, in the same way whatever is saved (src/privacy.stet). That file lists the exports by hand, so a new one is only tested until it's added. It doesn't cover timing, the Team screen, or visitors who aren't signed in.
+
+The compiler also checks that a newcomer's saved name, contact details and note are read in only two places: one function that takes a user who has been let in, and the rules, which compare names.
+
+## What's only checked as it runs
+
+That only an organizer can set someone else's name is checked on every save, and isn't proved.
 
 ## What's only tested
 
-Everything else, including all that the page shows. The tests open the real page against the real server for several people at once, with races, lost replies, stale screens, crashes and restarts. Others try every route as a waiting account, a greeter and someone who has been disabled, and compare what an outsider is sent with and without a newcomer on the list. That no row refers to a missing one is checked on every save, and isn't proved.
+Everything else, including all that the page shows.
+- Scenes open the real page against the real server for several people at once, with races, lost replies, stale screens, crashes and restarts. Each race is only tried in about ten orders.
+- src/model_scenes.tests takes random steps on the server and on a plain model of NOTES.md. After each, it compares what was accepted, each person's wishes, stage and cloudy nights, and each night's lists.
+- src/state.tests breaks each rule on purpose, since a rule that allowed too much would still be proved.
+- src/access.tests tries every route as a waiting account, a greeter and someone who has been disabled. It also compares what an outsider is sent with and without a newcomer, or an invitation.
 
 ## Finding your way
 
