@@ -28,7 +28,7 @@ The proofs are about the server. They take Stet's store and sign-in on trust, an
 - No row refers to a newcomer, a night or a target that's missing (src/invariants.stet). This one is also checked on all of the rows, at the first start of a release that changes it.
 
 **What the page is sent** agrees with the saved rows, whenever these queries answer. That they do answer a greeter is only tested.
-- A wish shows as met exactly when the person attended a night on which that target was seen, and has the date of the first such night (src/people.stet).
+- A wish shows as met exactly when the person attended a night on which that target was seen, and has the date of the first such night (src/people.stet). That's claimed of the list of newcomers, a newcomer's own screen and the two lists below.
 - The first screen's list of who to ask has everyone who is ready, once each, and nobody else (src/overview.stet). They may be contacted, and either have a met wish and nothing logged about joining, or first saw a wish on a night that began after they said "not now". Whoever last had a wish met is first. The screen's other lists and its figures are only tested.
 - A night's list of who to invite has exactly those who may be contacted, haven't joined, aren't yet invited or checked in, and have an unmet wish on its plan, once each (src/guests.stet). It's in order of those wishes, and having come on a cloudy night wins a tie.
 - The later tie-breaks are proved of the function that sorts that list (src/ranking.stet). One of them is how many cloudy nights someone has had. Whether they've had any is proved, but the number is only tested.
@@ -38,7 +38,7 @@ The proofs are about the server. They take Stet's store and sign-in on trust, an
 - Logging a decision about joining saves it, with who logged it and when.
 - Posting or changing a night saves its plan, and a change never puts a night back on or touches its report.
 - A report saves just the targets that were ticked, on that night alone. Putting a night back on changes nothing unless it was called off.
-- Every invitation that the rules above allow is accepted, and saved in its greeter's name. Every check-in that they allow is accepted and saved too. For the other mutations, that a valid request is accepted is only tested.
+- Every invitation that the rules above allow is accepted, and saved in its greeter's name. Every check-in of a listed newcomer that they allow is accepted and saved too. For the other mutations, that a valid request is accepted is only tested.
 
 **Someone who hasn't been let in learns nothing about the club.** Each query and mutation about newcomers, nights or targets refuses them, in the same way whatever is saved (src/privacy.stet). That file lists the exports by hand, so a new one is only tested until it's added. It doesn't cover timing, the Team screen, or visitors who aren't signed in.
 

@@ -42,6 +42,10 @@ export query to_invite(user: User, db: State, night_id: Text) -> List<Person> {
 
   claim if succeeds { result.all_distinct(person => person.id) }
   claim if succeeds {
+    every person in result { people.is_true_to(db, person) }
+  }
+
+  claim if succeeds {
     every i in 1..result.size { may_precede(db, night_id, result[i - 1].id, result[i].id) }
   }
 

@@ -24,10 +24,16 @@ fn Details.profile(self) -> Profile {
 }
 
 export query list(user: User, db: State) -> List<Person> {
+  claim if succeeds {
+    every person in result { people.is_true_to(db, person) }
+  }
+
   people.everyone(db, access.as_greeter(user))
 }
 
 export query one(user: User, db: State, id: Text) -> Person {
+  claim if succeeds { result.id == id and people.is_true_to(db, result) }
+
   people.find(db, access.as_greeter(user), id)
 }
 
