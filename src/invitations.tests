@@ -125,3 +125,24 @@ test "its greeter or an organizer can take back an invitation that has no reply"
     expect invitations_to(boss, night).is_empty()
   })
 }
+
+test "clearing a reply doesn't let a second greeter invite them" with scenarios {
+  play(() => {
+    (boss, ann, bo) = (organizer(), greeter("Ann"), greeter("Bo"))
+    (night, ida) = (post_night(boss, evening(5), ["mars"]), record_newcomer(ann, "Ida", ["mars"]))
+    log_invitation(ann, night, ida)
+    bo.send(Server.invitations.set_reply(night, ida, :cannot_come))
+    bo.send(Server.invitations.set_reply(night, ida, :awaited))
+    kill()
+    start([])
+
+    taking_back = Server.invitations.take_back(Seen.of(invitations_to(ann, night)[0]))
+    for client in [ann, boss] {
+      expect client.send(taking_back) fails e and e.kind is :forbidden
+      expect not client.send(Server.guests.list(night))[0].may_take_back
+    }
+
+    expect log_invitation(bo, night, ida) fails e and e.message.starts_with("Ann has already")
+    expect invitations_to(bo, night).map(it => it.reply) == [:awaited]
+  })
+}
