@@ -55,6 +55,7 @@ pub data ModelNight {
   outcome: Outcome = :pending,
   came: Set<Who> = Set(),
   invited: Map<Who, (Actor, Reply)> = Map(),
+  ever_replied: Set<Who> = Set(),
 }
 
 // `people` is in the order that they were recorded, and `nights` has one for each Slot.
@@ -77,6 +78,7 @@ pub fn Model.take_step(edit self, actor: Actor, step: Step) -> Bool {
       for edit night in @nights {
         night.came.swap_remove(who)
         night.invited.swap_remove(who)
+        night.ever_replied.swap_remove(who)
       }
     }
     :log(who, standing) => {
@@ -136,8 +138,12 @@ fn greet(edit night: ModelNight, now: Int, actor: Actor, person: ModelPerson, st
         if person.may_contact and night.outcome is :pending and now < night.starts + 360 => {
       night.invited[who] = (actor, :awaited)
     }
-    (:set_reply(_, _, reply), some((inviter, _))) => night.invited[who] = (inviter, reply)
-    (:take_back(_, _), some((inviter, :awaited))) if actor == inviter or actor is :boss => {
+    (:set_reply(_, _, reply), some((inviter, _))) => {
+      night.invited[who] = (inviter, reply)
+      if reply is not :awaited { night.ever_replied.add(who) }
+    }
+    (:take_back(_, _), some((inviter, _))) if actor == inviter or actor is :boss => {
+      if night.ever_replied.has(who) { return false }
       night.invited.swap_remove(who)
     }
     else => return false

@@ -76,4 +76,7 @@ pub data Visit { logged: Stamp }
 
 pub type Reply = awaited | coming | cannot_come
 
-pub data Invitation { made: Stamp, reply: Reply = :awaited }
+// `had_reply` remembers that an earlier reply was logged, since `reply` can be cleared.
+pub data Invitation { made: Stamp, reply: Reply = :awaited, had_reply: Bool = false }
+
+pub fn Invitation.was_answered(self) -> Bool { @reply is not :awaited or @had_reply }

@@ -5,7 +5,7 @@ import server/private_rows { Private }
 import server/saved_state { Tx }
 import ../share/sky
 import ./roles { Role }
-import ./rows { Profile }
+import ./rows { Invitation, Profile }
 import ./state { State }
 import ./wishes
 
@@ -123,11 +123,17 @@ pub fn takes_back_only_own_invitations(before: State, after: State, tx: Tx) -> B
   })
 }
 
-// A reply shows that the invitation was sent, so taking it back would let a second one be sent.
+// A reply shows that the invitation was sent, so taking it back would let a second one be sent. No
+// edit may hide that there was a reply either, or the next change could take it back.
 pub fn keeps_answered_invitations(before: State, after: State) -> Bool {
   after.invitations.all_changes(before.invitations, (key, old_row, new_row) => {
-    new_row is not none or old_row?.reply is some(:awaited) or not after.newcomers.has(key.1)
+    not shows_a_reply(old_row) or shows_a_reply(new_row) or not after.newcomers.has(key.1)
   })
+}
+
+// This doesn't call `was_answered`, so that a mistake there can't loosen the rule too.
+fn shows_a_reply(row: Invitation?) -> Bool {
+  row is some(saved) and saved is not Invitation { reply: :awaited, had_reply: false, .. }
 }
 
 pub fn invites_only_in_time_and_with_consent(before: State, after: State, tx: Tx) -> Bool {

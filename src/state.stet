@@ -147,7 +147,7 @@ pub State is saved_state.Stored {
     proved require kept_take_backs
 
     kept_replies = tx.keeps_rule(
-      "an invitation that has a reply stays for as long as its newcomer does",
+      "an invitation that has had a reply stays for as long as its newcomer does",
       rules.keeps_answered_invitations(before, after),
     )
     proved require kept_replies

@@ -23,6 +23,8 @@ const ida = Newcomer {
 
 const visit = Visit { logged: by_ann }
 
+const cleared = Invitation { made: by_bo, reply: :awaited, had_reply: true }
+
 fn profile_of(name: Name) -> Private<Profile> {
   access.for_the_club(Profile { name, email: none, phone: none, note: "" })
 }
@@ -45,6 +47,7 @@ fn sample_state() -> State {
   sample.visits.insert(("ida", "clear"), visit)
   sample.invitations.insert(("next", "ida"), Invitation { made: by_ann })
   sample.invitations.insert(("past", "quiet"), Invitation { made: by_bo, reply: :cannot_come })
+  sample.invitations.insert(("clear", "quiet"), cleared)
   sample
 }
 
@@ -178,12 +181,17 @@ test "only its greeter or an organizer can take back an invitation" {
   expect is_allowed(:organizer, db => db.invitations.remove(("next", "ida")))
 }
 
-test "an invitation that has a reply stays for as long as its newcomer does" {
+test "an invitation that has had a reply stays for as long as its newcomer does" {
   role = each(Role.greeter, Role.organizer)
   expect not is_allowed(role, db => db.invitations.remove(("past", "quiet")))
-  expect is_allowed(role, db => db.invitations.put(("past", "quiet"), Invitation { made: by_bo }))
+  expect not is_allowed(role, db => db.invitations.remove(("clear", "quiet")))
+  expect is_allowed(role, db => db.invitations.put(("past", "quiet"), cleared))
+  as_new = Invitation { made: by_bo }
+  expect not is_allowed(role, db => db.invitations.put(("past", "quiet"), as_new))
+  expect not is_allowed(role, db => db.invitations.put(("clear", "quiet"), as_new))
   expect is_allowed(:organizer, db => {
     db.invitations.remove(("past", "quiet"))
+    db.invitations.remove(("clear", "quiet"))
     erase(edit db, "quiet")
   })
 }
