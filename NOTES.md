@@ -13,7 +13,9 @@ The brief leaves these open. Each says what the app does today.
 - **May someone join before they've seen a wish?** Yes, if it's their own idea. It's the asking that
   waits.
 - **May a second greeter invite someone whose invitation was taken back?** Yes. Taking one back is
-  for an invitation that was never sent, so it's refused while a reply is logged.
+  for an invitation that was never sent, so it's refused once any reply has been logged. But the app
+  can't tell whether an unanswered one was sent, so it trusts whoever takes it back, and that person
+  could hear from two greeters. The alternative is that no invitation is ever taken back.
 
 ## Rules that always hold
 Who may see and do what:
@@ -35,7 +37,7 @@ Invitations:
 - Two greeters can't both invite the same person to one night.
 - An invitation stays in the name of the greeter who made it. Only they or an organizer can take it
   back.
-- An invitation can't be taken back while it has a reply.
+- An invitation can't be taken back once it has had a reply, even if that has been cleared since.
 - No two newcomers share a name, so that nobody is recorded, and then invited, twice.
 - Nobody is invited to a night that's over or called off.
 - Nobody who has asked not to be contacted is invited, or asked to join.

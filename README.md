@@ -19,7 +19,7 @@ The proofs are about the server. They take Stet's store and sign-in on trust, an
 **No mutation can break these,** even one that's added later, and they're checked on every save as well (src/rules.stet). They're about changes, so they don't vouch for rows that an earlier release saved.
 - Only an organizer can record what was seen, post or change a night, correct the sky list, or remove a newcomer.
 - Only a greeter or an organizer can change anything about a newcomer.
-- A person has at most one invitation to a night, and it stays in the name of the greeter who made it. Only they or an organizer can take it back, and nobody can while it has a reply. It still goes if its newcomer is removed.
+- A person has at most one invitation to a night, and it stays in the name of the greeter who made it. Only they or an organizer can take it back, and nobody can once it has had a reply, even one that was cleared since. It still goes if its newcomer is removed.
 - No two newcomers are given the same name, and nor are two targets. Case, and spaces at either end, don't count as a difference.
 - Nobody is invited to a night that's over or called off, or while they've asked not to be contacted.
 - Nobody is logged as asked to join before one of their wishes is met, or while they've asked not to be contacted.

@@ -119,5 +119,5 @@ pub fn take_back_refusal(greeter: Greeter, saved: Invitation) -> Str? {
     return "Only the greeter who made an invitation, or an organizer, can take it back."
   }
 
-  if saved.reply is :awaited { none } else { "They've replied, so the invitation has to stay." }
+  if saved.was_answered() { "They've replied, so the invitation has to stay." } else { none }
 }

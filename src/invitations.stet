@@ -61,6 +61,7 @@ export mutation set_reply(
   reply: Reply,
 ) {
   var invitation = access.invitation(db, access.as_greeter(user), night_id, newcomer_id)
+  invitation.had_reply = invitation.was_answered()
   invitation.reply = reply
   db.invitations.put((night_id, newcomer_id), invitation)
 }

@@ -110,9 +110,7 @@ test "its greeter or an organizer can take back an invitation that has no reply"
     expect not bo.send(Server.guests.list(night))[0].may_take_back
     expect bo.send(taking_back_anns) fails e and e.message.starts_with("Only the greeter who made")
 
-    bo.send(Server.invitations.set_reply(night, ida, :coming))
-    expect not ann.send(Server.guests.list(night))[0].may_take_back
-    expect ann.send(taking_back_anns) fails e and e.message.starts_with("They've replied")
+    // Pressing "No reply" isn't a reply.
     bo.send(Server.invitations.set_reply(night, ida, :awaited))
     ann.send(taking_back_anns)
     expect bo.send(Server.invitations.set_reply(night, ida, :coming)) fails e
@@ -123,6 +121,12 @@ test "its greeter or an organizer can take back an invitation that has no reply"
     expect boss.send(taking_back_anns) fails e and e.code == "changed_elsewhere"
     boss.send(Server.invitations.take_back(Seen.of(invitations_to(boss, night)[0])))
     expect invitations_to(boss, night).is_empty()
+
+    log_invitation(ann, night, ida)
+    too_late = Server.invitations.take_back(Seen.of(invitations_to(ann, night)[0]))
+    bo.send(Server.invitations.set_reply(night, ida, :coming))
+    expect not ann.send(Server.guests.list(night))[0].may_take_back
+    expect ann.send(too_late) fails e and e.message.starts_with("They've replied")
   })
 }
 
