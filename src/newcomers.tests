@@ -145,3 +145,20 @@ test "someone who declines contact as they're recorded is neither ranked nor inv
     expect log_invitation(ann, night, ida) fails e and e.message.contains("not to be contacted")
   })
 }
+
+test "a name that looks the same as someone's is theirs, whichever device typed it" with scenarios {
+  play(() => {
+    ann = greeter("ann")
+    _ = record_newcomer(ann, "Ida O'Brien", ["saturn"])
+    retyped: List<Name> = [
+      "Ida O’Brien",
+      "Ida  O'Brien",
+      "Ida\u{a0}O'Brien",
+      "\u{202a}Ida O'Brien\u{202c}",
+    ]
+    for name in retyped {
+      expect record_newcomer(ann, name, ["mars"]) fails e
+        and e.message.starts_with("Ida O'Brien is already on the list.")
+    }
+  })
+}

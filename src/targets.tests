@@ -71,3 +71,11 @@ test "the sky list and a new plan show how many are waiting for each target"
       == ["Saturn's rings 4 waiting", "Jupiter's moons 4 waiting", "Mars"]
   })
 }
+
+test "a phone's curly apostrophe doesn't make a second Saturn" with scenarios {
+  play(() => {
+    adding = Server.targets.add(TargetDetails { name: "Saturn’s rings", kind: :planet })
+    expect greeter("ann").send(adding) fails e
+      and e.message == "Saturn's rings is already on the sky list."
+  })
+}
