@@ -1,10 +1,10 @@
 // Recording newcomers, and keeping their details up to date.
 import calls { Edit, Seen }
 import email { Email }
-import unicode
 import server/backend { Tx, User }
 import ./access { Greeter }
 import ./attendance
+import ./names
 import ./people { Person }
 import ./rows { Membership, Name, Newcomer, Note, Phone, Profile, Stamp, Wishes }
 import ./rules
@@ -155,15 +155,15 @@ fn check_name_is_free(db: State, greeter: Greeter, own_id: Str, name: Str) {
   claim if succeeds {
     every id: Text {
       if id != own_id and db.newcomers.row(id) is not none {
-        rules.name_in(db.profiles.row(id)) != unicode.name_key(name)
+        rules.name_in(db.profiles.row(id)) != names.key(name)
       }
     }
   }
 
-  wanted = unicode.name_key(name)
+  wanted = names.key(name)
   for id in access.newcomer_ids(db, greeter) {
     taken = access.profile(db, greeter, id).name
-    if id != own_id and unicode.name_key(taken) == wanted {
+    if id != own_id and names.key(taken) == wanted {
       advice = "If this is someone else, add something to tell them apart."
       fail calls.invalid("{taken} is already on the list. {advice}", field: "name")
     }

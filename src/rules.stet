@@ -1,9 +1,9 @@
 // What a change may do to the saved rows. Each of these is a rule in State.rules, which gives it
 // its name, and is tested in state.tests.
-import unicode
 import server/private_rows { Private }
 import server/saved_state { Tx }
 import ../share/sky
+import ./names
 import ./roles { Role }
 import ./rows { Invitation, Profile }
 import ./state { State }
@@ -24,10 +24,10 @@ pub fn keeps_sky_list(before: State, after: State, tx: Tx) -> Bool {
 
 pub fn gives_no_target_name_twice(before: State, after: State) -> Bool {
   after.targets.all_changes(before.targets, (id, _, row) => {
-    name = unicode.name_key((row else return true).name)
-    sky.classics.all(classic => classic.id == id or unicode.name_key(classic.name) != name)
+    name = names.key((row else return true).name)
+    sky.classics.all(classic => classic.id == id or names.key(classic.name) != name)
       and after.targets.all().keys().all(other => {
-        other == id or after.targets.get(other).map(it => unicode.name_key(it.name)) != name
+        other == id or after.targets.get(other).map(it => names.key(it.name)) != name
       })
   })
 }
@@ -88,7 +88,7 @@ pub fn gives_no_name_twice(before: State, after: State) -> Bool {
 // main.stet's claim sees to.
 pub fn name_in(row: Private<Profile>?) -> Text? {
   stored = try row
-  unicode.name_key((try stored.read(private_rows.read_as(stored.owner))).name)
+  names.key((try stored.read(private_rows.read_as(stored.owner))).name)
 }
 
 pub fn checks_in_only_while_open(before: State, after: State, tx: Tx) -> Bool {

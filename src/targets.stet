@@ -1,10 +1,10 @@
 // The sky list, from which wishes and a night's plan are both chosen. Sharing one list is what lets
 // "Saturn" on a plan meet a wish for Saturn.
 import calls { Edit }
-import unicode
 import server/backend { Tx, User }
 import ../share/sky { Kind, Target }
 import ./access
+import ./names
 import ./people
 import ./ranking
 import ./rows { AddedTarget, TargetName }
@@ -57,8 +57,8 @@ export mutation correct(
 }
 
 fn check_name_is_free(others: [Target], name: Str) {
-  wanted = unicode.name_key(name)
-  if others.first_where(other => unicode.name_key(other.name) == wanted) is some(twin) {
+  wanted = names.key(name)
+  if others.first_where(other => names.key(other.name) == wanted) is some(twin) {
     fail calls.invalid("{twin.name} is already on the sky list.", field: "name")
   }
 }
