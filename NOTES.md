@@ -45,6 +45,8 @@ Invitations:
 
 ## Other rules that a user would notice
 - A newcomer has from one to five wishes, all from the sky list. No two targets share a name.
+- Names are the same if they differ only in case, in the kind or the number of spaces in a gap, in
+  the style of an apostrophe, a quote or a dash, or in invisible characters. Accents count.
 - A night's ranking has the people who have an unmet wish on its plan. It leaves out members, and
   whoever is already invited or checked in. After wishes and cloudy nights, someone who has had no
   wish met comes first, then whoever has had more cloudy nights, and then whoever was recorded

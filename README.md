@@ -20,7 +20,7 @@ The proofs are about the server. They take Stet's store and sign-in on trust, an
 - Only an organizer can record what was seen, post or change a night, correct the sky list, or remove a newcomer.
 - Only a greeter or an organizer can change anything about a newcomer.
 - A person has at most one invitation to a night, and it stays in the name of the greeter who made it. Only they or an organizer can take it back, and nobody can once it has had a reply, even one that was cleared since. It still goes if its newcomer is removed.
-- No two newcomers are given the same name, and nor are two targets. Case, and spaces at either end, don't count as a difference.
+- No two newcomers are given the same name, and nor are two targets. Which names count as the same is only tested (src/names.stet).
 - Nobody is invited to a night that's over or called off, or while they've asked not to be contacted.
 - Nobody is logged as asked to join before one of their wishes is met, or while they've asked not to be contacted.
 - No night is reported before it starts or while it's called off, and none is called off while it has a report. Nobody is checked in more than two hours early, or at a night that was called off.

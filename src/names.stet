@@ -1,4 +1,20 @@
 // When two names count as the same, for newcomers and for targets.
 import unicode
 
-pub fn key(name: Str) -> Text { unicode.name_key(name) }
+// Names that read the same have the same key, whichever keyboard typed them. Accents still count.
+pub fn key(name: Str) -> Text {
+  var visible = ""
+  for char in name.chars {
+    if not unicode.is_default_ignorable(char) { visible.push_char(plain(char)) }
+  }
+
+  unicode.name_key(unicode.words(visible).join(" "))
+}
+
+// A phone puts these in as one types.
+table plain(char: Char) -> Char {
+  '’' or '‘' or 'ʼ' or '`' or '´' => '\''
+  '“' or '”' => '"'
+  '\u{2010}'..='\u{2015}' => '-'
+  else => char
+}

@@ -86,6 +86,15 @@ export mutation change(user: User, edit db: State, id: Text, change: Edit<Detail
       and result == change.over(saved_details(old db, access.as_greeter(user), id))
   }
 
+  claim if succeeds { rules.name_in(db.profiles.row(id)) == names.key(result.name) }
+  claim if succeeds and rules.name_in((old db).profiles.row(id)) != names.key(result.name) {
+    every other: Text {
+      if other != id and db.newcomers.row(other) is not none {
+        rules.name_in(db.profiles.row(other)) != names.key(result.name)
+      }
+    }
+  }
+
   greeter = access.as_greeter(user)
   var newcomer = access.newcomer(db, greeter, id)
   typed = change.over(saved_details(db, greeter, id))
@@ -94,6 +103,7 @@ export mutation change(user: User, edit db: State, id: Text, change: Edit<Detail
   newcomer.may_contact = typed.may_contact
   db.newcomers.put(id, newcomer)
   db.profiles.put(id, access.for_the_club(typed.profile()))
+  prove rules.name_in(db.profiles.row(id)) == names.key(typed.name)
   typed
 }
 
@@ -152,7 +162,11 @@ fn checked_wishes(db: State, ids: List<Text>) -> Wishes {
 // Someone who was recorded twice could be invited twice. This goes by name, since a family often
 // shares its email address and its phone.
 fn check_name_is_free(db: State, greeter: Greeter, own_id: Str, name: Str) {
-  claim if succeeds {
+  // An earlier release may have saved two alike, and either can still ask not to be contacted.
+  spec is_theirs = rules.name_in(db.profiles.row(own_id)) == names.key(name)
+  claim if is_theirs { succeeds }
+
+  claim if succeeds and not is_theirs {
     every id: Text {
       if id != own_id and db.newcomers.row(id) is not none {
         rules.name_in(db.profiles.row(id)) != names.key(name)
@@ -161,6 +175,10 @@ fn check_name_is_free(db: State, greeter: Greeter, own_id: Str, name: Str) {
   }
 
   wanted = names.key(name)
+  if db.profiles.has(own_id) and names.key(access.profile(db, greeter, own_id).name) == wanted {
+    return
+  }
+
   for id in access.newcomer_ids(db, greeter) {
     taken = access.profile(db, greeter, id).name
     if id != own_id and names.key(taken) == wanted {
