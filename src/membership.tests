@@ -113,3 +113,15 @@ test "a wish that was met between being recorded and saying not now isn't a new 
     expect stage_of(boss, ida) is :not_now
   })
 }
+
+test "a member isn't logged as asked, and nor is someone who has just said not now" with scenarios {
+  play(() => {
+    boss = organizer()
+    ida = record_newcomer(boss, "Ida", ["saturn"])
+    _ = hold_night(boss, days_ago(1), ["saturn"], seen: ["saturn"], guests: [ida])
+    standing = each(Standing.joined, Standing.not_now, Standing.asked)
+    log_standing(boss, ida, standing)
+    expect log_standing(boss, ida, :asked) fails e and e.kind is :invalid
+    expect boss.send(Server.newcomers.one(ida)).status.standing == standing
+  })
+}
