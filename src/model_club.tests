@@ -83,8 +83,7 @@ pub fn Model.take_step(edit self, actor: Actor, step: Step) -> Bool {
     }
     :log(who, standing) => {
       at = @place_of(who) else return false
-      may_ask = @people[at].may_contact and not @met_times(@people[at]).is_empty()
-      if standing is :asked and not may_ask { return false }
+      if standing is :asked and @stage(@people[at]) is not :ready { return false }
       (@people[at].standing, @people[at].logged_at) = (standing, @now)
     }
     :replan(slot, _, _)

@@ -52,6 +52,18 @@ pub spec fn is_ready(db: State, id: Str) -> Bool {
   }
 }
 
+// `newcomer` has their standing from before they're asked.
+pub fn may_be_asked(db: State, id: Str, newcomer: Newcomer) -> Bool {
+  // The rule shares this with the mutation, so this ties both to the list of who is ready.
+  claim if db.newcomers.row(id) == newcomer { result == is_ready(db, id) }
+  claim if result {
+    newcomer.may_contact and any target in newcomer.wishes { wishes.has_seen(db, id, target) }
+  }
+
+  met_times = newcomer.wishes.map(target => wishes.first_sighting(db, id, target)?.night.starts)
+  stage(newcomer, met_times) is :ready
+}
+
 // All that the lists go by agrees with the saved rows.
 pub spec fn is_true_to(db: State, person: Person) -> Bool {
   db.newcomers.row(person.id) is some(saved)
@@ -129,7 +141,7 @@ pub fn find(db: State, greeter: Greeter, id: Str) -> Person {
     wishes: their_wishes,
     cloudy_nights: wishes.count_cloudy_nights(db, id, unmet),
     status: Status(db, newcomer.membership),
-    stage: stage(newcomer, their_wishes),
+    stage: stage(newcomer, their_wishes.map(it => it.met_at)),
   }
 }
 
@@ -140,15 +152,16 @@ fn wish(db: State, greeter: Greeter, newcomer_id: Str, target_id: Str) -> Wish {
   }
 }
 
-fn stage(newcomer: Newcomer, their_wishes: [Wish]) -> Stage {
+// `met_times` has each wish's `met_at`.
+fn stage(newcomer: Newcomer, met_times: [Moment?]) -> Stage {
   Membership { standing, logged } = newcomer.membership
   match standing {
     :joined => :joined
     _ if not newcomer.may_contact => :no_contact
     :asked => :asked
-    :unasked => if their_wishes.any(it => it.met_at is not none) { :ready } else { :hoping }
+    :unasked => if met_times.any(it => it is not none) { :ready } else { :hoping }
     :not_now => {
-      has_seen_more = their_wishes.any(it => it.met_at is some(night) and night > logged.at)
+      has_seen_more = met_times.any(it => it is some(night) and night > logged.at)
       if has_seen_more { :ready } else { :not_now }
     }
   }

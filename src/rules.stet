@@ -4,10 +4,10 @@ import server/private_rows { Private }
 import server/saved_state { Tx }
 import ../share/sky
 import ./names
+import ./people
 import ./roles { Role }
-import ./rows { Invitation, Profile }
+import ./rows { Invitation, Newcomer, Profile }
 import ./state { State }
-import ./wishes
 
 fn is_greeter(tx: Tx) -> Bool { tx.role >= Role.greeter.rank() }
 fn is_organizer(tx: Tx) -> Bool { tx.role >= Role.organizer.rank() }
@@ -145,11 +145,12 @@ pub fn invites_only_in_time_and_with_consent(before: State, after: State, tx: Tx
 }
 
 // This is about the moment of asking. Someone stays asked if a report is corrected afterward.
-pub fn asks_only_after_a_wish(before: State, after: State) -> Bool {
+pub fn asks_only_the_ready(before: State, after: State) -> Bool {
   after.newcomers.all_changes(before.newcomers, (id, old_row, new_row) => {
     newcomer = new_row else return true
-    newcomer.membership.standing is not :asked
-      or old_row?.membership == newcomer.membership
-      or (newcomer.may_contact and wishes.has_seen_any(before, id, newcomer.wishes))
+    if newcomer.membership.standing is not :asked { return true }
+    earlier = (old_row else return false).membership
+    earlier == newcomer.membership
+      or people.may_be_asked(before, id, Newcomer { ..newcomer, membership: earlier })
   })
 }

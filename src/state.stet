@@ -159,8 +159,8 @@ pub State is saved_state.Stored {
     proved require kept_invitations
 
     kept_asking = tx.keeps_rule(
-      "nobody is asked to join before a wish is met, or after asking not to be contacted",
-      rules.asks_only_after_a_wish(before, after),
+      "nobody is asked to join unless they're ready",
+      rules.asks_only_the_ready(before, after),
     )
     proved require kept_asking
   }

@@ -1,7 +1,7 @@
 // These tests break each rule on purpose. The mutations never do, so nothing else would notice if a
 // rule were weakened or removed.
 import ./access
-import ./rows { Membership, Outcome, Stamp }
+import ./rows { Membership, Outcome, Stamp, Standing }
 
 const crab = AddedTarget { name: "Crab Nebula", kind: :nebula }
 
@@ -53,7 +53,10 @@ fn sample_state() -> State {
 
 // Returns whether the rules let Bo make this edit to the sample, if he has that role.
 fn is_allowed(role: Role, make_edit: fn(edit State)) -> Bool {
-  before = sample_state()
+  is_allowed_from(sample_state(), role, make_edit)
+}
+
+fn is_allowed_from(before: State, role: Role, make_edit: fn(edit State)) -> Bool {
   var after = copy before, tx = saved_state.fake_tx("bo", now, role.rank())
   make_edit(edit after)
   saved_state.run_rules(before, after, edit tx)
@@ -216,6 +219,18 @@ test "nobody is asked to join before a wish is met, or after asking not to be co
     ..moon_fan,
     may_contact: false,
   }))
+}
+
+test "nobody is asked again, unless they said not now before their wish was met" {
+  (standing, age) = (each(Standing.asked, Standing.not_now, Standing.joined), each(48h, 49h))
+  earlier = Membership { standing, logged: Stamp { by: "ann", at: now - age } }
+  moon_fan = Newcomer { ..ida, wishes: ["moon"], membership: earlier }
+  var before = sample_state()
+  before.newcomers.put("ida", moon_fan)
+
+  asked = Newcomer { ..moon_fan, membership: Membership { standing: :asked, logged: by_bo } }
+  expect is_allowed_from(before, :greeter, db => db.newcomers.put("ida", asked))
+    == (standing is :not_now and age == 49h)
 }
 
 fn erase(edit db: State, id: Str) {
