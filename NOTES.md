@@ -30,6 +30,8 @@ Who may see and do what:
 Wishes and joining:
 - A wish is met only when the person attended a night on which that target was actually seen.
 - Nobody is suggested for membership, or logged as asked, until one of their wishes has been met.
+- Only someone who is ready to be asked can be logged as asked. So that never replaces "joined", or
+  a "not now" that still stands.
 - Nobody is checked in, and nothing is recorded as seen, on a night that's still to come or was
   called off.
 

@@ -22,7 +22,7 @@ The proofs are about the server. They take Stet's store and sign-in on trust, an
 - A person has at most one invitation to a night, and it stays in the name of the greeter who made it. Only they or an organizer can take it back, and nobody can once it has had a reply, even one that was cleared since. It still goes if its newcomer is removed.
 - No two newcomers are given the same name, and nor are two targets. Which names count as the same is only tested (src/names.stet).
 - Nobody is invited to a night that's over or called off, or while they've asked not to be contacted.
-- Nobody is logged as asked to join before one of their wishes is met, or while they've asked not to be contacted.
+- Nobody is logged as asked to join unless they're ready, as the first screen's list has it (see below). So it's never before one of their wishes is met, while they've asked not to be contacted, or while they're logged as a member.
 - No night is reported before it starts or while it's called off, and none is called off while it has a report. Nobody is checked in more than two hours early, or at a night that was called off.
 - No night is posted, or moved, more than two years away.
 - No row refers to a newcomer, a night or a target that's missing (src/invariants.stet). This one is also checked on all of the rows, at the first start of a release that changes it.

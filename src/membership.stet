@@ -35,8 +35,14 @@ export mutation log(
 
 // Only the asking waits. Someone may make up their own mind at any time.
 fn check_can_ask(db: State, id: Str, newcomer: Newcomer) {
+  claim if db.newcomers.row(id) == newcomer { succeeds == people.is_ready(db, id) }
+
   if not newcomer.may_contact { fail calls.invalid("They've asked not to be contacted.") }
   if not wishes.has_seen_any(db, id, newcomer.wishes) {
     fail calls.invalid("Wait to ask until they've seen something that they wished for.")
+  }
+
+  if not people.may_be_asked(db, id, newcomer) {
+    fail calls.invalid("They've already been asked, or given their answer.")
   }
 }
