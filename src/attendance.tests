@@ -79,3 +79,14 @@ test "someone who is recorded during a night is checked in at it, and not before
     expect ann.send(Server.guests.list(tonight)).map(it => it.person.name) == ["Kai"]
   })
 }
+
+test "typing a short name in full checks in that person" with scenarios, test_tabs {
+  play(() => {
+    boss = organizer()
+    _ = (record_newcomer(boss, "Joanna", ["mars"]), record_newcomer(boss, "Ann", ["mars"]))
+    tab = boss.open_tab("/nights/{post_night(boss, evening(1) - 24h, ["mars"])}")
+    tab.type("Check someone in", "Ann")
+    tab.press("enter")
+    expect tab.texts(css("#check-in h3")) == ["Ann"]
+  })
+}
