@@ -5,14 +5,18 @@ import ../../src/newcomers
 
 const most_matches = 20
 
+fn best_matches(choices: [combobox.Option], typed: Str) -> List<combobox.Option> {
+  var matches = choices.filter(it => text_search.contains(it.label, typed.trim()))
+  matches.truncate(most_matches)
+  matches
+}
+
 // `on.pick` is given their id.
 pub view PersonFinder(label: Str, left_out: [Text], on.pick: Text) {
   var typed = ""
   live everyone = Server.newcomers.list()
-  live matches = (@everyone else [])
-    .filter(
-      person => not left_out.has(person.id) and text_search.contains(person.name, @typed.trim())
-    )
+  live choices = (@everyone else [])
+    .filter(person => not left_out.has(person.id))
     .map(person => combobox.Option { value: person.id, label: person.name })
 
   <combobox.Combobox
@@ -21,7 +25,7 @@ pub view PersonFinder(label: Str, left_out: [Text], on.pick: Text) {
     data-never-store=""
     mode={:auto_highlight}
     text={@typed}
-    options={@matches[..min(@matches.size, most_matches)]}
+    options={best_matches(@choices, @typed)}
     on.input={@typed = value}
     on.pick={
       @typed = ""
