@@ -53,6 +53,8 @@ Invitations:
   whoever is already invited or checked in. After wishes and cloudy nights, someone who has had no
   wish met comes first, then whoever has had more cloudy nights, and then whoever was recorded
   first.
+- Finding someone by name offers up to 20 matches: the exact name, then those that start with what
+  was typed, and then the rest.
 - Check-in opens two hours before a night starts, and never closes, so that it can be caught up on.
 - The form for a newcomer offers to check them in, and starts on the night that's on, if any.
 - A night can be reported once it has started. It's over when it's reported, or six hours after its

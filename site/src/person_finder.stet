@@ -5,10 +5,21 @@ import ../../src/newcomers
 
 const most_matches = 20
 
+// Enter picks the first, so a name that's typed in full comes before those that only contain it.
 fn best_matches(choices: [combobox.Option], typed: Str) -> List<combobox.Option> {
-  var matches = choices.filter(it => text_search.contains(it.label, typed.trim()))
+  wanted = evenly_spaced(typed)
+  var matches = choices.filter(it => text_search.contains(evenly_spaced(it.label), wanted))
+  matches.sort_by(it => distance(evenly_spaced(it.label), wanted))
   matches.truncate(most_matches)
   matches
+}
+
+fn evenly_spaced(text: Str) -> Text { text.words().list().join(" ") }
+
+fn distance(name: Str, wanted: Str) -> Int {
+  if text_search.equals_no_case(name, wanted) { return 0 }
+  rest = text_search.fold(name).strip_prefix(text_search.fold(wanted))?.size else return 3
+  if rest == 0 { 1 } else { 2 }
 }
 
 // `on.pick` is given their id.
