@@ -5,6 +5,7 @@ import ./guests
 import ./main { play }
 import ./newcomers { record_newcomer }
 import ./nights { evening, plan_for, post_night }
+import ./outcomes { report_seen }
 import ./team { greeter, organizer }
 
 pub fn came(client: TestClient, night_id: Str, newcomer_id: Str) {
@@ -88,5 +89,31 @@ test "typing a short name in full checks in that person" with scenarios, test_ta
     tab.type("Check someone in", "Ann")
     tab.press("enter")
     expect tab.texts(css("#check-in h3")) == ["Ann"]
+  })
+}
+
+test "someone new is checked in at the night that's under way, and not at one that's about to be"
+    with scenarios, test_tabs {
+  play(() => {
+    boss = organizer()
+    early = post_night(boss, evening(1), ["moon"])
+    _ = post_night(boss, evening(1) + 2h, ["saturn"])
+    wait(11h + 30m)
+    expect boss.open_tab("/record").value("Check them in at") == early
+  })
+}
+
+test "someone new is still checked in if the night is reported while they're being recorded"
+    with scenarios, test_tabs {
+  play(() => {
+    boss = organizer()
+    night = post_night(boss, evening(1) - 12h, ["mars"])
+    tab = greeter("ann").open_tab("/record")
+    tab.type("Name", "Ida")
+    tab.click("Mars")
+    report_seen(boss, night, ["mars"])
+    wait(5s)
+    tab.click("Save newcomer")
+    expect tab.texts(css(".target-card")) == ["Mars Seen Mar 1, 2027"]
   })
 }
