@@ -117,3 +117,40 @@ test "someone new is still checked in if the night is reported while they're bei
     expect tab.texts(css(".target-card")) == ["Mars Seen Mar 1, 2027"]
   })
 }
+
+test "the form starts on the night that's on, and stays there once it's being filled in"
+    with scenarios, test_tabs {
+  // The hours until each night starts, with the likeliest first. A form shouldn't start on the
+  // rest.
+  (likely, unlikely) = ([-1, -5, 1, 2], [-7, 3])
+  starts = likely[each(0..=likely.size)..]
+  play(() => {
+    boss = organizer()
+    ids = (starts + unlikely).map(hours => post_night(boss, evening(1) + 1h * (hours - 11), [
+      "mars",
+    ]))
+    expected = if starts.is_empty() { "" } else { ids[0] }
+    tab = boss.open_tab("/record")
+    expect tab.value("Check them in at") == expected
+    tab.type("Name", "Ida")
+    tab.hide()
+    wait(4h)
+    tab.show()
+    wait(5s)
+    expect tab.value("Check them in at") == expected
+  })
+}
+
+test "a blank form that was left open moves on to the next night" with scenarios, test_tabs {
+  play(() => {
+    boss = organizer()
+    _ = post_night(boss, evening(1) - 12h, ["mars"])
+    next = post_night(boss, evening(1), ["mars"])
+    tab = boss.open_tab("/record")
+    tab.hide()
+    wait(11h)
+    tab.show()
+    wait(5s)
+    expect tab.value("Check them in at") == next
+  })
+}
