@@ -56,7 +56,9 @@ Invitations:
 - Finding someone by name offers up to 20 matches: the exact name, then those that start with what
   was typed, and then the rest.
 - Check-in opens two hours before a night starts, and never closes, so that it can be caught up on.
-- The form for a newcomer offers to check them in, and starts on the night that's on, if any.
+- The form for a newcomer offers to check them in, and starts on the night that's on, if any. That's
+  the last to have begun of those under way, or else the next whose check-in is open. Once the form
+  is being filled in, only the greeter changes it.
 - A night can be reported once it has started. It's over when it's reported, or six hours after its
   start.
 - A report may include targets that weren't planned, and can be corrected. Wishes follow the

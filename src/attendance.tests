@@ -154,3 +154,17 @@ test "a blank form that was left open moves on to the next night" with scenarios
     expect tab.value("Check them in at") == next
   })
 }
+
+test "a greeter can choose another night than the one that's on" with scenarios, test_tabs {
+  play(() => {
+    boss = organizer()
+    last_night = post_night(boss, evening(1) - 24h, ["mars"])
+    _ = post_night(boss, evening(1) - 12h, ["mars"])
+    tab = boss.open_tab("/record")
+    tab.type("Check them in at", last_night)
+    tab.type("Name", "Ida")
+    tab.click("Mars")
+    tab.click("Save newcomer")
+    expect boss.send(Server.guests.list(last_night)).map(it => it.person.name) == ["Ida"]
+  })
+}

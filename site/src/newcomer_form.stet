@@ -16,12 +16,17 @@ view RecordScreen(night: Text? = none) at "/record" in Shell {
   var draft = Draft<Details>.blank()
   var is_adding_target = false
 
+  // Once the form is being filled in, neither a report nor the clock may change its night.
+  var settled_night: Text? = none
+  live first_night = night else @settled_night else night_that_is_on(@nights) else ""
+
   <title>"Record a newcomer"</title>
   <h1>"Record a newcomer"</h1>
   <form
     data-never-store=""
     edits={edit @draft}
     key={1}
+    on.input={@settled_night = @first_night}
     on.submit={
       id = await Server.newcomers.record(form)
       if night is some(from) {
@@ -32,7 +37,7 @@ view RecordScreen(night: Text? = none) at "/record" in Shell {
     }
   >
     <DetailFields details={edit @draft} on.other={@is_adding_target = true}/>
-    <FirstNightField nights={@nights} chosen={night}/>
+    <FirstNightField nights={@nights} chosen={@first_night}/>
     <footer>
       <button
         type="button"
@@ -94,15 +99,19 @@ view DetailFields(edit details: Draft<Details>, on.other) {
   </label>
 }
 
-// Starts on tonight, if there's a night on.
-view FirstNightField(nights: [NightCard], chosen: Text?) {
+// The last to have begun of those under way, or else the next to begin. `nights` is by date.
+fn night_that_is_on(nights: [NightCard]) -> Text? {
+  if nights.last_where(it => it.phase is :under_way) is some(begun) { return begun.id }
+  nights.first_where(it => it.phase is :upcoming and it.is_open_for_check_in)?.id
+}
+
+view FirstNightField(nights: [NightCard], chosen: Text) {
   live open = nights.filter(night => night.is_open_for_check_in).reversed()
-  live tonight = @open.first_where(night => night.is_ahead)?.id
 
   <div class="fields">
     <label>
       "Check them in at"
-      <select name="night_id" value={chosen else @tonight else ""}>
+      <select name="night_id" value={chosen}>
         <option value="">"No night"</option>
         for night in @open {
           <option value={night.id}>
