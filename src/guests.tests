@@ -106,3 +106,16 @@ test "a greeter gets their message, whatever the network does" with scenarios, t
     expect tab.is_visible("Message") and not tab.screen().contains("already invited")
   })
 }
+
+test "an open message isn't offered for sending once they've declined contact"
+    with scenarios, test_tabs {
+  play(() => {
+    boss = organizer()
+    ida = record_newcomer(boss, "Ida", ["saturn"])
+    tab = greeter("Ann").open_tab("/nights/{post_night(boss, evening(5), ["saturn"])}")
+    tab.click("Invite Ida")
+    change_details(boss, ida, it => it.may_contact = false)
+    wait(5s)
+    expect not tab.is_visible("Copy")
+  })
+}
