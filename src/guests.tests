@@ -1,12 +1,13 @@
 // Inviting people through the page.
+import calls { Edit }
 import email { Email }
 import test_tabs { becomes_true, css }
 import server/scenarios { wait }
 import ./invitations { log_invitation }
 import ./main { play }
 import ./newcomers { change_details, record_newcomer }
-import ./nights { evening, post_night }
-import ./outcomes { days_ago }
+import ./nights { evening, plan_for, post_night }
+import ./outcomes { call_night_off, days_ago, report_seen }
 import ./team { greeter, organizer }
 import ./wishes { hold_night }
 
@@ -117,5 +118,52 @@ test "an open message isn't offered for sending once they've declined contact"
     change_details(boss, ida, it => it.may_contact = false)
     wait(5s)
     expect not tab.is_visible("Copy")
+  })
+}
+
+type News = declined | called_off | ended | moved
+
+test "an open message follows whatever happens to its night or its guest"
+    with scenarios, test_tabs {
+  (news, is_reworded) = (each(News.all), each(false, true))
+  play(() => {
+    (boss, plan) = (organizer(), plan_for(evening(1) - 12h, ["saturn"]))
+    (night, ida) = (boss.send(Server.nights.post(plan)), record_newcomer(boss, "Ida", ["saturn"]))
+    change_details(
+      boss,
+      ida,
+      it => (it.email, it.phone) = (Email.read("i@example.com"), "555 0101"),
+    )
+    tab = boss.open_tab("/nights/{night}?tab=invite")
+    tab.click("Invite Ida")
+    if is_reworded { tab.type("Message", "Come today!") }
+    expect tab.count(css("dialog [role=alert]")) == 0
+
+    match news {
+      :declined => change_details(boss, ida, it => it.may_contact = false)
+      :called_off => call_night_off(boss, night)
+      :ended => report_seen(boss, night, [])
+      :moved =>
+        _ = boss.send(Server.nights.change(night, Edit.of(plan, plan_for(evening(6), ["saturn"]))))
+    }
+
+    wait(5s)
+    warnings: List<Text> = match news {
+      :declined => ["Don't send this. They've asked not to be contacted."]
+      :called_off => ["Don't send this. The night was called off."]
+      :ended => ["Don't send this. The night is over."]
+      :moved if is_reworded => [
+        "The night has changed. It's now on Saturday, Mar 6 at 8:00 PM, at Hilltop.",
+      ]
+      :moved => []
+    }
+
+    expect tab.texts(css("dialog [role=alert]")) == warnings
+    expect ["Email", "Text", "Copy"].all(way => tab.is_visible(way) == (news is :moved))
+    if is_reworded {
+      expect tab.value("Message") == "Come today!"
+    } else if news is :moved {
+      expect tab.value("Message").contains("Saturday, Mar 6")
+    }
   })
 }
