@@ -4,15 +4,17 @@ import icons { Icon }
 import locale
 import widgets/dialog
 import widgets/toasts
-import ../../src/nights { NightCard }
+import ../../src/nights { NightCard, Plan }
 import ../../src/people { Person }
 import ./night_parts { day_name }
+
+fn on_day_at_time(starts: Moment) -> Text { "on {day_name(starts)} at {locale.moment_time(starts)}" }
 
 fn first_draft(person: Person, night: NightCard, sender: Str) -> Text {
   hoped = person.wishes
     .filter(wish => wish.met_at is none and night.planned.has(wish.target))
     .map(wish => wish.target.in_a_sentence())
-  when = "on {day_name(night.plan.starts)} at {locale.moment_time(night.plan.starts)}"
+  when = on_day_at_time(night.plan.starts)
 
   var body = ""
   if hoped.is_empty() {
@@ -26,18 +28,20 @@ fn first_draft(person: Person, night: NightCard, sender: Str) -> Text {
   "Hi {person.name},\n\n{body}\n\n{where_to.trim()}\n\nCan you come?\n{sender}"
 }
 
+// A message can be open for a while, and the greeter can't see the screen behind it.
+fn reason_not_to_write(person: Person, night: NightCard) -> Text? {
+  if not person.may_contact { return "They've asked not to be contacted." }
+  if night.phase is :called_off { return "The night was called off." }
+  if night.takes_invitations { none } else { "The night is over." }
+}
+
+// A greeter's own words, and the plan as it was when they began them.
+data Rewording { text: Text, plan: Plan }
+
 pub view MessageDialog(person: Person, night: NightCard, sender: Str, on.close) {
-  var message = first_draft(person, night, sender)
-
-  action copy_message() {
-    skip if running
-
-    if await Clipboard.write(@message) {
-      toasts.show("The message has been copied.", kind: :success)
-    } else {
-      toasts.show("This browser wouldn't copy it. Select the text instead.", kind: :error)
-    }
-  }
+  var own: Rewording? = none
+  live message = @own?.text else first_draft(person, night, sender)
+  live written_for = @own?.plan else night.plan
 
   <dialog.Dialog class="message" aria-label="Write to {person.name}" on.close={on.close()}>
     <div class="stack">
@@ -45,22 +49,52 @@ pub view MessageDialog(person: Person, night: NightCard, sender: Str, on.close) 
         <h2>"Write to {person.name}"</h2>
         <p>"The invitation is logged in your name, so nobody else will send one."</p>
       </hgroup>
-      <textarea aria-label="Message" data-never-store="" value={edit @message}></textarea>
+      objection = reason_not_to_write(person, night)
+      if objection is some(reason) {
+        <p class="alert warning" role="alert">"Don't send this. {reason}"</p>
+      } else if (@written_for.starts, @written_for.place) != (night.plan.starts, night.plan.place) {
+        <p class="alert warning" role="alert">
+          "The night has changed. "
+          "It's now {on_day_at_time(night.plan.starts)}, at {night.plan.place}."
+        </p>
+      }
+      <textarea
+        aria-label="Message"
+        data-never-store=""
+        value={@message}
+        on.input={@own = Rewording { text: value, plan: @written_for }}
+      ></textarea>
       <div class="row">
-        if person.email is some(address) {
-          to: Text = "{address}"
-          subject = "Come and look up with us on {day_name(night.plan.starts)}"
-          <a class="button primary" href="mailto:{to}?subject={subject}&body={@message}">
-            <Icon name={icons.mail}/>
-            "Email"
-          </a>
+        if objection is none {
+          <SendButtons person={person} starts={night.plan.starts} message={@message}/>
         }
-        if person.phone is some(number) and Href.sms(number, body: @message) is some(link) {
-          <a class="button" href={link}><Icon name={icons.message_square}/>"Text"</a>
-        }
-        <button on.click={copy_message()}><Icon name={icons.clipboard}/>"Copy"</button>
         <button class="ghost end" on.click={on.close()}>"Done"</button>
       </div>
     </div>
   </dialog.Dialog>
+}
+
+view SendButtons(person: Person, starts: Moment, message: Text) {
+  action copy_message() {
+    skip if running
+
+    if await Clipboard.write(message) {
+      toasts.show("The message has been copied.", kind: :success)
+    } else {
+      toasts.show("This browser wouldn't copy it. Select the text instead.", kind: :error)
+    }
+  }
+
+  if person.email is some(address) {
+    to: Text = "{address}"
+    subject = "Come and look up with us on {day_name(starts)}"
+    <a class="button primary" href="mailto:{to}?subject={subject}&body={message}">
+      <Icon name={icons.mail}/>
+      "Email"
+    </a>
+  }
+  if person.phone is some(number) and Href.sms(number, body: message) is some(link) {
+    <a class="button" href={link}><Icon name={icons.message_square}/>"Text"</a>
+  }
+  <button on.click={copy_message()}><Icon name={icons.clipboard}/>"Copy"</button>
 }
