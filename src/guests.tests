@@ -167,3 +167,17 @@ test "an open message follows whatever happens to its night or its guest"
     }
   })
 }
+
+test "a reworded message isn't lost when its dialog closes" with scenarios, test_tabs {
+  play(() => {
+    boss = organizer()
+    _ = record_newcomer(boss, "Ida", ["saturn"])
+    tab = boss.open_tab("/nights/{post_night(boss, evening(5), ["saturn"])}")
+    tab.click("Invite Ida")
+    tab.type("Message", "Ida, bring your grandson!")
+    tab.press("escape")
+    tab.click("Invited (1)")
+    tab.click("Write to Ida")
+    expect tab.value("Message") == "Ida, bring your grandson!"
+  })
+}
