@@ -181,3 +181,32 @@ test "a reworded message isn't lost when its dialog closes" with scenarios, test
     expect tab.value("Message") == "Ida, bring your grandson!"
   })
 }
+
+test "each invitation keeps its own words, wherever the greeter goes meanwhile"
+    with scenarios, test_tabs {
+  uses_escape = each(false, true)
+  play(() => {
+    boss = organizer()
+    ids = [record_newcomer(boss, "Ida", ["saturn"]), record_newcomer(boss, "Kai", ["saturn"])]
+    for (day, place) in [(5, "Pier"), (6, "Dome")] {
+      night = boss.send(Server.nights.post(plan_for(evening(day), ["saturn"], place)))
+      for id in ids { log_invitation(boss, night, id) }
+    }
+
+    tab = boss.open_tab("/")
+    for is_back in [false, true] {
+      for (place, name) in [("Pier", "Ida"), ("Pier", "Kai"), ("Dome", "Ida")] {
+        for target in ["Nights", place, "Invited (2)", "Write to {name}"] { tab.click(target) }
+        own_words = "See you at the {place}, {name}."
+        if is_back {
+          expect tab.value("Message") == own_words
+        } else {
+          expect tab.value("Message").starts_with("Hi {name},")
+          tab.type("Message", own_words)
+        }
+
+        if uses_escape { tab.press("escape") } else { tab.click("Done") }
+      }
+    }
+  })
+}
