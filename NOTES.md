@@ -53,6 +53,9 @@ Invitations:
   whoever is already invited or checked in. After wishes and cloudy nights, someone who has had no
   wish met comes first, then whoever has had more cloudy nights, and then whoever was recorded
   first.
+- A message loses its buttons for sending once its guest has declined contact, or its night is over
+  or called off. The draft follows a change of plan. One that the greeter has reworded warns of a
+  new time or place instead, and is kept until the page is reloaded.
 - Finding someone by name offers up to 20 matches: the exact name, then those that start with what
   was typed, and then the rest.
 - Check-in opens two hours before a night starts, and never closes, so that it can be caught up on.

@@ -38,8 +38,11 @@ fn reason_not_to_write(person: Person, night: NightCard) -> Text? {
 // A greeter's own words, and the plan as it was when they began them.
 data Rewording { text: Text, plan: Plan }
 
+// By night and newcomer. These outlast the dialog, which a stray tap can close.
+var rewordings = Map<(Text, Text), Rewording>()
+
 pub view MessageDialog(person: Person, night: NightCard, sender: Str, on.close) {
-  var own: Rewording? = none
+  live own = @rewordings.get((night.id, person.id))
   live message = @own?.text else first_draft(person, night, sender)
   live written_for = @own?.plan else night.plan
 
@@ -62,7 +65,7 @@ pub view MessageDialog(person: Person, night: NightCard, sender: Str, on.close) 
         aria-label="Message"
         data-never-store=""
         value={@message}
-        on.input={@own = Rewording { text: value, plan: @written_for }}
+        on.input={@rewordings[(night.id, person.id)] = Rewording { text: value, plan: @written_for }}
       ></textarea>
       <div class="row">
         if objection is none {
