@@ -1,6 +1,6 @@
 import test_tabs { becomes_true, css, open_tab }
 import server/scenarios { TestClient, anonymous, checkpoint }
-import ./account { join_by_form, mailed_code, signed_in }
+import ./account { join_by_form, joined, mailed_code, signed_in }
 import ./main { play }
 import ./reset
 import ./targets
@@ -73,5 +73,18 @@ test "an organizer can disable another, even the first, but not themselves" with
     ann.send(Server.team.set_disabled(id_of(ann, "admin"), true))
     expect first.send(Server.team.list()) fails e and e.kind is :signed_out
     expect ann.send(Server.team.set_disabled(ann_id, true)) fails e and e.kind is :forbidden
+  })
+}
+
+test "two organizers who both let someone in don't make them an organizer"
+    with scenarios, test_tabs {
+  play(() => {
+    _ = joined("mal")
+    (boss, slow) = (organizer(), invited("cy", :organizer).0.open_tab("/team"))
+    slow.focus("Let in: mal@example.com")
+    boss.open_tab("/team").click("Let in: mal@example.com")
+    scenarios.wait(2s)
+    slow.press("enter")
+    expect boss.send(Server.team.list()).first_where(it => it.name == "mal")?.role == Role.greeter
   })
 }
