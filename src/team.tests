@@ -88,3 +88,19 @@ test "two organizers who both let someone in don't make them an organizer"
     expect boss.send(Server.team.list()).first_where(it => it.name == "mal")?.role == Role.greeter
   })
 }
+
+test "repeating what another organizer has just done never gives more access"
+    with scenarios, test_tabs {
+  (role, button) =
+    each((Role.waiting, "Let in"), (Role.organizer, "Make greeter"), (Role.greeter, "Disable"))
+  play(() => {
+    _ = invited("mal", role)
+    (boss, slow) = (organizer(), invited("cy", :organizer).0.open_tab("/team"))
+    slow.focus("{button}: mal@example.com")
+    boss.open_tab("/team").click("{button}: mal@example.com")
+    intended = boss.send(Server.team.list())
+    scenarios.wait(2s)
+    slow.press("enter")
+    expect boss.send(Server.team.list()) == intended
+  })
+}
