@@ -77,3 +77,4 @@ Invitations:
   asked again once another is met on a later night.
 - A night or a target can't be deleted. A night that was posted by mistake is changed or called off.
 - Removing a newcomer also removes their invitations and attendance.
+- The Team screen asks before it promotes someone to organizer, or enables them again.

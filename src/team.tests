@@ -104,3 +104,16 @@ test "repeating what another organizer has just done never gives more access"
     expect boss.send(Server.team.list()) == intended
   })
 }
+
+test "an organizer promotes someone, or enables them, after saying yes" with scenarios, test_tabs {
+  play(() => {
+    _ = greeter("ann")
+    office = organizer().open_tab("/team")
+    office.click("Disable: ann@example.com")
+    office.click("Make organizer: ann@example.com")
+    office.click("Promote them")
+    office.click("Enable: ann@example.com")
+    office.click("Let them sign in")
+    expect signed_in("ann").send(Server.team.list()).size == 2
+  })
+}

@@ -1,5 +1,6 @@
 // The organizer's list of accounts. Anyone else's query is refused, so they get the error page.
 import avatar { Avatar }
+import widgets/dialog
 import ../../src/roles { Role }
 import ../../src/team { Teammate }
 import ./layout { Field, Shell }
@@ -70,13 +71,34 @@ table next_role(role: Role) -> (Role, Str) {
   :organizer => (:greeter, "Make greeter")
 }
 
+// Another organizer's change can turn "Let in" into "Make organizer", or "Disable" into "Enable",
+// just before it's pressed. So those two ask first.
 view TeammateButtons(teammate: Teammate) {
+  action set_role(new_role: Role) {
+    skip if running
+
+    question = "Make {teammate.name} an organizer?"
+    detail = "They'll be able to record what was seen, and to demote or disable you."
+    if new_role is not :organizer or await dialog.confirm(question, detail, accept: "Promote them") {
+      await Server.team.set_role(teammate.id, new_role)
+    }
+  }
+
+  action set_disabled(is_disabled: Bool) {
+    skip if running
+
+    question = "Let {teammate.name} sign in again?"
+    if is_disabled or await dialog.confirm(question, accept: "Let them sign in") {
+      await Server.team.set_disabled(teammate.id, is_disabled)
+    }
+  }
+
   (role, label) = next_role(teammate.role)
 
   <button
     class="small"
     aria-label="{label}: {teammate.email}"
-    on.click={await Server.team.set_role(teammate.id, role)}
+    on.click={set_role(role)}
   >
     {label}
   </button>
@@ -93,7 +115,7 @@ view TeammateButtons(teammate: Teammate) {
     <button
       class="small ghost"
       aria-label="{verb}: {teammate.email}"
-      on.click={await Server.team.set_disabled(teammate.id, not teammate.is_disabled)}
+      on.click={set_disabled(not teammate.is_disabled)}
     >
       {verb}
     </button>
