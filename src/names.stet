@@ -14,7 +14,7 @@ pub fn key(name: Str) -> Text {
 // A phone puts these in as one types.
 table plain(char: Char) -> Char {
   '’' or '‘' or 'ʼ' or '`' or '´' => '\''
-  '“' or '”' => '"'
-  '\u{2010}'..='\u{2015}' => '-'
-  else => char
+  '“' or '”'                      => '"'
+  '\u{2010}'..='\u{2015}'         => '-'
+  else                            => char
 }

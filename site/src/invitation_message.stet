@@ -8,7 +8,9 @@ import ../../src/nights { NightCard, Plan }
 import ../../src/people { Person }
 import ./night_parts { day_name }
 
-fn on_day_at_time(starts: Moment) -> Text { "on {day_name(starts)} at {locale.moment_time(starts)}" }
+fn on_day_at_time(starts: Moment) -> Text {
+  "on {day_name(starts)} at {locale.moment_time(starts)}"
+}
 
 fn first_draft(person: Person, night: NightCard, sender: Str) -> Text {
   hoped = person.wishes
@@ -65,7 +67,10 @@ pub view MessageDialog(person: Person, night: NightCard, sender: Str, on.close) 
         aria-label="Message"
         data-never-store=""
         value={@message}
-        on.input={@rewordings[(night.id, person.id)] = Rewording { text: value, plan: @written_for }}
+        on.input={@rewordings[(night.id, person.id)] = Rewording {
+          text: value,
+          plan: @written_for,
+        }}
       ></textarea>
       <div class="row">
         if objection is none {

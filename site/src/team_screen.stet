@@ -79,7 +79,8 @@ view TeammateButtons(teammate: Teammate) {
 
     question = "Make {teammate.name} an organizer?"
     detail = "They'll be able to record what was seen, and to demote or disable you."
-    if new_role is not :organizer or await dialog.confirm(question, detail, accept: "Promote them") {
+    if new_role is not :organizer
+        or await dialog.confirm(question, detail, accept: "Promote them") {
       await Server.team.set_role(teammate.id, new_role)
     }
   }
@@ -95,11 +96,7 @@ view TeammateButtons(teammate: Teammate) {
 
   (role, label) = next_role(teammate.role)
 
-  <button
-    class="small"
-    aria-label="{label}: {teammate.email}"
-    on.click={set_role(role)}
-  >
+  <button class="small" aria-label="{label}: {teammate.email}" on.click={set_role(role)}>
     {label}
   </button>
   if teammate.is_invited {
