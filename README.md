@@ -14,7 +14,7 @@ Open http://127.0.0.1:8081 and sign in with those, as the first organizer. Add g
 
 ## What's proved
 
-The proofs are about the server. They take Stet's store and sign-in on trust, and say nothing of a call that panics.
+The proofs are about the server. They take Stet's store and sign-in on trust, and say nothing of a call that panics. They also take each account's role as given: that only an organizer can give one is only tested.
 
 **No mutation can break these,** even one that's added later, and they're checked on every save as well (src/rules.stet). They're about changes, so they don't vouch for rows that an earlier release saved.
 - Only an organizer can record what was seen, post or change a night, correct the sky list, or remove a newcomer.
@@ -29,15 +29,18 @@ The proofs are about the server. They take Stet's store and sign-in on trust, an
 
 **What the page is sent** agrees with the saved rows, whenever these queries answer. That they do answer a greeter is only tested.
 - A wish shows as met exactly when the person attended a night on which that target was seen, and has the date of the first such night (src/people.stet). That's claimed of the list of newcomers, a newcomer's own screen and the two lists below.
+- The list of newcomers leaves nobody out. A night's guest list has exactly those who were invited or came, and is right about who came and which invitations are the greeter's own. The replies and the inviters' names on it are only tested.
 - The first screen's list of who to ask has everyone who is ready, once each, and nobody else (src/overview.stet). They may be contacted, and either have a met wish and nothing logged about joining, or first saw a wish on a night that began after they said "not now". Whoever last had a wish met is first. The screen's other lists and its figures are only tested.
 - A night's list of who to invite has exactly those who may be contacted, haven't joined, aren't yet invited or checked in, and have an unmet wish on its plan, once each (src/guests.stet). It's in order of those wishes, and having come on a cloudy night wins a tie.
 - The later tie-breaks are proved of the function that sorts that list (src/ranking.stet). One of them is how many cloudy nights someone has had. Whether they've had any is proved, but the number is only tested.
 
 **These mutations save what was asked,** whenever they're accepted. The claims are on today's mutations, so a new one needs its own.
-- Recording or editing a newcomer saves their wishes, and whether they may be contacted. Saving their name, contact details and note is only tested.
+- Recording or editing a newcomer saves their wishes, and whether they may be contacted. Recording one at a night checks them in. Saving their name, contact details and note is only tested.
+- Removing a newcomer removes them, and leaves everyone else's attendance and invitations alone.
+- Logging a reply saves it.
 - Logging a decision about joining saves it, with who logged it and when.
 - Posting or changing a night saves its plan, and a change never puts a night back on or touches its report.
-- A report saves just the targets that were ticked, on that night alone. Putting a night back on changes nothing unless it was called off.
+- A report saves just the targets that were ticked, on that night alone. Putting a night back on changes nothing unless it was called off. What calling off, withdrawing a report, taking back an invitation and editing the sky list save is only tested.
 - Every invitation that the rules above allow is accepted, and saved in its greeter's name. Every check-in of a listed newcomer that they allow is accepted and saved too. For the other mutations, that a valid request is accepted is only tested.
 
 **Someone who hasn't been let in learns nothing about the club.** Each query and mutation about newcomers, nights or targets refuses them, in the same way whatever is saved (src/privacy.stet). That file lists the exports by hand, so a new one is only tested until it's added. It doesn't cover timing, the Team screen, or visitors who aren't signed in.

@@ -17,6 +17,20 @@ pub data Guest {
 }
 
 export query list(user: User, db: State, night_id: Text) -> List<Guest> {
+  // The page offers a message only for `is_my_guest`, so a second greeter isn't led to send one.
+  claim if succeeds {
+    every guest in result {
+      guest.is_my_guest == (db.invitations.row((night_id, guest.person.id))?.made.by == user.id)
+        and guest.did_come == (db.visits.row((guest.person.id, night_id)) is not none)
+    }
+  }
+
+  claim if succeeds {
+    every id: Text {
+      is_guest(db, night_id, id) == any guest in result { guest.person.id == id }
+    }
+  }
+
   greeter = access.as_greeter(user)
   visitors = Set.of(access.visitor_ids(db, greeter, night_id))
   guest_ids(db, greeter, night_id).map(id => {

@@ -60,6 +60,9 @@ export mutation set_reply(
   newcomer_id: Text,
   reply: Reply,
 ) {
+  // The rule that keeps an answered invitation would hold if no reply were ever saved.
+  claim if succeeds { db.invitations.row((night_id, newcomer_id))?.reply == reply }
+
   var invitation = access.invitation(db, access.as_greeter(user), night_id, newcomer_id)
   invitation.had_reply = invitation.was_answered()
   invitation.reply = reply

@@ -28,6 +28,14 @@ export query list(user: User, db: State) -> List<Person> {
     every person in result { people.is_true_to(db, person) }
   }
 
+  claim if succeeds {
+    every id: Text {
+      if db.newcomers.row(id) is not none {
+        any person in result { person.id == id }
+      }
+    }
+  }
+
   people.everyone(db, access.as_greeter(user))
 }
 
@@ -55,6 +63,8 @@ export mutation record(
       and saved.wishes == details.wishes
       and saved.membership.standing is :unasked
   }
+
+  claim if succeeds and night_id is some(chosen) { db.visits.row((result, chosen)) is not none }
 
   greeter = access.as_greeter(user)
   id = tx.new_id()
@@ -109,6 +119,14 @@ export mutation change(user: User, edit db: State, id: Text, change: Edit<Detail
 
 // For someone who asks to be forgotten, or who was recorded by mistake.
 export mutation remove(user: User, edit db: State, id: Text, name: Seen<Text>) {
+  claim if succeeds { db.newcomers.row(id) is none and db.profiles.row(id) is none }
+
+  // Nobody else loses a met wish, or can be invited a second time.
+  claim every key: (Text, Text) {
+    (key.0 == id or db.visits.row(key) == (old db).visits.row(key))
+      and (key.1 == id or db.invitations.row(key) == (old db).invitations.row(key))
+  }
+
   organizer = access.as_organizer(user, "remove a newcomer")
   name.check_unchanged(access.profile(db, organizer, id).name)
   remove_visits(edit db, id)
@@ -118,7 +136,7 @@ export mutation remove(user: User, edit db: State, id: Text, name: Seen<Text>) {
 }
 
 // The loop invariants here tell the rules' proofs that all of the newcomer's rows go, that no row
-// is added or edited, and that nobody else's invitation is removed.
+// is added or edited, and that nobody else's is removed.
 fn remove_visits(edit db: State, newcomer_id: Str) {
   claim db.visits.count_under(newcomer_id) == 0
 
@@ -126,7 +144,8 @@ fn remove_visits(edit db: State, newcomer_id: Str) {
   for done, key in keys {
     invariant every i in 0..done { db.visits.row(keys[i]) is none }
     invariant every other: (Text, Text) {
-      db.visits.row(other) is none or db.visits.row(other) == (old db).visits.row(other)
+      (other.0 == newcomer_id and db.visits.row(other) is none)
+        or db.visits.row(other) == (old db).visits.row(other)
     }
 
     db.visits.remove(key)

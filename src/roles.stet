@@ -10,6 +10,9 @@ pub table Role.rank(self) -> Int {
   :organizer => 5
 }
 
+// The rules share these ranks with the code, so they'd all hold if a greeter had an organizer's.
+claim 0 == Role.waiting.rank() and 0 < Role.greeter.rank() < Role.organizer.rank()
+
 pub fn with_rank(rank: Int) -> Role {
   Role.all.filter(role => role.rank() <= rank).max_by(role => role.rank()) else :waiting
 }
