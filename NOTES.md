@@ -16,6 +16,16 @@ The brief leaves these open. Each says what the app does today.
   for an invitation that was never sent, so it's refused once any reply has been logged. But the app
   can't tell whether an unanswered one was sent, so it trusts whoever takes it back, and that person
   could hear from two greeters. The alternative is that no invitation is ever taken back.
+- **Should moving a night free its invitations?** It doesn't. Someone who couldn't come on the old
+  date stays on the Invited list, and isn't ranked again for the new one.
+- **Does a met wish still count once it's unticked?** No. Someone who swaps their only met wish for
+  a new one goes back to "Still hoping". The alternative is to keep met wishes, outside the five.
+- **Should "Clear" bring back the earlier answer about joining?** It doesn't. Any greeter can clear
+  "joined" or "not now", to correct a slip, and the person may then be asked.
+- **Should disabling an organizer end the links that they've sent?** It doesn't, so one who has sent
+  a link to another address of theirs can come back. The Team screen shows it, to be withdrawn.
+- **Should anyone be able to create an account?** They can, and wait to be let in. Such accounts can
+  be disabled but not removed, so they could crowd the Team screen. share/joining.stet turns it off.
 
 ## Rules that always hold
 Who may see and do what:
@@ -76,5 +86,7 @@ Invitations:
 - Someone who says "not now" to joining is still invited back for their wishes, and is ready to be
   asked again once another is met on a later night.
 - A night or a target can't be deleted. A night that was posted by mistake is changed or called off.
-- Removing a newcomer also removes their invitations and attendance.
+- Removing a newcomer also removes their invitations and attendance. Their details can stay in the
+  server's files for a day or two, and stay in any backup.
+- Any greeter can log a reply, and the last one to reach the server stands.
 - The Team screen asks before it promotes someone to organizer, or enables them again.

@@ -56,6 +56,7 @@ That only an organizer can set someone else's name is checked on every save, and
 Everything else, including all that the page shows.
 - Scenes open the real page against the real server for several people at once, with races, lost replies, stale screens, crashes and restarts. Each race is only tried in about ten orders.
 - src/model_scenes.tests takes random steps on the server and on a plain model of NOTES.md. After each, it compares what was accepted, each person's wishes, stage and cloudy nights, and each night's lists.
+- src/names.tests types generated names as different keyboards would, and expects each to count as the same name.
 - src/state.tests breaks each rule on purpose, since a rule that allowed too much would still be proved.
 - src/access.tests tries every route as a waiting account, a greeter and someone who has been disabled. It also compares what an outsider is sent with and without a newcomer, or an invitation.
 
