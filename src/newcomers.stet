@@ -96,6 +96,7 @@ export mutation change(user: User, edit db: State, id: Text, change: Edit<Detail
       and result == change.over(saved_details(old db, access.as_greeter(user), id))
   }
 
+  // A new name is nobody else's. The proof of that rule goes by these two claims.
   claim if succeeds { rules.name_in(db.profiles.row(id)) == names.key(result.name) }
   claim if succeeds and rules.name_in((old db).profiles.row(id)) != names.key(result.name) {
     every other: Text {
@@ -113,7 +114,6 @@ export mutation change(user: User, edit db: State, id: Text, change: Edit<Detail
   newcomer.may_contact = typed.may_contact
   db.newcomers.put(id, newcomer)
   db.profiles.put(id, access.for_the_club(typed.profile()))
-  prove rules.name_in(db.profiles.row(id)) == names.key(typed.name)
   typed
 }
 
