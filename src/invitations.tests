@@ -150,3 +150,35 @@ test "clearing a reply doesn't let a second greeter invite them" with scenarios 
     expect invitations_to(bo, night).map(it => it.reply) == [:awaited]
   })
 }
+
+fn take_back_invitation(client: TestClient, night_id: Str) {
+  client.send(Server.invitations.take_back(Seen.of(invitations_to(client, night_id)[0])))
+}
+
+test "once an invitation is taken back, only its greeter can invite them to that night"
+    with scenarios {
+  play(() => {
+    (olga, ann, bo) = (organizer(), greeter("Ann"), greeter("Bo"))
+    (friday, saturday) =
+      (post_night(olga, evening(5), ["saturn"]), post_night(olga, evening(6), ["saturn"]))
+    ida = record_newcomer(ann, "Ida", ["saturn"])
+    log_invitation(ann, friday, ida)
+    take_back_invitation(olga, friday)
+    expect bo.send(Server.guests.to_invite(friday)).map(it => it.name) == ["Ida"]
+    expect invitations_to(bo, friday).is_empty()
+
+    if each(false, true) {
+      kill()
+      start([])
+    }
+
+    for other in [bo, olga] {
+      expect log_invitation(other, friday, ida) fails e
+        and e.message == "Only Ann can invite them to this night."
+    }
+
+    log_invitation(bo, saturday, ida)
+    log_invitation(ann, friday, ida)
+    expect invitations_to(bo, friday).map(it => it.by_name) == ["Ann"]
+  })
+}
