@@ -17,6 +17,9 @@ pub fn guests_exist(before: State, after: State) -> Bool {
     and after.invitations.all_changes(before.invitations, (key, old_row, _) => {
       old_row is not none or (after.nights.has(key.0) and after.newcomers.has(key.1))
     })
+    and after.taken_back.all_changes(before.taken_back, (key, old_row, _) => {
+      old_row is not none or (after.nights.has(key.0) and after.newcomers.has(key.1))
+    })
 }
 
 // The two rows are added and removed together.
@@ -33,6 +36,7 @@ pub fn removals_leave_nothing(before: State, after: State) -> Bool {
   after.newcomers.all_changes(before.newcomers, (id, _, row) => {
     row is not none
       or (after.visits.count_under(id) == 0
-        and after.invitations.count_by(it => it.newcomer, id) == 0)
+        and after.invitations.count_by(it => it.newcomer, id) == 0
+        and after.taken_back.count_by(it => it.newcomer, id) == 0)
   })
 }

@@ -2,6 +2,7 @@ import tasks
 import server/scenarios { TestClient, kill, start, wait }
 import ./guests
 import ./main { play }
+import ./model_club { Actor }
 import ./newcomers { change_details, record_newcomer }
 import ./nights { evening, post_night }
 import ./outcomes { call_night_off, report_seen }
@@ -180,5 +181,26 @@ test "once an invitation is taken back, only its greeter can invite them to that
     log_invitation(bo, saturday, ida)
     log_invitation(ann, friday, ida)
     expect invitations_to(bo, friday).map(it => it.by_name) == ["Ann"]
+  })
+}
+
+// The model's steps seldom take an invitation back, so these are all about one person and night.
+test "only the first to invite someone is ever accepted, whoever invites and takes back" (
+  steps: [(Actor, Bool); 12],
+) with scenarios {
+  play(() => {
+    clients = [organizer(), greeter("Ann"), greeter("Bo")]
+    night = post_night(clients[0], evening(5), ["saturn"])
+    ida = record_newcomer(clients[0], "Ida", ["saturn"])
+    first = steps[0].0
+    for (actor, is_taken_back_by_organizer) in steps {
+      if actor != first {
+        expect log_invitation(clients[Int(actor)], night, ida) fails e and e.kind is :invalid
+        continue
+      }
+
+      log_invitation(clients[Int(actor)], night, ida)
+      take_back_invitation(clients[if is_taken_back_by_organizer { 0 } else { Int(actor) }], night)
+    }
   })
 }

@@ -56,6 +56,7 @@ pub data ModelNight {
   came: Set<Who> = Set(),
   invited: Map<Who, (Actor, Reply)> = Map(),
   ever_replied: Set<Who> = Set(),
+  ever_invited_by: Map<Who, Actor> = Map(),
 }
 
 // `people` is in the order that they were recorded, and `nights` has one for each Slot.
@@ -79,6 +80,7 @@ pub fn Model.take_step(edit self, actor: Actor, step: Step) -> Bool {
         night.came.swap_remove(who)
         night.invited.swap_remove(who)
         night.ever_replied.swap_remove(who)
+        night.ever_invited_by.swap_remove(who)
       }
     }
     :log(who, standing) => {
@@ -135,7 +137,9 @@ fn greet(edit night: ModelNight, now: Int, actor: Actor, person: ModelPerson, st
     (:check_out(_, _), _) => { night.came.swap_remove(who) }
     (:invite(_, _), none)
         if person.may_contact and night.outcome is :pending and now < night.starts + 360 => {
+      if night.ever_invited_by.get(who) is some(first) and first != actor { return false }
       night.invited[who] = (actor, :awaited)
+      night.ever_invited_by[who] = actor
     }
     (:set_reply(_, _, reply), some((inviter, _))) => {
       night.invited[who] = (inviter, reply)

@@ -80,3 +80,6 @@ pub type Reply = awaited | coming | cannot_come
 pub data Invitation { made: Stamp, reply: Reply = :awaited, had_reply: Bool = false }
 
 pub fn Invitation.was_answered(self) -> Bool { @reply is not :awaited or @had_reply }
+
+// What's left of an invitation that was taken back. `inviter` is the id of the greeter who made it.
+pub data TakenBack { inviter: Text }

@@ -67,6 +67,7 @@ pub fn only_greeters_change_newcomers(before: State, after: State, tx: Tx) -> Bo
     and after.profiles.all_changes(before.profiles, (_, _, _) => is_greeter(tx))
     and after.visits.all_changes(before.visits, (_, _, _) => is_greeter(tx))
     and after.invitations.all_changes(before.invitations, (_, _, _) => is_greeter(tx))
+    and after.taken_back.all_changes(before.taken_back, (_, _, _) => is_greeter(tx))
 }
 
 pub fn only_organizers_remove_newcomers(before: State, after: State, tx: Tx) -> Bool {
@@ -117,14 +118,36 @@ pub fn invites_once(before: State, after: State, tx: Tx) -> Bool {
   })
 }
 
+// The app can't know whether an invitation was sent, so one that's taken back still counts.
+pub fn keeps_first_inviter(before: State, after: State) -> Bool {
+  after.invitations.all_changes(
+    before.invitations,
+    (key, _, _) => keeps_inviter(before, after, key),
+  )
+    and after.taken_back.all_changes(
+      before.taken_back,
+      (key, _, _) => keeps_inviter(before, after, key),
+    )
+}
+
+fn keeps_inviter(before: State, after: State, key: (Text, Text)) -> Bool {
+  first = inviter(before, key) else return true
+  inviter(after, key) == first or not after.newcomers.has(key.1)
+}
+
+fn inviter(db: State, key: (Text, Text)) -> Text? {
+  if db.invitations.get(key) is some(standing) { return standing.made.by }
+  db.taken_back.get(key)?.inviter
+}
+
 pub fn takes_back_only_own_invitations(before: State, after: State, tx: Tx) -> Bool {
   after.invitations.all_changes(before.invitations, (_, old_row, new_row) => {
     new_row is not none or is_organizer(tx) or old_row?.made.by == tx.user_id
   })
 }
 
-// A reply shows that the invitation was sent, so taking it back would let a second one be sent. No
-// edit may hide that there was a reply either, or the next change could take it back.
+// A reply shows that the invitation was sent, and wasn't a slip. No edit may hide that there was a
+// reply either, or the next change could take it back.
 pub fn keeps_answered_invitations(before: State, after: State) -> Bool {
   after.invitations.all_changes(before.invitations, (key, old_row, new_row) => {
     not shows_a_reply(old_row) or shows_a_reply(new_row) or not after.newcomers.has(key.1)

@@ -8,7 +8,7 @@ import server/store
 import ../share/sky
 import ./invariants
 import ./roles { Role }
-import ./rows { AddedTarget, Invitation, Name, Newcomer, Night, Profile, Visit }
+import ./rows { AddedTarget, Invitation, Name, Newcomer, Night, Profile, TakenBack, Visit }
 import ./rules
 
 pub data VisitIndexes { night: store.Index<Text> }
@@ -21,6 +21,12 @@ pub data InvitationIndexes { newcomer: store.Index<Text> }
 
 pub InvitationIndexes is store.Indexes<(Text, Text), Invitation> {
   fn add_keys(edit self, key: (Text, Text), _invitation: Invitation) { @newcomer.add(key.1) }
+}
+
+pub data TakenBackIndexes { newcomer: store.Index<Text> }
+
+pub TakenBackIndexes is store.Indexes<(Text, Text), TakenBack> {
+  fn add_keys(edit self, key: (Text, Text), _row: TakenBack) { @newcomer.add(key.1) }
 }
 
 pub type State {
@@ -36,6 +42,10 @@ pub type State {
 
   // By night and newcomer.
   pub invitations: store.Table<(Text, Text), Invitation, store.InMemory, InvitationIndexes> =
+    store.Table(),
+
+  // By night and newcomer. A row stays if its greeter invites them again.
+  pub taken_back: store.Table<(Text, Text), TakenBack, store.InMemory, TakenBackIndexes> =
     store.Table(),
 }
 
@@ -70,6 +80,7 @@ pub State is saved_state.Stored {
       profiles: _,
       visits: _,
       invitations: _,
+      taken_back: _,
     } = after
 
     tx.guard_rule(
@@ -139,6 +150,12 @@ pub State is saved_state.Stored {
       rules.invites_once(before, after, tx),
     )
     proved require kept_one_inviter
+
+    kept_first_inviter = tx.keeps_rule(
+      "a person's inviter to a night never changes, whatever is taken back",
+      rules.keeps_first_inviter(before, after),
+    )
+    proved require kept_first_inviter
 
     kept_take_backs = tx.keeps_rule(
       "only its greeter or an organizer can take back an invitation",

@@ -107,6 +107,7 @@ test "only a greeter can change anything about a newcomer" {
     == is_in
   expect is_allowed(role, db => db.profiles.put("ida", profile_of("Ada"))) == is_in
   expect is_allowed(role, db => db.visits.remove(("ida", "past"))) == is_in
+  expect is_allowed(role, db => db.taken_back.put(("next", "ida"), anns)) == is_in
   expect is_allowed(role, db => db.invitations.put(("next", "kai"), Invitation { made: by_bo }))
     == is_in
 }
@@ -179,15 +180,50 @@ test "two greeters can't both invite the same person to one night" {
   expect is_allowed(role, db => db.invitations.put(("next", "ida"), replied))
 }
 
+const anns = TakenBack { inviter: "ann" }
+const bos = TakenBack { inviter: "bo" }
+
+fn take_back(edit db: State, left: TakenBack) {
+  db.invitations.remove(("next", "ida"))
+  db.taken_back.put(("next", "ida"), left)
+}
+
+test "a person's inviter to a night never changes, whatever is taken back" {
+  expect is_allowed(:organizer, db => take_back(edit db, anns))
+  expect not is_allowed(:organizer, db => take_back(edit db, bos))
+  expect not is_allowed(:organizer, db => db.invitations.remove(("next", "ida")))
+
+  (role, left) = (each(Role.greeter, Role.organizer), each(anns, bos))
+  var before = sample_state()
+  before.taken_back.insert(("next", "kai"), left)
+  expect is_allowed_from(before, role, db => db.invitations.put(("next", "kai"), Invitation {
+    made: by_bo,
+  })) == (left == bos)
+
+  expect is_allowed_from(before, role, db => db.taken_back.put(("next", "kai"), bos))
+    == (left == bos)
+  expect not is_allowed_from(before, role, db => db.taken_back.remove(("next", "kai")))
+  expect not is_allowed_from(before, :organizer, db => erase(edit db, "kai"))
+  expect is_allowed_from(before, :organizer, db => {
+    db.taken_back.remove(("next", "kai"))
+    erase(edit db, "kai")
+  })
+}
+
 test "only its greeter or an organizer can take back an invitation" {
-  expect not is_allowed(:greeter, db => db.invitations.remove(("next", "ida")))
-  expect is_allowed(:organizer, db => db.invitations.remove(("next", "ida")))
+  expect not is_allowed(:greeter, db => take_back(edit db, anns))
+  expect is_allowed(:organizer, db => take_back(edit db, anns))
 }
 
 test "an invitation that has had a reply stays for as long as its newcomer does" {
   role = each(Role.greeter, Role.organizer)
-  expect not is_allowed(role, db => db.invitations.remove(("past", "quiet")))
-  expect not is_allowed(role, db => db.invitations.remove(("clear", "quiet")))
+  for night_id in ["past", "clear"] {
+    expect not is_allowed(role, db => {
+      db.invitations.remove((night_id, "quiet"))
+      db.taken_back.put((night_id, "quiet"), bos)
+    })
+  }
+
   expect is_allowed(role, db => db.invitations.put(("past", "quiet"), cleared))
   as_new = Invitation { made: by_bo }
   expect not is_allowed(role, db => db.invitations.put(("past", "quiet"), as_new))
@@ -248,6 +284,8 @@ test "no row refers to something that isn't there" {
   expect not is_allowed(:organizer, db => db.newcomers.remove("kai"))
   expect not is_allowed(:organizer, db => db.profiles.remove("kai"))
   expect not is_allowed(:organizer, db => db.visits.put(("nobody", "past"), visit))
+  expect not is_allowed(:organizer, db => db.taken_back.put(("next", "nobody"), bos))
+  expect not is_allowed(:organizer, db => db.taken_back.put(("never", "kai"), bos))
   expect not is_allowed(:organizer, db => db.newcomers.put("kai", Newcomer {
     ..ida,
     wishes: ["vulcan"],
