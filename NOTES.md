@@ -12,10 +12,6 @@ The brief leaves these open. Each says what the app does today.
   after their first night, so the order makes no difference.
 - **May someone join before they've seen a wish?** Yes, if it's their own idea. It's the asking that
   waits.
-- **May a second greeter invite someone whose invitation was taken back?** Yes. Taking one back is
-  for an invitation that was never sent, so it's refused once any reply has been logged. But the app
-  can't tell whether an unanswered one was sent, so it trusts whoever takes it back, and that person
-  could hear from two greeters. The alternative is that no invitation is ever taken back.
 - **Should moving a night free its invitations?** It doesn't. Someone who couldn't come on the old
   date stays on the Invited list, and isn't ranked again for the new one.
 - **Does a met wish still count once it's unticked?** No. Someone who swaps their only met wish for
@@ -46,7 +42,9 @@ Wishes and joining:
   called off.
 
 Invitations:
-- Two greeters can't both invite the same person to one night.
+- Two greeters never both invite the same person to one night, whatever is taken back in between.
+- Once an invitation is taken back, only the greeter who made it can invite that person to that
+  night again. Anyone else, even an organizer, is refused and told who can.
 - An invitation stays in the name of the greeter who made it. Only they or an organizer can take it
   back.
 - An invitation can't be taken back once it has had a reply, even if that has been cleared since.

@@ -12,6 +12,11 @@ Open http://127.0.0.1:8081 and sign in with those, as the first organizer. Add g
 
 `stet prove` proves the claims, and `stet test` runs the tests. The tests and `stet run --watch` need Node 22.15 or later.
 
+## Limits to know of
+
+- Once an invitation is taken back, only the greeter who made it can invite that person to that night. That holds even if the greeter has since been disabled, when nobody can. The person can still be checked in, and invited to other nights.
+- That doesn't cover an invitation that was taken back before the release of January 2027, since nothing was saved of it. Nor does it cover someone who is removed and recorded again, who is a new person to the app.
+
 ## What's proved
 
 The proofs are about the server. They take Stet's store and sign-in on trust, and say nothing of a call that panics. They also take each account's role as given: that only an organizer can give one is only tested.
@@ -20,6 +25,7 @@ The proofs are about the server. They take Stet's store and sign-in on trust, an
 - Only an organizer can record what was seen, post or change a night, correct the sky list, or remove a newcomer.
 - Only a greeter or an organizer can change anything about a newcomer.
 - A person has at most one invitation to a night, and it stays in the name of the greeter who made it. Only they or an organizer can take it back, and nobody can once it has had a reply, even one that was cleared since. It still goes if its newcomer is removed.
+- Once a greeter has invited someone to a night, nobody else can, whatever is taken back, for as long as that newcomer is on the list.
 - No two newcomers are given the same name, and nor are two targets. Which names count as the same is only tested (src/names.stet).
 - Nobody is invited to a night that's over or called off, or while they've asked not to be contacted.
 - Nobody is logged as asked to join unless they're ready, as the first screen's list has it (see below). So it's never before one of their wishes is met, while they've asked not to be contacted, or while they're logged as a member.

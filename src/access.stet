@@ -112,6 +112,13 @@ pub fn invitation(db: State, greeter: Greeter, night_id: Str, newcomer_id: Str) 
     else fail calls.not_found("That invitation has been taken back.")
 }
 
+// If another greeter's invitation of them was taken back, this returns that greeter's id. Nobody else
+// may invite them to that night, not even an organizer.
+pub fn reserved_for(db: State, greeter: Greeter, night_id: Str, newcomer_id: Str) -> Text? {
+  inviter = (try db.taken_back.get((night_id, newcomer_id))).inviter
+  if inviter == greeter.id { none } else { inviter }
+}
+
 // Returns why this greeter may not take it back, or none if they may. The guest list asks this too,
 // so the page offers only what the server would allow.
 pub fn take_back_refusal(greeter: Greeter, saved: Invitation) -> Str? {

@@ -3,7 +3,7 @@ import calls { Seen }
 import server/backend { Tx, User }
 import ./access { Greeter }
 import ./account
-import ./rows { Invitation, Reply, Stamp }
+import ./rows { Invitation, Reply, Stamp, TakenBack }
 import ./state { State }
 
 // An invitation as the page shows it.
@@ -16,7 +16,8 @@ pub fn Invited.new(db: State, night_id: Str, newcomer_id: Str, saved: Invitation
 
 export mutation invite(user: User, edit db: State, edit tx: Tx, night_id: Text, newcomer_id: Text) {
   // The rules would all hold if every invitation were refused, or never saved.
-  claim succeeds == (access.is_let_in(user) and can_invite(old db, tx.now, night_id, newcomer_id))
+  claim succeeds
+    == (access.is_let_in(user) and can_invite(old db, user.id, tx.now, night_id, newcomer_id))
   claim if succeeds {
     db.invitations.row((night_id, newcomer_id))
       == Invitation { made: Stamp { by: user.id, at: tx.now }, reply: :awaited }
@@ -27,8 +28,13 @@ export mutation invite(user: User, edit db: State, edit tx: Tx, night_id: Text, 
   db.invitations.insert((night_id, newcomer_id), Invitation { made })
 }
 
-spec fn can_invite(db: State, now: Moment, night_id: Str, newcomer_id: Str) -> Bool {
+spec fn can_invite(db: State, user_id: Str, now: Moment, night_id: Str, newcomer_id: Str) -> Bool {
   db.invitations.row((night_id, newcomer_id)) is none
+    and (if db.taken_back.row((night_id, newcomer_id)) is some(earlier) {
+      earlier.inviter == user_id
+    } else {
+      true
+    })
     and db.nights.row(night_id) is some(posted)
     and posted.outcome is :pending
     and now < posted.starts + 6h
@@ -36,7 +42,7 @@ spec fn can_invite(db: State, now: Moment, night_id: Str, newcomer_id: Str) -> B
 }
 
 fn check_can_invite(db: State, greeter: Greeter, now: Moment, night_id: Str, newcomer_id: Str) {
-  claim succeeds == can_invite(db, now, night_id, newcomer_id)
+  claim succeeds == can_invite(db, greeter.id, now, night_id, newcomer_id)
 
   night = access.night(db, greeter, night_id)
   if night.outcome is :called_off { fail calls.invalid("That night was called off.") }
@@ -49,6 +55,10 @@ fn check_can_invite(db: State, greeter: Greeter, now: Moment, night_id: Str, new
     inviter = account.name_of(db, earlier.made.by)
     who: Text = if earlier.made.by == greeter.id { "You have" } else { "{inviter} has" }
     fail calls.invalid("{who} already invited them to this night.")
+  }
+
+  if access.reserved_for(db, greeter, night_id, newcomer_id) is some(inviter) {
+    fail calls.invalid("Only {account.name_of(db, inviter)} can invite them to this night.")
   }
 }
 
@@ -69,7 +79,7 @@ export mutation set_reply(
   db.invitations.put((night_id, newcomer_id), invitation)
 }
 
-// For one that was never sent. Anyone may then invite that person.
+// For a slip. It may have been sent all the same, so only its greeter can invite that person again.
 export mutation take_back(user: User, edit db: State, shown: Seen<Invited>) {
   greeter = access.as_greeter(user)
   Invited { night_id, newcomer_id, .. } = shown.value
@@ -77,4 +87,5 @@ export mutation take_back(user: User, edit db: State, shown: Seen<Invited>) {
   if access.take_back_refusal(greeter, saved) is some(reason) { fail calls.forbidden(reason) }
   shown.check_unchanged(Invited(db, night_id, newcomer_id, saved))
   db.invitations.remove((night_id, newcomer_id))
+  db.taken_back.put((night_id, newcomer_id), TakenBack { inviter: saved.made.by })
 }

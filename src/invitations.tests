@@ -1,12 +1,13 @@
 import tasks
 import server/scenarios { TestClient, kill, start, wait }
+import ./attendance { came }
 import ./guests
 import ./main { play }
 import ./model_club { Actor }
 import ./newcomers { change_details, record_newcomer }
 import ./nights { evening, post_night }
 import ./outcomes { call_night_off, report_seen }
-import ./team { greeter, organizer }
+import ./team { greeter, invited, organizer }
 
 pub fn log_invitation(client: TestClient, night_id: Str, newcomer_id: Str) {
   client.send(Server.invitations.invite(night_id, newcomer_id))
@@ -117,8 +118,8 @@ test "its greeter or an organizer can take back an invitation that has no reply"
     expect bo.send(Server.invitations.set_reply(night, ida, :coming)) fails e
       and e.kind is :not_found
 
-    // The organizer's screen still shows Ann's, so it can't take back Bo's.
-    log_invitation(bo, night, ida)
+    // The organizer's screen still shows Ann's first, so it can't take back her second.
+    log_invitation(ann, night, ida)
     expect boss.send(taking_back_anns) fails e and e.code == "changed_elsewhere"
     boss.send(Server.invitations.take_back(Seen.of(invitations_to(boss, night)[0])))
     expect invitations_to(boss, night).is_empty()
@@ -181,6 +182,42 @@ test "once an invitation is taken back, only its greeter can invite them to that
     log_invitation(bo, saturday, ida)
     log_invitation(ann, friday, ida)
     expect invitations_to(bo, friday).map(it => it.by_name) == ["Ann"]
+  })
+}
+
+test "a disabled greeter is still the only inviter, which stops no check-in or removal"
+    with scenarios {
+  play(() => {
+    (olga, (ann, ann_id), bo) = (organizer(), invited("Ann"), greeter("Bo"))
+    night = post_night(olga, evening(1) - 10h, ["saturn"])
+    ida = record_newcomer(ann, "Ida", ["saturn"])
+    log_invitation(ann, night, ida)
+    take_back_invitation(ann, night)
+    olga.send(Server.team.set_disabled(ann_id, true))
+    expect log_invitation(bo, night, ida) fails e and e.message.starts_with("Only Ann can")
+
+    came(bo, night, ida)
+    expect bo.send(Server.guests.list(night)).map(it => it.did_come) == [true]
+    olga.send(Server.newcomers.remove(ida, Seen.of(Text("Ida"))))
+    expect bo.send(Server.newcomers.list()).is_empty()
+  })
+}
+
+test "a second greeter is refused, even just as the first invitation is taken back" with scenarios {
+  play(() => {
+    (ann, bo) = (greeter("Ann"), greeter("Bo"))
+    night = post_night(organizer(), evening(5), ["saturn"])
+    ida = record_newcomer(ann, "Ida", ["saturn"])
+    log_invitation(ann, night, ida)
+    attempts = [
+      (copy ann, Server.invitations.take_back(Seen.of(invitations_to(ann, night)[0]))),
+      (copy bo, Server.invitations.invite(night, ida)),
+    ]
+    statuses = simulate(
+      only: [],
+      () => tasks.map_index(2, i => attempts[i].0.post_call(attempts[i].1).status()),
+    )
+    expect statuses == [200, 400] and invitations_to(ann, night).is_empty()
   })
 }
 

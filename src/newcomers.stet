@@ -125,12 +125,14 @@ export mutation remove(user: User, edit db: State, id: Text, name: Seen<Text>) {
   claim every key: (Text, Text) {
     (key.0 == id or db.visits.row(key) == (old db).visits.row(key))
       and (key.1 == id or db.invitations.row(key) == (old db).invitations.row(key))
+      and (key.1 == id or db.taken_back.row(key) == (old db).taken_back.row(key))
   }
 
   organizer = access.as_organizer(user, "remove a newcomer")
   name.check_unchanged(access.profile(db, organizer, id).name)
   remove_visits(edit db, id)
   remove_invitations(edit db, id)
+  remove_taken_back(edit db, id)
   db.profiles.remove(id)
   db.newcomers.remove(id)
 }
@@ -164,6 +166,21 @@ fn remove_invitations(edit db: State, newcomer_id: Str) {
     }
 
     db.invitations.remove(key)
+  }
+}
+
+fn remove_taken_back(edit db: State, newcomer_id: Str) {
+  claim db.taken_back.count_by(it => it.newcomer, newcomer_id) == 0
+
+  keys = db.taken_back.all_with_key(it => it.newcomer, newcomer_id).keys()
+  for done, key in keys {
+    invariant every i in 0..done { db.taken_back.row(keys[i]) is none }
+    invariant every other: (Text, Text) {
+      (other.1 == newcomer_id and db.taken_back.row(other) is none)
+        or db.taken_back.row(other) == (old db).taken_back.row(other)
+    }
+
+    db.taken_back.remove(key)
   }
 }
 

@@ -48,7 +48,7 @@ view InvitedRow(night: NightCard, guest: Guest, invited: Invited, on.write) {
   action take_back() {
     skip if running
 
-    detail = "Only do this if it was never sent, since another greeter may then invite {@name}."
+    detail = "Afterward, only {invited.by_name} can invite {@name} to this night."
     if await dialog.confirm("Take back this invitation?", detail, accept: "Take it back") {
       await Server.invitations.take_back(@decision.seen)
     }
