@@ -61,6 +61,8 @@ Invitations:
   whoever is already invited or checked in. After wishes and cloudy nights, someone who has had no
   wish met comes first, then whoever has had more cloudy nights, and then whoever was recorded
   first.
+- Someone whose invitation was taken back leaves the Invited list, and is ranked as before. Other
+  greeters see "Only Ann can invite them to this night" in place of Invite.
 - A message loses its buttons for sending once its guest has declined contact, or its night is over
   or called off. The draft follows a change of plan. One that the greeter has reworded warns of a
   new time or place instead, and is kept until the page is reloaded.

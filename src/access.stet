@@ -103,6 +103,10 @@ pub fn invitee_ids(db: State, _: Greeter, night_id: Str) -> List<Text> {
   db.invitations.all().under(night_id).keys().map(key => key.1)
 }
 
+pub fn taken_back_ids(db: State, _: Greeter, night_id: Str) -> List<Text> {
+  db.taken_back.all().under(night_id).keys().map(key => key.1)
+}
+
 pub fn find_invitation(db: State, _: Greeter, night_id: Str, newcomer_id: Str) -> Invitation? {
   db.invitations.get((night_id, newcomer_id))
 }
@@ -112,8 +116,8 @@ pub fn invitation(db: State, greeter: Greeter, night_id: Str, newcomer_id: Str) 
     else fail calls.not_found("That invitation has been taken back.")
 }
 
-// If another greeter's invitation of them was taken back, this returns that greeter's id. Nobody else
-// may invite them to that night, not even an organizer.
+// If another greeter's invitation of them was taken back, this returns that greeter's id. Nobody
+// else may invite them to that night, not even an organizer.
 pub fn reserved_for(db: State, greeter: Greeter, night_id: Str, newcomer_id: Str) -> Text? {
   inviter = (try db.taken_back.get((night_id, newcomer_id))).inviter
   if inviter == greeter.id { none } else { inviter }

@@ -11,7 +11,7 @@ import ./outcomes { days_ago }
 import ./rows { Name }
 import ./team { greeter, invited, organizer }
 import ./wishes { hold_night }
-import ./invitations
+import ./invitations { log_invitation, take_back_invitation }
 
 // This finds each export by itself. The club's greeters all work on the same data, so they're the
 // test's staff, and its customers are people who have an account and haven't been let in.
@@ -88,7 +88,8 @@ const only_for_the_club = """
 
 const only_for_organizers = """
   {only_for_the_club}
-  /_calls/account/me /_calls/attendance/set /_calls/guests/list /_calls/guests/to_invite
+  /_calls/account/me /_calls/attendance/set
+  /_calls/guests/list /_calls/guests/reserved /_calls/guests/to_invite
   /_calls/history/of_newcomer /_calls/invitations/invite /_calls/invitations/set_reply
   /_calls/invitations/take_back /_calls/membership/log /_calls/newcomers/change
   /_calls/newcomers/details /_calls/newcomers/list /_calls/newcomers/one /_calls/newcomers/record
@@ -101,14 +102,17 @@ fn set_up_users(name: Str) -> Customer {
   (waiting, signed_out, boss) = (joined(name), joined("old-{name}"), organizer())
   expect signed_out.post("/_calls/sign_out", "").status() == 204
   (helper, (leaver, leaver_id)) = (greeter("greeter-{name}"), invited("left-{name}"))
-  _ = post_night(boss, evening(5), ["saturn"])
+  next = post_night(boss, evening(5), ["saturn"])
   past = hold_night(boss, days_ago(1), ["saturn", "mars"], seen: ["saturn", "mars"], guests: [])
   details = Details {
     name: Name.of("Newcomer {name}") else panic("that's a name"),
     wishes: ["saturn"],
   }
 
-  log_standing(boss, leaver.send(Server.newcomers.record(details, past)), :asked)
+  newcomer = leaver.send(Server.newcomers.record(details, past))
+  log_standing(boss, newcomer, :asked)
+  log_invitation(boss, next, newcomer)
+  take_back_invitation(boss, next)
   Customer {
     people: [waiting],
     staff: [copy boss, copy helper],

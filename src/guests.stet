@@ -1,6 +1,7 @@
 // The people who are part of one night, and those who could be.
 import server/backend { User }
 import ./access { Greeter }
+import ./account
 import ./invitations { Invited }
 import ./people { Person }
 import ./ranking
@@ -85,6 +86,17 @@ export query to_invite(user: User, db: State, night_id: Text) -> List<Person> {
   prove every person in ranked { others.has(person) and people.is_true_to(db, person) }
   prove others.all_distinct(person => person.id)
   ranked
+}
+
+// Someone whom only another greeter can invite, since that greeter's invitation was taken back.
+pub data Reserved { newcomer_id: Text, inviter_name: Text }
+
+export query reserved(user: User, db: State, night_id: Text) -> List<Reserved> {
+  greeter = access.as_greeter(user)
+  access.taken_back_ids(db, greeter, night_id).filter_map(newcomer_id => {
+    inviter = try access.reserved_for(db, greeter, night_id, newcomer_id)
+    some(Reserved { newcomer_id, inviter_name: account.name_of(db, inviter) })
+  })
 }
 
 spec fn is_guest(db: State, night_id: Str, id: Str) -> Bool {

@@ -96,6 +96,39 @@ test "of two greeters who both see someone as free, the second is told and gets 
   })
 }
 
+test "after an invitation is taken back, other greeters see who can invite, in place of Invite"
+    with scenarios, test_tabs {
+  play(() => {
+    (olga, ann, bo) = (organizer(), greeter("Ann"), greeter("Bo"))
+    (friday, saturday) =
+      (post_night(olga, evening(5), ["saturn"]), post_night(olga, evening(6), ["saturn"]))
+    log_invitation(ann, friday, record_newcomer(ann, "Ida", ["saturn"]))
+    _ = record_newcomer(ann, "Kai", ["saturn"])
+    (office, other) =
+      (olga.open_tab("/nights/{friday}?tab=invited"), bo.open_tab("/nights/{friday}"))
+    office.click("Take back: Ida")
+    expect office.is_visible("Afterward, only Ann can invite Ida to this night.")
+    office.click("Take it back")
+    office.click("To invite (2)")
+    wait(5s)
+    for tab in [office, other] {
+      expect tab.texts(css("#suggestions h3")) == ["Ida", "Kai"] and tab.is_visible("Invited (0)")
+      expect tab.texts(css("#suggestions > li > small, #suggestions button"))
+        == ["Only Ann can invite them to this night", "Invite"]
+    }
+
+    other.type("Invite someone else", "ida")
+    other.press("enter")
+    expect other.is_visible("Only Ann can invite them to this night.")
+      and not other.is_visible("Message")
+    expect bo.open_tab("/nights/{saturday}").is_visible("Invite Ida")
+
+    own = ann.open_tab("/nights/{friday}")
+    own.click("Invite Ida")
+    expect own.value("Message").starts_with("Hi Ida,")
+  })
+}
+
 test "a greeter gets their message, whatever the network does" with scenarios, test_tabs {
   play(() => {
     (ann, night) = (greeter("Ann"), post_night(organizer(), evening(5), ["saturn"]))

@@ -153,7 +153,7 @@ test "clearing a reply doesn't let a second greeter invite them" with scenarios 
   })
 }
 
-fn take_back_invitation(client: TestClient, night_id: Str) {
+pub fn take_back_invitation(client: TestClient, night_id: Str) {
   client.send(Server.invitations.take_back(Seen.of(invitations_to(client, night_id)[0])))
 }
 

@@ -101,6 +101,15 @@ fn RealClub.expect_night(self, model: Model, slot: Slot) {
 
   expect client.send(Server.guests.to_invite(id)).map(it => it.id)
     == model.to_invite(night).map(it => @id(it.who))
+  reserved = client.send(Server.guests.reserved(id))
+  for person in model.to_invite(night) {
+    expect reserved.first_where(it => it.newcomer_id == @id(person.who))?.inviter_name
+      == match night.ever_invited_by.get(person.who) {
+        some(first) if first is not :ann => some(name_of(first))
+        else => none
+      }
+  }
+
   expect client.send(Server.guests.list(id))
       .map(it => (it.person.id, it.did_come, it.invited.map(row => (row.by_name, row.reply))))
     == model.people

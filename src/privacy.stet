@@ -24,6 +24,7 @@ pub type Call =
   | set_attendance(night_id: Text, newcomer_id: Text, did_come: Bool)
   | list_guests(night_id: Text)
   | to_invite(night_id: Text)
+  | reserved(night_id: Text)
   | history(id: Text)
   | invite(night_id: Text, newcomer_id: Text)
   | set_reply(night_id: Text, newcomer_id: Text, reply: Reply)
@@ -57,6 +58,7 @@ fn make(call: Call, user: User, edit db: State, edit tx: Tx, now: Now) {
       attendance.set(user, edit db, edit tx, night_id, id, did_come)
     :list_guests(night_id) => _ = guests.list(user, db, night_id)
     :to_invite(night_id) => _ = guests.to_invite(user, db, night_id)
+    :reserved(night_id) => _ = guests.reserved(user, db, night_id)
     :history(id) => _ = history.of_newcomer(user, db, now, id)
     :invite(night_id, id) => invitations.invite(user, edit db, edit tx, night_id, id)
     :set_reply(night_id, id, reply) => invitations.set_reply(user, edit db, night_id, id, reply)

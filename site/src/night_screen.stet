@@ -19,6 +19,7 @@ view NightScreen(id: Text, edit tab: Tab? = none) at "/nights/{id}" in Shell {
   live night = await Server.nights.one(id)
   live guests = await Server.guests.list(id)
   live ranked = await Server.guests.to_invite(id)
+  live reserved = await Server.guests.reserved(id)
   live offered = Tab.all.filter(it => it is not :invite or @night.takes_invitations)
   live shown = if @tab is some(chosen) and @offered.has(chosen) {
     chosen
@@ -50,6 +51,7 @@ view NightScreen(id: Text, edit tab: Tab? = none) at "/nights/{id}" in Shell {
       :invite => <Suggestions
         night={@night}
         ranked={@ranked}
+        reserved={@reserved}
         guests={@guests}
         on.invite={
           await Server.invitations.invite(id, value)

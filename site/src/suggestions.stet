@@ -1,6 +1,6 @@
 // The ranked list of who to invite to a night.
 import icons { Icon }
-import ../../src/guests { Guest }
+import ../../src/guests { Guest, Reserved }
 import ../../src/nights { NightCard }
 import ../../src/people { Person }
 import ./person_finder { PersonFinder }
@@ -9,7 +9,13 @@ import ./person_parts { CloudyBadge, PersonSummary }
 const page_size = 25
 
 // `on.invite` is given the person's id.
-pub view Suggestions(night: NightCard, ranked: [Person], guests: [Guest], on.invite: Text) {
+pub view Suggestions(
+  night: NightCard,
+  ranked: [Person],
+  reserved: [Reserved],
+  guests: [Guest],
+  on.invite: Text,
+) {
   var limit = page_size
 
   <p class="muted">
@@ -25,9 +31,13 @@ pub view Suggestions(night: NightCard, ranked: [Person], guests: [Guest], on.inv
         <PersonSummary person={person} planned={night.plan.planned}>
           if person.cloudy_nights > 0 { <div><CloudyBadge person={person}/></div> }
         </PersonSummary>
-        <button aria-label="Invite {person.name}" on.click={await on.invite(person.id)}>
-          <Icon name={icons.send}/>"Invite"
-        </button>
+        if reserved.first_where(it => it.newcomer_id == person.id) is some(held) {
+          <small class="muted">"Only {held.inviter_name} can invite them to this night"</small>
+        } else {
+          <button aria-label="Invite {person.name}" on.click={await on.invite(person.id)}>
+            <Icon name={icons.send}/>"Invite"
+          </button>
+        }
       </li>
     }
   </ol>
