@@ -162,3 +162,28 @@ test "a name that looks the same as someone's is theirs, whichever device typed 
     }
   })
 }
+
+fn wishes_of(client: TestClient, id: Str) -> List<Text> {
+  client.send(Server.newcomers.details(id)).wishes
+}
+
+test "a greeter can't swap a met wish for a new one, and can add to it" with scenarios {
+  play(() => {
+    (olga, ann) = (organizer(), greeter("Ann"))
+    maya = record_newcomer(ann, "Maya", ["saturn"])
+    _ = hold_night(olga, days_ago(1), ["saturn"], seen: ["saturn"], guests: [maya])
+    saved = ann.send(Server.newcomers.details(maya))
+    expect change_details(
+      ann,
+      maya,
+      it => (it.wishes, it.phone) = (["jupiter"], "555 0199"),
+    ) fails e
+      and e.message
+        == "They've seen Saturn's rings. Only an organizer can remove a wish that was met."
+    expect ann.send(Server.newcomers.details(maya)) == saved
+
+    change_details(ann, maya, it => it.wishes = ["saturn", "jupiter"])
+    expect wishes_of(ann, maya) == ["saturn", "jupiter"]
+    expect ann.send(Server.newcomers.one(maya)).stage is :ready
+  })
+}
