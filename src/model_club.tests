@@ -26,8 +26,8 @@ pub table Start | minutes: Int {
 }
 
 pub type Step =
-  | record(Who, wishes: Sky, may_contact: Bool)
-  | change(Who, wishes: Sky, may_contact: Bool)
+  | record(Who, wishes: List<Text>, may_contact: Bool)
+  | change(Who, wishes: List<Text>, may_contact: Bool)
   | remove(Who)
   | replan(Slot, Start, planned: Sky)
   | report(Slot, seen: Sky?)
@@ -67,11 +67,13 @@ pub fn Model.take_step(edit self, actor: Actor, step: Step) -> Bool {
   match step {
     :record(who, wishes, may_contact) => {
       if @place_of(who) is not none { return false }
-      @people.push(ModelPerson { who, wishes: wishes.ids, may_contact })
+      @people.push(ModelPerson { who, wishes, may_contact })
     }
     :change(who, wishes, may_contact) => {
-      edit person = @people[@place_of(who) else return false]
-      (person.wishes, person.may_contact) = (wishes.ids, may_contact)
+      at = @place_of(who) else return false
+      met = @people[at].wishes.filter(target => @met_at(who, target) is not none)
+      if actor is not :boss and not met.all(target => wishes.has(target)) { return false }
+      (@people[at].wishes, @people[at].may_contact) = (wishes, may_contact)
     }
     :remove(who) => {
       if actor is not :boss { return false }

@@ -29,15 +29,10 @@ fn RealClub.take_step(edit self, actor: Actor, step: Step) {
   match step {
     :record(who, wishes, may_contact) => {
       name = Name.of(Text(who.name)) else panic("that's a name")
-      @ids[who] =
-        client.send(Server.newcomers.record(Details { name, wishes: wishes.ids, may_contact }))
+      @ids[who] = client.send(Server.newcomers.record(Details { name, wishes, may_contact }))
     }
     :change(who, wishes, may_contact) => {
-      change_details(
-        client,
-        @id(who),
-        it => (it.wishes, it.may_contact) = (wishes.ids, may_contact),
-      )
+      change_details(client, @id(who), it => (it.wishes, it.may_contact) = (wishes, may_contact))
     }
     :remove(who) => client.send(Server.newcomers.remove(@id(who), Seen.of(Text(who.name))))
     :replan(slot, start, planned) => {
@@ -132,8 +127,8 @@ fn name_of(actor: Actor) -> Text {
 fn likely_step() -> Step {
   (who, slot, sky) = (sim.one_of(Who.all), sim.one_of(Slot.all), sim.one_of(Sky.all))
   match Sim.below(24) {
-    0 | 1 => :record(who, sky, Sim.below(4) > 0)
-    2 | 3 => :change(who, sky, Sim.below(4) > 0)
+    0 | 1 => :record(who, sky.ids, Sim.below(4) > 0)
+    2 | 3 => :change(who, sky.ids, Sim.below(4) > 0)
     4 => :remove(who)
     5 | 6 => :replan(slot, sim.one_of(Start.all), sky)
     7 | 8 | 9 => :report(slot, if Sim.below(4) > 0 { sky } else { none })
@@ -149,9 +144,19 @@ fn likely_step() -> Step {
   }
 }
 
-test "the server accepts, refuses and shows what a plain model does" (wishes: [Sky; 3])
-    with scenarios {
-  set_time_limit(5m)
+// Those steps seldom have a greeter edit someone whose wish is met, so these do little else.
+fn step_about_wishes() -> Step {
+  (who, slot, sky) =
+    (sim.one_of([Who.ida, :kai]), sim.one_of([Slot.first, :second]), sim.one_of(Sky.all))
+  match Sim.below(10) {
+    0 | 1 | 2 => :report(slot, sky)
+    3 | 4 => :check_in(slot, who)
+    5 => :check_out(slot, who)
+    else => :change(who, sky.ids, true)
+  }
+}
+
+fn compare_with_model(wishes: [Sky], actors: [Actor], next_step: fn() -> Step) {
   play(() => {
     clients = [organizer(), greeter("ann"), greeter("bo")]
     nights = [Start.last_week, :just_now, :tonight].map(it => ModelNight {
@@ -166,8 +171,13 @@ test "the server accepts, refuses and shows what a plain model does" (wishes: [S
 
     var model = Model { nights }
     for turn in 0..80 {
-      step: Step = if turn < 3 { :record(Who.all[turn], wishes[turn], true) } else { likely_step() }
-      actor = sim.one_of([Actor.boss, :boss, :boss, :ann, :bo])
+      step: Step = if turn < 3 {
+        :record(Who.all[turn], wishes[turn].ids, true)
+      } else {
+        next_step()
+      }
+
+      actor = sim.one_of(actors)
       var is_accepted = true
       real.take_step(actor, step) catch refusal {
         // A 500 would mean that a mutation left it to State.rules to refuse.
@@ -190,4 +200,15 @@ test "the server accepts, refuses and shows what a plain model does" (wishes: [S
       }
     }
   })
+}
+
+test "the server accepts, refuses and shows what a plain model does" (wishes: [Sky; 3])
+    with scenarios {
+  set_time_limit(5m)
+  compare_with_model(wishes, [:boss, :boss, :boss, :ann, :bo], () => likely_step())
+}
+
+test "wishes are edited, met and corrected as in the model" (wishes: [Sky; 3]) with scenarios {
+  set_time_limit(5m)
+  compare_with_model(wishes, [:boss, :ann], () => step_about_wishes())
 }

@@ -8,6 +8,7 @@ import ./people
 import ./roles { Role }
 import ./rows { Invitation, Newcomer, Profile }
 import ./state { State }
+import ./wishes
 
 fn is_greeter(tx: Tx) -> Bool { tx.role >= Role.greeter.rank() }
 fn is_organizer(tx: Tx) -> Bool { tx.role >= Role.organizer.rank() }
@@ -72,6 +73,16 @@ pub fn only_greeters_change_newcomers(before: State, after: State, tx: Tx) -> Bo
 
 pub fn only_organizers_remove_newcomers(before: State, after: State, tx: Tx) -> Bool {
   after.newcomers.all_changes(before.newcomers, (_, _, row) => row is not none or is_organizer(tx))
+}
+
+// A corrected report or check-in can still undo a wish, since that doesn't change this row.
+pub fn only_organizers_remove_met_wishes(before: State, after: State, tx: Tx) -> Bool {
+  after.newcomers.all_changes(before.newcomers, (id, old_row, new_row) => {
+    (some(was), some(edited)) = (old_row, new_row) else return true
+    is_organizer(tx) or was.wishes.all(target => {
+      edited.wishes.has(target) or wishes.first_sighting(before, id, target) is none
+    })
+  })
 }
 
 // Someone who was recorded twice could be invited twice. An index would do this with no walk, but

@@ -134,6 +134,12 @@ pub State is saved_state.Stored {
     )
     proved require kept_removals
 
+    kept_met_wishes = tx.keeps_rule(
+      "only an organizer can remove a met wish",
+      rules.only_organizers_remove_met_wishes(before, after, tx),
+    )
+    proved require kept_met_wishes
+
     kept_names =
       tx.keeps_rule("no two newcomers share a name", rules.gives_no_name_twice(before, after))
     proved require kept_names

@@ -1,7 +1,7 @@
 // These tests break each rule on purpose. The mutations never do, so nothing else would notice if a
 // rule were weakened or removed.
 import ./access
-import ./rows { Membership, Outcome, Stamp, Standing }
+import ./rows { Membership, Outcome, Stamp, Standing, Wishes }
 
 const crab = AddedTarget { name: "Crab Nebula", kind: :nebula }
 
@@ -110,6 +110,21 @@ test "only a greeter can change anything about a newcomer" {
   expect is_allowed(role, db => db.taken_back.put(("next", "ida"), anns)) == is_in
   expect is_allowed(role, db => db.invitations.put(("next", "kai"), Invitation { made: by_bo }))
     == is_in
+}
+
+fn set_wishes(edit db: State, id: Str, wishes: Wishes) {
+  db.newcomers.put(id, Newcomer { ..ida, wishes })
+}
+
+// Ida has seen the Moon, and Kai hasn't.
+test "only an organizer can remove a met wish" {
+  role = each(Role.greeter, Role.organizer)
+  var before = sample_state()
+  for id in ["ida", "kai"] { set_wishes(edit before, id, ["moon", "saturn"]) }
+  expect is_allowed_from(before, role, db => set_wishes(edit db, "ida", ["saturn", "mars"]))
+    == (role is :organizer)
+  expect is_allowed_from(before, role, db => set_wishes(edit db, "ida", ["mars", "moon"]))
+  expect is_allowed_from(before, role, db => set_wishes(edit db, "kai", ["saturn", "mars"]))
 }
 
 fn add_newcomer(edit db: State, id: Str, name: Name) {
