@@ -14,8 +14,6 @@ The brief leaves these open. Each says what the app does today.
   waits.
 - **Should moving a night free its invitations?** It doesn't. Someone who couldn't come on the old
   date stays on the Invited list, and isn't ranked again for the new one.
-- **Does a met wish still count once it's unticked?** No. Someone who swaps their only met wish for
-  a new one goes back to "Still hoping". The alternative is to keep met wishes, outside the five.
 - **Should "Clear" bring back the earlier answer about joining?** It doesn't. Any greeter can clear
   "joined" or "not now", to correct a slip, and the person may then be asked.
 - **Should disabling an organizer end the links that they've sent?** It doesn't, so one who has sent
@@ -35,6 +33,8 @@ Who may see and do what:
 
 Wishes and joining:
 - A wish is met only when the person attended a night on which that target was actually seen.
+- Nothing that a greeter saves on a newcomer's form takes away a met wish. Such an edit is refused
+  whole, naming the wish, even if it was met while the form was open.
 - Nobody is suggested for membership, or logged as asked, until one of their wishes has been met.
 - Only someone who is ready to be asked can be logged as asked. So that never replaces "joined", or
   a "not now" that still stands.

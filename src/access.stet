@@ -78,6 +78,13 @@ pub fn profile(db: State, _: Greeter, id: Str) -> Profile {
   stored.read(private_rows.read_as(club)) else panic("the club owns every profile")
 }
 
+// `seen` has the names of the wishes that an edit would remove.
+pub fn check_may_remove_met_wishes(greeter: Greeter, seen: Str) {
+  if not greeter.is_organizer {
+    fail calls.forbidden("They've seen {seen}. Only an organizer can remove a wish that was met.")
+  }
+}
+
 // The newcomers who were checked in at a night.
 pub fn visitor_ids(db: State, _: Greeter, night_id: Str) -> List<Text> {
   claim every id: Text {

@@ -9,6 +9,7 @@ import ./people { Person }
 import ./rows { Membership, Name, Newcomer, Note, Phone, Profile, Stamp, Wishes }
 import ./rules
 import ./state { State }
+import ./wishes
 
 pub data Details {
   name: Name,
@@ -69,11 +70,11 @@ export mutation record(
   greeter = access.as_greeter(user)
   id = tx.new_id()
   check_name_is_free(db, greeter, id, details.name)
-  wishes = checked_wishes(db, details.wishes)
+  first_wishes = checked_wishes(db, details.wishes)
   recorded = Stamp { by: user.id, at: tx.now }
   membership = Membership { standing: :unasked, logged: recorded }
   db.newcomers.insert(id, Newcomer {
-    wishes,
+    wishes: first_wishes,
     may_contact: details.may_contact,
     recorded,
     membership,
@@ -110,6 +111,7 @@ export mutation change(user: User, edit db: State, id: Text, change: Edit<Detail
   var newcomer = access.newcomer(db, greeter, id)
   typed = change.over(saved_details(db, greeter, id))
   check_name_is_free(db, greeter, id, typed.name)
+  check_can_remove(db, greeter, id, newcomer.wishes.filter(it => not typed.wishes.has(it)))
   newcomer.wishes = checked_wishes(db, typed.wishes)
   newcomer.may_contact = typed.may_contact
   db.newcomers.put(id, newcomer)
@@ -185,14 +187,30 @@ fn remove_taken_back(edit db: State, newcomer_id: Str) {
 }
 
 fn saved_details(db: State, greeter: Greeter, id: Str) -> Details {
-  Newcomer { wishes, may_contact, .. } = access.newcomer(db, greeter, id)
+  newcomer = access.newcomer(db, greeter, id)
   Profile { name, email: address, phone, note } = access.profile(db, greeter, id)
-  Details { name, email: address, phone, note, wishes, may_contact }
+  Details {
+    name,
+    email: address,
+    phone,
+    note,
+    wishes: newcomer.wishes,
+    may_contact: newcomer.may_contact,
+  }
 }
 
 fn checked_wishes(db: State, ids: List<Text>) -> Wishes {
   db.check_on_sky_list(ids)
   Wishes.of(copy ids) else fail calls.invalid("Choose from one to five wishes.")
+}
+
+// This goes by what's saved now, since a wish may have been met while the form was open.
+fn check_can_remove(db: State, greeter: Greeter, id: Str, unticked: [Text]) {
+  met = unticked.filter(target => wishes.first_sighting(db, id, target) is not none)
+  if met.is_empty() { return }
+
+  seen = met.map(target => access.target(db, greeter, target).name).join(" and ")
+  access.check_may_remove_met_wishes(greeter, seen)
 }
 
 // Someone who was recorded twice could be invited twice. This goes by name, since a family often

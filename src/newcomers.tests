@@ -1,11 +1,12 @@
 import tasks
-import test_tabs { css }
+import test_tabs { BrowserTab, css }
 import server/scenarios { TestClient }
+import ./attendance { came }
 import ./guests
 import ./invitations { log_invitation }
 import ./main { play }
 import ./nights { evening, post_night }
-import ./outcomes { days_ago }
+import ./outcomes { days_ago, report_seen }
 import ./team { greeter, organizer }
 import ./wishes { hold_night }
 
@@ -185,5 +186,38 @@ test "a greeter can't swap a met wish for a new one, and can add to it" with sce
     change_details(ann, maya, it => it.wishes = ["saturn", "jupiter"])
     expect wishes_of(ann, maya) == ["saturn", "jupiter"]
     expect ann.send(Server.newcomers.one(maya)).stage is :ready
+  })
+}
+
+// Someone else's change comes just before the save. If the page is behind, it hasn't heard of that.
+fn save_around(tab: BrowserTab, is_page_behind: Bool, make_change: fn()) {
+  if is_page_behind {
+    tab.set_network(:late_request(2s))
+    tab.click("Save changes")
+  }
+
+  make_change()
+  tab.set_network(:ok)
+  scenarios.wait(10s)
+  if not is_page_behind { tab.click("Save changes") }
+}
+
+test "a wish that's met while the form is open can't be unticked either" with scenarios, test_tabs {
+  is_page_behind = each(false, true)
+  play(() => {
+    (olga, ann) = (organizer(), greeter("Ann"))
+    leo = record_newcomer(ann, "Leo", ["mars", "moon"])
+    tonight = post_night(olga, evening(1) - 12h, ["mars"])
+    came(ann, tonight, leo)
+    tab = ann.open_tab("/newcomers/{leo}/edit")
+    tab.click("Mars")
+    save_around(tab, is_page_behind, () => report_seen(olga, tonight, ["mars"]))
+    expect tab.is_visible("They've seen Mars. Only an organizer can remove a wish that was met.")
+    expect wishes_of(ann, leo) == ["mars", "moon"]
+    expect ann.send(Server.newcomers.one(leo)).stage is :ready
+
+    tab.click("Mars")
+    tab.click("Save changes")
+    expect tab.address() == "/newcomers/{leo}"
   })
 }
