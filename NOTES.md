@@ -55,6 +55,8 @@ Invitations:
 
 ## Other rules that a user would notice
 - A newcomer has from one to five wishes, all from the sky list. No two targets share a name.
+- The edit form marks each met wish as seen. An organizer can remove one, to correct a slip, after
+  confirming. If it was met too late for their page to ask, the save is refused, and the next one asks.
 - Names are the same if they differ only in case, in the kind or the number of spaces in a gap, in
   the style of an apostrophe, a quote or a dash, or in invisible characters. Accents count.
 - A night's ranking has the people who have an unmet wish on its plan. It leaves out members, and

@@ -88,13 +88,27 @@ export mutation record(
   id
 }
 
-export mutation change(user: User, edit db: State, id: Text, change: Edit<Details>) -> Details {
+// `confirmed` has the met wishes that an organizer has agreed to remove.
+export mutation change(
+  user: User,
+  edit db: State,
+  id: Text,
+  change: Edit<Details>,
+  confirmed: List<Text> = [],
+) -> Details {
   // It saves the consent and the wishes that were typed, and leaves joining alone.
   claim if succeeds {
     (old db).newcomers.row(id) is some(was)
       and db.newcomers.row(id)
         == Newcomer { ..was, may_contact: result.may_contact, wishes: result.wishes }
       and result == change.over(saved_details(old db, access.as_greeter(user), id))
+  }
+
+  // No met wish goes unless that was confirmed, so not even an organizer loses one unawares.
+  claim if succeeds and (old db).newcomers.row(id) is some(was) {
+    every target in was.wishes {
+      result.wishes.has(target) or confirmed.has(target) or not wishes.has_seen(old db, id, target)
+    }
   }
 
   // A new name is nobody else's. The proof of that rule goes by these two claims.
@@ -111,7 +125,13 @@ export mutation change(user: User, edit db: State, id: Text, change: Edit<Detail
   var newcomer = access.newcomer(db, greeter, id)
   typed = change.over(saved_details(db, greeter, id))
   check_name_is_free(db, greeter, id, typed.name)
-  check_can_remove(db, greeter, id, newcomer.wishes.filter(it => not typed.wishes.has(it)))
+  check_can_remove(
+    db,
+    greeter,
+    id,
+    newcomer.wishes.filter(it => not typed.wishes.has(it)),
+    confirmed,
+  )
   newcomer.wishes = checked_wishes(db, typed.wishes)
   newcomer.may_contact = typed.may_contact
   db.newcomers.put(id, newcomer)
@@ -205,12 +225,15 @@ fn checked_wishes(db: State, ids: List<Text>) -> Wishes {
 }
 
 // This goes by what's saved now, since a wish may have been met while the form was open.
-fn check_can_remove(db: State, greeter: Greeter, id: Str, unticked: [Text]) {
+fn check_can_remove(db: State, greeter: Greeter, id: Str, unticked: [Text], confirmed: [Text]) {
   met = unticked.filter(target => wishes.first_sighting(db, id, target) is not none)
   if met.is_empty() { return }
 
   seen = met.map(target => access.target(db, greeter, target).name).join(" and ")
   access.check_may_remove_met_wishes(greeter, seen)
+  if not met.all(target => confirmed.has(target)) {
+    fail calls.invalid("They've seen {seen}. Save again, to confirm removing a wish that was met.")
+  }
 }
 
 // Someone who was recorded twice could be invited twice. This goes by name, since a family often

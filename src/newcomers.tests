@@ -14,11 +14,12 @@ pub fn record_newcomer(client: TestClient, name: Name, wishes: List<Text>) -> Te
   client.send(Server.newcomers.record(Details { name, wishes }))
 }
 
+// This confirms every removal, which only counts for an organizer.
 pub fn change_details(client: TestClient, id: Str, change_them: fn(edit Details)) {
   saved = client.send(Server.newcomers.details(id))
   var typed = copy saved
   change_them(edit typed)
-  _ = client.send(Server.newcomers.change(id, Edit.of(saved, typed)))
+  _ = client.send(Server.newcomers.change(id, Edit.of(saved, typed), saved.wishes))
 }
 
 test "a greeter records a newcomer, and another edits them" with scenarios, test_tabs {
@@ -219,5 +220,71 @@ test "a wish that's met while the form is open can't be unticked either" with sc
     tab.click("Mars")
     tab.click("Save changes")
     expect tab.address() == "/newcomers/{leo}"
+  })
+}
+
+test "the form marks met wishes, and an organizer removes one after confirming"
+    with scenarios, test_tabs {
+  play(() => {
+    olga = organizer()
+    maya = record_newcomer(olga, "Maya", ["saturn", "jupiter", "comet"])
+    _ = hold_night(olga, days_ago(1), ["saturn"], seen: ["saturn", "mars"], guests: [maya])
+    tab = olga.open_tab("/newcomers/{maya}/edit")
+    expect tab.texts(css(".tile")).filter(it => it.ends_with("Seen")) == ["Saturn's rings Seen"]
+
+    // Nobody is asked about an unmet wish.
+    tab.click("A comet")
+    tab.click("Save changes")
+    tab.click("Edit")
+    tab.click("Saturn's rings")
+    tab.click("Save changes")
+    expect tab.is_visible("Remove Saturn's rings from Maya's wishes?")
+    tab.press("escape")
+    expect wishes_of(olga, maya) == ["saturn", "jupiter"] and not tab.is_checked("Saturn's rings")
+
+    tab.click("Save changes")
+    tab.click("Remove and save")
+    expect tab.texts(css(".target-card h3, #joining .badge")) == ["Jupiter's moons", "Still hoping"]
+  })
+}
+
+test "an organizer is asked about a wish that was met while the form was open"
+    with scenarios, test_tabs {
+  is_page_behind = each(false, true)
+  play(() => {
+    olga = organizer()
+    leo = record_newcomer(olga, "Leo", ["mars", "moon"])
+    night = hold_night(olga, days_ago(1), ["mars"], seen: [], guests: [leo])
+    tab = olga.open_tab("/newcomers/{leo}/edit")
+    tab.click("Mars")
+    save_around(tab, is_page_behind, () => report_seen(olga, night, ["mars"]))
+    expect wishes_of(olga, leo) == ["mars", "moon"]
+    if is_page_behind {
+      expect tab.is_visible(
+        "They've seen Mars. Save again, to confirm removing a wish that was met."
+      )
+      tab.click("Save changes")
+    }
+
+    tab.click("Remove and save")
+    expect wishes_of(olga, leo) == ["moon"]
+  })
+}
+
+test "the edit form shows a refusal at its field, and doesn't undo someone else's change"
+    with scenarios, test_tabs {
+  play(() => {
+    ann = greeter("Ann")
+    (ida, _) = (record_newcomer(ann, "Ida", ["mars"]), record_newcomer(ann, "Kai", ["mars"]))
+    tab = ann.open_tab("/newcomers/{ida}/edit")
+    tab.type("Name", "Kai")
+    tab.click("Save changes")
+    expect tab.has_text(css(".field-error"), "Kai is already on the list.")
+
+    tab.type("Name", "Ida B")
+    save_around(tab, true, () => change_details(ann, ida, it => it.may_contact = false))
+    tab.click("Save changes")
+    saved = ann.send(Server.newcomers.details(ida))
+    expect (saved.name, saved.may_contact) == ("Ida B", false)
   })
 }

@@ -34,7 +34,7 @@ pub type Call =
   | one_newcomer(id: Text)
   | details(id: Text)
   | record(details: Details, night_id: Text?)
-  | change_newcomer(id: Text, change: Edit<Details>)
+  | change_newcomer(id: Text, change: Edit<Details>, confirmed: List<Text>)
   | remove_newcomer(id: Text, name: Seen<Text>)
   | list_nights
   | one_night(id: Text)
@@ -69,7 +69,8 @@ fn make(call: Call, user: User, edit db: State, edit tx: Tx, now: Now) {
     :one_newcomer(id) => _ = newcomers.one(user, db, id)
     :details(id) => _ = newcomers.details(user, db, id)
     :record(details, night_id) => _ = newcomers.record(user, edit db, edit tx, details, night_id)
-    :change_newcomer(id, change) => _ = newcomers.change(user, edit db, id, change)
+    :change_newcomer(id, change, confirmed) =>
+      _ = newcomers.change(user, edit db, id, change, confirmed)
     :remove_newcomer(id, name) => newcomers.remove(user, edit db, id, name)
     :list_nights => _ = nights.list(user, db, now)
     :one_night(id) => _ = nights.one(user, db, now, id)

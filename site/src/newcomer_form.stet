@@ -1,8 +1,12 @@
 // The screens that record a newcomer, and edit one. Their typing isn't kept on the device, since
 // it's about someone else and the device may be passed around.
+import calls { Edit }
 import editing { Draft }
 import locale
 import router
+import widgets/dialog
+import ../../share/sky { Target }
+import ../../src/account
 import ../../src/newcomers { Details }
 import ../../src/nights { NightCard }
 import ../../src/targets
@@ -54,22 +58,41 @@ view RecordScreen(night: Text? = none) at "/record" in Shell {
 }
 
 view EditNewcomerScreen(id: Text) at "/newcomers/{id}/edit" in Shell {
+  live me = await Server.account.me()
   live details = await Server.newcomers.details(id)
+  live person = await Server.newcomers.one(id)
+  live met = @person.wishes.filter(wish => wish.met_at is not none).map(wish => wish.target)
   var draft = Draft.of(@details)
   var is_adding_target = false
 
+  // A greeter isn't asked, since the server refuses them and says why.
+  action save(change: Edit<Details>) {
+    skip if running
+
+    ticked = @draft.wishes.value() else []
+    unticked = @met.filter(target => not ticked.has(target.id))
+    if @me.is_organizer and not unticked.is_empty() {
+      names = unticked.map(target => target.name).join(" and ")
+      detail = "Only remove a met wish to correct a slip. It will stop counting toward joining."
+      question = "Remove {names} from {@details.name}'s wishes?"
+      if not await dialog.confirm(
+        question,
+        detail,
+        accept: "Remove and save",
+        is_destructive: true,
+      ) {
+        return
+      }
+    }
+
+    await Server.newcomers.change(id, change, unticked.map(target => target.id))
+    router.replace("/newcomers/{id}")
+  }
+
   <title>"Edit {@details.name}"</title>
   <h1>"Edit {@details.name}"</h1>
-  <form
-    data-never-store=""
-    edits={edit @draft}
-    key={id}
-    on.submit={
-      await Server.newcomers.change(id, form)
-      router.replace("/newcomers/{id}")
-    }
-  >
-    <DetailFields details={edit @draft} on.other={@is_adding_target = true}/>
+  <form data-never-store="" edits={edit @draft} key={id} on.submit={save(form)}>
+    <DetailFields details={edit @draft} met={@met} on.other={@is_adding_target = true}/>
     <footer>
       <button type="button" on.click={router.push("/newcomers/{id}")}>"Cancel"</button>
       <button class="primary">"Save changes"</button>
@@ -78,7 +101,7 @@ view EditNewcomerScreen(id: Text) at "/newcomers/{id}/edit" in Shell {
   <NewTargetDialog is_open={edit @is_adding_target} on.add={@draft.wishes.push(Draft.of(value))}/>
 }
 
-view DetailFields(edit details: Draft<Details>, on.other) {
+view DetailFields(edit details: Draft<Details>, met: [Target] = [], on.other) {
   live targets = Server.targets.list()
 
   <div class="fields">
@@ -91,7 +114,11 @@ view DetailFields(edit details: Draft<Details>, on.other) {
     targets={@targets else []}
     chosen={edit @details.wishes}
     on.other={on.other()}
-  />
+  >
+    view caption(target) {
+      if met.any(it => it.id == target.id) { <span class="badge success">"Seen"</span> }
+    }
+  </TargetPicker>
   <label>"Note" <textarea value={edit @details.note}></textarea></label>
   <label>
     <input type="checkbox" checked={edit @details.may_contact}/>
