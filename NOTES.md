@@ -54,7 +54,12 @@ Invitations:
 - Invitations are ranked by unmet wishes, favoring people who came on a cloudy night.
 
 ## Other rules that a user would notice
-- A newcomer has from one to five wishes, all from the sky list. No two targets share a name.
+- A newcomer is recorded with one to five wishes, all from the sky list, and always keeps at least
+  one. No two targets share a name.
+- Met wishes don't count toward the five. An edit that adds a wish is refused if it would leave more
+  than five unmet.
+- Wishes follow a corrected report or check-in. If that leaves more than five unmet, they all stay,
+  and an edit that adds no wish is still accepted.
 - The edit form marks each met wish as seen. An organizer can remove one, to correct a slip, after
   confirming. If it was met too late for their page to ask, the save is refused, and the next one asks.
 - Names are the same if they differ only in case, in the kind or the number of spaces in a gap, in

@@ -25,6 +25,7 @@ The proofs are about the server. They take Stet's store and sign-in on trust, an
 - Only an organizer can record what was seen, post or change a night, correct the sky list, or remove a newcomer.
 - Only a greeter or an organizer can change anything about a newcomer.
 - Only an organizer can take a met wish off someone's list. A greeter can still undo the check-in that met it.
+- Nobody is recorded with more than five wishes, and no edit that adds one leaves more than five unmet. Everyone has at least one.
 - A person has at most one invitation to a night, and it stays in the name of the greeter who made it. Only they or an organizer can take it back, and nobody can once it has had a reply, even one that was cleared since. It still goes if its newcomer is removed.
 - Once a greeter has invited someone to a night, nobody else can, whatever is taken back, for as long as that newcomer is on the list.
 - No two newcomers are given the same name, and nor are two targets. Which names count as the same is only tested (src/names.stet).

@@ -66,13 +66,16 @@ pub data Model { now: Int = 0, people: List<ModelPerson> = [], nights: List<Mode
 pub fn Model.take_step(edit self, actor: Actor, step: Step) -> Bool {
   match step {
     :record(who, wishes, may_contact) => {
-      if @place_of(who) is not none { return false }
+      if @place_of(who) is not none or wishes.is_empty() or wishes.size > 5 { return false }
       @people.push(ModelPerson { who, wishes, may_contact })
     }
     :change(who, wishes, may_contact) => {
       at = @place_of(who) else return false
       met = @people[at].wishes.filter(target => @met_at(who, target) is not none)
       if actor is not :boss and not met.all(target => wishes.has(target)) { return false }
+      added = wishes.count(target => not @people[at].wishes.has(target))
+      unmet = wishes.count(target => @met_at(who, target) is none)
+      if wishes.is_empty() or (added > 0 and unmet > 5) { return false }
       (@people[at].wishes, @people[at].may_contact) = (wishes, may_contact)
     }
     :remove(who) => {

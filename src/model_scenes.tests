@@ -144,6 +144,8 @@ fn likely_step() -> Step {
   }
 }
 
+const never_seen: List<Text> = ["venus", "neptune", "orion", "ring", "comet", "meteor"]
+
 // Those steps seldom have a greeter edit someone whose wish is met, so these do little else.
 fn step_about_wishes() -> Step {
   (who, slot, sky) =
@@ -152,7 +154,9 @@ fn step_about_wishes() -> Step {
     0 | 1 | 2 => :report(slot, sky)
     3 | 4 => :check_in(slot, who)
     5 => :check_out(slot, who)
-    else => :change(who, sky.ids, true)
+    6 => :change(who, sky.ids, true)
+    7 => :change(who, never_seen[..Sim.below(7)], true)
+    else => :change(who, sky.ids + never_seen[..3 + Sim.below(3)], true)
   }
 }
 

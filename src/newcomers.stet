@@ -70,11 +70,11 @@ export mutation record(
   greeter = access.as_greeter(user)
   id = tx.new_id()
   check_name_is_free(db, greeter, id, details.name)
-  first_wishes = checked_wishes(db, details.wishes)
+  wished = first_wishes(db, details.wishes)
   recorded = Stamp { by: user.id, at: tx.now }
   membership = Membership { standing: :unasked, logged: recorded }
   db.newcomers.insert(id, Newcomer {
-    wishes: first_wishes,
+    wishes: wished,
     may_contact: details.may_contact,
     recorded,
     membership,
@@ -125,14 +125,7 @@ export mutation change(
   var newcomer = access.newcomer(db, greeter, id)
   typed = change.over(saved_details(db, greeter, id))
   check_name_is_free(db, greeter, id, typed.name)
-  check_can_remove(
-    db,
-    greeter,
-    id,
-    newcomer.wishes.filter(it => not typed.wishes.has(it)),
-    confirmed,
-  )
-  newcomer.wishes = checked_wishes(db, typed.wishes)
+  newcomer.wishes = edited_wishes(db, greeter, id, typed.wishes, confirmed)
   newcomer.may_contact = typed.may_contact
   db.newcomers.put(id, newcomer)
   db.profiles.put(id, access.for_the_club(typed.profile()))
@@ -219,12 +212,38 @@ fn saved_details(db: State, greeter: Greeter, id: Str) -> Details {
   }
 }
 
-fn checked_wishes(db: State, ids: List<Text>) -> Wishes {
+const most_unmet_wishes = 5
+
+fn first_wishes(db: State, ids: List<Text>) -> Wishes {
   db.check_on_sky_list(ids)
-  Wishes.of(copy ids) else fail calls.invalid("Choose from one to five wishes.")
+  if not 1 <= ids.size <= most_unmet_wishes {
+    fail calls.invalid("Choose from one to five wishes.")
+  }
+
+  ids
 }
 
 // This goes by what's saved now, since a wish may have been met while the form was open.
+fn edited_wishes(
+  db: State,
+  greeter: Greeter,
+  id: Str,
+  ticked: List<Text>,
+  confirmed: [Text],
+) -> Wishes {
+  db.check_on_sky_list(ticked)
+  saved = access.newcomer(db, greeter, id).wishes
+  check_can_remove(db, greeter, id, saved.filter(it => not ticked.has(it)), confirmed)
+
+  adds_a_wish = ticked.any(it => not saved.has(it))
+  if adds_a_wish
+      and ticked.count(it => wishes.first_sighting(db, id, it) is none) > most_unmet_wishes {
+    fail calls.invalid("Choose up to five wishes that haven't been met.")
+  }
+
+  Wishes.of(copy ticked) else fail calls.invalid("Keep at least one wish.")
+}
+
 fn check_can_remove(db: State, greeter: Greeter, id: Str, unticked: [Text], confirmed: [Text]) {
   met = unticked.filter(target => wishes.first_sighting(db, id, target) is not none)
   if met.is_empty() { return }

@@ -288,3 +288,44 @@ test "the edit form shows a refusal at its field, and doesn't undo someone else'
     expect (saved.name, saved.may_contact) == ("Ida B", false)
   })
 }
+
+test "met wishes don't count toward the five, and a correction loses none"
+    with scenarios, test_tabs {
+  play(() => {
+    (olga, ann) = (organizer(), greeter("Ann"))
+    maya = record_newcomer(ann, "Maya", ["saturn"])
+    night = hold_night(olga, days_ago(1), ["saturn"], seen: ["saturn"], guests: [maya])
+    tab = ann.open_tab("/newcomers/{maya}/edit")
+    expect tab.is_visible(
+      "What do they long to see? Choose up to five, besides those marked as seen."
+    )
+    for name in ["Mars", "Neptune", "Pleiades", "Albireo", "A comet"] { tab.click(name) }
+    tab.click("Save changes")
+    six = wishes_of(ann, maya)
+    expect six == ["saturn", "mars", "neptune", "pleiades", "albireo", "comet"]
+    expect change_details(ann, maya, it => it.wishes.push("moon")) fails e
+      and e.message == "Choose up to five wishes that haven't been met."
+
+    report_seen(olga, night, [])
+    tab.reload()
+    expect tab.texts(css(".target-card small")) == List.filled(6, Text("Still waiting"))
+    expect tab.texts(css("#joining .badge")) == ["Still hoping"]
+    change_details(ann, maya, it => it.may_contact = false)
+    expect not ann.send(Server.newcomers.one(maya)).may_contact
+    expect change_details(ann, maya, it => it.wishes[5] = "moon") fails e
+      and e.message.starts_with("Choose up to five")
+    expect change_details(olga, maya, it => it.wishes = []) fails e
+      and e.message == "Keep at least one wish."
+    expect wishes_of(ann, maya) == six
+  })
+}
+
+test "recording takes at most five wishes, even if the night meets some" with scenarios {
+  play(() => {
+    olga = organizer()
+    night = hold_night(olga, days_ago(1), ["saturn"], seen: ["saturn"], guests: [])
+    details = Details { name: "Jo", wishes: ["saturn", "moon", "mars", "venus", "ring", "comet"] }
+    expect olga.send(Server.newcomers.record(details, night)) fails e
+      and e.message == "Choose from one to five wishes."
+  })
+}

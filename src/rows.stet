@@ -60,7 +60,8 @@ pub type Phone = Text where it.char_count() <= 40, "Enter a phone number of up t
 // Who a newcomer is, and how to reach them. It's saved apart from the rest, as a private row.
 pub data Profile { name: Name, email: Email?, phone: Phone?, note: Note }
 
-pub type Wishes = List<Text> where 1 <= it.size <= 5
+// Met wishes don't count toward the five, so that limit is in rules.stet.
+pub type Wishes = List<Text> where it.size >= 1
 
 // Who logged something, and when.
 pub data Stamp { by: Text, at: Moment }

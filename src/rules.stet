@@ -85,6 +85,16 @@ pub fn only_organizers_remove_met_wishes(before: State, after: State, tx: Tx) ->
   })
 }
 
+// A corrected report or check-in may leave more than five unmet, and they all stay.
+pub fn adds_wishes_only_up_to_five(before: State, after: State) -> Bool {
+  after.newcomers.all_changes(before.newcomers, (id, old_row, new_row) => {
+    wished = (new_row else return true).wishes
+    was = old_row else return wished.size <= 5
+    wished.all(target => was.wishes.has(target))
+      or wished.count(target => wishes.first_sighting(before, id, target) is none) <= 5
+  })
+}
+
 // Someone who was recorded twice could be invited twice. An index would do this with no walk, but
 // any code could then search it for a name.
 pub fn gives_no_name_twice(before: State, after: State) -> Bool {

@@ -140,6 +140,12 @@ pub State is saved_state.Stored {
     )
     proved require kept_met_wishes
 
+    kept_five_wishes = tx.keeps_rule(
+      "no wish is added that leaves more than five unmet",
+      rules.adds_wishes_only_up_to_five(before, after),
+    )
+    proved require kept_five_wishes
+
     kept_names =
       tx.keeps_rule("no two newcomers share a name", rules.gives_no_name_twice(before, after))
     proved require kept_names

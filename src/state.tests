@@ -127,6 +127,24 @@ test "only an organizer can remove a met wish" {
   expect is_allowed_from(before, role, db => set_wishes(edit db, "kai", ["saturn", "mars"]))
 }
 
+test "no wish is added that leaves more than five unmet" {
+  five: Wishes = ["saturn", "mars", "venus", "orion", "ring"]
+  (with_moon, six) = (five + ["moon"], five + ["comet"])
+  expect is_allowed(:greeter, db => set_wishes(edit db, "ida", with_moon))
+  expect not is_allowed(:organizer, db => set_wishes(edit db, "kai", with_moon))
+  for wishes in [five, six] {
+    expect is_allowed(:organizer, db => {
+      add_newcomer(edit db, "new", "Jo")
+      set_wishes(edit db, "new", wishes)
+    }) == (wishes == five)
+  }
+
+  var before = sample_state()
+  set_wishes(edit before, "ida", six + ["meteor"])
+  expect is_allowed_from(before, :greeter, db => set_wishes(edit db, "ida", six))
+  expect not is_allowed_from(before, :greeter, db => set_wishes(edit db, "ida", six + ["moon"]))
+}
+
 fn add_newcomer(edit db: State, id: Str, name: Name) {
   db.newcomers.insert(id, ida)
   db.profiles.insert(id, profile_of(name))

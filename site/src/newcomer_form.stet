@@ -103,6 +103,7 @@ view EditNewcomerScreen(id: Text) at "/newcomers/{id}/edit" in Shell {
 
 view DetailFields(edit details: Draft<Details>, met: [Target] = [], on.other) {
   live targets = Server.targets.list()
+  live besides = if met.is_empty() { "" } else { ", besides those marked as seen" }
 
   <div class="fields">
     <Field label="Name" value={edit @details.name} required autocomplete="off"/>
@@ -110,7 +111,7 @@ view DetailFields(edit details: Draft<Details>, met: [Target] = [], on.other) {
     <Field label="Phone" type="tel" value={edit @details.phone} autocomplete="off"/>
   </div>
   <TargetPicker
-    legend="What do they long to see? Choose up to five."
+    legend="What do they long to see? Choose up to five{@besides}."
     targets={@targets else []}
     chosen={edit @details.wishes}
     on.other={on.other()}
