@@ -12,10 +12,20 @@ pub fn greeter(name: Str) -> TestClient { invited(name, :greeter).0 }
 
 // Returns someone whom the organizer has added, and their account's id.
 pub fn invited(name: Str, role: Role = :greeter) -> (TestClient, Text) {
-  (boss, since) = (organizer(), checkpoint())
-  boss.send(Server.team.invite(name, "{name.lower_ascii()}@example.com", role))
-  anonymous().send(Server.reset.set_password(mailed_code(name, since), "a-password"))
+  boss = organizer()
+  use_link(send_link(boss, name, role))
   (signed_in(name), id_of(boss, name))
+}
+
+// Returns the link's code.
+fn send_link(sender: TestClient, name: Str, role: Role) -> Text {
+  since = checkpoint()
+  sender.send(Server.team.invite(name, "{name.lower_ascii()}@example.com", role))
+  mailed_code(name, since)
+}
+
+fn use_link(code: Str) {
+  anonymous().send(Server.reset.set_password(code, "a-password"))
 }
 
 fn id_of(boss: TestClient, name: Str) -> Text {
@@ -115,5 +125,37 @@ test "an organizer promotes someone, or enables them, after saying yes" with sce
     office.click("Enable: ann@example.com")
     office.click("Let them sign in")
     expect signed_in("ann").send(Server.team.list()).size == 2
+  })
+}
+
+test "disabling or demoting an organizer withdraws the unused links that they sent last"
+    with scenarios, test_tabs {
+  (is_disabled, role) = (each(true, false), each(Role.organizer, Role.greeter))
+  play(() => {
+    (olga, (cy, cy_id)) = (organizer(), invited("Cy", :organizer))
+    [dees, eves, _] =
+      ["Dee", "Eve", "Fay"].map(name => send_link(cy, name, role)) else panic("there are three")
+    use_link(dees)
+    fays = send_link(olga, "Fay", role)
+    scenarios.kill()
+    scenarios.start([])
+
+    office = olga.open_tab("/team")
+    office.click(
+      if is_disabled { "Disable: cy@example.com" } else { "Make greeter: cy@example.com" }
+    )
+    expect use_link(eves) fails e and e.code == "bad-link"
+    expect office.texts(css(".people h3")) == ["Organizer", "Cy", "Dee", "Fay"]
+
+    olga.send(Server.team.set_disabled(cy_id, false))
+    olga.send(Server.team.set_role(cy_id, :organizer))
+    office.reload()
+    expect use_link(eves) fails e and e.code == "bad-link"
+    expect office.texts(css(".people h3")) == ["Organizer", "Cy", "Dee", "Fay"]
+
+    use_link(fays)
+    for name in ["Dee", "Fay"] {
+      expect signed_in(name).send(Server.account.me()).is_organizer == (role is :organizer)
+    }
   })
 }
