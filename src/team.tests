@@ -1,3 +1,4 @@
+import sim
 import test_tabs { becomes_true, css, open_tab }
 import server/scenarios { TestClient, anonymous, checkpoint }
 import ./account { join_by_form, joined, mailed_code, signed_in }
@@ -156,6 +157,87 @@ test "disabling or demoting an organizer withdraws the unused links that they se
     use_link(fays)
     for name in ["Dee", "Fay"] {
       expect signed_in(name).send(Server.account.me()).is_organizer == (role is :organizer)
+    }
+  })
+}
+
+type Sender = cy | di
+type Invitee = eve | fay | gus
+
+type TeamStep =
+  | send(Sender, Invitee, Role)
+  | accept(Invitee)
+  | withdraw(Invitee)
+  | set_role(Sender, Role)
+  | set_disabled(Sender, Bool)
+
+// Sending comes most often, so that there are links to lose.
+fn likely_team_step() -> TeamStep {
+  (sender, invitee, role) = (sim.one_of(Sender.all), sim.one_of(Invitee.all), sim.one_of(Role.all))
+  match Sim.below(12) {
+    0 => :accept(invitee)
+    1 => :withdraw(invitee)
+    2 => :set_role(sender, role)
+    3 => :set_disabled(sender, true)
+    4 | 5 => :set_role(sender, :organizer)
+    6 | 7 => :set_disabled(sender, false)
+    else => :send(sender, invitee, role)
+  }
+}
+
+test "a link works just as long as its last sender has stayed an organizer" (_run: u32)
+    with scenarios {
+  set_time_limit(5m)
+  play(() => {
+    olga = organizer()
+    ids = Sender.all.map(it => invited(it.name, :organizer).1)
+    var demoted = Set<Sender>(), disabled = Set<Sender>(), accepted = Set<Invitee>()
+    var working = Map<Invitee, (Sender, Text)>(), codes = List<Text>()
+    for _ in 0..24 {
+      match likely_team_step() {
+        :send(sender, invitee, role) => {
+          if demoted.has(sender) or disabled.has(sender) or accepted.has(invitee) { continue }
+          code = send_link(signed_in(sender.name), invitee.name, role)
+          working[invitee] = (sender, code)
+          codes.push(code)
+        }
+        :accept(invitee) => {
+          use_link((working.swap_remove(invitee) else continue).1)
+          accepted.add(invitee)
+        }
+        :withdraw(invitee) => {
+          _ = working.swap_remove(invitee) else continue
+          olga.send(Server.team.withdraw(id_of(olga, invitee.name)))
+        }
+        :set_role(sender, role) => {
+          olga.send(Server.team.set_role(ids[Int(sender)], role))
+          if role is :organizer { demoted.swap_remove(sender) } else { demoted.add(sender) }
+        }
+        :set_disabled(sender, is_disabled) => {
+          olga.send(Server.team.set_disabled(ids[Int(sender)], is_disabled))
+          if is_disabled { disabled.add(sender) } else { disabled.swap_remove(sender) }
+        }
+      }
+
+      working.retain((_, link) => not demoted.has(link.0) and not disabled.has(link.0))
+      team = olga.send(Server.team.list())
+      for invitee in Invitee.all {
+        expected = if accepted.has(invitee) {
+          some(false)
+        } else {
+          working.get(invitee).map(_ => true)
+        }
+
+        expect team.first_where(it => it.name == invitee.name)?.is_invited == expected
+      }
+    }
+
+    for code in codes {
+      if working.any((_, link) => link.1 == code) {
+        use_link(code)
+      } else {
+        expect use_link(code) fails e and e.code == "bad-link"
+      }
     }
   })
 }
