@@ -16,8 +16,6 @@ The brief leaves these open. Each says what the app does today.
   date stays on the Invited list, and isn't ranked again for the new one.
 - **Should "Clear" bring back the earlier answer about joining?** It doesn't. Any greeter can clear
   "joined" or "not now", to correct a slip, and the person may then be asked.
-- **Should disabling an organizer end the links that they've sent?** It doesn't, so one who has sent
-  a link to another address of theirs can come back. The Team screen shows it, to be withdrawn.
 - **Should anyone be able to create an account?** They can, and wait to be let in. Such accounts can
   be disabled but not removed, so they could crowd the Team screen. share/joining.stet turns it off.
 
@@ -30,6 +28,7 @@ Who may see and do what:
 - An organizer does all that a greeter does. Only an organizer posts, changes or calls off a night,
   removes a newcomer, corrects the sky list, or lets a greeter in.
 - Only an organizer can record what was seen.
+- A link stops working once the organizer who sent it is disabled or demoted.
 
 Wishes and joining:
 - A wish is met only when the person attended a night on which that target was actually seen.
@@ -97,3 +96,5 @@ Invitations:
   server's files for a day or two, and stay in any backup.
 - Any greeter can log a reply, and the last one to reach the server stands.
 - The Team screen asks before it promotes someone to organizer, or enables them again.
+- Disabling or demoting an organizer withdraws each unused link that they were the last to send.
+  Enabling or promoting them again brings none back. People who have already used their link stay.

@@ -16,6 +16,7 @@ Open http://127.0.0.1:8081 and sign in with those, as the first organizer. Add g
 
 - Once an invitation is taken back, only the greeter who made it can invite that person to that night. That holds even if the greeter has since been disabled, when nobody can. The person can still be checked in, and invited to other nights.
 - That doesn't cover an invitation that was taken back before the release of January 2027, since nothing was saved of it. Nor does it cover someone who is removed and recorded again, who is a new person to the app.
+- Disabling or demoting an organizer withdraws each unused link that they were the last to send. People who have already used their link stay. So do links that were sent before the release of January 2027, since their senders weren't saved. Look for both on the Team screen, where a link that's sent again does get a sender.
 
 ## What's proved
 
@@ -57,7 +58,7 @@ The compiler also checks that a newcomer's saved name, contact details and note 
 
 ## What's only checked as it runs
 
-That only an organizer can set someone else's name is checked on every save, and isn't proved.
+That only an organizer can set someone else's name is checked on every save, and isn't proved. The same goes for no unused link being left from an organizer who is disabled or demoted. That sending a link saves its sender, and that a withdrawn link is refused, are only tested.
 
 ## What's only tested
 

@@ -17,6 +17,24 @@ pub fn sets_only_own_name(before: State, after: State, tx: Tx) -> Bool {
   after.names.all_changes(before.names, (id, _, _) => is_organizer(tx) or id == tx.user_id)
 }
 
+// A link is in the name of whoever sent it, and that isn't forgotten while it could still be used.
+pub fn keeps_link_senders(before: State, after: State, tx: Tx) -> Bool {
+  after.link_senders.all_changes(before.link_senders, (invitee, _, row) => {
+    if row is some(sender) { sender == tx.user_id } else { not has_unused_link(tx, invitee) }
+  })
+}
+
+// This walks every link, since disabling or demoting someone changes none of the State's rows.
+pub fn links_are_from_organizers(after: State, tx: Tx) -> Bool {
+  after.link_senders.all().to_list().all(((invitee, sender_id)) => {
+    if not has_unused_link(tx, invitee) { return true }
+    sender = tx.members.get(sender_id) else return false
+    not sender.disabled and sender.role >= Role.organizer.rank()
+  })
+}
+
+fn has_unused_link(tx: Tx, user_id: Str) -> Bool { tx.members.get(user_id)?.invited == true }
+
 pub fn keeps_sky_list(before: State, after: State, tx: Tx) -> Bool {
   after.targets.all_changes(before.targets, (_, old_target, new_target) => {
     new_target is not none and if old_target is none { is_greeter(tx) } else { is_organizer(tx) }

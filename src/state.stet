@@ -32,6 +32,10 @@ pub TakenBackIndexes is store.Indexes<(Text, Text), TakenBack> {
 pub type State {
   // By user id. Show these to others, and not email addresses.
   pub names: store.Table<Text, Name> = store.Table(),
+
+  // The id of the organizer who last sent each user a link to join. The row stays once it's used.
+  pub link_senders: store.Table<Text, Text> = store.Table(),
+
   pub targets: store.Table<Text, AddedTarget> = store.Table(),        // by id
   pub nights: store.Table<Text, Night> = store.Table(),               // by id
   pub newcomers: store.Table<Text, Newcomer> = store.Table(),         // by id
@@ -74,6 +78,7 @@ pub State is saved_state.Stored {
     // A new table won't compile until it's listed here, as a reminder to give it a rule.
     State {
       names: _,
+      link_senders: _,
       targets: _,
       nights: _,
       newcomers: _,
@@ -86,6 +91,11 @@ pub State is saved_state.Stored {
     tx.guard_rule(
       "only an organizer can set someone else's name",
       rules.sets_only_own_name(before, after, tx),
+    )
+
+    tx.guard_rule(
+      "no unused link outlasts its sender's being an organizer",
+      rules.keeps_link_senders(before, after, tx) and rules.links_are_from_organizers(after, tx),
     )
 
     kept_sky_list = tx.keeps_rule(

@@ -69,6 +69,27 @@ test "only an organizer can set someone else's name" {
   expect is_allowed(:organizer, db => db.names.put("ann", "Ann"))
 }
 
+type SenderIs = organizer | demoted | disabled
+
+test "no unused link outlasts its sender's being an organizer" {
+  (sender_is, is_forgotten) = (each(SenderIs.all), each(false, true))
+  var tx = saved_state.fake_tx("bo", now, Role.organizer.rank())
+  permission = members.allowed_by_app()
+  cy = members.add_account(edit tx, "cy", members.no_password(), database).id
+  eve = members.add_account(edit tx, "eve", members.no_password(), database).id
+  role: Role = if sender_is is :demoted { :greeter } else { :organizer }
+  members.set_role(edit tx, cy, role.rank(), permission, database)
+  if sender_is is :disabled { members.disable(edit tx, cy, permission, database) }
+
+  var before = sample_state()
+  before.link_senders.insert(eve, cy)
+  var after = copy before
+  if is_forgotten { after.link_senders.remove(eve) }
+  saved_state.run_rules(before, after, edit tx)
+  expect (tx.broken_rule is none) == (sender_is is :organizer and not is_forgotten)
+  expect not is_allowed(:organizer, db => db.link_senders.put("eve", "cy"))
+}
+
 test "greeters add targets, only an organizer corrects one, and none is removed" {
   veil = AddedTarget { name: "Veil Nebula", kind: :nebula }
   expect is_allowed(:greeter, db => db.targets.put("veil", veil))

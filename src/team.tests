@@ -1,4 +1,5 @@
 import sim
+import tasks
 import test_tabs { becomes_true, css, open_tab }
 import server/scenarios { TestClient, anonymous, checkpoint }
 import ./account { join_by_form, joined, mailed_code, signed_in }
@@ -158,6 +159,60 @@ test "disabling or demoting an organizer withdraws the unused links that they se
     for name in ["Dee", "Fay"] {
       expect signed_in(name).send(Server.account.me()).is_organizer == (role is :organizer)
     }
+  })
+}
+
+test "a link that's sent just as its sender is disabled or demoted doesn't survive" with scenarios {
+  is_disabled = each(true, false)
+  play(() => {
+    (olga, (cy, cy_id)) = (organizer(), invited("Cy", :organizer))
+    attempts = [
+      (copy cy, Server.team.invite("Eve", "eve@example.com", :organizer)),
+      (
+        copy olga,
+        if is_disabled {
+          Server.team.set_disabled(cy_id, true)
+        } else {
+          Server.team.set_role(cy_id, :greeter)
+        },
+      ),
+    ]
+    statuses = simulate(
+      only: [],
+      () => tasks.map_index(2, i => attempts[i].0.post_call(attempts[i].1).status()),
+    )
+    expect statuses[0] is 200 | 401 | 403 and statuses[1] == 200
+    expect olga.send(Server.team.list()).map(it => it.name) == ["Organizer", "Cy"]
+  })
+}
+
+test "a link that's used just as its sender is disabled either lets them in or is refused"
+    with scenarios {
+  play(() => {
+    (olga, (cy, cy_id)) = (organizer(), invited("Cy", :organizer))
+    attempts = [
+      (anonymous(), Server.reset.set_password(send_link(cy, "Eve", :greeter), "a-password")),
+      (copy olga, Server.team.set_disabled(cy_id, true)),
+    ]
+    statuses = simulate(
+      only: [],
+      () => tasks.map_index(2, i => attempts[i].0.post_call(attempts[i].1).status()),
+    )
+    eve = olga.send(Server.team.list()).first_where(it => it.name == "Eve")
+    expect (statuses, eve?.is_invited) is ([200, 200], some(false)) | ([400, 200], none)
+  })
+}
+
+test "a withdrawn link can't be had again by asking to reset the password" with scenarios {
+  play(() => {
+    (cy, cy_id) = invited("Cy", :organizer)
+    _ = send_link(cy, "Eve", :organizer)
+    organizer().send(Server.team.set_disabled(cy_id, true))
+    scenarios.wait(1h)
+    since = checkpoint()
+    anonymous().send(Server.reset.send_link("eve@example.com"))
+    scenarios.wait(1m)
+    expect since.outgoing_calls("MAIL eve@example.com").is_empty()
   })
 }
 
