@@ -14,8 +14,6 @@ The brief leaves these open. Each says what the app does today.
   waits.
 - **Should moving a night free its invitations?** It doesn't. Someone who couldn't come on the old
   date stays on the Invited list, and isn't ranked again for the new one.
-- **Should "Clear" bring back the earlier answer about joining?** It doesn't. Any greeter can clear
-  "joined" or "not now", to correct a slip, and the person may then be asked.
 - **Should anyone be able to create an account?** They can, and wait to be let in. Such accounts can
   be disabled but not removed, so they could crowd the Team screen. share/joining.stet turns it off.
 
@@ -91,6 +89,8 @@ Invitations:
 - Of those who are ready to be asked, whoever last had a wish met is listed first.
 - Someone who says "not now" to joining is still invited back for their wishes, and is ready to be
   asked again once another is met on a later night.
+- Any greeter can "Clear" what's logged about joining. It asks first, and says what it will erase. It
+  doesn't bring back an earlier answer, so the person may then be asked.
 - A night or a target can't be deleted. A night that was posted by mistake is changed or called off.
 - Removing a newcomer also removes their invitations and attendance. Their details can stay in the
   server's files for a day or two, and stay in any backup.

@@ -125,3 +125,44 @@ test "a member isn't logged as asked, and nor is someone who has just said not n
     expect boss.send(Server.newcomers.one(ida)).status.standing == standing
   })
 }
+
+test "Clear asks first, says what it will erase, and brings back no earlier answer"
+    with scenarios, test_tabs {
+  (standing, stage, question) = each(
+    (Standing.joined, Stage.joined, "Erase that Noor joined?"),
+    (Standing.not_now, Stage.not_now, "Erase that Noor said “not now”?"),
+    (Standing.asked, Stage.asked, "Erase that Noor was asked to join?"),
+  )
+  play(() => {
+    (olga, bo) = (organizer(), greeter("Bo"))
+    noor = record_newcomer(olga, "Noor", ["saturn"])
+    _ = hold_night(olga, days_ago(1), ["saturn"], seen: ["saturn"], guests: [noor])
+    if standing is :joined { log_standing(olga, noor, :not_now) }
+    log_standing(olga, noor, standing)
+
+    tab = bo.open_tab(if standing is :asked { "/" } else { "/newcomers/{noor}" })
+    tab.click("Clear: Noor")
+    expect tab.is_visible(question)
+    tab.click("Cancel")
+    expect stage_of(bo, noor) == stage
+
+    tab.click("Clear: Noor")
+    tab.click("Erase it")
+    expect stage_of(bo, noor) is :ready and tab.is_visible("I asked: Noor")
+  })
+}
+
+test "agreeing to erase one answer doesn't erase another that was logged meanwhile"
+    with scenarios, test_tabs {
+  play(() => {
+    (olga, bo) = (organizer(), greeter("Bo"))
+    noor = record_newcomer(olga, "Noor", ["saturn"])
+    log_standing(olga, noor, :not_now)
+    tab = bo.open_tab("/newcomers/{noor}")
+    tab.click("Clear: Noor")
+    log_standing(olga, noor, :joined)
+    wait(5s)
+    tab.click("Erase it")
+    expect stage_of(bo, noor) is :joined
+  })
+}

@@ -1,6 +1,7 @@
 // Where a newcomer stands on joining, and the buttons that log the next step.
 import calls
 import locale
+import widgets/dialog
 import ../../src/membership
 import ../../src/people { Person, Stage }
 import ../../src/rows { Standing }
@@ -56,6 +57,20 @@ table step_label(standing: Standing) -> Str {
   :joined  => "They joined"
 }
 
+// Finishes the question "Erase that Ida".
+table logged_event(standing: Standing) -> Str {
+  :unasked => "hasn't been asked"
+  :asked   => "was asked to join"
+  :not_now => "said “not now”"
+  :joined  => "joined"
+}
+
+fn confirm_clearing(person: Person) -> Bool {
+  question = "Erase that {person.name} {logged_event(person.status.standing)}?"
+  detail = "No earlier answer comes back. It will be as if they had never been asked to join."
+  await dialog.confirm(question, detail, accept: "Erase it", is_destructive: true)
+}
+
 pub view MembershipButtons(person: Person) {
   live decision = calls.deciding_on(person.status)
 
@@ -64,7 +79,11 @@ pub view MembershipButtons(person: Person) {
       <button
         class.ghost={step is :unasked}
         aria-label="{step_label(step)}: {person.name}"
-        on.click={await Server.membership.log(person.id, @decision.seen, step)}
+        on.click={
+          if step is not :unasked or await confirm_clearing(person) {
+            await Server.membership.log(person.id, @decision.seen, step)
+          }
+        }
       >
         {step_label(step)}
       </button>
