@@ -1,21 +1,7 @@
 # Notes
 
 ## Open questions
-The brief leaves these open. Each says what the app does today.
-
-- **How much does a cloudy night count?** It breaks ties. Someone with two unmet wishes on a night's
-  plan comes before someone with one, whatever the weather was.
-- **What is a cloudy night?** One on which nothing was seen, or on which something that the person
-  is still waiting for was planned and not seen. A night that was called off, or that has no sky
-  report yet, isn't one.
-- **Does a night count if the wish was written down afterward?** Yes. Newcomers are often recorded
-  after their first night, so the order makes no difference.
-- **May someone join before they've seen a wish?** Yes, if it's their own idea. It's the asking that
-  waits.
-- **Should moving a night free its invitations?** It doesn't. Someone who couldn't come on the old
-  date stays on the Invited list, and isn't ranked again for the new one.
-- **Should anyone be able to create an account?** They can, and wait to be let in. Such accounts can
-  be disabled but not removed, so they could crowd the Team screen. share/joining.stet turns it off.
+None.
 
 ## Rules that always hold
 Who may see and do what:
@@ -53,6 +39,7 @@ Invitations:
 ## Other rules that a user would notice
 - A newcomer is recorded with one to five wishes, all from the sky list, and always keeps at least
   one. No two targets share a name.
+- A wish that's written down after the night on which they saw it counts as met.
 - Met wishes don't count toward the five. An edit that adds a wish is refused if it would leave more
   than five unmet.
 - Wishes follow a corrected report or check-in. If that leaves more than five unmet, they all stay,
@@ -61,6 +48,10 @@ Invitations:
   confirming. If it was met too late for their page to ask, the save is refused, and the next one asks.
 - Names are the same if they differ only in case, in the kind or the number of spaces in a gap, in
   the style of an apostrophe, a quote or a dash, or in invisible characters. Accents count.
+- A cloudy night is one on which nothing was seen, or on which something that the person is still
+  waiting for was planned and not seen. A night that was called off, or has no sky report, isn't one.
+- Cloudy nights only break ties. Someone with two unmet wishes on a night's plan comes before
+  someone with one, whatever the weather was.
 - A night's ranking has the people who have an unmet wish on its plan. It leaves out members, and
   whoever is already invited or checked in. After wishes and cloudy nights, someone who has had no
   wish met comes first, then whoever has had more cloudy nights, and then whoever was recorded
@@ -82,10 +73,13 @@ Invitations:
   correction, but someone who has already been asked to join stays asked.
 - A night may be posted, or moved, up to two years back or ahead. Its time is shown in the device's
   time zone.
+- Moving a night doesn't free its invitations. Someone who couldn't come on the old date stays on
+  the Invited list, and isn't ranked again for the new one.
 - Changing a night's plan leaves it called off, or keeps its report. Putting a night back on does
   nothing unless it's called off.
 - A night that someone is checked in at, or that has a report, can't be called off or moved into the
   future.
+- Someone may join before a wish is met, if it's their own idea. It's the asking that waits.
 - Of those who are ready to be asked, whoever last had a wish met is listed first.
 - Someone who says "not now" to joining is still invited back for their wishes, and is ready to be
   asked again once another is met on a later night.
@@ -95,6 +89,7 @@ Invitations:
 - Removing a newcomer also removes their invitations and attendance. Their details can stay in the
   server's files for a day or two, and stay in any backup.
 - Any greeter can log a reply, and the last one to reach the server stands.
+- Anyone may create an account, and wait to be let in. It can be disabled, but not removed.
 - The Team screen asks before it promotes someone to organizer, or enables them again.
 - Disabling or demoting an organizer withdraws each unused link that they were the last to send.
   Enabling or promoting them again brings none back. People who have already used their link stay.

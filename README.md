@@ -71,7 +71,7 @@ Everything else, including all that the page shows.
 
 ## Finding your way
 
-- NOTES.md has the open questions about the brief, and the rules in full.
+- NOTES.md has the rules in full.
 - src/ is the server. Start with rows.stet, state.stet and rules.stet, and then wishes.stet, people.stet and ranking.stet. access.stet says who may see what.
 - site/ is the page, which starts in site/src/app.stet. share/ has the classic targets and the Moon's phase.
 - Wishes and plans are ticked on tiles, and not in the combobox's MultiSelect, so that a newcomer can point at a picture. Only the newcomers are in a data_table. A night's lists and the team are plain lists, since they have no columns to sort by.
