@@ -8,8 +8,8 @@ pub fn targets_exist(before: State, after: State) -> Bool {
     and after.nights.all_new_values(before.nights, it => it.seen(), ids => after.has_targets(ids))
 }
 
-// An edit can't break this, since it leaves the key alone. Nights are never removed, and
-// `removals_leave_nothing` covers newcomers.
+// An edit can't break this, since it leaves the key alone, and so does taking back an invitation.
+// Nights are never removed, and `removals_leave_nothing` covers newcomers.
 pub fn guests_exist(before: State, after: State) -> Bool {
   after.visits.all_changes(before.visits, (key, old_row, _) => {
     old_row is not none or (after.newcomers.has(key.0) and after.nights.has(key.1))
@@ -18,7 +18,9 @@ pub fn guests_exist(before: State, after: State) -> Bool {
       old_row is not none or (after.nights.has(key.0) and after.newcomers.has(key.1))
     })
     and after.taken_back.all_changes(before.taken_back, (key, old_row, _) => {
-      old_row is not none or (after.nights.has(key.0) and after.newcomers.has(key.1))
+      old_row is not none
+        or before.invitations.has(key)
+        or (after.nights.has(key.0) and after.newcomers.has(key.1))
     })
 }
 

@@ -30,11 +30,8 @@ export mutation invite(user: User, edit db: State, edit tx: Tx, night_id: Text, 
 
 spec fn can_invite(db: State, user_id: Str, now: Moment, night_id: Str, newcomer_id: Str) -> Bool {
   db.invitations.row((night_id, newcomer_id)) is none
-    and (if db.taken_back.row((night_id, newcomer_id)) is some(earlier) {
-      earlier.inviter == user_id
-    } else {
-      true
-    })
+    and (db.taken_back.row((night_id, newcomer_id)) is none
+      or db.taken_back.row((night_id, newcomer_id))?.inviter == user_id)
     and db.nights.row(night_id) is some(posted)
     and posted.outcome is :pending
     and now < posted.starts + 6h
