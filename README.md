@@ -38,13 +38,14 @@ The proofs are about the server. They take Stet's store and sign-in on trust, an
 
 **What the page is sent** agrees with the saved rows, whenever these queries answer. That they do answer a greeter is only tested.
 - A wish shows as met exactly when the person attended a night on which that target was seen, and has the date of the first such night (src/people.stet). That's claimed of the list of newcomers, a newcomer's own screen and the two lists below.
-- The list of newcomers leaves nobody out. A night's guest list has exactly those who were invited or came, and is right about who came and which invitations are the greeter's own. The replies and the inviters' names on it are only tested.
+- The list of newcomers leaves nobody out. A night's guest list has exactly those who were invited or came, and is right about who came and which invitations are the greeter's own. The replies and the inviters' names on it are only tested, and so is the note of who alone can invite someone.
 - The first screen's list of who to ask has everyone who is ready, once each, and nobody else (src/overview.stet). They may be contacted, and either have a met wish and nothing logged about joining, or first saw a wish on a night that began after they said "not now". Whoever last had a wish met is first. The screen's other lists and its figures are only tested.
 - A night's list of who to invite has exactly those who may be contacted, haven't joined, aren't yet invited or checked in, and have an unmet wish on its plan, once each (src/guests.stet). It's in order of those wishes, and having come on a cloudy night wins a tie.
 - The later tie-breaks are proved of the function that sorts that list (src/ranking.stet). One of them is how many cloudy nights someone has had. Whether they've had any is proved, but the number is only tested.
 
 **These mutations save what was asked,** whenever they're accepted. The claims are on today's mutations, so a new one needs its own.
 - Recording or editing a newcomer saves their wishes, and whether they may be contacted. Recording one at a night checks them in. Saving their name, contact details and note is only tested.
+- An edit removes no met wish unless it names that wish as confirmed. That the page asks before it does so is only tested.
 - Removing a newcomer removes them, and leaves everyone else's attendance and invitations alone.
 - Logging a reply saves it.
 - Logging a decision about joining saves it, with who logged it and when.
@@ -65,6 +66,7 @@ That only an organizer can set someone else's name is checked on every save, and
 Everything else, including all that the page shows.
 - Scenes open the real page against the real server for several people at once, with races, lost replies, stale screens, crashes and restarts. Each race is only tried in about ten orders.
 - src/model_scenes.tests takes random steps on the server and on a plain model of NOTES.md. After each, it compares what was accepted, each person's wishes, stage and cloudy nights, and each night's lists.
+- src/team.tests sends, uses and withdraws links at random, while their senders are demoted, disabled and restored, and then tries every link.
 - src/names.tests types generated names as different keyboards would, and expects each to count as the same name.
 - src/state.tests breaks each rule on purpose, since a rule that allowed too much would still be proved.
 - src/access.tests tries every route as a waiting account, a greeter and someone who has been disabled. It also compares what an outsider is sent with and without a newcomer, or an invitation.
