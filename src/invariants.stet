@@ -8,7 +8,7 @@ pub fn targets_exist(before: State, after: State) -> Bool {
     and after.nights.all_new_values(before.nights, it => it.seen(), ids => after.has_targets(ids))
 }
 
-// An edit can't break this, since it leaves the key alone, and so does taking back an invitation.
+// Neither an edit nor taking back an invitation can break this, since they leave the key alone.
 // Nights are never removed, and `removals_leave_nothing` covers newcomers.
 pub fn guests_exist(before: State, after: State) -> Bool {
   after.visits.all_changes(before.visits, (key, old_row, _) => {

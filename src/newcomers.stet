@@ -68,7 +68,10 @@ export mutation record(
   claim if succeeds and night_id is some(chosen) { db.visits.row((result, chosen)) is not none }
 
   // The name is nobody else's. The proof of that rule goes by these two claims.
-  claim if succeeds { rules.name_in(db.profiles.row(result)) == names.key(details.name) }
+  claim if succeeds {
+    rules.name_in(db.profiles.row(result)) == names.key(details.name)
+  }
+
   claim if succeeds {
     every other: Text {
       if other != result and db.newcomers.row(other) is not none {

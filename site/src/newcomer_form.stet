@@ -65,27 +65,17 @@ view EditNewcomerScreen(id: Text) at "/newcomers/{id}/edit" in Shell {
   var draft = Draft.of(@details)
   var is_adding_target = false
 
-  // A greeter isn't asked, since the server refuses them and says why.
   action save(change: Edit<Details>) {
     skip if running
 
+    // A greeter isn't asked, since the server refuses them and says why.
     ticked = @draft.wishes.value() else []
-    unticked = @met.filter(target => not ticked.has(target.id))
-    if @me.is_organizer and not unticked.is_empty() {
-      names = unticked.map(target => target.name).join(" and ")
-      detail = "Only remove a met wish to correct a slip. It will stop counting toward joining."
-      question = "Remove {names} from {@details.name}'s wishes?"
-      if not await dialog.confirm(
-        question,
-        detail,
-        accept: "Remove and save",
-        is_destructive: true,
-      ) {
-        return
-      }
+    to_confirm = @met.filter(target => @me.is_organizer and not ticked.has(target.id))
+    if not to_confirm.is_empty() and not await confirm_removing(to_confirm, @details.name) {
+      return
     }
 
-    await Server.newcomers.change(id, change, unticked.map(target => target.id))
+    await Server.newcomers.change(id, change, to_confirm.map(target => target.id))
     router.replace("/newcomers/{id}")
   }
 
@@ -99,6 +89,12 @@ view EditNewcomerScreen(id: Text) at "/newcomers/{id}/edit" in Shell {
     </footer>
   </form>
   <NewTargetDialog is_open={edit @is_adding_target} on.add={@draft.wishes.push(Draft.of(value))}/>
+}
+
+fn confirm_removing(met: [Target], name: Str) -> Bool {
+  question = "Remove {met.map(target => target.name).join(" and ")} from {name}'s wishes?"
+  detail = "Only remove a met wish to correct a slip. It will stop counting toward joining."
+  await dialog.confirm(question, detail, accept: "Remove and save", is_destructive: true)
 }
 
 view DetailFields(edit details: Draft<Details>, met: [Target] = [], on.other) {
