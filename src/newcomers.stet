@@ -68,17 +68,8 @@ export mutation record(
   claim if succeeds and night_id is some(chosen) { db.visits.row((result, chosen)) is not none }
 
   // The name is nobody else's. The proof of that rule goes by these two claims.
-  claim if succeeds {
-    rules.name_in(db.profiles.row(result)) == names.key(details.name)
-  }
-
-  claim if succeeds {
-    every other: Text {
-      if other != result and db.newcomers.row(other) is not none {
-        rules.name_in(db.profiles.row(other)) != names.key(details.name)
-      }
-    }
-  }
+  claim if succeeds { db.profiles.differs_only_at((old db).profiles, result) }
+  claim if succeeds { rules.takes_nobodys_name(old db, db, result) }
 
   greeter = access.as_greeter(user)
   id = tx.new_id()
@@ -124,7 +115,7 @@ export mutation change(
     }
   }
 
-  // A new name is nobody else's. The proof of that rule goes by these two claims.
+  // A new name is nobody else's.
   claim if succeeds { rules.name_in(db.profiles.row(id)) == names.key(result.name) }
   claim if succeeds and rules.name_in((old db).profiles.row(id)) != names.key(result.name) {
     every other: Text {
@@ -133,6 +124,10 @@ export mutation change(
       }
     }
   }
+
+  // The proof of that rule goes by these two claims.
+  claim db.profiles.differs_only_at((old db).profiles, id)
+  claim if succeeds { rules.takes_nobodys_name(old db, db, id) }
 
   greeter = access.as_greeter(user)
   var newcomer = access.newcomer(db, greeter, id)

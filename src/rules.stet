@@ -116,12 +116,16 @@ pub fn adds_wishes_only_up_to_five(before: State, after: State) -> Bool {
 // Someone who was recorded twice could be invited twice. An index would do this with no walk, but
 // any code could then search it for a name.
 pub fn gives_no_name_twice(before: State, after: State) -> Bool {
-  after.profiles.all_changes(before.profiles, (id, old_row, new_row) => {
-    name = name_in(new_row)
-    name is none or name == name_in(old_row) or after.newcomers.all()
+  after.profiles.all_changes(before.profiles, (id, _, _) => takes_nobodys_name(before, after, id))
+}
+
+pub fn takes_nobodys_name(before: State, after: State, id: Str) -> Bool {
+  name = name_in(after.profiles.get(id))
+  name is none
+    or name == name_in(before.profiles.get(id))
+    or after.newcomers.all()
       .keys()
       .all(other => { other == id or name_in(after.profiles.get(other)) != name })
-  })
 }
 
 // The name, in the form in which it's compared. Only the rules and claims may call this, which
