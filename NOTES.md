@@ -36,6 +36,12 @@ Invitations:
 - Nobody who has asked not to be contacted is invited, or asked to join.
 - Invitations are ranked by unmet wishes, favoring people who came on a cloudy night.
 
+Telling guests of a change:
+- Every guest who needs telling is on their greeter's list and every organizer's, and nobody else is.
+- Nobody is logged as told of a change that the teller wasn't shown.
+- Only a guest's greeter or an organizer may write to them about a change, or log them as told.
+- While a night is on, no reply for another start is counted.
+
 ## Other rules that a user would notice
 - A newcomer is recorded with one to five wishes, all from the sky list, and always keeps at least
   one. No two targets share a name.
@@ -58,9 +64,34 @@ Invitations:
   first.
 - Someone whose invitation was taken back leaves the Invited list, and is ranked as before. Other
   greeters see "Only Ann can invite them to this night" in place of Invite.
-- A message loses its buttons for sending once its guest has declined contact, or its night is over
-  or called off. The draft follows a change of plan. One that the greeter has reworded warns of a
-  new time or place instead, and is kept until the page is reloaded.
+- An invitation's message loses its buttons for sending once its guest has declined contact, or its
+  night is over or called off. The draft follows a change of plan. One that the greeter has reworded
+  warns of a new time or place instead, and is kept until the page is reloaded.
+- A guest has last heard a start, a place, and whether the night is on. At first that's the night as
+  it stood when they were invited. A night that has been reported counts as on.
+- They need telling if it's off and they last heard that it's on, or if it's on and they last heard
+  that it's off, or another start or place. That ends six hours after the later of the two starts.
+- Nobody needs telling who is checked in there, whose invitation was taken back, or who has asked not
+  to be contacted. Someone who said "Can't come" needs it only while that reply is out of date.
+- A reply is out of date while the night is on and its guest last heard another start, or that it's
+  off. It's shown as out of date and counted as "No reply", and counts again if the change is undone.
+  Meanwhile no reply can be logged for them, not even a first one or "No reply".
+- Telling someone whose reply is out of date sets it to "No reply". Any other telling keeps it.
+- "Guests to tell" is in order of the earlier of the two starts, then those who said "Coming", even if
+  that's out of date, then by name, ignoring case and accents. Nobody on it is also under "Your
+  invitations with no reply".
+- Told logs that they've heard the night as it now stands, with who told them and when. Writing
+  doesn't. It's refused if the start, the place or being on differs from what the screen showed.
+  Otherwise it changes nothing for someone who doesn't need telling.
+- Told is also refused if they still need telling, but have heard something else since the screen
+  showed them. If a row changes while it's on the screen, the next press of Told is stopped, once.
+- A message about a change asks "Can you come?" only if the reply will start afresh. If the night is
+  on and over, it says instead that it has already been held.
+- That message loses its buttons for sending once its guest no longer needs telling. A reworded one
+  warns of any later change. It's kept until the page is reloaded or the guest is told.
+- On the Invited list, Write drafts the change for a guest who needs telling, in place of the
+  invitation. A called-off night opens on that list.
+- The question before calling off a night says how many guests will then need telling.
 - Finding someone by name offers up to 20 matches: the exact name, then those that start with what
   was typed, and then the rest.
 - Check-in opens two hours before a night starts, and never closes, so that it can be caught up on.
@@ -88,7 +119,8 @@ Invitations:
 - A night or a target can't be deleted. A night that was posted by mistake is changed or called off.
 - Removing a newcomer also removes their invitations and attendance. Their details can stay in the
   server's files for a day or two, and stay in any backup.
-- Any greeter can log a reply, and the last one to reach the server stands.
+- Any greeter can log a reply, and the last one to reach the server stands. But it's refused if the
+  guest has been told of another start since the screen showed them, as it would be for the old one.
 - Anyone may create an account, and wait to be let in. It can be disabled, but not removed.
 - The Team screen asks before it promotes someone to organizer, or enables them again.
 - Disabling or demoting an organizer withdraws each unused link that they were the last to send.
