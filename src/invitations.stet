@@ -3,7 +3,7 @@ import calls { Seen }
 import server/backend { Tx, User }
 import ./access { Greeter }
 import ./account
-import ./rows { Invitation, Reply, Stamp, TakenBack }
+import ./rows { Invitation, News, Reply, Stamp, TakenBack }
 import ./state { State }
 
 // An invitation as the page shows it.
@@ -19,13 +19,19 @@ export mutation invite(user: User, edit db: State, edit tx: Tx, night_id: Text, 
   claim succeeds
     == (access.is_let_in(user) and can_invite(old db, user.id, tx.now, night_id, newcomer_id))
   claim if succeeds {
-    db.invitations.row((night_id, newcomer_id))
-      == Invitation { made: Stamp { by: user.id, at: tx.now }, reply: :awaited }
+    db.nights.row(night_id) is some(night)
+      and db.invitations.row((night_id, newcomer_id)) == Invitation {
+        made: Stamp { by: user.id, at: tx.now },
+        reply: :awaited,
+        heard: News { starts: night.starts, place: night.place, is_on: true },
+      }
   }
 
-  check_can_invite(db, access.as_greeter(user), tx.now, night_id, newcomer_id)
+  greeter = access.as_greeter(user)
+  check_can_invite(db, greeter, tx.now, night_id, newcomer_id)
+  heard = access.night(db, greeter, night_id).news()
   made = Stamp { by: user.id, at: tx.now }
-  db.invitations.insert((night_id, newcomer_id), Invitation { made })
+  db.invitations.insert((night_id, newcomer_id), Invitation { made, heard })
 }
 
 spec fn can_invite(db: State, user_id: Str, now: Moment, night_id: Str, newcomer_id: Str) -> Bool {

@@ -4,7 +4,7 @@ import server/backend { Now, Tx, User }
 import ../share/sky { Target }
 import ./access { Greeter }
 import ./outcomes { Report }
-import ./rows { Night, Note, Place, PlannedTargets }
+import ./rows { News, Night, Note, Place, PlannedTargets }
 import ./state { State }
 
 pub data Plan { starts: Moment, place: Place, note: Note, planned: List<Text> }
@@ -76,7 +76,8 @@ export mutation post(user: User, edit db: State, edit tx: Tx, plan: Plan) -> Tex
   check_start(starts, tx.now)
   planned = checked_targets(db, plan.planned)
   id = tx.new_id()
-  db.nights.insert(id, Night { starts, place, note, planned })
+  first_news = News { starts, place, is_on: true }
+  db.nights.insert(id, Night { starts, place, note, planned, first_news })
   id
 }
 

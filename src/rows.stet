@@ -1,5 +1,6 @@
 // The rows that the server saves. A form shows the message that follows each `where`.
 import email { Email }
+import server/store
 import ../share/sky { Kind }
 
 pub type Name = Text
@@ -24,12 +25,52 @@ pub type PlannedTargets = List<Text> where it.size >= 1
 
 pub type Outcome = pending | called_off | reported(seen: List<Text>)
 
+// What a guest has to know about a night.
+pub data News { starts: Moment, place: Place, is_on: Bool }
+
 pub data Night {
   starts: Moment,
   place: Place,
   note: Note,
   planned: PlannedTargets,
   outcome: Outcome = :pending,
+
+  // How it stood when it was posted, or else at the upgrade that added this. It never changes.
+  first_news: News,
+}
+
+pub Night is store.Row {
+  version = 2
+
+  fn upgrade(take old: NightV1) -> Night {
+    Night {
+      first_news: News {
+        starts: old.starts,
+        place: old.place,
+        is_on: old.outcome is not :called_off,
+      },
+      starts: old.starts,
+      place: old.place,
+      note: old.note,
+      planned: old.planned,
+      outcome: old.outcome,
+    }
+  }
+}
+
+// A night as it was saved before the app kept track of what each guest has heard.
+pub data NightV1 {
+  starts: Moment,
+  place: Place,
+  note: Note,
+  planned: PlannedTargets,
+  outcome: Outcome = :pending,
+}
+
+pub NightV1 is store.Row
+
+pub fn Night.news(self) -> News {
+  News { starts: @starts, place: @place, is_on: @outcome is not :called_off }
 }
 
 pub fn Night.seen(self) -> List<Text> {
@@ -77,8 +118,15 @@ pub data Visit { logged: Stamp }
 
 pub type Reply = awaited | coming | cannot_come
 
-// `had_reply` remembers that an earlier reply was logged, since `reply` can be cleared.
-pub data Invitation { made: Stamp, reply: Reply = :awaited, had_reply: Bool = false }
+pub data Invitation {
+  made: Stamp,
+  reply: Reply = :awaited,
+  had_reply: Bool = false,  // An earlier reply was logged, since `reply` can be cleared.
+  heard: News? = none,      // It's none if an earlier release saved the row, so call `last_heard`.
+  told: Stamp? = none,      // Who last told them of a change.
+}
+
+pub fn Invitation.last_heard(self, night: Night) -> News { @heard else night.first_news }
 
 pub fn Invitation.was_answered(self) -> Bool { @reply is not :awaited or @had_reply }
 

@@ -6,7 +6,7 @@ import ../share/sky
 import ./names
 import ./people
 import ./roles { Role }
-import ./rows { Invitation, Newcomer, Profile }
+import ./rows { Invitation, Newcomer, Profile, Stamp }
 import ./state { State }
 import ./wishes
 
@@ -207,6 +207,26 @@ pub fn invites_only_in_time_and_with_consent(before: State, after: State, tx: Tx
     old_row is not none
       or (after.nights.get(key.0)?.is_over(tx.now) == false
         and after.newcomers.get(key.1)?.may_contact == true)
+  })
+}
+
+// Otherwise a guest could drop off "Guests to tell" with nobody answering for having told them.
+pub fn guests_hear_only_when_told(before: State, after: State, tx: Tx) -> Bool {
+  after.invitations.all_changes(before.invitations, (key, old_row, new_row) => {
+    edited = new_row else return true
+    is_current = after.nights.get(key.0) is some(night) and edited.last_heard(night) == night.news()
+    was = old_row else return is_current and edited.told is none
+    (edited.heard, edited.told) == (was.heard, was.told)
+      or (is_current
+        and edited.told == Stamp { by: tx.user_id, at: tx.now }
+        and (is_organizer(tx) or was.made.by == tx.user_id))
+  })
+}
+
+// It's what the guests of an earlier release have heard.
+pub fn keeps_first_news(before: State, after: State) -> Bool {
+  after.nights.all_changes(before.nights, (_, old_night, new_night) => {
+    old_night is none or new_night?.first_news == old_night?.first_news
   })
 }
 

@@ -197,6 +197,12 @@ pub State is saved_state.Stored {
     )
     proved require kept_invitations
 
+    kept_hearing = tx.keeps_rule(
+      "what a guest has heard changes only when their greeter or an organizer tells them",
+      rules.guests_hear_only_when_told(before, after, tx) and rules.keeps_first_news(before, after),
+    )
+    proved require kept_hearing
+
     kept_asking = tx.keeps_rule(
       "nobody is asked to join unless they're ready",
       rules.asks_only_the_ready(before, after),

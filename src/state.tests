@@ -1,14 +1,23 @@
 // These tests break each rule on purpose. The mutations never do, so nothing else would notice if a
 // rule were weakened or removed.
 import ./access
-import ./rows { Membership, Outcome, Stamp, Standing, Wishes }
+import ./rows { Membership, News, Outcome, Stamp, Standing, Wishes }
 
 const crab = AddedTarget { name: "Crab Nebula", kind: :nebula }
 
 const now = Moment.from_ms(1_800_000_000_000)
 
+// The sample's next night. Each of the others was posted like this too, and then moved.
+const as_posted = News { starts: now + 24h, place: "Hilltop", is_on: true }
+
 fn night_in(time: Duration) -> Night {
-  Night { starts: now + time, place: "Hilltop", note: "", planned: ["saturn"] }
+  Night {
+    starts: now + time,
+    place: "Hilltop",
+    note: "",
+    planned: ["saturn"],
+    first_news: as_posted,
+  }
 }
 
 const by_ann = Stamp { by: "ann", at: now }
@@ -297,6 +306,45 @@ test "nobody is invited to a night that's over, or after asking not to be contac
   expect not is_allowed(:greeter, db => db.invitations.put(("next", "quiet"), Invitation {
     made: by_bo,
   }))
+}
+
+const as_moved = News { ..as_posted, starts: now + 48h }
+
+// The next night has been put off by a day since Ida was given this invitation.
+fn after_a_move(invitation: Invitation) -> State {
+  var moved = sample_state()
+  moved.nights.put("next", night_in(48h))
+  moved.invitations.put(("next", "ida"), invitation)
+  moved
+}
+
+test "what a guest has heard changes only when their greeter or an organizer tells them" {
+  (role, made) = (each(Role.greeter, Role.organizer), each(by_ann, by_bo))
+  before = after_a_move(Invitation { made, heard: as_posted })
+  told = Invitation { made, heard: as_moved, told: by_bo }
+  expect is_allowed_from(before, role, db => db.invitations.put(("next", "ida"), told))
+    == (role is :organizer or made == by_bo)
+
+  for wrong in [
+    Invitation { ..told, told: none },
+    Invitation { ..told, told: by_ann },
+    Invitation { ..told, told: Stamp { by: "bo", at: now - 1s } },
+    Invitation { ..told, heard: as_posted },
+    Invitation { ..told, heard: News { ..as_moved, place: "Pier" } },
+  ] {
+    expect not is_allowed_from(before, role, db => db.invitations.put(("next", "ida"), wrong))
+  }
+
+  rewritten = Night { ..night_in(48h), first_news: as_moved }
+  expect not is_allowed_from(before, :organizer, db => db.nights.put("next", rewritten))
+}
+
+test "a new guest has heard the night as it stands, and hasn't been told of a change" {
+  (heard, told) = (each(none, some(as_posted), some(as_moved)), each(none, some(by_bo)))
+  before = after_a_move(Invitation { made: by_ann })
+  added = Invitation { made: by_bo, heard, told }
+  expect is_allowed_from(before, :greeter, db => db.invitations.put(("next", "kai"), added))
+    == (heard == as_moved and told is none)
 }
 
 test "nobody is asked to join before a wish is met, or after asking not to be contacted" {

@@ -5,7 +5,7 @@ import ./main { play }
 import ./newcomers { change_details, record_newcomer }
 import ./nights { evening, post_night }
 import ./outcomes { days_ago, report_seen }
-import ./rows { Outcome }
+import ./rows { News, Outcome }
 import ./team { organizer }
 
 // Posts a night that's over, checks the guests in and reports it. Returns its id.
@@ -77,6 +77,7 @@ fn is_cloudy(outcome: Outcome, unmet: [Text]) -> Bool {
     note: "",
     planned: ["saturn", "moon"],
     outcome,
+    first_news: News { starts: evening(1), place: "Pier", is_on: true },
   }
 
   was_cloudy(night, unmet)
