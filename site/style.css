@@ -113,6 +113,7 @@ td .pills { padding-block: .35rem }
 .came:has(:checked) { border-color: var(--primary) }
 .rank { width: 1.5rem; color: var(--muted-foreground); font: 600 1.1rem var(--font-heading); text-align: center }
 .byline { --gap: .15rem .9rem; font-size: .85rem }
+.change { font-size: .9rem }
 dialog.message { width: min(36rem, 100% - 2rem) }
 dialog.message textarea { min-height: 13rem; line-height: 1.45 }
 .steps { --gap: .4rem }

@@ -94,6 +94,10 @@ pub fn visitor_ids(db: State, _: Greeter, night_id: Str) -> List<Text> {
   db.visits.all_with_key(it => it.night, night_id).keys().map(key => key.0)
 }
 
+pub fn did_come(db: State, _: Greeter, night_id: Str, newcomer_id: Str) -> Bool {
+  db.visits.has((newcomer_id, night_id))
+}
+
 pub fn visited_night_ids(db: State, _: Greeter, newcomer_id: Str) -> List<Text> {
   db.visits.all().under(newcomer_id).keys().map(key => key.1)
 }
@@ -138,4 +142,10 @@ pub fn take_back_refusal(greeter: Greeter, saved: Invitation) -> Str? {
   }
 
   if saved.was_answered() { "They've replied, so the invitation has to stay." } else { none }
+}
+
+// Whether they may write to this guest about a change, and log them as told. An organizer may,
+// since the guest's own greeter may be away or disabled.
+pub fn may_tell(greeter: Greeter, saved: Invitation) -> Bool {
+  saved.made.by == greeter.id or greeter.is_organizer
 }

@@ -5,6 +5,7 @@ import ./invitations { Invited }
 import ./nights { NightCard }
 import ./people { Person }
 import ./state { State }
+import ./telling
 import ./wishes
 
 pub data Progress {
@@ -88,17 +89,20 @@ export query agenda(user: User, db: State, now: Now) -> Agenda {
   Agenda {
     next: coming.first(),
     to_report: all.filter(night => night.phase is :awaiting_report),
-    unanswered: coming.flat_map(night => unanswered(db, greeter, night)),
+    unanswered: coming.flat_map(night => unanswered(db, greeter, now, night)),
   }
 }
 
-// This leaves out anyone who shouldn't be chased, since they've come or asked to be left alone.
-fn unanswered(db: State, greeter: Greeter, night: NightCard) -> List<Unanswered> {
+// This leaves out anyone who shouldn't be chased, since they've come or asked to be left alone,
+// or have first to be told of a change.
+fn unanswered(db: State, greeter: Greeter, now: Moment, night: NightCard) -> List<Unanswered> {
+  posted = access.night(db, greeter, night.id)
   visitors = access.visitor_ids(db, greeter, night.id)
   access.invitee_ids(db, greeter, night.id).filter_map(id => {
     saved = access.invitation(db, greeter, night.id, id)
     if saved.made.by != greeter.id or saved.reply is not :awaited { return none }
     if visitors.has(id) or not access.newcomer(db, greeter, id).may_contact { return none }
+    if telling.needs_telling(db, greeter, now, night.id, posted, id) { return none }
 
     name = access.profile(db, greeter, id).name
     some(Unanswered { name, starts: night.plan.starts, invited: Invited(db, night.id, id, saved) })

@@ -17,6 +17,7 @@ import ./people { Status }
 import ./rows { Reply, Standing }
 import ./state { State }
 import ./targets { TargetDetails }
+import ./telling
 
 // Every export that reads or changes the club's rows, with its arguments. Add a case for a new one.
 pub type Call =
@@ -50,6 +51,7 @@ pub type Call =
   | demand
   | add_target(TargetDetails)
   | correct_target(id: Text, change: Edit<TargetDetails>)
+  | to_tell
 
 fn make(call: Call, user: User, edit db: State, edit tx: Tx, now: Now) {
   match call {
@@ -86,6 +88,7 @@ fn make(call: Call, user: User, edit db: State, edit tx: Tx, now: Now) {
     :demand => _ = targets.demand(user, db)
     :add_target(target) => _ = targets.add(user, edit db, edit tx, target)
     :correct_target(id, change) => _ = targets.correct(user, edit db, id, change)
+    :to_tell => _ = telling.list(user, db, now)
   }
 }
 

@@ -16,6 +16,7 @@ import ./reset
 import ./state { database }
 import ./targets
 import ./team
+import ./telling
 
 // To keep one user from filling the server, add `calls_per_tenant` (`stet doc OVERLOAD`).
 pub fn config() -> http.Config {
@@ -39,6 +40,7 @@ pub fn add(edit router: backend.Router) {
   reset.add_routes(edit router)
   targets.add_routes(edit router)
   team.add_routes(edit router)
+  telling.add_routes(edit router)
   backend.add_sign_out(edit router, database)
   router.background(() => account_mail.send_codes(database))
   router.background(() => account_mail.send_links(database))

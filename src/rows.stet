@@ -128,6 +128,12 @@ pub data Invitation {
 
 pub fn Invitation.last_heard(self, night: Night) -> News { @heard else night.first_news }
 
+// Whatever they've said, or would say, isn't about the night as it now stands.
+pub fn Invitation.is_out_of_date(self, night: Night) -> Bool {
+  known = @last_heard(night)
+  night.outcome is not :called_off and (not known.is_on or known.starts != night.starts)
+}
+
 pub fn Invitation.was_answered(self) -> Bool { @reply is not :awaited or @had_reply }
 
 // What's left of an invitation that was taken back. `inviter` is the id of the greeter who made it.

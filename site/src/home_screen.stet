@@ -5,6 +5,8 @@ import ../../src/guests
 import ../../src/nights { NightCard }
 import ../../src/overview { Progress, Unanswered }
 import ../../src/people { Person, Stage }
+import ../../src/telling
+import ./guests_to_tell { GuestsToTell }
 import ./invited_list { ReplyButtons }
 import ./layout { Shell }
 import ./membership_parts { MembershipButtons, stage_story }
@@ -15,6 +17,7 @@ view HomeScreen() at "/" in Shell {
   live me = await Server.account.me()
   live agenda = await Server.overview.agenda()
   live progress = await Server.overview.progress()
+  live to_tell = await Server.telling.list()
 
   <header>
     <h1>"Clear skies, {@me.name}"</h1>
@@ -23,6 +26,7 @@ view HomeScreen() at "/" in Shell {
   for night in @agenda.to_report {
     <ReportReminder night={night} is_organizer={@me.is_organizer}/>
   }
+  <GuestsToTell notices={@to_tell} is_organizer={@me.is_organizer}/>
   if @agenda.next is some(night) {
     <NextNight night={night}/>
   } else {

@@ -3,11 +3,21 @@ import icons { Icon }
 import locale
 import ../../share/moon
 import ../../src/nights { NightCard, Plan }
+import ../../src/rows { News }
 import ./target_pill { Mark, TargetPill }
 
 // Such as "Friday, March 5".
 pub fn day_name(at: Moment) -> Text {
   "{locale.moment_date(at, :weekday)}, {locale.moment_date(at, :month_and_day)}"
+}
+
+// Such as "Friday, Mar 5 at 8:00 PM".
+pub fn day_and_time(at: Moment) -> Text { "{day_name(at)} at {locale.moment_time(at)}" }
+
+pub fn time_and_place(news: News) -> Text { "{day_and_time(news.starts)}, at {news.place}" }
+
+pub fn news_label(news: News) -> Text {
+  if news.is_on { time_and_place(news) } else { "Called off ({time_and_place(news)})" }
 }
 
 pub fn moonlight(at: Moment) -> Text { "Moon {moon.percent_lit(at)}% lit" }

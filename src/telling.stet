@@ -1,0 +1,70 @@
+// Telling guests that their night has moved, or is off, or is back on. Who needs telling is never
+// saved, but worked out from what each guest last heard, so undoing a change takes them off the
+// list.
+import text_search
+import server/backend { Now, User }
+import ./access { Greeter }
+import ./account
+import ./rows { News, Night, Reply }
+import ./state { State }
+
+// What one guest last heard, and what's true now.
+pub data Change { night_id: Text, newcomer_id: Text, heard: News, current: News }
+
+// A guest who needs telling. `said` is their reply, even if it's out of date.
+pub data Notice { change: Change, name: Text, by_name: Text, said: Reply, may_tell: Bool }
+
+// "Guests to tell": a greeter's own, or everyone's for an organizer.
+export query list(user: User, db: State, now: Now) -> List<Notice> {
+  greeter = access.as_greeter(user)
+
+  // A night that's long over counts too, since a guest may have heard that it's still to come.
+  all = access.night_ids(db, greeter).flat_map(night_id => notices(db, greeter, now, night_id))
+  most_urgent_first(all.filter(it => it.may_tell))
+}
+
+fn most_urgent_first(listed: [Notice]) -> List<Notice> {
+  listed.sorted_by(
+    it => (
+      min(it.change.heard.starts, it.change.current.starts),
+      it.said is not :coming,
+      text_search.fold(it.name),
+    )
+  )
+}
+
+fn notices(db: State, greeter: Greeter, now: Moment, night_id: Str) -> List<Notice> {
+  night = access.night(db, greeter, night_id)
+  access.invitee_ids(db, greeter, night_id)
+    .filter(id => needs_telling(db, greeter, now, night_id, night, id))
+    .map(id => notice(db, greeter, night_id, night, id))
+}
+
+fn notice(db: State, greeter: Greeter, night_id: Str, night: Night, newcomer_id: Str) -> Notice {
+  saved = access.invitation(db, greeter, night_id, newcomer_id)
+  Notice {
+    change: Change { night_id, newcomer_id, heard: saved.last_heard(night), current: night.news() },
+    name: access.profile(db, greeter, newcomer_id).name,
+    by_name: account.name_of(db, saved.made.by),
+    said: saved.reply,
+    may_tell: access.may_tell(greeter, saved),
+  }
+}
+
+pub fn needs_telling(
+  db: State,
+  greeter: Greeter,
+  now: Moment,
+  night_id: Str,
+  night: Night,
+  newcomer_id: Str,
+) -> Bool {
+  saved = access.invitation(db, greeter, night_id, newcomer_id)
+  (heard, current) = (saved.last_heard(night), night.news())
+  has_news = if current.is_on { heard != current } else { heard.is_on }
+  has_news
+    and now < max(heard.starts, current.starts) + rows.night_length
+    and (saved.reply is not :cannot_come or saved.is_out_of_date(night))
+    and not access.did_come(db, greeter, night_id, newcomer_id)
+    and access.newcomer(db, greeter, newcomer_id).may_contact
+}

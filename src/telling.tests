@@ -1,0 +1,137 @@
+// The numbered cases are the ticket's.
+import calls { Edit, Seen }
+import email { Email }
+import test_tabs { css }
+import server/scenarios { TestClient, wait }
+import ./attendance { came }
+import ./guests
+import ./invitations { log_invitation, take_back_invitation }
+import ./main { play }
+import ./newcomers { Details, change_details, record_newcomer }
+import ./nights { Plan, evening, plan_for, post_night }
+import ./outcomes { call_night_off }
+import ./rows { Name }
+import ./team { greeter, invited, organizer }
+
+pub const wednesday = evening(3)
+pub const friday = evening(5)
+pub const saturday = evening(6)
+pub const sunday = evening(7)
+
+pub data Party {
+  olga: TestClient,
+  ann: TestClient,
+  bo: TestClient,
+  bo_id: Text,
+  night: Text,
+  rosa: Text,
+  ida: Text,
+  sam: Text,
+  tess: Text,
+}
+
+// It's Monday. Ann has invited Rosa, Ida and Sam to Friday's night, and Bo has invited Tess.
+pub fn friday_party() -> Party {
+  (olga, ann, (bo, bo_id)) = (invited("Olga", :organizer).0, greeter("Ann"), invited("Bo"))
+  night = olga.send(Server.nights.post(plan_for(friday, ["saturn"], "Miller's Field")))
+  tess = invite_new(bo, night, "Tess", :coming)
+  sam = invite_new(ann, night, "Sam", :cannot_come)
+  ida = invite_new(ann, night, "Ida", :awaited)
+  rosa = invite_new(ann, night, "Rosa", :coming)
+  Party { olga, ann, bo, bo_id, night, rosa, ida, sam, tess }
+}
+
+pub fn invite_new(client: TestClient, night_id: Str, name: Str, reply: Reply) -> Text {
+  details = Details {
+    name: Name.of(Text(name)) else panic("that's a name"),
+    email: Email.read("guest@example.com"),
+    phone: "555 0101",
+    wishes: ["saturn"],
+  }
+
+  id = client.send(Server.newcomers.record(details))
+  log_invitation(client, night_id, id)
+  client.send(Server.invitations.set_reply(night_id, id, reply))
+  id
+}
+
+pub fn Party.replan(self, change_it: fn(edit Plan)) {
+  shown = @olga.send(Server.nights.one(@night)).plan
+  var typed = copy shown
+  change_it(edit typed)
+  _ = @olga.send(Server.nights.change(@night, Edit.of(shown, typed)))
+}
+
+pub fn Party.move_to(self, starts: Moment) { @replan(it => it.starts = starts) }
+pub fn Party.call_off(self) { call_night_off(@olga, @night) }
+pub fn Party.put_back_on(self) { @olga.send(Server.outcomes.put_back_on(@night)) }
+
+pub fn to_tell(client: TestClient) -> List<Text> {
+  client.send(Server.telling.list()).map(it => it.name)
+}
+
+test "the first screen lists who to tell above the next night, unless there's nobody"
+    with scenarios, test_tabs {
+  play(() => {
+    party = friday_party()
+    (tab, office) = (party.ann.open_tab("/"), party.olga.open_tab("/"))
+    expect not tab.is_visible("Guests to tell") and not office.is_visible("Guests to tell")
+
+    party.replan(it => (it.starts, it.place) = (saturday, "Hilltop"))
+    wait(5s)
+    expect tab.texts(css("main h2"))[..2] == ["Guests to tell", "Next night: Saturday, Mar 6"]
+    expect tab.texts(css("#to-tell h3")) == ["Rosa", "Ida", "Sam"]
+    expect tab.texts(css("#to-tell .change > div"))[..2] == [
+      "Last heard: Friday, Mar 5 at 8:00 PM, at Miller's Field",
+      "Now: Saturday, Mar 6 at 8:00 PM, at Hilltop",
+    ]
+    expect tab.count(css("#unanswered, #to-tell .greeter")) == 0
+    expect office.texts(css("#to-tell h3")) == ["Rosa", "Tess", "Ida", "Sam"]
+    expect office.texts(css("#to-tell .greeter"))
+      == ["Invited by Ann", "Invited by Bo", "Invited by Ann", "Invited by Ann"]
+
+    party.replan(it => (it.starts, it.place) = (friday, "Miller's Field"))
+    wait(5s)
+    expect not tab.is_visible("Guests to tell") and tab.texts(css("#unanswered h3")) == ["Ida"]
+  })
+}
+
+test "the need to tell ends six hours after the later of the two starts" with scenarios {
+  starts = each(wednesday, sunday)
+  play(() => {
+    party = friday_party()
+    party.move_to(starts)
+    wait(max(starts, friday) + 6h - 1m - Clock.now())
+    expect to_tell(party.ann) == ["Rosa", "Ida", "Sam"]
+    wait(2m)
+    expect to_tell(party.ann).is_empty()
+  })
+}
+
+test "nobody needs telling who is checked in, or whose invitation was taken back" with scenarios {
+  play(() => {
+    party = friday_party()
+    party.move_to(evening(1) - 10h)
+    came(party.bo, party.night, party.rosa)
+    invitation = party.ann.send(Server.guests.list(party.night))[2].invited else panic("that's Ida")
+    party.ann.send(Server.invitations.take_back(Seen.of(invitation)))
+    expect to_tell(party.olga) == ["Tess", "Sam"]
+    party.bo.send(Server.attendance.set(party.night, party.rosa, false))
+    expect to_tell(party.olga) == ["Rosa", "Tess", "Sam"]
+  })
+}
+
+test "guests are in order of the earlier start, then who is coming, then name" with scenarios {
+  play(() => {
+    party = friday_party()
+    for name in ["Zoe", "Émile", "abe"] { _ = invite_new(party.ann, party.night, name, :awaited) }
+    party.move_to(evening(20))
+    for (name, from, to) in [("Kai", 6, 7), ("Lev", 25, 4), ("Mia", 2, 28)] {
+      other = Party { ..party, night: post_night(party.olga, evening(from), ["mars"]) }
+      _ = invite_new(party.ann, other.night, name, :awaited)
+      other.move_to(evening(to))
+    }
+
+    expect to_tell(party.ann) == ["Mia", "Lev", "Rosa", "abe", "Émile", "Ida", "Sam", "Zoe", "Kai"]
+  })
+}
