@@ -77,8 +77,7 @@ export mutation set_reply(
   claim if succeeds { db.invitations.row((night_id, newcomer_id))?.reply == reply }
 
   var invitation = access.invitation(db, access.as_greeter(user), night_id, newcomer_id)
-  invitation.had_reply = invitation.was_answered()
-  invitation.reply = reply
+  invitation.set_reply(reply)
   db.invitations.put((night_id, newcomer_id), invitation)
 }
 

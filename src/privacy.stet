@@ -17,7 +17,7 @@ import ./people { Status }
 import ./rows { Reply, Standing }
 import ./state { State }
 import ./targets { TargetDetails }
-import ./telling
+import ./telling { Change }
 
 // Every export that reads or changes the club's rows, with its arguments. Add a case for a new one.
 pub type Call =
@@ -52,6 +52,7 @@ pub type Call =
   | add_target(TargetDetails)
   | correct_target(id: Text, change: Edit<TargetDetails>)
   | to_tell
+  | log_told(Seen<Change>)
 
 fn make(call: Call, user: User, edit db: State, edit tx: Tx, now: Now) {
   match call {
@@ -89,6 +90,7 @@ fn make(call: Call, user: User, edit db: State, edit tx: Tx, now: Now) {
     :add_target(target) => _ = targets.add(user, edit db, edit tx, target)
     :correct_target(id, change) => _ = targets.correct(user, edit db, id, change)
     :to_tell => _ = telling.list(user, db, now)
+    :log_told(shown) => telling.log_told(user, edit db, edit tx, shown)
   }
 }
 

@@ -136,5 +136,10 @@ pub fn Invitation.is_out_of_date(self, night: Night) -> Bool {
 
 pub fn Invitation.was_answered(self) -> Bool { @reply is not :awaited or @had_reply }
 
+pub fn Invitation.set_reply(edit self, reply: Reply) {
+  @had_reply = @was_answered()
+  @reply = reply
+}
+
 // What's left of an invitation that was taken back. `inviter` is the id of the greeter who made it.
 pub data TakenBack { inviter: Text }

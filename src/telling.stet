@@ -1,11 +1,12 @@
 // Telling guests that their night has moved, or is off, or is back on. Who needs telling is never
 // saved, but worked out from what each guest last heard, so undoing a change takes them off the
 // list.
+import calls { Seen }
 import text_search
-import server/backend { Now, User }
+import server/backend { Now, Tx, User }
 import ./access { Greeter }
 import ./account
-import ./rows { News, Night, Reply }
+import ./rows { News, Night, Reply, Stamp }
 import ./state { State }
 
 // What one guest last heard, and what's true now.
@@ -31,6 +32,32 @@ fn most_urgent_first(listed: [Notice]) -> List<Notice> {
       text_search.fold(it.name),
     )
   )
+}
+
+// Logs that a guest has heard the night as it now stands.
+export mutation log_told(user: User, edit db: State, edit tx: Tx, shown: Seen<Change>) {
+  greeter = access.as_greeter(user)
+  Change { night_id, newcomer_id, .. } = shown.value
+  var invitation = access.invitation(db, greeter, night_id, newcomer_id)
+  if not access.may_tell(greeter, invitation) {
+    fail calls.forbidden("Only their greeter or an organizer can log them as told.")
+  }
+
+  night = access.night(db, greeter, night_id)
+  change = Change { ..shown.value, current: night.news() }
+  shown.check_unchanged(change, "The night has changed again. Tell them how it stands now.")
+  if not needs_telling(db, greeter, tx.now, night_id, night, newcomer_id) { return }
+
+  // The night may have been changed, and changed back, and someone else told them in between.
+  shown.check_unchanged(
+    Change { ..change, heard: invitation.last_heard(night) },
+    "They've heard something else meanwhile. Tell them how it stands now.",
+  )
+
+  if invitation.is_out_of_date(night) { invitation.set_reply(:awaited) }
+  invitation.heard = night.news()
+  invitation.told = Stamp { by: user.id, at: tx.now }
+  db.invitations.put((night_id, newcomer_id), invitation)
 }
 
 fn notices(db: State, greeter: Greeter, now: Moment, night_id: Str) -> List<Notice> {

@@ -1,11 +1,12 @@
 // The numbered cases are the ticket's.
 import calls { Edit, Seen }
 import email { Email }
+import tasks
 import test_tabs { css }
 import server/scenarios { TestClient, wait }
 import ./attendance { came }
 import ./guests
-import ./invitations { log_invitation, take_back_invitation }
+import ./invitations { Invited, log_invitation, take_back_invitation }
 import ./main { play }
 import ./newcomers { Details, change_details, record_newcomer }
 import ./nights { Plan, evening, plan_for, post_night }
@@ -70,6 +71,21 @@ pub fn to_tell(client: TestClient) -> List<Text> {
   client.send(Server.telling.list()).map(it => it.name)
 }
 
+// What this person's first screen shows of a guest.
+pub fn change_for(client: TestClient, name: Str) -> Seen<Change> {
+  listed = client.send(Server.telling.list()).first_where(it => it.name == name)
+  Seen.of((listed else panic("{name} doesn't need telling")).change)
+}
+
+pub fn tell(client: TestClient, name: Str) {
+  client.send(Server.telling.log_told(change_for(client, name)))
+}
+
+pub fn Party.invitation(self, id: Str) -> Invited {
+  @olga.send(Server.guests.list(@night)).first_where(it => it.person.id == id)?.invited
+    else panic("they're invited")
+}
+
 test "the first screen lists who to tell above the next night, unless there's nobody"
     with scenarios, test_tabs {
   play(() => {
@@ -113,8 +129,7 @@ test "nobody needs telling who is checked in, or whose invitation was taken back
     party = friday_party()
     party.move_to(evening(1) - 10h)
     came(party.bo, party.night, party.rosa)
-    invitation = party.ann.send(Server.guests.list(party.night))[2].invited else panic("that's Ida")
-    party.ann.send(Server.invitations.take_back(Seen.of(invitation)))
+    party.ann.send(Server.invitations.take_back(Seen.of(party.invitation(party.ida))))
     expect to_tell(party.olga) == ["Tess", "Sam"]
     party.bo.send(Server.attendance.set(party.night, party.rosa, false))
     expect to_tell(party.olga) == ["Rosa", "Tess", "Sam"]
@@ -133,5 +148,93 @@ test "guests are in order of the earlier start, then who is coming, then name" w
     }
 
     expect to_tell(party.ann) == ["Mia", "Lev", "Rosa", "abe", "Émile", "Ida", "Sam", "Zoe", "Kai"]
+  })
+}
+
+test "Told takes a guest off every list, whatever the network does" with scenarios, test_tabs {
+  play(() => {
+    party = friday_party()
+    party.call_off()
+    tab = party.ann.open_tab("/")
+    tab.set_network(each(:ok, :lost_request(1), :lost_reply(1), :repeat(5s)))
+    tab.click("Told: Rosa")
+    wait(45s)
+    expect tab.texts(css("#to-tell h3")) == ["Ida"] and to_tell(party.olga) == ["Tess", "Ida"]
+    expect party.invitation(party.rosa).reply is :coming
+  })
+}
+
+test "Told is refused once the start, the place or being on has changed, and only then"
+    with scenarios {
+  what = each("start", "place", "being on", "note")
+  play(() => {
+    party = friday_party()
+    party.move_to(saturday)
+    telling = Server.telling.log_told(change_for(party.ann, "Rosa"))
+    match what {
+      "start" => party.move_to(each(friday, sunday))
+      "place" => party.replan(it => it.place = "Hilltop")
+      "being on" => party.call_off()
+      else => party.replan(it => (it.note, it.planned) = ("Bring a chair", ["mars"]))
+    }
+
+    if what == "note" {
+      party.ann.send(telling)
+      expect to_tell(party.ann) == ["Ida", "Sam"]
+    } else {
+      before = party.ann.send(Server.telling.list())
+      expect party.ann.send(telling) fails e
+        and e.message.starts_with("The night has changed again")
+      expect party.ann.send(Server.telling.list()) == before
+    }
+  })
+}
+
+test "a late Told doesn't hide that the guest has heard of another day since" with scenarios {
+  play(() => {
+    party = friday_party()
+    party.move_to(saturday)
+    late = Server.telling.log_told(change_for(party.ann, "Rosa"))
+    party.move_to(sunday)
+    tell(party.olga, "Rosa")
+    party.move_to(saturday)
+    expect party.ann.send(late) fails e and e.message.starts_with("They've heard something else")
+    expect change_for(party.ann, "Rosa").value.heard.starts == sunday
+  })
+}
+
+test "Told is stopped once if its row changed while the greeter was away"
+    with scenarios, test_tabs {
+  play(() => {
+    party = friday_party()
+    party.move_to(saturday)
+    tab = party.ann.open_tab("/")
+    party.move_to(sunday)
+    wait(5s)
+    expect tab.has_text(css("#to-tell"), "Now: Sunday")
+    tab.click("Told: Rosa")
+    expect to_tell(party.ann) == ["Rosa", "Ida", "Sam"]
+    tab.click("Told: Rosa")
+    expect to_tell(party.ann) == ["Ida", "Sam"]
+  })
+}
+
+test "if two people log a guest as told just as the night moves again, she still needs telling"
+    with scenarios {
+  play(() => {
+    party = friday_party()
+    party.move_to(saturday)
+    telling = Server.telling.log_told(change_for(party.ann, "Rosa"))
+    shown = party.olga.send(Server.nights.one(party.night)).plan
+    moving = Server.nights.change(party.night, Edit.of(shown, Plan { ..shown, starts: sunday }))
+    statuses = simulate(only: [], () => tasks.map_index(3, i => match i {
+      0 => party.ann.post_call(telling).status()
+      1 => party.olga.post_call(telling).status()
+      else => party.olga.post_call(moving).status()
+    }))
+
+    change = change_for(party.ann, "Rosa").value
+    expect statuses[2] == 200 and change.current.starts == sunday
+    expect change.heard.starts == if statuses[..2].has(200) { saturday } else { friday }
   })
 }

@@ -1,4 +1,5 @@
 // The guests who have to be told that their night has changed.
+import calls
 import ../../src/telling { Change, Notice }
 import ./night_parts { news_label }
 
@@ -16,6 +17,7 @@ pub view GuestsToTell(notices: [Notice], is_organizer: Bool) {
                 <small class="muted greeter">"Invited by {notice.by_name}"</small>
               }
             </div>
+            <TellButtons notice={notice}/>
           </li>
         }
       </ul>
@@ -27,5 +29,19 @@ view ChangeSummary(change: Change) {
   <div class="change">
     <div class="muted">"Last heard: {news_label(change.heard)}"</div>
     <div>"Now: {news_label(change.current)}"</div>
+  </div>
+}
+
+view TellButtons(notice: Notice) {
+  // The row may have followed a change while the greeter was away, sending their message.
+  live decision = calls.deciding_on(notice.change)
+
+  <div class="row">
+    <button
+      aria-label="Told: {notice.name}"
+      on.click={await Server.telling.log_told(@decision.seen)}
+    >
+      "Told"
+    </button>
   </div>
 }
