@@ -38,7 +38,7 @@ export query list(user: User, db: State, night_id: Text) -> List<Guest> {
     saved = access.find_invitation(db, greeter, night_id, id)
     Guest {
       person: people.find(db, greeter, id),
-      invited: saved.map(it => Invited(db, night_id, id, it)),
+      invited: saved.map(it => Invited(db, greeter, night_id, id, it)),
       is_my_guest: saved?.made.by == greeter.id,
       may_take_back: saved is some(it) and access.take_back_refusal(greeter, it) is none,
       did_come: visitors.has(id),

@@ -16,7 +16,7 @@ export query of_newcomer(user: User, db: State, now: Now, id: Text) -> List<Entr
   entries = (visited + missed).map(night_id => Entry {
     night: nights.card(db, greeter, night_id, now),
     invited: access.find_invitation(db, greeter, night_id, id)
-      .map(it => Invited(db, night_id, id, it)),
+      .map(it => Invited(db, greeter, night_id, id, it)),
     did_come: visited.has(night_id),
   })
 

@@ -1,6 +1,6 @@
 import test_tabs { css }
 import server/scenarios
-import ./invitations { log_invitation }
+import ./invitations { log_invitation, log_reply }
 import ./main { play }
 import ./newcomers { record_newcomer }
 import ./nights { evening, post_night }
@@ -17,7 +17,7 @@ test "a newcomer's page lists their own nights, latest first" with scenarios, te
 
     friday = post_night(boss, evening(5), ["saturn"])
     log_invitation(ann, friday, ida)
-    ann.send(Server.invitations.set_reply(friday, ida, :coming))
+    log_reply(ann, friday, ida, :coming)
     _ = hold_night(boss, days_ago(9), ["saturn"], seen: [], guests: [ida])
     _ = hold_night(boss, days_ago(5), ["mars"], seen: ["mars"], guests: [kai])
     just_begun = post_night(boss, evening(1) - 12h, ["moon"])

@@ -7,11 +7,33 @@ import ./rows { Invitation, News, Reply, Stamp, TakenBack }
 import ./state { State }
 
 // An invitation as the page shows it.
-pub data Invited { night_id: Text, newcomer_id: Text, by_name: Text, at: Moment, reply: Reply }
+pub data Invited {
+  night_id: Text,
+  newcomer_id: Text,
+  by_name: Text,
+  at: Moment,
+  reply: Reply,  // The one that counts.
+  said: Reply,   // It differs from `reply` if it's out of date.
+  heard_start: Moment,
+}
 
-pub fn Invited.new(db: State, night_id: Str, newcomer_id: Str, saved: Invitation) -> Invited {
-  by_name = account.name_of(db, saved.made.by)
-  Invited { night_id, newcomer_id, by_name, at: saved.made.at, reply: saved.reply }
+pub fn Invited.new(
+  db: State,
+  greeter: Greeter,
+  night_id: Str,
+  newcomer_id: Str,
+  saved: Invitation,
+) -> Invited {
+  night = access.night(db, greeter, night_id)
+  Invited {
+    night_id,
+    newcomer_id,
+    by_name: account.name_of(db, saved.made.by),
+    at: saved.made.at,
+    reply: if saved.is_out_of_date(night) { :awaited } else { saved.reply },
+    said: saved.reply,
+    heard_start: saved.last_heard(night).starts,
+  }
 }
 
 export mutation invite(user: User, edit db: State, edit tx: Tx, night_id: Text, newcomer_id: Text) {
@@ -72,11 +94,22 @@ export mutation set_reply(
   night_id: Text,
   newcomer_id: Text,
   reply: Reply,
+  heard_start: Seen<Moment>,
 ) {
   // The rule that keeps an answered invitation would hold if no reply were ever saved.
   claim if succeeds { db.invitations.row((night_id, newcomer_id))?.reply == reply }
 
-  var invitation = access.invitation(db, access.as_greeter(user), night_id, newcomer_id)
+  greeter = access.as_greeter(user)
+  var invitation = access.invitation(db, greeter, night_id, newcomer_id)
+  night = access.night(db, greeter, night_id)
+  heard = invitation.last_heard(night)
+  if invitation.is_out_of_date(night) {
+    news = if heard.is_on { "has moved" } else { "is back on" }
+    fail calls.invalid("No reply can be logged until they've been told that the night {news}.")
+  }
+
+  // A reply that comes late would otherwise count for a start that they've been told of since.
+  heard_start.check_unchanged(heard.starts, "They've been told of another start. Ask them again.")
   invitation.set_reply(reply)
   db.invitations.put((night_id, newcomer_id), invitation)
 }
@@ -87,7 +120,7 @@ export mutation take_back(user: User, edit db: State, shown: Seen<Invited>) {
   Invited { night_id, newcomer_id, .. } = shown.value
   saved = access.invitation(db, greeter, night_id, newcomer_id)
   if access.take_back_refusal(greeter, saved) is some(reason) { fail calls.forbidden(reason) }
-  shown.check_unchanged(Invited(db, night_id, newcomer_id, saved))
+  shown.check_unchanged(Invited(db, greeter, night_id, newcomer_id, saved))
   db.invitations.remove((night_id, newcomer_id))
   db.taken_back.put((night_id, newcomer_id), TakenBack { inviter: saved.made.by })
 }

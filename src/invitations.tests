@@ -13,6 +13,12 @@ pub fn log_invitation(client: TestClient, night_id: Str, newcomer_id: Str) {
   client.send(Server.invitations.invite(night_id, newcomer_id))
 }
 
+pub fn log_reply(client: TestClient, night_id: Str, newcomer_id: Str, reply: Reply) {
+  shown = invitations_to(client, night_id).first_where(it => it.newcomer_id == newcomer_id)
+  heard_start = Seen.of(shown?.heard_start else Moment.epoch())
+  client.send(Server.invitations.set_reply(night_id, newcomer_id, reply, heard_start))
+}
+
 fn invitations_to(client: TestClient, night_id: Str) -> List<Invited> {
   client.send(Server.guests.list(night_id)).filter_map(guest => guest.invited)
 }
@@ -58,7 +64,7 @@ test "if a reply is logged just as its invitation is taken back, only one of tho
     log_invitation(ann, night, ida)
     attempts = [
       (copy ann, Server.invitations.take_back(Seen.of(invitations_to(ann, night)[0]))),
-      (copy bo, Server.invitations.set_reply(night, ida, :coming)),
+      (copy bo, Server.invitations.set_reply(night, ida, :coming, Seen.of(evening(5)))),
     ]
     statuses = simulate(
       only: [],
@@ -113,10 +119,9 @@ test "its greeter or an organizer can take back an invitation that has no reply"
     expect bo.send(taking_back_anns) fails e and e.message.starts_with("Only the greeter who made")
 
     // Pressing "No reply" isn't a reply.
-    bo.send(Server.invitations.set_reply(night, ida, :awaited))
+    log_reply(bo, night, ida, :awaited)
     ann.send(taking_back_anns)
-    expect bo.send(Server.invitations.set_reply(night, ida, :coming)) fails e
-      and e.kind is :not_found
+    expect log_reply(bo, night, ida, :coming) fails e and e.kind is :not_found
 
     // The organizer's screen still shows Ann's first, so it can't take back her second.
     log_invitation(ann, night, ida)
@@ -126,7 +131,7 @@ test "its greeter or an organizer can take back an invitation that has no reply"
 
     log_invitation(ann, night, ida)
     too_late = Server.invitations.take_back(Seen.of(invitations_to(ann, night)[0]))
-    bo.send(Server.invitations.set_reply(night, ida, :coming))
+    log_reply(bo, night, ida, :coming)
     expect not ann.send(Server.guests.list(night))[0].may_take_back
     expect ann.send(too_late) fails e and e.message.starts_with("They've replied")
   })
@@ -137,8 +142,8 @@ test "clearing a reply doesn't let a second greeter invite them" with scenarios 
     (boss, ann, bo) = (organizer(), greeter("Ann"), greeter("Bo"))
     (night, ida) = (post_night(boss, evening(5), ["mars"]), record_newcomer(ann, "Ida", ["mars"]))
     log_invitation(ann, night, ida)
-    bo.send(Server.invitations.set_reply(night, ida, :cannot_come))
-    bo.send(Server.invitations.set_reply(night, ida, :awaited))
+    log_reply(bo, night, ida, :cannot_come)
+    log_reply(bo, night, ida, :awaited)
     kill()
     start([])
 

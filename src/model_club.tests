@@ -49,6 +49,8 @@ pub data ModelPerson {
   logged_at: Int = 0,
 }
 
+pub data Heard { starts: Int, is_off: Bool }
+
 pub data ModelNight {
   starts: Int,
   planned: List<Text>,
@@ -57,6 +59,16 @@ pub data ModelNight {
   invited: Map<Who, (Actor, Reply)> = Map(),
   ever_replied: Set<Who> = Set(),
   ever_invited_by: Map<Who, Actor> = Map(),
+  heard: Map<Who, Heard> = Map(),
+}
+
+pub fn ModelNight.as_it_stands(self) -> Heard {
+  Heard { starts: @starts, is_off: @outcome is :called_off }
+}
+
+pub fn ModelNight.is_out_of_date(self, who: Who) -> Bool {
+  last = @heard.get(who) else return false
+  @outcome is not :called_off and (last.starts != @starts or last.is_off)
 }
 
 // `people` is in the order that they were recorded, and `nights` has one for each Slot.
@@ -145,8 +157,9 @@ fn greet(edit night: ModelNight, now: Int, actor: Actor, person: ModelPerson, st
       if night.ever_invited_by.get(who) is some(first) and first != actor { return false }
       night.invited[who] = (actor, :awaited)
       night.ever_invited_by[who] = actor
+      night.heard[who] = night.as_it_stands()
     }
-    (:set_reply(_, _, reply), some((inviter, _))) => {
+    (:set_reply(_, _, reply), some((inviter, _))) if not night.is_out_of_date(who) => {
       night.invited[who] = (inviter, reply)
       if reply is not :awaited { night.ever_replied.add(who) }
     }

@@ -4,7 +4,7 @@ import sim
 import server/scenarios { TestClient, kill, start, wait }
 import ./attendance
 import ./guests
-import ./invitations { Invited }
+import ./invitations { Invited, log_reply }
 import ./main { play }
 import ./membership { log_standing }
 import ./model_club { Actor, Model, ModelNight, Sky, Slot, Start, Step, Who }
@@ -50,13 +50,21 @@ fn RealClub.take_step(edit self, actor: Actor, step: Step) {
     :check_in(slot, who) => client.send(Server.attendance.set(@night(slot), @id(who), true))
     :check_out(slot, who) => client.send(Server.attendance.set(@night(slot), @id(who), false))
     :invite(slot, who) => client.send(Server.invitations.invite(@night(slot), @id(who)))
-    :set_reply(slot, who, reply) =>
-      client.send(Server.invitations.set_reply(@night(slot), @id(who), reply))
+    :set_reply(slot, who, reply) => log_reply(client, @night(slot), @id(who), reply)
     :take_back(slot, who) => {
       (night_id, newcomer_id) = (@night(slot), @id(who))
       shown = client.send(Server.guests.list(night_id))
           .first_where(it => it.person.id == newcomer_id)?.invited
-        else Invited { night_id, newcomer_id, by_name: "", at: moment(0), reply: :awaited }
+        else Invited {
+          night_id,
+          newcomer_id,
+          by_name: "",
+          at: moment(0),
+          reply: :awaited,
+          said: :awaited,
+          heard_start: moment(0),
+        }
+
       client.send(Server.invitations.take_back(Seen.of(shown)))
     }
     :log(who, standing) => log_standing(client, @id(who), standing)
@@ -105,15 +113,22 @@ fn RealClub.expect_night(self, model: Model, slot: Slot) {
       }
   }
 
-  expect client.send(Server.guests.list(id))
-      .map(it => (it.person.id, it.did_come, it.invited.map(row => (row.by_name, row.reply))))
+  expect client.send(Server.guests.list(id)).map(
+    it => (it.person.id, it.did_come, it.invited.map(row => (row.by_name, row.said, row.reply)))
+  )
     == model.people
       .filter(it => night.came.has(it.who) or night.invited.has(it.who))
       .map(
         it => (
           @id(it.who),
           night.came.has(it.who),
-          night.invited.get(it.who).map(((by, reply)) => (name_of(by), reply)),
+          night.invited.get(it.who).map(
+            ((by, reply)) => (
+              name_of(by),
+              reply,
+              if night.is_out_of_date(it.who) { Reply.awaited } else { reply },
+            )
+          ),
         )
       )
 }

@@ -3,7 +3,7 @@ import test_tabs { BrowserTab, css }
 import server/scenarios { TestClient }
 import ./attendance { came }
 import ./guests
-import ./invitations { log_invitation }
+import ./invitations { log_invitation, log_reply }
 import ./main { play }
 import ./nights { evening, post_night }
 import ./outcomes { days_ago, report_seen }
@@ -116,7 +116,7 @@ test "an organizer removes a newcomer, along with their nights" with scenarios, 
       post_night(boss, evening(5), ["saturn"]),
     )
     log_invitation(ann, next, ida)
-    ann.send(Server.invitations.set_reply(next, ida, :coming))
+    log_reply(ann, next, ida, :coming)
     expect not ann.open_tab("/newcomers/{ida}").is_visible("Remove")
     removing = Server.newcomers.remove(ida, Seen.of(Text("Ida")))
     expect ann.send(removing) fails e and e.message == "Only an organizer can remove a newcomer."

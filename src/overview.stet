@@ -105,6 +105,10 @@ fn unanswered(db: State, greeter: Greeter, now: Moment, night: NightCard) -> Lis
     if telling.needs_telling(db, greeter, now, night.id, posted, id) { return none }
 
     name = access.profile(db, greeter, id).name
-    some(Unanswered { name, starts: night.plan.starts, invited: Invited(db, night.id, id, saved) })
+    some(Unanswered {
+      name,
+      starts: night.plan.starts,
+      invited: Invited(db, greeter, night.id, id, saved),
+    })
   })
 }

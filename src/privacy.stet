@@ -28,7 +28,7 @@ pub type Call =
   | reserved(night_id: Text)
   | history(id: Text)
   | invite(night_id: Text, newcomer_id: Text)
-  | set_reply(night_id: Text, newcomer_id: Text, reply: Reply)
+  | set_reply(night_id: Text, newcomer_id: Text, reply: Reply, heard_start: Seen<Moment>)
   | take_back(Seen<Invited>)
   | log_standing(id: Text, shown: Seen<Status>, standing: Standing)
   | list_newcomers
@@ -64,7 +64,8 @@ fn make(call: Call, user: User, edit db: State, edit tx: Tx, now: Now) {
     :reserved(night_id) => _ = guests.reserved(user, db, night_id)
     :history(id) => _ = history.of_newcomer(user, db, now, id)
     :invite(night_id, id) => invitations.invite(user, edit db, edit tx, night_id, id)
-    :set_reply(night_id, id, reply) => invitations.set_reply(user, edit db, night_id, id, reply)
+    :set_reply(night_id, id, reply, heard_start) =>
+      invitations.set_reply(user, edit db, night_id, id, reply, heard_start)
     :take_back(shown) => invitations.take_back(user, edit db, shown)
     :log_standing(id, shown, standing) =>
       membership.log(user, edit db, edit tx, id, shown, standing)

@@ -223,6 +223,20 @@ pub fn guests_hear_only_when_told(before: State, after: State, tx: Tx) -> Bool {
   })
 }
 
+// A reply is about the start that its guest last heard. So one that's out of date stays as it is
+// until they're told, and then starts afresh. This doesn't call `is_out_of_date`, so that a mistake
+// there can't loosen the rule too.
+pub fn keeps_replies_to_their_start(before: State, after: State) -> Bool {
+  after.invitations.all_changes(before.invitations, (key, old_row, new_row) => {
+    (some(was), some(edited)) = (old_row, new_row) else return true
+    night = after.nights.get(key.0) else return false
+    known = was.last_heard(night)
+    night.outcome is :called_off
+      or (known.is_on and known.starts == night.starts)
+      or edited.reply == if edited.last_heard(night) == known { was.reply } else { :awaited }
+  })
+}
+
 // It's what the guests of an earlier release have heard.
 pub fn keeps_first_news(before: State, after: State) -> Bool {
   after.nights.all_changes(before.nights, (_, old_night, new_night) => {

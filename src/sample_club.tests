@@ -2,7 +2,7 @@
 import email { Email }
 import server/scenarios { TestClient }
 import ./attendance { came }
-import ./invitations { log_invitation }
+import ./invitations { log_invitation, log_reply }
 import ./membership { log_standing }
 import ./newcomers { Details, change_details }
 import ./nights { Plan, evening, post_night }
@@ -55,6 +55,6 @@ pub fn busy_club() -> Club {
   change_details(bo, quinn, it => it.may_contact = false)
   for guest in [rosa, sam] { log_invitation(ann, friday, guest) }
   log_invitation(bo, friday, tess)
-  ann.send(Server.invitations.set_reply(friday, rosa, :coming))
+  log_reply(ann, friday, rosa, :coming)
   Club { boss, ann, friday, ida }
 }

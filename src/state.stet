@@ -203,6 +203,12 @@ pub State is saved_state.Stored {
     )
     proved require kept_hearing
 
+    kept_reply_starts = tx.keeps_rule(
+      "a reply that's out of date is only changed by telling its guest, which clears it",
+      rules.keeps_replies_to_their_start(before, after),
+    )
+    proved require kept_reply_starts
+
     kept_asking = tx.keeps_rule(
       "nobody is asked to join unless they're ready",
       rules.asks_only_the_ready(before, after),

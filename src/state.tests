@@ -1,14 +1,11 @@
 // These tests break each rule on purpose. The mutations never do, so nothing else would notice if a
 // rule were weakened or removed.
 import ./access
-import ./rows { Membership, News, Outcome, Stamp, Standing, Wishes }
+import ./rows { Membership, News, Outcome, Reply, Stamp, Standing, Wishes }
 
 const crab = AddedTarget { name: "Crab Nebula", kind: :nebula }
 
 const now = Moment.from_ms(1_800_000_000_000)
-
-// The sample's next night. Each of the others was posted like this too, and then moved.
-const as_posted = News { starts: now + 24h, place: "Hilltop", is_on: true }
 
 fn night_in(time: Duration) -> Night {
   Night {
@@ -16,8 +13,13 @@ fn night_in(time: Duration) -> Night {
     place: "Hilltop",
     note: "",
     planned: ["saturn"],
-    first_news: as_posted,
+    first_news: News { starts: now + time, place: "Hilltop", is_on: true },
   }
+}
+
+// Saves a night as a mutation would, keeping how it was first posted.
+fn put_night(edit db: State, id: Str, night: Night) {
+  db.nights.put(id, Night { ..night, first_news: (db.nights.get(id) else night).first_news })
 }
 
 const by_ann = Stamp { by: "ann", at: now }
@@ -125,9 +127,9 @@ test "no two targets share a name" {
 test "only an organizer can post or change a night, or record what was seen" {
   role = each(Role.all)
   clear = Night { ..night_in(-24h), outcome: :reported(["saturn"]) }
-  expect is_allowed(role, db => db.nights.put("past", clear)) == (role is :organizer)
-  expect is_allowed(role, db => db.nights.put("new", night_in(48h))) == (role is :organizer)
-  expect is_allowed(role, db => db.nights.put("next", night_in(48h))) == (role is :organizer)
+  expect is_allowed(role, db => put_night(edit db, "past", clear)) == (role is :organizer)
+  expect is_allowed(role, db => put_night(edit db, "new", night_in(48h))) == (role is :organizer)
+  expect is_allowed(role, db => put_night(edit db, "next", night_in(48h))) == (role is :organizer)
 }
 
 test "only a greeter can change anything about a newcomer" {
@@ -193,19 +195,19 @@ test "no two newcomers share a name" {
 
 test "nobody is checked in on a night that's still to come or was called off" {
   expect not is_allowed(:greeter, db => db.visits.put(("ida", "next"), visit))
-  expect not is_allowed(:organizer, db => db.nights.put("past", night_in(3h)))
-  expect is_allowed(:organizer, db => db.nights.put("past", night_in(2h)))
+  expect not is_allowed(:organizer, db => put_night(edit db, "past", night_in(3h)))
+  expect is_allowed(:organizer, db => put_night(edit db, "past", night_in(2h)))
   called_off = Night { ..night_in(-24h), outcome: :called_off }
-  expect not is_allowed(:organizer, db => db.nights.put("past", called_off))
+  expect not is_allowed(:organizer, db => put_night(edit db, "past", called_off))
 }
 
 test "no night is removed, or reported before it starts" {
-  expect is_allowed(:organizer, db => db.nights.put("next", Night {
+  expect is_allowed(:organizer, db => put_night(edit db, "next", Night {
     ..night_in(0s),
     outcome: :reported([]),
   }))
 
-  expect not is_allowed(:organizer, db => db.nights.put("next", Night {
+  expect not is_allowed(:organizer, db => put_night(edit db, "next", Night {
     ..night_in(1s),
     outcome: :reported([]),
   }))
@@ -227,8 +229,11 @@ test "a night with a report isn't called off, and one that's called off isn't re
 
 test "no night is posted, or moved, more than two years away" {
   (id, direction) = (each("new", "next"), each(-1, 1))
-  expect is_allowed(:organizer, db => db.nights.put(id, night_in(24h * 731 * direction)))
-  expect not is_allowed(:organizer, db => db.nights.put(id, night_in((24h * 731 + 1s) * direction)))
+  expect is_allowed(:organizer, db => put_night(edit db, id, night_in(24h * 731 * direction)))
+  expect not is_allowed(
+    :organizer,
+    db => put_night(edit db, id, night_in((24h * 731 + 1s) * direction)),
+  )
 }
 
 test "two greeters can't both invite the same person to one night" {
@@ -308,12 +313,13 @@ test "nobody is invited to a night that's over, or after asking not to be contac
   }))
 }
 
-const as_moved = News { ..as_posted, starts: now + 48h }
+const as_posted = night_in(24h).news()
+const as_moved = night_in(48h).news()
 
 // The next night has been put off by a day since Ida was given this invitation.
 fn after_a_move(invitation: Invitation) -> State {
   var moved = sample_state()
-  moved.nights.put("next", night_in(48h))
+  put_night(edit moved, "next", night_in(48h))
   moved.invitations.put(("next", "ida"), invitation)
   moved
 }
@@ -335,8 +341,21 @@ test "what a guest has heard changes only when their greeter or an organizer tel
     expect not is_allowed_from(before, role, db => db.invitations.put(("next", "ida"), wrong))
   }
 
-  rewritten = Night { ..night_in(48h), first_news: as_moved }
-  expect not is_allowed_from(before, :organizer, db => db.nights.put("next", rewritten))
+  expect not is_allowed_from(before, :organizer, db => db.nights.put("next", night_in(48h)))
+}
+
+test "a reply that's out of date is only changed by telling its guest, which clears it" {
+  (said, reply) = (each(Reply.all), each(Reply.all))
+  heard = each(as_posted, News { ..as_moved, is_on: false }, News { ..as_moved, place: "Pier" })
+  is_current = heard.place == "Pier"
+  first = Invitation { made: by_bo, reply: said, had_reply: true, heard }
+  (before, logged) = (after_a_move(first), Invitation { ..first, reply })
+  expect is_allowed_from(before, :greeter, db => db.invitations.put(("next", "ida"), logged))
+    == (is_current or reply == said)
+
+  told = Invitation { ..logged, heard: as_moved, told: by_bo }
+  expect is_allowed_from(before, :greeter, db => db.invitations.put(("next", "ida"), told))
+    == (is_current or reply is :awaited)
 }
 
 test "a new guest has heard the night as it stands, and hasn't been told of a change" {
@@ -393,7 +412,7 @@ test "no row refers to something that isn't there" {
     wishes: ["vulcan"],
   }))
 
-  expect not is_allowed(:organizer, db => db.nights.put("past", Night {
+  expect not is_allowed(:organizer, db => put_night(edit db, "past", Night {
     ..night_in(-24h),
     outcome: :reported(["vulcan"]),
   }))
@@ -408,7 +427,7 @@ test "a newcomer's rows come and go together, and a plan has only real targets" 
     erase(edit db, "ida")
   })
 
-  expect not is_allowed(:organizer, db => db.nights.put("next", Night {
+  expect not is_allowed(:organizer, db => put_night(edit db, "next", Night {
     ..night_in(24h),
     planned: ["vulcan"],
   }))

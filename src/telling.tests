@@ -2,11 +2,11 @@
 import calls { Edit, Seen }
 import email { Email }
 import tasks
-import test_tabs { css }
+import test_tabs { BrowserTab, css }
 import server/scenarios { TestClient, wait }
 import ./attendance { came }
 import ./guests
-import ./invitations { Invited, log_invitation, take_back_invitation }
+import ./invitations { Invited, log_invitation, log_reply }
 import ./main { play }
 import ./newcomers { Details, change_details, record_newcomer }
 import ./nights { Plan, evening, plan_for, post_night }
@@ -52,7 +52,7 @@ pub fn invite_new(client: TestClient, night_id: Str, name: Str, reply: Reply) ->
 
   id = client.send(Server.newcomers.record(details))
   log_invitation(client, night_id, id)
-  client.send(Server.invitations.set_reply(night_id, id, reply))
+  log_reply(client, night_id, id, reply)
   id
 }
 
@@ -85,6 +85,12 @@ pub fn Party.invitation(self, id: Str) -> Invited {
   @olga.send(Server.guests.list(@night)).first_where(it => it.person.id == id)?.invited
     else panic("they're invited")
 }
+
+pub fn Party.invited_list(self, client: TestClient) -> BrowserTab {
+  client.open_tab("/nights/{@night}?tab=invited")
+}
+
+pub fn Party.counts(self) -> Text { @invited_list(@olga).texts(css("#replies")).join("") }
 
 test "the first screen lists who to tell above the next night, unless there's nobody"
     with scenarios, test_tabs {
@@ -236,5 +242,73 @@ test "if two people log a guest as told just as the night moves again, she still
     change = change_for(party.ann, "Rosa").value
     expect statuses[2] == 200 and change.current.starts == sunday
     expect change.heard.starts == if statuses[..2].has(200) { saturday } else { friday }
+  })
+}
+
+test "case 3: replies count again once a move is undone, except for whoever was told of it"
+    with scenarios, test_tabs {
+  play(() => {
+    party = friday_party()
+    party.move_to(saturday)
+    tell(party.ann, "Rosa")
+    log_reply(party.ann, party.night, party.rosa, :cannot_come)
+    party.move_to(friday)
+    expect to_tell(party.olga) == ["Rosa"]
+    expect [party.tess, party.sam, party.rosa, party.ida].map(id => party.invitation(id).reply)
+      == [:coming, :cannot_come, :awaited, :awaited]
+    expect party.counts() == "No reply: 2 · Coming: 1 · Can't come: 1"
+  })
+}
+
+test "case 4: a new place needs telling and keeps the replies, and a new note or targets don't"
+    with scenarios, test_tabs {
+  play(() => {
+    party = friday_party()
+    party.replan(it => (it.note, it.planned) = ("Bring a chair", ["mars"]))
+    expect to_tell(party.olga).is_empty()
+
+    party.replan(it => it.place = "Hilltop")
+    expect to_tell(party.ann) == ["Rosa", "Ida"]
+    expect party.counts() == "No reply: 1 · Coming: 2 · Can't come: 1"
+    tell(party.ann, "Rosa")
+    expect party.invitation(party.rosa).reply is :coming
+    log_reply(party.ann, party.night, party.sam, :coming)
+    expect to_tell(party.ann) == ["Sam", "Ida"]
+  })
+}
+
+test "a reply that's out of date is shown as that on every screen, and can't be changed"
+    with scenarios, test_tabs {
+  play(() => {
+    party = friday_party()
+    party.move_to(evening(1) - 10h)
+    tab = party.invited_list(party.bo)
+    expect tab.texts(css("#invited .badge")).filter(it => it.contains("out of date"))
+      == ["Coming (out of date)", "Can't come (out of date)", "Coming (out of date)"]
+    expect tab.texts(css("#invited [aria-pressed=true]")) == List.filled(4, Text("No reply"))
+    tab.click("Rosa: {each("No reply", "Coming", "Can't come")}")
+    expect tab.is_visible(
+      "No reply can be logged until they've been told that the night has moved."
+    )
+
+    tab.click("Check-in (0)")
+    expect tab.texts(css("#check-in .badge"))
+      == ["No reply", "Coming (out of date)", "Can't come (out of date)", "Coming (out of date)"]
+    tab.visit("/newcomers/{party.rosa}")
+    expect tab.texts(css("#history .part")) == ["Invited by Ann · Coming (out of date)"]
+  })
+}
+
+test "a reply for Friday that comes late isn't counted for Saturday" with scenarios, test_tabs {
+  play(() => {
+    party = friday_party()
+    tab = party.invited_list(party.bo)
+    tab.set_network(:late_request(10s))
+    tab.click("Ida: Coming")
+    party.move_to(saturday)
+    tell(party.ann, "Ida")
+    wait(30s)
+    expect tab.is_visible("They've been told of another start. Ask them again.")
+    expect party.invitation(party.ida).said is :awaited
   })
 }

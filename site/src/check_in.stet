@@ -4,7 +4,7 @@ import text_search
 import ../../src/attendance
 import ../../src/guests { Guest }
 import ../../src/nights { NightCard }
-import ./invited_list { reply_label }
+import ./invited_list { their_reply }
 import ./person_finder { PersonFinder }
 import ./person_parts { PersonSummary }
 
@@ -43,7 +43,7 @@ view CheckInRow(night: NightCard, guest: Guest) {
   <li>
     <PersonSummary person={guest.person} planned={night.plan.planned}/>
     if guest.invited is some(invited) and not guest.did_come {
-      <span class="badge">{reply_label(invited.reply)}</span>
+      <span class="badge">{their_reply(invited)}</span>
     }
     <label class="came">
       <input

@@ -1,5 +1,5 @@
 // Who has been invited to a night, and what they said.
-import calls
+import calls { Seen }
 import locale
 import widgets/dialog
 import ../../src/guests { Guest }
@@ -8,10 +8,15 @@ import ../../src/nights { NightCard }
 import ../../src/rows { Reply }
 import ./person_parts { PersonSummary }
 
-pub table reply_label(reply: Reply) -> Str {
+table reply_label(reply: Reply) -> Str {
   :awaited     => "No reply"
   :coming      => "Coming"
   :cannot_come => "Can't come"
+}
+
+pub fn their_reply(invited: Invited) -> Text {
+  label = reply_label(invited.said)
+  if invited.said == invited.reply { label } else { "{label} (out of date)" }
 }
 
 // `on.write` is given the id of the person to write to.
@@ -60,6 +65,7 @@ view InvitedRow(night: NightCard, guest: Guest, invited: Invited, on.write) {
         <span class="muted">
           "Invited by {invited.by_name} on {locale.moment_date(invited.at, :month_and_day)}"
         </span>
+        if invited.said != invited.reply { <span class="badge">{their_reply(invited)}</span> }
         if not guest.person.may_contact {
           <span class="badge danger">"Asked not to be contacted"</span>
         } else if guest.is_my_guest and night.takes_invitations {
@@ -82,7 +88,10 @@ pub view ReplyButtons(name: Str, invited: Invited) {
       <button
         aria-label="{name}: {reply_label(reply)}"
         aria-pressed={reply == invited.reply}
-        on.click={await Server.invitations.set_reply(invited.night_id, invited.newcomer_id, reply)}
+        on.click={
+          Invited { night_id, newcomer_id, heard_start, .. } = invited
+          await Server.invitations.set_reply(night_id, newcomer_id, reply, Seen.of(heard_start))
+        }
       >
         {reply_label(reply)}
       </button>

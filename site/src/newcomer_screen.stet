@@ -8,7 +8,7 @@ import ../../src/account
 import ../../src/history { Entry }
 import ../../src/newcomers
 import ../../src/people { Wish }
-import ./invited_list { reply_label }
+import ./invited_list { their_reply }
 import ./layout { Shell }
 import ./membership_parts { MembershipButtons, StageBadge, stage_story }
 import ./night_parts { NightLink }
@@ -72,7 +72,7 @@ fn their_part(entry: Entry) -> Text {
   } else if entry.night.phase is :reported {
     "Didn't come"
   } else {
-    reply_label(invited.reply)
+    their_reply(invited)
   }
 
   "Invited by {invited.by_name} · {outcome}"
