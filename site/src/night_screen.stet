@@ -5,7 +5,7 @@ import ../../src/guests
 import ../../src/invitations
 import ../../src/nights { NightCard }
 import ./check_in { CheckIn }
-import ./invitation_message { MessageDialog }
+import ./invitation_message { InvitationDialog }
 import ./invited_list { InvitedList }
 import ./layout { Shell }
 import ./night_buttons { OrganizerButtons }
@@ -63,7 +63,7 @@ view NightScreen(id: Text, edit tab: Tab? = none) at "/nights/{id}" in Shell {
     }
   </tabs.Panel>
   if @guests.first_where(it => it.is_my_guest and it.person.id == @writing_to) is some(guest) {
-    <MessageDialog
+    <InvitationDialog
       key={guest.person.id}
       person={guest.person}
       night={@night}
