@@ -2,6 +2,7 @@
 // saved, but worked out from what each guest last heard, so undoing a change takes them off the
 // list.
 import calls { Seen }
+import email { Email }
 import text_search
 import server/backend { Now, Tx, User }
 import ./access { Greeter }
@@ -12,8 +13,19 @@ import ./state { State }
 // What one guest last heard, and what's true now.
 pub data Change { night_id: Text, newcomer_id: Text, heard: News, current: News }
 
-// A guest who needs telling. `said` is their reply, even if it's out of date.
-pub data Notice { change: Change, name: Text, by_name: Text, said: Reply, may_tell: Bool }
+// A guest who needs telling.
+pub data Notice {
+  change: Change,
+  name: Text,
+  email: Email?,
+  phone: Text?,
+  by_name: Text,
+  heard_at: Moment,
+  said: Reply,  // Their reply, even if it's out of date.
+  is_out_of_date: Bool,
+  is_held: Bool,  // The night has taken place already.
+  may_tell: Bool,
+}
 
 // "Guests to tell": a greeter's own, or everyone's for an organizer.
 export query list(user: User, db: State, now: Now) -> List<Notice> {
@@ -64,16 +76,29 @@ fn notices(db: State, greeter: Greeter, now: Moment, night_id: Str) -> List<Noti
   night = access.night(db, greeter, night_id)
   access.invitee_ids(db, greeter, night_id)
     .filter(id => needs_telling(db, greeter, now, night_id, night, id))
-    .map(id => notice(db, greeter, night_id, night, id))
+    .map(id => notice(db, greeter, now, night_id, night, id))
 }
 
-fn notice(db: State, greeter: Greeter, night_id: Str, night: Night, newcomer_id: Str) -> Notice {
+fn notice(
+  db: State,
+  greeter: Greeter,
+  now: Moment,
+  night_id: Str,
+  night: Night,
+  newcomer_id: Str,
+) -> Notice {
   saved = access.invitation(db, greeter, night_id, newcomer_id)
+  profile = access.profile(db, greeter, newcomer_id)
   Notice {
     change: Change { night_id, newcomer_id, heard: saved.last_heard(night), current: night.news() },
-    name: access.profile(db, greeter, newcomer_id).name,
+    name: profile.name,
+    email: profile.email,
+    phone: profile.phone,
     by_name: account.name_of(db, saved.made.by),
+    heard_at: (saved.told else saved.made).at,
     said: saved.reply,
+    is_out_of_date: saved.is_out_of_date(night),
+    is_held: night.outcome is not :called_off and night.is_over(now),
     may_tell: access.may_tell(greeter, saved),
   }
 }

@@ -3,14 +3,14 @@ import calls { Edit, Seen }
 import email { Email }
 import tasks
 import test_tabs { BrowserTab, css }
-import server/scenarios { TestClient, wait }
+import server/scenarios { TestClient, kill, start, wait }
 import ./attendance { came }
 import ./guests
 import ./invitations { Invited, log_invitation, log_reply }
 import ./main { play }
 import ./newcomers { Details, change_details, record_newcomer }
 import ./nights { Plan, evening, plan_for, post_night }
-import ./outcomes { call_night_off }
+import ./outcomes { call_night_off, report_seen }
 import ./rows { Name }
 import ./team { greeter, invited, organizer }
 
@@ -91,6 +91,25 @@ pub fn Party.invited_list(self, client: TestClient) -> BrowserTab {
 }
 
 pub fn Party.counts(self) -> Text { @invited_list(@olga).texts(css("#replies")).join("") }
+
+// Opens the message to a guest from the first screen.
+fn write_to(client: TestClient, name: Str) -> BrowserTab {
+  tab = client.open_tab("/")
+  tab.click("Write to {name}")
+  tab
+}
+
+// An open tab would reconnect at each jump of a long wait, more often than a scene allows.
+fn draft(client: TestClient, name: Str) -> Text {
+  tab = write_to(client, name)
+  message = tab.value("Message")
+  tab.close()
+  message
+}
+
+fn ways_to_send(tab: BrowserTab) -> Int {
+  ["Email", "Text", "Copy"].count(way => tab.is_visible(way))
+}
 
 test "the first screen lists who to tell above the next night, unless there's nobody"
     with scenarios, test_tabs {
@@ -245,6 +264,41 @@ test "if two people log a guest as told just as the night moves again, she still
   })
 }
 
+test "case 2: after a move, replies wait until each guest is told, and then start afresh"
+    with scenarios, test_tabs {
+  play(() => {
+    party = friday_party()
+    party.move_to(saturday)
+    tab = party.ann.open_tab("/")
+    expect tab.texts(css("#to-tell h3")) == ["Rosa", "Ida", "Sam"]
+    expect party.counts() == "No reply: 4 · Coming: 0 · Can't come: 0"
+    expect tab.has_text(css("#turnout"), "0 coming") and tab.count(css("#unanswered")) == 0
+    for id in [party.ida, party.sam] {
+      expect log_reply(party.ann, party.night, id, :coming) fails e
+        and e.message.ends_with("told that the night has moved.")
+    }
+
+    expect draft(party.ann, "Sam") == """
+      Hi Sam,
+
+      Our observing night at Miller's Field has moved from Friday, Mar 5 at 8:00 PM to Saturday, Mar 6 at 8:00 PM.
+
+      Can you come?
+      Ann
+      """
+
+    tab.click("Told: Sam")
+    expect tab.texts(css("#unanswered h3")) == ["Sam"]
+    expect party.ann.send(
+      Server.invitations.take_back(Seen.of(party.invitation(party.sam)))
+    ) fails e and e.message.starts_with("They've replied")
+    tab.click("Sam: Coming")
+    expect tab.has_text(css("#turnout"), "1 coming")
+    _ = invite_new(party.bo, party.night, "Lev", :awaited)
+    expect to_tell(party.bo) == ["Tess"]
+  })
+}
+
 test "case 3: replies count again once a move is undone, except for whoever was told of it"
     with scenarios, test_tabs {
   play(() => {
@@ -270,10 +324,134 @@ test "case 4: a new place needs telling and keeps the replies, and a new note or
     party.replan(it => it.place = "Hilltop")
     expect to_tell(party.ann) == ["Rosa", "Ida"]
     expect party.counts() == "No reply: 1 · Coming: 2 · Can't come: 1"
+    expect draft(party.ann, "Rosa") == """
+      Hi Rosa,
+
+      Our observing night on Friday, Mar 5 at 8:00 PM has moved from Miller's Field to Hilltop.
+
+      Ann
+      """
+
     tell(party.ann, "Rosa")
     expect party.invitation(party.rosa).reply is :coming
     log_reply(party.ann, party.night, party.sam, :coming)
     expect to_tell(party.ann) == ["Sam", "Ida"]
+  })
+}
+
+test "case 5: whoever heard that it's off needs telling only once it's back on"
+    with scenarios, test_tabs {
+  (starts, day) = each((saturday, "Saturday, Mar 6"), (friday, "Friday, Mar 5"))
+  play(() => {
+    party = friday_party()
+    party.call_off()
+    tell(party.ann, "Rosa")
+    party.move_to(saturday)
+    expect to_tell(party.olga) == ["Tess", "Ida"]
+    expect draft(party.ann, "Ida").contains("on Friday, Mar 5 at 8:00 PM is off.")
+
+    party.move_to(starts)
+    party.put_back_on()
+    expected: List<Text> = if starts == friday { ["Rosa"] } else { ["Rosa", "Tess", "Ida", "Sam"] }
+    expect to_tell(party.olga) == expected
+    expect draft(party.ann, "Rosa")
+      .ends_with("is back on, on {day} at 8:00 PM, at Miller's Field.\n\nCan you come?\nAnn")
+    expect log_reply(party.ann, party.night, party.rosa, :coming) fails e
+      and e.message.ends_with("told that the night is back on.")
+    tell(party.ann, "Rosa")
+    expect party.invitation(party.rosa).said is :awaited
+  })
+}
+
+test "case 8: whoever missed a night that was brought forward is told that it has been held"
+    with scenarios, test_tabs {
+  is_reported = each(true, false)
+  play(() => {
+    party = friday_party()
+    party.move_to(wednesday)
+    wait(wednesday + 1h - Clock.now())
+    came(party.ann, party.night, party.ida)
+    expect draft(party.ann, "Rosa").ends_with("Can you come?\nAnn")
+    if is_reported { report_seen(party.olga, party.night, ["saturn"]) }
+
+    wait(12h)
+    expect to_tell(party.ann) == ["Rosa", "Sam"]
+    expect draft(party.ann, "Rosa")
+      .ends_with("to Wednesday, Mar 3 at 8:00 PM.\n\nI'm sorry, but it has already been held.\nAnn")
+    wait(friday + 6h + 1m - Clock.now())
+    expect to_tell(party.ann).is_empty()
+  })
+}
+
+type Event = moved | relocated | called_off | held | undone | told | declined | removed
+
+test "an open message about a change follows whatever happens next" with scenarios, test_tabs {
+  (event, is_reworded) = (each(Event.all), each(false, true))
+  play(() => {
+    party = friday_party()
+    party.move_to(evening(1) - 12h)
+    tab = write_to(party.bo, "Tess")
+    if is_reworded { tab.type("Message", "Come today!") }
+    expect tab.count(css("dialog [role=alert]")) == 0 and ways_to_send(tab) == 3
+
+    match event {
+      :moved => party.move_to(sunday)
+      :relocated => party.replan(it => it.place = "Hilltop")
+      :called_off => party.call_off()
+      :held => report_seen(party.olga, party.night, [])
+      :undone => party.move_to(friday)
+      :told => tell(party.olga, "Tess")
+      :declined => change_details(party.olga, party.tess, it => it.may_contact = false)
+      :removed => party.olga.send(Server.newcomers.remove(party.tess, Seen.of(Text("Tess"))))
+    }
+
+    wait(5s)
+    (words, warning) = match event {
+      :moved => (
+        "to Sunday, Mar 7",
+        "The night has changed. It's now on Sunday, Mar 7 at 8:00 PM, at Miller's Field.",
+      )
+      :relocated => (
+        "from Friday, Mar 5 at 8:00 PM, at Miller's Field, to Monday, Mar 1 at 8:00 AM, at Hilltop.",
+        "The night has changed. It's now on Monday, Mar 1 at 8:00 AM, at Hilltop.",
+      )
+      :called_off => ("is off.", "The night has changed. It's now called off.")
+      :held => (
+        "already been held.",
+        "The night has already been held, on Monday, Mar 1 at 8:00 AM, at Miller's Field.",
+      )
+      :declined => ("to Monday", "Don't send this. They've asked not to be contacted.")
+      :removed => ("to Monday", "Don't send this. They've been removed from the newcomers.")
+      else => ("to Monday", "Don't send this. They no longer need telling.")
+    }
+
+    may_send = event is :moved | :relocated | :called_off | :held
+    expect ways_to_send(tab) == if may_send { 3 } else { 0 }
+    expect tab.texts(css("[role=alert]")).join("|")
+      == if may_send and not is_reworded { "" } else { warning }
+    expect tab.value("Message").contains(if is_reworded { "Come today!" } else { words })
+  })
+}
+
+test "a reworded message is kept until its guest is told, and apart from any other"
+    with scenarios, test_tabs {
+  play(() => {
+    party = friday_party()
+    party.move_to(saturday)
+    tab = write_to(party.ann, "Rosa")
+    tab.type("Message", "Saturday instead?")
+    expect tab.attribute("Email", "href")?.ends_with("&body=Saturday%20instead%3F") == true
+    tab.press("escape")
+    tab.click("Write to Ida")
+    expect tab.value("Message").starts_with("Hi Ida,")
+    for target in ["Done", "Nights", "Home", "Write to Rosa"] { tab.click(target) }
+    expect tab.value("Message") == "Saturday instead?"
+
+    for target in ["Done", "Told: Rosa"] { tab.click(target) }
+    party.move_to(sunday)
+    wait(5s)
+    tab.click("Write to Rosa")
+    expect tab.value("Message").contains("from Saturday, Mar 6 at 8:00 PM to Sunday, Mar 7")
   })
 }
 

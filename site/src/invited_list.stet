@@ -1,5 +1,5 @@
 // Who has been invited to a night, and what they said.
-import calls { Seen }
+import calls
 import locale
 import widgets/dialog
 import ../../src/guests { Guest }
@@ -83,14 +83,16 @@ view InvitedRow(night: NightCard, guest: Guest, invited: Invited, on.write) {
 }
 
 pub view ReplyButtons(name: Str, invited: Invited) {
+  live decision = calls.deciding_on(invited.heard_start)
+
   <div class="segmented" role="group" aria-label="{name}'s reply">
     for reply in Reply.all {
       <button
         aria-label="{name}: {reply_label(reply)}"
         aria-pressed={reply == invited.reply}
         on.click={
-          Invited { night_id, newcomer_id, heard_start, .. } = invited
-          await Server.invitations.set_reply(night_id, newcomer_id, reply, Seen.of(heard_start))
+          Invited { night_id, newcomer_id, .. } = invited
+          await Server.invitations.set_reply(night_id, newcomer_id, reply, @decision.seen)
         }
       >
         {reply_label(reply)}

@@ -1,0 +1,101 @@
+// The message that tells a guest that their night has moved, or is off, or is back on.
+import ../../src/newcomers
+import ../../src/telling { Change, Notice }
+import ./message_dialog { Message, MessageDialog }
+import ./night_parts { day_and_time, day_name, time_and_place }
+
+// A guest knows the night by the day that they last heard.
+fn subject(notice: Notice) -> Text {
+  Change { heard, current, .. } = notice.change
+  match (heard.is_on, current.is_on) {
+    (_, false) => "Our night on {day_name(heard.starts)} is off"
+    _ if notice.is_held => "Our observing night has already been held"
+    (false, _) => "Our night is back on, on {day_name(current.starts)}"
+    else => "Our night on {day_name(heard.starts)} has moved"
+  }
+}
+
+fn what_changed(change: Change) -> Text {
+  Change { heard, current, .. } = change
+  (was, is_now) = (day_and_time(heard.starts), day_and_time(current.starts))
+  if not current.is_on {
+    "I'm sorry, but our observing night on {was} is off."
+  } else if not heard.is_on {
+    "Our observing night is back on, on {time_and_place(current)}."
+  } else if heard.starts == current.starts {
+    "Our observing night on {was} has moved from {heard.place} to {current.place}."
+  } else if heard.place == current.place {
+    "Our observing night at {heard.place} has moved from {was} to {is_now}."
+  } else {
+    "Our observing night has moved from {time_and_place(heard)}, to {time_and_place(current)}."
+  }
+}
+
+fn first_draft(notice: Notice, sender: Str) -> Text {
+  closing = if notice.is_held {
+    "I'm sorry, but it has already been held.\n"
+  } else if notice.is_out_of_date {
+    "Can you come?\n"
+  } else {
+    ""
+  }
+
+  "Hi {notice.name},\n\n{what_changed(notice.change)}\n\n{closing}{sender}"
+}
+
+// For a greeter's own words, which don't follow a change as the draft does.
+fn warning(written_for: Notice, notice: Notice) -> Text? {
+  current = notice.change.current
+  if (written_for.change, written_for.is_held) == (notice.change, notice.is_held) { return none }
+  if notice.is_held {
+    return "The night has already been held, on {time_and_place(current)}."
+  }
+
+  if not current.is_on { return "The night has changed. It's now called off." }
+  "The night has changed. It's now on {time_and_place(current)}."
+}
+
+fn is_same_guest(one: Change, other: Change) -> Bool {
+  one.night_id == other.night_id and one.newcomer_id == other.newcomer_id
+}
+
+data Rewording { text: Text, written_for: Notice }
+
+// By night, newcomer and when they last heard of it, so that once they've been told, the next
+// change gets a fresh draft. These outlast the dialog, which a stray tap can close.
+var rewordings = Map<(Text, Text, Moment), Rewording>()
+
+// `opened` is the row whose Write was pressed. Its guest may leave `notices` while this is open.
+pub view ChangeDialog(opened: Notice, notices: [Notice], sender: Str, on.close) {
+  live listed = notices.first_where(it => it.may_tell and is_same_guest(it.change, opened.change))
+  live notice = @listed else opened
+  live person = Server.newcomers.one(opened.change.newcomer_id)
+  live topic = (opened.change.night_id, opened.change.newcomer_id, opened.heard_at)
+  live own = @rewordings.get(@topic)
+  live written_for = @own?.written_for else @notice
+
+  objection: Text? = if @person?.may_contact == false {
+    "They've asked not to be contacted."
+  } else if @person.failure?.kind == :not_found {
+    "They've been removed from the newcomers."
+  } else if @listed is none {
+    "They no longer need telling."
+  } else {
+    none
+  }
+
+  <MessageDialog
+    message={Message {
+      name: @notice.name,
+      email: @notice.email,
+      phone: @notice.phone,
+      subject: subject(@notice),
+      body: @own?.text else first_draft(@notice, sender),
+    }}
+    hint="Once you've sent it, press Told."
+    objection={objection}
+    warning={warning(@written_for, @notice)}
+    on.reword={@rewordings[@topic] = Rewording { text: value, written_for: @written_for }}
+    on.close={on.close()}
+  />
+}
