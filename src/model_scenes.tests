@@ -63,6 +63,7 @@ fn RealClub.take_step(edit self, actor: Actor, step: Step) {
           reply: :awaited,
           said: :awaited,
           heard_start: moment(0),
+          told: none,
         }
 
       client.send(Server.invitations.take_back(Seen.of(shown)))

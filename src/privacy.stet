@@ -52,6 +52,7 @@ pub type Call =
   | add_target(TargetDetails)
   | correct_target(id: Text, change: Edit<TargetDetails>)
   | to_tell
+  | to_tell_at(night_id: Text)
   | log_told(Seen<Change>)
 
 fn make(call: Call, user: User, edit db: State, edit tx: Tx, now: Now) {
@@ -91,6 +92,7 @@ fn make(call: Call, user: User, edit db: State, edit tx: Tx, now: Now) {
     :add_target(target) => _ = targets.add(user, edit db, edit tx, target)
     :correct_target(id, change) => _ = targets.correct(user, edit db, id, change)
     :to_tell => _ = telling.list(user, db, now)
+    :to_tell_at(night_id) => _ = telling.at_night(user, db, now, night_id)
     :log_told(shown) => telling.log_told(user, edit db, edit tx, shown)
   }
 }

@@ -46,6 +46,20 @@ fn most_urgent_first(listed: [Notice]) -> List<Notice> {
   )
 }
 
+// `if_called_off` is how many guests would need telling then.
+pub data ToTell { notices: List<Notice>, if_called_off: Int }
+
+// Everyone who needs telling about one night, whoever invited them.
+export query at_night(user: User, db: State, now: Now, night_id: Text) -> ToTell {
+  greeter = access.as_greeter(user)
+  off = Night { ..access.night(db, greeter, night_id), outcome: :called_off }
+  ToTell {
+    notices: notices(db, greeter, now, night_id),
+    if_called_off: access.invitee_ids(db, greeter, night_id)
+      .count(id => needs_telling(db, greeter, now, night_id, off, id)),
+  }
+}
+
 // Logs that a guest has heard the night as it now stands.
 export mutation log_told(user: User, edit db: State, edit tx: Tx, shown: Seen<Change>) {
   greeter = access.as_greeter(user)

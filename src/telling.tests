@@ -264,6 +264,43 @@ test "if two people log a guest as told just as the night moves again, she still
   })
 }
 
+test "case 1: when a night is called off, each guest is listed until they're logged as told"
+    with scenarios, test_tabs {
+  play(() => {
+    party = friday_party()
+    office = party.olga.open_tab("/nights/{party.night}")
+    for target in ["More", "Call off"] { office.click(target) }
+    expect office.is_visible("3 guests will need telling. The app doesn't send messages.")
+    office.click("Call it off")
+    office.close()
+    expect [party.ann, party.bo, party.olga].map(it => to_tell(it).join(", "))
+      == ["Rosa, Ida", "Tess", "Rosa, Tess, Ida"]
+
+    tab = party.ann.open_tab("/nights/{party.night}")
+    expect tab.texts(css("[role=tab][aria-selected=true]")) == ["Invited (4)"]
+    tab.click("Write to Rosa")
+    tab.click("Copy")
+    expect tab.copied()
+      == "Hi Rosa,\n\nI'm sorry, but our observing night on Friday, Mar 5 at 8:00 PM is off.\n\nAnn"
+    tab.click("Done")
+    expect to_tell(party.ann) == ["Rosa", "Ida"]
+
+    expect party.bo.send(Server.telling.log_told(change_for(party.ann, "Rosa"))) fails e
+      and e.kind is :forbidden
+    tab.click("Told: Rosa")
+    tab.close()
+    expect to_tell(party.ann) == ["Ida"]
+    kill()
+    start([])
+    expect to_tell(party.ann) == ["Ida"]
+
+    wait(friday + 5h + 59m - Clock.now())
+    expect to_tell(party.ann) == ["Ida"]
+    wait(2m)
+    expect to_tell(party.ann).is_empty()
+  })
+}
+
 test "case 2: after a move, replies wait until each guest is told, and then start afresh"
     with scenarios, test_tabs {
   play(() => {
@@ -360,6 +397,52 @@ test "case 5: whoever heard that it's off needs telling only once it's back on"
       and e.message.ends_with("told that the night is back on.")
     tell(party.ann, "Rosa")
     expect party.invitation(party.rosa).said is :awaited
+  })
+}
+
+test "case 6: Told from a screen that's behind is refused, or changes nothing"
+    with scenarios, test_tabs {
+  play(() => {
+    party = friday_party()
+    party.move_to(saturday)
+    behind = Server.telling.log_told(change_for(party.ann, "Rosa"))
+    party.move_to(sunday)
+    expect party.ann.send(behind) fails e and e.code == "changed_elsewhere"
+    expect change_for(party.ann, "Rosa").value.heard.starts == friday
+
+    second = Server.telling.log_told(change_for(party.olga, "Rosa"))
+    tab = party.invited_list(party.ann)
+    for target in ["Told: Rosa", "Rosa: Coming"] { tab.click(target) }
+    before = party.invitation(party.rosa)
+    expect before.reply is :coming and before.told?.by_name == "Ann"
+    party.olga.send(second)
+    expect party.invitation(party.rosa) == before
+  })
+}
+
+test "case 7: an organizer tells a disabled greeter's guest, and whoever leaves is left out"
+    with scenarios, test_tabs {
+  play(() => {
+    party = friday_party()
+    party.olga.send(Server.team.set_disabled(party.bo_id, true))
+    party.call_off()
+    wait(25h)
+    office = party.invited_list(party.olga)
+    office.click("Told: Tess")
+    expect office.texts(css(".byline"))[0]
+      == "Invited by Bo on Mar 1 Told by Olga on Mar 2 at 10:00 AM"
+
+    tab = write_to(party.ann, "Ida")
+    for may_contact in [false, true] {
+      change_details(party.olga, party.ida, it => it.may_contact = may_contact)
+      wait(5s)
+      expected: List<Text> = if may_contact { ["Rosa", "Ida"] } else { ["Rosa"] }
+      expect to_tell(party.ann) == expected and to_tell(party.olga) == expected
+      expect ways_to_send(tab) == if may_contact { 3 } else { 0 }
+    }
+
+    party.olga.send(Server.newcomers.remove(party.rosa, Seen.of(Text("Rosa"))))
+    expect to_tell(party.ann) == ["Ida"] and to_tell(party.olga) == ["Ida"]
   })
 }
 
@@ -488,5 +571,50 @@ test "a reply for Friday that comes late isn't counted for Saturday" with scenar
     wait(30s)
     expect tab.is_visible("They've been told of another start. Ask them again.")
     expect party.invitation(party.ida).said is :awaited
+  })
+}
+
+test "the Invited list marks everyone who needs telling, with buttons for those who may tell them"
+    with scenarios, test_tabs {
+  play(() => {
+    party = friday_party()
+    party.call_off()
+    (tab, office) = (party.invited_list(party.bo), party.invited_list(party.olga))
+    expect tab.texts(css("#invited h3")) == ["Tess", "Sam", "Ida", "Rosa"]
+    expect tab.texts(css(".byline")).map(it => it.contains("Needs telling"))
+      == [true, false, true, true]
+    expect tab.texts(css("#invited .change > div"))[..2] == [
+      "Last heard: Friday, Mar 5 at 8:00 PM, at Miller's Field",
+      "Now: Called off (Friday, Mar 5 at 8:00 PM, at Miller's Field)",
+    ]
+
+    for name in ["Tess", "Sam", "Ida", "Rosa"] {
+      for button in ["Write to {name}", "Told: {name}"] {
+        expect tab.is_visible(button) == (name == "Tess")
+        expect office.is_visible(button) == (name != "Sam")
+      }
+    }
+
+    office.click("Write to Tess")
+    expect office.value("Message").ends_with("is off.\n\nOlga")
+  })
+}
+
+test "the question before calling off counts only those who will then need telling"
+    with scenarios, test_tabs {
+  play(() => {
+    party = friday_party()
+    party.call_off()
+    tell(party.ann, "Rosa")
+    party.move_to(saturday)
+    party.put_back_on()
+    change_details(party.ann, party.ida, it => it.may_contact = false)
+
+    // Rosa still thinks that it's off, and Sam wasn't coming.
+    tab = party.invited_list(party.olga)
+    for target in ["More", "Call off"] { tab.click(target) }
+    expect tab.is_visible("1 guest will need telling. The app doesn't send messages.")
+    tab.click("Call it off")
+    expect to_tell(party.olga) == ["Tess"]
   })
 }

@@ -32,14 +32,14 @@ pub view GuestsToTell(notices: [Notice], me: Me) {
   }
 }
 
-view ChangeSummary(change: Change) {
+pub view ChangeSummary(change: Change) {
   <div class="change">
     <div class="muted">"Last heard: {news_label(change.heard)}"</div>
     <div>"Now: {news_label(change.current)}"</div>
   </div>
 }
 
-view TellButtons(notice: Notice, on.write) {
+pub view TellButtons(notice: Notice, on.write) {
   // The row may have followed a change while the greeter was away, sending their message.
   live decision = calls.deciding_on(notice.change)
 

@@ -6,6 +6,8 @@ import ../../src/guests { Guest }
 import ../../src/invitations { Invited }
 import ../../src/nights { NightCard }
 import ../../src/rows { Reply }
+import ../../src/telling { Notice }
+import ./guests_to_tell { ChangeSummary, TellButtons }
 import ./person_parts { PersonSummary }
 
 table reply_label(reply: Reply) -> Str {
@@ -19,9 +21,16 @@ pub fn their_reply(invited: Invited) -> Text {
   if invited.said == invited.reply { label } else { "{label} (out of date)" }
 }
 
-// `on.write` is given the id of the person to write to.
-pub view InvitedList(night: NightCard, guests: [Guest], on.write: Text) {
+// `on.write` is given the id of the person to write an invitation to.
+pub view InvitedList(
+  night: NightCard,
+  guests: [Guest],
+  notices: [Notice],
+  on.write: Text,
+  on.write_of_change: Notice,
+) {
   live replies = guests.filter_map(guest => guest.invited?.reply)
+  live notice_for = Map.of(notices, it => (it.change.newcomer_id, it))
 
   if @replies.is_empty() {
     <p class="empty">"Nobody has been invited."</p>
@@ -40,13 +49,22 @@ pub view InvitedList(night: NightCard, guests: [Guest], on.write: Text) {
         night={night}
         guest={guest}
         invited={invited}
+        notice={@notice_for.get(guest.person.id)}
         on.write={on.write(guest.person.id)}
+        on.write_of_change={on.write_of_change(value)}
       />
     }
   </ul>
 }
 
-view InvitedRow(night: NightCard, guest: Guest, invited: Invited, on.write) {
+view InvitedRow(
+  night: NightCard,
+  guest: Guest,
+  invited: Invited,
+  notice: Notice?,
+  on.write,
+  on.write_of_change: Notice,
+) {
   live name = guest.person.name
   live decision = calls.deciding_on(invited)
 
@@ -65,9 +83,17 @@ view InvitedRow(night: NightCard, guest: Guest, invited: Invited, on.write) {
         <span class="muted">
           "Invited by {invited.by_name} on {locale.moment_date(invited.at, :month_and_day)}"
         </span>
+        if invited.told is some(told) {
+          <span class="muted">
+            "Told by {told.by_name} on {locale.moment_date(told.at, :month_and_day)} "
+            "at {locale.moment_time(told.at)}"
+          </span>
+        }
         if invited.said != invited.reply { <span class="badge">{their_reply(invited)}</span> }
         if not guest.person.may_contact {
           <span class="badge danger">"Asked not to be contacted"</span>
+        } else if notice is not none {
+          <span class="badge warning">"Needs telling"</span>
         } else if guest.is_my_guest and night.takes_invitations {
           <button class="link" aria-label="Write to {@name}" on.click={on.write()}>"Write"</button>
         }
@@ -77,6 +103,12 @@ view InvitedRow(night: NightCard, guest: Guest, invited: Invited, on.write) {
           </button>
         }
       </div>
+      if notice is some(due) {
+        <ChangeSummary change={due.change}/>
+        if due.may_tell {
+          <TellButtons notice={due} on.write={on.write_of_change(due)}/>
+        }
+      }
     </PersonSummary>
     <ReplyButtons name={@name} invited={invited}/>
   </li>

@@ -6,14 +6,14 @@ import widgets/menus
 import ../../src/nights { NightCard }
 import ../../src/outcomes
 
-pub view OrganizerButtons(night: NightCard) {
+pub view OrganizerButtons(night: NightCard, to_tell_if_off: Int) {
   live plan = calls.deciding_on(night.plan)
   live report = calls.deciding_on(night.report)
 
   action call_off() {
     skip if running
 
-    detail = "The app doesn't send messages, so tell whoever has been invited."
+    detail = "{to_tell_if_off.with_noun("guest", "guests")} will need telling. The app doesn't send messages."
     if await dialog.confirm(
       "Call off this night?",
       detail,

@@ -4,6 +4,8 @@ import ../../src/account
 import ../../src/guests
 import ../../src/invitations
 import ../../src/nights { NightCard }
+import ../../src/telling { Notice }
+import ./change_message { ChangeDialog }
 import ./check_in { CheckIn }
 import ./invitation_message { InvitationDialog }
 import ./invited_list { InvitedList }
@@ -20,6 +22,7 @@ view NightScreen(id: Text, edit tab: Tab? = none) at "/nights/{id}" in Shell {
   live guests = await Server.guests.list(id)
   live ranked = await Server.guests.to_invite(id)
   live reserved = await Server.guests.reserved(id)
+  live to_tell = await Server.telling.at_night(id)
   live offered = Tab.all.filter(it => it is not :invite or @night.takes_invitations)
   live shown = if @tab is some(chosen) and @offered.has(chosen) {
     chosen
@@ -28,9 +31,14 @@ view NightScreen(id: Text, edit tab: Tab? = none) at "/nights/{id}" in Shell {
   }
 
   var writing_to: Text? = none
+  var writing_of_change: Notice? = none
 
   <title>{day_name(@night.plan.starts)}</title>
-  <NightHeader night={@night} is_organizer={@me.is_organizer}/>
+  <NightHeader
+    night={@night}
+    is_organizer={@me.is_organizer}
+    to_tell_if_off={@to_tell.if_called_off}
+  />
   <tabs.Tabs
     id="night"
     aria-label="Guests"
@@ -58,7 +66,13 @@ view NightScreen(id: Text, edit tab: Tab? = none) at "/nights/{id}" in Shell {
           @writing_to = value
         }
       />
-      :invited => <InvitedList night={@night} guests={@guests} on.write={@writing_to = value}/>
+      :invited => <InvitedList
+        night={@night}
+        guests={@guests}
+        notices={@to_tell.notices}
+        on.write={@writing_to = value}
+        on.write_of_change={@writing_of_change = value}
+      />
       :check_in => <CheckIn night={@night} guests={@guests}/>
     }
   </tabs.Panel>
@@ -71,13 +85,22 @@ view NightScreen(id: Text, edit tab: Tab? = none) at "/nights/{id}" in Shell {
       on.close={@writing_to = none}
     />
   }
+  if @writing_of_change is some(opened) {
+    <ChangeDialog
+      opened={opened}
+      notices={@to_tell.notices}
+      sender={@me.name}
+      on.close={@writing_of_change = none}
+    />
+  }
 }
 
 fn first_tab(night: NightCard) -> Tab {
+  if night.phase is :called_off { return :invited }
   if night.takes_invitations and not night.is_open_for_check_in { :invite } else { :check_in }
 }
 
-view NightHeader(night: NightCard, is_organizer: Bool) {
+view NightHeader(night: NightCard, is_organizer: Bool, to_tell_if_off: Int) {
   <div class="hero">
     <header>
       <hgroup>
@@ -85,7 +108,9 @@ view NightHeader(night: NightCard, is_organizer: Bool) {
         <p>{particulars(night.plan)}</p>
       </hgroup>
       <PhaseBadge night={night}/>
-      if is_organizer { <OrganizerButtons night={night}/> }
+      if is_organizer {
+        <OrganizerButtons night={night} to_tell_if_off={to_tell_if_off}/>
+      }
     </header>
     <NightTargets night={night}/>
     if not night.plan.note.is_blank() { <p class="note">{night.plan.note}</p> }
