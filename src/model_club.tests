@@ -1,7 +1,7 @@
 // A plain model of the club, written from NOTES.md. It calls none of the server's code, so that a
 // mistake there isn't made here too. model_scenes.tests compares the two.
 import ./people { Stage }
-import ./rows { Outcome, Reply, Standing }
+import ./rows { Outcome, Place, Reply, Standing }
 
 pub type Actor = boss | ann | bo
 pub type Who = ida | kai | lev
@@ -23,6 +23,7 @@ pub table Start | minutes: Int {
   just_now      | -30
   soon          | 90
   tonight       | 570
+  next_week     | 60 * 24 * 7 + 30
 }
 
 pub type Step =
@@ -40,6 +41,8 @@ pub type Step =
   | set_reply(Slot, Who, Reply)
   | take_back(Slot, Who)
   | log(Who, Standing)
+  | relocate(Slot, Place)
+  | tell(Slot, Who, is_shown_current: Bool)
 
 pub data ModelPerson {
   who: Who,
@@ -49,10 +52,11 @@ pub data ModelPerson {
   logged_at: Int = 0,
 }
 
-pub data Heard { starts: Int, is_off: Bool }
+pub data Heard { starts: Int, place: Place, is_off: Bool }
 
 pub data ModelNight {
   starts: Int,
+  place: Place = "Hilltop",
   planned: List<Text>,
   outcome: Outcome = :pending,
   came: Set<Who> = Set(),
@@ -60,15 +64,26 @@ pub data ModelNight {
   ever_replied: Set<Who> = Set(),
   ever_invited_by: Map<Who, Actor> = Map(),
   heard: Map<Who, Heard> = Map(),
+  told_by: Map<Who, Actor> = Map(),
 }
 
 pub fn ModelNight.as_it_stands(self) -> Heard {
-  Heard { starts: @starts, is_off: @outcome is :called_off }
+  Heard { starts: @starts, place: @place, is_off: @outcome is :called_off }
 }
 
 pub fn ModelNight.is_out_of_date(self, who: Who) -> Bool {
   last = @heard.get(who) else return false
   @outcome is not :called_off and (last.starts != @starts or last.is_off)
+}
+
+pub fn ModelNight.needs_telling(self, now: Int, person: ModelPerson) -> Bool {
+  (_, reply) = @invited.get(person.who) else return false
+  last = @heard[person.who]
+  if @came.has(person.who) or not person.may_contact { return false }
+  if now >= last.starts + 360 and now >= @starts + 360 { return false }
+  if reply is :cannot_come { return @is_out_of_date(person.who) }
+  if @outcome is :called_off { return not last.is_off }
+  last.is_off or last.starts != @starts or last.place != @place
 }
 
 // `people` is in the order that they were recorded, and `nights` has one for each Slot.
@@ -106,6 +121,7 @@ pub fn Model.take_step(edit self, actor: Actor, step: Step) -> Bool {
       (@people[at].standing, @people[at].logged_at) = (standing, @now)
     }
     :replan(slot, _, _)
+        | :relocate(slot, _)
         | :report(slot, _)
         | :withdraw_report(slot)
         | :call_off(slot)
@@ -116,6 +132,7 @@ pub fn Model.take_step(edit self, actor: Actor, step: Step) -> Bool {
         | :check_out(slot, who)
         | :invite(slot, who)
         | :set_reply(slot, who, _)
+        | :tell(slot, who, _)
         | :take_back(slot, who) => {
       person = @people[@place_of(who) else return false]
       return greet(edit @nights[Int(slot)], @now, actor, person, step)
@@ -134,6 +151,7 @@ fn organize(edit night: ModelNight, now: Int, step: Step) -> Bool {
       if night.came.size > 0 and start.minutes - 120 > now { return false }
       (night.starts, night.planned) = (start.minutes, planned.ids)
     }
+    :relocate(_, place) => night.place = place
     :report(_, seen) if not is_off and night.starts <= now =>
       night.outcome = :reported(seen?.ids else [])
     :withdraw_report(_) if is_reported => night.outcome = :pending
@@ -158,6 +176,13 @@ fn greet(edit night: ModelNight, now: Int, actor: Actor, person: ModelPerson, st
       night.invited[who] = (actor, :awaited)
       night.ever_invited_by[who] = actor
       night.heard[who] = night.as_it_stands()
+      night.told_by.swap_remove(who)
+    }
+    (:tell(_, _, true), some((inviter, _))) if actor == inviter or actor is :boss => {
+      if not night.needs_telling(now, person) { return true }
+      if night.is_out_of_date(who) { night.invited[who] = (inviter, :awaited) }
+      night.heard[who] = night.as_it_stands()
+      night.told_by[who] = actor
     }
     (:set_reply(_, _, reply), some((inviter, _))) if not night.is_out_of_date(who) => {
       night.invited[who] = (inviter, reply)
@@ -228,4 +253,20 @@ pub fn Model.to_invite(self, night: ModelNight) -> List<ModelPerson> {
     .sorted_by(it => not @met_times(it).is_empty())
     .sorted_by(it => @cloudy_nights(it) == 0)
     .sorted_by(it => -@hopes(it, night.planned))
+}
+
+// Names are in the order of Who's cases. Someone who is on it twice, and ties, goes by Slot.
+pub fn Model.to_tell(self, actor: Actor) -> List<(Slot, Who)> {
+  var rows = List<((Int, Bool, Int), Slot, Who)>()
+  for slot in Slot.all {
+    night = @nights[Int(slot)]
+    for person in @people.filter(it => night.needs_telling(@now, it)) {
+      (inviter, reply) = night.invited[person.who]
+      if actor != inviter and actor is not :boss { continue }
+      earlier = min(night.starts, night.heard[person.who].starts)
+      rows.push(((earlier, reply != :coming, Int(person.who)), slot, person.who))
+    }
+  }
+
+  rows.sorted_by(row => row.0).map(row => (row.1, row.2))
 }

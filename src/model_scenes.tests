@@ -7,14 +7,15 @@ import ./guests
 import ./invitations { Invited, log_reply }
 import ./main { play }
 import ./membership { log_standing }
-import ./model_club { Actor, Model, ModelNight, Sky, Slot, Start, Step, Who }
+import ./model_club { Actor, Heard, Model, ModelNight, Sky, Slot, Start, Step, Who }
 import ./newcomers { Details, change_details }
-import ./nights { evening, plan_for, post_night }
+import ./nights { Plan, evening, plan_for, post_night }
 import ./outcomes { call_night_off, report_seen }
 import ./overview
-import ./rows { Name, Reply, Standing }
+import ./rows { Name, News, Reply, Standing }
 import ./targets
 import ./team { greeter, organizer }
+import ./telling { Change }
 
 // `ids` keeps the id of someone who has been removed, as a screen that's behind would.
 data RealClub { clients: List<TestClient>, night_ids: List<Text>, ids: Map<Who, Text> = Map() }
@@ -37,7 +38,7 @@ fn RealClub.take_step(edit self, actor: Actor, step: Step) {
     :remove(who) => client.send(Server.newcomers.remove(@id(who), Seen.of(Text(who.name))))
     :replan(slot, start, planned) => {
       shown = client.send(Server.nights.one(@night(slot))).plan
-      typed = plan_for(moment(start.minutes), planned.ids)
+      typed = plan_for(moment(start.minutes), planned.ids, shown.place)
       _ = client.send(Server.nights.change(@night(slot), Edit.of(shown, typed)))
     }
     :report(slot, seen) => report_seen(client, @night(slot), seen?.ids else [])
@@ -69,6 +70,20 @@ fn RealClub.take_step(edit self, actor: Actor, step: Step) {
       client.send(Server.invitations.take_back(Seen.of(shown)))
     }
     :log(who, standing) => log_standing(client, @id(who), standing)
+    :relocate(slot, place) => {
+      shown = client.send(Server.nights.one(@night(slot))).plan
+      _ = client.send(Server.nights.change(@night(slot), Edit.of(shown, Plan { ..shown, place })))
+    }
+    :tell(slot, who, is_shown_current) => {
+      card = client.send(Server.nights.one(@night(slot)))
+      place = if is_shown_current { card.plan.place } else { "Nowhere" }
+      current = News { starts: card.plan.starts, place, is_on: card.phase is not :called_off }
+      heard = client.send(Server.telling.at_night(card.id)).notices
+          .first_where(it => it.change.newcomer_id == @id(who))?.change.heard
+        else current
+      shown = Change { night_id: card.id, newcomer_id: @id(who), heard, current }
+      client.send(Server.telling.log_told(Seen.of(shown)))
+    }
   }
 }
 
@@ -96,7 +111,7 @@ fn RealClub.expect_people(self, model: Model) {
 fn RealClub.expect_night(self, model: Model, slot: Slot) {
   (client, id, night) = (copy @clients[1], @night(slot), model.nights[Int(slot)])
   card = client.send(Server.nights.one(id))
-  expect card.plan == plan_for(moment(night.starts), night.planned)
+  expect card.plan == plan_for(moment(night.starts), night.planned, night.place)
   expect night.outcome == match card.phase {
     :reported => :reported(card.report.seen)
     :called_off => :called_off
@@ -132,6 +147,51 @@ fn RealClub.expect_night(self, model: Model, slot: Slot) {
           ),
         )
       )
+}
+
+fn news(heard: Heard) -> News {
+  News { starts: moment(heard.starts), place: heard.place, is_on: not heard.is_off }
+}
+
+fn RealClub.expect_telling(self, model: Model) {
+  for actor in Actor.all {
+    expect @clients[Int(actor)].send(Server.telling.list()).map(it => it.change)
+      == model.to_tell(actor).map(((slot, who)) => Change {
+        night_id: @night(slot),
+        newcomer_id: @id(who),
+        heard: news(model.nights[Int(slot)].heard[who]),
+        current: news(model.nights[Int(slot)].as_it_stands()),
+      })
+  }
+
+  var unanswered = List<(Text, Text)>()
+  for slot in Slot.all {
+    (id, night) = (@night(slot), model.nights[Int(slot)])
+    shown = @clients[1].send(Server.telling.at_night(id))
+    expect shown.notices.map(it => (it.change.newcomer_id, it.is_out_of_date, it.may_tell))
+      == model.people
+        .filter(it => night.needs_telling(model.now, it))
+        .map(it => (@id(it.who), night.is_out_of_date(it.who), night.invited[it.who].0 is :ann))
+    for invited in @clients[1].send(Server.guests.list(id)).filter_map(it => it.invited) {
+      who = Who.all.first_where(it => @id(it) == invited.newcomer_id) else panic("they're listed")
+      expect invited.told?.by_name == night.told_by.get(who).map(it => name_of(it))
+    }
+
+    off = ModelNight { ..night, outcome: :called_off }
+    expect shown.if_called_off == model.people.count(it => off.needs_telling(model.now, it))
+
+    if night.outcome is not :pending or model.now >= night.starts + 360 { continue }
+    for person in model.people.filter(it => it.may_contact and not night.came.has(it.who)) {
+      if night.invited.get(person.who) is some((:ann, :awaited))
+          and not night.needs_telling(model.now, person) {
+        unanswered.push((id, @id(person.who)))
+      }
+    }
+  }
+
+  chased = @clients[1].send(Server.overview.agenda()).unanswered
+  expect chased.map(it => (it.invited.night_id, it.invited.newcomer_id)).sorted()
+    == unanswered.sorted()
 }
 
 fn name_of(actor: Actor) -> Text {
@@ -176,6 +236,22 @@ fn step_about_wishes() -> Step {
   }
 }
 
+// Nor do they often change a night that has guests, and then tell them.
+fn step_about_telling() -> Step {
+  (who, slot) = (sim.one_of(Who.all), sim.one_of([Slot.second, :third, :third]))
+  match Sim.below(24) {
+    0..=4 => :invite(slot, who)
+    5..=8 => :set_reply(slot, who, sim.one_of(Reply.all))
+    9..=13 => :tell(slot, who, Sim.below(6) > 0)
+    14..=16 => :replan(slot, sim.one_of([Start.just_now, :soon, :tonight, :next_week]), :saturn)
+    17 => :relocate(slot, if Sim.below(2) == 0 { "Hilltop" } else { "Pier" })
+    18 => :call_off(slot)
+    19 | 20 => :put_back_on(slot)
+    21 => :change(who, ["saturn"], Sim.below(2) == 0)
+    else => likely_step()
+  }
+}
+
 fn compare_with_model(wishes: [Sky], actors: [Actor], next_step: fn() -> Step) {
   play(() => {
     clients = [organizer(), greeter("ann"), greeter("bo")]
@@ -207,6 +283,7 @@ fn compare_with_model(wishes: [Sky], actors: [Actor], next_step: fn() -> Step) {
 
       expect (actor, step, is_accepted) == (actor, step, model.take_step(actor, step))
       real.expect_people(model)
+      real.expect_telling(model)
       for slot in Slot.all { real.expect_night(model, slot) }
 
       if turn % 5 == 4 {
@@ -231,4 +308,9 @@ test "the server accepts, refuses and shows what a plain model does" (wishes: [S
 test "wishes are edited, met and corrected as in the model" (wishes: [Sky; 3]) with scenarios {
   set_time_limit(5m)
   compare_with_model(wishes, [:boss, :ann], () => step_about_wishes())
+}
+
+test "guests need telling, are told and reply as in the model" (wishes: [Sky; 3]) with scenarios {
+  set_time_limit(5m)
+  compare_with_model(wishes, [:boss, :boss, :ann, :ann, :bo], () => step_about_telling())
 }
