@@ -65,6 +65,10 @@ pub fn newcomer(db: State, _: Greeter, id: Str) -> Newcomer {
   db.newcomers.get(id) else fail calls.not_found(unlisted)
 }
 
+pub fn may_contact(db: State, _: Greeter, id: Str) -> Bool {
+  db.newcomers.get(id)?.may_contact == true
+}
+
 const unlisted = "That person isn't on the list. An organizer may have removed them."
 
 // Every profile has this owner, since all of the greeters share them.

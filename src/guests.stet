@@ -32,6 +32,13 @@ export query list(user: User, db: State, night_id: Text) -> List<Guest> {
     }
   }
 
+  // While the night is on, no reply for another start is counted. Every other reply is.
+  claim if succeeds {
+    every guest in result {
+      guest.invited?.reply == invitations.counted_reply(db, night_id, guest.person.id)
+    }
+  }
+
   greeter = access.as_greeter(user)
   visitors = Set.of(access.visitor_ids(db, greeter, night_id))
   guest_ids(db, greeter, night_id).map(id => {

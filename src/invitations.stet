@@ -41,6 +41,13 @@ pub fn Invited.new(
   }
 }
 
+pub spec fn counted_reply(db: State, night_id: Str, newcomer_id: Str) -> Reply? {
+  (night, saved) = (try db.nights.row(night_id), try db.invitations.row((night_id, newcomer_id)))
+  heard = saved.heard else night.first_news
+  counts = night.outcome is :called_off or (heard.is_on and heard.starts == night.starts)
+  if counts { saved.reply } else { :awaited }
+}
+
 export mutation invite(user: User, edit db: State, edit tx: Tx, night_id: Text, newcomer_id: Text) {
   // The rules would all hold if every invitation were refused, or never saved.
   claim succeeds
@@ -103,6 +110,13 @@ export mutation set_reply(
 ) {
   // The rule that keeps an answered invitation would hold if no reply were ever saved.
   claim if succeeds { db.invitations.row((night_id, newcomer_id))?.reply == reply }
+
+  // It's saved only for the start that the screen showed them as having heard.
+  claim if succeeds {
+    db.nights.row(night_id) is some(night)
+      and db.invitations.row((night_id, newcomer_id)) is some(saved)
+      and (saved.heard else night.first_news).starts == heard_start.value
+  }
 
   greeter = access.as_greeter(user)
   var invitation = access.invitation(db, greeter, night_id, newcomer_id)

@@ -70,6 +70,10 @@ pub data NightV1 {
 pub NightV1 is store.Row
 
 pub fn Night.news(self) -> News {
+  // The rules and the mutations both call this, and `last_heard`.
+  claim (result.starts, result.place) == (@starts, @place)
+  claim result.is_on == (@outcome is :pending | :reported(_))
+
   News { starts: @starts, place: @place, is_on: @outcome is not :called_off }
 }
 

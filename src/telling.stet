@@ -7,6 +7,7 @@ import text_search
 import server/backend { Now, Tx, User }
 import ./access { Greeter }
 import ./account
+import ./roles { Role }
 import ./rows { News, Night, Reply, Stamp }
 import ./state { State }
 
@@ -29,14 +30,73 @@ pub data Notice {
 
 // "Guests to tell": a greeter's own, or everyone's for an organizer.
 export query list(user: User, db: State, now: Now) -> List<Notice> {
-  greeter = access.as_greeter(user)
+  // It has everyone who needs telling and is theirs to tell, and nobody else.
+  claim if succeeds {
+    every night_id: Text {
+      every id: Text {
+        (is_due(db, now, night_id, id) and is_theirs(db, user, night_id, id))
+          == has_guest(result, night_id, id)
+      }
+    }
+  }
 
-  // A night that's long over counts too, since a guest may have heard that it's still to come.
-  all = access.night_ids(db, greeter).flat_map(night_id => notices(db, greeter, now, night_id))
+  claim if succeeds {
+    every it in result { is_true_to(db, it.change) }
+  }
+
+  // Nobody who said that they're coming is left to drive to an empty field.
+  claim if succeeds {
+    every night_id: Text {
+      every id: Text {
+        if is_theirs(db, user, night_id, id) and will_find_nobody(db, now, night_id, id) {
+          has_guest(result, night_id, id)
+        }
+      }
+    }
+  }
+
+  // No greeter is led to write to someone who has asked to be left alone.
+  claim if succeeds {
+    every it in result { db.newcomers.row(it.change.newcomer_id)?.may_contact == true }
+  }
+
+  all = all_notices(db, access.as_greeter(user), now)
   most_urgent_first(all.filter(it => it.may_tell))
 }
 
+// A night that's long over counts too, since a guest may have heard that it's still to come.
+fn all_notices(db: State, greeter: Greeter, now: Moment) -> List<Notice> {
+  claim if succeeds {
+    every it in result { is_right(db, greeter, now, it) }
+  }
+
+  claim if succeeds {
+    every night_id: Text {
+      every id: Text {
+        if is_due(db, now, night_id, id) { has_guest(result, night_id, id) }
+      }
+    }
+  }
+
+  night_ids = access.night_ids(db, greeter)
+  var found = List<Notice>()
+  for done, night_id in night_ids {
+    invariant every it in found { is_right(db, greeter, now, it) }
+    invariant every i in 0..done {
+      every id: Text {
+        if is_due(db, now, night_ids[i], id) { has_guest(found, night_ids[i], id) }
+      }
+    }
+
+    found.append(notices(db, greeter, now, night_id))
+  }
+
+  found
+}
+
 fn most_urgent_first(listed: [Notice]) -> List<Notice> {
+  claim is_permutation(result, listed)
+
   listed.sorted_by(
     it => (
       min(it.change.heard.starts, it.change.current.starts),
@@ -51,6 +111,16 @@ pub data ToTell { notices: List<Notice>, if_called_off: Int }
 
 // Everyone who needs telling about one night, whoever invited them.
 export query at_night(user: User, db: State, now: Now, night_id: Text) -> ToTell {
+  claim if succeeds {
+    every id: Text {
+      is_due(db, now, night_id, id) == any it in result.notices { it.change.newcomer_id == id }
+    }
+  }
+
+  claim if succeeds {
+    every it in result.notices { it.change.night_id == night_id and is_true_to(db, it.change) }
+  }
+
   greeter = access.as_greeter(user)
   off = Night { ..access.night(db, greeter, night_id), outcome: :called_off }
   ToTell {
@@ -62,6 +132,23 @@ export query at_night(user: User, db: State, now: Now, night_id: Text) -> ToTell
 
 // Logs that a guest has heard the night as it now stands.
 export mutation log_told(user: User, edit db: State, edit tx: Tx, shown: Seen<Change>) {
+  spec key = (shown.value.night_id, shown.value.newcomer_id)
+  spec was_due = is_due(old db, (old tx).now, key.0, key.1)
+  spec may_log = access.is_let_in(user) and is_theirs(old db, user, key.0, key.1)
+  claim db.invitations.differs_only_at((old db).invitations, key)
+
+  // Nobody is logged as told of a change that the teller wasn't shown. Nor is a true one refused.
+  claim if was_due { succeeds == (may_log and is_true_to(old db, shown.value)) }
+  claim if not was_due { db.invitations.row(key) == (old db).invitations.row(key) }
+  claim if succeeds and was_due and (old db).invitations.row(key) is some(was) {
+    Change { heard, current, .. } = shown.value
+    starts_afresh = current.is_on and (not heard.is_on or heard.starts != current.starts)
+    db.invitations.row(key) is some(saved)
+      and saved.heard == current
+      and saved.told == Stamp { by: user.id, at: tx.now }
+      and saved.reply == if starts_afresh { :awaited } else { was.reply }
+  }
+
   greeter = access.as_greeter(user)
   Change { night_id, newcomer_id, .. } = shown.value
   var invitation = access.invitation(db, greeter, night_id, newcomer_id)
@@ -87,6 +174,18 @@ export mutation log_told(user: User, edit db: State, edit tx: Tx, shown: Seen<Ch
 }
 
 fn notices(db: State, greeter: Greeter, now: Moment, night_id: Str) -> List<Notice> {
+  claim if succeeds {
+    every it in result {
+      it.change.night_id == night_id and is_right(db, greeter, now, it)
+    }
+  }
+
+  claim if succeeds {
+    every id: Text {
+      if is_due(db, now, night_id, id) { has_guest(result, night_id, id) }
+    }
+  }
+
   night = access.night(db, greeter, night_id)
   access.invitee_ids(db, greeter, night_id)
     .filter(id => needs_telling(db, greeter, now, night_id, night, id))
@@ -125,12 +224,66 @@ pub fn needs_telling(
   night: Night,
   newcomer_id: Str,
 ) -> Bool {
-  saved = access.invitation(db, greeter, night_id, newcomer_id)
+  claim if db.nights.row(night_id) == night { result == is_due(db, now, night_id, newcomer_id) }
+
+  saved = access.find_invitation(db, greeter, night_id, newcomer_id) else return false
   (heard, current) = (saved.last_heard(night), night.news())
   has_news = if current.is_on { heard != current } else { heard.is_on }
   has_news
     and now < max(heard.starts, current.starts) + rows.night_length
     and (saved.reply is not :cannot_come or saved.is_out_of_date(night))
     and not access.did_come(db, greeter, night_id, newcomer_id)
-    and access.newcomer(db, greeter, newcomer_id).may_contact
+    and access.may_contact(db, greeter, newcomer_id)
+}
+
+// Who needs telling, in NOTES.md's words.
+spec fn is_due(db: State, now: Moment, night_id: Str, id: Str) -> Bool {
+  night = db.nights.row(night_id) else return false
+  saved = db.invitations.row((night_id, id)) else return false
+  heard = saved.heard else night.first_news
+  is_off = night.outcome is :called_off
+  is_reply_stale = not is_off and (not heard.is_on or heard.starts != night.starts)
+  ((is_off and heard.is_on) or is_reply_stale or (not is_off and heard.place != night.place))
+    and (now < heard.starts + 6h or now < night.starts + 6h)
+    and db.visits.row((id, night_id)) is none
+    and db.newcomers.row(id)?.may_contact == true
+    and (saved.reply is not :cannot_come or is_reply_stale)
+}
+
+spec fn is_theirs(db: State, user: User, night_id: Str, id: Str) -> Bool {
+  user.role >= Role.organizer.rank() or db.invitations.row((night_id, id))?.made.by == user.id
+}
+
+spec fn is_true_to(db: State, change: Change) -> Bool {
+  db.nights.row(change.night_id) is some(night)
+    and db.invitations.row((change.night_id, change.newcomer_id)) is some(saved)
+    and change.heard == (saved.heard else night.first_news)
+    and (change.current.starts, change.current.place) == (night.starts, night.place)
+    and change.current.is_on == (night.outcome is not :called_off)
+}
+
+spec fn is_right(db: State, greeter: Greeter, now: Moment, listed: Notice) -> Bool {
+  key = (listed.change.night_id, listed.change.newcomer_id)
+  is_due(db, now, key.0, key.1)
+    and is_true_to(db, listed.change)
+    and listed.may_tell == (greeter.is_organizer or db.invitations.row(key)?.made.by == greeter.id)
+}
+
+spec fn has_guest(listed: [Notice], night_id: Str, id: Str) -> Bool {
+  any it in listed {
+    it.change.night_id == night_id and it.change.newcomer_id == id
+  }
+}
+
+// They can be reached, and still mean to come at a time and to a place where there's no night.
+spec fn will_find_nobody(db: State, now: Moment, night_id: Str, id: Str) -> Bool {
+  night = db.nights.row(night_id) else return false
+  saved = db.invitations.row((night_id, id)) else return false
+  plan = saved.heard else night.first_news
+  saved.reply is :coming
+    and plan.is_on
+    and now <= plan.starts
+    and (night.outcome is :called_off or (night.starts, night.place) != (plan.starts, plan.place))
+    and db.visits.row((id, night_id)) is none
+    and db.newcomers.row(id)?.may_contact == true
 }
