@@ -68,7 +68,8 @@ Telling guests of a change:
   night is over or called off. The draft follows a change of plan. One that the greeter has reworded
   warns of a new time or place instead, and is kept until the page is reloaded.
 - A guest has last heard a start, a place, and whether the night is on. At first that's the night as
-  it stood when they were invited. A night that has been reported counts as on.
+  it stood when they were invited. A night that has been reported counts as on. Any edit to
+  the place's wording, even a corrected spelling, counts as another place.
 - They need telling if it's off and they last heard that it's on, or if it's on and they last heard
   that it's off, or another start or place. That ends six hours after the later of the two starts.
 - Nobody needs telling who is checked in there, whose invitation was taken back, or who has asked not
@@ -77,6 +78,7 @@ Telling guests of a change:
   off. It's shown as out of date and counted as "No reply", and counts again if the change is undone.
   Meanwhile no reply can be logged for them, not even a first one or "No reply".
 - Telling someone whose reply is out of date sets it to "No reply". Any other telling keeps it.
+  Someone who doesn't need telling, such as one who is checked in, keeps a reply that's out of date.
 - "Guests to tell" is in order of the earlier of the two starts, then those who said "Coming", even if
   that's out of date, then by name, ignoring case and accents. Nobody on it is also under "Your
   invitations with no reply".
@@ -121,6 +123,7 @@ Telling guests of a change:
   server's files for a day or two, and stay in any backup.
 - Any greeter can log a reply, and the last one to reach the server stands. But it's refused if the
   guest has been told of another start since the screen showed them, as it would be for the old one.
+  If that happens while their row is on the screen, the next press is stopped, once.
 - Anyone may create an account, and wait to be let in. It can be disabled, but not removed.
 - The Team screen asks before it promotes someone to organizer, or enables them again.
 - Disabling or demoting an organizer withdraws each unused link that they were the last to send.
