@@ -1,7 +1,10 @@
 # Notes
 
 ## Open questions
-None.
+- What should Undo do once a reply has been logged since the Told? The ticket doesn't say. For now
+  it's accepted. If that Told gave another start, the newer reply is dropped, even if the Told cleared
+  none, since it could otherwise come to count for the old start. The other choice is to refuse
+  Undo then, which would keep that reply, but leave the Told standing.
 
 ## Rules that always hold
 Who may see and do what:
@@ -39,8 +42,12 @@ Invitations:
 Telling guests of a change:
 - Every guest who needs telling is on their greeter's list and every organizer's, and nobody else is.
 - Nobody is logged as told of a change that the teller wasn't shown.
-- Only a guest's greeter or an organizer may write to them about a change, or log them as told.
+- Only a guest's greeter or an organizer may write to them about a change, log them as told, or undo
+  that, whoever pressed Told.
 - While a night is on, no reply for another start is counted.
+- Told and then Undo, with nothing in between, leaves the guest just as they were on every screen,
+  except that they have no Undo.
+- Undo only ever takes back the Told that its screen showed, and changes no other invitation.
 
 ## Other rules that a user would notice
 - A newcomer is recorded with one to five wishes, all from the sky list, and always keeps at least
@@ -87,10 +94,23 @@ Telling guests of a change:
   Otherwise it changes nothing for someone who doesn't need telling.
 - Told is also refused if they still need telling, but have heard something else since the screen
   showed them. If a row changes while it's on the screen, the next press of Told is stopped, once.
+- Undo takes back a guest's latest Told for that night, without asking. They've then last heard what
+  they had before it, and are shown as told by whoever told them before, if anyone did. Whether they
+  need telling is worked out as usual.
+- If that Told cleared a reply, or gave another start, Undo puts the reply back as it was before it,
+  in place of any that was logged since. Otherwise it leaves the reply alone.
+- Undo goes back one step, and then there's none for that guest until they're told again. A Told that
+  changed nothing offers none.
+- Undo is refused, saying why, if that Told has been undone or followed by another. If another comes
+  while its row is on the Invited list, the next press of Undo is stopped, once.
+- On the Invited list, Undo is beside "Told by Ann". On the first screen, Told shows "Rosa is logged
+  as told", with Undo, unless it changed nothing. That line stays until someone undoes that Told,
+  Told is pressed there again, or the screen is left.
 - A message about a change asks "Can you come?" only if the reply will start afresh. If the night is
   on and over, it says instead that it has already been held.
 - That message loses its buttons for sending once its guest no longer needs telling. A reworded one
-  warns of any later change. It's kept until the page is reloaded or the guest is told.
+  warns of any later change. It's kept until the page is reloaded or the guest is told, and comes
+  back if that's undone.
 - On the Invited list, Write drafts the change for a guest who needs telling, in place of the
   invitation. A called-off night opens on that list.
 - The question before calling off a night says how many guests will then need telling.
