@@ -122,12 +122,20 @@ pub data Visit { logged: Stamp }
 
 pub type Reply = awaited | coming | cannot_come
 
+// What a Told replaced, which Undo puts back.
+pub data BeforeTold { heard: News, told: Stamp?, reply: Reply }
+
+// The id tells it from any other Told, even one by the same person at the same moment. `before` is
+// none once it has been undone.
+pub data LatestTold { id: Text, before: BeforeTold? }
+
 pub data Invitation {
   made: Stamp,
   reply: Reply = :awaited,
   had_reply: Bool = false,  // An earlier reply was logged, since `reply` can be cleared.
-  heard: News? = none,      // It's none if an earlier release saved the row, so call `last_heard`.
-  told: Stamp? = none,      // Who last told them of a change.
+  heard: News? = none,  // It's none if an earlier release saved the row, so call `last_heard`.
+  told: Stamp? = none,  // Who last told them of a change.
+  latest_told: LatestTold? = none,  // It's none too if an earlier release logged that.
 }
 
 pub fn Invitation.last_heard(self, night: Night) -> News { @heard else night.first_news }

@@ -6,7 +6,7 @@ import ../share/sky
 import ./names
 import ./people
 import ./roles { Role }
-import ./rows { Invitation, Newcomer, Profile, Stamp }
+import ./rows { BeforeTold, Invitation, Newcomer, Profile, Stamp }
 import ./state { State }
 import ./wishes
 
@@ -220,6 +220,21 @@ pub fn guests_hear_only_when_told(before: State, after: State, tx: Tx) -> Bool {
       or (is_current
         and edited.told == Stamp { by: tx.user_id, at: tx.now }
         and (is_organizer(tx) or was.made.by == tx.user_id))
+  })
+}
+
+// Undo puts back what's saved here, so nothing else may be.
+pub fn tolds_save_what_they_replace(before: State, after: State) -> Bool {
+  after.invitations.all_changes(before.invitations, (key, old_row, new_row) => {
+    edited = new_row else return true
+    was = old_row else return edited.latest_told is none
+    if (edited.heard, edited.told) == (was.heard, was.told) {
+      return edited.latest_told == was.latest_told
+    }
+
+    night = after.nights.get(key.0) else return false
+    edited.latest_told?.before
+      == BeforeTold { heard: was.last_heard(night), told: was.told, reply: was.reply }
   })
 }
 

@@ -203,6 +203,12 @@ pub State is saved_state.Stored {
     )
     proved require kept_hearing
 
+    kept_tolds = tx.keeps_rule(
+      "a Told saves what it replaced, and nothing else does",
+      rules.tolds_save_what_they_replace(before, after),
+    )
+    proved require kept_tolds
+
     kept_reply_starts = tx.keeps_rule(
       "a reply that's out of date is only changed by telling its guest, which clears it",
       rules.keeps_replies_to_their_start(before, after),

@@ -1,7 +1,7 @@
 // These tests break each rule on purpose. The mutations never do, so nothing else would notice if a
 // rule were weakened or removed.
 import ./access
-import ./rows { Membership, News, Outcome, Reply, Stamp, Standing, Wishes }
+import ./rows { BeforeTold, LatestTold, Membership, News, Outcome, Reply, Stamp, Standing, Wishes }
 
 const crab = AddedTarget { name: "Crab Nebula", kind: :nebula }
 
@@ -324,10 +324,21 @@ fn after_a_move(invitation: Invitation) -> State {
   moved
 }
 
+// What a Told saves of a guest who hadn't been told before.
+fn first_told(heard: News, reply: Reply) -> LatestTold {
+  LatestTold { id: "first", before: BeforeTold { heard, told: none, reply } }
+}
+
 test "what a guest has heard changes only when their greeter or an organizer tells them" {
   (role, made) = (each(Role.greeter, Role.organizer), each(by_ann, by_bo))
   before = after_a_move(Invitation { made, heard: as_posted })
-  told = Invitation { made, heard: as_moved, told: by_bo }
+  told = Invitation {
+    made,
+    heard: as_moved,
+    told: by_bo,
+    latest_told: first_told(as_posted, :awaited),
+  }
+
   expect is_allowed_from(before, role, db => db.invitations.put(("next", "ida"), told))
     == (role is :organizer or made == by_bo)
 
@@ -353,9 +364,38 @@ test "a reply that's out of date is only changed by telling its guest, which cle
   expect is_allowed_from(before, :greeter, db => db.invitations.put(("next", "ida"), logged))
     == (is_current or reply == said)
 
-  told = Invitation { ..logged, heard: as_moved, told: by_bo }
+  told = Invitation { ..logged, heard: as_moved, told: by_bo, latest_told: first_told(heard, said) }
   expect is_allowed_from(before, :greeter, db => db.invitations.put(("next", "ida"), told))
     == (is_current or reply is :awaited)
+}
+
+test "a Told saves what it replaced, and nothing else does" {
+  first = Invitation {
+    made: by_bo,
+    reply: :coming,
+    had_reply: true,
+    heard: as_posted,
+    told: by_ann,
+  }
+
+  replaced = BeforeTold { heard: as_posted, told: by_ann, reply: :coming }
+  saved = each(
+    none,
+    some(replaced),
+    some(BeforeTold { ..replaced, heard: as_moved }),
+    some(BeforeTold { ..replaced, told: none }),
+    some(BeforeTold { ..replaced, reply: :awaited }),
+  )
+
+  (before, latest_told) = (after_a_move(first), LatestTold { id: "second", before: saved })
+  told = Invitation { ..first, reply: :awaited, heard: as_moved, told: by_bo, latest_told }
+  expect is_allowed_from(before, :greeter, db => db.invitations.put(("next", "ida"), told))
+    == (saved == replaced)
+
+  untold = Invitation { ..first, latest_told }
+  expect not is_allowed_from(before, :organizer, db => db.invitations.put(("next", "ida"), untold))
+  added = Invitation { made: by_bo, heard: as_moved, latest_told }
+  expect not is_allowed_from(before, :organizer, db => db.invitations.put(("next", "kai"), added))
 }
 
 test "a new guest has heard the night as it stands, and hasn't been told of a change" {

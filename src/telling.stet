@@ -8,7 +8,7 @@ import server/backend { Now, Tx, User }
 import ./access { Greeter }
 import ./account
 import ./roles { Role }
-import ./rows { News, Night, Reply, Stamp }
+import ./rows { BeforeTold, LatestTold, News, Night, Reply, Stamp }
 import ./state { State }
 
 // What one guest last heard, and what's true now.
@@ -167,6 +167,13 @@ export mutation log_told(user: User, edit db: State, edit tx: Tx, shown: Seen<Ch
     "They've heard something else meanwhile. Tell them how it stands now.",
   )
 
+  before = BeforeTold {
+    heard: invitation.last_heard(night),
+    told: invitation.told,
+    reply: invitation.reply,
+  }
+
+  invitation.latest_told = LatestTold { id: tx.new_id(), before }
   if invitation.is_out_of_date(night) { invitation.set_reply(:awaited) }
   invitation.heard = night.news()
   invitation.told = Stamp { by: user.id, at: tx.now }
