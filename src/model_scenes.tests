@@ -82,7 +82,7 @@ fn RealClub.take_step(edit self, actor: Actor, step: Step) {
           .first_where(it => it.change.newcomer_id == @id(who))?.change.heard
         else current
       shown = Change { night_id: card.id, newcomer_id: @id(who), heard, current }
-      client.send(Server.telling.log_told(Seen.of(shown)))
+      _ = client.send(Server.telling.log_told(Seen.of(shown)))
     }
   }
 }

@@ -17,7 +17,7 @@ import ./people { Status }
 import ./rows { Reply, Standing }
 import ./state { State }
 import ./targets { TargetDetails }
-import ./telling { Change }
+import ./telling { Change, Telling }
 
 // Every export that reads or changes the club's rows, with its arguments. Add a case for a new one.
 pub type Call =
@@ -54,6 +54,7 @@ pub type Call =
   | to_tell
   | to_tell_at(night_id: Text)
   | log_told(Seen<Change>)
+  | undo_told(Seen<Telling>)
 
 fn make(call: Call, user: User, edit db: State, edit tx: Tx, now: Now) {
   match call {
@@ -93,7 +94,8 @@ fn make(call: Call, user: User, edit db: State, edit tx: Tx, now: Now) {
     :correct_target(id, change) => _ = targets.correct(user, edit db, id, change)
     :to_tell => _ = telling.list(user, db, now)
     :to_tell_at(night_id) => _ = telling.at_night(user, db, now, night_id)
-    :log_told(shown) => telling.log_told(user, edit db, edit tx, shown)
+    :log_told(shown) => _ = telling.log_told(user, edit db, edit tx, shown)
+    :undo_told(shown) => telling.undo_told(user, edit db, shown)
   }
 }
 

@@ -6,7 +6,7 @@ import ../share/sky
 import ./names
 import ./people
 import ./roles { Role }
-import ./rows { BeforeTold, Invitation, Newcomer, Profile, Stamp }
+import ./rows { BeforeTold, Invitation, LatestTold, Newcomer, Profile, Stamp }
 import ./state { State }
 import ./wishes
 
@@ -217,10 +217,20 @@ pub fn guests_hear_only_when_told(before: State, after: State, tx: Tx) -> Bool {
     is_current = after.nights.get(key.0) is some(night) and edited.last_heard(night) == night.news()
     was = old_row else return is_current and edited.told is none
     (edited.heard, edited.told) == (was.heard, was.told)
-      or (is_current
-        and edited.told == Stamp { by: tx.user_id, at: tx.now }
-        and (is_organizer(tx) or was.made.by == tx.user_id))
+      or ((is_organizer(tx) or was.made.by == tx.user_id)
+        and (undone(was, edited) is not none
+          or (is_current and edited.told == Stamp { by: tx.user_id, at: tx.now })))
   })
+}
+
+// If this edit takes back the latest Told, and uses up its Undo, returns what that Told replaced.
+fn undone(was: Invitation, edited: Invitation) -> BeforeTold? {
+  latest = try was.latest_told
+  earlier = try latest.before
+  is_undo = edited.heard == earlier.heard
+    and edited.told == earlier.told
+    and edited.latest_told == LatestTold { id: latest.id, before: none }
+  if is_undo { earlier } else { none }
 }
 
 // Undo puts back what's saved here, so nothing else may be.
@@ -228,6 +238,7 @@ pub fn tolds_save_what_they_replace(before: State, after: State) -> Bool {
   after.invitations.all_changes(before.invitations, (key, old_row, new_row) => {
     edited = new_row else return true
     was = old_row else return edited.latest_told is none
+    if undone(was, edited) is not none { return true }
     if (edited.heard, edited.told) == (was.heard, was.told) {
       return edited.latest_told == was.latest_told
     }
@@ -239,13 +250,19 @@ pub fn tolds_save_what_they_replace(before: State, after: State) -> Bool {
 }
 
 // A reply is about the start that its guest last heard. So one that's out of date stays as it is
-// until they're told, and then starts afresh. This doesn't call `is_out_of_date`, so that a mistake
-// there can't loosen the rule too.
+// until they're told, and then starts afresh, and Undo carries none back to another start. This
+// doesn't call `is_out_of_date`, so that a mistake there can't loosen the rule too.
 pub fn keeps_replies_to_their_start(before: State, after: State) -> Bool {
   after.invitations.all_changes(before.invitations, (key, old_row, new_row) => {
     (some(was), some(edited)) = (old_row, new_row) else return true
     night = after.nights.get(key.0) else return false
     known = was.last_heard(night)
+    if undone(was, edited) is some(earlier) {
+      stays =
+        earlier.heard.starts == known.starts and (earlier.heard.is_on or earlier.reply is :awaited)
+      return edited.reply == if stays { was.reply } else { earlier.reply }
+    }
+
     night.outcome is :called_off
       or (known.is_on and known.starts == night.starts)
       or edited.reply == if edited.last_heard(night) == known { was.reply } else { :awaited }

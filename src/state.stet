@@ -198,7 +198,7 @@ pub State is saved_state.Stored {
     proved require kept_invitations
 
     kept_hearing = tx.keeps_rule(
-      "what a guest has heard changes only when their greeter or an organizer tells them",
+      "only a guest's greeter or an organizer changes what they've heard, by Told or Undo",
       rules.guests_hear_only_when_told(before, after, tx) and rules.keeps_first_news(before, after),
     )
     proved require kept_hearing
@@ -210,7 +210,7 @@ pub State is saved_state.Stored {
     proved require kept_tolds
 
     kept_reply_starts = tx.keeps_rule(
-      "a reply that's out of date is only changed by telling its guest, which clears it",
+      "a reply that's out of date is only changed by Told or Undo, and never moves to another start",
       rules.keeps_replies_to_their_start(before, after),
     )
     proved require kept_reply_starts

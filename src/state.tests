@@ -398,6 +398,57 @@ test "a Told saves what it replaced, and nothing else does" {
   expect not is_allowed_from(before, :organizer, db => db.invitations.put(("next", "kai"), added))
 }
 
+// Ann has told Ida of the move.
+fn told_of_move(made: Stamp, reply: Reply, before: BeforeTold?) -> Invitation {
+  latest_told = LatestTold { id: "first", before }
+  Invitation { made, reply, had_reply: true, heard: as_moved, told: by_ann, latest_told }
+}
+
+const used_up = LatestTold { id: "first", before: none }
+
+test "Undo is by a guest's greeter or an organizer, puts back what was saved, and is used up" {
+  (role, made) = (each(Role.greeter, Role.organizer), each(by_ann, by_bo))
+  told = told_of_move(made, :awaited, BeforeTold { heard: as_posted, told: none, reply: :awaited })
+  undone = Invitation { ..told, heard: as_posted, told: none, latest_told: used_up }
+  expect is_allowed_from(
+    after_a_move(told),
+    role,
+    db => db.invitations.put(("next", "ida"), undone),
+  ) == (role is :organizer or made == by_bo)
+
+  for (was, wrong) in [
+    (told, Invitation { ..undone, told: by_ann }),
+    (told, Invitation { ..undone, heard: News { ..as_posted, place: "Pier" } }),
+    (told, Invitation { ..undone, latest_told: told.latest_told }),
+    (told, Invitation { ..undone, latest_told: none }),
+    (Invitation { ..told, latest_told: used_up }, undone),
+    (Invitation { ..told, latest_told: none }, undone),
+  ] {
+    expect not is_allowed_from(
+      after_a_move(was),
+      role,
+      db => db.invitations.put(("next", "ida"), wrong),
+    )
+  }
+}
+
+test "Undo brings back a cleared reply, carries none to another start, and otherwise leaves it" {
+  (first, since, reply) = (each(Reply.all), each(Reply.all), each(Reply.all))
+  (heard, expected) = each(
+    (as_posted, first),
+    (News { ..as_moved, is_on: false }, if first is :awaited { since } else { first }),
+    (News { ..as_moved, place: "Pier" }, since),
+  )
+
+  told = told_of_move(by_bo, since, BeforeTold { heard, told: none, reply: first })
+  undone = Invitation { ..told, reply, heard, told: none, latest_told: used_up }
+  expect is_allowed_from(
+    after_a_move(told),
+    :greeter,
+    db => db.invitations.put(("next", "ida"), undone),
+  ) == (reply == expected)
+}
+
 test "a new guest has heard the night as it stands, and hasn't been told of a change" {
   (heard, told) = (each(none, some(as_posted), some(as_moved)), each(none, some(by_bo)))
   before = after_a_move(Invitation { made: by_ann })

@@ -130,8 +130,11 @@ export query at_night(user: User, db: State, now: Now, night_id: Text) -> ToTell
   }
 }
 
-// Logs that a guest has heard the night as it now stands.
-export mutation log_told(user: User, edit db: State, edit tx: Tx, shown: Seen<Change>) {
+// Names one Told, for undoing it.
+pub data Telling { night_id: Text, newcomer_id: Text, id: Text }
+
+// Logs that a guest has heard the night as it now stands. Returns none if that changed nothing.
+export mutation log_told(user: User, edit db: State, edit tx: Tx, shown: Seen<Change>) -> Telling? {
   spec key = (shown.value.night_id, shown.value.newcomer_id)
   spec was_due = is_due(old db, (old tx).now, key.0, key.1)
   spec may_log = access.is_let_in(user) and is_theirs(old db, user, key.0, key.1)
@@ -159,7 +162,7 @@ export mutation log_told(user: User, edit db: State, edit tx: Tx, shown: Seen<Ch
   night = access.night(db, greeter, night_id)
   change = Change { ..shown.value, current: night.news() }
   shown.check_unchanged(change, "The night has changed again. Tell them how it stands now.")
-  if not needs_telling(db, greeter, tx.now, night_id, night, newcomer_id) { return }
+  if not needs_telling(db, greeter, tx.now, night_id, night, newcomer_id) { return none }
 
   // The night may have been changed, and changed back, and someone else told them in between.
   shown.check_unchanged(
@@ -173,10 +176,42 @@ export mutation log_told(user: User, edit db: State, edit tx: Tx, shown: Seen<Ch
     reply: invitation.reply,
   }
 
-  invitation.latest_told = LatestTold { id: tx.new_id(), before }
+  id = tx.new_id()
+  invitation.latest_told = LatestTold { id, before }
   if invitation.is_out_of_date(night) { invitation.set_reply(:awaited) }
   invitation.heard = night.news()
   invitation.told = Stamp { by: user.id, at: tx.now }
+  db.invitations.put((night_id, newcomer_id), invitation)
+  Telling { night_id, newcomer_id, id }
+}
+
+// Takes back a guest's latest Told.
+export mutation undo_told(user: User, edit db: State, shown: Seen<Telling>) {
+  greeter = access.as_greeter(user)
+  Telling { night_id, newcomer_id, .. } = shown.value
+  var invitation = access.invitation(db, greeter, night_id, newcomer_id)
+  if not access.may_tell(greeter, invitation) {
+    fail calls.forbidden("Only their greeter or an organizer can undo a Told.")
+  }
+
+  // With none, they've been invited afresh since.
+  latest = copy invitation.latest_told
+  LatestTold { id, before } =
+    latest else fail calls.not_found("That invitation has been taken back.")
+  shown.check_unchanged(
+    Telling { night_id, newcomer_id, id },
+    "They've been logged as told again since, so that Told can't be undone.",
+  )
+  earlier = before else fail calls.invalid("That Told has already been undone.")
+
+  // A reply that was logged since is for the start that they were told of, and mustn't come to
+  // count for the earlier one.
+  heard = invitation.last_heard(access.night(db, greeter, night_id))
+  was_cleared = earlier.reply is not :awaited and not earlier.heard.is_on
+  if was_cleared or earlier.heard.starts != heard.starts { invitation.set_reply(earlier.reply) }
+  invitation.heard = earlier.heard
+  invitation.told = earlier.told
+  invitation.latest_told = LatestTold { id, before: none }
   db.invitations.put((night_id, newcomer_id), invitation)
 }
 

@@ -78,7 +78,7 @@ pub fn change_for(client: TestClient, name: Str) -> Seen<Change> {
 }
 
 pub fn tell(client: TestClient, name: Str) {
-  client.send(Server.telling.log_told(change_for(client, name)))
+  _ = client.send(Server.telling.log_told(change_for(client, name)))
 }
 
 pub fn Party.invitation(self, id: Str) -> Invited {
@@ -204,7 +204,7 @@ test "Told is refused once the start, the place or being on has changed, and onl
     }
 
     if what == "note" {
-      party.ann.send(telling)
+      _ = party.ann.send(telling)
       expect to_tell(party.ann) == ["Ida", "Sam"]
     } else {
       before = party.ann.send(Server.telling.list())
@@ -415,7 +415,7 @@ test "case 6: Told from a screen that's behind is refused, or changes nothing"
     for target in ["Told: Rosa", "Rosa: Coming"] { tab.click(target) }
     before = party.invitation(party.rosa)
     expect before.reply is :coming and before.told?.by_name == "Ann"
-    party.olga.send(second)
+    expect party.olga.send(second) is none
     expect party.invitation(party.rosa) == before
   })
 }

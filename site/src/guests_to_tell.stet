@@ -47,7 +47,7 @@ pub view TellButtons(notice: Notice, on.write) {
     <button aria-label="Write to {notice.name}" on.click={on.write()}>"Write"</button>
     <button
       aria-label="Told: {notice.name}"
-      on.click={await Server.telling.log_told(@decision.seen)}
+      on.click={_ = await Server.telling.log_told(@decision.seen)}
     >
       "Told"
     </button>
