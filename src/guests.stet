@@ -6,6 +6,7 @@ import ./invitations { Invited }
 import ./people { Person }
 import ./ranking
 import ./state { State }
+import ./telling { Telling }
 import ./wishes
 
 // Someone who was invited, or came, or both.
@@ -14,6 +15,7 @@ pub data Guest {
   invited: Invited?,
   is_my_guest: Bool,
   may_take_back: Bool,
+  undoable: Telling?,  // The Told that this user may undo.
   did_come: Bool,
 }
 
@@ -48,6 +50,7 @@ export query list(user: User, db: State, night_id: Text) -> List<Guest> {
       invited: saved.map(it => Invited(db, greeter, night_id, id, it)),
       is_my_guest: saved?.made.by == greeter.id,
       may_take_back: saved is some(it) and access.take_back_refusal(greeter, it) is none,
+      undoable: telling.undoable(db, greeter, night_id, id),
       did_come: visitors.has(id),
     }
   })

@@ -185,6 +185,13 @@ export mutation log_told(user: User, edit db: State, edit tx: Tx, shown: Seen<Ch
   Telling { night_id, newcomer_id, id }
 }
 
+pub fn undoable(db: State, greeter: Greeter, night_id: Str, newcomer_id: Str) -> Telling? {
+  saved = try access.find_invitation(db, greeter, night_id, newcomer_id)
+  latest = try saved.latest_told
+  if latest.before is none or not access.may_tell(greeter, saved) { return none }
+  Telling { night_id, newcomer_id, id: latest.id }
+}
+
 // Takes back a guest's latest Told.
 export mutation undo_told(user: User, edit db: State, shown: Seen<Telling>) {
   greeter = access.as_greeter(user)

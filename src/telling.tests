@@ -430,7 +430,7 @@ test "case 7: an organizer tells a disabled greeter's guest, and whoever leaves 
     office = party.invited_list(party.olga)
     office.click("Told: Tess")
     expect office.texts(css(".byline"))[0]
-      == "Invited by Bo on Mar 1 Told by Olga on Mar 2 at 10:00 AM"
+      == "Invited by Bo on Mar 1 Told by Olga on Mar 2 at 10:00 AM Undo"
 
     tab = write_to(party.ann, "Ida")
     for may_contact in [false, true] {

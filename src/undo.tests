@@ -1,7 +1,9 @@
 // Undoing a Told. The numbered cases are its ticket's.
 import calls { Seen }
 import tasks
-import server/scenarios { TestClient }
+import test_tabs { css }
+import server/scenarios { TestClient, kill, start, wait }
+import ./overview
 import ./invitations { log_invitation, log_reply }
 import ./main { play }
 import ./rows { Reply }
@@ -104,5 +106,97 @@ test "if two people undo a Told just as another is logged, only what each was sh
     expect statuses.count(it => it == 200) == 1
     expect (rosa.heard_start, rosa.said)
       == if statuses[2] == 200 { (sunday, Reply.awaited) } else { (friday, Reply.coming) }
+  })
+}
+
+test "case 2: Undo brings back the reply that Told cleared, even after a restart"
+    with scenarios, test_tabs {
+  play(() => {
+    party = friday_party()
+    party.move_to(saturday)
+    tell(party.ann, "Sam")
+    expect party.ann.send(Server.overview.agenda()).unanswered.map(it => it.name) == ["Sam"]
+    kill()
+    start([])
+
+    tab = party.invited_list(party.ann)
+    expect tab.texts(css(".byline"))[1]
+      == "Invited by Ann on Mar 1 Told by Ann on Mar 1 at 9:00 AM Undo Write"
+    tab.click("Undo Told: Sam")
+    expect tab.texts(css(".byline"))[1]
+      == "Invited by Ann on Mar 1 Can't come (out of date) Needs telling"
+    tab.click("Home")
+    expect tab.count(css("#unanswered")) == 0
+    expect tab.texts(css("#to-tell h3")) == ["Rosa", "Ida", "Sam"]
+
+    party.move_to(friday)
+    expect to_tell(party.olga).is_empty()
+    expect party.counts() == "No reply: 1 · Coming: 2 · Can't come: 1"
+  })
+}
+
+test "case 4: Undo goes back one step, and is offered again after the next Told"
+    with scenarios, test_tabs {
+  play(() => {
+    party = friday_party()
+    party.move_to(saturday)
+    tell(party.olga, "Rosa")
+    party.move_to(sunday)
+    tab = party.invited_list(party.ann)
+    for target in ["Told: Rosa", "Undo Told: Rosa"] { tab.click(target) }
+    rosa = party.invitation(party.rosa)
+    expect (rosa.heard_start, rosa.told?.by_name, rosa.said) == (saturday, "Olga", :awaited)
+    expect tab.texts(css(".byline"))[3]
+      == "Invited by Ann on Mar 1 Told by Olga on Mar 1 at 9:00 AM Needs telling"
+
+    tab.click("Told: Rosa")
+    expect tab.is_visible("Undo Told: Rosa") and to_tell(party.ann) == ["Ida", "Sam"]
+  })
+}
+
+test "case 6: after Undo, who needs telling follows the night as it now stands"
+    with scenarios, test_tabs {
+  play(() => {
+    party = friday_party()
+    party.replan(it => it.place = "Hilltop")
+    tell(party.ann, "Rosa")
+    party.replan(it => it.place = "Miller's Field")
+    expect to_tell(party.olga) == ["Rosa"]
+    party.invited_list(party.ann).click("Undo Told: Rosa")
+    expect to_tell(party.olga).is_empty() and party.invitation(party.rosa).reply is :coming
+  })
+}
+
+test "a guest's greeter can undo an organizer's Told, and the row's other buttons take one tap"
+    with scenarios, test_tabs {
+  play(() => {
+    party = friday_party()
+    party.move_to(saturday)
+    tell(party.olga, "Ida")
+    party.move_to(each(friday, sunday))
+    tab = party.invited_list(party.ann)
+    tab.click("Undo Told: Ida")
+    expect party.invitation(party.ida).told is none
+    if tab.is_visible("Told: Ida") { tab.click("Told: Ida") }
+    tab.click("Ida: Coming")
+    expect party.invitation(party.ida).reply is :coming
+  })
+}
+
+test "Undo is stopped once if someone else's Told came while its row was on the screen"
+    with scenarios, test_tabs {
+  play(() => {
+    party = friday_party()
+    party.move_to(saturday)
+    tell(party.ann, "Rosa")
+    tab = party.invited_list(party.ann)
+    party.move_to(sunday)
+    tell(party.olga, "Rosa")
+    wait(5s)
+    expect tab.has_text(css("#invited"), "Told by Olga")
+    for heard in [sunday, saturday] {
+      tab.click("Undo Told: Rosa")
+      expect party.invitation(party.rosa).heard_start == heard
+    }
   })
 }

@@ -6,7 +6,7 @@ import ../../src/guests { Guest }
 import ../../src/invitations { Invited }
 import ../../src/nights { NightCard }
 import ../../src/rows { Reply }
-import ../../src/telling { Notice }
+import ../../src/telling { Notice, Telling }
 import ./guests_to_tell { ChangeSummary, TellButtons }
 import ./person_parts { PersonSummary }
 
@@ -89,6 +89,7 @@ view InvitedRow(
             "at {locale.moment_time(told.at)}"
           </span>
         }
+        if guest.undoable is some(telling) { <UndoButton name={@name} telling={telling}/> }
         if invited.said != invited.reply { <span class="badge">{their_reply(invited)}</span> }
         if not guest.person.may_contact {
           <span class="badge danger">"Asked not to be contacted"</span>
@@ -112,6 +113,19 @@ view InvitedRow(
     </PersonSummary>
     <ReplyButtons name={@name} invited={invited}/>
   </li>
+}
+
+view UndoButton(name: Str, telling: Telling) {
+  // Someone else's Told may have taken the place of the one that they meant.
+  live decision = calls.deciding_on(telling)
+
+  <button
+    class="link"
+    aria-label="Undo Told: {name}"
+    on.click={await Server.telling.undo_told(@decision.seen)}
+  >
+    "Undo"
+  </button>
 }
 
 pub view ReplyButtons(name: Str, invited: Invited) {
