@@ -114,6 +114,9 @@ td .pills { padding-block: .35rem }
 .rank { width: 1.5rem; color: var(--muted-foreground); font: 600 1.1rem var(--font-heading); text-align: center }
 .byline { --gap: .15rem .9rem; font-size: .85rem }
 .change { font-size: .9rem }
+/* It follows the list, so that no Told moves to make room for it. Under a long list it stays in
+   sight, clear of a phone's nav, which is one of the two bars. */
+#logged { position: sticky; bottom: calc(var(--look-bars) / 2 + 1rem); overflow-wrap: anywhere; background: var(--accent) }
 dialog.message { width: min(36rem, 100% - 2rem) }
 dialog.message textarea { min-height: 13rem; line-height: 1.45 }
 .steps { --gap: .4rem }

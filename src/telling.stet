@@ -192,6 +192,12 @@ pub fn undoable(db: State, greeter: Greeter, night_id: Str, newcomer_id: Str) ->
   Telling { night_id, newcomer_id, id: latest.id }
 }
 
+// Whether this is the guest's latest Told, and has been undone.
+export query is_undone(user: User, db: State, told: Telling) -> Bool {
+  saved = access.find_invitation(db, access.as_greeter(user), told.night_id, told.newcomer_id)
+  saved?.latest_told == LatestTold { id: told.id, before: none }
+}
+
 // Takes back a guest's latest Told.
 export mutation undo_told(user: User, edit db: State, shown: Seen<Telling>) {
   greeter = access.as_greeter(user)

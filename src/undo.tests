@@ -1,13 +1,17 @@
 // Undoing a Told. The numbered cases are its ticket's.
 import calls { Seen }
 import tasks
-import test_tabs { css }
+import test_tabs { BrowserTab, css }
 import server/scenarios { TestClient, kill, start, wait }
 import ./overview
 import ./invitations { log_invitation, log_reply }
 import ./main { play }
-import ./rows { Reply }
-import ./telling { Telling, change_for, friday, friday_party, saturday, sunday, tell, to_tell }
+import ./rows { News, Reply }
+import ./guests
+import ./nights { evening }
+import ./telling {
+  Party, Telling, change_for, friday, friday_party, saturday, sunday, tell, to_tell,
+}
 
 // Tells a guest, and returns what the teller's Undo would send.
 fn undoable_tell(client: TestClient, name: Str) -> Seen<Telling> {
@@ -16,6 +20,8 @@ fn undoable_tell(client: TestClient, name: Str) -> Seen<Telling> {
 }
 
 fn undo(client: TestClient, shown: Seen<Telling>) { client.send(Server.telling.undo_told(shown)) }
+
+fn logged_line(tab: BrowserTab) -> Text { tab.texts(css("#logged")).join("") }
 
 test "Undo is refused, saying why, once its Told has been undone or followed by another"
     with scenarios {
@@ -109,6 +115,30 @@ test "if two people undo a Told just as another is logged, only what each was sh
   })
 }
 
+test "case 1: Undo on the first screen puts a guest back, whatever the network does"
+    with scenarios, test_tabs {
+  play(() => {
+    party = friday_party()
+    party.call_off()
+    tab = party.ann.open_tab("/")
+    tab.set_network(each(:ok, :lost_reply(1), :repeat(5s)))
+    tab.click("Told: Rosa")
+    wait(45s)
+    expect tab.texts(css("#to-tell h3")) == ["Ida"]
+    expect logged_line(tab) == "Rosa is logged as told Undo"
+
+    tab.set_network(each(:ok, :lost_request(1), :lost_reply(1), :repeat(5s)))
+    tab.click("Undo")
+    wait(45s)
+    expect logged_line(tab) == "" and tab.count(css("[role=alert]")) == 0
+    expect tab.texts(css("#to-tell h3")) == ["Rosa", "Ida"]
+    expect change_for(party.ann, "Rosa").value.heard
+      == News { starts: friday, place: "Miller's Field", is_on: true }
+    rosa = party.invitation(party.rosa)
+    expect rosa.reply is :coming and rosa.told is none
+  })
+}
+
 test "case 2: Undo brings back the reply that Told cleared, even after a restart"
     with scenarios, test_tabs {
   play(() => {
@@ -135,6 +165,33 @@ test "case 2: Undo brings back the reply that Told cleared, even after a restart
   })
 }
 
+test "case 3: the last guest's Told offers Undo, which is only for their greeter or an organizer"
+    with scenarios, test_tabs {
+  play(() => {
+    party = friday_party()
+    party.call_off()
+    tab = party.bo.open_tab("/")
+    tab.click("Told: Tess")
+    expect not tab.is_visible("Guests to tell")
+      and logged_line(tab) == "Tess is logged as told Undo"
+
+    expect party.invited_list(party.ann).texts(css(".byline"))[0]
+      == "Invited by Bo on Mar 1 Told by Bo on Mar 1 at 9:00 AM"
+    told = party.bo.send(Server.guests.list(party.night))[0].undoable else panic("Bo may undo it")
+    expect undo(party.ann, Seen.of(told)) fails e and e.kind is :forbidden
+
+    party.invited_list(party.olga).click("Undo Told: Tess")
+    wait(5s)
+    expect tab.texts(css("#to-tell h3")) == ["Tess"] and logged_line(tab) == ""
+    expect to_tell(party.olga) == ["Rosa", "Tess", "Ida"]
+
+    // Bo's line doesn't come back for someone else's Told.
+    tell(party.olga, "Tess")
+    wait(5s)
+    expect logged_line(tab) == ""
+  })
+}
+
 test "case 4: Undo goes back one step, and is offered again after the next Told"
     with scenarios, test_tabs {
   play(() => {
@@ -154,6 +211,28 @@ test "case 4: Undo goes back one step, and is offered again after the next Told"
   })
 }
 
+test "case 5: an Undo from a screen that's behind is refused" with scenarios, test_tabs {
+  is_first_screen = each(true, false)
+  play(() => {
+    party = friday_party()
+    party.move_to(saturday)
+    tab = if is_first_screen { party.ann.open_tab("/") } else { party.invited_list(party.ann) }
+    tab.click("Told: Rosa")
+    if not is_first_screen {
+      tab.set_network(:late_request(10s))
+      tab.click("Undo Told: Rosa")
+    }
+
+    party.move_to(sunday)
+    tell(party.olga, "Rosa")
+    wait(12s)
+    if is_first_screen { tab.click("Undo") }
+    expect tab.is_visible("They've been logged as told again since, so that Told can't be undone.")
+    rosa = party.invitation(party.rosa)
+    expect (rosa.heard_start, rosa.told?.by_name) == (sunday, "Olga")
+  })
+}
+
 test "case 6: after Undo, who needs telling follows the night as it now stands"
     with scenarios, test_tabs {
   play(() => {
@@ -164,6 +243,101 @@ test "case 6: after Undo, who needs telling follows the night as it now stands"
     expect to_tell(party.olga) == ["Rosa"]
     party.invited_list(party.ann).click("Undo Told: Rosa")
     expect to_tell(party.olga).is_empty() and party.invitation(party.rosa).reply is :coming
+  })
+}
+
+test "case 7: a Told that changed nothing offers no Undo" with scenarios, test_tabs {
+  play(() => {
+    party = friday_party()
+    party.call_off()
+    office = party.olga.open_tab("/")
+    office.click("Told: Tess")
+    office.set_network(:late_request(10s))
+    office.click("Told: Rosa")
+    tell(party.ann, "Rosa")
+    wait(45s)
+    expect office.texts(css("#to-tell h3")) == ["Ida"] and not office.is_visible("Undo")
+    expect party.invitation(party.rosa).told?.by_name == "Ann"
+  })
+}
+
+test "the first screen's line is for the last Told, and stays until the screen is left"
+    with scenarios, test_tabs {
+  play(() => {
+    party = friday_party()
+    party.move_to(saturday)
+    tab = party.ann.open_tab("/")
+    for target in ["Told: Rosa", "Told: Ida", "Ida: Coming"] { tab.click(target) }
+    wait(15m)
+    expect logged_line(tab) == "Ida is logged as told Undo"
+    tab.click("Undo")
+    expect tab.texts(css("#to-tell h3")) == ["Ida", "Sam"] and logged_line(tab) == ""
+
+    tab.click("Told: Ida")
+    expect logged_line(tab) == "Ida is logged as told Undo"
+    tab.click("Nights")
+    expect logged_line(tab) == ""
+    tab.back()
+    expect tab.texts(css("#to-tell h3")) == ["Sam"] and logged_line(tab) == ""
+  })
+}
+
+test "an Undo that comes second says so" with scenarios, test_tabs {
+  is_first_screen = each(true, false)
+  play(() => {
+    party = friday_party()
+    party.call_off()
+    tab = if is_first_screen { party.ann.open_tab("/") } else { party.invited_list(party.ann) }
+    tab.click("Told: Rosa")
+    office = party.invited_list(party.olga)
+    tab.set_network(:late_request(10s))
+    tab.click(if is_first_screen { "Undo" } else { "Undo Told: Rosa" })
+    office.click("Undo Told: Rosa")
+    wait(12s)
+    expect tab.is_visible("That Told has already been undone.")
+  })
+}
+
+test "Told and then Undo leaves every screen as it was, and a reworded message too"
+    with scenarios, test_tabs {
+  change = each("start", "place", "off", "back on")
+  play(() => {
+    party = friday_party()
+    match change {
+      "start" => party.move_to(evening(1) - 10h)
+      "place" => party.replan(it => it.place = "Hilltop")
+      else => party.call_off()
+    }
+
+    if change == "back on" {
+      tell(party.olga, "Rosa")
+      party.put_back_on()
+    }
+
+    // An earlier Told's own Undo is the one thing that doesn't come back.
+    before = screens(party).map(it => it.replace(" Undo", ""))
+    tab = party.ann.open_tab("/")
+    tab.click("Write to Rosa")
+    tab.type("Message", "Sorry, Rosa!")
+    for target in ["Done", "Told: Rosa", "Undo", "Write to Rosa"] { tab.click(target) }
+    expect tab.value("Message") == "Sorry, Rosa!"
+    expect screens(party) == before
+  })
+}
+
+fn screens(party: Party) -> List<Text> {
+  tab = party.ann.open_tab("/")
+  paths: List<Text> = [
+    "/",
+    "/nights/{party.night}?tab=invited",
+    "/nights/{party.night}?tab=check_in",
+    "/newcomers",
+    "/newcomers/{party.rosa}",
+  ]
+
+  paths.map(path => {
+    tab.visit(path)
+    tab.texts(css("main")).join("")
   })
 }
 

@@ -1,12 +1,21 @@
 // The guests who have to be told that their night has changed.
-import calls
+import calls { Seen }
 import ../../src/account { Me }
-import ../../src/telling { Change, Notice }
+import ../../src/telling { Change, Notice, Telling }
 import ./change_message { ChangeDialog }
 import ./night_parts { news_label }
 
+data Logged { name: Text, telling: Telling }
+
 pub view GuestsToTell(notices: [Notice], me: Me) {
   var writing: Notice? = none
+  var logged: Logged? = none
+
+  fn tell(name: Text, shown: Seen<Change>) {
+    @logged = none
+    telling = await Server.telling.log_told(shown)
+    @logged = telling.map(it => Logged { name, telling: it })
+  }
 
   if not notices.is_empty() {
     <section id="to-tell">
@@ -21,15 +30,36 @@ pub view GuestsToTell(notices: [Notice], me: Me) {
                 <small class="muted greeter">"Invited by {notice.by_name}"</small>
               }
             </div>
-            <TellButtons notice={notice} on.write={@writing = notice}/>
+            <TellButtons notice={notice} on.write={@writing = notice} on.tell={await tell(notice.name, value)}/>
           </li>
         }
       </ul>
     </section>
   }
+  if @logged is some(last) {
+    <LoggedLine key={last.telling.id} logged={last} on.undone={@logged = none}/>
+  }
   if @writing is some(opened) {
     <ChangeDialog opened={opened} notices={notices} sender={me.name} on.close={@writing = none}/>
   }
+}
+
+view LoggedLine(logged: Logged, on.undone) {
+  // Someone else may undo it too, from the Invited list.
+  live is_undone = Server.telling.is_undone(logged.telling)
+
+  task leave {
+    run while @is_undone == true
+
+    on.undone()
+  }
+
+  <p class="alert reminder" id="logged" role="status">
+    <span>"{logged.name} is logged as told"</span>
+    <button class="link" on.click={await Server.telling.undo_told(Seen.of(logged.telling))}>
+      "Undo"
+    </button>
+  </p>
 }
 
 pub view ChangeSummary(change: Change) {
@@ -39,7 +69,7 @@ pub view ChangeSummary(change: Change) {
   </div>
 }
 
-pub view TellButtons(notice: Notice, on.write) {
+pub view TellButtons(notice: Notice, on.write, on.tell: Seen<Change>) {
   // The row may have followed a change while the greeter was away, sending their message.
   live decision = calls.deciding_on(notice.change)
 
@@ -47,7 +77,7 @@ pub view TellButtons(notice: Notice, on.write) {
     <button aria-label="Write to {notice.name}" on.click={on.write()}>"Write"</button>
     <button
       aria-label="Told: {notice.name}"
-      on.click={_ = await Server.telling.log_told(@decision.seen)}
+      on.click={await on.tell(@decision.seen)}
     >
       "Told"
     </button>

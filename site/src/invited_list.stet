@@ -84,12 +84,14 @@ view InvitedRow(
           "Invited by {invited.by_name} on {locale.moment_date(invited.at, :month_and_day)}"
         </span>
         if invited.told is some(told) {
-          <span class="muted">
-            "Told by {told.by_name} on {locale.moment_date(told.at, :month_and_day)} "
-            "at {locale.moment_time(told.at)}"
-          </span>
+          <div class="row">
+            <span class="muted">
+              "Told by {told.by_name} on {locale.moment_date(told.at, :month_and_day)} "
+              "at {locale.moment_time(told.at)}"
+            </span>
+            if guest.undoable is some(telling) { <UndoButton name={@name} telling={telling}/> }
+          </div>
         }
-        if guest.undoable is some(telling) { <UndoButton name={@name} telling={telling}/> }
         if invited.said != invited.reply { <span class="badge">{their_reply(invited)}</span> }
         if not guest.person.may_contact {
           <span class="badge danger">"Asked not to be contacted"</span>
@@ -107,7 +109,7 @@ view InvitedRow(
       if notice is some(due) {
         <ChangeSummary change={due.change}/>
         if due.may_tell {
-          <TellButtons notice={due} on.write={on.write_of_change(due)}/>
+          <TellButtons notice={due} on.write={on.write_of_change(due)} on.tell={_ = await Server.telling.log_told(value)}/>
         }
       }
     </PersonSummary>
