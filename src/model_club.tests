@@ -43,6 +43,7 @@ pub type Step =
   | log(Who, Standing)
   | relocate(Slot, Place)
   | tell(Slot, Who, is_shown_current: Bool)
+  | undo(Slot, Who, is_latest: Bool)
 
 pub data ModelPerson {
   who: Who,
@@ -53,6 +54,9 @@ pub data ModelPerson {
 }
 
 pub data Heard { starts: Int, place: Place, is_off: Bool }
+
+// What an Undo would put back. With no reply here, it leaves the reply alone.
+pub data WayBack { heard: Heard, told_by: Actor?, reply: Reply? }
 
 pub data ModelNight {
   starts: Int,
@@ -65,6 +69,7 @@ pub data ModelNight {
   ever_invited_by: Map<Who, Actor> = Map(),
   heard: Map<Who, Heard> = Map(),
   told_by: Map<Who, Actor> = Map(),
+  way_back: Map<Who, WayBack> = Map(),
 }
 
 pub fn ModelNight.as_it_stands(self) -> Heard {
@@ -133,6 +138,7 @@ pub fn Model.take_step(edit self, actor: Actor, step: Step) -> Bool {
         | :invite(slot, who)
         | :set_reply(slot, who, _)
         | :tell(slot, who, _)
+        | :undo(slot, who, _)
         | :take_back(slot, who) => {
       person = @people[@place_of(who) else return false]
       return greet(edit @nights[Int(slot)], @now, actor, person, step)
@@ -177,12 +183,27 @@ fn greet(edit night: ModelNight, now: Int, actor: Actor, person: ModelPerson, st
       night.ever_invited_by[who] = actor
       night.heard[who] = night.as_it_stands()
       night.told_by.swap_remove(who)
+      night.way_back.swap_remove(who)
     }
-    (:tell(_, _, true), some((inviter, _))) if actor == inviter or actor is :boss => {
+    (:tell(_, _, true), some((inviter, reply))) if actor == inviter or actor is :boss => {
       if not night.needs_telling(now, person) { return true }
+      clears_reply = night.is_out_of_date(who) and reply is not :awaited
+      night.way_back[who] = WayBack {
+        heard: night.heard[who],
+        told_by: night.told_by.get(who),
+        reply: if clears_reply or night.heard[who].starts != night.starts { reply } else { none },
+      }
+
       if night.is_out_of_date(who) { night.invited[who] = (inviter, :awaited) }
       night.heard[who] = night.as_it_stands()
       night.told_by[who] = actor
+    }
+    (:undo(_, _, true), some((inviter, _))) if actor == inviter or actor is :boss => {
+      back = night.way_back.swap_remove(who) else return false
+      night.heard[who] = back.heard
+      night.told_by.swap_remove(who)
+      if back.told_by is some(teller) { night.told_by[who] = teller }
+      if back.reply is some(reply) { night.invited[who] = (inviter, reply) }
     }
     (:set_reply(_, _, reply), some((inviter, _))) if not night.is_out_of_date(who) => {
       night.invited[who] = (inviter, reply)

@@ -15,10 +15,15 @@ import ./overview
 import ./rows { Name, News, Reply, Standing }
 import ./targets
 import ./team { greeter, organizer }
-import ./telling { Change }
+import ./telling { Change, Telling }
 
 // `ids` keeps the id of someone who has been removed, as a screen that's behind would.
-data RealClub { clients: List<TestClient>, night_ids: List<Text>, ids: Map<Who, Text> = Map() }
+data RealClub {
+  clients: List<TestClient>,
+  night_ids: List<Text>,
+  ids: Map<Who, Text> = Map(),
+  tellings: Map<(Slot, Who), List<Telling>> = Map(),  // The latest is first.
+}
 
 fn moment(minutes: Int) -> Moment { evening(1) - 11h + 1m * minutes }
 
@@ -82,7 +87,14 @@ fn RealClub.take_step(edit self, actor: Actor, step: Step) {
           .first_where(it => it.change.newcomer_id == @id(who))?.change.heard
         else current
       shown = Change { night_id: card.id, newcomer_id: @id(who), heard, current }
-      _ = client.send(Server.telling.log_told(Seen.of(shown)))
+      if client.send(Server.telling.log_told(Seen.of(shown))) is some(told) {
+        @tellings.get_or_insert((slot, who), []).insert(0, told)
+      }
+    }
+    :undo(slot, who, is_latest) => {
+      shown = @tellings.get((slot, who))?.get(if is_latest { 0 } else { 1 })
+        else Telling { night_id: @night(slot), newcomer_id: @id(who), id: "never" }
+      client.send(Server.telling.undo_told(Seen.of(shown)))
     }
   }
 }
@@ -172,9 +184,13 @@ fn RealClub.expect_telling(self, model: Model) {
       == model.people
         .filter(it => night.needs_telling(model.now, it))
         .map(it => (@id(it.who), night.is_out_of_date(it.who), night.invited[it.who].0 is :ann))
-    for invited in @clients[1].send(Server.guests.list(id)).filter_map(it => it.invited) {
+    for guest in @clients[1].send(Server.guests.list(id)) {
+      invited = guest.invited else continue
       who = Who.all.first_where(it => @id(it) == invited.newcomer_id) else panic("they're listed")
       expect invited.told?.by_name == night.told_by.get(who).map(it => name_of(it))
+      expect invited.heard_start == moment(night.heard[who].starts)
+      may_undo = night.way_back.has(who) and night.invited[who].0 is :ann
+      expect guest.undoable == if may_undo { some(@tellings[(slot, who)][0]) } else { none }
     }
 
     off = ModelNight { ..night, outcome: :called_off }
@@ -252,6 +268,22 @@ fn step_about_telling() -> Step {
   }
 }
 
+// An Undo has to follow a Told of the same guest, so these keep to one.
+fn step_about_undoing() -> Step {
+  match Sim.below(20) {
+    0 | 1 => :invite(:third, :ida)
+    2..=4 => :set_reply(:third, :ida, sim.one_of(Reply.all))
+    5..=8 => :tell(:third, :ida, true)
+    9..=12 => :undo(:third, :ida, Sim.below(5) > 0)
+    13 | 14 => :replan(:third, sim.one_of([Start.tonight, :next_week]), :saturn)
+    15 => :relocate(:third, if Sim.below(2) == 0 { "Hilltop" } else { "Pier" })
+    16 => :call_off(:third)
+    17 => :put_back_on(:third)
+    18 => :take_back(:third, :ida)
+    else => step_about_telling()
+  }
+}
+
 fn compare_with_model(wishes: [Sky], actors: [Actor], next_step: fn() -> Step) {
   play(() => {
     clients = [organizer(), greeter("ann"), greeter("bo")]
@@ -313,4 +345,9 @@ test "wishes are edited, met and corrected as in the model" (wishes: [Sky; 3]) w
 test "guests need telling, are told and reply as in the model" (wishes: [Sky; 3]) with scenarios {
   set_time_limit(5m)
   compare_with_model(wishes, [:boss, :boss, :ann, :ann, :bo], () => step_about_telling())
+}
+
+test "a Told is undone as in the model" (wishes: [Sky; 3]) with scenarios {
+  set_time_limit(5m)
+  compare_with_model(wishes, [:boss, :boss, :boss, :ann, :ann, :bo], () => step_about_undoing())
 }
