@@ -41,6 +41,18 @@ export query list(user: User, db: State, night_id: Text) -> List<Guest> {
     }
   }
 
+  // Undo is offered to just those who may press it, and for the guest's latest Told.
+  claim if succeeds {
+    every guest in result {
+      guest.undoable
+        == if telling.is_theirs(db, user, night_id, guest.person.id) {
+          telling.open_to_undo(db, night_id, guest.person.id)
+        } else {
+          none
+        }
+    }
+  }
+
   greeter = access.as_greeter(user)
   visitors = Set.of(access.visitor_ids(db, greeter, night_id))
   guest_ids(db, greeter, night_id).map(id => {

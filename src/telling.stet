@@ -139,6 +139,7 @@ export mutation log_told(user: User, edit db: State, edit tx: Tx, shown: Seen<Ch
   spec was_due = is_due(old db, (old tx).now, key.0, key.1)
   spec may_log = access.is_let_in(user) and is_theirs(old db, user, key.0, key.1)
   claim db.invitations.differs_only_at((old db).invitations, key)
+  claim identical(db, State { ..old db, invitations: db.invitations })
 
   // Nobody is logged as told of a change that the teller wasn't shown. Nor is a true one refused.
   claim if was_due { succeeds == (may_log and is_true_to(old db, shown.value)) }
@@ -151,6 +152,13 @@ export mutation log_told(user: User, edit db: State, edit tx: Tx, shown: Seen<Ch
       and saved.told == Stamp { by: user.id, at: tx.now }
       and saved.reply == if starts_afresh { :awaited } else { was.reply }
   }
+
+  // It offers an Undo exactly when it changed something, and that's for the Told that it saved.
+  claim if succeeds {
+    result == if was_due { open_to_undo(db, key.0, key.1) } else { none }
+  }
+
+  claim if succeeds and was_due { result is not none }
 
   greeter = access.as_greeter(user)
   Change { night_id, newcomer_id, .. } = shown.value
@@ -200,6 +208,30 @@ export query is_undone(user: User, db: State, told: Telling) -> Bool {
 
 // Takes back a guest's latest Told.
 export mutation undo_told(user: User, edit db: State, shown: Seen<Telling>) {
+  spec key = (shown.value.night_id, shown.value.newcomer_id)
+  spec may_undo = access.is_let_in(user) and is_theirs(old db, user, key.0, key.1)
+
+  // It only takes back the Told that its screen showed, and changes no other invitation.
+  claim succeeds
+    == (may_undo
+      and open_to_undo(old db, key.0, key.1) == shown.value
+      and (old db).nights.row(key.0) is not none)
+  claim db.invitations.differs_only_at((old db).invitations, key)
+  claim identical(db, State { ..old db, invitations: db.invitations })
+  claim if succeeds { open_to_undo(db, key.0, key.1) is none }
+  claim if succeeds and (old db).invitations.row(key)?.latest_told?.before is some(replaced) {
+    db.invitations.row(key) is some(saved)
+      and saved.heard == replaced.heard
+      and saved.told == replaced.told
+  }
+
+  // Nobody comes to count as coming, or not, on a day that they weren't answering for.
+  claim if succeeds and (old db).invitations.row(key) is some(was) and was.heard is some(known) {
+    db.invitations.row(key) is some(saved)
+      and (saved.reply == was.latest_told?.before?.reply
+        or (saved.reply == was.reply and saved.heard?.starts == known.starts))
+  }
+
   greeter = access.as_greeter(user)
   Telling { night_id, newcomer_id, .. } = shown.value
   var invitation = access.invitation(db, greeter, night_id, newcomer_id)
@@ -226,6 +258,33 @@ export mutation undo_told(user: User, edit db: State, shown: Seen<Telling>) {
   invitation.told = earlier.told
   invitation.latest_told = LatestTold { id, before: none }
   db.invitations.put((night_id, newcomer_id), invitation)
+}
+
+// Proves that Told and then Undo, by anyone who may, is accepted and leaves the guest as they were.
+// Nothing calls this.
+pub fn undo_reverses_told(
+  teller: User,
+  undoer: User,
+  edit db: State,
+  edit tx: Tx,
+  shown: Seen<Change>,
+) -> ProofOnly<Bool> fails nothing {
+  claim result
+
+  Change { night_id, newcomer_id, .. } = shown.value
+  night = db.nights.get(night_id) else return proof_only(true)
+  was = db.invitations.get((night_id, newcomer_id)) else return proof_only(true)
+  may_undo = undoer.role >= Role.organizer.rank()
+    or (undoer.role >= Role.greeter.rank() and undoer.id == was.made.by)
+  logged = log_told(teller, edit db, edit tx, shown) catch _ { return proof_only(true) }
+  told = logged else return proof_only(true)
+  undo_told(undoer, edit db, Seen.of(told)) catch _ { return proof_only(not may_undo) }
+
+  saved = db.invitations.get((night_id, newcomer_id)) else return proof_only(false)
+  proof_only(
+    (saved.made, saved.reply, saved.was_answered(), saved.last_heard(night), saved.told)
+      == (was.made, was.reply, was.was_answered(), was.last_heard(night), was.told)
+  )
 }
 
 fn notices(db: State, greeter: Greeter, now: Moment, night_id: Str) -> List<Notice> {
@@ -305,7 +364,13 @@ spec fn is_due(db: State, now: Moment, night_id: Str, id: Str) -> Bool {
     and (saved.reply is not :cannot_come or is_reply_stale)
 }
 
-spec fn is_theirs(db: State, user: User, night_id: Str, id: Str) -> Bool {
+// A guest's latest Told, unless it has been undone or is from an earlier release.
+pub spec fn open_to_undo(db: State, night_id: Str, newcomer_id: Str) -> Telling? {
+  latest = try db.invitations.row((night_id, newcomer_id))?.latest_told
+  if latest.before is none { none } else { Telling { night_id, newcomer_id, id: latest.id } }
+}
+
+pub spec fn is_theirs(db: State, user: User, night_id: Str, id: Str) -> Bool {
   user.role >= Role.organizer.rank() or db.invitations.row((night_id, id))?.made.by == user.id
 }
 

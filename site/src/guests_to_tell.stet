@@ -30,7 +30,11 @@ pub view GuestsToTell(notices: [Notice], me: Me) {
                 <small class="muted greeter">"Invited by {notice.by_name}"</small>
               }
             </div>
-            <TellButtons notice={notice} on.write={@writing = notice} on.tell={await tell(notice.name, value)}/>
+            <TellButtons
+              notice={notice}
+              on.write={@writing = notice}
+              on.tell={await tell(notice.name, value)}
+            />
           </li>
         }
       </ul>
@@ -45,6 +49,8 @@ pub view GuestsToTell(notices: [Notice], me: Me) {
 }
 
 view LoggedLine(logged: Logged, on.undone) {
+  live decision = calls.deciding_on(logged.telling)
+
   // Someone else may undo it too, from the Invited list.
   live is_undone = Server.telling.is_undone(logged.telling)
 
@@ -56,9 +62,7 @@ view LoggedLine(logged: Logged, on.undone) {
 
   <p class="alert reminder" id="logged" role="status">
     <span>"{logged.name} is logged as told"</span>
-    <button class="link" on.click={await Server.telling.undo_told(Seen.of(logged.telling))}>
-      "Undo"
-    </button>
+    <button class="link" on.click={await Server.telling.undo_told(@decision.seen)}>"Undo"</button>
   </p>
 }
 
@@ -75,10 +79,7 @@ pub view TellButtons(notice: Notice, on.write, on.tell: Seen<Change>) {
 
   <div class="row">
     <button aria-label="Write to {notice.name}" on.click={on.write()}>"Write"</button>
-    <button
-      aria-label="Told: {notice.name}"
-      on.click={await on.tell(@decision.seen)}
-    >
+    <button aria-label="Told: {notice.name}" on.click={await on.tell(@decision.seen)}>
       "Told"
     </button>
   </div>

@@ -109,7 +109,11 @@ view InvitedRow(
       if notice is some(due) {
         <ChangeSummary change={due.change}/>
         if due.may_tell {
-          <TellButtons notice={due} on.write={on.write_of_change(due)} on.tell={_ = await Server.telling.log_told(value)}/>
+          <TellButtons
+            notice={due}
+            on.write={on.write_of_change(due)}
+            on.tell={_ = await Server.telling.log_told(value)}
+          />
         }
       }
     </PersonSummary>
