@@ -15,6 +15,8 @@ Open http://127.0.0.1:8081 and sign in with those, as the first organizer. Add g
 ## Limits to know of
 
 - An invitation from before the release that added "Guests to tell" counts as having heard its night as that stood at the upgrade. So if a night was moved or called off earlier, nobody is listed for that, and its old replies still count. Tell those guests by hand. Going back to an earlier release takes a backup from before the upgrade.
+- A Told from before the release that added Undo can't be undone, since what it replaced wasn't saved. Going back from that release takes a backup too.
+- Undo goes back one step. If its Told gave another start, or cleared a reply, Undo drops any reply that has been logged since.
 - Once an invitation is taken back, only the greeter who made it can invite that person to that night. That holds even if the greeter has since been disabled, when nobody can. The person can still be checked in, and invited to other nights.
 - That doesn't cover an invitation that was taken back before the release of January 2027, since nothing was saved of it. Nor does it cover someone who is removed and recorded again, who is a new person to the app.
 - Disabling or demoting an organizer withdraws each unused link that they were the last to send. People who have already used their link stay. So do links that were sent before the release of January 2027, since their senders weren't saved. Look for both on the Team screen, where a link that's sent again does get a sender.
@@ -30,8 +32,9 @@ The proofs are about the server. They take Stet's store and sign-in on trust, an
 - Nobody is recorded with more than five wishes, and no edit that adds one leaves more than five unmet. Everyone has at least one.
 - A person has at most one invitation to a night, and it stays in the name of the greeter who made it. Only they or an organizer can take it back, and nobody can once it has had a reply, even one that was cleared since. It still goes if its newcomer is removed.
 - Once a greeter has invited someone to a night, nobody else can, whatever is taken back, for as long as that newcomer is on the list.
-- A new guest has heard the night as it stands. After that, what they've heard only changes when their greeter or an organizer logs them as told of the night as it then stands, in the teller's own name and at that time.
-- A reply that's out of date can't be changed, except that telling its guest sets it to "No reply".
+- A new guest has heard the night as it stands. After that, what they've heard only changes when their greeter or an organizer logs them as told of the night as it then stands, in the teller's own name and at that time, or undoes their latest Told. An Undo puts back what they'd heard and who had told them before that Told, and leaves nothing more to undo.
+- A reply that's out of date can't be changed, except by Undo, or by telling its guest, which sets it to "No reply".
+- Undo puts the reply back as it was before its Told, if that cleared a reply or gave another start. Otherwise it leaves the reply alone.
 - No two newcomers are given the same name, and nor are two targets. Which names count as the same is only tested (src/names.stet).
 - Nobody is invited to a night that's over or called off, or while they've asked not to be contacted.
 - Nobody is logged as asked to join unless they're ready, as the first screen's list has it (see below). So it's never before one of their wishes is met, while they've asked not to be contacted, or while they're logged as a member.
@@ -41,7 +44,7 @@ The proofs are about the server. They take Stet's store and sign-in on trust, an
 
 **What the page is sent** agrees with the saved rows, whenever these queries answer. That they do answer a greeter is only tested.
 - A wish shows as met exactly when the person attended a night on which that target was seen, and has the date of the first such night (src/people.stet). That's claimed of the list of newcomers, a newcomer's own screen and the two lists below.
-- The list of newcomers leaves nobody out. A night's guest list has exactly those who were invited or came, and is right about who came and which invitations are the greeter's own. The reply that it gives to be counted is "No reply" if it's out of date, and otherwise the saved one. Adding those up is only tested. So are the inviters' names, who last told each guest, the mark on a reply that's out of date, and the note of who alone can invite someone.
+- The list of newcomers leaves nobody out. A night's guest list has exactly those who were invited or came, and is right about who came and which invitations are the greeter's own. The reply that it gives to be counted is "No reply" if it's out of date, and otherwise the saved one. It offers Undo exactly to a guest's greeter and the organizers, for the latest Told, until that's undone. Adding up the replies is only tested. So are the inviters' names, who last told each guest, the mark on a reply that's out of date, and the note of who alone can invite someone.
 - "Guests to tell" has exactly those who need telling: a greeter's own, or everyone's for an organizer (src/telling.stet). Each row is right about what they last heard and what's true now. So whoever is still planning to come at a time or to a place where there's no night is on it, if they said "Coming", may be contacted and aren't checked in. The Invited list is sent the same for all of one night's guests. The list's order, that it has nobody twice, the names on it, what a draft goes by, and the count before calling off are only tested.
 - The first screen's list of who to ask has everyone who is ready, once each, and nobody else (src/overview.stet). They may be contacted, and either have a met wish and nothing logged about joining, or first saw a wish on a night that began after they said "not now". Whoever last had a wish met is first. The screen's other lists and its figures are only tested.
 - A night's list of who to invite has exactly those who may be contacted, haven't joined, aren't yet invited or checked in, and have an unmet wish on its plan, once each (src/guests.stet). It's in order of those wishes, and having come on a cloudy night wins a tie.
@@ -52,7 +55,9 @@ The proofs are about the server. They take Stet's store and sign-in on trust, an
 - An edit removes no met wish unless it names that wish as confirmed. That the page asks before it does so is only tested.
 - Removing a newcomer removes them, and leaves everyone else's attendance and invitations alone.
 - Logging a reply saves it, and only if the guest last heard the start that the page sent as shown.
-- For a guest who needs telling, Told is accepted exactly when it's from their greeter or an organizer, and the page sent what they last heard and the night as it now stands. It saves that they've heard just that, with who told them and when, and clears their reply only if that was out of date. It changes no other invitation, and none at all for someone who doesn't need telling. That the page sends what it showed is only tested.
+- For a guest who needs telling, Told is accepted exactly when it's from their greeter or an organizer, and the page sent what they last heard and the night as it now stands. It saves that they've heard just that, with who told them and when, and clears their reply only if that was out of date. It changes no other invitation, and none at all for someone who doesn't need telling. It offers an Undo exactly when it changed something. That the page sends what it showed is only tested.
+- Undo is accepted exactly when it's from the guest's greeter or an organizer, and names that guest's latest Told, which hasn't been undone. It changes no other invitation, and nothing else in the club. That the page names the Told that it showed, that no two Tolds get the same id, and when the first screen's line comes and goes, are only tested.
+- Told and then Undo, with nothing in between, leaves the invitation as it was: what they last heard, who told them and when, their reply, and whether they've ever replied. That the screens then look the same is only tested.
 - Logging a decision about joining saves it, with who logged it and when.
 - Posting or changing a night saves its plan, and a change never puts a night back on or touches its report.
 - A report saves just the targets that were ticked, on that night alone. Putting a night back on changes nothing unless it was called off. What calling off, withdrawing a report, taking back an invitation and editing the sky list save is only tested.
@@ -70,7 +75,7 @@ That only an organizer can set someone else's name is checked on every save, and
 
 Everything else, including all that the page shows.
 - Scenes open the real page against the real server for several people at once, with races, lost replies, stale screens, crashes and restarts. Each race is only tried in about ten orders.
-- src/model_scenes.tests takes random steps on the server and on a plain model of NOTES.md. After each, it compares what was accepted, each person's wishes, stage and cloudy nights, each night's lists, and who needs telling.
+- src/model_scenes.tests takes random steps on the server and on a plain model of NOTES.md. After each, it compares what was accepted, each person's wishes, stage and cloudy nights, each night's lists, who needs telling, and what can be undone.
 - src/rows.tests upgrades a night that an earlier release saved, and checks what its guests have heard.
 - src/team.tests sends, uses and withdraws links at random, while their senders are demoted, disabled and restored, and then tries every link.
 - src/names.tests types generated names as different keyboards would, and expects each to count as the same name.
@@ -82,7 +87,7 @@ Everything else, including all that the page shows.
 - NOTES.md has the rules in full.
 - src/ is the server. Start with rows.stet, state.stet and rules.stet, and then wishes.stet, people.stet, ranking.stet and telling.stet. access.stet says who may see what.
 - site/ is the page, which starts in site/src/app.stet. share/ has the classic targets and the Moon's phase.
-- Wishes and plans are ticked on tiles, and not in the combobox's MultiSelect, so that a newcomer can point at a picture. Only the newcomers are in a data_table. A night's lists, the guests to tell and the team are plain lists, since they have no columns to sort by.
+- Wishes and plans are ticked on tiles, and not in the combobox's MultiSelect, so that a newcomer can point at a picture. Only the newcomers are in a data_table. A night's lists, the guests to tell and the team are plain lists, since they have no columns to sort by. "Rosa is logged as told" isn't a toast, since one goes as soon as its button is pressed, even if the Undo then fails.
 
 ## Putting it online
 Stet's pages are experimental.
