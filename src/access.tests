@@ -95,8 +95,8 @@ const only_for_organizers = """
   /_calls/newcomers/details /_calls/newcomers/list /_calls/newcomers/one /_calls/newcomers/record
   /_calls/nights/list /_calls/nights/one /_calls/overview/agenda /_calls/overview/progress
   /_calls/targets/add /_calls/targets/demand /_calls/targets/list
-  /_calls/telling/at_night /_calls/telling/is_undone /_calls/telling/list
-  /_calls/telling/log_told /_calls/telling/undo_told
+  /_calls/telling/at_night /_calls/telling/list /_calls/telling/log_told
+  /_calls/telling/undo_told /_calls/telling/undone
   """
 
 // This is called for each of two names, on one server.

@@ -54,7 +54,7 @@ pub type Call =
   | to_tell
   | to_tell_at(night_id: Text)
   | log_told(Seen<Change>)
-  | is_undone(Telling)
+  | undone(night_id: Text, newcomer_id: Text)
   | undo_told(Seen<Telling>)
 
 fn make(call: Call, user: User, edit db: State, edit tx: Tx, now: Now) {
@@ -96,7 +96,7 @@ fn make(call: Call, user: User, edit db: State, edit tx: Tx, now: Now) {
     :to_tell => _ = telling.list(user, db, now)
     :to_tell_at(night_id) => _ = telling.at_night(user, db, now, night_id)
     :log_told(shown) => _ = telling.log_told(user, edit db, edit tx, shown)
-    :is_undone(told) => _ = telling.is_undone(user, db, told)
+    :undone(night_id, id) => _ = telling.undone(user, db, night_id, id)
     :undo_told(shown) => telling.undo_told(user, edit db, shown)
   }
 }

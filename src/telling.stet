@@ -200,10 +200,11 @@ pub fn undoable(db: State, greeter: Greeter, night_id: Str, newcomer_id: Str) ->
   Telling { night_id, newcomer_id, id: latest.id }
 }
 
-// Whether this is the guest's latest Told, and has been undone.
-export query is_undone(user: User, db: State, told: Telling) -> Bool {
-  saved = access.find_invitation(db, access.as_greeter(user), told.night_id, told.newcomer_id)
-  saved?.latest_told == LatestTold { id: told.id, before: none }
+// The id of a guest's latest Told, if that has been undone.
+export query undone(user: User, db: State, night_id: Text, newcomer_id: Text) -> Text? {
+  saved = try access.find_invitation(db, access.as_greeter(user), night_id, newcomer_id)
+  latest = try saved.latest_told
+  if latest.before is none { latest.id } else { none }
 }
 
 // Takes back a guest's latest Told.

@@ -52,10 +52,10 @@ view LoggedLine(logged: Logged, on.undone) {
   live decision = calls.deciding_on(logged.telling)
 
   // Someone else may undo it too, from the Invited list.
-  live is_undone = Server.telling.is_undone(logged.telling)
+  live undone = Server.telling.undone(logged.telling.night_id, logged.telling.newcomer_id)
 
   task leave {
-    run while @is_undone == true
+    run while @undone is some(some(id)) and id == logged.telling.id
 
     on.undone()
   }
