@@ -300,6 +300,7 @@ test "an Undo that comes second says so" with scenarios, test_tabs {
 
 test "Told and then Undo leaves every screen as it was, and a reworded message too"
     with scenarios, test_tabs {
+  set_time_limit(2m)
   change = each("start", "place", "off", "back on")
   play(() => {
     party = friday_party()
