@@ -23,47 +23,60 @@ Open http://127.0.0.1:8081 and sign in with those, as the first organizer. Add g
 
 ## What's proved
 
-The proofs are about the server. They take Stet's store and sign-in on trust, and say nothing of a call that panics. They also take each account's role as given: that only an organizer can give one is only tested.
+These gaps apply to all of it:
+- The proofs are about the server. What the page shows, when it asks first, and that it sends what was typed or shown, are only tested.
+- They go by what greeters have logged. The app can't know what a guest was really sent or told.
+- They take Stet's store and sign-in on trust, and say nothing of a call that panics. They take each account's role as given: that only an organizer can give one is only tested.
 
-**No mutation can break these,** even one that's added later, and they're checked on every save as well (src/rules.stet). They're about changes, so they don't vouch for rows that an earlier release saved.
+**No change can break these rules,** even one made by code that's added later. They're checked on every save as well (src/rules.stet). They don't vouch for rows that an earlier release saved.
 - Only an organizer can record what was seen, post or change a night, correct the sky list, or remove a newcomer.
 - Only a greeter or an organizer can change anything about a newcomer.
-- Only an organizer can take a met wish off someone's list. A greeter can still undo the check-in that met it.
+- Only an organizer can take a met wish off someone's list. A greeter can still undo the check-in that met it, and then remove it.
 - Nobody is recorded with more than five wishes, and no edit that adds one leaves more than five unmet. Everyone has at least one.
 - A person has at most one invitation to a night, and it stays in the name of the greeter who made it. Only they or an organizer can take it back, and nobody can once it has had a reply, even one that was cleared since. It still goes if its newcomer is removed.
 - Once a greeter has invited someone to a night, nobody else can, whatever is taken back, for as long as that newcomer is on the list.
-- A new guest has heard the night as it stands. After that, what they've heard only changes when their greeter or an organizer logs them as told of the night as it then stands, in the teller's own name and at that time, or undoes their latest Told. An Undo puts back what they'd heard and who had told them before that Told, and leaves nothing more to undo.
-- A reply that's out of date can't be changed, except by Undo, or by telling its guest, which sets it to "No reply".
-- Undo puts the reply back as it was before its Told, if that cleared a reply or gave another start. Otherwise it leaves the reply alone.
+- A new guest counts as having heard the night as it stands. Only Told or Undo changes that, and only when pressed by their greeter or an organizer.
+- Told logs the night as it then stands, with who pressed it and when.
+- Undo puts back what the guest had heard before their latest Told, and who had told them. It goes back one step only.
+- If that Told cleared a reply or gave another start, Undo puts the earlier reply back, and any newer one is lost. Otherwise it leaves the reply alone.
+- A reply that's out of date can only be changed by Undo, or by Told, which sets it to "No reply".
 - No two newcomers are given the same name, and nor are two targets. Which names count as the same is only tested (src/names.stet).
 - Nobody is invited to a night that's over or called off, or while they've asked not to be contacted.
-- Nobody is logged as asked to join unless they're ready, as the first screen's list has it (see below). So it's never before one of their wishes is met, while they've asked not to be contacted, or while they're logged as a member.
+- Nobody is logged as asked to join unless they're ready. That means that they may be contacted, and either have a met wish and nothing logged about joining, or first saw a wish on a night that began after they said "not now".
 - No night is reported before it starts or while it's called off, and none is called off while it has a report. Nobody is checked in more than two hours early, or at a night that was called off.
 - No night is posted, or moved, more than two years away.
 - No row refers to a newcomer, a night or a target that's missing (src/invariants.stet). This one is also checked on all of the rows, at the first start of a release that changes it.
 
-**What the page is sent** agrees with the saved rows, whenever these queries answer. That they do answer a greeter is only tested.
-- A wish shows as met exactly when the person attended a night on which that target was seen, and has the date of the first such night (src/people.stet). That's claimed of the list of newcomers, a newcomer's own screen and the two lists below.
-- The list of newcomers leaves nobody out. A night's guest list has exactly those who were invited or came, and is right about who came and which invitations are the greeter's own. The reply that it gives to be counted is "No reply" if it's out of date, and otherwise the saved one. It offers Undo exactly to a guest's greeter and the organizers, for the latest Told, until that's undone. Adding up the replies is only tested. So are the inviters' names, who last told each guest, the mark on a reply that's out of date, and the note of who alone can invite someone.
-- "Guests to tell" has exactly those who need telling: a greeter's own, or everyone's for an organizer (src/telling.stet). Each row is right about what they last heard and what's true now. So whoever is still planning to come at a time or to a place where there's no night is on it, if they said "Coming", may be contacted and aren't checked in. The Invited list is sent the same for all of one night's guests. The list's order, that it has nobody twice, the names on it, what a draft goes by, and the count before calling off are only tested.
-- The first screen's list of who to ask has everyone who is ready, once each, and nobody else (src/overview.stet). They may be contacted, and either have a met wish and nothing logged about joining, or first saw a wish on a night that began after they said "not now". Whoever last had a wish met is first. The screen's other lists and its figures are only tested.
-- A night's list of who to invite has exactly those who may be contacted, haven't joined, aren't yet invited or checked in, and have an unmet wish on its plan, once each (src/guests.stet). It's in order of those wishes, and having come on a cloudy night wins a tie.
-- The later tie-breaks are proved of the function that sorts that list (src/ranking.stet). One of them is how many cloudy nights someone has had. Whether they've had any is proved, but the number is only tested.
+**The lists that the server sends are right in these ways.** That a greeter gets an answer at all is only tested. So is whatever isn't named here, such as names, contact details, totals, and what a drafted message says.
+- A wish is marked as met exactly when the person attended a night on which that target was seen, and has the date of the first such night (src/people.stet). That's proved for the list of newcomers, a newcomer's own screen, who to ask and who to invite. On a night's Invited and Check-in lists it's only tested.
+- The list of newcomers leaves nobody out.
+- A night's guests are exactly those who were invited or came. The server is right about who came, and which invitations are the greeter's own (src/guests.stet).
+- A guest's reply counts as "No reply" if it's out of date, and otherwise as what they said. Marking it as out of date is only tested.
+- The Invited list offers Undo to just a guest's greeter and the organizers, for the latest Told, until that's undone. Who it shows as having told them, and who it offers Write and Told to, are only tested.
+- "Guests to tell" has exactly those who need telling: a greeter's own, or everyone's for an organizer (src/telling.stet). The Invited list marks exactly those who need telling about its night. Both are right about what each guest last heard, and what's true now. Their order, and that nobody is listed twice, are only tested.
+- So a guest is listed to tell if they're logged as "Coming" to a night that they think is still ahead, and it has since been moved or called off. That leaves out anyone who is checked in, or has asked not to be contacted.
+- The list of who to ask about joining has everyone who is ready, once each, and nobody else (src/overview.stet). Whoever last had a wish met is first.
+- A night's list of who to invite has exactly those who may be contacted, haven't joined, aren't yet invited or checked in, and have an unmet wish on its plan, once each. Whoever has most of those wishes is first, and having come on a cloudy night wins a tie.
+- The sorting follows NOTES.md's later tie-breaks too (src/ranking.stet). One of them is how many cloudy nights someone has had, and counting those is only tested.
 
-**These mutations save what was asked,** whenever they're accepted. The claims are on today's mutations, so a new one needs its own.
+**These actions save what was asked,** whenever they're accepted. Unless a line says so, it's only tested that a valid one is accepted, and that it changes nothing else.
 - Recording or editing a newcomer saves their wishes, and whether they may be contacted. Recording one at a night checks them in. Saving their name, contact details and note is only tested.
-- An edit removes no met wish unless it names that wish as confirmed. That the page asks before it does so is only tested.
+- An edit removes a met wish only if it says that this was confirmed.
 - Removing a newcomer removes them, and leaves everyone else's attendance and invitations alone.
-- Logging a reply saves it, and only if the guest last heard the start that the page sent as shown.
-- For a guest who needs telling, Told is accepted exactly when it's from their greeter or an organizer, and the page sent what they last heard and the night as it now stands. It saves that they've heard just that, with who told them and when, and clears their reply only if that was out of date. It changes no other invitation, and none at all for someone who doesn't need telling. It offers an Undo exactly when it changed something. That the page sends what it showed is only tested.
-- Undo is accepted exactly when it's from the guest's greeter or an organizer, and names that guest's latest Told, which hasn't been undone. It changes no other invitation, and nothing else in the club. That the page names the Told that it showed, that no two Tolds get the same id, and when the first screen's line comes and goes, are only tested.
-- Told and then Undo, with nothing in between, leaves the invitation as it was: what they last heard, who told them and when, their reply, and whether they've ever replied. That the screens then look the same is only tested.
+- Every invitation that the rules above allow is accepted, and saved in its greeter's name. Every check-in that they allow is accepted and saved too.
+- Logging a reply saves it. It's refused unless the guest last heard the start that the screen showed.
+- For a guest who needs telling, Told is accepted exactly when it's from their greeter or an organizer, and the screen was right about what they last heard and how the night stands. It saves that they've heard just that, and clears their reply only if that was out of date. For anyone else it changes nothing.
+- Told gives an Undo exactly when it changed something.
+- Undo is accepted exactly when it's from the guest's greeter or an organizer, and names that guest's latest Told, which hasn't been undone. That no two Tolds get the same id is only tested.
+- Told and Undo change that one invitation, and nothing else in the club.
+- Told and then Undo, with nothing in between, leaves a guest as they were: what they last heard, who told them and when, their reply, and whether they've ever replied.
 - Logging a decision about joining saves it, with who logged it and when.
 - Posting or changing a night saves its plan, and a change never puts a night back on or touches its report.
-- A report saves just the targets that were ticked, on that night alone. Putting a night back on changes nothing unless it was called off. What calling off, withdrawing a report, taking back an invitation and editing the sky list save is only tested.
-- Every invitation that the rules above allow is accepted, and saved in its greeter's name. Every check-in of a listed newcomer that they allow is accepted and saved too. For the other mutations, that a valid request is accepted is only tested.
+- A report saves just the targets that were ticked, on that night alone. Putting a night back on changes nothing unless it was called off.
 
-**Someone who hasn't been let in learns nothing about the club.** Each query and mutation about newcomers, nights or targets refuses them, in the same way whatever is saved (src/privacy.stet). That file lists the exports by hand, so a new one is only tested until it's added. It doesn't cover timing, the Team screen, or visitors who aren't signed in.
+What's saved by calling off, withdrawing a report, taking back an invitation and editing the sky list is only tested.
+
+**An account that hasn't been let in learns nothing about the club.** Every request about newcomers, nights or targets refuses it, in the same way whatever is saved (src/privacy.stet). That file lists the requests by hand, so a new one is only tested until it's added. It doesn't cover timing, the Team screen, or visitors who aren't signed in.
 
 The compiler also checks that a newcomer's saved name, contact details and note are read in only two places: one function that takes a user who has been let in, and the rules, which compare names.
 
