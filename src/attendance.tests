@@ -7,6 +7,7 @@ import ./newcomers { record_newcomer }
 import ./nights { evening, plan_for, post_night }
 import ./outcomes { report_seen }
 import ./team { greeter, organizer }
+import ./telling { friday, friday_party, saturday, sunday }
 
 pub fn came(client: TestClient, night_id: Str, newcomer_id: Str) {
   client.send(Server.attendance.set(night_id, newcomer_id, true))
@@ -58,6 +59,44 @@ test "a night that people came to can't be moved into the future" with scenarios
     postponing = Server.nights.change(night, Edit.of(plan, plan_for(evening(9), ["saturn"])))
     expect boss.send(postponing) fails e and e.message.contains("Post a new night")
     _ = boss.send(Server.nights.change(night, Edit.of(plan, plan_for(evening(1) - 25h, ["mars"]))))
+  })
+}
+
+test "a night that someone came to can't be tried again the next evening" with scenarios {
+  (tried_at, is_reported) = each(
+    (saturday - 4h, false),
+    (saturday - 90m, false),
+    (saturday + 3h, false),
+    (saturday + 3h, true),
+  )
+
+  play(() => {
+    party = friday_party()
+    wait(friday + 30m - Clock.now())
+    came(party.ann, party.night, party.rosa)
+    if is_reported { report_seen(party.olga, party.night, []) }
+    wait(tried_at - Clock.now())
+    expect party.move_to(saturday) fails e
+      and e.message == "People came to this night. Post a new night instead."
+
+    again = party.olga.send(Server.nights.post(plan_for(saturday, ["saturn"], "Miller's Field")))
+    wait(4h)
+    report_seen(party.olga, again, ["saturn"])
+    expect party.ann.send(Server.newcomers.one(party.rosa)).wishes.map(it => it.met_at) == [none]
+  })
+}
+
+test "a night that someone came to can be delayed a little, or given the day that it was held on"
+    with scenarios {
+  (came_at, changed_at, starts) =
+    each((friday - 90m, friday - 30m, friday + 1h), (saturday + 30m, sunday - 8h, saturday))
+  play(() => {
+    party = friday_party()
+    wait(came_at - Clock.now())
+    came(party.ann, party.night, party.rosa)
+    wait(changed_at - Clock.now())
+    party.move_to(starts)
+    expect party.ann.send(Server.nights.one(party.night)).plan.starts == starts
   })
 }
 
