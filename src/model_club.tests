@@ -63,7 +63,7 @@ pub data ModelNight {
   place: Place = "Hilltop",
   planned: List<Text>,
   outcome: Outcome = :pending,
-  came: Set<Who> = Set(),
+  came: Map<Who, Int> = Map(),  // when it was logged
   invited: Map<Who, (Actor, Reply)> = Map(),
   ever_replied: Set<Who> = Set(),
   ever_invited_by: Map<Who, Actor> = Map(),
@@ -155,6 +155,8 @@ fn organize(edit night: ModelNight, now: Int, step: Step) -> Bool {
       if start is :years_ago { return false }
       if is_reported and start.minutes > now { return false }
       if night.came.size > 0 and start.minutes - 120 > now { return false }
+      is_long_after = night.came.any((_, logged_at) => start.minutes > logged_at + 360)
+      if start.minutes != night.starts and is_long_after { return false }
       (night.starts, night.planned) = (start.minutes, planned.ids)
     }
     :relocate(_, place) => night.place = place
@@ -173,7 +175,7 @@ fn greet(edit night: ModelNight, now: Int, actor: Actor, person: ModelPerson, st
   who = person.who
   match (step, night.invited.get(who)) {
     (:check_in(_, _), _) if night.outcome is not :called_off and night.starts - 120 <= now => {
-      night.came.add(who)
+      if not night.came.has(who) { night.came[who] = now }
     }
     (:check_out(_, _), _) => { night.came.swap_remove(who) }
     (:invite(_, _), none)

@@ -268,6 +268,17 @@ fn step_about_telling() -> Step {
   }
 }
 
+// Nor do they often move a night some hours after a check-in.
+fn step_about_moving() -> Step {
+  (who, slot) = (sim.one_of(Who.all), sim.one_of(Slot.all))
+  match Sim.below(12) {
+    0..=2 => :check_in(slot, who)
+    3 => :check_out(slot, who)
+    4..=9 => :replan(slot, sim.one_of(Start.all), :saturn)
+    else => likely_step()
+  }
+}
+
 // An Undo has to follow a Told of the same guest, so these keep to one.
 fn step_about_undoing() -> Step {
   match Sim.below(20) {
@@ -350,4 +361,9 @@ test "guests need telling, are told and reply as in the model" (wishes: [Sky; 3]
 test "a Told is undone as in the model" (wishes: [Sky; 3]) with scenarios {
   set_time_limit(5m)
   compare_with_model(wishes, [:boss, :boss, :boss, :ann, :ann, :bo], () => step_about_undoing())
+}
+
+test "nights are moved as in the model" (wishes: [Sky; 3]) with scenarios {
+  set_time_limit(5m)
+  compare_with_model(wishes, [:boss], () => step_about_moving())
 }

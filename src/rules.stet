@@ -149,6 +149,25 @@ pub fn visited_nights_stay_open(before: State, after: State, tx: Tx) -> Bool {
   })
 }
 
+// Otherwise someone who came on one evening would count as having seen another's sky. Only a new
+// start is tested, so a night that an earlier release moved too far can still be edited.
+pub fn keeps_starts_near_check_ins(before: State, after: State) -> Bool {
+  after.nights.all_changes(before.nights, (id, old_night, new_night) => {
+    (some(was), some(edited)) = (old_night, new_night) else return true
+    edited.starts == was.starts
+      or after.visits.all_with_key(it => it.night, id)
+        .values()
+        .all(visit => edited.starts <= visit.logged.at + 6h)
+  })
+}
+
+// The rule above goes by this time.
+pub fn logs_check_ins_when_made(before: State, after: State, tx: Tx) -> Bool {
+  after.visits.all_changes(before.visits, (_, old_row, new_row) => {
+    new_row is none or new_row?.logged.at == (old_row?.logged.at else tx.now)
+  })
+}
+
 // A night and a person have one row between them. So a second greeter's invitation would have to
 // replace the first one's, or be made in another's name.
 pub fn invites_once(before: State, after: State, tx: Tx) -> Bool {

@@ -167,6 +167,13 @@ pub State is saved_state.Stored {
     )
     proved require kept_check_in
 
+    kept_evenings = tx.keeps_rule(
+      "no night is moved to start more than six hours after a check-in there was logged",
+      rules.keeps_starts_near_check_ins(before, after)
+        and rules.logs_check_ins_when_made(before, after, tx),
+    )
+    proved require kept_evenings
+
     kept_one_inviter = tx.keeps_rule(
       "two greeters can't both invite the same person to one night",
       rules.invites_once(before, after, tx),

@@ -201,6 +201,26 @@ test "nobody is checked in on a night that's still to come or was called off" {
   expect not is_allowed(:organizer, db => put_night(edit db, "past", called_off))
 }
 
+fn visit_in(time: Duration) -> Visit { Visit { logged: Stamp { by: "ann", at: now + time } } }
+
+// Ida's check-in was caught up on just now, so only Kai's holds the night back.
+test "no night is moved to start more than six hours after a check-in there was logged" {
+  var before = sample_state()
+  before.visits.insert(("kai", "past"), visit_in(-23h))
+  expect is_allowed_from(before, :organizer, db => put_night(edit db, "past", night_in(-17h)))
+  for time in [-17h + 1ms, 0s] {
+    expect not is_allowed_from(before, :organizer, db => put_night(edit db, "past", night_in(time)))
+  }
+
+  expect is_allowed_from(before, :organizer, db => put_night(edit db, "next", night_in(48h)))
+  expect not is_allowed_from(before, :organizer, db => db.visits.put(("kai", "past"), visit))
+  expect not is_allowed(:organizer, db => db.visits.put(("kai", "past"), visit_in(1h)))
+
+  put_night(edit before, "past", night_in(-1h))
+  relocated = Night { ..night_in(-1h), place: "Pier" }
+  expect is_allowed_from(before, :organizer, db => put_night(edit db, "past", relocated))
+}
+
 test "no night is removed, or reported before it starts" {
   expect is_allowed(:organizer, db => put_night(edit db, "next", Night {
     ..night_in(0s),
