@@ -26,6 +26,7 @@ Wishes and joining:
   a "not now" that still stands.
 - Nobody is checked in, and nothing is recorded as seen, on a night that's still to come or was
   called off.
+- No change of plan puts a night's start more than six hours after a check-in there was logged.
 
 Invitations:
 - Two greeters never both invite the same person to one night, whatever is taken back in between.
@@ -130,8 +131,10 @@ Telling guests of a change:
   the Invited list, and isn't ranked again for the new one.
 - Changing a night's plan leaves it called off, or keeps its report. Putting a night back on does
   nothing unless it's called off.
-- A night that someone is checked in at, or that has a report, can't be called off or moved into the
-  future.
+- A night that has a report can't be called off, or moved into the future.
+- A night that someone is checked in at can't be called off. It can be delayed a little: a new start
+  may be up to two hours from now, and up to six hours after the first check-in there was logged.
+  Any later is refused with "People came to this night. Post a new night instead."
 - Someone may join before a wish is met, if it's their own idea. It's the asking that waits.
 - Of those who are ready to be asked, whoever last had a wish met is listed first.
 - Someone who says "not now" to joining is still invited back for their wishes, and is ready to be

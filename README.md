@@ -14,6 +14,7 @@ Open http://127.0.0.1:8081 and sign in with those, as the first organizer. Add g
 
 ## Limits to know of
 
+- A night can't be moved to more than six hours after a check-in there was logged. That goes by when it was logged, and not by when the person came. So if Friday's check-ins are all caught up on late on Saturday, the night can still be moved to Saturday, and its report would then meet their wishes. Post a new night instead.
 - An invitation from before the release that added "Guests to tell" counts as having heard its night as that stood at the upgrade. So if a night was moved or called off earlier, nobody is listed for that, and its old replies still count. Tell those guests by hand. Going back to an earlier release takes a backup from before the upgrade.
 - A Told from before the release that added Undo can't be undone, since what it replaced wasn't saved. Going back from that release takes a backup too.
 - Undo goes back one step. If its Told gave another start, or cleared a reply, Undo drops any reply that has been logged since.
@@ -45,6 +46,7 @@ These gaps apply to all of it:
 - Nobody is logged as asked to join unless they're ready. That means that they may be contacted, and either have a met wish and nothing logged about joining, or first saw a wish on a night that began after they said "not now".
 - No night is reported before it starts or while it's called off, and none is called off while it has a report. Nobody is checked in more than two hours early, or at a night that was called off.
 - No night is posted, or moved, more than two years away.
+- No night is moved to start more than six hours after a check-in there was logged. A check-in keeps the time at which it was logged, unless it's unticked.
 - No row refers to a newcomer, a night or a target that's missing (src/invariants.stet). This one is also checked on all of the rows, at the first start of a release that changes it.
 
 **The lists that the server sends are right in these ways.** That a greeter gets an answer at all is only tested. So is whatever isn't named here, such as names, contact details, totals, and what a drafted message says.

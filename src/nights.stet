@@ -81,6 +81,10 @@ export mutation post(user: User, edit db: State, edit tx: Tx, plan: Plan) -> Tex
   id
 }
 
+// From a check-in to the start. Any later would be another evening, with a sky that they didn't
+// see.
+const longest_delay = 6h
+
 export mutation change(user: User, edit db: State, now: Now, id: Text, plan: Edit<Plan>) -> Plan {
   // A change of plan never puts a night back on, or touches its report.
   claim every other: Text {
@@ -98,7 +102,9 @@ export mutation change(user: User, edit db: State, now: Now, id: Text, plan: Edi
   Plan { starts, place, note, .. } = typed
   if starts != saved.starts { check_start(starts, now) }
   changed = Night { ..saved, starts, place, note, planned: checked_targets(db, typed.planned) }
-  if db.visits.count_by(it => it.night, id) > 0 and not changed.is_open_for_check_in(now) {
+  visits = db.visits.all_with_key(it => it.night, id).values()
+  is_too_late = starts != saved.starts and visits.any(it => starts > it.logged.at + longest_delay)
+  if is_too_late or (not visits.is_empty() and not changed.is_open_for_check_in(now)) {
     fail calls.invalid("People came to this night. Post a new night instead.", field: "starts")
   }
 

@@ -155,7 +155,8 @@ pub fn keeps_starts_near_check_ins(before: State, after: State) -> Bool {
   after.nights.all_changes(before.nights, (id, old_night, new_night) => {
     (some(was), some(edited)) = (old_night, new_night) else return true
     edited.starts == was.starts
-      or after.visits.all_with_key(it => it.night, id)
+      or after.visits
+        .all_with_key(it => it.night, id)
         .values()
         .all(visit => edited.starts <= visit.logged.at + 6h)
   })
