@@ -1,9 +1,11 @@
+import tasks
 import test_tabs { css, open_blank_tab }
 import time
 import server/scenarios { TestClient, wait }
 import ./account { sign_in_by_form }
 import ./main { play }
-import ./team { greeter, organizer }
+import ./team { greeter, invited, organizer }
+import ./telling { Party, friday, friday_party }
 
 // A scene starts on the morning of March 1, 2027. This is 8 PM on a day of that month.
 pub fn evening(day: Int) -> Moment {
@@ -126,5 +128,35 @@ test "a night can't be moved over two years away, but an older one can be edited
     wait(48h)
     corrected = Plan { ..plan, place: "Pier" }
     expect boss.send(Server.nights.change(id, Edit.of(plan, corrected))) == corrected
+  })
+}
+
+test "a night isn't posted twice, or changed to another's start and place" with scenarios {
+  play(() => {
+    party = friday_party()
+    if each(false, true) { party.call_off() }
+    again = Server.nights.post(plan_for(friday, ["saturn"], "miller's  field"))
+    expect party.olga.send(again) fails e and e.message.contains("is already posted")
+
+    elsewhere = Party { ..party, night: post_night(party.olga, friday, ["saturn"]) }
+    posting = Server.nights.post(plan_for(friday + 1h, ["saturn"], "Miller's Field"))
+    later = Party { ..party, night: party.olga.send(posting) }
+    expect later.move_to(friday) fails e and e.message.contains("is already posted")
+    expect elsewhere.replan(it => it.place = " Miller’s Field") fails e
+      and e.message.contains("is already posted")
+
+    party.replan(it => it.place = "MILLER'S FIELD")
+    expect party.ann.send(Server.nights.list()).map(it => (it.plan.starts, Text(it.plan.place)))
+      == [(friday, "MILLER'S FIELD"), (friday, "Hilltop"), (friday + 1h, "Miller's Field")]
+  })
+}
+
+test "if two organizers post one night at once, just one is saved" with scenarios {
+  play(() => {
+    clients = [organizer(), invited("Olga", :organizer).0]
+    posting = Server.nights.post(plan_for(friday, ["saturn"]))
+    statuses =
+      simulate(only: [], () => tasks.map_index(2, i => clients[i].post_call(posting).status()))
+    expect statuses.sorted() == [200, 400] and clients[0].send(Server.nights.list()).size == 1
   })
 }
