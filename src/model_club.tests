@@ -131,7 +131,15 @@ pub fn Model.take_step(edit self, actor: Actor, step: Step) -> Bool {
         | :withdraw_report(slot)
         | :call_off(slot)
         | :put_back_on(slot) => {
-      return actor is :boss and organize(edit @nights[Int(slot)], @now, step)
+      var night = copy @nights[Int(slot)]
+      if actor is not :boss or not organize(edit night, @now, step) { return false }
+      for i, other in @nights {
+        if i != Int(slot) and (other.starts, other.place) == (night.starts, night.place) {
+          return false
+        }
+      }
+
+      @nights[Int(slot)] = night
     }
     :check_in(slot, who)
         | :check_out(slot, who)

@@ -268,13 +268,14 @@ fn step_about_telling() -> Step {
   }
 }
 
-// Nor do they often move a night some hours after a check-in.
+// Nor do they often move a night some hours after a check-in, or onto another night.
 fn step_about_moving() -> Step {
   (who, slot) = (sim.one_of(Who.all), sim.one_of(Slot.all))
   match Sim.below(12) {
     0..=2 => :check_in(slot, who)
     3 => :check_out(slot, who)
     4..=9 => :replan(slot, sim.one_of(Start.all), :saturn)
+    10 => :relocate(slot, if Sim.below(2) == 0 { "Hilltop" } else { "Pier" })
     else => likely_step()
   }
 }

@@ -6,7 +6,7 @@ import ../share/sky
 import ./names
 import ./people
 import ./roles { Role }
-import ./rows { BeforeTold, Invitation, LatestTold, Newcomer, Profile, Stamp }
+import ./rows { BeforeTold, Invitation, LatestTold, Newcomer, Night, Profile, Stamp }
 import ./state { State }
 import ./wishes
 
@@ -80,6 +80,20 @@ pub fn starts_nights_within_two_years(before: State, after: State, tx: Tx) -> Bo
     starts => tx.now - 24h * 731 <= starts <= tx.now + 24h * 731,
   )
 }
+
+// Two greeters could each invite someone to their own copy. Only a new start or place is tested, so
+// copies that an earlier release saved can still be edited.
+pub fn posts_no_night_twice(before: State, after: State) -> Bool {
+  after.nights.all_changes(before.nights, (id, old_night, new_night) => {
+    given = when_and_where(new_night)
+    given == when_and_where(old_night)
+      or after.nights.all().keys().all(other => {
+        other == id or when_and_where(after.nights.get(other)) != given
+      })
+  })
+}
+
+fn when_and_where(row: Night?) -> (Moment, Text)? { row.map(it => (it.starts, names.key(it.place))) }
 
 pub fn only_greeters_change_newcomers(before: State, after: State, tx: Tx) -> Bool {
   after.newcomers.all_changes(before.newcomers, (_, _, _) => is_greeter(tx))

@@ -132,6 +132,12 @@ pub State is saved_state.Stored {
     )
     proved require kept_starts
 
+    kept_nights_apart = tx.keeps_rule(
+      "no two nights are given the same start and place",
+      rules.posts_no_night_twice(before, after),
+    )
+    proved require kept_nights_apart
+
     kept_newcomers = tx.keeps_rule(
       "only a greeter can change anything about a newcomer",
       rules.only_greeters_change_newcomers(before, after, tx),

@@ -256,6 +256,21 @@ test "no night is posted, or moved, more than two years away" {
   )
 }
 
+test "no two nights are given the same start and place" {
+  (id, time) = (each("new", "unvisited"), each(24h, -96h))
+  twin = Night { ..night_in(time), place: " HILLTOP" }
+  expect not is_allowed(:organizer, db => put_night(edit db, id, twin))
+  expect is_allowed(:organizer, db => put_night(edit db, id, Night { ..twin, place: "Pier" }))
+  expect is_allowed(:organizer, db => put_night(edit db, id, night_in(time + 1m)))
+  expect not is_allowed(:organizer, db => {
+    for both in [id, "another"] { put_night(edit db, both, night_in(48h)) }
+  })
+
+  var before = sample_state()
+  put_night(edit before, id, night_in(time))
+  expect is_allowed_from(before, :organizer, db => put_night(edit db, id, twin))
+}
+
 test "two greeters can't both invite the same person to one night" {
   role = each(Role.greeter, Role.organizer)
   expect not is_allowed(role, db => db.invitations.put(("next", "ida"), Invitation { made: by_bo }))
