@@ -36,6 +36,7 @@ Invitations:
   back.
 - An invitation can't be taken back once it has had a reply, even if that has been cleared since.
 - No two newcomers share a name, so that nobody is recorded, and then invited, twice.
+- No two nights are given the same start and place, for the same reason.
 - Nobody is invited to a night that's over or called off.
 - Nobody who has asked not to be contacted is invited, or asked to join.
 - Invitations are ranked by unmet wishes, favoring people who came on a cloudy night.
@@ -127,6 +128,9 @@ Telling guests of a change:
   correction, but someone who has already been asked to join stays asked.
 - A night may be posted, or moved, up to two years back or ahead. Its time is shown in the device's
   time zone.
+- Posting or changing a night to another's start and place is refused, saying that it's already
+  posted, even if that one is called off. For this, places are compared as names are. Copies that an
+  earlier release saved stay, and can still be edited, moved apart or called off.
 - Moving a night doesn't free its invitations. Someone who couldn't come on the old date stays on
   the Invited list, and isn't ranked again for the new one.
 - Changing a night's plan leaves it called off, or keeps its report. Putting a night back on does

@@ -15,6 +15,7 @@ Open http://127.0.0.1:8081 and sign in with those, as the first organizer. Add g
 ## Limits to know of
 
 - A night can't be moved to more than six hours after a check-in there was logged. That goes by when it was logged, and not by when the person came. So if Friday's check-ins are all caught up on late on Saturday, the night can still be moved to Saturday, and its report would then meet their wishes. Post a new night instead.
+- A night that an earlier release saved twice stays as two, and two greeters can each invite someone to their own copy. Call one off. Nights that are a minute apart, or whose places are spelled differently, count as two nights too.
 - An invitation from before the release that added "Guests to tell" counts as having heard its night as that stood at the upgrade. So if a night was moved or called off earlier, nobody is listed for that, and its old replies still count. Tell those guests by hand. Going back to an earlier release takes a backup from before the upgrade.
 - A Told from before the release that added Undo can't be undone, since what it replaced wasn't saved. Going back from that release takes a backup too.
 - Undo goes back one step. If its Told gave another start, or cleared a reply, Undo drops any reply that has been logged since.
@@ -41,7 +42,7 @@ These gaps apply to all of it:
 - Undo puts back what the guest had heard before their latest Told, and who had told them. It goes back one step only.
 - If that Told cleared a reply or gave another start, Undo puts the earlier reply back, and any newer one is lost. Otherwise it leaves the reply alone.
 - A reply that's out of date can only be changed by Undo, or by Told, which sets it to "No reply".
-- No two newcomers are given the same name, and nor are two targets. Which names count as the same is only tested (src/names.stet).
+- No two newcomers are given the same name, and nor are two targets. No two nights are given the same start and place, even if one is called off. Which names or places count as the same is only tested (src/names.stet).
 - Nobody is invited to a night that's over or called off, or while they've asked not to be contacted.
 - Nobody is logged as asked to join unless they're ready. That means that they may be contacted, and either have a met wish and nothing logged about joining, or first saw a wish on a night that began after they said "not now".
 - No night is reported before it starts or while it's called off, and none is called off while it has a report. Nobody is checked in more than two hours early, or at a night that was called off.

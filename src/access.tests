@@ -104,8 +104,10 @@ fn set_up_users(name: Str) -> Customer {
   (waiting, signed_out, boss) = (joined(name), joined("old-{name}"), organizer())
   expect signed_out.post("/_calls/sign_out", "").status() == 204
   (helper, (leaver, leaver_id)) = (greeter("greeter-{name}"), invited("left-{name}"))
-  next = post_night(boss, evening(5), ["saturn"])
-  past = hold_night(boss, days_ago(1), ["saturn", "mars"], seen: ["saturn", "mars"], guests: [])
+  delay = 1h * boss.send(Server.nights.list()).size  // No night may be posted twice.
+  next = post_night(boss, evening(5) + delay, ["saturn"])
+  past =
+    hold_night(boss, days_ago(1) + delay, ["saturn", "mars"], seen: ["saturn", "mars"], guests: [])
   details = Details {
     name: Name.of("Newcomer {name}") else panic("that's a name"),
     wishes: ["saturn"],

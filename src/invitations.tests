@@ -91,7 +91,7 @@ test "nobody is invited to a night that's over or called off, or against their w
   play(() => {
     boss = organizer()
     (ida, kai) = (record_newcomer(boss, "Ida", ["mars"]), record_newcomer(boss, "Kai", ["mars"]))
-    nights = [5, 1, 1].map(day => post_night(boss, evening(day), ["mars"]))
+    nights = [evening(5), evening(1) + 1h, evening(1)].map(it => post_night(boss, it, ["mars"]))
     [off, reported, tonight] = nights else panic("there are three")
     call_night_off(boss, off)
     expect log_invitation(boss, off, ida) fails e and e.message == "That night was called off."

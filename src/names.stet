@@ -1,4 +1,4 @@
-// When two names count as the same, for newcomers and for targets.
+// When two names count as the same, for newcomers, targets and places.
 import unicode
 
 // Names that read the same have the same key, whichever keyboard typed them. Accents still count.

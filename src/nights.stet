@@ -3,6 +3,7 @@ import calls { Edit }
 import server/backend { Now, Tx, User }
 import ../share/sky { Target }
 import ./access { Greeter }
+import ./names
 import ./outcomes { Report }
 import ./rows { News, Night, Note, Place, PlannedTargets }
 import ./state { State }
@@ -71,11 +72,12 @@ export mutation post(user: User, edit db: State, edit tx: Tx, plan: Plan) -> Tex
     db.nights.row(result) is some(posted) and has_plan(posted, plan) and posted.outcome is :pending
   }
 
-  _ = access.as_organizer(user, "post a night")
+  organizer = access.as_organizer(user, "post a night")
   Plan { starts, place, note, .. } = plan
   check_start(starts, tx.now)
   planned = checked_targets(db, plan.planned)
   id = tx.new_id()
+  check_not_posted(db, organizer, id, starts, place)
   first_news = News { starts, place, is_on: true }
   db.nights.insert(id, Night { starts, place, note, planned, first_news })
   id
@@ -97,7 +99,8 @@ export mutation change(user: User, edit db: State, now: Now, id: Text, plan: Edi
       and has_plan(edited, plan.over(Plan(was)))
   }
 
-  saved = access.night(db, access.as_organizer(user, "change a night"), id)
+  organizer = access.as_organizer(user, "change a night")
+  saved = access.night(db, organizer, id)
   typed = plan.over(Plan(saved))
   Plan { starts, place, note, .. } = typed
   if starts != saved.starts { check_start(starts, now) }
@@ -112,6 +115,7 @@ export mutation change(user: User, edit db: State, now: Now, id: Text, plan: Edi
     fail calls.invalid("This night has a sky report. Post a new night instead.", field: "starts")
   }
 
+  check_not_posted(db, organizer, id, starts, place)
   db.nights.put(id, changed)
   Plan(changed)
 }
@@ -124,6 +128,28 @@ spec fn has_plan(night: Night, plan: Plan) -> Bool {
 fn checked_targets(db: State, ids: List<Text>) -> PlannedTargets {
   db.check_on_sky_list(ids)
   PlannedTargets.of(copy ids) else fail calls.invalid("Choose at least one target.")
+}
+
+// Two greeters could each invite someone to their own copy of a night.
+fn check_not_posted(db: State, organizer: Greeter, own_id: Str, starts: Moment, place: Str) {
+  // An earlier release may have saved two alike, and either can still be edited.
+  claim succeeds
+    == (is_at(db, own_id, starts, place) or every id: Text { not is_at(db, id, starts, place) })
+
+  wanted = names.key(place)
+  alike = access.night_ids(db, organizer).filter(id => {
+    db.nights.get(id) is some(night) and night.starts == starts and names.key(night.place) == wanted
+  })
+
+  if not alike.is_empty() and not alike.has(own_id) {
+    fail calls.invalid("A night with this start and place is already posted.", field: "starts")
+  }
+}
+
+spec fn is_at(db: State, id: Str, starts: Moment, place: Str) -> Bool {
+  db.nights.row(id) is some(night)
+    and night.starts == starts
+    and names.key(night.place) == names.key(place)
 }
 
 const two_years = 24h * 731

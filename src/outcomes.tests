@@ -96,7 +96,8 @@ test "nothing is seen on a night that's still to come or was called off" with sc
 test "a night that took place can't be called off or postponed" with scenarios {
   play(() => {
     (boss, plan) = (organizer(), plan_for(days_ago(1), ["mars"]))
-    (visited, reported) = (boss.send(Server.nights.post(plan)), boss.send(Server.nights.post(plan)))
+    (visited, reported) =
+      (post_night(boss, days_ago(2), ["mars"]), boss.send(Server.nights.post(plan)))
     came(boss, visited, record_newcomer(boss, "Ida", ["mars"]))
     report_seen(boss, reported, [])
     expect call_night_off(boss, visited) fails e and e.message.starts_with("People came")
@@ -153,12 +154,16 @@ test "putting a night back on from a screen that's behind doesn't erase its repo
 
 test "changing a night's plan leaves it called off, or keeps its report" with scenarios {
   play(() => {
-    (boss, plan) = (organizer(), plan_for(days_ago(1), ["mars"]))
-    (off, reported) = (boss.send(Server.nights.post(plan)), boss.send(Server.nights.post(plan)))
+    boss = organizer()
+    (off, reported) =
+      (post_night(boss, days_ago(1), ["mars"]), post_night(boss, days_ago(3), ["mars"]))
     call_night_off(boss, off)
     report_seen(boss, reported, ["mars"])
     for night in [off, reported] {
-      _ = boss.send(Server.nights.change(night, Edit.of(plan, plan_for(days_ago(2), ["moon"]))))
+      plan = boss.send(Server.nights.one(night)).plan
+      _ = boss.send(Server.nights.change(night, Edit.of(plan, plan_for(plan.starts - 24h, [
+        "moon",
+      ]))))
     }
 
     expect boss.send(Server.nights.one(off)).phase is :called_off

@@ -86,14 +86,15 @@ pub fn starts_nights_within_two_years(before: State, after: State, tx: Tx) -> Bo
 pub fn posts_no_night_twice(before: State, after: State) -> Bool {
   after.nights.all_changes(before.nights, (id, old_night, new_night) => {
     given = when_and_where(new_night)
-    given == when_and_where(old_night)
-      or after.nights.all().keys().all(other => {
-        other == id or when_and_where(after.nights.get(other)) != given
-      })
+    given == when_and_where(old_night) or after.nights.all().keys().all(other => {
+      other == id or when_and_where(after.nights.get(other)) != given
+    })
   })
 }
 
-fn when_and_where(row: Night?) -> (Moment, Text)? { row.map(it => (it.starts, names.key(it.place))) }
+fn when_and_where(row: Night?) -> (Moment, Text)? {
+  row.map(it => (it.starts, names.key(it.place)))
+}
 
 pub fn only_greeters_change_newcomers(before: State, after: State, tx: Tx) -> Bool {
   after.newcomers.all_changes(before.newcomers, (_, _, _) => is_greeter(tx))
