@@ -176,6 +176,15 @@ test "guests are in order of the earlier start, then who is coming, then name" w
   })
 }
 
+test "a space before a guest's name doesn't bring them forward" with scenarios {
+  play(() => {
+    party = friday_party()
+    _ = invite_new(party.ann, party.night, " Zed ", :awaited)
+    party.move_to(saturday)
+    expect to_tell(party.ann) == ["Rosa", "Ida", "Sam", " Zed "]
+  })
+}
+
 test "Told takes a guest off every list, whatever the network does" with scenarios, test_tabs {
   play(() => {
     party = friday_party()
