@@ -42,7 +42,7 @@ These gaps apply to all of it:
 - Undo puts back what the guest had heard before their latest Told, and who had told them. It goes back one step only.
 - If that Told cleared a reply or gave another start, Undo puts the earlier reply back, and any newer one is lost. Otherwise it leaves the reply alone.
 - A reply that's out of date can only be changed by Undo, or by Told, which sets it to "No reply".
-- No two newcomers are given the same name, and nor are two targets. No two nights are given the same start and place, even if one is called off. Which names or places count as the same is only tested (src/names.stet).
+- No two newcomers are given the same name, and nor are two targets. No two nights are given the same start and place, even if one is called off. Which names or places count as the same is only tested (share/names.stet).
 - Nobody is invited to a night that's over or called off, or while they've asked not to be contacted.
 - Nobody is logged as asked to join unless they're ready. That means that they may be contacted, and either have a met wish and nothing logged about joining, or first saw a wish on a night that began after they said "not now".
 - No night is reported before it starts or while it's called off, and none is called off while it has a report. Nobody is checked in more than two hours early, or at a night that was called off.
@@ -94,7 +94,7 @@ Everything else, including all that the page shows.
 - src/model_scenes.tests takes random steps on the server and on a plain model of NOTES.md. After each, it compares what was accepted, each person's wishes, stage and cloudy nights, each night's lists, who needs telling, and what can be undone.
 - src/rows.tests upgrades a night that an earlier release saved, and checks what its guests have heard.
 - src/team.tests sends, uses and withdraws links at random, while their senders are demoted, disabled and restored, and then tries every link.
-- src/names.tests types generated names as different keyboards would, and expects each to count as the same name.
+- share/names.tests types generated names as different keyboards would, and expects each to count as the same name.
 - src/state.tests breaks each rule on purpose, since a rule that allowed too much would still be proved.
 - src/access.tests tries every route as a waiting account, a greeter and someone who has been disabled. It also compares what an outsider is sent with and without a newcomer, or an invitation.
 
@@ -102,7 +102,7 @@ Everything else, including all that the page shows.
 
 - NOTES.md has the rules in full.
 - src/ is the server. Start with rows.stet, state.stet and rules.stet, and then wishes.stet, people.stet, ranking.stet and telling.stet. access.stet says who may see what.
-- site/ is the page, which starts in site/src/app.stet. share/ has the classic targets and the Moon's phase.
+- site/ is the page, which starts in site/src/app.stet. share/ has the classic targets, the Moon's phase, and how names are compared.
 - Wishes and plans are ticked on tiles, and not in the combobox's MultiSelect, so that a newcomer can point at a picture. Only the newcomers are in a data_table. A night's lists, the guests to tell and the team are plain lists, since they have no columns to sort by. "Rosa is logged as told" isn't a toast, since one goes as soon as its button is pressed, even if the Undo then fails.
 
 ## Putting it online

@@ -2,9 +2,9 @@
 import calls { Edit, Seen }
 import email { Email }
 import server/backend { Tx, User }
+import ../share/names
 import ./access { Greeter }
 import ./attendance
-import ./names
 import ./people { Person }
 import ./rows { Membership, Name, Newcomer, Note, Phone, Profile, Stamp, Wishes }
 import ./rules

@@ -1,9 +1,9 @@
 // Observing nights, which an organizer posts and every greeter can see.
 import calls { Edit }
 import server/backend { Now, Tx, User }
+import ../share/names
 import ../share/sky { Target }
 import ./access { Greeter }
-import ./names
 import ./outcomes { Report }
 import ./rows { News, Night, Note, Place, PlannedTargets }
 import ./state { State }

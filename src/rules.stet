@@ -2,8 +2,8 @@
 // its name, and is tested in state.tests.
 import server/private_rows { Private }
 import server/saved_state { Tx }
+import ../share/names
 import ../share/sky
-import ./names
 import ./people
 import ./roles { Role }
 import ./rows { BeforeTold, Invitation, LatestTold, Newcomer, Night, Profile, Stamp }

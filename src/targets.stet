@@ -2,9 +2,9 @@
 // "Saturn" on a plan meet a wish for Saturn.
 import calls { Edit }
 import server/backend { Tx, User }
+import ../share/names
 import ../share/sky { Kind, Target }
 import ./access
-import ./names
 import ./people
 import ./ranking
 import ./rows { AddedTarget, TargetName }
