@@ -63,6 +63,7 @@ Telling guests of a change:
   confirming. If it was met too late for their page to ask, the save is refused, and the next one asks.
 - Names are the same if they differ only in case, in the kind or the number of spaces in a gap, in
   the style of an apostrophe, a quote or a dash, or in invisible characters. Accents count.
+- Spaces around a name don't affect its place in any list.
 - A cloudy night is one on which nothing was seen, or on which something that the person is still
   waiting for was planned and not seen. A night that was called off, or has no sky report, isn't one.
 - Cloudy nights only break ties. Someone with two unmet wishes on a night's plan comes before

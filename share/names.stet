@@ -1,4 +1,5 @@
-// When two names count as the same, for newcomers, targets and places.
+// When two names count as the same, for newcomers, targets and places, and which comes first.
+import text_search
 import unicode
 
 // Names that read the same have the same key, whichever keyboard typed them. Accents still count.
@@ -10,6 +11,9 @@ pub fn key(name: Str) -> Text {
 
   unicode.name_key(unicode.words(visible).join(" "))
 }
+
+// A name is saved as it was typed, so it may have spaces around it.
+pub fn sort_key(name: Str) -> Text { text_search.fold(unicode.trim(name)) }
 
 // A phone puts these in as one types.
 table plain(char: Char) -> Char {

@@ -3,8 +3,8 @@
 // list.
 import calls { Seen }
 import email { Email }
-import text_search
 import server/backend { Now, Tx, User }
+import ../share/names
 import ./access { Greeter }
 import ./account
 import ./roles { Role }
@@ -101,7 +101,7 @@ fn most_urgent_first(listed: [Notice]) -> List<Notice> {
     it => (
       min(it.change.heard.starts, it.change.current.starts),
       it.said is not :coming,
-      text_search.fold(it.name),
+      names.sort_key(it.name),
     )
   )
 }

@@ -1,6 +1,6 @@
 // Checking people in at a night.
 import icons { Icon }
-import text_search
+import ../../share/names
 import ../../src/attendance
 import ../../src/guests { Guest }
 import ../../src/nights { NightCard }
@@ -9,7 +9,7 @@ import ./person_finder { PersonFinder }
 import ./person_parts { PersonSummary }
 
 pub view CheckIn(night: NightCard, guests: [Guest]) {
-  live rows = guests.sorted_by(guest => text_search.fold(guest.person.name))
+  live rows = guests.sorted_by(guest => names.sort_key(guest.person.name))
 
   if night.phase is :called_off {
     <p class="empty">"This night was called off."</p>

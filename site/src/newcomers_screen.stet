@@ -2,6 +2,7 @@
 import fields
 import icons { Icon }
 import locale
+import unicode
 import extra/data_table
 import ../../src/newcomers
 import ../../src/people { Person, Stage }
@@ -25,7 +26,7 @@ Line is fields.Fields
 fn Line.new(person: Person) -> Line {
   Line {
     id: person.id,
-    name: person.name,
+    name: unicode.trim(person.name),
     contact: "{person.email.map(it => "{it}") else ""} {person.phone else ""}",
     wishes: person.wishes.map(wish => wish.target.name).join(", "),
     met: person.wishes.count(wish => wish.met_at is not none),

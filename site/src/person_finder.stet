@@ -1,5 +1,6 @@
 // A field that finds a newcomer by name.
 import text_search
+import unicode
 import widgets/combobox
 import ../../src/newcomers
 
@@ -14,7 +15,7 @@ fn best_matches(choices: [combobox.Option], typed: Str) -> List<combobox.Option>
   matches
 }
 
-fn evenly_spaced(text: Str) -> Text { text.words().list().join(" ") }
+fn evenly_spaced(text: Str) -> Text { unicode.words(text).join(" ") }
 
 fn distance(name: Str, wanted: Str) -> Int {
   if text_search.equals_no_case(name, wanted) { return 0 }
