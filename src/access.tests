@@ -1,3 +1,4 @@
+import calls { Edit }
 import email { Email }
 import server/access_test { Customer }
 import server/scenarios { anonymous }
@@ -6,10 +7,11 @@ import ./account { joined }
 import ./main { play }
 import ./membership { log_standing }
 import ./newcomers { Details, record_newcomer }
-import ./nights { evening, post_night }
+import ./nights { Plan, evening, post_night }
 import ./outcomes { days_ago }
 import ./rows { Name }
 import ./team { greeter, invited, organizer }
+import ./telling { tell }
 import ./wishes { hold_night }
 import ./invitations { log_invitation, take_back_invitation }
 
@@ -117,6 +119,12 @@ fn set_up_users(name: Str) -> Customer {
   log_standing(boss, newcomer, :asked)
   log_invitation(boss, next, newcomer)
   take_back_invitation(boss, next)
+
+  // This leaves a Told to undo.
+  log_invitation(boss, next, newcomer)
+  plan = boss.send(Server.nights.one(next)).plan
+  _ = boss.send(Server.nights.change(next, Edit.of(plan, Plan { ..plan, place: "Pier" })))
+  tell(boss, details.name)
   Customer {
     people: [waiting],
     staff: [copy boss, copy helper],
