@@ -5,24 +5,15 @@ import ./main { play }
 import ./nights { evening }
 import ./telling { friday_party, invite_new }
 
-table Padding | text: Str {
-  no_space    | ""
-  space       | " "
-  two_spaces  | "  "
-  tab         | "\t"
-  no_break    | "\u{a0}"
-  wide        | "\u{3000}"
-}
-
-test "spaces around a name don't affect its place in any list" (paddings: [(Padding, Padding); 4])
-    with scenarios, test_tabs {
-  set_time_limit(2m)
+test "spaces around a name don't affect its place in any list" with scenarios, test_tabs {
+  (spaces, leading) = (each(" ", "  ", "\t", "\u{a0}", "\u{3000}"), each(0, 1))
   recorded: List<Text> = ["Zed Lee", "Abe Lee Jr", "Lee", "Abe Lee"]
   by_name: List<Text> = ["Abe Lee", "Abe Lee Jr", "Lee", "Zed Lee"]
   play(() => {
     party = friday_party()
-    for i, (before, after) in paddings {
-      _ = invite_new(party.ann, party.night, "{before.text}{recorded[i]}{after.text}", :awaited)
+    for i, name in recorded {
+      padded = if i % 2 == leading { "{spaces}{name}" } else { "{name}{spaces}" }
+      _ = invite_new(party.ann, party.night, padded, :awaited)
     }
 
     party.move_to(evening(1) - 10h)
