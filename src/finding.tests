@@ -3,8 +3,11 @@ import test_tabs { BrowserTab, css }
 import server/scenarios { wait }
 import ./attendance { came }
 import ./guests
+import ./invitations { log_invitation }
 import ./main { play }
 import ./newcomers { record_newcomer }
+import ./nights { evening }
+import ./rows { Name }
 import ./telling { Party, friday, friday_party }
 
 fn Party.checked_in(self) -> List<Text> {
@@ -84,5 +87,44 @@ test "Enter in an empty field picks nobody, until the greeter has moved to a nam
     tab.click("Check someone in")
     tab.press("enter")
     expect before.size == 1 and party.checked_in() == before
+  })
+}
+
+// How each is saved, and how a greeter types it. Most are inside an earlier one.
+const look_alikes: List<(Name, Text)> = [
+  ("Annabel", "annabel"),
+  ("Ánn", "A\u{301}nn"),
+  (" Ann", "ann "),
+  ("O'Neil Jr", "O’Neil Jr"),
+  ("O’Neil", "O'Neil"),
+]
+
+test "a full name and Enter only ever checks in or invites that person" with scenarios, test_tabs {
+  (is_checking_in, were_invited, have_come) =
+    (each(false, true), each(false, true), each(false, true))
+  play(() => {
+    party = friday_party()
+    party.move_to(evening(1) - 10h)
+    ids = look_alikes.map(it => record_newcomer(party.ann, it.0, ["mars"]))
+    tab = party.ann.open_tab(
+      "/nights/{party.night}?tab={if is_checking_in { "check_in" } else { "invite" }}"
+    )
+    for i, (name, typed) in reverse look_alikes {
+      if were_invited { log_invitation(party.bo, party.night, ids[i]) }
+      if have_come { came(party.bo, party.night, ids[i]) }
+      wait(5s)
+
+      var checked_in = party.checked_in(), invitees = party.invitees()
+      is_new_guest = not is_checking_in and not were_invited and not have_come
+      if is_checking_in and not have_come { checked_in.push(name) }
+      if is_new_guest { invitees.push(name) }
+
+      tab.type(if is_checking_in { "Check someone in" } else { "Invite someone else" }, typed)
+      tab.press("enter")
+      expect party.checked_in().sorted() == checked_in.sorted()
+      expect party.invitees().sorted() == invitees.sorted()
+      expect tab.is_visible("Message") == is_new_guest
+      if is_new_guest { tab.click("Done") }
+    }
   })
 }
