@@ -39,6 +39,7 @@ Invitations:
 - No two nights are given the same start and place, for the same reason.
 - Nobody is invited to a night that's over or called off.
 - Nobody who has asked not to be contacted is invited, or asked to join.
+- Typing someone's full name and Enter never checks in or invites anyone else.
 - Invitations are ranked by unmet wishes, favoring people who came on a cloudy night.
 
 Telling guests of a change:
@@ -118,7 +119,11 @@ Telling guests of a change:
   invitation. A called-off night opens on that list.
 - The question before calling off a night says how many guests will then need telling.
 - Finding someone by name offers up to 20 matches: the exact name, then those that start with what
-  was typed, and then the rest.
+  was typed, and then the rest. The exact name is any that counts as the same.
+- Whoever is already there keeps their place among the matches, marked "Already checked in" or
+  "Already invited". Picking them changes nothing, and says so. For inviting, that includes someone
+  who is checked in and wasn't invited.
+- Enter in that field, while it's empty, picks nobody unless the greeter has moved to a name.
 - Check-in opens two hours before a night starts, and never closes, so that it can be caught up on.
 - The form for a newcomer offers to check them in, and starts on the night that's on, if any. That's
   the last to have begun of those under way, or else the next whose check-in is open. Once the form

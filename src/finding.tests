@@ -128,3 +128,21 @@ test "a full name and Enter only ever checks in or invites that person" with sce
     }
   })
 }
+
+test "Enter picks the name that was typed, even if it only came as the list was open"
+    with scenarios, test_tabs {
+  play(() => {
+    party = friday_party()
+    _ = (record_newcomer(party.bo, "Levi", ["mars"]), record_newcomer(party.bo, "Levon", ["mars"]))
+    wait(friday - Clock.now())
+    tab = party.ann.open_tab("/nights/{party.night}")
+    tab.type("Check someone in", "Le")
+    if each(false, true) { tab.hover(css("[role=option]", text: "Levon")) }
+    tab.type("Check someone in", "Lev")
+    _ = record_newcomer(party.bo, "Lev", ["mars"])
+    wait(5s)
+    expect matches(tab) == ["Lev", "Levi", "Levon"]
+    tab.press("enter")
+    expect party.checked_in() == ["Lev"]
+  })
+}

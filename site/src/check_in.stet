@@ -5,7 +5,7 @@ import ../../src/attendance
 import ../../src/guests { Guest }
 import ../../src/nights { NightCard }
 import ./invited_list { their_reply }
-import ./person_finder { PersonFinder }
+import ./person_finder { PersonFinder, Presence }
 import ./person_parts { PersonSummary }
 
 pub view CheckIn(night: NightCard, guests: [Guest]) {
@@ -24,7 +24,7 @@ pub view CheckIn(night: NightCard, guests: [Guest]) {
   <div class="row finder">
     <PersonFinder
       label="Check someone in"
-      left_out={guests.filter(guest => guest.did_come).map(guest => guest.person.id)}
+      already={Map.of(guests.filter(it => it.did_come), it => (it.person.id, Presence.checked_in))}
       on.pick={Server.attendance.set(night.id, value, true)}
     />
     <a class="button" href="/record?night={night.id}"><Icon name={icons.plus}/>"Someone new"</a>

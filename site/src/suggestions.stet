@@ -3,10 +3,12 @@ import icons { Icon }
 import ../../src/guests { Guest, Reserved }
 import ../../src/nights { NightCard }
 import ../../src/people { Person }
-import ./person_finder { PersonFinder }
+import ./person_finder { PersonFinder, Presence }
 import ./person_parts { CloudyBadge, PersonSummary }
 
 const page_size = 25
+
+fn presence(guest: Guest) -> Presence { if guest.invited is none { :checked_in } else { :invited } }
 
 // `on.invite` is given the person's id.
 pub view Suggestions(
@@ -47,7 +49,7 @@ pub view Suggestions(
   <div class="row finder">
     <PersonFinder
       label="Invite someone else"
-      left_out={guests.map(guest => guest.person.id)}
+      already={Map.of(guests, guest => (guest.person.id, presence(guest)))}
       on.pick={await on.invite(value)}
     />
   </div>
