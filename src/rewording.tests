@@ -1,9 +1,11 @@
 // A greeter's own words don't follow the night as a draft does, so they carry a warning.
+import sim
 import test_tabs { BrowserTab, css }
 import server/scenarios { wait }
 import ./main { play }
 import ./newcomers { record_newcomer }
-import ./telling { friday, friday_party, saturday }
+import ./rows { News, Place }
+import ./telling { friday, friday_party, saturday, sunday }
 
 fn warnings(tab: BrowserTab) -> List<Text> { tab.texts(css("dialog [role=alert]")) }
 
@@ -40,5 +42,61 @@ test "a message that was corrected for a call-off warns once the night is back o
     wait(5s)
     expect warnings(tab)
       == ["The night has changed. It's now on Saturday, Mar 6 at 8:00 PM, at Miller's Field."]
+  })
+}
+
+fn described(night: News) -> Text {
+  if not night.is_on { return "called off" }
+  day = if night.starts == friday { "Friday, Mar 5" } else { "Saturday, Mar 6" }
+  "on {day} at 8:00 PM, at {night.place}"
+}
+
+// Each step changes one thing about the night, which a later one may change back.
+type Aspect = start | place | being_on
+
+test "a reworded message warns, unless the night stood just so at every edit" (
+  is_invitation: Bool,
+  steps: [(Aspect, Bool); 6],
+) with scenarios, test_tabs {
+  set_time_limit(2m)
+  play(() => {
+    party = friday_party()
+    as_invited = News { starts: friday, place: "Miller's Field", is_on: true }
+    var night = copy as_invited, at_edits = List<News>()
+    if not is_invitation {
+      party.move_to(saturday)
+      night.starts = saturday
+    }
+
+    tab = party.invited_list(party.ann)
+    tab.click("Write to Rosa")
+    for i, (aspect, is_edited) in steps {
+      if is_edited {
+        tab.type("Message", "Edit {i}")
+        at_edits.push(night)
+      }
+
+      match aspect {
+        :start => night.starts = if night.starts == friday { saturday } else { friday }
+        :place => night.place = if night.place == "Pier" { "Miller's Field" } else { "Pier" }
+        :being_on => night.is_on = not night.is_on
+      }
+
+      party.replan(it => (it.starts, it.place) = (night.starts, night.place))
+      if night.is_on { party.put_back_on() } else { party.call_off() }
+      wait(2s)
+
+      expected: List<Text> = if is_invitation and not night.is_on {
+        ["Don't send this. The night was called off."]
+      } else if not is_invitation and night == as_invited {
+        ["Don't send this. They no longer need telling."]
+      } else if at_edits.all(it => it == night) {
+        []
+      } else {
+        ["The night has changed. It's now {described(night)}."]
+      }
+
+      expect warnings(tab) == expected
+    }
   })
 }
