@@ -77,7 +77,7 @@ Telling guests of a change:
   greeters see "Only Ann can invite them to this night" in place of Invite.
 - An invitation's message loses its buttons for sending once its guest has declined contact, or its
   night is over or called off. The draft follows a change of plan. One that the greeter has reworded
-  warns of a new time or place instead, and is kept until the page is reloaded.
+  doesn't, and is kept until the page is reloaded.
 - A guest has last heard a start, a place, and whether the night is on. At first that's the night as
   it stood when they were invited. A night that has been reported counts as on. Any edit to
   the place's wording, even a corrected spelling, counts as another place.
@@ -113,8 +113,10 @@ Telling guests of a change:
 - A message about a change asks "Can you come?" only if the reply will start afresh. If the night is
   on and over, it says instead that it has already been held.
 - That message loses its buttons for sending once its guest no longer needs telling. A reworded one
-  warns of any later change. It's kept until the page is reloaded or the guest is told, and comes
-  back if that's undone.
+  is kept until the page is reloaded or the guest is told, and comes back if that's undone.
+- A reworded message of either kind warns, giving the night as it now stands, unless the night stood
+  just so at every one of its edits. That goes by the start, the place, and whether it's on, off or
+  already held. So correcting the words after a change doesn't end the warning.
 - On the Invited list, Write drafts the change for a guest who needs telling, in place of the
   invitation. A called-off night opens on that list.
 - The question before calling off a night says how many guests will then need telling.

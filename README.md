@@ -97,6 +97,7 @@ Everything else, including all that the page shows.
 - src/team.tests sends, uses and withdraws links at random, while their senders are demoted, disabled and restored, and then tries every link.
 - share/names.tests types generated names as different keyboards would, and expects each to count as the same name.
 - src/finding.tests and site/src/person_finder.tests type names that are inside one another, as different keyboards would, and expect Enter to pick nobody else.
+- src/rewording.tests edits both kinds of message between random changes of plan, and reads the warning after each.
 - src/state.tests breaks each rule on purpose, since a rule that allowed too much would still be proved.
 - src/access.tests tries every route as a waiting account, a greeter and someone who has been disabled. It also compares what an outsider is sent with and without a newcomer, or an invitation.
 

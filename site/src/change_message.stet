@@ -1,8 +1,10 @@
 // The message that tells a guest that their night has moved, or is off, or is back on.
 import ../../src/newcomers
+import ../../src/nights
 import ../../src/telling { Change, Notice }
 import ./message_dialog { Message, MessageDialog }
 import ./night_parts { day_and_time, day_name, time_and_place }
+import ./rewording { Rewording, Situation }
 
 // A guest knows the night by the day that they last heard.
 fn subject(notice: Notice) -> Text {
@@ -43,23 +45,9 @@ fn first_draft(notice: Notice, sender: Str) -> Text {
   "Hi {notice.name},\n\n{what_changed(notice.change)}\n\n{closing}{sender}"
 }
 
-// For a greeter's own words, which don't follow a change as the draft does.
-fn warning(written_for: Notice, notice: Notice) -> Text? {
-  current = notice.change.current
-  if (written_for.change, written_for.is_held) == (notice.change, notice.is_held) { return none }
-  if notice.is_held {
-    return "The night has already been held, on {time_and_place(current)}."
-  }
-
-  if not current.is_on { return "The night has changed. It's now called off." }
-  "The night has changed. It's now on {time_and_place(current)}."
-}
-
 fn is_same_guest(one: Change, other: Change) -> Bool {
   one.night_id == other.night_id and one.newcomer_id == other.newcomer_id
 }
-
-data Rewording { text: Text, written_for: Notice }
 
 // By night, newcomer and when they last heard of it, so that once they've been told, the next
 // change gets a fresh draft. These outlast the dialog, which a stray tap can close.
@@ -72,7 +60,14 @@ pub view ChangeDialog(opened: Notice, notices: [Notice], sender: Str, on.close) 
   live person = Server.newcomers.one(opened.change.newcomer_id)
   live topic = (opened.change.night_id, opened.change.newcomer_id, opened.heard_at)
   live own = @rewordings.get(@topic)
-  live written_for = @own?.written_for else @notice
+
+  // Once they're off the list, `opened` no longer says how the night stands.
+  live night = Server.nights.one(opened.change.night_id)
+  live situation = if @listed is some(due) {
+    some(Situation { news: due.change.current, is_held: due.is_held })
+  } else {
+    @night.map(card => Situation(card))
+  }
 
   objection: Text? = if @person?.may_contact == false {
     "They've asked not to be contacted."
@@ -94,8 +89,8 @@ pub view ChangeDialog(opened: Notice, notices: [Notice], sender: Str, on.close) 
     }}
     hint="Once you've sent it, press Told."
     objection={objection}
-    warning={warning(@written_for, @notice)}
-    on.reword={@rewordings[@topic] = Rewording { text: value, written_for: @written_for }}
+    warning={if @situation is some(current) { @own?.warning(current) } else { none }}
+    on.reword={@rewordings[@topic] = Rewording(@own, value, @situation)}
     on.close={on.close()}
   />
 }

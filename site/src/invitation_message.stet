@@ -1,9 +1,10 @@
 // The message that invites someone to a night.
 import locale
-import ../../src/nights { NightCard, Plan }
+import ../../src/nights { NightCard }
 import ../../src/people { Person }
 import ./message_dialog { Message, MessageDialog }
 import ./night_parts { day_and_time, day_name }
+import ./rewording { Rewording, Situation }
 
 fn first_draft(person: Person, night: NightCard, sender: Str) -> Text {
   hoped = person.wishes
@@ -30,36 +31,24 @@ fn reason_not_to_write(person: Person, night: NightCard) -> Text? {
   if night.takes_invitations { none } else { "The night is over." }
 }
 
-// A greeter's own words, and the plan as it was when they began them.
-data Rewording { text: Text, plan: Plan }
-
 // By night and newcomer. These outlast the dialog, which a stray tap can close.
 var rewordings = Map<(Text, Text), Rewording>()
 
 pub view InvitationDialog(person: Person, night: NightCard, sender: Str, on.close) {
   live own = @rewordings.get((night.id, person.id))
-  live written_for = @own?.plan else night.plan
-
-  Plan { starts, place, .. } = night.plan
 
   <MessageDialog
     message={Message {
       name: person.name,
       email: person.email,
       phone: person.phone,
-      subject: "Come and look up with us on {day_name(starts)}",
+      subject: "Come and look up with us on {day_name(night.plan.starts)}",
       body: @own?.text else first_draft(person, night, sender),
     }}
     hint="The invitation is logged in your name, so nobody else will send one."
     objection={reason_not_to_write(person, night)}
-    warning={
-      if (@written_for.starts, @written_for.place) != (starts, place) {
-        "The night has changed. It's now on {day_and_time(starts)}, at {place}."
-      } else {
-        none
-      }
-    }
-    on.reword={@rewordings[(night.id, person.id)] = Rewording { text: value, plan: @written_for }}
+    warning={@own?.warning(Situation(night))}
+    on.reword={@rewordings[(night.id, person.id)] = Rewording(@own, value, Situation(night))}
     on.close={on.close()}
   />
 }

@@ -8,7 +8,9 @@ import ./person_parts { CloudyBadge, PersonSummary }
 
 const page_size = 25
 
-fn presence(guest: Guest) -> Presence { if guest.invited is none { :checked_in } else { :invited } }
+fn presence(guest: Guest) -> Presence {
+  if guest.invited is none { :checked_in } else { :invited }
+}
 
 // `on.invite` is given the person's id.
 pub view Suggestions(
