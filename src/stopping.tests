@@ -1,9 +1,12 @@
 // A press is stopped, once, if its row has changed since the greeter may have read it.
+import calls { Seen }
 import test_tabs { BrowserTab }
 import server/scenarios { wait }
+import ./guests
 import ./main { play }
+import ./newcomers { change_details }
 import ./nights { evening, post_night }
-import ./telling { Party, friday, friday_party, invite_new, saturday, sunday, to_tell }
+import ./telling { Party, friday, friday_party, invite_new, saturday, sunday, tell, to_tell }
 
 // Presses Told for one of Ann's guests, and returns whether that was logged.
 fn Party.is_told_by(self, tab: BrowserTab, name: Str) -> Bool {
@@ -42,5 +45,94 @@ test "Told is stopped once if its row left the screen and came back different"
 
     expect not party.is_told_by(tab, "Rosa")
     expect party.is_told_by(tab, "Rosa")
+  })
+}
+
+test "a double tap doesn't get past a stop" with scenarios, test_tabs {
+  play(() => {
+    party = friday_party()
+    party.move_to(saturday)
+    tab = party.ann.open_tab("/")
+    party.move_to(sunday)
+    wait(5s)
+    tab.double_click("Told: Rosa")
+    expect to_tell(party.ann).has("Rosa") and tab.screen().contains("this has changed")
+    expect party.is_told_by(tab, "Rosa")
+  })
+}
+
+fn Party.undo_for_rosa(self) {
+  rosa = @olga.send(Server.guests.list(@night)).first_where(it => it.person.id == @rosa)
+  @olga.send(Server.telling.undo_told(Seen.of(rosa?.undoable else panic("she was told"))))
+}
+
+test "Told is stopped once if someone else's Undo has changed what its guest last heard"
+    with scenarios, test_tabs {
+  play(() => {
+    party = friday_party()
+    party.move_to(saturday)
+    tell(party.olga, "Rosa")
+    party.move_to(sunday)
+    tab = party.ann.open_tab("/")
+    party.undo_for_rosa()
+    wait(5s)
+    expect not party.is_told_by(tab, "Rosa")
+    expect party.is_told_by(tab, "Rosa")
+  })
+}
+
+type Step =
+  | move_on
+  | move_back
+  | pause
+  | press_for_lev
+  | look_away
+  | toggle_contact
+  | olga_tells
+  | ann_presses
+
+test "Told is stopped exactly if it has had another night beside it, since a stop or a telling" (
+  is_first_screen: Bool,
+  steps: [Step; 10],
+) with scenarios, test_tabs {
+  set_time_limit(2m)
+  days = [friday, saturday, sunday]
+  play(() => {
+    party = friday_party()
+    _ = invite_new(party.ann, party.night, "Lev", :awaited)
+    party.move_to(saturday)
+    tab = if is_first_screen { party.ann.open_tab("/") } else { party.invited_list(party.ann) }
+    var day = 1, may_contact = true, shown = Set.of([1])
+    for step in steps[..] + [Step.ann_presses] {
+      is_listed = to_tell(party.ann).has("Rosa")
+      match step {
+        :move_on | :move_back => {
+          day = (day + if step is :move_on { 1 } else { 2 }) % 3
+          party.move_to(days[day])
+        }
+        :pause => wait(11m)
+        :press_for_lev => if tab.is_visible("Told: Lev") { tab.click("Told: Lev") }
+        :look_away => {
+          tab.click("Sky list")
+          tab.back()
+        }
+        :toggle_contact => {
+          may_contact = not may_contact
+          change_details(party.olga, party.rosa, it => it.may_contact = may_contact)
+        }
+        :olga_tells if is_listed => {
+          tell(party.olga, "Rosa")
+          shown = Set()
+        }
+        :ann_presses if is_listed => {
+          expect party.is_told_by(tab, "Rosa") == (shown.size == 1)
+          shown = Set()
+        }
+        else => {}
+      }
+
+      wait(2s)
+      if to_tell(party.ann).has("Rosa") { shown.add(day) }
+    }
   })
 }
