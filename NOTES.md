@@ -97,7 +97,12 @@ Telling guests of a change:
   doesn't. It's refused if the start, the place or being on differs from what the screen showed.
   Otherwise it changes nothing for someone who doesn't need telling.
 - Told is also refused if they still need telling, but have heard something else since the screen
-  showed them. If a row changes while it's on the screen, the next press of Told is stopped, once.
+  showed them.
+- Once a guest's row has changed, their next Told is stopped, once. That holds however long ago it
+  changed, whatever else was pressed since, and even if the row left the screen and came back
+  different, or the greeter went to another screen meanwhile. It lasts until the page is reloaded.
+- A row starts afresh once its guest is told. It's no change if the greeter's own Undo only puts back
+  what the guest last heard. A Told that's refused counts as the stop.
 - Undo takes back a guest's latest Told for that night, without asking. They've then last heard what
   they had before it, and are shown as told by whoever told them before, if anyone did. Whether they
   need telling is worked out as usual.

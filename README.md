@@ -17,6 +17,7 @@ Open http://127.0.0.1:8081 and sign in with those, as the first organizer. Add g
 - A night can't be moved to more than six hours after a check-in there was logged. That goes by when it was logged, and not by when the person came. So if Friday's check-ins are all caught up on late on Saturday, the night can still be moved to Saturday, and its report would then meet their wishes. Post a new night instead.
 - A night that an earlier release saved twice stays as two, and two greeters can each invite someone to their own copy. Call one off. Nights that are a minute apart, or whose places are spelled differently, count as two nights too.
 - Finding by name goes by the newcomers that have reached that phone. Someone whom another greeter recorded a moment ago, or while the signal was down, isn't offered yet, and Enter picks the first name that is.
+- Only the open page knows that a guest's row has changed, or that a message was reworded. After a reload, Told isn't stopped for a change from before it.
 - An invitation from before the release that added "Guests to tell" counts as having heard its night as that stood at the upgrade. So if a night was moved or called off earlier, nobody is listed for that, and its old replies still count. Tell those guests by hand. Going back to an earlier release takes a backup from before the upgrade.
 - A Told from before the release that added Undo can't be undone, since what it replaced wasn't saved. Going back from that release takes a backup too.
 - Undo goes back one step. If its Told gave another start, or cleared a reply, Undo drops any reply that has been logged since.
@@ -98,6 +99,7 @@ Everything else, including all that the page shows.
 - share/names.tests types generated names as different keyboards would, and expects each to count as the same name.
 - src/finding.tests and site/src/person_finder.tests type names that are inside one another, as different keyboards would, and expect Enter to pick nobody else.
 - src/rewording.tests edits both kinds of message between random changes of plan, and reads the warning after each.
+- src/stopping.tests takes random moves, waits and presses on both screens that have Told, and checks exactly when it's stopped.
 - src/state.tests breaks each rule on purpose, since a rule that allowed too much would still be proved.
 - src/access.tests tries every route as a waiting account, a greeter and someone who has been disabled. It also compares what an outsider is sent with and without a newcomer, or an invitation.
 

@@ -61,6 +61,37 @@ test "a double tap doesn't get past a stop" with scenarios, test_tabs {
   })
 }
 
+test "a stop leaves the keyboard on Told" with scenarios, test_tabs {
+  play(() => {
+    party = friday_party()
+    party.move_to(saturday)
+    tab = party.ann.open_tab("/")
+    party.move_to(sunday)
+    wait(5s)
+    tab.press_in("Told: Rosa", "enter")
+    expect to_tell(party.ann).has("Rosa") and tab.is_focused("Told: Rosa")
+  })
+}
+
+test "a Told that the server refuses counts as the stop for that change, and for no later one"
+    with scenarios, test_tabs {
+  (is_first_screen, moves_again) = (each(true, false), each(false, true))
+  play(() => {
+    party = friday_party()
+    party.move_to(saturday)
+    tab = if is_first_screen { party.ann.open_tab("/") } else { party.invited_list(party.ann) }
+    tab.set_network(:late_request(3s))
+    tab.click("Told: Rosa")
+    party.move_to(sunday)
+    wait(20s)
+    tab.set_network(:ok)
+    expect tab.is_visible("The night has changed again. Tell them how it stands now.")
+    if moves_again { party.move_to(saturday) }
+    wait(5s)
+    expect party.is_told_by(tab, "Rosa") != moves_again
+  })
+}
+
 fn Party.undo_for_rosa(self) {
   rosa = @olga.send(Server.guests.list(@night)).first_where(it => it.person.id == @rosa)
   @olga.send(Server.telling.undo_told(Seen.of(rosa?.undoable else panic("she was told"))))

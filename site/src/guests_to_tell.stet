@@ -1,9 +1,10 @@
 // The guests who have to be told that their night has changed.
-import calls { Seen }
+import calls
 import ../../src/account { Me }
 import ../../src/telling { Change, Notice, Telling }
 import ./change_message { ChangeDialog }
 import ./night_parts { news_label }
+import ./stops { StoppableButton }
 
 data Logged { name: Text, telling: Telling }
 
@@ -11,10 +12,10 @@ pub view GuestsToTell(notices: [Notice], me: Me) {
   var writing: Notice? = none
   var logged: Logged? = none
 
-  fn tell(name: Text, shown: Seen<Change>) {
+  fn tell(notice: Notice) {
     @logged = none
-    telling = await Server.telling.log_told(shown)
-    @logged = telling.map(it => Logged { name, telling: it })
+    telling = await stops.log_told(notice)
+    @logged = telling.map(it => Logged { name: notice.name, telling: it })
   }
 
   if not notices.is_empty() {
@@ -30,11 +31,7 @@ pub view GuestsToTell(notices: [Notice], me: Me) {
                 <small class="muted greeter">"Invited by {notice.by_name}"</small>
               }
             </div>
-            <TellButtons
-              notice={notice}
-              on.write={@writing = notice}
-              on.tell={await tell(notice.name, value)}
-            />
+            <TellButtons notice={notice} on.write={@writing = notice} on.tell={await tell(notice)}/>
           </li>
         }
       </ul>
@@ -62,7 +59,7 @@ view LoggedLine(logged: Logged, on.undone) {
 
   <p class="alert reminder" id="logged" role="status">
     <span>"{logged.name} is logged as told"</span>
-    <button class="link" on.click={await Server.telling.undo_told(@decision.seen)}>"Undo"</button>
+    <button class="link" on.click={await stops.undo_told(@decision.seen)}>"Undo"</button>
   </p>
 }
 
@@ -73,14 +70,17 @@ pub view ChangeSummary(change: Change) {
   </div>
 }
 
-pub view TellButtons(notice: Notice, on.write, on.tell: Seen<Change>) {
-  // The row may have followed a change while the greeter was away, sending their message.
-  live decision = calls.deciding_on(notice.change)
+pub view TellButtons(notice: Notice, on.write, on.tell) {
+  task watch {
+    restart on notice, stops.refusals
+
+    stops.note_shown(notice)
+  }
 
   <div class="row">
     <button aria-label="Write to {notice.name}" on.click={on.write()}>"Write"</button>
-    <button aria-label="Told: {notice.name}" on.click={await on.tell(@decision.seen)}>
+    <StoppableButton aria-label="Told: {notice.name}" on.press={await on.tell()}>
       "Told"
-    </button>
+    </StoppableButton>
   </div>
 }

@@ -9,6 +9,7 @@ import ../../src/rows { Reply }
 import ../../src/telling { Notice, Telling }
 import ./guests_to_tell { ChangeSummary, TellButtons }
 import ./person_parts { PersonSummary }
+import ./stops
 
 table reply_label(reply: Reply) -> Str {
   :awaited     => "No reply"
@@ -112,7 +113,7 @@ view InvitedRow(
           <TellButtons
             notice={due}
             on.write={on.write_of_change(due)}
-            on.tell={_ = await Server.telling.log_told(value)}
+            on.tell={_ = await stops.log_told(due)}
           />
         }
       }
@@ -128,7 +129,7 @@ view UndoButton(name: Str, telling: Telling) {
   <button
     class="link"
     aria-label="Undo Told: {name}"
-    on.click={await Server.telling.undo_told(@decision.seen)}
+    on.click={await stops.undo_told(@decision.seen)}
   >
     "Undo"
   </button>
