@@ -6,6 +6,7 @@ import ./guests
 import ./main { play }
 import ./newcomers { change_details }
 import ./nights { evening, post_night }
+import ./rows { Reply }
 import ./telling { Party, friday, friday_party, invite_new, saturday, sunday, tell, to_tell }
 
 // Presses Told for one of Ann's guests, and returns whether that was logged.
@@ -165,5 +166,69 @@ test "Told is stopped exactly if it has had another night beside it, since a sto
       wait(2s)
       if to_tell(party.ann).has("Rosa") { shown.add(day) }
     }
+  })
+}
+
+type Meanwhile = nothing | long_wait | undone_first
+
+// Olga tells Rosa of Sunday, while Ann's Invited list still has her own Told of Saturday.
+fn Party.overtake_told(self, meanwhile: Meanwhile) -> BrowserTab {
+  @move_to(saturday)
+  for name in ["Rosa", "Ida"] { tell(@ann, name) }
+  tab = @invited_list(@ann)
+  if meanwhile is :undone_first {
+    @undo_for_rosa()
+    wait(5s)
+  }
+
+  @move_to(sunday)
+  for name in ["Rosa", "Ida"] { tell(@olga, name) }
+  wait(if meanwhile is :long_wait { 11m } else { 5s })
+  for _ in 0..2 { tab.click("Ida: Coming") }
+  tab
+}
+
+test "Undo is stopped once after someone else's Told, whatever came in between"
+    with scenarios, test_tabs {
+  play(() => {
+    party = friday_party()
+    tab = party.overtake_told(each(Meanwhile.all))
+    for is_undone in [false, true] {
+      tab.click("Undo Told: Rosa")
+      expect to_tell(party.ann).has("Rosa") == is_undone
+    }
+  })
+}
+
+test "a reply is stopped once after someone else told of another start, whatever came in between"
+    with scenarios, test_tabs {
+  play(() => {
+    party = friday_party()
+    tab = party.overtake_told(each(Meanwhile.all))
+    for reply in [Reply.awaited, :coming] {
+      tab.click("Rosa: Coming")
+      expect party.invitation(party.rosa).reply == reply
+    }
+  })
+}
+
+test "an Undo or a reply that the server refuses isn't then stopped as well"
+    with scenarios, test_tabs {
+  button = each("Undo Told: Rosa", "Rosa: Coming")
+  play(() => {
+    party = friday_party()
+    party.move_to(saturday)
+    tell(party.ann, "Rosa")
+    tab = party.invited_list(party.ann)
+    tab.set_network(:late_request(3s))
+    tab.click(button)
+    party.move_to(sunday)
+    tell(party.olga, "Rosa")
+    wait(20s)
+    tab.set_network(:ok)
+    before = party.invitation(party.rosa)
+    expect (before.heard_start, before.reply) == (sunday, :awaited)
+    tab.click(button)
+    expect party.invitation(party.rosa) != before
   })
 }
