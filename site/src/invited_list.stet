@@ -1,5 +1,5 @@
 // Who has been invited to a night, and what they said.
-import calls
+import calls { Seen }
 import locale
 import widgets/dialog
 import ../../src/guests { Guest }
@@ -9,7 +9,7 @@ import ../../src/rows { Reply }
 import ../../src/telling { Notice, Telling }
 import ./guests_to_tell { ChangeSummary, TellButtons }
 import ./person_parts { PersonSummary }
-import ./stops
+import ./stops { StoppableButton }
 
 table reply_label(reply: Reply) -> Str {
   :awaited     => "No reply"
@@ -69,6 +69,22 @@ view InvitedRow(
   live name = guest.person.name
   live decision = calls.deciding_on(invited)
 
+  // Someone else's Told may take the place of the one that they mean to undo.
+  live latest_told = stops.watching(guest.undoable)
+  var own_changes = 0
+
+  fn tell(due: Notice) {
+    _ = await stops.log_told(due)
+    @latest_told.start_afresh()
+    @own_changes += 1
+  }
+
+  fn undo(telling: Telling) {
+    await @latest_told.stop_or(() => await stops.undo_told(Seen.of(telling)))
+    @latest_told.start_afresh()
+    @own_changes += 1
+  }
+
   action take_back() {
     skip if running
 
@@ -90,7 +106,15 @@ view InvitedRow(
               "Told by {told.by_name} on {locale.moment_date(told.at, :month_and_day)} "
               "at {locale.moment_time(told.at)}"
             </span>
-            if guest.undoable is some(telling) { <UndoButton name={@name} telling={telling}/> }
+            if guest.undoable is some(telling) {
+              <StoppableButton
+                class="link"
+                aria-label="Undo Told: {@name}"
+                on.press={await undo(telling)}
+              >
+                "Undo"
+              </StoppableButton>
+            }
           </div>
         }
         if invited.said != invited.reply { <span class="badge">{their_reply(invited)}</span> }
@@ -110,46 +134,31 @@ view InvitedRow(
       if notice is some(due) {
         <ChangeSummary change={due.change}/>
         if due.may_tell {
-          <TellButtons
-            notice={due}
-            on.write={on.write_of_change(due)}
-            on.tell={_ = await stops.log_told(due)}
-          />
+          <TellButtons notice={due} on.write={on.write_of_change(due)} on.tell={await tell(due)}/>
         }
       }
     </PersonSummary>
-    <ReplyButtons name={@name} invited={invited}/>
+    <ReplyButtons key={@own_changes} name={@name} invited={invited}/>
   </li>
 }
 
-view UndoButton(name: Str, telling: Telling) {
-  // Someone else's Told may have taken the place of the one that they meant.
-  live decision = calls.deciding_on(telling)
-
-  <button
-    class="link"
-    aria-label="Undo Told: {name}"
-    on.click={await stops.undo_told(@decision.seen)}
-  >
-    "Undo"
-  </button>
-}
-
 pub view ReplyButtons(name: Str, invited: Invited) {
-  live decision = calls.deciding_on(invited.heard_start)
+  live start = stops.watching(some(invited.heard_start))
+
+  fn save(reply: Reply) {
+    Invited { night_id, newcomer_id, heard_start, .. } = invited
+    await Server.invitations.set_reply(night_id, newcomer_id, reply, Seen.of(heard_start))
+  }
 
   <div class="segmented" role="group" aria-label="{name}'s reply">
     for reply in Reply.all {
-      <button
+      <StoppableButton
         aria-label="{name}: {reply_label(reply)}"
         aria-pressed={reply == invited.reply}
-        on.click={
-          Invited { night_id, newcomer_id, .. } = invited
-          await Server.invitations.set_reply(night_id, newcomer_id, reply, @decision.seen)
-        }
+        on.press={await @start.stop_or(() => await save(reply))}
       >
         {reply_label(reply)}
-      </button>
+      </StoppableButton>
     }
   </div>
 }

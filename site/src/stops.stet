@@ -1,7 +1,7 @@
 // Stops a press, once, if its row has changed since the greeter may have read it. They're often
 // away meanwhile, sending their message. `calls.deciding_on` won't do, since it forgets a change
 // that's ten minutes old, or whose button has left the screen.
-import calls { Seen }
+import calls { CallError, Seen }
 import ../../src/rows { News }
 import ../../src/telling { Change, Notice, Telling }
 
@@ -25,6 +25,34 @@ pub view StoppableButton(children: view(), on.press, ...button) {
   >
     children()
   </button>
+}
+
+// Watches one value for as long as its view is drawn, passing over any time when there's none.
+pub helper watching<T: Owned + Copy + Equal>(shown: T?) {
+  var first: T? = none
+  var has_changed = false
+
+  task watch {
+    restart on shown, @first
+
+    if @first is none { @first = shown }
+    if shown is not none and shown != @first { @has_changed = true }
+  }
+
+  // For a change that the greeter has made, or has just been told of.
+  pub fn start_afresh() { (@first, @has_changed) = (none, false) }
+
+  pub fn stop_or(save: fn() fails CallError) {
+    if @has_changed {
+      start_afresh()
+      stop_press()
+    }
+
+    await save() catch error {
+      if error.code == "changed_elsewhere" { start_afresh() }
+      fail error
+    }
+  }
 }
 
 // A guest's row as this page first showed it, since they were last told or Told was last stopped.
