@@ -1,0 +1,71 @@
+#!/usr/bin/env node
+// Takes pictures of a phone's screen with the red light on, and fails unless each is red and dim.
+// A page test can't see this, since a filter changes nothing but the pixels. Run it by hand, since
+// test/play.sh fails to clean up after its Chromium when this runs beside it.
+import { execFileSync } from "node:child_process"
+import { readFileSync, rmSync } from "node:fs"
+import { inflateSync } from "node:zlib"
+
+process.chdir(`${import.meta.dirname}/..`)
+
+const atTheCheckIn = [
+  "party = telling.friday_party()",
+  "wait(telling.friday + 30m - Clock.now())",
+  'tab = party.bo.open_tab("/nights/{party.night}")',
+  "tab.resize(390, 800)",
+  'tab.click("Red light")',
+].join("; ")
+
+// What's done next, and some words that are then on the screen.
+const scenes = {
+  notices: ['tab.set_network(:offline); tab.click("Rosa came"); wait(1m)', "can't be reached"],
+  sign_in_again: [
+    "party.olga.send(Server.team.set_disabled(party.bo_id, true)); wait(10s)",
+    "Your session has ended",
+  ],
+}
+
+const pictureOf = name => `tmp/screenshots/red_light_${name}.png`
+
+// Reads a PNG as Chromium writes it: 8 bits each of red, green, blue and perhaps alpha.
+function pixelsOf(file) {
+  const png = readFileSync(file), chunks = []
+  for (let at = 8; at < png.length; at += 12 + png.readUInt32BE(at)) {
+    const isData = png.toString("latin1", at + 4, at + 8) == "IDAT"
+    if (isData) chunks.push(png.subarray(at + 8, at + 8 + png.readUInt32BE(at)))
+  }
+
+  const data = inflateSync(Buffer.concat(chunks)), step = png[25] == 6 ? 4 : 3
+  const width = png.readUInt32BE(16) * step, pixels = []
+  let above = Buffer.alloc(width)
+  for (let at = 0; at < data.length; at += width + 1) {
+    const row = data.subarray(at + 1, at + 1 + width)
+    for (let i = 0; i < width; i++) {
+      const left = row[i - step] ?? 0, up = above[i], corner = above[i - step] ?? 0
+      const miss = guess => Math.abs(left + up - corner - guess)
+      const nearest = [left, up, corner].reduce((best, it) => miss(it) < miss(best) ? it : best)
+      row[i] += [0, left, up, (left + up) >> 1, nearest][data[at]]
+    }
+
+    for (let i = 0; i < width; i += step) pixels.push(row.subarray(i, i + 3))
+    above = row
+  }
+
+  return pixels
+}
+
+const lines = Object.entries(scenes).map(([name, [steps, words]]) => {
+  rmSync(pictureOf(name), { force: true })
+  return `  ${steps}; if tab.screen().contains("${words}") { tab.screenshot("red_light_${name}") }`
+})
+
+const input = [atTheCheckIn, ...lines].join("\n")
+execFileSync("stet", ["eval", "src/main.stet"], { input })
+
+for (const name of Object.keys(scenes)) {
+  const pixels = pixelsOf(pictureOf(name))
+  const notRed = pixels.filter(([red, green, blue]) => Math.max(green, blue) > red / 2 + 4).length
+  const bright = Math.round(100 * pixels.filter(([red]) => red > 200).length / pixels.length)
+  console.log(`${pictureOf(name)}: ${notRed} pixels aren't red, and ${bright}% are bright`)
+  if (notRed > 0 || bright > 8) process.exitCode = 1
+}
