@@ -16,8 +16,23 @@ const atTheCheckIn = [
   'tab.click("Red light")',
 ].join("; ")
 
-// What's done next, and some words that are then on the screen.
+const write = [
+  '_ = newcomers.record_newcomer(party.ann, "Lev", ["saturn"])',
+  "wait(5s)",
+  'tab.click("To invite (1)")',
+  'tab.click("Invite Lev")',
+].join("; ")
+
+// Each kind of thing that's drawn above the page: what brings it up, and some of its words.
 const scenes = {
+  matches: ['tab.type("Check someone in", "Ro")', "Rosa"],
+  toast: [`${write}; tab.click("Copy")`, "copied"],
+  question: [
+    `${write}; tab.click("Done"); tab.click("Invited (5)"); tab.click("Take back: Lev")`,
+    "Afterward",
+  ],
+  notice_over_a_dialog: [`${write}; tab.set_network(:offline); wait(1m)`, "up to date"],
+  waiting: ['tab.set_network(:offline); tab.click("Rosa came"); wait(6s)', "Waiting"],
   notices: ['tab.set_network(:offline); tab.click("Rosa came"); wait(1m)', "can't be reached"],
   sign_in_again: [
     "party.olga.send(Server.team.set_disabled(party.bo_id, true)); wait(10s)",
