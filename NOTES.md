@@ -164,6 +164,7 @@ Telling guests of a change:
 - Any greeter can log a reply, and the last one to reach the server stands. But it's refused if the
   guest has been told of another start since the screen showed them, as it would be for the old one.
   If that happens while their row is on the screen, the next press is stopped, once.
+- With the red light on, every notice is red, and so is the screen for signing in again.
 - Anyone may create an account, and wait to be let in. It can be disabled, but not removed.
 - The Team screen asks before it promotes someone to organizer, or enables them again.
 - Disabling or demoting an organizer withdraws each unused link that they were the last to send.
