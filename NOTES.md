@@ -1,11 +1,5 @@
 # Notes
 
-## Open questions
-- What should Undo do once a reply has been logged since the Told? The ticket doesn't say. For now
-  it's accepted. If that Told gave another start, the newer reply is dropped, even if the Told cleared
-  none, since it could otherwise come to count for the old start. The other choice is to refuse
-  Undo then, which would keep that reply, but leave the Told standing.
-
 ## Rules that always hold
 Who may see and do what:
 - A visitor, or someone with an account who hasn't been let in, sees nothing of the club and changes
