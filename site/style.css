@@ -28,13 +28,13 @@ main section { border-top: 0; padding-top: 0 }
 .me { display: flex; min-width: 0; align-items: center; gap: .5rem; color: inherit; text-decoration: none }
 
 /* Dialogs, popovers and backdrops are drawn above the page, where its filter doesn't reach. The
-   notices and the dialog for signing in again are outside .red-light, too. */
-:root:has(.red-light), :root:has(.red-light) :is(dialog, [popover]), :root:has(.red-light) ::backdrop {
+   notices are a popover that Stet puts after the layout, or else in an open dialog. */
+:root:has(.red-light), .red-light :is(dialog, [popover]), .red-light ~ [popover], .red-light ::backdrop {
   filter: grayscale(1) brightness(.45) sepia(1) hue-rotate(-50deg) saturate(9);
 }
 
 /* Their usual white would only become a bright red. */
-:root:has(.red-light) #notices { outline: 1px solid var(--input); background: var(--popover); color: var(--foreground) }
+.red-light #notices, .red-light ~ #notices { outline: 1px solid var(--input); background: var(--popover); color: var(--foreground) }
 
 /* Signing in */
 .doorway { display: grid; gap: 1.5rem; width: min(100% - 2rem, 25rem); margin: 8vh auto 2rem }

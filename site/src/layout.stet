@@ -19,13 +19,15 @@ pub view Layout(children: view()) {
   task live { await Server.follow_changes() }
 
   <title>"You Wanted to See Saturn"</title>
-  if Server.session_ended { <SignInAgain/> }
+  <div class="dark" class.red-light={@red_light.value}>
+    if Server.session_ended { <SignInAgain/> }
 
-  // An invisible screen keeps its typing and its scroll position.
-  <div class="dark" class.red-light={@red_light.value} class.signed-out={Server.session_ended}>
-    children()
-    <dialog.ConfirmDialog/>
-    <toasts.ToastList/>
+    // An invisible screen keeps its typing and its scroll position.
+    <div class.signed-out={Server.session_ended}>
+      children()
+      <dialog.ConfirmDialog/>
+      <toasts.ToastList/>
+    </div>
   </div>
 
   // The last title wins, and the screen's may be private.
