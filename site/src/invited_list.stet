@@ -80,6 +80,7 @@ view InvitedRow(
   }
 
   fn undo(telling: Telling) {
+    // allow(unchecked-edit): `stop_or` checks it
     await @latest_told.stop_or(() => await stops.undo_told(Seen.of(telling)))
     @latest_told.start_afresh()
     @own_changes += 1
@@ -147,6 +148,8 @@ pub view ReplyButtons(name: Str, invited: Invited) {
 
   fn save(reply: Reply) {
     Invited { night_id, newcomer_id, heard_start, .. } = invited
+
+    // allow(unchecked-edit): `stop_or` checks it
     await Server.invitations.set_reply(night_id, newcomer_id, reply, Seen.of(heard_start))
   }
 

@@ -86,6 +86,7 @@ pub fn log_told(notice: Notice) -> Telling? {
     stop_press()
   }
 
+  // allow(unchecked-edit): it was checked just above
   await Server.telling.log_told(Seen.of(notice.change)) catch error {
     // The server has stopped it, so the change that comes with its answer needs no second stop.
     if error.code == "changed_elsewhere" {
