@@ -160,3 +160,17 @@ test "if two organizers post one night at once, just one is saved" with scenario
     expect statuses.sorted() == [200, 400] and clients[0].send(Server.nights.list()).size == 1
   })
 }
+
+test "the form says that a night is already posted, and then takes another place"
+    with scenarios, test_tabs {
+  play(() => {
+    tab = friday_party().olga.open_tab("/new-night")
+    tab.type("Starts", "2027-03-05T20:00")
+    tab.type("Place", "miller's  field")
+    for target in ["Mars", "Post night"] { tab.click(target) }
+    expect tab.is_visible("A night with this start and place is already posted.")
+    tab.type("Place", "Hilltop")
+    tab.click("Post night")
+    expect tab.has_text(css(".hero"), "8:00 PM · Hilltop")
+  })
+}
