@@ -30,7 +30,7 @@ Invitations:
   back.
 - An invitation can't be taken back once it has had a reply, even if that has been cleared since.
 - No two newcomers share a name, so that nobody is recorded, and then invited, twice.
-- No two nights are given the same start and place, for the same reason.
+- No two nights are given the same start and place, so that nobody is invited to a copy as well.
 - Nobody is invited to a night that's over or called off.
 - Nobody who has asked not to be contacted is invited, or asked to join.
 - Typing someone's full name and Enter never checks in or invites anyone else.
@@ -96,7 +96,7 @@ Telling guests of a change:
   changed, whatever else was pressed since, and even if the row left the screen and came back
   different, or the greeter went to another screen meanwhile. It lasts until the page is reloaded.
 - A row starts afresh once its guest is told. It's no change if the greeter's own Undo only puts back
-  what the guest last heard. A Told that's refused counts as the stop.
+  what the guest last heard. A Told that's refused because of a change counts as the stop for it.
 - Undo takes back a guest's latest Told for that night, without asking. They've then last heard what
   they had before it, and are shown as told by whoever told them before, if anyone did. Whether they
   need telling is worked out as usual.

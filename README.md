@@ -44,7 +44,8 @@ These gaps apply to all of it:
 - Undo puts back what the guest had heard before their latest Told, and who had told them. It goes back one step only.
 - If that Told cleared a reply or gave another start, Undo puts the earlier reply back, and any newer one is lost. Otherwise it leaves the reply alone.
 - A reply that's out of date can only be changed by Undo, or by Told, which sets it to "No reply".
-- No two newcomers are given the same name, and nor are two targets. No two nights are given the same start and place, even if one is called off. Which names or places count as the same is only tested (share/names.stet).
+- No two newcomers are given the same name, and nor are two targets. Which names count as the same is only tested (share/names.stet).
+- No two nights are given the same start and place, even if one is called off. Places are compared as names are, so which count as the same is only tested.
 - Nobody is invited to a night that's over or called off, or while they've asked not to be contacted.
 - Nobody is logged as asked to join unless they're ready. That means that they may be contacted, and either have a met wish and nothing logged about joining, or first saw a wish on a night that began after they said "not now".
 - No night is reported before it starts or while it's called off, and none is called off while it has a report. Nobody is checked in more than two hours early, or at a night that was called off.
