@@ -142,7 +142,11 @@ test "Told is stopped exactly if it has had another night beside it, since a sto
           day = (day + if step is :move_on { 1 } else { 2 }) % 3
           party.move_to(days[day])
         }
-        :pause => wait(11m)
+        :pause => {
+          tab.hide()  // A tab that's showing would ask for news every two seconds.
+          wait(11m)
+          tab.show()
+        }
         :press_for_lev => if tab.is_visible("Told: Lev") { tab.click("Told: Lev") }
         :look_away => {
           tab.click("Sky list")
