@@ -101,7 +101,7 @@ Everything else, including all that the page shows.
 - src/finding.tests and site/src/person_finder.tests type names that are inside one another, as different keyboards would, and expect Enter to pick nobody else.
 - src/rewording.tests edits both kinds of message between random changes of plan, and reads the warning after each.
 - src/stopping.tests takes random moves, waits and presses on both screens that have Told, and checks exactly when it's stopped.
-- slow/red_light.mjs checks the pixels of each kind of notice and dialog under the red light. `stet test` doesn't run it, so run it after changing the styles.
+- test/red_light.mjs checks the pixels of each kind of notice and dialog under the red light. It runs with `stet test --scripts`.
 - src/state.tests breaks each rule on purpose, since a rule that allowed too much would still be proved.
 - src/access.tests tries every route as a waiting account, a greeter and someone who has been disabled. It also compares what an outsider is sent with and without a newcomer, or an invitation.
 

@@ -1,7 +1,6 @@
 #!/usr/bin/env node
 // Takes pictures of a phone's screen with the red light on, and fails unless each is red and dim.
-// A page test can't see this, since a filter changes nothing but the pixels. Run it by hand, since
-// test/play.sh fails to clean up after its Chromium when this runs beside it.
+// A page test can't see this, since a filter changes nothing but the pixels.
 import { execFileSync } from "node:child_process"
 import { readFileSync, rmSync } from "node:fs"
 import { inflateSync } from "node:zlib"
