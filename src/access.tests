@@ -3,17 +3,17 @@ import email { Email }
 import server/access_test { Customer }
 import server/scenarios { anonymous }
 import server/two_worlds
-import ./account { joined }
+import ./helpers/accounts { greeter, invited, joined, organizer }
+import ./helpers/actions {
+  hold_night, log_invitation, log_standing, post_night, record_newcomer, take_back_invitation, tell,
+}
+import ./helpers/times { days_ago, evening }
+import ./invitations
 import ./main { play }
-import ./membership { log_standing }
-import ./newcomers { Details, record_newcomer }
-import ./nights { Plan, evening, post_night }
-import ./outcomes { days_ago }
+import ./newcomers { Details }
+import ./nights { Plan }
 import ./rows { Name }
-import ./team { greeter, invited, organizer }
-import ./telling { tell }
-import ./wishes { hold_night }
-import ./invitations { log_invitation, take_back_invitation }
+import ./team
 
 // This finds each export by itself. The club's greeters all work on the same data, so they're the
 // test's staff, and its customers are people who have an account and haven't been let in.

@@ -1,17 +1,14 @@
 import calls { Edit }
 import test_tabs { css }
-import server/scenarios { TestClient, wait }
+import server/scenarios { wait }
 import ./guests
+import ./helpers/accounts { greeter, organizer }
+import ./helpers/actions { came, plan_for, post_night, record_newcomer, report_seen }
+import ./helpers/party { friday_party }
+import ./helpers/times { evening, friday, saturday, sunday }
 import ./main { play }
-import ./newcomers { record_newcomer }
-import ./nights { evening, plan_for, post_night }
-import ./outcomes { report_seen }
-import ./team { greeter, organizer }
-import ./telling { friday, friday_party, saturday, sunday }
-
-pub fn came(client: TestClient, night_id: Str, newcomer_id: Str) {
-  client.send(Server.attendance.set(night_id, newcomer_id, true))
-}
+import ./newcomers
+import ./nights
 
 test "a greeter checks in someone who is back, and someone new" with scenarios, test_tabs {
   play(() => {

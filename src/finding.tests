@@ -1,14 +1,12 @@
 // Finding someone by name, to check them in or to invite them.
 import test_tabs { BrowserTab, css }
 import server/scenarios { wait }
-import ./attendance { came }
 import ./guests
-import ./invitations { log_invitation }
+import ./helpers/actions { came, log_invitation, record_newcomer }
+import ./helpers/party { Party, friday_party }
+import ./helpers/times { evening, friday }
 import ./main { play }
-import ./newcomers { record_newcomer }
-import ./nights { evening }
 import ./rows { Name }
-import ./telling { Party, friday, friday_party }
 
 fn Party.checked_in(self) -> List<Text> {
   @ann.send(Server.guests.list(@night)).filter(it => it.did_come).map(it => it.person.name)

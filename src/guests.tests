@@ -3,13 +3,14 @@ import calls { Edit }
 import email { Email }
 import test_tabs { becomes_true, css }
 import server/scenarios { wait }
-import ./invitations { log_invitation }
+import ./helpers/accounts { greeter, organizer }
+import ./helpers/actions {
+  call_night_off, change_details, hold_night, log_invitation, plan_for, post_night, record_newcomer,
+  report_seen,
+}
+import ./helpers/times { days_ago, evening }
 import ./main { play }
-import ./newcomers { change_details, record_newcomer }
-import ./nights { evening, plan_for, post_night }
-import ./outcomes { call_night_off, days_ago, report_seen }
-import ./team { greeter, organizer }
-import ./wishes { hold_night }
+import ./nights
 
 test "a greeter invites someone, and gets a message about their wishes" with scenarios, test_tabs {
   play(() => {

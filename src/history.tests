@@ -1,12 +1,11 @@
 import test_tabs { css }
 import server/scenarios
-import ./invitations { log_invitation, log_reply }
+import ./helpers/accounts { greeter, organizer }
+import ./helpers/actions {
+  hold_night, log_invitation, log_reply, post_night, record_newcomer, report_seen,
+}
+import ./helpers/times { days_ago, evening }
 import ./main { play }
-import ./newcomers { record_newcomer }
-import ./nights { evening, post_night }
-import ./outcomes { days_ago, report_seen }
-import ./team { greeter, organizer }
-import ./wishes { hold_night }
 
 test "a newcomer's page lists their own nights, latest first" with scenarios, test_tabs {
   play(() => {

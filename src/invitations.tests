@@ -1,27 +1,16 @@
 import tasks
-import server/scenarios { TestClient, kill, start, wait }
-import ./attendance { came }
+import server/scenarios { kill, start, wait }
 import ./guests
+import ./helpers/accounts { greeter, invited, organizer }
+import ./helpers/actions {
+  call_night_off, came, change_details, invitations_to, log_invitation, log_reply, post_night,
+  record_newcomer, report_seen, take_back_invitation,
+}
+import ./helpers/times { evening }
 import ./main { play }
 import ./model_club { Actor }
-import ./newcomers { change_details, record_newcomer }
-import ./nights { evening, post_night }
-import ./outcomes { call_night_off, report_seen }
-import ./team { greeter, invited, organizer }
-
-pub fn log_invitation(client: TestClient, night_id: Str, newcomer_id: Str) {
-  client.send(Server.invitations.invite(night_id, newcomer_id))
-}
-
-pub fn log_reply(client: TestClient, night_id: Str, newcomer_id: Str, reply: Reply) {
-  shown = invitations_to(client, night_id).first_where(it => it.newcomer_id == newcomer_id)
-  heard_start = Seen.of(shown?.heard_start else Moment.epoch())
-  client.send(Server.invitations.set_reply(night_id, newcomer_id, reply, heard_start))
-}
-
-fn invitations_to(client: TestClient, night_id: Str) -> List<Invited> {
-  client.send(Server.guests.list(night_id)).filter_map(guest => guest.invited)
-}
+import ./newcomers
+import ./team
 
 test "a second greeter is told who has invited them, even after a restart" with scenarios {
   play(() => {
@@ -156,10 +145,6 @@ test "clearing a reply doesn't let a second greeter invite them" with scenarios 
     expect log_invitation(bo, night, ida) fails e and e.message.starts_with("Ann has already")
     expect invitations_to(bo, night).map(it => it.reply) == [:awaited]
   })
-}
-
-pub fn take_back_invitation(client: TestClient, night_id: Str) {
-  client.send(Server.invitations.take_back(Seen.of(invitations_to(client, night_id)[0])))
 }
 
 test "once an invitation is taken back, only its greeter can invite them to that night"

@@ -1,7 +1,7 @@
 // Scenes run the real main on a simulated network, disk and clock.
 import test_tabs { open_tab }
 import server/scenarios
-import ./sample_club { busy_club }
+import ./helpers/sample_club { busy_club }
 
 // Starts the server and runs a scene. Put any settings that the server needs here, as in "LIMIT=5".
 pub fn play(scene: fn()) {

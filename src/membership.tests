@@ -1,19 +1,14 @@
 import test_tabs { css }
 import server/scenarios { TestClient, wait }
-import ./attendance { came }
 import ./guests
-import ./main { play }
-import ./newcomers { change_details, record_newcomer }
-import ./nights { evening, post_night }
-import ./outcomes { days_ago, report_seen }
-import ./people { Stage }
-import ./team { greeter, organizer }
-import ./wishes { hold_night }
-
-pub fn log_standing(client: TestClient, id: Str, standing: Standing) {
-  shown = client.send(Server.newcomers.one(id)).status
-  client.send(Server.membership.log(id, Seen.of(shown), standing))
+import ./helpers/accounts { greeter, organizer }
+import ./helpers/actions {
+  came, change_details, hold_night, log_standing, post_night, record_newcomer, report_seen,
 }
+import ./helpers/times { days_ago, evening }
+import ./main { play }
+import ./newcomers
+import ./people { Stage }
 
 fn stage_of(client: TestClient, id: Str) -> Stage { client.send(Server.newcomers.one(id)).stage }
 

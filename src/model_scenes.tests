@@ -4,17 +4,20 @@ import sim
 import server/scenarios { TestClient, kill, start, wait }
 import ./attendance
 import ./guests
-import ./invitations { Invited, log_reply }
+import ./helpers/accounts { greeter, organizer }
+import ./helpers/actions {
+  call_night_off, change_details, log_reply, log_standing, plan_for, post_night, report_seen,
+}
+import ./helpers/times { evening }
+import ./invitations { Invited }
 import ./main { play }
-import ./membership { log_standing }
 import ./model_club { Actor, Heard, Model, ModelNight, Sky, Slot, Start, Step, Who }
-import ./newcomers { Details, change_details }
-import ./nights { Plan, evening, plan_for, post_night }
-import ./outcomes { call_night_off, report_seen }
+import ./newcomers { Details }
+import ./nights { Plan }
+import ./outcomes
 import ./overview
 import ./rows { Name, News, Reply, Standing }
 import ./targets
-import ./team { greeter, organizer }
 import ./telling { Change, Telling }
 
 // `ids` keeps the id of someone who has been removed, as a screen that's behind would.

@@ -1,26 +1,14 @@
 import tasks
 import test_tabs { BrowserTab, css }
 import server/scenarios { TestClient }
-import ./attendance { came }
 import ./guests
-import ./invitations { log_invitation, log_reply }
+import ./helpers/accounts { greeter, organizer }
+import ./helpers/actions {
+  came, change_details, hold_night, log_invitation, log_reply, post_night, record_newcomer,
+  report_seen,
+}
+import ./helpers/times { days_ago, evening }
 import ./main { play }
-import ./nights { evening, post_night }
-import ./outcomes { days_ago, report_seen }
-import ./team { greeter, organizer }
-import ./wishes { hold_night }
-
-pub fn record_newcomer(client: TestClient, name: Name, wishes: List<Text>) -> Text {
-  client.send(Server.newcomers.record(Details { name, wishes }))
-}
-
-// This confirms every removal, which only counts for an organizer.
-pub fn change_details(client: TestClient, id: Str, change_them: fn(edit Details)) {
-  saved = client.send(Server.newcomers.details(id))
-  var typed = copy saved
-  change_them(edit typed)
-  _ = client.send(Server.newcomers.change(id, Edit.of(saved, typed), saved.wishes))
-}
 
 test "a greeter records a newcomer, and another edits them" with scenarios, test_tabs {
   play(() => {

@@ -1,24 +1,12 @@
 import tasks
 import test_tabs { css, open_blank_tab }
 import time
-import server/scenarios { TestClient, wait }
-import ./account { sign_in_by_form }
+import server/scenarios { wait }
+import ./helpers/accounts { greeter, invited, organizer, sign_in_by_form }
+import ./helpers/actions { plan_for, post_night }
+import ./helpers/party { Party, friday_party }
+import ./helpers/times { evening, friday }
 import ./main { play }
-import ./team { greeter, invited, organizer }
-import ./telling { Party, friday, friday_party }
-
-// A scene starts on the morning of March 1, 2027. This is 8 PM on a day of that month.
-pub fn evening(day: Int) -> Moment {
-  time.parse("2027-03-{day.zero_pad(2)}T20:00:00Z") else panic("March has no such day")
-}
-
-pub fn plan_for(starts: Moment, planned: List<Text>, place: Place = "Hilltop") -> Plan {
-  Plan { starts, place, note: "", planned }
-}
-
-pub fn post_night(boss: TestClient, starts: Moment, planned: List<Text>) -> Text {
-  boss.send(Server.nights.post(plan_for(starts, planned)))
-}
 
 test "an organizer posts a night, and then changes it" with scenarios, test_tabs {
   play(() => {

@@ -1,25 +1,16 @@
 import tasks
 import test_tabs { css }
-import server/scenarios { TestClient }
-import ./attendance { came }
+import server/scenarios
+import ./attendance
 import ./guests
+import ./helpers/accounts { greeter, organizer }
+import ./helpers/actions {
+  call_night_off, came, plan_for, post_night, record_newcomer, report_seen,
+}
+import ./helpers/times { days_ago, evening }
 import ./main { play }
-import ./newcomers { record_newcomer }
-import ./nights { evening, plan_for, post_night }
-import ./team { greeter, organizer }
-
-// 8 PM, this many days before a scene's first evening.
-pub fn days_ago(days: Int) -> Moment { evening(1) - 24h * days }
-
-pub fn report_seen(client: TestClient, night_id: Str, seen: List<Text>) {
-  shown = client.send(Server.nights.one(night_id)).report
-  _ = client.send(Server.outcomes.report(night_id, Edit.of(shown, Report { ..shown, seen })))
-}
-
-pub fn call_night_off(client: TestClient, night_id: Str) {
-  shown = client.send(Server.nights.one(night_id)).plan
-  client.send(Server.outcomes.call_off(night_id, Seen.of(shown)))
-}
+import ./newcomers
+import ./nights
 
 test "an organizer reports a night, corrects that and withdraws it" with scenarios, test_tabs {
   play(() => {

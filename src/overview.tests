@@ -1,15 +1,13 @@
 import test_tabs { css }
 import server/scenarios
-import ./attendance { came }
-import ./invitations { log_invitation }
+import ./helpers/accounts { organizer }
+import ./helpers/actions {
+  came, change_details, hold_night, log_invitation, post_night, record_newcomer,
+}
+import ./helpers/sample_club { busy_club }
+import ./helpers/times { days_ago, evening }
 import ./main { play }
-import ./newcomers { change_details, record_newcomer }
-import ./nights { evening, post_night }
-import ./outcomes { days_ago }
 import ./rows { Name }
-import ./sample_club { busy_club }
-import ./team { organizer }
-import ./wishes { hold_night }
 
 test "the first screen of a new club says how to begin" with scenarios, test_tabs {
   play(() => {

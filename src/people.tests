@@ -1,9 +1,9 @@
 import test_tabs { css }
 import unicode
 import server/scenarios
+import ./helpers/party { friday_party, invite_new }
+import ./helpers/times { evening }
 import ./main { play }
-import ./nights { evening }
-import ./telling { friday_party, invite_new }
 
 test "spaces around a name don't affect its place in any list" with scenarios, test_tabs {
   (spaces, leading) = (each(" ", "  ", "\t", "\u{a0}", "\u{3000}"), each(0, 1))

@@ -1,15 +1,12 @@
 import test_tabs { css }
 import server/scenarios
 import ../share/sky
-import ./attendance { came }
 import ./guests
+import ./helpers/accounts { organizer }
+import ./helpers/actions { came, change_details, hold_night, post_night, record_newcomer }
+import ./helpers/times { days_ago, evening }
 import ./main { play }
-import ./newcomers { change_details, record_newcomer }
-import ./nights { evening, post_night }
-import ./outcomes { days_ago }
 import ./people { Status, Wish }
-import ./team { organizer }
-import ./wishes { hold_night }
 
 test "a night ranks by unmet wishes on its plan, then by cloudy nights" with scenarios, test_tabs {
   play(() => {

@@ -2,10 +2,11 @@
 import sim
 import test_tabs { BrowserTab, css }
 import server/scenarios { wait }
+import ./helpers/actions { record_newcomer }
+import ./helpers/party { friday_party }
+import ./helpers/times { friday, saturday }
 import ./main { play }
-import ./newcomers { record_newcomer }
-import ./rows { News, Place }
-import ./telling { friday, friday_party, saturday, sunday }
+import ./rows { News }
 
 fn warnings(tab: BrowserTab) -> List<Text> { tab.texts(css("dialog [role=alert]")) }
 

@@ -3,11 +3,12 @@ import calls { Seen }
 import test_tabs { BrowserTab }
 import server/scenarios { wait }
 import ./guests
+import ./helpers/actions { change_details, post_night, tell, to_tell }
+import ./helpers/party { Party, friday_party, invite_new }
+import ./helpers/times { evening, friday, saturday, sunday }
 import ./main { play }
-import ./newcomers { change_details }
-import ./nights { evening, post_night }
 import ./rows { Reply }
-import ./telling { Party, friday, friday_party, invite_new, saturday, sunday, tell, to_tell }
+import ./telling
 
 // Presses Told for one of Ann's guests, and returns whether that was logged.
 fn Party.is_told_by(self, tab: BrowserTab, name: Str) -> Bool {

@@ -1,9 +1,9 @@
 import calls { Edit }
 import test_tabs { css }
 import server/scenarios
+import ./helpers/accounts { greeter, organizer }
+import ./helpers/sample_club { busy_club }
 import ./main { play }
-import ./sample_club { busy_club }
-import ./team { greeter, organizer }
 
 const crab = TargetDetails { name: "Crab Nebula", kind: :nebula }
 

@@ -1,40 +1,15 @@
 import sim
 import tasks
 import test_tabs { becomes_true, css, open_tab }
-import server/scenarios { TestClient, anonymous, checkpoint }
-import ./account { join_by_form, joined, mailed_code, signed_in }
+import server/scenarios { anonymous, checkpoint }
+import ./account
+import ./helpers/accounts {
+  greeter, id_of, invited, join_by_form, joined, mailed_code, organizer, send_link, signed_in,
+  use_link,
+}
 import ./main { play }
 import ./reset
 import ./targets
-
-// The settings in `play` add this organizer.
-pub fn organizer() -> TestClient { signed_in("admin") }
-
-pub fn greeter(name: Str) -> TestClient { invited(name, :greeter).0 }
-
-// Returns someone whom the organizer has added, and their account's id.
-pub fn invited(name: Str, role: Role = :greeter) -> (TestClient, Text) {
-  boss = organizer()
-  use_link(send_link(boss, name, role))
-  (signed_in(name), id_of(boss, name))
-}
-
-// Returns the link's code.
-fn send_link(sender: TestClient, name: Str, role: Role) -> Text {
-  since = checkpoint()
-  sender.send(Server.team.invite(name, "{name.lower_ascii()}@example.com", role))
-  mailed_code(name, since)
-}
-
-fn use_link(code: Str) {
-  anonymous().send(Server.reset.set_password(code, "a-password"))
-}
-
-fn id_of(boss: TestClient, name: Str) -> Text {
-  address = "{name.lower_ascii()}@example.com"
-  copy (boss.send(Server.team.list()).first_where(it => it.email == address)
-    else panic("unlisted")).id
-}
 
 test "someone who creates an account waits until an organizer lets them in"
     with scenarios, test_tabs {

@@ -1,96 +1,19 @@
 // The numbered cases are the ticket's.
 import calls { Edit, Seen }
-import email { Email }
 import tasks
 import test_tabs { BrowserTab, css }
 import server/scenarios { TestClient, kill, start, wait }
-import ./attendance { came }
-import ./guests
-import ./invitations { Invited, log_invitation, log_reply }
+import ./attendance
+import ./helpers/actions {
+  came, change_details, change_for, log_reply, post_night, report_seen, tell, to_tell,
+}
+import ./helpers/party { Party, friday_party, invite_new }
+import ./helpers/times { evening, friday, saturday, sunday, wednesday }
+import ./invitations
 import ./main { play }
-import ./newcomers { Details, change_details, record_newcomer }
-import ./nights { Plan, evening, plan_for, post_night }
-import ./outcomes { call_night_off, report_seen }
-import ./rows { Name }
-import ./team { greeter, invited, organizer }
-
-pub const wednesday = evening(3)
-pub const friday = evening(5)
-pub const saturday = evening(6)
-pub const sunday = evening(7)
-
-pub data Party {
-  olga: TestClient,
-  ann: TestClient,
-  bo: TestClient,
-  bo_id: Text,
-  night: Text,
-  rosa: Text,
-  ida: Text,
-  sam: Text,
-  tess: Text,
-}
-
-// It's Monday. Ann has invited Rosa, Ida and Sam to Friday's night, and Bo has invited Tess.
-pub fn friday_party() -> Party {
-  (olga, ann, (bo, bo_id)) = (invited("Olga", :organizer).0, greeter("Ann"), invited("Bo"))
-  night = olga.send(Server.nights.post(plan_for(friday, ["saturn"], "Miller's Field")))
-  tess = invite_new(bo, night, "Tess", :coming)
-  sam = invite_new(ann, night, "Sam", :cannot_come)
-  ida = invite_new(ann, night, "Ida", :awaited)
-  rosa = invite_new(ann, night, "Rosa", :coming)
-  Party { olga, ann, bo, bo_id, night, rosa, ida, sam, tess }
-}
-
-pub fn invite_new(client: TestClient, night_id: Str, name: Str, reply: Reply) -> Text {
-  details = Details {
-    name: Name.of(Text(name)) else panic("that's a name"),
-    email: Email.read("guest@example.com"),
-    phone: "555 0101",
-    wishes: ["saturn"],
-  }
-
-  id = client.send(Server.newcomers.record(details))
-  log_invitation(client, night_id, id)
-  log_reply(client, night_id, id, reply)
-  id
-}
-
-pub fn Party.replan(self, change_it: fn(edit Plan)) {
-  shown = @olga.send(Server.nights.one(@night)).plan
-  var typed = copy shown
-  change_it(edit typed)
-  _ = @olga.send(Server.nights.change(@night, Edit.of(shown, typed)))
-}
-
-pub fn Party.move_to(self, starts: Moment) { @replan(it => it.starts = starts) }
-pub fn Party.call_off(self) { call_night_off(@olga, @night) }
-pub fn Party.put_back_on(self) { @olga.send(Server.outcomes.put_back_on(@night)) }
-
-pub fn to_tell(client: TestClient) -> List<Text> {
-  client.send(Server.telling.list()).map(it => it.name)
-}
-
-// What this person's first screen shows of a guest.
-pub fn change_for(client: TestClient, name: Str) -> Seen<Change> {
-  listed = client.send(Server.telling.list()).first_where(it => it.name == name)
-  Seen.of((listed else panic("{name} doesn't need telling")).change)
-}
-
-pub fn tell(client: TestClient, name: Str) {
-  _ = client.send(Server.telling.log_told(change_for(client, name)))
-}
-
-pub fn Party.invitation(self, id: Str) -> Invited {
-  @olga.send(Server.guests.list(@night)).first_where(it => it.person.id == id)?.invited
-    else panic("they're invited")
-}
-
-pub fn Party.invited_list(self, client: TestClient) -> BrowserTab {
-  client.open_tab("/nights/{@night}?tab=invited")
-}
-
-pub fn Party.counts(self) -> Text { @invited_list(@olga).texts(css("#replies")).join("") }
+import ./newcomers
+import ./nights { Plan }
+import ./team
 
 // Opens the message to a guest from the first screen.
 fn write_to(client: TestClient, name: Str) -> BrowserTab {

@@ -3,15 +3,15 @@ import calls { Seen }
 import tasks
 import test_tabs { BrowserTab, css }
 import server/scenarios { TestClient, kill, start, wait }
-import ./overview
-import ./invitations { log_invitation, log_reply }
-import ./main { play }
-import ./rows { News, Reply }
 import ./guests
-import ./nights { evening }
-import ./telling {
-  Party, Telling, change_for, friday, friday_party, saturday, sunday, tell, to_tell,
-}
+import ./helpers/actions { change_for, log_invitation, log_reply, tell, to_tell }
+import ./helpers/party { Party, friday_party }
+import ./helpers/times { evening, friday, saturday, sunday }
+import ./invitations
+import ./main { play }
+import ./overview
+import ./rows { News, Reply }
+import ./telling { Telling }
 
 // Tells a guest, and returns what the teller's Undo would send.
 fn undoable_tell(client: TestClient, name: Str) -> Seen<Telling> {

@@ -1,26 +1,14 @@
 import test_tabs { css }
 import server/scenarios { TestClient }
-import ./attendance { came }
-import ./main { play }
-import ./newcomers { change_details, record_newcomer }
-import ./nights { evening, post_night }
-import ./outcomes { days_ago, report_seen }
-import ./rows { News, Outcome }
-import ./team { organizer }
-
-// Posts a night that's over, checks the guests in and reports it. Returns its id.
-pub fn hold_night(
-  boss: TestClient,
-  starts: Moment,
-  planned: List<Text>,
-  seen: List<Text>,
-  guests: [Text],
-) -> Text {
-  night = post_night(boss, starts, planned)
-  for guest in guests { came(boss, night, guest) }
-  report_seen(boss, night, seen)
-  night
+import ./attendance
+import ./helpers/accounts { organizer }
+import ./helpers/actions {
+  came, change_details, hold_night, post_night, record_newcomer, report_seen,
 }
+import ./helpers/times { days_ago, evening }
+import ./main { play }
+import ./newcomers
+import ./rows { News, Outcome }
 
 fn met_dates(client: TestClient, id: Str) -> List<Moment?> {
   client.send(Server.newcomers.one(id)).wishes.map(wish => wish.met_at)

@@ -7,16 +7,22 @@ import { inflateSync } from "node:zlib"
 
 process.chdir(`${import.meta.dirname}/..`)
 
+const imports = [
+  "import ./helpers/actions { record_newcomer }",
+  "import ./helpers/party { friday_party }",
+  "import ./helpers/times { friday }",
+]
+
 const atTheCheckIn = [
-  "party = telling.friday_party()",
-  "wait(telling.friday + 30m - Clock.now())",
+  "party = friday_party()",
+  "wait(friday + 30m - Clock.now())",
   'tab = party.bo.open_tab("/nights/{party.night}")',
   "tab.resize(390, 800)",
   'tab.click("Red light")',
 ].join("; ")
 
 const write = [
-  '_ = newcomers.record_newcomer(party.ann, "Lev", ["saturn"])',
+  '_ = record_newcomer(party.ann, "Lev", ["saturn"])',
   "wait(5s)",
   'tab.click("To invite (1)")',
   'tab.click("Invite Lev")',
@@ -73,7 +79,7 @@ const lines = Object.entries(scenes).map(([name, [steps, words]]) => {
   return `  ${steps}; if tab.screen().contains("${words}") { tab.screenshot("red_light_${name}") }`
 })
 
-const input = [atTheCheckIn, ...lines].join("\n")
+const input = [...imports, atTheCheckIn, ...lines].join("\n")
 execFileSync("stet", ["eval", "src/main.stet"], { input })
 
 for (const name of Object.keys(scenes)) {

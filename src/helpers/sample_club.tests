@@ -1,15 +1,15 @@
 // A club in mid-season, for the tests that read figures back, and for screenshots.
 import email { Email }
 import server/scenarios { TestClient }
-import ./attendance { came }
-import ./invitations { log_invitation, log_reply }
-import ./membership { log_standing }
-import ./newcomers { Details, change_details }
-import ./nights { Plan, evening, post_night }
-import ./outcomes { call_night_off, days_ago }
-import ./rows { Name }
-import ./team { greeter, organizer }
-import ./wishes { hold_night }
+import ../newcomers { Details }
+import ../nights { Plan }
+import ../rows { Name }
+import ./accounts { greeter, organizer }
+import ./actions {
+  call_night_off, came, change_details, hold_night, log_invitation, log_reply, log_standing,
+  post_night,
+}
+import ./times { days_ago, evening }
 
 pub type Club { pub boss: TestClient, pub ann: TestClient, pub friday: Text, pub ida: Text }
 
