@@ -1,17 +1,18 @@
-import calls { Edit }
+import calls
 import email { Email }
 import server/access_test { Customer }
 import server/scenarios { anonymous }
 import server/two_worlds
 import ./helpers/accounts { greeter, invited, joined, organizer }
 import ./helpers/actions {
-  hold_night, log_invitation, log_standing, post_night, record_newcomer, take_back_invitation, tell,
+  change_plan, hold_night, log_invitation, log_standing, post_night, record_newcomer,
+  take_back_invitation, tell,
 }
 import ./helpers/times { days_ago, evening }
 import ./invitations
 import ./main { play }
 import ./newcomers { Details }
-import ./nights { Plan }
+import ./nights
 import ./rows { Name }
 import ./team
 
@@ -122,8 +123,7 @@ fn set_up_users(name: Str) -> Customer {
 
   // This leaves a Told to undo.
   log_invitation(boss, next, newcomer)
-  plan = boss.send(Server.nights.one(next)).plan
-  _ = boss.send(Server.nights.change(next, Edit.of(plan, Plan { ..plan, place: "Pier" })))
+  change_plan(boss, next, it => it.place = "Pier")
   tell(boss, details.name)
   Customer {
     people: [waiting],

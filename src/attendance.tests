@@ -1,11 +1,11 @@
-import calls { Edit }
+import calls
 import test_tabs { css }
 import server/scenarios { wait }
 import ./guests
 import ./helpers/accounts { greeter, organizer }
-import ./helpers/actions { came, plan_for, post_night, record_newcomer, report_seen }
+import ./helpers/actions { came, change_plan, plan_for, post_night, record_newcomer, report_seen }
 import ./helpers/party { friday_party }
-import ./helpers/times { evening, friday, saturday, sunday }
+import ./helpers/times { an_hour_ago, days_ago, evening, friday, saturday, scene_start, sunday }
 import ./main { play }
 import ./newcomers
 import ./nights
@@ -50,12 +50,12 @@ test "check-in opens two hours before a night, and stays open after it" with sce
 
 test "a night that people came to can't be moved into the future" with scenarios {
   play(() => {
-    (boss, plan) = (organizer(), plan_for(evening(1) - 24h, ["saturn"]))
-    night = boss.send(Server.nights.post(plan))
+    boss = organizer()
+    night = post_night(boss, days_ago(1), ["saturn"])
     came(boss, night, record_newcomer(boss, "Ida", ["saturn"]))
-    postponing = Server.nights.change(night, Edit.of(plan, plan_for(evening(9), ["saturn"])))
-    expect boss.send(postponing) fails e and e.message.contains("Post a new night")
-    _ = boss.send(Server.nights.change(night, Edit.of(plan, plan_for(evening(1) - 25h, ["mars"]))))
+    expect change_plan(boss, night, it => it.starts = evening(9)) fails e
+      and e.message.contains("Post a new night")
+    change_plan(boss, night, it => it = plan_for(days_ago(1) - 1h, ["mars"]))
   })
 }
 
@@ -102,7 +102,7 @@ test "someone who is recorded during a night is checked in at it, and not before
   play(() => {
     (boss, ann) = (organizer(), greeter("ann"))
     (last_night, tonight) =
-      (post_night(boss, evening(1) - 24h, ["mars"]), post_night(boss, evening(1), ["mars"]))
+      (post_night(boss, days_ago(1), ["mars"]), post_night(boss, evening(1), ["mars"]))
     for name in ["Ida", "Kai"] {
       tab = ann.open_tab("/record")
       tab.type("Name", name)
@@ -121,7 +121,7 @@ test "typing a short name in full checks in that person" with scenarios, test_ta
   play(() => {
     boss = organizer()
     _ = (record_newcomer(boss, "Joanna", ["mars"]), record_newcomer(boss, "Ann", ["mars"]))
-    tab = boss.open_tab("/nights/{post_night(boss, evening(1) - 24h, ["mars"])}")
+    tab = boss.open_tab("/nights/{post_night(boss, days_ago(1), ["mars"])}")
     tab.type("Check someone in", "Ann")
     tab.press("enter")
     expect tab.texts(css("#check-in h3")) == ["Ann"]
@@ -143,7 +143,7 @@ test "someone new is still checked in if the night is reported while they're bei
     with scenarios, test_tabs {
   play(() => {
     boss = organizer()
-    night = post_night(boss, evening(1) - 12h, ["mars"])
+    night = post_night(boss, an_hour_ago, ["mars"])
     tab = greeter("ann").open_tab("/record")
     tab.type("Name", "Ida")
     tab.click("Mars")
@@ -162,9 +162,7 @@ test "the form starts on the night that's on, and stays there once it's being fi
   starts = likely[each(0..=likely.size)..]
   play(() => {
     boss = organizer()
-    ids = (starts + unlikely).map(hours => post_night(boss, evening(1) + 1h * (hours - 11), [
-      "mars",
-    ]))
+    ids = (starts + unlikely).map(hours => post_night(boss, scene_start + 1h * hours, ["mars"]))
     expected = if starts.is_empty() { "" } else { ids[0] }
     tab = boss.open_tab("/record")
     expect tab.value("Check them in at") == expected
@@ -180,7 +178,7 @@ test "the form starts on the night that's on, and stays there once it's being fi
 test "a blank form that was left open moves on to the next night" with scenarios, test_tabs {
   play(() => {
     boss = organizer()
-    _ = post_night(boss, evening(1) - 12h, ["mars"])
+    _ = post_night(boss, an_hour_ago, ["mars"])
     next = post_night(boss, evening(1), ["mars"])
     tab = boss.open_tab("/record")
     tab.hide()
@@ -194,8 +192,8 @@ test "a blank form that was left open moves on to the next night" with scenarios
 test "a greeter can choose another night than the one that's on" with scenarios, test_tabs {
   play(() => {
     boss = organizer()
-    last_night = post_night(boss, evening(1) - 24h, ["mars"])
-    _ = post_night(boss, evening(1) - 12h, ["mars"])
+    last_night = post_night(boss, days_ago(1), ["mars"])
+    _ = post_night(boss, an_hour_ago, ["mars"])
     tab = boss.open_tab("/record")
     tab.type("Check them in at", last_night)
     tab.type("Name", "Ida")

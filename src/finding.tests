@@ -4,7 +4,7 @@ import server/scenarios { wait }
 import ./guests
 import ./helpers/actions { came, log_invitation, record_newcomer }
 import ./helpers/party { Party, friday_party }
-import ./helpers/times { evening, friday }
+import ./helpers/times { friday, in_an_hour }
 import ./main { play }
 import ./rows { Name }
 
@@ -102,7 +102,7 @@ test "a full name and Enter only ever checks in or invites that person" with sce
     (each(false, true), each(false, true), each(false, true))
   play(() => {
     party = friday_party()
-    party.move_to(evening(1) - 10h)
+    party.move_to(in_an_hour)
     ids = look_alikes.map(it => record_newcomer(party.ann, it.0, ["mars"]))
     tab = party.ann.open_tab(
       "/nights/{party.night}?tab={if is_checking_in { "check_in" } else { "invite" }}"

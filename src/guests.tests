@@ -1,14 +1,14 @@
 // Inviting people through the page.
-import calls { Edit }
+import calls
 import email { Email }
 import test_tabs { becomes_true, css }
 import server/scenarios { wait }
 import ./helpers/accounts { greeter, organizer }
 import ./helpers/actions {
-  call_night_off, change_details, hold_night, log_invitation, plan_for, post_night, record_newcomer,
-  report_seen,
+  call_night_off, change_details, change_plan, hold_night, log_invitation, plan_for, post_night,
+  record_newcomer, report_seen,
 }
-import ./helpers/times { days_ago, evening }
+import ./helpers/times { an_hour_ago, days_ago, evening }
 import ./main { play }
 import ./nights
 
@@ -161,8 +161,9 @@ test "an open message follows whatever happens to its night or its guest"
     with scenarios, test_tabs {
   (news, is_reworded) = (each(News.all), each(false, true))
   play(() => {
-    (boss, plan) = (organizer(), plan_for(evening(1) - 12h, ["saturn"]))
-    (night, ida) = (boss.send(Server.nights.post(plan)), record_newcomer(boss, "Ida", ["saturn"]))
+    boss = organizer()
+    night = post_night(boss, an_hour_ago, ["saturn"])
+    ida = record_newcomer(boss, "Ida", ["saturn"])
     change_details(
       boss,
       ida,
@@ -177,8 +178,7 @@ test "an open message follows whatever happens to its night or its guest"
       :declined => change_details(boss, ida, it => it.may_contact = false)
       :called_off => call_night_off(boss, night)
       :ended => report_seen(boss, night, [])
-      :moved =>
-        _ = boss.send(Server.nights.change(night, Edit.of(plan, plan_for(evening(6), ["saturn"]))))
+      :moved => change_plan(boss, night, it => it.starts = evening(6))
     }
 
     wait(5s)

@@ -4,7 +4,7 @@ import ./helpers/accounts { greeter, organizer }
 import ./helpers/actions {
   hold_night, log_invitation, log_reply, post_night, record_newcomer, report_seen,
 }
-import ./helpers/times { days_ago, evening }
+import ./helpers/times { an_hour_ago, days_ago, evening }
 import ./main { play }
 
 test "a newcomer's page lists their own nights, latest first" with scenarios, test_tabs {
@@ -19,7 +19,7 @@ test "a newcomer's page lists their own nights, latest first" with scenarios, te
     log_reply(ann, friday, ida, :coming)
     _ = hold_night(boss, days_ago(9), ["saturn"], seen: [], guests: [ida])
     _ = hold_night(boss, days_ago(5), ["mars"], seen: ["mars"], guests: [kai])
-    just_begun = post_night(boss, evening(1) - 12h, ["moon"])
+    just_begun = post_night(boss, an_hour_ago, ["moon"])
     log_invitation(boss, just_begun, ida)
     report_seen(boss, just_begun, ["moon"])
 

@@ -1,4 +1,3 @@
-import tasks
 import server/scenarios { kill, start, wait }
 import ./guests
 import ./helpers/accounts { greeter, invited, organizer }
@@ -6,7 +5,8 @@ import ./helpers/actions {
   call_night_off, came, change_details, invitations_to, log_invitation, log_reply, post_night,
   record_newcomer, report_seen, take_back_invitation,
 }
-import ./helpers/times { evening }
+import ./helpers/races { race_statuses }
+import ./helpers/times { evening, in_an_hour }
 import ./main { play }
 import ./model_club { Actor }
 import ./newcomers
@@ -36,8 +36,7 @@ test "four greeters race to invite one person, and exactly one succeeds" with sc
     greeters = names.map(name => greeter(name))
     night = post_night(organizer(), evening(5), ["saturn"])
     inviting = Server.invitations.invite(night, record_newcomer(greeters[0], "Ida", ["saturn"]))
-    statuses =
-      simulate(only: [], () => tasks.map_index(4, i => greeters[i].post_call(inviting).status()))
+    statuses = race_statuses(greeters.map(it => it.new_call(inviting)))
     expect statuses.count(status => status == 200) == 1
     winner = statuses.find(200) else panic("one succeeded")
     expect invitations_to(greeters[0], night).map(it => it.by_name) == [names[winner]]
@@ -51,14 +50,10 @@ test "if a reply is logged just as its invitation is taken back, only one of tho
     night = post_night(organizer(), evening(5), ["saturn"])
     ida = record_newcomer(ann, "Ida", ["saturn"])
     log_invitation(ann, night, ida)
-    attempts = [
-      (copy ann, Server.invitations.take_back(Seen.of(invitations_to(ann, night)[0]))),
-      (copy bo, Server.invitations.set_reply(night, ida, :coming, Seen.of(evening(5)))),
-    ]
-    statuses = simulate(
-      only: [],
-      () => tasks.map_index(2, i => attempts[i].0.post_call(attempts[i].1).status()),
-    )
+    statuses = race_statuses([
+      ann.new_call(Server.invitations.take_back(Seen.of(invitations_to(ann, night)[0]))),
+      bo.new_call(Server.invitations.set_reply(night, ida, :coming, Seen.of(evening(5)))),
+    ])
     replies = invitations_to(ann, night).map(it => it.reply)
     expect (statuses, replies) == ([200, 404], []) or (statuses, replies) == ([403, 200], [:coming])
   })
@@ -179,7 +174,7 @@ test "a disabled greeter is still the only inviter, which stops no check-in or r
     with scenarios {
   play(() => {
     (olga, (ann, ann_id), bo) = (organizer(), invited("Ann"), greeter("Bo"))
-    night = post_night(olga, evening(1) - 10h, ["saturn"])
+    night = post_night(olga, in_an_hour, ["saturn"])
     ida = record_newcomer(ann, "Ida", ["saturn"])
     log_invitation(ann, night, ida)
     take_back_invitation(ann, night)
@@ -199,14 +194,10 @@ test "a second greeter is refused, even just as the first invitation is taken ba
     night = post_night(organizer(), evening(5), ["saturn"])
     ida = record_newcomer(ann, "Ida", ["saturn"])
     log_invitation(ann, night, ida)
-    attempts = [
-      (copy ann, Server.invitations.take_back(Seen.of(invitations_to(ann, night)[0]))),
-      (copy bo, Server.invitations.invite(night, ida)),
-    ]
-    statuses = simulate(
-      only: [],
-      () => tasks.map_index(2, i => attempts[i].0.post_call(attempts[i].1).status()),
-    )
+    statuses = race_statuses([
+      ann.new_call(Server.invitations.take_back(Seen.of(invitations_to(ann, night)[0]))),
+      bo.new_call(Server.invitations.invite(night, ida)),
+    ])
     expect statuses == [200, 400] and invitations_to(ann, night).is_empty()
   })
 }

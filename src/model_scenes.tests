@@ -1,19 +1,20 @@
 // Takes random steps on the real server and on the model, and compares them after each one.
-import calls { Edit, Seen }
+import calls { Seen }
 import sim
 import server/scenarios { TestClient, kill, start, wait }
 import ./attendance
 import ./guests
 import ./helpers/accounts { greeter, organizer }
 import ./helpers/actions {
-  call_night_off, change_details, log_reply, log_standing, plan_for, post_night, report_seen,
+  call_night_off, change_details, change_plan, log_reply, log_standing, plan_for, post_night,
+  report_seen,
 }
-import ./helpers/times { evening }
+import ./helpers/times { scene_start }
 import ./invitations { Invited }
 import ./main { play }
 import ./model_club { Actor, Heard, Model, ModelNight, Sky, Slot, Start, Step, Who }
 import ./newcomers { Details }
-import ./nights { Plan }
+import ./nights
 import ./outcomes
 import ./overview
 import ./rows { Name, News, Reply, Standing }
@@ -28,7 +29,7 @@ data RealClub {
   tellings: Map<(Slot, Who), List<Telling>> = Map(),  // The latest is first.
 }
 
-fn moment(minutes: Int) -> Moment { evening(1) - 11h + 1m * minutes }
+fn moment(minutes: Int) -> Moment { scene_start + 1m * minutes }
 
 fn RealClub.id(self, who: Who) -> Text { @ids.get(who) else "nobody" }
 fn RealClub.night(self, slot: Slot) -> Text { @night_ids[Int(slot)] }
@@ -45,9 +46,8 @@ fn RealClub.take_step(edit self, actor: Actor, step: Step) {
     }
     :remove(who) => client.send(Server.newcomers.remove(@id(who), Seen.of(Text(who.name))))
     :replan(slot, start, planned) => {
-      shown = client.send(Server.nights.one(@night(slot))).plan
-      typed = plan_for(moment(start.minutes), planned.ids, shown.place)
-      _ = client.send(Server.nights.change(@night(slot), Edit.of(shown, typed)))
+      starts = moment(start.minutes)
+      change_plan(client, @night(slot), it => (it.starts, it.planned) = (starts, planned.ids))
     }
     :report(slot, seen) => report_seen(client, @night(slot), seen?.ids else [])
     :withdraw_report(slot) => {
@@ -78,10 +78,7 @@ fn RealClub.take_step(edit self, actor: Actor, step: Step) {
       client.send(Server.invitations.take_back(Seen.of(shown)))
     }
     :log(who, standing) => log_standing(client, @id(who), standing)
-    :relocate(slot, place) => {
-      shown = client.send(Server.nights.one(@night(slot))).plan
-      _ = client.send(Server.nights.change(@night(slot), Edit.of(shown, Plan { ..shown, place })))
-    }
+    :relocate(slot, place) => change_plan(client, @night(slot), it => it.place = place)
     :tell(slot, who, is_shown_current) => {
       card = client.send(Server.nights.one(@night(slot)))
       place = if is_shown_current { card.plan.place } else { "Nowhere" }

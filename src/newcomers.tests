@@ -1,4 +1,3 @@
-import tasks
 import test_tabs { BrowserTab, css }
 import server/scenarios { TestClient }
 import ./guests
@@ -7,7 +6,8 @@ import ./helpers/actions {
   came, change_details, hold_night, log_invitation, log_reply, post_night, record_newcomer,
   report_seen,
 }
-import ./helpers/times { days_ago, evening }
+import ./helpers/races { race }
+import ./helpers/times { an_hour_ago, days_ago, evening }
 import ./main { play }
 
 test "a greeter records a newcomer, and another edits them" with scenarios, test_tabs {
@@ -76,7 +76,7 @@ test "two greeters race to record one person, and she's listed once" with scenar
     greeters = [greeter("Ann"), greeter("Bo")]
     names: List<Name> = ["Ida Okafor", "ida okafor"]
     attempts = names.map(name => Server.newcomers.record(Details { name, wishes: ["saturn"] }))
-    replies = simulate(only: [], () => tasks.map_index(2, i => greeters[i].post_call(attempts[i])))
+    replies = race([greeters[0].new_call(attempts[0]), greeters[1].new_call(attempts[1])])
     winner = replies.find_where(reply => reply.status() == 200) else panic("one succeeded")
     expect replies[1 - winner].contains("is already on the list")
     expect greeters[0].send(Server.newcomers.list()).map(it => it.name) == [names[winner]]
@@ -196,7 +196,7 @@ test "a wish that's met while the form is open can't be unticked either" with sc
   play(() => {
     (olga, ann) = (organizer(), greeter("Ann"))
     leo = record_newcomer(ann, "Leo", ["mars", "moon"])
-    tonight = post_night(olga, evening(1) - 12h, ["mars"])
+    tonight = post_night(olga, an_hour_ago, ["mars"])
     came(ann, tonight, leo)
     tab = ann.open_tab("/newcomers/{leo}/edit")
     tab.click("Mars")

@@ -1,11 +1,11 @@
-import tasks
 import test_tabs { css, open_blank_tab }
 import time
 import server/scenarios { wait }
 import ./helpers/accounts { greeter, invited, organizer, sign_in_by_form }
-import ./helpers/actions { plan_for, post_night }
+import ./helpers/actions { change_plan, plan_for, post_night }
 import ./helpers/party { Party, friday_party }
-import ./helpers/times { evening, friday }
+import ./helpers/races { race_statuses }
+import ./helpers/times { days_ago, evening, friday }
 import ./main { play }
 
 test "an organizer posts a night, and then changes it" with scenarios, test_tabs {
@@ -65,7 +65,7 @@ test "a greeter can't post or change a night" with scenarios {
     id = organizer().send(Server.nights.post(plan))
     expect ann.send(Server.nights.post(plan)) fails e
       and e.message == "Only an organizer can post a night."
-    expect ann.send(Server.nights.change(id, Edit.of(plan, plan_for(evening(6), ["mars"])))) fails e
+    expect change_plan(ann, id, it => it.starts = evening(6)) fails e
       and e.message == "Only an organizer can change a night."
   })
 }
@@ -82,10 +82,9 @@ test "a plan needs a likely date and real targets, and can't undo a newer one" w
 
     first = plan_for(evening(5), ["mars"])
     id = boss.send(Server.nights.post(first))
-    _ = boss.send(Server.nights.change(id, Edit.of(first, plan_for(evening(6), ["mars"]))))
-    expect boss.send(Server.nights.change(id, Edit.of(first, plan_for(evening(5), [
-      "moon",
-    ])))) fails e and e.code == "changed_elsewhere"
+    change_plan(boss, id, it => it.starts = evening(6))
+    late = Server.nights.change(id, Edit.of(first, Plan { ..first, planned: ["moon"] }))
+    expect boss.send(late) fails e and e.code == "changed_elsewhere"
   })
 }
 
@@ -106,10 +105,10 @@ test "a night is typed and shown in the device's time zone" with scenarios, test
 
 test "a night can't be moved over two years away, but an older one can be edited" with scenarios {
   play(() => {
-    (boss, plan) = (organizer(), plan_for(evening(1) - 24h * 731, ["mars"]))
+    (boss, plan) = (organizer(), plan_for(days_ago(731), ["mars"]))
     id = boss.send(Server.nights.post(plan))
-    for starts in [evening(1) - 24h * 732, evening(1) + 24h * 731] {
-      expect boss.send(Server.nights.change(id, Edit.of(plan, Plan { ..plan, starts }))) fails e
+    for starts in [days_ago(732), evening(1) + 24h * 731] {
+      expect change_plan(boss, id, it => it.starts = starts) fails e
         and e.message.contains("Check the year")
     }
 
@@ -143,8 +142,7 @@ test "if two organizers post one night at once, just one is saved" with scenario
   play(() => {
     clients = [organizer(), invited("Olga", :organizer).0]
     posting = Server.nights.post(plan_for(friday, ["saturn"]))
-    statuses =
-      simulate(only: [], () => tasks.map_index(2, i => clients[i].post_call(posting).status()))
+    statuses = race_statuses(clients.map(it => it.new_call(posting)))
     expect statuses.sorted() == [200, 400] and clients[0].send(Server.nights.list()).size == 1
   })
 }

@@ -1,13 +1,13 @@
-import tasks
 import test_tabs { css }
 import server/scenarios
 import ./attendance
 import ./guests
 import ./helpers/accounts { greeter, organizer }
 import ./helpers/actions {
-  call_night_off, came, plan_for, post_night, record_newcomer, report_seen,
+  call_night_off, came, change_plan, plan_for, post_night, record_newcomer, report_seen,
 }
-import ./helpers/times { days_ago, evening }
+import ./helpers/races { race_statuses }
+import ./helpers/times { days_ago, evening, in_an_hour }
 import ./main { play }
 import ./newcomers
 import ./nights
@@ -86,15 +86,15 @@ test "nothing is seen on a night that's still to come or was called off" with sc
 
 test "a night that took place can't be called off or postponed" with scenarios {
   play(() => {
-    (boss, plan) = (organizer(), plan_for(days_ago(1), ["mars"]))
+    boss = organizer()
     (visited, reported) =
-      (post_night(boss, days_ago(2), ["mars"]), boss.send(Server.nights.post(plan)))
+      (post_night(boss, days_ago(2), ["mars"]), post_night(boss, days_ago(1), ["mars"]))
     came(boss, visited, record_newcomer(boss, "Ida", ["mars"]))
     report_seen(boss, reported, [])
     expect call_night_off(boss, visited) fails e and e.message.starts_with("People came")
     expect call_night_off(boss, reported) fails e and e.message.contains("has a sky report")
-    postponing = Server.nights.change(reported, Edit.of(plan, plan_for(evening(9), ["mars"])))
-    expect boss.send(postponing) fails e and e.message.contains("Post a new night")
+    expect change_plan(boss, reported, it => it.starts = evening(9)) fails e
+      and e.message.contains("Post a new night")
   })
 }
 
@@ -112,16 +112,12 @@ test "a report can't replace one that its organizer hasn't seen" with scenarios 
 test "if a night is called off just as someone is checked in, only one of those is saved"
     with scenarios {
   play(() => {
-    (boss, ann, plan) = (organizer(), greeter("ann"), plan_for(evening(1) - 10h, ["mars"]))
+    (boss, ann, plan) = (organizer(), greeter("ann"), plan_for(in_an_hour, ["mars"]))
     (night, ida) = (boss.send(Server.nights.post(plan)), record_newcomer(ann, "Ida", ["mars"]))
-    attempts = [
-      (copy boss, Server.outcomes.call_off(night, Seen.of(plan))),
-      (copy ann, Server.attendance.set(night, ida, true)),
-    ]
-    statuses = simulate(
-      only: [],
-      () => tasks.map_index(2, i => attempts[i].0.post_call(attempts[i].1).status()),
-    )
+    statuses = race_statuses([
+      boss.new_call(Server.outcomes.call_off(night, Seen.of(plan))),
+      ann.new_call(Server.attendance.set(night, ida, true)),
+    ])
     is_off = boss.send(Server.nights.one(night)).phase is :called_off
     expect statuses.map(status => status == 200) == [is_off, not is_off]
     expect ann.send(Server.guests.list(night)).is_empty() == is_off
@@ -151,10 +147,7 @@ test "changing a night's plan leaves it called off, or keeps its report" with sc
     call_night_off(boss, off)
     report_seen(boss, reported, ["mars"])
     for night in [off, reported] {
-      plan = boss.send(Server.nights.one(night)).plan
-      _ = boss.send(Server.nights.change(night, Edit.of(plan, plan_for(plan.starts - 24h, [
-        "moon",
-      ]))))
+      change_plan(boss, night, it => it = plan_for(it.starts - 24h, ["moon"]))
     }
 
     expect boss.send(Server.nights.one(off)).phase is :called_off

@@ -5,7 +5,7 @@ import ./helpers/actions {
   came, change_details, hold_night, log_invitation, post_night, record_newcomer,
 }
 import ./helpers/sample_club { busy_club }
-import ./helpers/times { days_ago, evening }
+import ./helpers/times { days_ago, evening, in_an_hour }
 import ./main { play }
 import ./rows { Name }
 
@@ -80,7 +80,7 @@ test "a walk-in isn't counted as invited, and nobody is chased who shouldn't be"
     with scenarios, test_tabs {
   play(() => {
     boss = organizer()
-    night = post_night(boss, evening(1) - 10h, ["saturn"])
+    night = post_night(boss, in_an_hour, ["saturn"])
     names: List<Name> = ["Arrived", "Opted out", "Silent", "Walk-in"]
     ids = names.map(name => record_newcomer(boss, name, ["saturn"]))
     for id in ids[..3] { log_invitation(boss, night, id) }

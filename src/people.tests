@@ -2,7 +2,7 @@ import test_tabs { css }
 import unicode
 import server/scenarios
 import ./helpers/party { friday_party, invite_new }
-import ./helpers/times { evening }
+import ./helpers/times { in_an_hour }
 import ./main { play }
 
 test "spaces around a name don't affect its place in any list" with scenarios, test_tabs {
@@ -16,7 +16,7 @@ test "spaces around a name don't affect its place in any list" with scenarios, t
       _ = invite_new(party.ann, party.night, padded, :awaited)
     }
 
-    party.move_to(evening(1) - 10h)
+    party.move_to(in_an_hour)
     (tab, night) = (party.ann.open_tab("/"), "/nights/{party.night}")
     for (address, selector, expected) in [
       (Text("/"), "#to-tell h3", by_name),

@@ -4,7 +4,7 @@ import ../share/sky
 import ./guests
 import ./helpers/accounts { organizer }
 import ./helpers/actions { came, change_details, hold_night, post_night, record_newcomer }
-import ./helpers/times { days_ago, evening }
+import ./helpers/times { days_ago, evening, in_an_hour }
 import ./main { play }
 import ./people { Status, Wish }
 
@@ -35,7 +35,7 @@ test "a night ranks by unmet wishes on its plan, then by cloudy nights" with sce
 test "someone who is already at the night isn't suggested for it" with scenarios {
   play(() => {
     boss = organizer()
-    night = post_night(boss, evening(1) - 10h, ["saturn"])
+    night = post_night(boss, in_an_hour, ["saturn"])
     came(boss, night, record_newcomer(boss, "Ida", ["saturn"]))
     _ = record_newcomer(boss, "Kai", ["saturn"])
     expect boss.send(Server.guests.to_invite(night)).map(it => it.name) == ["Kai"]

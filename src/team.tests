@@ -1,5 +1,4 @@
 import sim
-import tasks
 import test_tabs { becomes_true, css, open_tab }
 import server/scenarios { anonymous, checkpoint }
 import ./account
@@ -7,6 +6,7 @@ import ./helpers/accounts {
   greeter, id_of, invited, join_by_form, joined, mailed_code, organizer, send_link, signed_in,
   use_link,
 }
+import ./helpers/races { race_statuses }
 import ./main { play }
 import ./reset
 import ./targets
@@ -141,21 +141,14 @@ test "a link that's sent just as its sender is disabled or demoted doesn't survi
   is_disabled = each(true, false)
   play(() => {
     (olga, (cy, cy_id)) = (organizer(), invited("Cy", :organizer))
-    attempts = [
-      (copy cy, Server.team.invite("Eve", "eve@example.com", :organizer)),
-      (
-        copy olga,
-        if is_disabled {
-          Server.team.set_disabled(cy_id, true)
-        } else {
-          Server.team.set_role(cy_id, :greeter)
-        },
-      ),
-    ]
-    statuses = simulate(
-      only: [],
-      () => tasks.map_index(2, i => attempts[i].0.post_call(attempts[i].1).status()),
-    )
+    statuses = race_statuses([
+      cy.new_call(Server.team.invite("Eve", "eve@example.com", :organizer)),
+      if is_disabled {
+        olga.new_call(Server.team.set_disabled(cy_id, true))
+      } else {
+        olga.new_call(Server.team.set_role(cy_id, :greeter))
+      },
+    ])
     expect statuses[0] is 200 | 401 | 403 and statuses[1] == 200
     expect olga.send(Server.team.list()).map(it => it.name) == ["Organizer", "Cy"]
   })
@@ -165,14 +158,10 @@ test "a link that's used just as its sender is disabled either lets them in or i
     with scenarios {
   play(() => {
     (olga, (cy, cy_id)) = (organizer(), invited("Cy", :organizer))
-    attempts = [
-      (anonymous(), Server.reset.set_password(send_link(cy, "Eve", :greeter), "a-password")),
-      (copy olga, Server.team.set_disabled(cy_id, true)),
-    ]
-    statuses = simulate(
-      only: [],
-      () => tasks.map_index(2, i => attempts[i].0.post_call(attempts[i].1).status()),
-    )
+    statuses = race_statuses([
+      anonymous().new_call(Server.reset.set_password(send_link(cy, "Eve", :greeter), "a-password")),
+      olga.new_call(Server.team.set_disabled(cy_id, true)),
+    ])
     eve = olga.send(Server.team.list()).first_where(it => it.name == "Eve")
     expect (statuses, eve?.is_invited) is ([200, 200], some(false)) | ([400, 200], none)
   })

@@ -1,6 +1,5 @@
 // The numbered cases are the ticket's.
 import calls { Edit, Seen }
-import tasks
 import test_tabs { BrowserTab, css }
 import server/scenarios { TestClient, kill, start, wait }
 import ./attendance
@@ -8,7 +7,8 @@ import ./helpers/actions {
   came, change_details, change_for, log_reply, post_night, report_seen, tell, to_tell,
 }
 import ./helpers/party { Party, friday_party, invite_new }
-import ./helpers/times { evening, friday, saturday, sunday, wednesday }
+import ./helpers/races { race_statuses }
+import ./helpers/times { an_hour_ago, evening, friday, in_an_hour, saturday, sunday, wednesday }
 import ./invitations
 import ./main { play }
 import ./newcomers
@@ -75,7 +75,7 @@ test "the need to tell ends six hours after the later of the two starts" with sc
 test "nobody needs telling who is checked in, or whose invitation was taken back" with scenarios {
   play(() => {
     party = friday_party()
-    party.move_to(evening(1) - 10h)
+    party.move_to(in_an_hour)
     came(party.bo, party.night, party.rosa)
     party.ann.send(Server.invitations.take_back(Seen.of(party.invitation(party.ida))))
     expect to_tell(party.olga) == ["Tess", "Sam"]
@@ -184,11 +184,11 @@ test "if two people log a guest as told just as the night moves again, she still
     telling = Server.telling.log_told(change_for(party.ann, "Rosa"))
     shown = party.olga.send(Server.nights.one(party.night)).plan
     moving = Server.nights.change(party.night, Edit.of(shown, Plan { ..shown, starts: sunday }))
-    statuses = simulate(only: [], () => tasks.map_index(3, i => match i {
-      0 => party.ann.post_call(telling).status()
-      1 => party.olga.post_call(telling).status()
-      else => party.olga.post_call(moving).status()
-    }))
+    statuses = race_statuses([
+      party.ann.new_call(telling),
+      party.olga.new_call(telling),
+      party.olga.new_call(moving),
+    ])
 
     change = change_for(party.ann, "Rosa").value
     expect statuses[2] == 200 and change.current.starts == sunday
@@ -404,7 +404,7 @@ test "an open message about a change follows whatever happens next" with scenari
   (event, is_reworded) = (each(Event.all), each(false, true))
   play(() => {
     party = friday_party()
-    party.move_to(evening(1) - 12h)
+    party.move_to(an_hour_ago)
     tab = write_to(party.bo, "Tess")
     if is_reworded { tab.type("Message", "Come today!") }
     expect tab.count(css("dialog [role=alert]")) == 0 and ways_to_send(tab) == 3
@@ -474,7 +474,7 @@ test "a reply that's out of date is shown as that on every screen, and can't be 
     with scenarios, test_tabs {
   play(() => {
     party = friday_party()
-    party.move_to(evening(1) - 10h)
+    party.move_to(in_an_hour)
     tab = party.invited_list(party.bo)
     expect tab.texts(css("#invited .badge")).filter(it => it.contains("out of date"))
       == ["Coming (out of date)", "Can't come (out of date)", "Coming (out of date)"]

@@ -1,12 +1,12 @@
 // Undoing a Told. The numbered cases are its ticket's.
 import calls { Seen }
-import tasks
 import test_tabs { BrowserTab, css }
 import server/scenarios { TestClient, kill, start, wait }
 import ./guests
 import ./helpers/actions { change_for, log_invitation, log_reply, tell, to_tell }
 import ./helpers/party { Party, friday_party }
-import ./helpers/times { evening, friday, saturday, sunday }
+import ./helpers/races { race_statuses }
+import ./helpers/times { friday, in_an_hour, saturday, sunday }
 import ./invitations
 import ./main { play }
 import ./overview
@@ -102,11 +102,11 @@ test "if two people undo a Told just as another is logged, only what each was sh
     undoing = Server.telling.undo_told(undoable_tell(party.ann, "Rosa"))
     party.move_to(sunday)
     telling = Server.telling.log_told(change_for(party.olga, "Rosa"))
-    statuses = simulate(only: [], () => tasks.map_index(3, i => match i {
-      0 => party.ann.post_call(undoing).status()
-      1 => party.olga.post_call(undoing).status()
-      else => party.olga.post_call(telling).status()
-    }))
+    statuses = race_statuses([
+      party.ann.new_call(undoing),
+      party.olga.new_call(undoing),
+      party.olga.new_call(telling),
+    ])
 
     rosa = party.invitation(party.rosa)
     expect statuses.count(it => it == 200) == 1
@@ -305,7 +305,7 @@ test "Told and then Undo leaves every screen as it was, and a reworded message t
   play(() => {
     party = friday_party()
     match change {
-      "start" => party.move_to(evening(1) - 10h)
+      "start" => party.move_to(in_an_hour)
       "place" => party.replan(it => it.place = "Hilltop")
       else => party.call_off()
     }

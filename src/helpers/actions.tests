@@ -40,6 +40,14 @@ pub fn post_night(boss: TestClient, starts: Moment, planned: List<Text>) -> Text
   boss.send(Server.nights.post(plan_for(starts, planned)))
 }
 
+// Reads the plan, as the form would, and saves it with this change.
+pub fn change_plan(client: TestClient, night_id: Str, change_it: fn(edit Plan)) {
+  shown = client.send(Server.nights.one(night_id)).plan
+  var typed = copy shown
+  change_it(edit typed)
+  _ = client.send(Server.nights.change(night_id, Edit.of(shown, typed)))
+}
+
 pub fn call_night_off(client: TestClient, night_id: Str) {
   shown = client.send(Server.nights.one(night_id)).plan
   client.send(Server.outcomes.call_off(night_id, Seen.of(shown)))

@@ -1,5 +1,5 @@
 // A night that has guests, for the scenes in which it changes.
-import calls { Edit }
+import calls
 import email { Email }
 import test_tabs { BrowserTab, css }
 import server/scenarios { TestClient }
@@ -10,7 +10,7 @@ import ../nights { Plan }
 import ../outcomes
 import ../rows { Name, Reply }
 import ./accounts { greeter, invited }
-import ./actions { call_night_off, log_invitation, log_reply, plan_for }
+import ./actions { call_night_off, change_plan, log_invitation, log_reply, plan_for }
 import ./times { friday }
 
 pub data Party {
@@ -50,13 +50,7 @@ pub fn invite_new(client: TestClient, night_id: Str, name: Str, reply: Reply) ->
   id
 }
 
-pub fn Party.replan(self, change_it: fn(edit Plan)) {
-  shown = @olga.send(Server.nights.one(@night)).plan
-  var typed = copy shown
-  change_it(edit typed)
-  _ = @olga.send(Server.nights.change(@night, Edit.of(shown, typed)))
-}
-
+pub fn Party.replan(self, change_it: fn(edit Plan)) { change_plan(@olga, @night, change_it) }
 pub fn Party.move_to(self, starts: Moment) { @replan(it => it.starts = starts) }
 pub fn Party.call_off(self) { call_night_off(@olga, @night) }
 pub fn Party.put_back_on(self) { @olga.send(Server.outcomes.put_back_on(@night)) }
