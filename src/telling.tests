@@ -1,38 +1,20 @@
 // The numbered cases are the ticket's.
 import calls { Edit, Seen }
-import test_tabs { BrowserTab, css }
-import server/scenarios { TestClient, kill, start, wait }
+import test_tabs { css }
+import server/scenarios { kill, start, wait }
 import ./attendance
 import ./helpers/actions {
   came, change_details, change_for, log_reply, post_night, report_seen, tell, to_tell,
 }
+import ./helpers/dialogs { draft, ways_to_send, write_to }
 import ./helpers/party { Party, friday_party, invite_new }
 import ./helpers/races { race_statuses }
-import ./helpers/times { an_hour_ago, evening, friday, in_an_hour, saturday, sunday, wednesday }
+import ./helpers/times { evening, friday, in_an_hour, saturday, sunday, wednesday }
 import ./invitations
 import ./main { play }
 import ./newcomers
 import ./nights { Plan }
 import ./team
-
-// Opens the message to a guest from the first screen.
-fn write_to(client: TestClient, name: Str) -> BrowserTab {
-  tab = client.open_tab("/")
-  tab.click("Write to {name}")
-  tab
-}
-
-// An open tab would reconnect at each jump of a long wait, more often than a scene allows.
-fn draft(client: TestClient, name: Str) -> Text {
-  tab = write_to(client, name)
-  message = tab.value("Message")
-  tab.close()
-  message
-}
-
-fn ways_to_send(tab: BrowserTab) -> Int {
-  ["Email", "Text", "Copy"].count(way => tab.is_visible(way))
-}
 
 test "the first screen lists who to tell above the next night, unless there's nobody"
     with scenarios, test_tabs {
@@ -157,22 +139,6 @@ test "a late Told doesn't hide that the guest has heard of another day since" wi
     party.move_to(saturday)
     expect party.ann.send(late) fails e and e.message.starts_with("They've heard something else")
     expect change_for(party.ann, "Rosa").value.heard.starts == sunday
-  })
-}
-
-test "Told is stopped once if its row changed while the greeter was away"
-    with scenarios, test_tabs {
-  play(() => {
-    party = friday_party()
-    party.move_to(saturday)
-    tab = party.ann.open_tab("/")
-    party.move_to(sunday)
-    wait(5s)
-    expect tab.has_text(css("#to-tell"), "Now: Sunday")
-    tab.click("Told: Rosa")
-    expect to_tell(party.ann) == ["Rosa", "Ida", "Sam"]
-    tab.click("Told: Rosa")
-    expect to_tell(party.ann) == ["Ida", "Sam"]
   })
 }
 
@@ -395,78 +361,6 @@ test "case 8: whoever missed a night that was brought forward is told that it ha
       .ends_with("to Wednesday, Mar 3 at 8:00 PM.\n\nI'm sorry, but it has already been held.\nAnn")
     wait(friday + 6h + 1m - Clock.now())
     expect to_tell(party.ann).is_empty()
-  })
-}
-
-type Event = moved | relocated | called_off | held | undone | told | declined | removed
-
-test "an open message about a change follows whatever happens next" with scenarios, test_tabs {
-  (event, is_reworded) = (each(Event.all), each(false, true))
-  play(() => {
-    party = friday_party()
-    party.move_to(an_hour_ago)
-    tab = write_to(party.bo, "Tess")
-    if is_reworded { tab.type("Message", "Come today!") }
-    expect tab.count(css("dialog [role=alert]")) == 0 and ways_to_send(tab) == 3
-
-    match event {
-      :moved => party.move_to(sunday)
-      :relocated => party.replan(it => it.place = "Hilltop")
-      :called_off => party.call_off()
-      :held => report_seen(party.olga, party.night, [])
-      :undone => party.move_to(friday)
-      :told => tell(party.olga, "Tess")
-      :declined => change_details(party.olga, party.tess, it => it.may_contact = false)
-      :removed => party.olga.send(Server.newcomers.remove(party.tess, Seen.of(Text("Tess"))))
-    }
-
-    wait(5s)
-    (words, warning) = match event {
-      :moved => (
-        "to Sunday, Mar 7",
-        "The night has changed. It's now on Sunday, Mar 7 at 8:00 PM, at Miller's Field.",
-      )
-      :relocated => (
-        "from Friday, Mar 5 at 8:00 PM, at Miller's Field, to Monday, Mar 1 at 8:00 AM, at Hilltop.",
-        "The night has changed. It's now on Monday, Mar 1 at 8:00 AM, at Hilltop.",
-      )
-      :called_off => ("is off.", "The night has changed. It's now called off.")
-      :held => (
-        "already been held.",
-        "The night has already been held, on Monday, Mar 1 at 8:00 AM, at Miller's Field.",
-      )
-      :declined => ("to Monday", "Don't send this. They've asked not to be contacted.")
-      :removed => ("to Monday", "Don't send this. They've been removed from the newcomers.")
-      else => ("to Monday", "Don't send this. They no longer need telling.")
-    }
-
-    may_send = event is :moved | :relocated | :called_off | :held
-    expect ways_to_send(tab) == if may_send { 3 } else { 0 }
-    expect tab.texts(css("[role=alert]")).join("|")
-      == if may_send and not is_reworded { "" } else { warning }
-    expect tab.value("Message").contains(if is_reworded { "Come today!" } else { words })
-  })
-}
-
-test "a reworded message is kept until its guest is told, and apart from any other"
-    with scenarios, test_tabs {
-  play(() => {
-    party = friday_party()
-    party.move_to(saturday)
-    tab = write_to(party.ann, "Rosa")
-    tab.type("Message", "Saturday instead?")
-    expect tab.attribute("Email", "href")?.ends_with("&body=Saturday%20instead%3F") == true
-    tab.press("escape")
-    tab.click("Write to Ida")
-    expect tab.value("Message").starts_with("Hi Ida,")
-    for target in ["Done", "Nights", "Home", "Write to Rosa"] { tab.click(target) }
-    expect tab.value("Message") == "Saturday instead?"
-
-    for target in ["Done", "Told: Rosa"] { tab.click(target) }
-    party.move_to(sunday)
-    wait(5s)
-    tab.click("Write to Rosa")
-    expect tab.value("Message").contains("from Saturday, Mar 6 at 8:00 PM to Sunday, Mar 7")
   })
 }
 

@@ -341,37 +341,3 @@ fn screens(party: Party) -> List<Text> {
     tab.texts(css("main")).join("")
   })
 }
-
-test "a guest's greeter can undo an organizer's Told, and the row's other buttons take one tap"
-    with scenarios, test_tabs {
-  play(() => {
-    party = friday_party()
-    party.move_to(saturday)
-    tell(party.olga, "Ida")
-    party.move_to(each(friday, sunday))
-    tab = party.invited_list(party.ann)
-    tab.click("Undo Told: Ida")
-    expect party.invitation(party.ida).told is none
-    if tab.is_visible("Told: Ida") { tab.click("Told: Ida") }
-    tab.click("Ida: Coming")
-    expect party.invitation(party.ida).reply is :coming
-  })
-}
-
-test "Undo is stopped once if someone else's Told came while its row was on the screen"
-    with scenarios, test_tabs {
-  play(() => {
-    party = friday_party()
-    party.move_to(saturday)
-    tell(party.ann, "Rosa")
-    tab = party.invited_list(party.ann)
-    party.move_to(sunday)
-    tell(party.olga, "Rosa")
-    wait(5s)
-    expect tab.has_text(css("#invited"), "Told by Olga")
-    for heard in [sunday, saturday] {
-      tab.click("Undo Told: Rosa")
-      expect party.invitation(party.rosa).heard_start == heard
-    }
-  })
-}

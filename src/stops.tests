@@ -1,6 +1,6 @@
 // A press is stopped, once, if its row has changed since the greeter may have read it.
 import calls { Seen }
-import test_tabs { BrowserTab }
+import test_tabs { BrowserTab, css }
 import server/scenarios { wait }
 import ./guests
 import ./helpers/actions { change_details, post_night, tell, to_tell }
@@ -10,10 +10,33 @@ import ./main { play }
 import ./rows { Reply }
 import ./telling
 
+fn Party.undo_for_rosa(self) {
+  rosa = @olga.send(Server.guests.list(@night)).first_where(it => it.person.id == @rosa)
+  @olga.send(Server.telling.undo_told(Seen.of(rosa?.undoable else panic("she was told"))))
+}
+
+// ## Told
+
 // Presses Told for one of Ann's guests, and returns whether that was logged.
 fn Party.is_told_by(self, tab: BrowserTab, name: Str) -> Bool {
   tab.click("Told: {name}")
   not to_tell(@ann).has(name)
+}
+
+test "Told is stopped once if its row changed while the greeter was away"
+    with scenarios, test_tabs {
+  play(() => {
+    party = friday_party()
+    party.move_to(saturday)
+    tab = party.ann.open_tab("/")
+    party.move_to(sunday)
+    wait(5s)
+    expect tab.has_text(css("#to-tell"), "Now: Sunday")
+    tab.click("Told: Rosa")
+    expect to_tell(party.ann) == ["Rosa", "Ida", "Sam"]
+    tab.click("Told: Rosa")
+    expect to_tell(party.ann) == ["Ida", "Sam"]
+  })
 }
 
 test "each guest's Told is stopped once, however long ago their row changed"
@@ -94,11 +117,6 @@ test "a Told that the server refuses counts as the stop for that change, and for
   })
 }
 
-fn Party.undo_for_rosa(self) {
-  rosa = @olga.send(Server.guests.list(@night)).first_where(it => it.person.id == @rosa)
-  @olga.send(Server.telling.undo_told(Seen.of(rosa?.undoable else panic("she was told"))))
-}
-
 test "Told is stopped once if someone else's Undo has changed what its guest last heard"
     with scenarios, test_tabs {
   play(() => {
@@ -174,6 +192,26 @@ test "Told is stopped exactly if it has had another night beside it, since a sto
   })
 }
 
+// ## Undo and replies
+
+test "Undo is stopped once if someone else's Told came while its row was on the screen"
+    with scenarios, test_tabs {
+  play(() => {
+    party = friday_party()
+    party.move_to(saturday)
+    tell(party.ann, "Rosa")
+    tab = party.invited_list(party.ann)
+    party.move_to(sunday)
+    tell(party.olga, "Rosa")
+    wait(5s)
+    expect tab.has_text(css("#invited"), "Told by Olga")
+    for heard in [sunday, saturday] {
+      tab.click("Undo Told: Rosa")
+      expect party.invitation(party.rosa).heard_start == heard
+    }
+  })
+}
+
 type Meanwhile = nothing | long_wait | undone_first
 
 // Olga tells Rosa of Sunday, while Ann's Invited list still has her own Told of Saturday.
@@ -235,5 +273,21 @@ test "an Undo or a reply that the server refuses isn't then stopped as well"
     expect (before.heard_start, before.reply) == (sunday, :awaited)
     tab.click(button)
     expect party.invitation(party.rosa) != before
+  })
+}
+
+test "a guest's greeter can undo an organizer's Told, and the row's other buttons take one tap"
+    with scenarios, test_tabs {
+  play(() => {
+    party = friday_party()
+    party.move_to(saturday)
+    tell(party.olga, "Ida")
+    party.move_to(each(friday, sunday))
+    tab = party.invited_list(party.ann)
+    tab.click("Undo Told: Ida")
+    expect party.invitation(party.ida).told is none
+    if tab.is_visible("Told: Ida") { tab.click("Told: Ida") }
+    tab.click("Ida: Coming")
+    expect party.invitation(party.ida).reply is :coming
   })
 }
