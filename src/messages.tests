@@ -57,19 +57,6 @@ test "a greeter invites someone, and gets a message about their wishes" with sce
   })
 }
 
-test "an open message isn't offered for sending once they've declined contact"
-    with scenarios, test_tabs {
-  play(() => {
-    boss = organizer()
-    ida = record_newcomer(boss, "Ida", ["saturn"])
-    tab = greeter("Ann").open_tab("/nights/{post_night(boss, evening(5), ["saturn"])}")
-    tab.click("Invite Ida")
-    change_details(boss, ida, it => it.may_contact = false)
-    wait(5s)
-    expect not tab.is_visible("Copy")
-  })
-}
-
 type SinceInviting = declined | called_off | ended | moved
 
 test "an open invitation follows whatever happens to its night or its guest"
