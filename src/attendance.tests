@@ -3,12 +3,9 @@ import test_tabs { css }
 import server/scenarios { wait }
 import ./guests
 import ./helpers/accounts { greeter, organizer }
-import ./helpers/actions { came, change_plan, plan_for, post_night, record_newcomer, report_seen }
-import ./helpers/party { friday_party }
-import ./helpers/times { an_hour_ago, days_ago, evening, friday, saturday, scene_start, sunday }
+import ./helpers/actions { came, post_night, record_newcomer, report_seen }
+import ./helpers/times { an_hour_ago, days_ago, evening, scene_start }
 import ./main { play }
-import ./newcomers
-import ./nights
 
 test "a greeter checks in someone who is back, and someone new" with scenarios, test_tabs {
   play(() => {
@@ -48,55 +45,6 @@ test "check-in opens two hours before a night, and stays open after it" with sce
   })
 }
 
-test "a night that people came to can't be moved into the future" with scenarios {
-  play(() => {
-    boss = organizer()
-    night = post_night(boss, days_ago(1), ["saturn"])
-    came(boss, night, record_newcomer(boss, "Ida", ["saturn"]))
-    expect change_plan(boss, night, it => it.starts = evening(9)) fails e
-      and e.message.contains("Post a new night")
-    change_plan(boss, night, it => it = plan_for(days_ago(1) - 1h, ["mars"]))
-  })
-}
-
-test "a night that someone came to can't be tried again the next evening" with scenarios {
-  (tried_at, is_reported) = each(
-    (saturday - 4h, false),
-    (saturday - 90m, false),
-    (saturday + 3h, false),
-    (saturday + 3h, true),
-  )
-
-  play(() => {
-    party = friday_party()
-    wait(friday + 30m - Clock.now())
-    came(party.ann, party.night, party.rosa)
-    if is_reported { report_seen(party.olga, party.night, []) }
-    wait(tried_at - Clock.now())
-    expect party.move_to(saturday) fails e
-      and e.message == "People came to this night. Post a new night instead."
-
-    again = party.olga.send(Server.nights.post(plan_for(saturday, ["saturn"], "Miller's Field")))
-    wait(4h)
-    report_seen(party.olga, again, ["saturn"])
-    expect party.ann.send(Server.newcomers.one(party.rosa)).wishes.map(it => it.met_at) == [none]
-  })
-}
-
-test "a night that someone came to can be delayed a little, or given the day that it was held on"
-    with scenarios {
-  (came_at, changed_at, starts) =
-    each((friday - 90m, friday - 30m, friday + 1h), (saturday + 30m, sunday - 8h, saturday))
-  play(() => {
-    party = friday_party()
-    wait(came_at - Clock.now())
-    came(party.ann, party.night, party.rosa)
-    wait(changed_at - Clock.now())
-    party.move_to(starts)
-    expect party.ann.send(Server.nights.one(party.night)).plan.starts == starts
-  })
-}
-
 test "someone who is recorded during a night is checked in at it, and not before"
     with scenarios, test_tabs {
   play(() => {
@@ -114,17 +62,6 @@ test "someone who is recorded during a night is checked in at it, and not before
 
     expect ann.send(Server.guests.list(last_night)).is_empty()
     expect ann.send(Server.guests.list(tonight)).map(it => it.person.name) == ["Kai"]
-  })
-}
-
-test "typing a short name in full checks in that person" with scenarios, test_tabs {
-  play(() => {
-    boss = organizer()
-    _ = (record_newcomer(boss, "Joanna", ["mars"]), record_newcomer(boss, "Ann", ["mars"]))
-    tab = boss.open_tab("/nights/{post_night(boss, days_ago(1), ["mars"])}")
-    tab.type("Check someone in", "Ann")
-    tab.press("enter")
-    expect tab.texts(css("#check-in h3")) == ["Ann"]
   })
 }
 

@@ -2,9 +2,10 @@
 import test_tabs { BrowserTab, css }
 import server/scenarios { wait }
 import ./guests
-import ./helpers/actions { came, log_invitation, record_newcomer }
+import ./helpers/accounts { organizer }
+import ./helpers/actions { came, log_invitation, post_night, record_newcomer }
 import ./helpers/party { Party, friday_party }
-import ./helpers/times { friday, in_an_hour }
+import ./helpers/times { days_ago, friday, in_an_hour }
 import ./main { play }
 import ./rows { Name }
 
@@ -142,5 +143,16 @@ test "Enter picks the name that was typed, even if it only came as the list was 
     expect matches(tab) == ["Lev", "Levi", "Levon"]
     tab.press("enter")
     expect party.checked_in() == ["Lev"]
+  })
+}
+
+test "typing a short name in full checks in that person" with scenarios, test_tabs {
+  play(() => {
+    boss = organizer()
+    _ = (record_newcomer(boss, "Joanna", ["mars"]), record_newcomer(boss, "Ann", ["mars"]))
+    tab = boss.open_tab("/nights/{post_night(boss, days_ago(1), ["mars"])}")
+    tab.type("Check someone in", "Ann")
+    tab.press("enter")
+    expect tab.texts(css("#check-in h3")) == ["Ann"]
   })
 }

@@ -2,11 +2,12 @@ import test_tabs { css, open_blank_tab }
 import time
 import server/scenarios { wait }
 import ./helpers/accounts { greeter, invited, organizer, sign_in_by_form }
-import ./helpers/actions { change_plan, plan_for, post_night }
+import ./helpers/actions { came, change_plan, plan_for, post_night, record_newcomer, report_seen }
 import ./helpers/party { Party, friday_party }
 import ./helpers/races { race_statuses }
-import ./helpers/times { days_ago, evening, friday }
+import ./helpers/times { days_ago, evening, friday, saturday, sunday }
 import ./main { play }
+import ./newcomers
 
 test "an organizer posts a night, and then changes it" with scenarios, test_tabs {
   play(() => {
@@ -115,6 +116,55 @@ test "a night can't be moved over two years away, but an older one can be edited
     wait(48h)
     corrected = Plan { ..plan, place: "Pier" }
     expect boss.send(Server.nights.change(id, Edit.of(plan, corrected))) == corrected
+  })
+}
+
+test "a night that people came to can't be moved into the future" with scenarios {
+  play(() => {
+    boss = organizer()
+    night = post_night(boss, days_ago(1), ["saturn"])
+    came(boss, night, record_newcomer(boss, "Ida", ["saturn"]))
+    expect change_plan(boss, night, it => it.starts = evening(9)) fails e
+      and e.message.contains("Post a new night")
+    change_plan(boss, night, it => it = plan_for(days_ago(1) - 1h, ["mars"]))
+  })
+}
+
+test "a night that someone came to can't be tried again the next evening" with scenarios {
+  (tried_at, is_reported) = each(
+    (saturday - 4h, false),
+    (saturday - 90m, false),
+    (saturday + 3h, false),
+    (saturday + 3h, true),
+  )
+
+  play(() => {
+    party = friday_party()
+    wait(friday + 30m - Clock.now())
+    came(party.ann, party.night, party.rosa)
+    if is_reported { report_seen(party.olga, party.night, []) }
+    wait(tried_at - Clock.now())
+    expect party.move_to(saturday) fails e
+      and e.message == "People came to this night. Post a new night instead."
+
+    again = party.olga.send(Server.nights.post(plan_for(saturday, ["saturn"], "Miller's Field")))
+    wait(4h)
+    report_seen(party.olga, again, ["saturn"])
+    expect party.ann.send(Server.newcomers.one(party.rosa)).wishes.map(it => it.met_at) == [none]
+  })
+}
+
+test "a night that someone came to can be delayed a little, or given the day that it was held on"
+    with scenarios {
+  (came_at, changed_at, starts) =
+    each((friday - 90m, friday - 30m, friday + 1h), (saturday + 30m, sunday - 8h, saturday))
+  play(() => {
+    party = friday_party()
+    wait(came_at - Clock.now())
+    came(party.ann, party.night, party.rosa)
+    wait(changed_at - Clock.now())
+    party.move_to(starts)
+    expect party.ann.send(Server.nights.one(party.night)).plan.starts == starts
   })
 }
 

@@ -1,17 +1,17 @@
-// Undoing a Told. The numbered cases are its ticket's.
+// Undoing a Told.
 import calls { Seen }
 import test_tabs { BrowserTab, css }
 import server/scenarios { TestClient, kill, start, wait }
-import ./guests
-import ./helpers/actions { change_for, log_invitation, log_reply, tell, to_tell }
-import ./helpers/party { Party, friday_party }
-import ./helpers/races { race_statuses }
-import ./helpers/times { friday, in_an_hour, saturday, sunday }
-import ./invitations
-import ./main { play }
-import ./overview
-import ./rows { News, Reply }
-import ./telling { Telling }
+import ../guests
+import ../helpers/actions { change_for, log_invitation, log_reply, tell, to_tell }
+import ../helpers/party { Party, friday_party }
+import ../helpers/races { race_statuses }
+import ../helpers/times { friday, in_an_hour, saturday, sunday }
+import ../invitations
+import ../main { play }
+import ../overview
+import ../rows { News, Reply }
+import ../telling { Telling }
 
 // Tells a guest, and returns what the teller's Undo would send.
 fn undoable_tell(client: TestClient, name: Str) -> Seen<Telling> {
@@ -115,7 +115,7 @@ test "if two people undo a Told just as another is logged, only what each was sh
   })
 }
 
-test "case 1: Undo on the first screen puts a guest back, whatever the network does"
+test "Undo on the first screen puts a guest back, whatever the network does"
     with scenarios, test_tabs {
   play(() => {
     party = friday_party()
@@ -139,7 +139,7 @@ test "case 1: Undo on the first screen puts a guest back, whatever the network d
   })
 }
 
-test "case 2: Undo brings back the reply that Told cleared, even after a restart"
+test "Undo brings back the reply that Told cleared, even after a restart"
     with scenarios, test_tabs {
   play(() => {
     party = friday_party()
@@ -165,7 +165,7 @@ test "case 2: Undo brings back the reply that Told cleared, even after a restart
   })
 }
 
-test "case 3: the last guest's Told offers Undo, which is only for their greeter or an organizer"
+test "the last guest's Told offers Undo, which is only for their greeter or an organizer"
     with scenarios, test_tabs {
   play(() => {
     party = friday_party()
@@ -192,8 +192,7 @@ test "case 3: the last guest's Told offers Undo, which is only for their greeter
   })
 }
 
-test "case 4: Undo goes back one step, and is offered again after the next Told"
-    with scenarios, test_tabs {
+test "Undo goes back one step, and is offered again after the next Told" with scenarios, test_tabs {
   play(() => {
     party = friday_party()
     party.move_to(saturday)
@@ -211,7 +210,7 @@ test "case 4: Undo goes back one step, and is offered again after the next Told"
   })
 }
 
-test "case 5: an Undo from a screen that's behind is refused" with scenarios, test_tabs {
+test "an Undo from a screen that's behind is refused" with scenarios, test_tabs {
   is_first_screen = each(true, false)
   play(() => {
     party = friday_party()
@@ -233,8 +232,7 @@ test "case 5: an Undo from a screen that's behind is refused" with scenarios, te
   })
 }
 
-test "case 6: after Undo, who needs telling follows the night as it now stands"
-    with scenarios, test_tabs {
+test "after Undo, who needs telling follows the night as it now stands" with scenarios, test_tabs {
   play(() => {
     party = friday_party()
     party.replan(it => it.place = "Hilltop")
@@ -246,7 +244,7 @@ test "case 6: after Undo, who needs telling follows the night as it now stands"
   })
 }
 
-test "case 7: a Told that changed nothing offers no Undo" with scenarios, test_tabs {
+test "a Told that changed nothing offers no Undo" with scenarios, test_tabs {
   play(() => {
     party = friday_party()
     party.call_off()

@@ -1,8 +1,10 @@
+// The order of names in lists.
 import test_tabs { css }
 import unicode
 import server/scenarios
+import ./helpers/actions { to_tell }
 import ./helpers/party { friday_party, invite_new }
-import ./helpers/times { in_an_hour }
+import ./helpers/times { in_an_hour, saturday }
 import ./main { play }
 
 test "spaces around a name don't affect its place in any list" with scenarios, test_tabs {
@@ -33,5 +35,14 @@ test "spaces around a name don't affect its place in any list" with scenarios, t
     tab.type("Check someone in", "Lee")
     expect tab.texts(css("[role=option]")).map(it => Text(unicode.trim(it)))
       == ["Lee", "Zed Lee", "Abe Lee Jr", "Abe Lee"]
+  })
+}
+
+test "a space before a guest's name doesn't bring them forward" with scenarios {
+  play(() => {
+    party = friday_party()
+    _ = invite_new(party.ann, party.night, " Zed ", :awaited)
+    party.move_to(saturday)
+    expect to_tell(party.ann) == ["Rosa", "Ida", "Sam", " Zed "]
   })
 }
