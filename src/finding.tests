@@ -59,6 +59,24 @@ test "typing the name of someone who is already checked in doesn't check in anyo
   })
 }
 
+test "someone who came uninvited is marked as checked in, and picking them invites nobody"
+    with scenarios, test_tabs {
+  play(() => {
+    party = friday_party()
+    lev = record_newcomer(party.ann, "Lev", ["saturn"])
+    wait(friday + 30m - Clock.now())
+    for id in [lev, party.rosa] { came(party.ann, party.night, id) }
+    tab = party.ann.open_tab("/nights/{party.night}?tab=invite")
+    tab.type("Invite someone else", "Rosa")
+    expect matches(tab) == ["Rosa Already invited"]
+    tab.type("Invite someone else", "Lev")
+    expect matches(tab) == ["Lev Already checked in"]
+    tab.press("enter")
+    expect tab.is_visible("Lev is already checked in.")
+    expect tab.texts(css("[role=tab]"))[1..] == ["Invited (4)", "Check-in (2)"]
+  })
+}
+
 test "Enter in an empty field picks nobody, until the greeter has moved to a name"
     with scenarios, test_tabs {
   typed = each("", " ", "\u{200b}")

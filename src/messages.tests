@@ -11,7 +11,7 @@ import ./helpers/actions {
   record_newcomer, report_seen, tell,
 }
 import ./helpers/dialogs { ways_to_send, write_to }
-import ./helpers/party { friday_party }
+import ./helpers/party { Party, friday_party }
 import ./helpers/times { an_hour_ago, days_ago, evening, friday, saturday, sunday }
 import ./main { play }
 import ./newcomers
@@ -54,6 +54,45 @@ test "a greeter invites someone, and gets a message about their wishes" with sce
     expect tab.copied() == "Q&A?"
     tab.click("Done")
     expect tab.texts(css("[role=tab]")) == ["To invite (0)", "Invited (1)", "Check-in (0)"]
+  })
+}
+
+test "an invitation has the night's note, and only Copy for someone with no contact details"
+    with scenarios, test_tabs {
+  play(() => {
+    party = friday_party()
+    party.replan(it => it.note = "Bring a chair.")
+    lev = record_newcomer(party.ann, "Lev", ["saturn"])
+    tab = party.ann.open_tab("/nights/{party.night}")
+    tab.click("Invite Lev")
+    expect tab.value("Message").lines().has("We'll be at Miller's Field. Bring a chair.")
+    expect tab.is_visible("Copy") and ways_to_send(tab) == 1
+    tab.visit("/newcomers/{lev}")
+    expect tab.texts(css(".contact")) == ["No contact details"]
+  })
+}
+
+// The subject of Ann's email to Rosa.
+fn subject(party: Party) -> Text {
+  tab = party.invited_list(party.ann)
+  tab.click("Write to Rosa")
+  link = tab.attribute("Email", "href") else panic("Rosa has an address")
+  encoded = link.cut_text("?subject=").1 else panic("the link has a subject")
+  encoded.cut('&').0.replace("%20", " ").replace("%2C", ",")
+}
+
+test "an email's subject says what has happened, by the day that its guest last heard"
+    with scenarios, test_tabs {
+  play(() => {
+    party = friday_party()
+    expect subject(party) == "Come and look up with us on Friday, Mar 5"
+    party.move_to(saturday)
+    expect subject(party) == "Our night on Friday, Mar 5 has moved"
+    party.call_off()
+    expect subject(party) == "Our night on Friday, Mar 5 is off"
+    tell(party.olga, "Rosa")
+    party.put_back_on()
+    expect subject(party) == "Our night is back on, on Saturday, Mar 6"
   })
 }
 

@@ -60,6 +60,23 @@ test "nights are listed by date, and move into the past by themselves" with scen
   })
 }
 
+test "a night that's called off is coming up until six hours after its start, and needs no report"
+    with scenarios, test_tabs {
+  play(() => {
+    party = friday_party()
+    party.call_off()
+    for (time, section) in [(friday + 5h + 59m, "#coming"), (friday + 6h + 1m, "#past")] {
+      wait(time - Clock.now())
+      tab = party.ann.open_tab("/nights")
+      expect tab.count(css(".night-link")) == 1
+      expect tab.texts(css("{section} h3, {section} .badge")) == ["Miller's Field", "Called off"]
+      tab.click("Home")
+      expect tab.is_visible("No night is coming up") and tab.count(css(".reminder")) == 0
+      tab.close()
+    }
+  })
+}
+
 test "a greeter can't post or change a night" with scenarios {
   play(() => {
     (ann, plan) = (greeter("ann"), plan_for(evening(5), ["mars"]))

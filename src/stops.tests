@@ -3,7 +3,7 @@ import calls { Seen }
 import test_tabs { BrowserTab, css }
 import server/scenarios { wait }
 import ./guests
-import ./helpers/actions { change_details, post_night, tell, to_tell }
+import ./helpers/actions { change_details, log_invitation, post_night, tell, to_tell }
 import ./helpers/party { Party, friday_party, invite_new }
 import ./helpers/times { evening, friday, saturday, sunday }
 import ./main { play }
@@ -132,6 +132,42 @@ test "Told is stopped once if someone else's Undo has changed what its guest las
   })
 }
 
+test "Told's stop follows the greeter to another screen, and a reload forgets it"
+    with scenarios, test_tabs {
+  play(() => {
+    party = friday_party()
+    party.move_to(saturday)
+    tab = party.ann.open_tab("/")
+    party.move_to(sunday)
+    wait(5s)
+    expect tab.has_text(css("#to-tell"), "Now: Sunday")
+    for target in ["See who to invite", "Invited (4)"] { tab.click(target) }
+    expect not party.is_told_by(tab, "Rosa")
+    expect party.is_told_by(tab, "Rosa")
+    tab.reload()
+    expect party.is_told_by(tab, "Ida")
+  })
+}
+
+test "a change to one night doesn't stop the same guest's Told for another"
+    with scenarios, test_tabs {
+  play(() => {
+    party = friday_party()
+    later = Party { ..party, night: post_night(party.olga, evening(12), ["saturn"]) }
+    log_invitation(party.ann, later.night, party.rosa)
+    later.move_to(evening(13))
+    party.move_to(saturday)
+    tab = party.ann.open_tab("/")
+    expect tab.texts(css("#to-tell h3")) == ["Rosa", "Ida", "Sam", "Rosa"]
+
+    party.move_to(sunday)
+    wait(5s)
+    tab.click(css("#to-tell li:last-child button", text: "Told"))
+    expect later.invitation(party.rosa).heard_start == evening(13)
+    expect not party.is_told_by(tab, "Rosa")
+  })
+}
+
 type Step =
   | move_on
   | move_back
@@ -194,17 +230,23 @@ test "Told is stopped exactly if it has had another night beside it, since a sto
 
 // ## Undo and replies
 
+// Olga tells Rosa of Sunday, while Ann's Invited list still has her own Told of Saturday.
+fn Party.overtake_told(self) -> BrowserTab {
+  @move_to(saturday)
+  tell(@ann, "Rosa")
+  tab = @invited_list(@ann)
+  @move_to(sunday)
+  tell(@olga, "Rosa")
+  wait(5s)
+  expect tab.has_text(css("#invited"), "Told by Olga")
+  tab
+}
+
 test "Undo is stopped once if someone else's Told came while its row was on the screen"
     with scenarios, test_tabs {
   play(() => {
     party = friday_party()
-    party.move_to(saturday)
-    tell(party.ann, "Rosa")
-    tab = party.invited_list(party.ann)
-    party.move_to(sunday)
-    tell(party.olga, "Rosa")
-    wait(5s)
-    expect tab.has_text(css("#invited"), "Told by Olga")
+    tab = party.overtake_told()
     for heard in [sunday, saturday] {
       tab.click("Undo Told: Rosa")
       expect party.invitation(party.rosa).heard_start == heard
@@ -214,8 +256,8 @@ test "Undo is stopped once if someone else's Told came while its row was on the 
 
 type Meanwhile = nothing | long_wait | undone_first
 
-// Olga tells Rosa of Sunday, while Ann's Invited list still has her own Told of Saturday.
-fn Party.overtake_told(self, meanwhile: Meanwhile) -> BrowserTab {
+// The same for Rosa and Ida, and Ann then gets past the stop on Ida's reply.
+fn Party.overtake_two_tolds(self, meanwhile: Meanwhile) -> BrowserTab {
   @move_to(saturday)
   for name in ["Rosa", "Ida"] { tell(@ann, name) }
   tab = @invited_list(@ann)
@@ -235,7 +277,7 @@ test "Undo is stopped once after someone else's Told, whatever came in between"
     with scenarios, test_tabs {
   play(() => {
     party = friday_party()
-    tab = party.overtake_told(each(Meanwhile.all))
+    tab = party.overtake_two_tolds(each(Meanwhile.all))
     for is_undone in [false, true] {
       tab.click("Undo Told: Rosa")
       expect to_tell(party.ann).has("Rosa") == is_undone
@@ -247,10 +289,42 @@ test "a reply is stopped once after someone else told of another start, whatever
     with scenarios, test_tabs {
   play(() => {
     party = friday_party()
-    tab = party.overtake_told(each(Meanwhile.all))
+    tab = party.overtake_two_tolds(each(Meanwhile.all))
     for reply in [Reply.awaited, :coming] {
       tab.click("Rosa: Coming")
       expect party.invitation(party.rosa).reply == reply
+    }
+  })
+}
+
+test "Undo and a reply each have a stop of their own, which a double tap doesn't get past"
+    with scenarios, test_tabs {
+  play(() => {
+    party = friday_party()
+    tab = party.overtake_told()
+    tab.double_click("Undo Told: Rosa")
+    expect party.invitation(party.rosa).told?.by_name == "Olga"
+    tab.double_click("Rosa: Coming")
+    expect party.invitation(party.rosa).reply is :awaited
+    tab.click("Rosa: Coming")
+    expect party.invitation(party.rosa).reply is :coming
+  })
+}
+
+test "neither Undo nor a reply is stopped once the greeter has been to another screen"
+    with scenarios, test_tabs {
+  is_undo = each(false, true)
+  play(() => {
+    party = friday_party()
+    tab = party.overtake_told()
+    tab.click("Sky list")
+    tab.back()
+    tab.click(if is_undo { "Undo Told: Rosa" } else { "Rosa: Coming" })
+    rosa = party.invitation(party.rosa)
+    if is_undo {
+      expect (rosa.heard_start, rosa.told?.by_name) == (saturday, "Ann")
+    } else {
+      expect rosa.reply is :coming
     }
   })
 }
