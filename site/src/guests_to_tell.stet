@@ -12,27 +12,17 @@ pub view GuestsToTell(notices: [Notice], me: Me) {
   var writing: Notice? = none
   var logged: Logged? = none
 
-  fn tell(notice: Notice) {
-    @logged = none
-    telling = await stops.log_told(notice)
-    @logged = telling.map(it => Logged { name: notice.name, telling: it })
-  }
-
   if not notices.is_empty() {
     <section id="to-tell">
       <h2>"Guests to tell"</h2>
       <ul class="people">
         for notice in notices key "{notice.change.night_id} {notice.change.newcomer_id}" {
-          <li>
-            <div class="summary">
-              <h3><a href="/newcomers/{notice.change.newcomer_id}">{notice.name}</a></h3>
-              <ChangeSummary change={notice.change}/>
-              if me.is_organizer {
-                <small class="muted greeter">"Invited by {notice.by_name}"</small>
-              }
-            </div>
-            <TellButtons notice={notice} on.write={@writing = notice} on.tell={await tell(notice)}/>
-          </li>
+          <ToTellRow
+            notice={notice}
+            names_greeter={me.is_organizer}
+            on.write={@writing = notice}
+            on.log={@logged = value}
+          />
         }
       </ul>
     </section>
@@ -43,6 +33,28 @@ pub view GuestsToTell(notices: [Notice], me: Me) {
   if @writing is some(opened) {
     <ChangeDialog opened={opened} notices={notices} sender={me.name} on.close={@writing = none}/>
   }
+}
+
+// `on.log` is given none when Told is pressed, and then the Told, if that changed anything.
+view ToTellRow(notice: Notice, names_greeter: Bool, on.write, on.log: Logged?) {
+  live row = stops.guest_row(to_tell: notice)
+
+  fn tell() {
+    on.log(none)
+    telling = await @row.tell(notice)
+    await on.log(telling.map(it => Logged { name: notice.name, telling: it }))
+  }
+
+  <li>
+    <div class="summary">
+      <h3><a href="/newcomers/{notice.change.newcomer_id}">{notice.name}</a></h3>
+      <ChangeSummary change={notice.change}/>
+      if names_greeter {
+        <small class="muted greeter">"Invited by {notice.by_name}"</small>
+      }
+    </div>
+    <TellButtons name={notice.name} on.write={on.write()} on.tell={await tell()}/>
+  </li>
 }
 
 view LoggedLine(logged: Logged, on.undone) {
@@ -70,17 +82,9 @@ pub view ChangeSummary(change: Change) {
   </div>
 }
 
-pub view TellButtons(notice: Notice, on.write, on.tell) {
-  task watch {
-    restart on notice, stops.refusals
-
-    stops.note_shown(notice)
-  }
-
+pub view TellButtons(name: Str, on.write, on.tell) {
   <div class="row">
-    <button aria-label="Write to {notice.name}" on.click={on.write()}>"Write"</button>
-    <StoppableButton aria-label="Told: {notice.name}" on.press={await on.tell()}>
-      "Told"
-    </StoppableButton>
+    <button aria-label="Write to {name}" on.click={on.write()}>"Write"</button>
+    <StoppableButton aria-label="Told: {name}" on.press={await on.tell()}>"Told"</StoppableButton>
   </div>
 }

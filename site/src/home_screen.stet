@@ -12,6 +12,7 @@ import ./layout { Shell }
 import ./membership_parts { MembershipButtons, stage_story }
 import ./night_parts { NightTargets, PhaseBadge, day_name, particulars }
 import ./person_parts { PersonSummary }
+import ./stops
 
 view HomeScreen() at "/" in Shell {
   live me = await Server.account.me()
@@ -123,14 +124,24 @@ view UnansweredList(unanswered: [Unanswered]) {
     <h2>"Your invitations with no reply"</h2>
     <ul class="people">
       for item in unanswered key "{item.invited.night_id} {item.invited.newcomer_id}" {
-        <li>
-          <div class="summary">
-            <h3><a href="/newcomers/{item.invited.newcomer_id}">{item.name}</a></h3>
-            <small class="muted">"For {day_name(item.starts)}"</small>
-          </div>
-          <ReplyButtons name={item.name} invited={item.invited}/>
-        </li>
+        <UnansweredRow item={item}/>
       }
     </ul>
   </section>
+}
+
+view UnansweredRow(item: Unanswered) {
+  live row = stops.guest_row(invited: item.invited)
+
+  <li>
+    <div class="summary">
+      <h3><a href="/newcomers/{item.invited.newcomer_id}">{item.name}</a></h3>
+      <small class="muted">"For {day_name(item.starts)}"</small>
+    </div>
+    <ReplyButtons
+      name={item.name}
+      chosen={item.invited.reply}
+      on.reply={await @row.log_reply(item.invited, value)}
+    />
+  </li>
 }

@@ -1,12 +1,12 @@
 // Who has been invited to a night, and what they said.
-import calls { Seen }
+import calls
 import locale
 import widgets/dialog
 import ../../src/guests { Guest }
 import ../../src/invitations { Invited }
 import ../../src/nights { NightCard }
 import ../../src/rows { Reply }
-import ../../src/telling { Notice, Telling }
+import ../../src/telling { Notice }
 import ./guests_to_tell { ChangeSummary, TellButtons }
 import ./person_parts { PersonSummary }
 import ./stops { StoppableButton }
@@ -68,23 +68,7 @@ view InvitedRow(
 ) {
   live name = guest.person.name
   live decision = calls.deciding_on(invited)
-
-  // Someone else's Told may take the place of the one that they mean to undo.
-  live latest_told = stops.watching(guest.undoable)
-  var own_changes = 0
-
-  fn tell(due: Notice) {
-    _ = await stops.log_told(due)
-    @latest_told.start_afresh()
-    @own_changes += 1
-  }
-
-  fn undo(telling: Telling) {
-    // allow(unchecked-edit): `stop_or` checks it
-    await @latest_told.stop_or(() => await stops.undo_told(Seen.of(telling)))
-    @latest_told.start_afresh()
-    @own_changes += 1
-  }
+  live row = stops.guest_row(to_tell: notice, undoable: guest.undoable, invited: invited)
 
   action take_back() {
     skip if running
@@ -111,7 +95,7 @@ view InvitedRow(
               <StoppableButton
                 class="link"
                 aria-label="Undo Told: {@name}"
-                on.press={await undo(telling)}
+                on.press={await @row.undo(telling)}
               >
                 "Undo"
               </StoppableButton>
@@ -135,30 +119,29 @@ view InvitedRow(
       if notice is some(due) {
         <ChangeSummary change={due.change}/>
         if due.may_tell {
-          <TellButtons notice={due} on.write={on.write_of_change(due)} on.tell={await tell(due)}/>
+          <TellButtons
+            name={@name}
+            on.write={on.write_of_change(due)}
+            on.tell={_ = await @row.tell(due)}
+          />
         }
       }
     </PersonSummary>
-    <ReplyButtons key={@own_changes} name={@name} invited={invited}/>
+    <ReplyButtons
+      name={@name}
+      chosen={invited.reply}
+      on.reply={await @row.log_reply(invited, value)}
+    />
   </li>
 }
 
-pub view ReplyButtons(name: Str, invited: Invited) {
-  live start = stops.watching(some(invited.heard_start))
-
-  fn save(reply: Reply) {
-    Invited { night_id, newcomer_id, heard_start, .. } = invited
-
-    // allow(unchecked-edit): `stop_or` checks it
-    await Server.invitations.set_reply(night_id, newcomer_id, reply, Seen.of(heard_start))
-  }
-
+pub view ReplyButtons(name: Str, chosen: Reply, on.reply: Reply) {
   <div class="segmented" role="group" aria-label="{name}'s reply">
     for reply in Reply.all {
       <StoppableButton
         aria-label="{name}: {reply_label(reply)}"
-        aria-pressed={reply == invited.reply}
-        on.press={await @start.stop_or(() => await save(reply))}
+        aria-pressed={reply == chosen}
+        on.press={await on.reply(reply)}
       >
         {reply_label(reply)}
       </StoppableButton>

@@ -1,13 +1,123 @@
-// Stops a press, once, if its row has changed since the greeter may have read it. They're often
-// away meanwhile, sending their message. `calls.deciding_on` won't do, since it forgets a change
-// that's ten minutes old, or whose button has left the screen.
+// Stops a press, once, if its guest's row has changed since the greeter may have read it. They're
+// often away meanwhile, sending their message. `calls.deciding_on` won't do, since it forgets a
+// change that's ten minutes old, or whose button has left the screen.
+//
+// Each press has a Watch on what it goes by. If that has changed, the press is stopped and the
+// Watch starts afresh. It also does so if the server refuses the press because of a change, since
+// that counts as the stop. The presses differ only in this:
+//
+//   Press   Goes by                         Is watched until   Also starts afresh after
+//   Told    the night, and what they heard  the page reloads   anyone's Told for that guest
+//   Undo    their latest Told               the row goes       the row's own Told or Undo
+//   Reply   the start that they heard       the row goes       the row's own Told or Undo
+//
+// A view that draws a guest's row makes one `guest_row`, and has each StoppableButton call that.
 import calls { CallError, Seen }
-import ../../src/rows { News }
-import ../../src/telling { Change, Notice, Telling }
+import ../../src/invitations { Invited }
+import ../../src/rows { News, Reply }
+import ../../src/telling { Notice, Telling }
 
-fn stop_press() {
-  reason = "That wasn't saved, because this has changed since you opened it."
-  fail calls.invalid("{reason} Please check it and try again.").with_code("stopped")
+// The first value that was shown, and whether another has been since. None doesn't count as one.
+type Watch<T: Owned + Copy + Equal> { first: T? = none, has_changed: Bool = false }
+
+fn Watch.see<T: Owned + Copy + Equal>(edit self, shown: T?) {
+  if @first is none { @first = shown }
+  if shown is not none and shown != @first { @has_changed = true }
+}
+
+// Told goes by two things. A change to what they heard is no surprise after this page's own Undo.
+type ToldWatch {
+  heard_at: Moment,
+  night: Watch<News> = Watch {},
+  heard: Watch<News> = Watch {},
+  was_undone_here: Bool = false,
+}
+
+// By night and newcomer. They're kept here so as to outlast the row, and its screen.
+var told_watches = Map<(Text, Text), ToldWatch>()
+
+fn key_of(guest: Notice) -> (Text, Text) { (guest.change.night_id, guest.change.newcomer_id) }
+
+fn see_for_told(guest: Notice) {
+  fresh = ToldWatch { heard_at: guest.heard_at }
+  edit watch = @told_watches.get_or_insert(key_of(guest), fresh)
+  if guest.heard_at > watch.heard_at { watch = fresh }
+  watch.night.see(guest.change.current)
+  watch.heard.see(guest.change.heard)
+}
+
+fn stop_or<R>(has_changed: Bool, start_afresh: fn(), save: fn() -> R fails CallError) -> R {
+  if has_changed {
+    start_afresh()
+    reason = "That wasn't saved, because this has changed since you opened it."
+    fail calls.invalid("{reason} Please check it and try again.").with_code("stopped")
+  }
+
+  await save() catch error {
+    if error.code == "changed_elsewhere" { start_afresh() }
+    fail error
+  }
+}
+
+// It's given whatever the row shows: `to_tell` for Told, `undoable` for Undo, and `invited` for a
+// reply.
+pub helper guest_row(to_tell: Notice? = none, undoable: Telling? = none, invited: Invited? = none) {
+  var undo_watch = Watch<Telling> {}
+  var reply_watch = Watch<Moment> {}
+  live is_told_watched = to_tell is some(guest) and @told_watches.has(key_of(guest))
+
+  // A Watch that has started afresh is shown the row again.
+  task look {
+    restart on to_tell, undoable, invited, @is_told_watched, @undo_watch, @reply_watch
+
+    if to_tell is some(guest) and guest.may_tell { see_for_told(guest) }
+    @undo_watch.see(undoable)
+    @reply_watch.see(invited?.heard_start)
+  }
+
+  fn excuse_own_change() { (@undo_watch, @reply_watch) = (Watch {}, Watch {}) }
+
+  pub fn tell(guest: Notice) -> Telling? {
+    see_for_told(guest)
+    watch = @told_watches[key_of(guest)]
+    told = await stop_or(
+      watch.night.has_changed or (watch.heard.has_changed and not watch.was_undone_here),
+      () => { @told_watches.swap_remove(key_of(guest)) },
+      // allow(unchecked-edit): `stop_or` checks it
+      () => await Server.telling.log_told(Seen.of(guest.change)),
+    )
+
+    excuse_own_change()
+    told
+  }
+
+  pub fn undo(told: Telling) {
+    await stop_or(
+      @undo_watch.has_changed,
+      () => @undo_watch = Watch {},
+      // allow(unchecked-edit): `stop_or` checks it
+      () => await undo_told(Seen.of(told)),
+    )
+    excuse_own_change()
+  }
+
+  pub fn log_reply(shown: Invited, reply: Reply) {
+    Invited { night_id, newcomer_id, heard_start, .. } = shown
+    await stop_or(
+      @reply_watch.has_changed,
+      () => @reply_watch = Watch {},
+      // allow(unchecked-edit): `stop_or` checks it
+      () => await Server.invitations.set_reply(night_id, newcomer_id, reply, Seen.of(heard_start)),
+    )
+  }
+}
+
+// The first screen's Undo isn't in a row and has no stop, so it calls this itself.
+pub fn undo_told(shown: Seen<Telling>) {
+  await Server.telling.undo_told(shown)
+  if edit @told_watches.get((shown.value.night_id, shown.value.newcomer_id)) is some(watch) {
+    watch.was_undone_here = true
+  }
 }
 
 // A stop puts a new button in this one's place, so that the page drops the rest of a double tap.
@@ -25,82 +135,4 @@ pub view StoppableButton(children: view(), on.press, ...button) {
   >
     children()
   </button>
-}
-
-// Watches one value for as long as its view is drawn, passing over any time when there's none.
-pub helper watching<T: Owned + Copy + Equal>(shown: T?) {
-  var first: T? = none
-  var has_changed = false
-
-  task watch {
-    restart on shown, @first
-
-    if @first is none { @first = shown }
-    if shown is not none and shown != @first { @has_changed = true }
-  }
-
-  // For a change that the greeter has made, or has just been told of.
-  pub fn start_afresh() { (@first, @has_changed) = (none, false) }
-
-  pub fn stop_or(save: fn() fails CallError) {
-    if @has_changed {
-      start_afresh()
-      stop_press()
-    }
-
-    await save() catch error {
-      if error.code == "changed_elsewhere" { start_afresh() }
-      fail error
-    }
-  }
-}
-
-// A guest's row as this page first showed it, since they were last told or Told was last stopped.
-// `heard` is none once this page's own Undo has changed it, which is no surprise.
-data FirstShown { heard_at: Moment, heard: News?, current: News, has_changed: Bool = false }
-
-fn FirstShown.new(notice: Notice) -> FirstShown {
-  Change { heard, current, .. } = notice.change
-  FirstShown { heard_at: notice.heard_at, heard, current }
-}
-
-// By night and newcomer. These outlast the row, and its screen.
-var first_shown = Map<(Text, Text), FirstShown>()
-
-pub fn note_shown(notice: Notice) {
-  Change { night_id, newcomer_id, current, .. } = notice.change
-  edit first = @first_shown.get_or_insert((night_id, newcomer_id), FirstShown(notice))
-  if notice.heard_at > first.heard_at { first = FirstShown(notice) }
-  if current != first.current { first.has_changed = true }
-}
-
-// The rows are noted again whenever this goes up.
-pub var refusals = 0
-
-pub fn log_told(notice: Notice) -> Telling? {
-  note_shown(notice)
-  Change { night_id, newcomer_id, heard, .. } = notice.change
-  first = @first_shown[(night_id, newcomer_id)]
-  if first.has_changed or (first.heard else heard) != heard {
-    @first_shown[(night_id, newcomer_id)] = FirstShown(notice)
-    stop_press()
-  }
-
-  // allow(unchecked-edit): it was checked just above
-  await Server.telling.log_told(Seen.of(notice.change)) catch error {
-    // The server has stopped it, so the change that comes with its answer needs no second stop.
-    if error.code == "changed_elsewhere" {
-      @first_shown.swap_remove((night_id, newcomer_id))
-      @refusals += 1
-    }
-
-    fail error
-  }
-}
-
-pub fn undo_told(shown: Seen<Telling>) {
-  await Server.telling.undo_told(shown)
-  if edit @first_shown.get((shown.value.night_id, shown.value.newcomer_id)) is some(first) {
-    first.heard = none
-  }
 }
