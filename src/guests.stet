@@ -6,7 +6,7 @@ import ./invitations { Invited }
 import ./people { Person }
 import ./ranking
 import ./state { State }
-import ./telling { Telling }
+import ./telling { UndoableTold }
 import ./wishes
 
 // Someone who was invited, or came, or both.
@@ -15,7 +15,7 @@ pub data Guest {
   invited: Invited?,
   is_my_guest: Bool,
   may_take_back: Bool,
-  undoable: Telling?,  // The Told that this user may undo.
+  undoable: UndoableTold?,  // The Told that this user may undo.
   did_come: Bool,
 }
 

@@ -7,7 +7,7 @@ import ./rows { Invitation, News, Reply, Stamp, TakenBack }
 import ./state { State }
 
 // Who last told a guest of a change, and when.
-pub data Told { by_name: Text, at: Moment }
+pub data ToldBy { by_name: Text, at: Moment }
 
 // An invitation as the page shows it.
 pub data Invited {
@@ -18,7 +18,7 @@ pub data Invited {
   reply: Reply,  // The one that counts.
   said: Reply,   // It differs from `reply` if it's out of date.
   heard_start: Moment,
-  told: Told?,
+  told: ToldBy?,
 }
 
 pub fn Invited.new(
@@ -37,7 +37,7 @@ pub fn Invited.new(
     reply: if saved.is_out_of_date(night) { :awaited } else { saved.reply },
     said: saved.reply,
     heard_start: saved.last_heard(night).starts,
-    told: saved.told.map(it => Told { by_name: account.name_of(db, it.by), at: it.at }),
+    told: saved.told.map(it => ToldBy { by_name: account.name_of(db, it.by), at: it.at }),
   }
 }
 

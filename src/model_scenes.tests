@@ -19,14 +19,14 @@ import ./outcomes
 import ./overview
 import ./rows { Name, News, Reply, Standing }
 import ./targets
-import ./telling { Change, Telling }
+import ./telling { UnheardChange, UndoableTold }
 
 // `ids` keeps the id of someone who has been removed, as a screen that's behind would.
 data RealClub {
   clients: List<TestClient>,
   night_ids: List<Text>,
   ids: Map<Who, Text> = Map(),
-  tellings: Map<(Slot, Who), List<Telling>> = Map(),  // The latest is first.
+  tolds: Map<(Slot, Who), List<UndoableTold>> = Map(),  // The latest is first.
 }
 
 fn moment(minutes: Int) -> Moment { scene_start + 1m * minutes }
@@ -86,14 +86,14 @@ fn RealClub.take_step(edit self, actor: Actor, step: Step) {
       heard = client.send(Server.telling.at_night(card.id)).notices
           .first_where(it => it.change.newcomer_id == @id(who))?.change.heard
         else current
-      shown = Change { night_id: card.id, newcomer_id: @id(who), heard, current }
+      shown = UnheardChange { night_id: card.id, newcomer_id: @id(who), heard, current }
       if client.send(Server.telling.log_told(Seen.of(shown))) is some(told) {
-        @tellings.get_or_insert((slot, who), []).insert(0, told)
+        @tolds.get_or_insert((slot, who), []).insert(0, told)
       }
     }
     :undo(slot, who, is_latest) => {
-      shown = @tellings.get((slot, who))?.get(if is_latest { 0 } else { 1 })
-        else Telling { night_id: @night(slot), newcomer_id: @id(who), id: "never" }
+      shown = @tolds.get((slot, who))?.get(if is_latest { 0 } else { 1 })
+        else UndoableTold { night_id: @night(slot), newcomer_id: @id(who), id: "never" }
       client.send(Server.telling.undo_told(Seen.of(shown)))
     }
   }
@@ -168,7 +168,7 @@ fn news(heard: Heard) -> News {
 fn RealClub.expect_telling(self, model: Model) {
   for actor in Actor.all {
     expect @clients[Int(actor)].send(Server.telling.list()).map(it => it.change)
-      == model.to_tell(actor).map(((slot, who)) => Change {
+      == model.to_tell(actor).map(((slot, who)) => UnheardChange {
         night_id: @night(slot),
         newcomer_id: @id(who),
         heard: news(model.nights[Int(slot)].heard[who]),
@@ -190,7 +190,7 @@ fn RealClub.expect_telling(self, model: Model) {
       expect invited.told?.by_name == night.told_by.get(who).map(it => name_of(it))
       expect invited.heard_start == moment(night.heard[who].starts)
       may_undo = night.way_back.has(who) and night.invited[who].0 is :ann
-      expect guest.undoable == if may_undo { some(@tellings[(slot, who)][0]) } else { none }
+      expect guest.undoable == if may_undo { some(@tolds[(slot, who)][0]) } else { none }
     }
 
     off = ModelNight { ..night, outcome: :called_off }

@@ -17,7 +17,7 @@ import ./people { Status }
 import ./rows { Reply, Standing }
 import ./state { State }
 import ./targets { TargetDetails }
-import ./telling { Change, Telling }
+import ./telling { UndoableTold, UnheardChange }
 
 // Every export that reads or changes the club's rows, with its arguments. Add a case for a new one.
 pub type Call =
@@ -53,9 +53,9 @@ pub type Call =
   | correct_target(id: Text, change: Edit<TargetDetails>)
   | to_tell
   | to_tell_at(night_id: Text)
-  | log_told(Seen<Change>)
+  | log_told(Seen<UnheardChange>)
   | undone(night_id: Text, newcomer_id: Text)
-  | undo_told(Seen<Telling>)
+  | undo_told(Seen<UndoableTold>)
 
 fn make(call: Call, user: User, edit db: State, edit tx: Tx, now: Now) {
   match call {

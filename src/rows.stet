@@ -122,12 +122,12 @@ pub data Visit { logged: Stamp }
 
 pub type Reply = awaited | coming | cannot_come
 
-// What a Told replaced, which Undo puts back.
-pub data BeforeTold { heard: News, told: Stamp?, reply: Reply }
+// A guest as they were just before a Told, which Undo puts back.
+pub data GuestSnapshot { heard: News, told: Stamp?, reply: Reply }
 
-// The id tells it from any other Told, even one by the same person at the same moment. `before` is
-// none once it has been undone.
-pub data LatestTold { id: Text, before: BeforeTold? }
+// What's saved for undoing a guest's latest Told. The id tells it from any other Told, even one by
+// the same person at the same moment. `before` is none once it has been undone.
+pub data SavedUndo { id: Text, before: GuestSnapshot? }
 
 pub data Invitation {
   made: Stamp,
@@ -135,7 +135,7 @@ pub data Invitation {
   had_reply: Bool = false,  // An earlier reply was logged, since `reply` can be cleared.
   heard: News? = none,  // It's none if an earlier release saved the row, so call `last_heard`.
   told: Stamp? = none,  // Who last told them of a change.
-  latest_told: LatestTold? = none,  // It's none too if an earlier release logged that.
+  latest_told: SavedUndo? = none,  // It's none too if an earlier release logged that.
 }
 
 pub fn Invitation.last_heard(self, night: Night) -> News { @heard else night.first_news }

@@ -6,7 +6,7 @@ import ../share/names
 import ../share/sky
 import ./people
 import ./roles { Role }
-import ./rows { BeforeTold, Invitation, LatestTold, Newcomer, Night, Profile, Stamp }
+import ./rows { GuestSnapshot, Invitation, Newcomer, Night, Profile, SavedUndo, Stamp }
 import ./state { State }
 import ./wishes
 
@@ -253,18 +253,18 @@ pub fn guests_hear_only_when_told(before: State, after: State, tx: Tx) -> Bool {
     was = old_row else return is_current and edited.told is none
     (edited.heard, edited.told) == (was.heard, was.told)
       or ((is_organizer(tx) or was.made.by == tx.user_id)
-        and (undone(was, edited) is not none
+        and (restored_by_undo(was, edited) is not none
           or (is_current and edited.told == Stamp { by: tx.user_id, at: tx.now })))
   })
 }
 
 // If this edit takes back the latest Told, and uses up its Undo, returns what that Told replaced.
-fn undone(was: Invitation, edited: Invitation) -> BeforeTold? {
+fn restored_by_undo(was: Invitation, edited: Invitation) -> GuestSnapshot? {
   latest = try was.latest_told
   earlier = try latest.before
   is_undo = edited.heard == earlier.heard
     and edited.told == earlier.told
-    and edited.latest_told == LatestTold { id: latest.id, before: none }
+    and edited.latest_told == SavedUndo { id: latest.id, before: none }
   if is_undo { earlier } else { none }
 }
 
@@ -273,14 +273,14 @@ pub fn tolds_save_what_they_replace(before: State, after: State) -> Bool {
   after.invitations.all_changes(before.invitations, (key, old_row, new_row) => {
     edited = new_row else return true
     was = old_row else return edited.latest_told is none
-    if undone(was, edited) is not none { return true }
+    if restored_by_undo(was, edited) is not none { return true }
     if (edited.heard, edited.told) == (was.heard, was.told) {
       return edited.latest_told == was.latest_told
     }
 
     night = after.nights.get(key.0) else return false
     edited.latest_told?.before
-      == BeforeTold { heard: was.last_heard(night), told: was.told, reply: was.reply }
+      == GuestSnapshot { heard: was.last_heard(night), told: was.told, reply: was.reply }
   })
 }
 
@@ -292,7 +292,7 @@ pub fn keeps_replies_to_their_start(before: State, after: State) -> Bool {
     (some(was), some(edited)) = (old_row, new_row) else return true
     night = after.nights.get(key.0) else return false
     known = was.last_heard(night)
-    if undone(was, edited) is some(earlier) {
+    if restored_by_undo(was, edited) is some(earlier) {
       stays =
         earlier.heard.starts == known.starts and (earlier.heard.is_on or earlier.reply is :awaited)
       return edited.reply == if stays { was.reply } else { earlier.reply }

@@ -1,7 +1,9 @@
 // These tests break each rule on purpose. The mutations never do, so nothing else would notice if a
 // rule were weakened or removed.
 import ./access
-import ./rows { BeforeTold, LatestTold, Membership, News, Outcome, Reply, Stamp, Standing, Wishes }
+import ./rows {
+  GuestSnapshot, Membership, News, Outcome, Reply, SavedUndo, Stamp, Standing, Wishes,
+}
 
 const crab = AddedTarget { name: "Crab Nebula", kind: :nebula }
 
@@ -360,8 +362,8 @@ fn after_a_move(invitation: Invitation) -> State {
 }
 
 // What a Told saves of a guest who hadn't been told before.
-fn first_told(heard: News, reply: Reply) -> LatestTold {
-  LatestTold { id: "first", before: BeforeTold { heard, told: none, reply } }
+fn first_told(heard: News, reply: Reply) -> SavedUndo {
+  SavedUndo { id: "first", before: GuestSnapshot { heard, told: none, reply } }
 }
 
 test "what a guest has heard changes only when their greeter or an organizer tells them" {
@@ -413,16 +415,16 @@ test "a Told saves what it replaced, and nothing else does" {
     told: by_ann,
   }
 
-  replaced = BeforeTold { heard: as_posted, told: by_ann, reply: :coming }
+  replaced = GuestSnapshot { heard: as_posted, told: by_ann, reply: :coming }
   saved = each(
     none,
     some(replaced),
-    some(BeforeTold { ..replaced, heard: as_moved }),
-    some(BeforeTold { ..replaced, told: none }),
-    some(BeforeTold { ..replaced, reply: :awaited }),
+    some(GuestSnapshot { ..replaced, heard: as_moved }),
+    some(GuestSnapshot { ..replaced, told: none }),
+    some(GuestSnapshot { ..replaced, reply: :awaited }),
   )
 
-  (before, latest_told) = (after_a_move(first), LatestTold { id: "second", before: saved })
+  (before, latest_told) = (after_a_move(first), SavedUndo { id: "second", before: saved })
   told = Invitation { ..first, reply: :awaited, heard: as_moved, told: by_bo, latest_told }
   expect is_allowed_from(before, :greeter, db => db.invitations.put(("next", "ida"), told))
     == (saved == replaced)
@@ -434,16 +436,17 @@ test "a Told saves what it replaced, and nothing else does" {
 }
 
 // Ann has told Ida of the move.
-fn told_of_move(made: Stamp, reply: Reply, before: BeforeTold?) -> Invitation {
-  latest_told = LatestTold { id: "first", before }
+fn told_of_move(made: Stamp, reply: Reply, before: GuestSnapshot?) -> Invitation {
+  latest_told = SavedUndo { id: "first", before }
   Invitation { made, reply, had_reply: true, heard: as_moved, told: by_ann, latest_told }
 }
 
-const used_up = LatestTold { id: "first", before: none }
+const used_up = SavedUndo { id: "first", before: none }
 
 test "Undo is by a guest's greeter or an organizer, puts back what was saved, and is used up" {
   (role, made) = (each(Role.greeter, Role.organizer), each(by_ann, by_bo))
-  told = told_of_move(made, :awaited, BeforeTold { heard: as_posted, told: none, reply: :awaited })
+  told =
+    told_of_move(made, :awaited, GuestSnapshot { heard: as_posted, told: none, reply: :awaited })
   undone = Invitation { ..told, heard: as_posted, told: none, latest_told: used_up }
   expect is_allowed_from(
     after_a_move(told),
@@ -475,7 +478,7 @@ test "Undo brings back a cleared reply, carries none to another start, and other
     (News { ..as_moved, place: "Pier" }, since),
   )
 
-  told = told_of_move(by_bo, since, BeforeTold { heard, told: none, reply: first })
+  told = told_of_move(by_bo, since, GuestSnapshot { heard, told: none, reply: first })
   undone = Invitation { ..told, reply, heard, told: none, latest_told: used_up }
   expect is_allowed_from(
     after_a_move(told),

@@ -8,15 +8,15 @@ import ../share/names
 import ./access { Greeter }
 import ./account
 import ./roles { Role }
-import ./rows { BeforeTold, LatestTold, News, Night, Reply, Stamp }
+import ./rows { GuestSnapshot, News, Night, Reply, SavedUndo, Stamp }
 import ./state { State }
 
 // What one guest last heard, and what's true now.
-pub data Change { night_id: Text, newcomer_id: Text, heard: News, current: News }
+pub data UnheardChange { night_id: Text, newcomer_id: Text, heard: News, current: News }
 
 // A guest who needs telling.
-pub data Notice {
-  change: Change,
+pub data GuestToTell {
+  change: UnheardChange,
   name: Text,
   email: Email?,
   phone: Text?,
@@ -29,7 +29,7 @@ pub data Notice {
 }
 
 // "Guests to tell": a greeter's own, or everyone's for an organizer.
-export query list(user: User, db: State, now: Now) -> List<Notice> {
+export query list(user: User, db: State, now: Now) -> List<GuestToTell> {
   // It has everyone who needs telling and is theirs to tell, and nobody else.
   claim if succeeds {
     every night_id: Text {
@@ -60,12 +60,12 @@ export query list(user: User, db: State, now: Now) -> List<Notice> {
     every it in result { db.newcomers.row(it.change.newcomer_id)?.may_contact == true }
   }
 
-  all = all_notices(db, access.as_greeter(user), now)
+  all = everyone_to_tell(db, access.as_greeter(user), now)
   most_urgent_first(all.filter(it => it.may_tell))
 }
 
 // A night that's long over counts too, since a guest may have heard that it's still to come.
-fn all_notices(db: State, greeter: Greeter, now: Moment) -> List<Notice> {
+fn everyone_to_tell(db: State, greeter: Greeter, now: Moment) -> List<GuestToTell> {
   claim if succeeds {
     every it in result { is_right(db, greeter, now, it) }
   }
@@ -79,7 +79,7 @@ fn all_notices(db: State, greeter: Greeter, now: Moment) -> List<Notice> {
   }
 
   night_ids = access.night_ids(db, greeter)
-  var found = List<Notice>()
+  var found = List<GuestToTell>()
   for done, night_id in night_ids {
     invariant every it in found { is_right(db, greeter, now, it) }
     invariant every i in 0..done {
@@ -88,13 +88,13 @@ fn all_notices(db: State, greeter: Greeter, now: Moment) -> List<Notice> {
       }
     }
 
-    found.append(notices(db, greeter, now, night_id))
+    found.append(guests_to_tell(db, greeter, now, night_id))
   }
 
   found
 }
 
-fn most_urgent_first(listed: [Notice]) -> List<Notice> {
+fn most_urgent_first(listed: [GuestToTell]) -> List<GuestToTell> {
   claim is_permutation(result, listed)
 
   listed.sorted_by(
@@ -106,11 +106,12 @@ fn most_urgent_first(listed: [Notice]) -> List<Notice> {
   )
 }
 
-// `if_called_off` is how many guests would need telling then.
-pub data ToTell { notices: List<Notice>, if_called_off: Int }
+// `if_called_off` is how many guests would need telling then. Renaming `notices` would change
+// what's sent, and pages that are open would be refused.
+pub data ToTellAtNight { notices: List<GuestToTell>, if_called_off: Int }
 
 // Everyone who needs telling about one night, whoever invited them.
-export query at_night(user: User, db: State, now: Now, night_id: Text) -> ToTell {
+export query at_night(user: User, db: State, now: Now, night_id: Text) -> ToTellAtNight {
   claim if succeeds {
     every id: Text {
       is_due(db, now, night_id, id) == any it in result.notices { it.change.newcomer_id == id }
@@ -123,18 +124,23 @@ export query at_night(user: User, db: State, now: Now, night_id: Text) -> ToTell
 
   greeter = access.as_greeter(user)
   off = Night { ..access.night(db, greeter, night_id), outcome: :called_off }
-  ToTell {
-    notices: notices(db, greeter, now, night_id),
+  ToTellAtNight {
+    notices: guests_to_tell(db, greeter, now, night_id),
     if_called_off: access.invitee_ids(db, greeter, night_id)
       .count(id => needs_telling(db, greeter, now, night_id, off, id)),
   }
 }
 
-// Names one Told, for undoing it.
-pub data Telling { night_id: Text, newcomer_id: Text, id: Text }
+// Names one Told, so that Undo can say which it means.
+pub data UndoableTold { night_id: Text, newcomer_id: Text, id: Text }
 
 // Logs that a guest has heard the night as it now stands. Returns none if that changed nothing.
-export mutation log_told(user: User, edit db: State, edit tx: Tx, shown: Seen<Change>) -> Telling? {
+export mutation log_told(
+  user: User,
+  edit db: State,
+  edit tx: Tx,
+  shown: Seen<UnheardChange>,
+) -> UndoableTold? {
   spec key = (shown.value.night_id, shown.value.newcomer_id)
   spec was_due = is_due(old db, (old tx).now, key.0, key.1)
   spec may_log = access.is_let_in(user) and is_theirs(old db, user, key.0, key.1)
@@ -145,7 +151,7 @@ export mutation log_told(user: User, edit db: State, edit tx: Tx, shown: Seen<Ch
   claim if was_due { succeeds == (may_log and is_true_to(old db, shown.value)) }
   claim if not was_due { db.invitations.row(key) == (old db).invitations.row(key) }
   claim if succeeds and was_due and (old db).invitations.row(key) is some(was) {
-    Change { heard, current, .. } = shown.value
+    UnheardChange { heard, current, .. } = shown.value
     starts_afresh = current.is_on and (not heard.is_on or heard.starts != current.starts)
     db.invitations.row(key) is some(saved)
       and saved.heard == current
@@ -161,43 +167,43 @@ export mutation log_told(user: User, edit db: State, edit tx: Tx, shown: Seen<Ch
   claim if succeeds and was_due { result is not none }
 
   greeter = access.as_greeter(user)
-  Change { night_id, newcomer_id, .. } = shown.value
+  UnheardChange { night_id, newcomer_id, .. } = shown.value
   var invitation = access.invitation(db, greeter, night_id, newcomer_id)
   if not access.may_tell(greeter, invitation) {
     fail calls.forbidden("Only their greeter or an organizer can log them as told.")
   }
 
   night = access.night(db, greeter, night_id)
-  change = Change { ..shown.value, current: night.news() }
+  change = UnheardChange { ..shown.value, current: night.news() }
   shown.check_unchanged(change, "The night has changed again. Tell them how it stands now.")
   if not needs_telling(db, greeter, tx.now, night_id, night, newcomer_id) { return none }
 
   // The night may have been changed, and changed back, and someone else told them in between.
   shown.check_unchanged(
-    Change { ..change, heard: invitation.last_heard(night) },
+    UnheardChange { ..change, heard: invitation.last_heard(night) },
     "They've heard something else meanwhile. Tell them how it stands now.",
   )
 
-  before = BeforeTold {
+  before = GuestSnapshot {
     heard: invitation.last_heard(night),
     told: invitation.told,
     reply: invitation.reply,
   }
 
   id = tx.new_id()
-  invitation.latest_told = LatestTold { id, before }
+  invitation.latest_told = SavedUndo { id, before }
   if invitation.is_out_of_date(night) { invitation.set_reply(:awaited) }
   invitation.heard = night.news()
   invitation.told = Stamp { by: user.id, at: tx.now }
   db.invitations.put((night_id, newcomer_id), invitation)
-  Telling { night_id, newcomer_id, id }
+  UndoableTold { night_id, newcomer_id, id }
 }
 
-pub fn undoable(db: State, greeter: Greeter, night_id: Str, newcomer_id: Str) -> Telling? {
+pub fn undoable(db: State, greeter: Greeter, night_id: Str, newcomer_id: Str) -> UndoableTold? {
   saved = try access.find_invitation(db, greeter, night_id, newcomer_id)
   latest = try saved.latest_told
   if latest.before is none or not access.may_tell(greeter, saved) { return none }
-  Telling { night_id, newcomer_id, id: latest.id }
+  UndoableTold { night_id, newcomer_id, id: latest.id }
 }
 
 // The id of a guest's latest Told, if that has been undone.
@@ -208,7 +214,7 @@ export query undone(user: User, db: State, night_id: Text, newcomer_id: Text) ->
 }
 
 // Takes back a guest's latest Told.
-export mutation undo_told(user: User, edit db: State, shown: Seen<Telling>) {
+export mutation undo_told(user: User, edit db: State, shown: Seen<UndoableTold>) {
   spec key = (shown.value.night_id, shown.value.newcomer_id)
   spec may_undo = access.is_let_in(user) and is_theirs(old db, user, key.0, key.1)
 
@@ -234,7 +240,7 @@ export mutation undo_told(user: User, edit db: State, shown: Seen<Telling>) {
   }
 
   greeter = access.as_greeter(user)
-  Telling { night_id, newcomer_id, .. } = shown.value
+  UndoableTold { night_id, newcomer_id, .. } = shown.value
   var invitation = access.invitation(db, greeter, night_id, newcomer_id)
   if not access.may_tell(greeter, invitation) {
     fail calls.forbidden("Only their greeter or an organizer can undo a Told.")
@@ -242,10 +248,10 @@ export mutation undo_told(user: User, edit db: State, shown: Seen<Telling>) {
 
   // With none, they've been invited afresh since.
   latest = copy invitation.latest_told
-  LatestTold { id, before } =
+  SavedUndo { id, before } =
     latest else fail calls.not_found("That invitation has been taken back.")
   shown.check_unchanged(
-    Telling { night_id, newcomer_id, id },
+    UndoableTold { night_id, newcomer_id, id },
     "They've been logged as told again since, so that Told can't be undone.",
   )
   earlier = before else fail calls.invalid("That Told has already been undone.")
@@ -257,7 +263,7 @@ export mutation undo_told(user: User, edit db: State, shown: Seen<Telling>) {
   if was_cleared or earlier.heard.starts != heard.starts { invitation.set_reply(earlier.reply) }
   invitation.heard = earlier.heard
   invitation.told = earlier.told
-  invitation.latest_told = LatestTold { id, before: none }
+  invitation.latest_told = SavedUndo { id, before: none }
   db.invitations.put((night_id, newcomer_id), invitation)
 }
 
@@ -268,11 +274,11 @@ pub fn undo_reverses_told(
   undoer: User,
   edit db: State,
   edit tx: Tx,
-  shown: Seen<Change>,
+  shown: Seen<UnheardChange>,
 ) -> ProofOnly<Bool> fails nothing {
   claim result
 
-  Change { night_id, newcomer_id, .. } = shown.value
+  UnheardChange { night_id, newcomer_id, .. } = shown.value
   night = db.nights.get(night_id) else return proof_only(true)
   was = db.invitations.get((night_id, newcomer_id)) else return proof_only(true)
   may_undo = undoer.role >= Role.organizer.rank()
@@ -288,7 +294,7 @@ pub fn undo_reverses_told(
   )
 }
 
-fn notices(db: State, greeter: Greeter, now: Moment, night_id: Str) -> List<Notice> {
+fn guests_to_tell(db: State, greeter: Greeter, now: Moment, night_id: Str) -> List<GuestToTell> {
   claim if succeeds {
     every it in result {
       it.change.night_id == night_id and is_right(db, greeter, now, it)
@@ -304,21 +310,26 @@ fn notices(db: State, greeter: Greeter, now: Moment, night_id: Str) -> List<Noti
   night = access.night(db, greeter, night_id)
   access.invitee_ids(db, greeter, night_id)
     .filter(id => needs_telling(db, greeter, now, night_id, night, id))
-    .map(id => notice(db, greeter, now, night_id, night, id))
+    .map(id => guest_to_tell(db, greeter, now, night_id, night, id))
 }
 
-fn notice(
+fn guest_to_tell(
   db: State,
   greeter: Greeter,
   now: Moment,
   night_id: Str,
   night: Night,
   newcomer_id: Str,
-) -> Notice {
+) -> GuestToTell {
   saved = access.invitation(db, greeter, night_id, newcomer_id)
   profile = access.profile(db, greeter, newcomer_id)
-  Notice {
-    change: Change { night_id, newcomer_id, heard: saved.last_heard(night), current: night.news() },
+  GuestToTell {
+    change: UnheardChange {
+      night_id,
+      newcomer_id,
+      heard: saved.last_heard(night),
+      current: night.news(),
+    },
     name: profile.name,
     email: profile.email,
     phone: profile.phone,
@@ -366,16 +377,16 @@ spec fn is_due(db: State, now: Moment, night_id: Str, id: Str) -> Bool {
 }
 
 // A guest's latest Told, unless it has been undone or is from an earlier release.
-pub spec fn open_to_undo(db: State, night_id: Str, newcomer_id: Str) -> Telling? {
+pub spec fn open_to_undo(db: State, night_id: Str, newcomer_id: Str) -> UndoableTold? {
   latest = try db.invitations.row((night_id, newcomer_id))?.latest_told
-  if latest.before is none { none } else { Telling { night_id, newcomer_id, id: latest.id } }
+  if latest.before is none { none } else { UndoableTold { night_id, newcomer_id, id: latest.id } }
 }
 
 pub spec fn is_theirs(db: State, user: User, night_id: Str, id: Str) -> Bool {
   user.role >= Role.organizer.rank() or db.invitations.row((night_id, id))?.made.by == user.id
 }
 
-spec fn is_true_to(db: State, change: Change) -> Bool {
+spec fn is_true_to(db: State, change: UnheardChange) -> Bool {
   db.nights.row(change.night_id) is some(night)
     and db.invitations.row((change.night_id, change.newcomer_id)) is some(saved)
     and change.heard == (saved.heard else night.first_news)
@@ -383,14 +394,14 @@ spec fn is_true_to(db: State, change: Change) -> Bool {
     and change.current.is_on == (night.outcome is not :called_off)
 }
 
-spec fn is_right(db: State, greeter: Greeter, now: Moment, listed: Notice) -> Bool {
+spec fn is_right(db: State, greeter: Greeter, now: Moment, listed: GuestToTell) -> Bool {
   key = (listed.change.night_id, listed.change.newcomer_id)
   is_due(db, now, key.0, key.1)
     and is_true_to(db, listed.change)
     and listed.may_tell == (greeter.is_organizer or db.invitations.row(key)?.made.by == greeter.id)
 }
 
-spec fn has_guest(listed: [Notice], night_id: Str, id: Str) -> Bool {
+spec fn has_guest(listed: [GuestToTell], night_id: Str, id: Str) -> Bool {
   any it in listed {
     it.change.night_id == night_id and it.change.newcomer_id == id
   }

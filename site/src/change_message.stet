@@ -1,24 +1,24 @@
 // The message that tells a guest that their night has moved, or is off, or is back on.
 import ../../src/newcomers
 import ../../src/nights
-import ../../src/telling { Change, Notice }
+import ../../src/telling { GuestToTell, UnheardChange }
 import ./message_dialog { Message, MessageDialog }
 import ./night_parts { day_and_time, day_name, time_and_place }
 import ./rewording { Rewording, Situation }
 
 // A guest knows the night by the day that they last heard.
-fn subject(notice: Notice) -> Text {
-  Change { heard, current, .. } = notice.change
+fn subject(guest: GuestToTell) -> Text {
+  UnheardChange { heard, current, .. } = guest.change
   match (heard.is_on, current.is_on) {
     (_, false) => "Our night on {day_name(heard.starts)} is off"
-    _ if notice.is_held => "Our observing night has already been held"
+    _ if guest.is_held => "Our observing night has already been held"
     (false, _) => "Our night is back on, on {day_name(current.starts)}"
     else => "Our night on {day_name(heard.starts)} has moved"
   }
 }
 
-fn what_changed(change: Change) -> Text {
-  Change { heard, current, .. } = change
+fn what_changed(change: UnheardChange) -> Text {
+  UnheardChange { heard, current, .. } = change
   (was, is_now) = (day_and_time(heard.starts), day_and_time(current.starts))
   if not current.is_on {
     "I'm sorry, but our observing night on {was} is off."
@@ -33,19 +33,19 @@ fn what_changed(change: Change) -> Text {
   }
 }
 
-fn first_draft(notice: Notice, sender: Str) -> Text {
-  closing = if notice.is_held {
+fn first_draft(guest: GuestToTell, sender: Str) -> Text {
+  closing = if guest.is_held {
     "I'm sorry, but it has already been held.\n"
-  } else if notice.is_out_of_date {
+  } else if guest.is_out_of_date {
     "Can you come?\n"
   } else {
     ""
   }
 
-  "Hi {notice.name},\n\n{what_changed(notice.change)}\n\n{closing}{sender}"
+  "Hi {guest.name},\n\n{what_changed(guest.change)}\n\n{closing}{sender}"
 }
 
-fn is_same_guest(one: Change, other: Change) -> Bool {
+fn is_same_guest(one: UnheardChange, other: UnheardChange) -> Bool {
   one.night_id == other.night_id and one.newcomer_id == other.newcomer_id
 }
 
@@ -53,10 +53,10 @@ fn is_same_guest(one: Change, other: Change) -> Bool {
 // change gets a fresh draft. These outlast the dialog, which a stray tap can close.
 var rewordings = Map<(Text, Text, Moment), Rewording>()
 
-// `opened` is the row whose Write was pressed. Its guest may leave `notices` while this is open.
-pub view ChangeDialog(opened: Notice, notices: [Notice], sender: Str, on.close) {
-  live listed = notices.first_where(it => it.may_tell and is_same_guest(it.change, opened.change))
-  live notice = @listed else opened
+// `opened` is the row whose Write was pressed. Its guest may leave `to_tell` while this is open.
+pub view ChangeDialog(opened: GuestToTell, to_tell: [GuestToTell], sender: Str, on.close) {
+  live listed = to_tell.first_where(it => it.may_tell and is_same_guest(it.change, opened.change))
+  live guest = @listed else opened
   live person = Server.newcomers.one(opened.change.newcomer_id)
   live topic = (opened.change.night_id, opened.change.newcomer_id, opened.heard_at)
   live own = @rewordings.get(@topic)
@@ -81,11 +81,11 @@ pub view ChangeDialog(opened: Notice, notices: [Notice], sender: Str, on.close) 
 
   <MessageDialog
     message={Message {
-      name: @notice.name,
-      email: @notice.email,
-      phone: @notice.phone,
-      subject: subject(@notice),
-      body: @own?.text else first_draft(@notice, sender),
+      name: @guest.name,
+      email: @guest.email,
+      phone: @guest.phone,
+      subject: subject(@guest),
+      body: @own?.text else first_draft(@guest, sender),
     }}
     hint="Once you've sent it, press Told."
     objection={objection}

@@ -27,7 +27,7 @@ view HomeScreen() at "/" in Shell {
   for night in @agenda.to_report {
     <ReportReminder night={night} is_organizer={@me.is_organizer}/>
   }
-  <GuestsToTell notices={@to_tell} me={@me}/>
+  <GuestsToTell to_tell={@to_tell} me={@me}/>
   if @agenda.next is some(night) {
     <NextNight night={night}/>
   } else {

@@ -6,7 +6,7 @@ import ../../src/guests { Guest }
 import ../../src/invitations { Invited }
 import ../../src/nights { NightCard }
 import ../../src/rows { Reply }
-import ../../src/telling { Notice }
+import ../../src/telling { GuestToTell }
 import ./guests_to_tell { ChangeSummary, TellButtons }
 import ./person_parts { PersonSummary }
 import ./stops { StoppableButton }
@@ -26,12 +26,12 @@ pub fn their_reply(invited: Invited) -> Text {
 pub view InvitedList(
   night: NightCard,
   guests: [Guest],
-  notices: [Notice],
+  to_tell: [GuestToTell],
   on.write: Text,
-  on.write_of_change: Notice,
+  on.write_of_change: GuestToTell,
 ) {
   live replies = guests.filter_map(guest => guest.invited?.reply)
-  live notice_for = Map.of(notices, it => (it.change.newcomer_id, it))
+  live to_tell_by_id = Map.of(to_tell, it => (it.change.newcomer_id, it))
 
   if @replies.is_empty() {
     <p class="empty">"Nobody has been invited."</p>
@@ -50,7 +50,7 @@ pub view InvitedList(
         night={night}
         guest={guest}
         invited={invited}
-        notice={@notice_for.get(guest.person.id)}
+        to_tell={@to_tell_by_id.get(guest.person.id)}
         on.write={on.write(guest.person.id)}
         on.write_of_change={on.write_of_change(value)}
       />
@@ -62,13 +62,13 @@ view InvitedRow(
   night: NightCard,
   guest: Guest,
   invited: Invited,
-  notice: Notice?,
+  to_tell: GuestToTell?,
   on.write,
-  on.write_of_change: Notice,
+  on.write_of_change: GuestToTell,
 ) {
   live name = guest.person.name
   live decision = calls.deciding_on(invited)
-  live row = stops.guest_row(to_tell: notice, undoable: guest.undoable, invited: invited)
+  live row = stops.guest_row(to_tell: to_tell, undoable: guest.undoable, invited: invited)
 
   action take_back() {
     skip if running
@@ -91,11 +91,11 @@ view InvitedRow(
               "Told by {told.by_name} on {locale.moment_date(told.at, :month_and_day)} "
               "at {locale.moment_time(told.at)}"
             </span>
-            if guest.undoable is some(telling) {
+            if guest.undoable is some(undoable) {
               <StoppableButton
                 class="link"
                 aria-label="Undo Told: {@name}"
-                on.press={await @row.undo(telling)}
+                on.press={await @row.undo(undoable)}
               >
                 "Undo"
               </StoppableButton>
@@ -105,7 +105,7 @@ view InvitedRow(
         if invited.said != invited.reply { <span class="badge">{their_reply(invited)}</span> }
         if not guest.person.may_contact {
           <span class="badge danger">"Asked not to be contacted"</span>
-        } else if notice is not none {
+        } else if to_tell is not none {
           <span class="badge warning">"Needs telling"</span>
         } else if guest.is_my_guest and night.takes_invitations {
           <button class="link" aria-label="Write to {@name}" on.click={on.write()}>"Write"</button>
@@ -116,7 +116,7 @@ view InvitedRow(
           </button>
         }
       </div>
-      if notice is some(due) {
+      if to_tell is some(due) {
         <ChangeSummary change={due.change}/>
         if due.may_tell {
           <TellButtons

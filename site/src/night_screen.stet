@@ -4,7 +4,7 @@ import ../../src/account
 import ../../src/guests
 import ../../src/invitations
 import ../../src/nights { NightCard }
-import ../../src/telling { Notice }
+import ../../src/telling { GuestToTell }
 import ./change_message { ChangeDialog }
 import ./check_in { CheckIn }
 import ./invitation_message { InvitationDialog }
@@ -31,7 +31,7 @@ view NightScreen(id: Text, edit tab: Tab? = none) at "/nights/{id}" in Shell {
   }
 
   var writing_to: Text? = none
-  var writing_of_change: Notice? = none
+  var writing_of_change: GuestToTell? = none
 
   <title>{day_name(@night.plan.starts)}</title>
   <NightHeader
@@ -69,7 +69,7 @@ view NightScreen(id: Text, edit tab: Tab? = none) at "/nights/{id}" in Shell {
       :invited => <InvitedList
         night={@night}
         guests={@guests}
-        notices={@to_tell.notices}
+        to_tell={@to_tell.notices}
         on.write={@writing_to = value}
         on.write_of_change={@writing_of_change = value}
       />
@@ -88,7 +88,7 @@ view NightScreen(id: Text, edit tab: Tab? = none) at "/nights/{id}" in Shell {
   if @writing_of_change is some(opened) {
     <ChangeDialog
       opened={opened}
-      notices={@to_tell.notices}
+      to_tell={@to_tell.notices}
       sender={@me.name}
       on.close={@writing_of_change = none}
     />

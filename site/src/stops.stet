@@ -15,7 +15,7 @@
 import calls { CallError, Seen }
 import ../../src/invitations { Invited }
 import ../../src/rows { News, Reply }
-import ../../src/telling { Notice, Telling }
+import ../../src/telling { GuestToTell, UndoableTold }
 
 // The first value that was shown, and whether another has been since. None doesn't count as one.
 type Watch<T: Owned + Copy + Equal> { first: T? = none, has_changed: Bool = false }
@@ -36,9 +36,9 @@ type ToldWatch {
 // By night and newcomer. They're kept here so as to outlast the row, and its screen.
 var told_watches = Map<(Text, Text), ToldWatch>()
 
-fn key_of(guest: Notice) -> (Text, Text) { (guest.change.night_id, guest.change.newcomer_id) }
+fn key_of(guest: GuestToTell) -> (Text, Text) { (guest.change.night_id, guest.change.newcomer_id) }
 
-fn see_for_told(guest: Notice) {
+fn see_for_told(guest: GuestToTell) {
   fresh = ToldWatch { heard_at: guest.heard_at }
   edit watch = @told_watches.get_or_insert(key_of(guest), fresh)
   if guest.heard_at > watch.heard_at { watch = fresh }
@@ -61,8 +61,12 @@ fn stop_or<R>(has_changed: Bool, start_afresh: fn(), save: fn() -> R fails CallE
 
 // It's given whatever the row shows: `to_tell` for Told, `undoable` for Undo, and `invited` for a
 // reply.
-pub helper guest_row(to_tell: Notice? = none, undoable: Telling? = none, invited: Invited? = none) {
-  var undo_watch = Watch<Telling> {}
+pub helper guest_row(
+  to_tell: GuestToTell? = none,
+  undoable: UndoableTold? = none,
+  invited: Invited? = none,
+) {
+  var undo_watch = Watch<UndoableTold> {}
   var reply_watch = Watch<Moment> {}
   live is_told_watched = to_tell is some(guest) and @told_watches.has(key_of(guest))
 
@@ -77,7 +81,7 @@ pub helper guest_row(to_tell: Notice? = none, undoable: Telling? = none, invited
 
   fn excuse_own_change() { (@undo_watch, @reply_watch) = (Watch {}, Watch {}) }
 
-  pub fn tell(guest: Notice) -> Telling? {
+  pub fn tell(guest: GuestToTell) -> UndoableTold? {
     see_for_told(guest)
     watch = @told_watches[key_of(guest)]
     told = await stop_or(
@@ -91,7 +95,7 @@ pub helper guest_row(to_tell: Notice? = none, undoable: Telling? = none, invited
     told
   }
 
-  pub fn undo(told: Telling) {
+  pub fn undo(told: UndoableTold) {
     await stop_or(
       @undo_watch.has_changed,
       () => @undo_watch = Watch {},
@@ -113,7 +117,7 @@ pub helper guest_row(to_tell: Notice? = none, undoable: Telling? = none, invited
 }
 
 // The first screen's Undo isn't in a row and has no stop, so it calls this itself.
-pub fn undo_told(shown: Seen<Telling>) {
+pub fn undo_told(shown: Seen<UndoableTold>) {
   await Server.telling.undo_told(shown)
   if edit @told_watches.get((shown.value.night_id, shown.value.newcomer_id)) is some(watch) {
     watch.was_undone_here = true

@@ -9,7 +9,7 @@ import ../newcomers { Details }
 import ../nights { Plan }
 import ../outcomes { Report }
 import ../rows { Name, Place, Reply, Standing }
-import ../telling { Change }
+import ../telling { UnheardChange }
 
 // ## Newcomers
 
@@ -103,7 +103,7 @@ pub fn to_tell(client: TestClient) -> List<Text> {
 }
 
 // What this person's first screen shows of a guest.
-pub fn change_for(client: TestClient, name: Str) -> Seen<Change> {
+pub fn change_for(client: TestClient, name: Str) -> Seen<UnheardChange> {
   listed = client.send(Server.telling.list()).first_where(it => it.name == name)
   Seen.of((listed else panic("{name} doesn't need telling")).change)
 }

@@ -11,15 +11,17 @@ import ../invitations
 import ../main { play }
 import ../overview
 import ../rows { News, Reply }
-import ../telling { Telling }
+import ../telling { UndoableTold }
 
 // Tells a guest, and returns what the teller's Undo would send.
-fn undoable_tell(client: TestClient, name: Str) -> Seen<Telling> {
+fn undoable_tell(client: TestClient, name: Str) -> Seen<UndoableTold> {
   told = client.send(Server.telling.log_told(change_for(client, name)))
   Seen.of(told else panic("{name} needed telling"))
 }
 
-fn undo(client: TestClient, shown: Seen<Telling>) { client.send(Server.telling.undo_told(shown)) }
+fn undo(client: TestClient, shown: Seen<UndoableTold>) {
+  client.send(Server.telling.undo_told(shown))
+}
 
 fn logged_line(tab: BrowserTab) -> Text { tab.texts(css("#logged")).join("") }
 
