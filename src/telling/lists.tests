@@ -13,7 +13,6 @@ import ../invitations
 import ../main { play }
 import ../newcomers
 import ../team
-import ../telling
 
 test "the first screen lists who to tell above the next night, unless there's nobody"
     with scenarios, test_tabs {

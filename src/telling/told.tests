@@ -8,7 +8,6 @@ import ../helpers/races { race_statuses }
 import ../helpers/times { friday, saturday, sunday }
 import ../main { play }
 import ../nights { Plan }
-import ../telling
 
 test "Told takes a guest off every list, whatever the network does" with scenarios, test_tabs {
   play(() => {

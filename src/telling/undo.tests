@@ -11,7 +11,6 @@ import ../invitations
 import ../main { play }
 import ../overview
 import ../rows { News, Reply }
-import ../telling { UndoableTold }
 
 // Tells a guest, and returns what the teller's Undo would send.
 fn undoable_tell(client: TestClient, name: Str) -> Seen<UndoableTold> {
