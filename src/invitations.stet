@@ -1,9 +1,10 @@
 // Invitations. A greeter logs one before they send it, so that nobody else sends a second.
 import calls { Seen }
 import server/backend { Tx, User }
+import ../share/situation { News }
 import ./access { Greeter }
 import ./account
-import ./rows { Invitation, News, Reply, Stamp, TakenBack }
+import ./rows { Invitation, Reply, Stamp, TakenBack }
 import ./state { State }
 
 // Who last told a guest of a change, and when.

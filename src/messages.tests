@@ -5,6 +5,7 @@ import email { Email }
 import sim
 import test_tabs { BrowserTab, css }
 import server/scenarios { wait }
+import ../share/situation { News }
 import ./helpers/accounts { greeter, organizer }
 import ./helpers/actions {
   call_night_off, change_details, change_plan, hold_night, log_invitation, plan_for, post_night,
@@ -16,7 +17,6 @@ import ./helpers/times { an_hour_ago, days_ago, evening, friday, saturday, sunda
 import ./main { play }
 import ./newcomers
 import ./nights
-import ./rows { News }
 
 fn warnings(tab: BrowserTab) -> List<Text> { tab.texts(css("dialog [role=alert]")) }
 

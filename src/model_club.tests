@@ -1,7 +1,8 @@
 // A plain model of the club, written from NOTES.md. It calls none of the server's code, so that a
 // mistake there isn't made here too. model_scenes.tests compares the two.
+import ../share/situation { Place }
 import ./people { Stage }
-import ./rows { Outcome, Place, Reply, Standing }
+import ./rows { Outcome, Reply, Standing }
 
 pub type Actor = boss | ann | bo
 pub type Who = ida | kai | lev

@@ -2,6 +2,7 @@
 import calls { Seen }
 import sim
 import server/scenarios { TestClient, kill, start, wait }
+import ../share/situation { News }
 import ./attendance
 import ./guests
 import ./helpers/accounts { greeter, organizer }
@@ -17,7 +18,7 @@ import ./newcomers { Details }
 import ./nights
 import ./outcomes
 import ./overview
-import ./rows { Name, News, Reply, Standing }
+import ./rows { Name, Reply, Standing }
 import ./targets
 import ./telling { UnheardChange, UndoableTold }
 

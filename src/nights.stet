@@ -2,15 +2,14 @@
 import calls { Edit }
 import server/backend { Now, Tx, User }
 import ../share/names
+import ../share/situation { News, Phase, Place }
 import ../share/sky { Target }
 import ./access { Greeter }
 import ./outcomes { Report }
-import ./rows { News, Night, Note, Place, PlannedTargets }
+import ./rows { Night, Note, PlannedTargets }
 import ./state { State }
 
 pub data Plan { starts: Moment, place: Place, note: Note, planned: List<Text> }
-
-pub type Phase = upcoming | under_way | awaiting_report | reported | called_off
 
 // `is_ahead` is true of a night that was called off, too, until its time has passed.
 pub data NightCard {
@@ -29,7 +28,7 @@ pub fn Plan.new(night: Night) -> Plan {
   Plan { starts: night.starts, place: night.place, note: night.note, planned: night.planned }
 }
 
-fn phase_of(night: Night, now: Moment) -> Phase {
+pub fn phase_of(night: Night, now: Moment) -> Phase {
   match night.outcome {
     :called_off => :called_off
     :reported(_) => :reported

@@ -1,6 +1,7 @@
 // The rows that the server saves. A form shows the message that follows each `where`.
 import email { Email }
 import server/store
+import ../share/situation { News, Place }
 import ../share/sky { Kind }
 
 pub type Name = Text
@@ -18,15 +19,9 @@ pub data AddedTarget { name: TargetName, kind: Kind }
 
 // ## Nights
 
-pub type Place = Text
-  where not it.is_blank() and it.char_count() <= 100, "Enter a place of up to 100 characters."
-
 pub type PlannedTargets = List<Text> where it.size >= 1
 
 pub type Outcome = pending | called_off | reported(seen: List<Text>)
-
-// What a guest has to know about a night.
-pub data News { starts: Moment, place: Place, is_on: Bool }
 
 pub data Night {
   starts: Moment,

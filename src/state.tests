@@ -1,9 +1,8 @@
 // These tests break each rule on purpose. The mutations never do, so nothing else would notice if a
 // rule were weakened or removed.
+import ../share/situation { News }
 import ./access
-import ./rows {
-  GuestSnapshot, Membership, News, Outcome, Reply, SavedUndo, Stamp, Standing, Wishes,
-}
+import ./rows { GuestSnapshot, Membership, Outcome, Reply, SavedUndo, Stamp, Standing, Wishes }
 
 const crab = AddedTarget { name: "Crab Nebula", kind: :nebula }
 

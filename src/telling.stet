@@ -13,10 +13,12 @@ import calls { Seen }
 import email { Email }
 import server/backend { Now, Tx, User }
 import ../share/names
+import ../share/situation { News, Situation }
 import ./access { Greeter }
 import ./account
+import ./nights
 import ./roles { Role }
-import ./rows { GuestSnapshot, News, Night, Reply, SavedUndo, Stamp }
+import ./rows { GuestSnapshot, Night, Reply, SavedUndo, Stamp }
 import ./state { State }
 
 // The parts share this file's names and imports, and their exports are at its address.

@@ -1,5 +1,6 @@
 import test_tabs { css }
 import server/scenarios { TestClient }
+import ../share/situation { News }
 import ./attendance
 import ./helpers/accounts { organizer }
 import ./helpers/actions {
@@ -8,7 +9,7 @@ import ./helpers/actions {
 import ./helpers/times { days_ago, evening }
 import ./main { play }
 import ./newcomers
-import ./rows { News, Outcome }
+import ./rows { Outcome }
 
 fn met_dates(client: TestClient, id: Str) -> List<Moment?> {
   client.send(Server.newcomers.one(id)).wishes.map(wish => wish.met_at)

@@ -1,10 +1,11 @@
 // The message that tells a guest that their night has moved, or is off, or is back on.
+import ../../share/situation { Situation }
 import ../../src/newcomers
 import ../../src/nights
 import ../../src/telling { GuestToTell, UnheardChange }
 import ./message_dialog { Message, MessageDialog }
 import ./night_parts { day_and_time, day_name, time_and_place }
-import ./rewording { Rewording, Situation }
+import ./rewording { Rewording, situation_of }
 
 // A guest knows the night by the day that they last heard.
 fn subject(guest: GuestToTell) -> Text {
@@ -53,23 +54,24 @@ fn is_same_guest(one: UnheardChange, other: UnheardChange) -> Bool {
 // change gets a fresh draft. These outlast the dialog, which a stray tap can close.
 var rewordings = Map<(Text, Text, Moment), Rewording>()
 
-// `opened` is the row whose Write was pressed. Its guest may leave `to_tell` while this is open.
-pub view ChangeDialog(opened: GuestToTell, to_tell: [GuestToTell], sender: Str, on.close) {
+fn topic_of(guest: GuestToTell) -> (Text, Text, Moment) {
+  (guest.change.night_id, guest.change.newcomer_id, guest.heard_at)
+}
+
+// Follows the guest whose Write was pressed, who may leave `to_tell` while their message is open.
+helper following(opened: GuestToTell, to_tell: [GuestToTell]) {
   live listed = to_tell.first_where(it => it.may_tell and is_same_guest(it.change, opened.change))
-  live guest = @listed else opened
   live person = Server.newcomers.one(opened.change.newcomer_id)
-  live topic = (opened.change.night_id, opened.change.newcomer_id, opened.heard_at)
-  live own = @rewordings.get(@topic)
-
-  // Once they're off the list, `opened` no longer says how the night stands.
   live night = Server.nights.one(opened.change.night_id)
-  live situation = if @listed is some(due) {
-    some(Situation { news: due.change.current, is_held: due.is_held })
-  } else {
-    @night.map(card => Situation(card))
-  }
 
-  objection: Text? = if @person?.may_contact == false {
+  pub live guest = @listed else opened
+
+  // A row brings this with it, so it's known at once. The night's card is for once the row has
+  // gone.
+  pub live situation = @listed.map(it => Situation { news: it.change.current, is_held: it.is_held })
+    else @night.map(situation_of)
+
+  pub live objection: Text? = if @person?.may_contact == false {
     "They've asked not to be contacted."
   } else if @person.failure?.kind == :not_found {
     "They've been removed from the newcomers."
@@ -78,19 +80,26 @@ pub view ChangeDialog(opened: GuestToTell, to_tell: [GuestToTell], sender: Str, 
   } else {
     none
   }
+}
+
+pub view ChangeDialog(opened: GuestToTell, to_tell: [GuestToTell], sender: Str, on.close) {
+  live latest = following(opened, to_tell)
+  live own = @rewordings.get(topic_of(opened))
+
+  guest = @latest.guest
 
   <MessageDialog
     message={Message {
-      name: @guest.name,
-      email: @guest.email,
-      phone: @guest.phone,
-      subject: subject(@guest),
-      body: @own?.text else first_draft(@guest, sender),
+      name: guest.name,
+      email: guest.email,
+      phone: guest.phone,
+      subject: subject(guest),
+      body: @own?.text else first_draft(guest, sender),
     }}
     hint="Once you've sent it, press Told."
-    objection={objection}
-    warning={if @situation is some(current) { @own?.warning(current) } else { none }}
-    on.reword={@rewordings[@topic] = Rewording(@own, value, @situation)}
+    objection={@latest.objection}
+    warning={if @latest.situation is some(current) { @own?.warning(current) } else { none }}
+    on.reword={@rewordings[topic_of(opened)] = Rewording(@own, value, @latest.situation)}
     on.close={on.close()}
   />
 }

@@ -4,7 +4,7 @@ import ../../src/nights { NightCard }
 import ../../src/people { Person }
 import ./message_dialog { Message, MessageDialog }
 import ./night_parts { day_and_time, day_name }
-import ./rewording { Rewording, Situation }
+import ./rewording { Rewording, situation_of }
 
 fn first_draft(person: Person, night: NightCard, sender: Str) -> Text {
   hoped = person.wishes
@@ -47,8 +47,8 @@ pub view InvitationDialog(person: Person, night: NightCard, sender: Str, on.clos
     }}
     hint="The invitation is logged in your name, so nobody else will send one."
     objection={reason_not_to_write(person, night)}
-    warning={@own?.warning(Situation(night))}
-    on.reword={@rewordings[(night.id, person.id)] = Rewording(@own, value, Situation(night))}
+    warning={@own?.warning(situation_of(night))}
+    on.reword={@rewordings[(night.id, person.id)] = Rewording(@own, value, situation_of(night))}
     on.close={on.close()}
   />
 }

@@ -2,8 +2,8 @@
 import icons { Icon }
 import locale
 import ../../share/moon
+import ../../share/situation { News }
 import ../../src/nights { NightCard, Plan }
-import ../../src/rows { News }
 import ./target_pill { Mark, TargetPill }
 
 // Such as "Friday, March 5".

@@ -1,20 +1,10 @@
 // A greeter's own words for a message, which don't follow a change of plan as a draft does.
+import ../../share/situation { Situation }
 import ../../src/nights { NightCard }
-import ../../src/rows { News }
 import ./night_parts { time_and_place }
 
-// All about a night that a message may depend on.
-pub data Situation { news: News, is_held: Bool }
-
-pub fn Situation.new(night: NightCard) -> Situation {
-  Situation {
-    news: News {
-      starts: night.plan.starts,
-      place: night.plan.place,
-      is_on: night.phase is not :called_off,
-    },
-    is_held: night.phase is :awaiting_report | :reported,
-  }
+pub fn situation_of(night: NightCard) -> Situation {
+  Situation(night.plan.starts, night.plan.place, night.phase)
 }
 
 // `written_for` is how the night stood at every edit. It's none if that varied, or wasn't known,

@@ -13,8 +13,9 @@
 //
 // A view that draws a guest's row makes one `guest_row`, and has each StoppableButton call that.
 import calls { CallError, Seen }
+import ../../share/situation { News }
 import ../../src/invitations { Invited }
-import ../../src/rows { News, Reply }
+import ../../src/rows { Reply }
 import ../../src/telling { GuestToTell, UndoableTold }
 
 // The first value that was shown, and whether another has been since. None doesn't count as one.

@@ -1,6 +1,7 @@
 // What greeters and organizers do in a scene, by the calls that the page would make.
 import calls { Edit, Seen }
 import server/scenarios { TestClient }
+import ../../share/situation { Place }
 import ../attendance
 import ../guests
 import ../invitations { Invited }
@@ -8,7 +9,7 @@ import ../membership
 import ../newcomers { Details }
 import ../nights { Plan }
 import ../outcomes { Report }
-import ../rows { Name, Place, Reply, Standing }
+import ../rows { Name, Reply, Standing }
 import ../telling { UnheardChange }
 
 // ## Newcomers

@@ -135,13 +135,9 @@ fn guest_to_tell(
 ) -> GuestToTell {
   saved = access.invitation(db, greeter, night_id, newcomer_id)
   profile = access.profile(db, greeter, newcomer_id)
+  Situation { news, is_held } = Situation(night.starts, night.place, nights.phase_of(night, now))
   GuestToTell {
-    change: UnheardChange {
-      night_id,
-      newcomer_id,
-      heard: saved.last_heard(night),
-      current: night.news(),
-    },
+    change: UnheardChange { night_id, newcomer_id, heard: saved.last_heard(night), current: news },
     name: profile.name,
     email: profile.email,
     phone: profile.phone,
@@ -149,7 +145,7 @@ fn guest_to_tell(
     heard_at: (saved.told else saved.made).at,
     said: saved.reply,
     is_out_of_date: saved.is_out_of_date(night),
-    is_held: night.outcome is not :called_off and night.is_over(now),
+    is_held,
     may_tell: access.may_tell(greeter, saved),
   }
 }

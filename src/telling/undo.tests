@@ -2,6 +2,7 @@
 import calls { Seen }
 import test_tabs { BrowserTab, css }
 import server/scenarios { TestClient, kill, start, wait }
+import ../../share/situation { News }
 import ../guests
 import ../helpers/actions { change_for, log_invitation, log_reply, tell, to_tell }
 import ../helpers/party { Party, friday_party }
@@ -10,7 +11,7 @@ import ../helpers/times { friday, in_an_hour, saturday, sunday }
 import ../invitations
 import ../main { play }
 import ../overview
-import ../rows { News, Reply }
+import ../rows { Reply }
 
 // Tells a guest, and returns what the teller's Undo would send.
 fn undoable_tell(client: TestClient, name: Str) -> Seen<UndoableTold> {
