@@ -1,11 +1,14 @@
-// Who may see and do what. Queries and mutations get their rows from these functions, and don't
-// test the user themselves.
+// Who may see and do what. Queries and mutations read the club's rows through these functions, and
+// leave it to them to say what a user may do. These read rows for themselves:
+// - wishes.stet and `State.has_targets`, which the rules share, and so can't take a Greeter.
+// - The loops that remove a newcomer's rows, which read only the keys to remove.
+// - account.stet and team.stet, whose rows are about accounts.
 import calls
 import server/backend { User }
 import server/private_rows { Private }
 import ../share/sky { Target }
 import ./roles { Role }
-import ./rows { Invitation, Newcomer, Night, Profile }
+import ./rows { AddedTarget, Invitation, Newcomer, Night, Profile, Visit }
 import ./state { State }
 
 // A user who has been let in, as a greeter or an organizer. Only this module can make one, so
@@ -52,10 +55,16 @@ pub fn target(db: State, _: Greeter, id: Str) -> Target {
   sky.classic(id) else panic("a target is never removed")
 }
 
+pub fn added_target(db: State, _: Greeter, id: Str) -> AddedTarget {
+  db.targets.get(id) else fail calls.not_found("The club didn't add that target.")
+}
+
 pub fn night_ids(db: State, _: Greeter) -> List<Text> { db.nights.all().keys() }
 
-pub fn night(db: State, _: Greeter, id: Str) -> Night {
-  db.nights.get(id) else fail calls.not_found("There's no such night.")
+pub fn find_night(db: State, _: Greeter, id: Str) -> Night? { db.nights.get(id) }
+
+pub fn night(db: State, greeter: Greeter, id: Str) -> Night {
+  find_night(db, greeter, id) else fail calls.not_found("There's no such night.")
 }
 
 // Gives them in the order that they were recorded.
@@ -75,6 +84,8 @@ const unlisted = "That person isn't on the list. An organizer may have removed t
 const club = "club"
 
 pub fn for_the_club(take row: Profile) -> Private<Profile> { Private(club, row) }
+
+pub fn has_profile(db: State, _: Greeter, id: Str) -> Bool { db.profiles.has(id) }
 
 // No other code can look inside a profile, as main.stet claims.
 pub fn profile(db: State, _: Greeter, id: Str) -> Profile {
@@ -96,6 +107,14 @@ pub fn visitor_ids(db: State, _: Greeter, night_id: Str) -> List<Text> {
   }
 
   db.visits.all_with_key(it => it.night, night_id).keys().map(key => key.0)
+}
+
+pub fn visits_at(db: State, _: Greeter, night_id: Str) -> List<Visit> {
+  db.visits.all_with_key(it => it.night, night_id).values()
+}
+
+pub fn has_visitors(db: State, _: Greeter, night_id: Str) -> Bool {
+  db.visits.count_by(it => it.night, night_id) > 0
 }
 
 pub fn did_come(db: State, _: Greeter, night_id: Str, newcomer_id: Str) -> Bool {

@@ -44,6 +44,6 @@ pub fn check_in(edit db: State, greeter: Greeter, now: Moment, night_id: Str, ne
     fail calls.invalid("Check-in opens two hours before the night starts.")
   }
 
-  if db.visits.has((newcomer_id, night_id)) { return }
+  if access.did_come(db, greeter, night_id, newcomer_id) { return }
   db.visits.insert((newcomer_id, night_id), Visit { logged: Stamp { by: greeter.id, at: now } })
 }

@@ -89,7 +89,7 @@ fn check_can_invite(db: State, greeter: Greeter, now: Moment, night_id: Str, new
     fail calls.invalid("They've asked not to be contacted.")
   }
 
-  if db.invitations.get((night_id, newcomer_id)) is some(earlier) {
+  if access.find_invitation(db, greeter, night_id, newcomer_id) is some(earlier) {
     inviter = account.name_of(db, earlier.made.by)
     who: Text = if earlier.made.by == greeter.id { "You have" } else { "{inviter} has" }
     fail calls.invalid("{who} already invited them to this night.")

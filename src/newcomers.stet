@@ -279,7 +279,8 @@ fn check_name_is_free(db: State, greeter: Greeter, own_id: Str, name: Str) {
   }
 
   wanted = names.key(name)
-  if db.profiles.has(own_id) and names.key(access.profile(db, greeter, own_id).name) == wanted {
+  if access.has_profile(db, greeter, own_id)
+      and names.key(access.profile(db, greeter, own_id).name) == wanted {
     return
   }
 

@@ -82,10 +82,6 @@ export mutation post(user: User, edit db: State, edit tx: Tx, plan: Plan) -> Tex
   id
 }
 
-// From a check-in to the start. Any later would be another evening, with a sky that they didn't
-// see.
-const longest_delay = 6h
-
 export mutation change(user: User, edit db: State, now: Now, id: Text, plan: Edit<Plan>) -> Plan {
   // A change of plan never puts a night back on, or touches its report.
   claim every other: Text {
@@ -104,19 +100,37 @@ export mutation change(user: User, edit db: State, now: Now, id: Text, plan: Edi
   Plan { starts, place, note, .. } = typed
   if starts != saved.starts { check_start(starts, now) }
   changed = Night { ..saved, starts, place, note, planned: checked_targets(db, typed.planned) }
-  visits = db.visits.all_with_key(it => it.night, id).values()
-  is_too_late = starts != saved.starts and visits.any(it => starts > it.logged.at + longest_delay)
-  if is_too_late or (not visits.is_empty() and not changed.is_open_for_check_in(now)) {
-    fail calls.invalid("People came to this night. Post a new night instead.", field: "starts")
-  }
-
-  if changed.outcome is :reported(_) and now < starts {
-    fail calls.invalid("This night has a sky report. Post a new night instead.", field: "starts")
-  }
-
+  check_stays_open(db, organizer, now, id, changed)
+  if starts != saved.starts { check_same_evening(db, organizer, id, starts) }
+  check_report_is_past(now, changed)
   check_not_posted(db, organizer, id, starts, place)
   db.nights.put(id, changed)
   Plan(changed)
+}
+
+const people_came = "People came to this night. Post a new night instead."
+
+// Nobody may be left checked in at a night whose check-in hasn't opened.
+fn check_stays_open(db: State, organizer: Greeter, now: Moment, id: Str, changed: Night) {
+  if access.has_visitors(db, organizer, id) and not changed.is_open_for_check_in(now) {
+    fail calls.invalid(people_came, field: "starts")
+  }
+}
+
+// From a check-in to the start.
+const longest_delay = 6h
+
+// A start that's any later would be another evening, with a sky that they didn't see.
+fn check_same_evening(db: State, organizer: Greeter, id: Str, starts: Moment) {
+  if access.visits_at(db, organizer, id).any(it => starts > it.logged.at + longest_delay) {
+    fail calls.invalid(people_came, field: "starts")
+  }
+}
+
+fn check_report_is_past(now: Moment, changed: Night) {
+  if changed.outcome is :reported(_) and now < changed.starts {
+    fail calls.invalid("This night has a sky report. Post a new night instead.", field: "starts")
+  }
 }
 
 spec fn has_plan(night: Night, plan: Plan) -> Bool {
@@ -137,7 +151,9 @@ fn check_not_posted(db: State, organizer: Greeter, own_id: Str, starts: Moment, 
 
   wanted = names.key(place)
   alike = access.night_ids(db, organizer).filter(id => {
-    db.nights.get(id) is some(night) and night.starts == starts and names.key(night.place) == wanted
+    access.find_night(db, organizer, id) is some(night)
+      and night.starts == starts
+      and names.key(night.place) == wanted
   })
 
   if not alike.is_empty() and not alike.has(own_id) {

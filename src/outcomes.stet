@@ -50,10 +50,11 @@ export mutation withdraw_report(user: User, edit db: State, id: Text, shown: See
 }
 
 export mutation call_off(user: User, edit db: State, id: Text, shown: Seen<Plan>) {
-  var night = access.night(db, access.as_organizer(user, "call off a night"), id)
+  organizer = access.as_organizer(user, "call off a night")
+  var night = access.night(db, organizer, id)
   shown.check_unchanged(Plan(night))
   if night.outcome is :reported(_) { fail calls.invalid("That night already has a sky report.") }
-  if db.visits.count_by(it => it.night, id) > 0 {
+  if access.has_visitors(db, organizer, id) {
     fail calls.invalid(
       "People came to this night. Give it a sky report with nothing ticked instead."
     )

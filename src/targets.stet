@@ -49,7 +49,7 @@ export mutation correct(
   change: Edit<TargetDetails>,
 ) -> TargetDetails {
   organizer = access.as_organizer(user, "correct the sky list")
-  saved = db.targets.get(id) else fail calls.not_found("The club didn't add that target.")
+  saved = access.added_target(db, organizer, id)
   corrected = change.over(TargetDetails { name: saved.name, kind: saved.kind })
   check_name_is_free(access.targets(db, organizer).filter(other => other.id != id), corrected.name)
   db.targets.put(id, AddedTarget { name: corrected.name, kind: corrected.kind })
