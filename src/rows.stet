@@ -65,7 +65,7 @@ pub data NightV1 {
 pub NightV1 is store.Row
 
 pub fn Night.news(self) -> News {
-  // The rules and the mutations both call this, and `last_heard`.
+  // The rules and the mutations both call this, so only a claim would notice a mistake in it.
   claim (result.starts, result.place) == (@starts, @place)
   claim result.is_on == (@outcome is :pending | :reported(_))
 

@@ -6,7 +6,7 @@ import ../../share/situation { News }
 import ../../src/nights { NightCard, Plan }
 import ./target_pill { Mark, TargetPill }
 
-// Such as "Friday, March 5".
+// Such as "Friday, Mar 5".
 pub fn day_name(at: Moment) -> Text {
   "{locale.moment_date(at, :weekday)}, {locale.moment_date(at, :month_and_day)}"
 }
