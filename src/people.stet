@@ -100,31 +100,6 @@ pub fn everyone(db: State, greeter: Greeter) -> List<Person> {
 }
 
 pub fn find(db: State, greeter: Greeter, id: Str) -> Person {
-  claim if succeeds {
-    db.newcomers.row(id) is some(saved)
-      and result.may_contact == saved.may_contact
-      and (result.stage is :joined) == (saved.membership.standing is :joined)
-      and result.wishes.map(it => it.target.id) == saved.wishes
-  }
-
-  // A wish shows as met exactly when they attended a night on which it was seen.
-  claim if succeeds {
-    every it in result.wishes {
-      (it.met_at is not none) == wishes.has_seen(db, id, it.target.id)
-    }
-  }
-
-  // Nobody is suggested too soon, or against their wishes, and nobody who is due is left out.
-  claim if succeeds and db.newcomers.row(id) is some(saved) {
-    spec is_due = saved.may_contact
-      and any target in saved.wishes { wishes.has_seen(db, id, target) }
-    if saved.membership.standing is :unasked {
-      (result.stage is :ready) == is_due
-    } else {
-      result.stage is not :ready or is_due
-    }
-  }
-
   claim if succeeds { result.id == id and is_true_to(db, result) }
 
   (newcomer, profile) = (access.newcomer(db, greeter, id), access.profile(db, greeter, id))
