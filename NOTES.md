@@ -67,10 +67,9 @@ Joining:
   doesn't bring back an earlier answer, so the person may then be asked.
 
 Names:
-- No two targets share a name. The names of newcomers, targets and places are the same if they differ
-  only in case, in the kind or the number of spaces in a gap, in the style of an apostrophe, a quote
-  or a dash, or in invisible characters. Accents count. Spaces around a name don't affect its place
-  in any list.
+- The names of newcomers, targets and places are the same if they differ only in case, in the kind
+  or the number of spaces in a gap, in the style of an apostrophe, a quote or a dash, or in invisible
+  characters. Accents count. Spaces around a name don't affect its place in any list.
 - Finding someone by name offers up to 20 matches: the same name, then those that start with what
   was typed, and then the rest. In an empty field, Enter picks nobody unless the greeter has moved to
   a name.
@@ -83,12 +82,12 @@ Nights and check-in:
   time zone. Changing its plan leaves it called off, or keeps its report. Putting it back on does
   nothing unless it's called off.
 - A night can be reported once it has started, and the report may include targets that weren't
-  planned. It's over when it's reported, or six hours after its start. One that's called off is
-  under "Coming up" for those six hours too, and needs no report.
+  planned. It's over when it's reported, or six hours after its start. One that's called off
+  stays under "Coming up" until those six hours are up, and needs no report.
 - Check-in opens two hours before a night starts, and never closes, so that it can be caught up on.
-- The form for a newcomer starts on the night that's on, if any. That's the last to have begun of
-  those under way, or else the next whose check-in is open. Once the form is being filled in, only
-  the greeter changes it.
+- The form for a newcomer checks them in, by default, at the last night to have begun of those under
+  way, or else the next whose check-in is open. Once the form is being filled in, only the greeter
+  changes that.
 
 Who to invite:
 - A night's ranking has the people who have an unmet wish on its plan. It leaves out members, and
