@@ -1,5 +1,5 @@
-// A plain model of the club, written from NOTES.md. It calls none of the server's code, so that a
-// mistake there isn't made here too. model_scenes.tests compares the two.
+// A plain model of the club, written from NOTES.md and README.md. It calls none of the server's
+// code, so that a mistake there isn't made here too. model_scenes.tests compares the two.
 import ../share/situation { Place }
 import ./people { Stage }
 import ./rows { Outcome, Reply, Standing }
