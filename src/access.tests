@@ -1,4 +1,3 @@
-import calls
 import email { Email }
 import server/access_test { Customer }
 import server/scenarios { anonymous }

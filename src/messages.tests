@@ -2,7 +2,6 @@
 // night. A greeter's own words don't, so they carry a warning.
 import calls { Seen }
 import email { Email }
-import sim
 import test_tabs { BrowserTab, css }
 import server/scenarios { wait }
 import ../share/situation { News }

@@ -1,5 +1,4 @@
 // A night that has guests, for the scenes in which it changes.
-import calls
 import email { Email }
 import test_tabs { BrowserTab, css }
 import server/scenarios { TestClient }
